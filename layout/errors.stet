@@ -1,0 +1,24 @@
+// Why a layout was refused. An offset counts bytes from the start of the layout.
+pub type LayoutError =
+  | missing_name(offset: Size)
+  | unclosed_brace(offset: Size)
+  | line_break_inside(offset: Size)
+  | missing_type(name: Text)
+  | typed_twice(name: Text)
+  | second_message(name: Text)
+  | adjacent_free_text(first: Text, second: Text)
+
+pub LayoutError is Shown {
+  fn text(self) -> Text {
+    match self {
+      :missing_name(offset) => "the % at offset {offset} has no field name (write %% for a %)"
+      :unclosed_brace(offset) => "the brace at offset {offset} is never closed"
+      :line_break_inside(offset) => "the layout goes on after a line break, at offset {offset}"
+      :missing_type(name) => "no type was given for the field {name}"
+      :typed_twice(name) => "more than one type was given for the field {name}"
+      :second_message(name) => "the field {name} is a second message, and a layout can have one"
+      :adjacent_free_text(first, second) =>
+        "{first} and {second} are both free text, and nothing has to come between them"
+    }
+  }
+}

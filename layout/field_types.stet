@@ -1,0 +1,18 @@
+// The types that a caller can give a layout's fields.
+
+pub type FieldType =
+  // Any text, even none. It ends at the first place from which the rest of the line parses.
+  | text
+  // Like text, but it isn't empty and has no spaces or tabs.
+  | word
+  // The text that takes the rest of the line, and the lines after it. A layout has at most one.
+  | message
+  // A decimal integer that fits in an Int, with an optional sign.
+  | int
+  // A decimal number, such as 12, -0.5 or 1e-3.
+  | float
+  // One of these texts, spelled exactly.
+  | one_of(List<Text>)
+
+// Nothing in a free-text value says where it ends, so what follows it in the layout has to.
+pub fn FieldType.is_free_text(self) -> Bool { self is :text | :word | :message }

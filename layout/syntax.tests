@@ -1,0 +1,41 @@
+fn parsed(layout: Str) -> List<Step> { parse(layout, [("user", :text), ("pid", :int)]) }
+
+fn field(name: Str, type: FieldType) -> Step { :field(Field { name, type }) }
+
+test "a layout is fields and the fixed text between them" {
+  expect parsed("[%pid] → %msg")
+    == [:literal("["), field("pid", :int), :literal("] → "), field("msg", :message)]
+  expect parsed("") == []
+}
+
+test "escapes are fixed text" {
+  expect parsed(`100%% \(\%\)\t\\ C:\x\`) == [:literal("100% (%)\t\\ C:\\x\\")]
+}
+
+test "options end a name, and are otherwise left out" {
+  expect parsed(`%pid{}ms`) == [field("pid", :int), :literal("ms")]
+  expect parsed(`%user{36}{short}`) == [field("user", :text)]
+}
+
+test "a value from the logging context is named by its key" {
+  expect parsed(each(`%X{user}`, `%mdc{user:-nobody}`)) == [field("user", :text)]
+}
+
+test "a layout may end with a line break, and then a stack trace" {
+  expect parsed(each("%m%n", "%m\r\n", `%m\n`, `%m%n%ex{full}`)) == [field("m", :message)]
+}
+
+test "the caller's types come before the built-in names" {
+  expect parse("%n%m", [("n", :int), ("m", :word)]) == [field("n", :int), field("m", :word)]
+}
+
+test "a mistake is refused, with its place or its field" {
+  expect parsed("50% off") fails :missing_name(2)
+  expect parsed("%pid %") fails :missing_name(5)
+  expect parsed(`%user{36`) fails :unclosed_brace(5)
+  expect parsed("%pid%n%m") fails :line_break_inside(6)
+  expect parsed("a\nb") fails :line_break_inside(2)
+  expect parsed("%usr") fails :missing_type("usr")
+  expect parsed("%m %msg") fails :second_message("msg")
+  expect parse("%a", [("a", :int), ("a", :word)]) fails :typed_twice("a")
+}

@@ -1,0 +1,18 @@
+import loglayout { FieldType, compile }
+
+test "two free-text fields with nothing between them are refused" {
+  first = each(FieldType.text, FieldType.word)
+  second = each(FieldType.text, FieldType.word, FieldType.message)
+  types = [("a", first), ("b", second)]
+  expect compile("[%a%b]", types) fails :adjacent_free_text("a", "b")
+  expect compile(`%b{}%a`, types) fails :adjacent_free_text("b", "a")
+}
+
+test "fixed text or a typed field is enough between two free-text fields" {
+  _ = compile(each("%a %b", "%a%%%b", "%a%pid%b"), [("a", :text), ("b", :text), ("pid", :int)])
+}
+
+test "a refusal names both fields" {
+  expect "{loglayout.LayoutError.adjacent_free_text("name", "msg")}"
+    == "name and msg are both free text, and nothing has to come between them"
+}
