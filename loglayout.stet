@@ -6,9 +6,15 @@ import ./layout/errors
 import ./layout/field_types
 import ./layout/steps { Step, check_separated }
 import ./layout/syntax
+import ./layout/values
+import ./reading/entries
+import ./reading/matching
 
 pub type FieldType = field_types.FieldType
 pub type LayoutError = errors.LayoutError
+pub type Entry = entries.Entry
+pub type NamedValue = matching.NamedValue
+pub type Value = values.Value
 
 pub type Layout { steps: List<Step> }
 
@@ -18,4 +24,10 @@ pub fn compile(layout: Str, types: [(Str, FieldType)]) -> Layout fails LayoutErr
   parsed = syntax.parse(layout, types)
   check_separated(parsed)
   Layout { steps: parsed }
+}
+
+// Reads one line, without its line ending, as a whole entry.
+pub fn Layout.parse_line(self, line: Str) -> Entry? {
+  found = try matching.match_start(@steps, line)
+  Entry { fields: found.fields, message: found.message }
 }

@@ -1,0 +1,92 @@
+// Matches one line against a layout's steps.
+//
+// This is a backtracking search that never tries the same step at the same byte twice, so its time
+// grows in proportion to the line's length, however many free-text fields the layout has.
+import bitset { BitSet }
+import ../layout/steps { Step }
+import ../layout/values { Value }
+import ./cells { Cell }
+
+pub data NamedValue { name: Text, value: Value }
+
+// The fields that were found in a line, and what they leave of it for the message.
+pub data Match { fields: List<NamedValue>, message: Str }
+
+// Matches the steps up to the message. If they have no message, they have to take the whole line.
+pub fn match_start(steps: [Step], line: Str) -> Match? {
+  from line
+
+  var search = Search { steps, line }
+  end = try search.run(0)
+  Match { fields: search.fields(), message: line[end..] }
+}
+
+// The next step to match, and the byte to match it at.
+type Place { step: Size, at: Size }
+
+// A step on the current path that might be matched another way.
+type Choice { step: Size, cell: Cell }
+
+type Search {
+  steps: [Step],
+  line: Str,
+  path: List<Choice> = [],
+  // The places where a choice has been made.
+  entered: BitSet = BitSet(),
+  // The places where a free-text field has been made to end, after growing.
+  grown: BitSet = BitSet(),
+}
+
+// Returns where the match ends, and leaves its choices in `path`.
+fn Search.run(edit self, start: Size) -> Size? {
+  var place = Place { step: 0, at: start }
+  while not @is_goal(place) { place = try (@advance(place) else @backtrack()) }
+  place.at
+}
+
+fn Search.is_goal(self, place: Place) -> Bool {
+  step = @steps.get(place.step) else return place.at == @line.size
+  step.is_message()
+}
+
+// Matches one step in the way that it prefers.
+fn Search.advance(edit self, place: Place) -> Place? {
+  end = match try @steps.get(place.step) {
+    :literal(text) => {
+      if not @line.bytes[place.at..].starts_with(text) { return none }
+      place.at + text.size
+    }
+    :field(field) => {
+      if not @entered.add(@key(place)) { return none }
+      cell = try cells.first(field, @line, place.at)
+      @path.push(Choice { step: place.step, cell })
+      cell.end
+    }
+  }
+
+  Place { step: place.step + 1, at: end }
+}
+
+// Changes the latest choice that has another way left, and returns the place after it.
+fn Search.backtrack(edit self) -> Place? {
+  while @path.pop() is some(Choice { step, cell }) {
+    :field(field) = @steps[step] else panic("only a field is a choice")
+    next = cells.next(field, @line, cell) else continue
+
+    // If this field has grown to here from another start, every later end has failed too.
+    if field.type.is_free_text() and not @grown.add(@key(Place { step, at: next.end })) { continue }
+    @path.push(Choice { step, cell: next })
+    return Place { step: step + 1, at: next.end }
+  }
+
+  none
+}
+
+fn Search.key(self, place: Place) -> Size { place.at * @steps.size + place.step }
+
+fn Search.fields(self) -> List<NamedValue> {
+  @path.filter_map(choice => {
+    :field(field) = @steps[choice.step] else return none
+    NamedValue { name: field.name, value: cells.value(field, @line, choice.cell) }
+  })
+}

@@ -1,0 +1,46 @@
+import ./helpers { layout, parsed }
+
+test "each field comes back with its type" {
+  entry = try layout("%pid [%thread] %level %took - %msg").parse_line("7 [pool 1] INFO 0.25 - up")
+  expect entry.int("pid") == 7 and entry.float("took") == 0.25
+  expect entry.text("thread") == "pool 1" and entry.text("level") == "INFO"
+  expect entry.message == "up"
+  expect entry.int("thread") is none and entry.get("user") is none
+}
+
+test "free text ends at the first place from which the rest parses" {
+  expect parsed("%user - %msg", "ann - a - b") == "user=ann|a - b"
+  expect parsed("[%thread] %level %msg", "[a[1] b] INFO [c] WARN d")
+    == "thread=a[1] b|level=INFO|[c] WARN d"
+  expect parsed("%file:%line: %msg", `C:\app.c:12: x`) == `file=C:\app.c|line=12|x`
+  expect parsed("%user→%msg", "é←→ü") == "user=é←|ü"
+}
+
+test "text may be empty or have spaces, and a word may not" {
+  expect parsed("[%user]", "[]") == "user=|"
+  expect parsed("[%name]", each("[]", "[a b]", "[a\tb]")) is none
+}
+
+test "a typed field needs no fixed text beside it" {
+  expect parsed("%pid%level%msg", "12WARNINGlow") == "pid=12|level=WARNING|low"
+  expect parsed("%name%pid %msg", "worker12 up") == "name=worker|pid=12|up"
+}
+
+test "a typed field gives back what the rest of the layout needs" {
+  expect parsed(`%level{}ING %msg`, "WARNING x") == "level=WARN|x"
+  expect parsed("%took.%pid %msg", "1.25 x") == "took=1|pid=25|x"
+}
+
+test "a line doesn't parse unless every leading field does" {
+  line = each("x INFO a: b", "7 LOUD a: b", "7 INFO a b", "7 INFO", " 7 INFO a: b", "")
+  expect parsed("%pid %level %name: %msg", line) is none
+}
+
+test "a layout with no message has to take the whole line" {
+  expect parsed("%pid %user", "7 ann lee") == "pid=7|user=ann lee|"
+  expect parsed("%user %pid", "ann 7 ") is none
+}
+
+test "many free-text fields don't multiply the work on a line that fails" {
+  expect parsed("%user:%name:%thread:%file:%user!", ":".repeat(20_000)) is none
+}
