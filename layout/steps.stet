@@ -1,10 +1,17 @@
 // A compiled layout is a list of steps, which a line has to satisfy from left to right.
 import ./errors { LayoutError }
 import ./field_types { FieldType }
+import ./widths { Width }
 
 pub type Step = literal(Text) | field(Field)
 
-pub data Field { name: Text, type: FieldType }
+pub data Field {
+  name: Text,
+  type: FieldType,
+  width: Width = Width {},
+  // If the width cuts a `one_of`, its type lists what's written, and this maps each to its choice.
+  whole_choices: Map<Text, Text> = Map(),
+}
 
 pub fn Step.is_message(self) -> Bool { self is :field(field) and field.type is :message }
 

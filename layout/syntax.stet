@@ -3,7 +3,9 @@ import scan
 import ./errors { LayoutError }
 import ./field_types { FieldType }
 import ./steps { Field, Step }
+import ./widths { Width }
 
+const digits = ascii_set("0123456789")
 const name_characters = ascii_set_where(c => c.is_letter() or c.is_digit() or c == '_')
 
 // These names have a meaning of their own, unless the caller gives them a type.
@@ -64,6 +66,7 @@ fn Parser.parse_escape(edit self) -> Char {
 
 // Parses what follows the % at `start`.
 fn Parser.parse_field(edit self, start: Size) {
+  width = @parse_width() else fail LayoutError.bad_width(start)
   word = @input.eat_while(name_characters)
   if word.is_empty() { fail LayoutError.missing_name(start) }
   option = @parse_options()
@@ -79,7 +82,37 @@ fn Parser.parse_field(edit self, start: Size) {
     if context_names.has(word) and not option.is_empty() { name = option.cut_text(":-").0 }
   }
 
-  @add_field(Field { name, type: @type_of(name) }, start)
+  var field = Field { name, type: @type_of(name), width }
+  if width.max is not none { cut_choices(edit field) }
+  @add_field(field, start)
+}
+
+// Parses a width such as 5, -5, .30 or -15.-15, which may be left out.
+fn Parser.parse_width(edit self) -> Width? {
+  var width = Width {}
+  if @input.eat("-") { width.padded_side = :right }
+  if @input.peek() is some('0'..='9') { width.min = try @parse_size() }
+  if @input.eat(".") {
+    if @input.eat("-") { width.cut_side = :right }
+    max = try @parse_size()
+    if max < width.min { return none }
+    width.max = max
+  }
+
+  width
+}
+
+fn Parser.parse_size(edit self) -> Size? { Size.of(try @input.eat_while(digits).to_int()) }
+
+// %.-1level writes INFO as I, so the field has to look for I and return INFO.
+fn cut_choices(edit field: Field) {
+  :one_of(choices) = field.type else return
+  for choice in choices {
+    first = field.whole_choices.get_or_insert(field.width.cut(choice), choice)
+    if first != choice { fail LayoutError.choices_cut_alike(first, choice) }
+  }
+
+  field.type = :one_of(field.whole_choices.keys())
 }
 
 // Parses any groups in braces after a field's name, and returns what the first one holds.

@@ -4,31 +4,77 @@ import ../layout/values { Value }
 
 const blanks = ascii_set(" \t")
 
-// The bytes of a line that a field takes up.
-pub data Cell { start: Size, end: Size }
+// The bytes of a line that a field takes up, with its padding.
+pub data Cell {
+  start: Size,
+  end: Size,
+  value_start: Size,
+  value_end: Size,
+  // Free text can grow as far as this.
+  limit: Size,
+}
 
 // Free text starts as short as it can be, and any other value as long as it can be.
 pub fn first(field: Field, line: Str, start: Size) -> Cell? {
-  empty = Cell { start, end: start }
+  cell = try narrowest(field, line, start)
   match field.type {
-    :text => empty
-    :word => next(field, line, empty)
-    else => Cell { start, end: start + try values.measure(field.type, line[start..]) }
+    :text => cell
+    :word => first_word(field, line, cell)
+    else => {
+      limit = if cell.value_start > start { cell.end } else { cell.limit }
+      fit(cell, try values.measure(field.type, line[cell.value_start..limit]))
+    }
   }
 }
 
 // Returns the cell to try if the rest of the line didn't parse after this one.
 pub fn next(field: Field, line: Str, cell: Cell) -> Cell? {
-  if not field.type.is_free_text() {
-    size = try values.measure_shorter(field.type, line[cell.start..cell.end])
-    return Cell { ..cell, end: cell.start + size }
-  }
-
-  (_, size) = try line.decode_char(cell.end)
-  if field.type is :word and blanks.has(line[cell.end]) { return none }
-  Cell { ..cell, end: cell.end + size }
+  if field.type.is_free_text() { return grow(field, line, cell) }
+  size = try values.measure_shorter(field.type, line[cell.value_start..cell.value_end])
+  fit(try narrowest(field, line, cell.start), size)
 }
 
 pub fn value(field: Field, line: Str, cell: Cell) -> Value {
-  values.convert(field.type, line[cell.start..cell.end])
+  text = line[cell.value_start..cell.value_end]
+  if field.whole_choices.get(text) is some(choice) { return :text(choice) }
+  values.convert(field.type, text)
+}
+
+// Returns the cell that has just the field's minimum width, unless the line ends before it does.
+fn narrowest(field: Field, line: Str, start: Size) -> Cell? {
+  rest = line[start..]
+  written = rest.first_chars(field.width.min)
+  if written.char_count() < field.width.min { return none }
+  (value_start, value_end) = field.width.value_range(written)
+  widest = if field.width.max is some(max) { rest.first_chars(max) } else { rest }
+  Cell {
+    start,
+    end: start + written.size,
+    value_start: start + value_start,
+    value_end: start + value_end,
+    limit: start + widest.size,
+  }
+}
+
+fn first_word(field: Field, line: Str, cell: Cell) -> Cell? {
+  if cell.end == cell.start { return grow(field, line, cell) }
+  word = line[cell.value_start..cell.value_end]
+  if word.is_empty() or word.find_in(blanks) is not none { return none }
+
+  // If a padded word grew, its padding would become part of it.
+  if word.size < cell.end - cell.start { Cell { ..cell, limit: cell.end } } else { cell }
+}
+
+// Adds one character to free text.
+fn grow(field: Field, line: Str, cell: Cell) -> Cell? {
+  (_, size) = try line.bytes[..cell.limit].decode_char(cell.end)
+  if field.type is :word and blanks.has(line[cell.end]) { return none }
+  Cell { ..cell, end: cell.end + size, value_start: cell.start, value_end: cell.end + size }
+}
+
+// Puts a value of this size in the narrowest cell, which it has to fill apart from the padding.
+fn fit(cell: Cell, size: Size) -> Cell? {
+  value_end = cell.value_start + size
+  if value_end < cell.value_end { return none }
+  Cell { ..cell, end: max(cell.end, value_end), value_end }
 }

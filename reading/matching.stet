@@ -73,8 +73,9 @@ fn Search.backtrack(edit self) -> Place? {
     :field(field) = @steps[step] else panic("only a field is a choice")
     next = cells.next(field, @line, cell) else continue
 
-    // If this field has grown to here from another start, every later end has failed too.
-    if field.type.is_free_text() and not @grown.add(@key(Place { step, at: next.end })) { continue }
+    // If free text grew to here from another start, with no limit, every later end has failed too.
+    is_unlimited = field.type.is_free_text() and next.limit == @line.size
+    if is_unlimited and not @grown.add(@key(Place { step, at: next.end })) { continue }
     @path.push(Choice { step, cell: next })
     return Place { step: step + 1, at: next.end }
   }

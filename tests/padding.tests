@@ -1,0 +1,59 @@
+import loglayout
+import ./helpers { layout, parsed }
+
+test "padding is left out of a value, on either side" {
+  expect parsed("%-5level %msg", "INFO  up") == "level=INFO|up"
+  expect parsed("%5level %msg", " INFO up") == "level=INFO|up"
+  expect parsed("%5pid|%-6took|%msg", "   42|0.5   |up") == "pid=42|took=0.5|up"
+  expect parsed("[%-8user] [%8name]", "[a b     ] [     app]") == "user=a b|name=app|"
+  expect parsed("[%4user]", "[    ]") == "user=|"
+}
+
+test "a value may fill its width, or be wider" {
+  expect parsed("%-5level %2pid %-3user|", "ERROR 12345 ann lee|")
+    == "level=ERROR|pid=12345|user=ann lee|"
+  expect parsed("%05pid %3name %msg", "00042 server up") == "pid=42|name=server|up"
+}
+
+test "the width tells a space inside text from the space after it" {
+  expect parsed("%-10thread %msg", "pool 1     is up") == "thread=pool 1|is up"
+  expect parsed("%10thread %msg", "    pool 1 is up") == "thread=pool 1|is up"
+}
+
+test "a message keeps spaces that aren't padding" {
+  expect parsed("%-5level %msg", "INFO    indented") == "level=INFO|  indented"
+}
+
+test "a line that the layout couldn't have padded doesn't parse" {
+  expect parsed("%-5level|", each("INFO|", "INFO  |", " INFO|", "INFOx|")) is none
+  expect parsed("%5pid|", each("42|", "42   |", "    42|", "     |")) is none
+  expect parsed("%-4name|", each("a b |", "a   b|", "    |")) is none
+  expect parsed("%4name|", " abcd|") is none
+}
+
+test "widths count characters" {
+  expect parsed("%-4user|%.2name%pid", "éü  |日本7") == "user=éü|name=日本|pid=7|"
+}
+
+test "a maximum width ends a field" {
+  expect parsed("%2.2pid%2.2line", "1234") == "pid=12|line=34|"
+  expect parsed("%-4.4user%pid", "ab123") == "user=ab12|pid=3|"
+  expect parsed("%.3user|", "abcd|") is none
+  expect parsed("%thread:%.3user|", "a:b:cde|") == "thread=a:b|user=cde|"
+}
+
+test "a choice that the layout cuts comes back whole" {
+  expect parsed("%.5level %msg", "RNING x") == "level=WARNING|x"
+
+  levels = [("level", loglayout.FieldType.one_of(["INFO", "WARN"]))]
+  expect loglayout.compile("%.-1level%msg", levels).parse_line("Wait")?.text("level") == "WARN"
+}
+
+test "a width is refused if it's impossible, or makes two choices look alike" {
+  expect layout(each("%5.4user", "%5.user", "%99999999999999999999user")) fails :bad_width(0)
+  expect layout("%.-1level") fails :choices_cut_alike("WARN", "WARNING")
+}
+
+test "a width doesn't separate two free-text fields" {
+  expect layout(each("%-9user%msg", "%-9.9user%msg")) fails :adjacent_free_text("user", "msg")
+}
