@@ -17,12 +17,22 @@ type Parser {
   input: scan.Scanner,
   types: Map<Text, FieldType>,
   steps: List<Step> = [],
+  open_braces: List<Brace> = [],
+  // Whether more fixed text belongs in the last step. It doesn't once an optional part has closed.
+  is_in_literal: Bool = false,
   has_line_ended: Bool = false,
 }
+
+// A brace opens the optional part at a step, or else is fixed text.
+type Brace { offset: Size, optional_step: Size? }
 
 pub fn parse(layout: Str, types: [(Str, FieldType)]) -> List<Step> {
   var parser = Parser { input: scan.new(layout), types: types_by_name(types) }
   while not parser.input.is_at_end() { parser.parse_piece() }
+  if parser.open_braces.first_where(brace => brace.optional_step is not none) is some(brace) {
+    fail LayoutError.unclosed_brace(brace.offset)
+  }
+
   parser.steps
 }
 
@@ -40,13 +50,27 @@ fn Parser.parse_piece(edit self) {
   start = @input.offset()
   if @input.eat("%%") {
     @add_literal('%', start)
+  } else if @input.eat(`%?{`) or @input.eat(`%notEmpty{`) {
+    @open_braces.push(Brace { offset: @input.offset() - 1, optional_step: @steps.size })
+    @add_step(:optional(0), start)
   } else if @input.eat("%") {
     @parse_field(start)
   } else if @input.eat(`\`) {
     @add_literal(@parse_escape(), start)
+  } else if @input.eat(`{`) {
+    @open_braces.push(Brace { offset: start, optional_step: none })
+    @add_literal('{', start)
+  } else if @input.eat("}") {
+    @close_brace(start)
   } else if @input.next() is some(character) {
     @add_literal(character, start)
   }
+}
+
+fn Parser.close_brace(edit self, start: Size) {
+  step = @open_braces.pop()?.optional_step else return @add_literal('}', start)
+  @steps[step] = :optional(@steps.size - step - 1)
+  @is_in_literal = false
 }
 
 // A backslash that doesn't begin one of these escapes stands for itself.
@@ -146,15 +170,18 @@ fn Parser.add_field(edit self, take field: Field, start: Size) {
 fn Parser.add_literal(edit self, character: Char, start: Size) {
   if character is '\r' | '\n' {
     @has_line_ended = true
-  } else if not @has_line_ended and edit @steps.last() is some(:literal(text)) {
+  } else if @is_in_literal and edit @steps.last() is some(:literal(text)) {
     text.push_char(character)
   } else {
     @add_step(:literal("{character}"), start)
   }
+
+  @is_in_literal = not @has_line_ended
 }
 
 // One line decides whether an entry starts, so a layout can't go on after a line break.
 fn Parser.add_step(edit self, take step: Step, start: Size) {
   if @has_line_ended { fail LayoutError.line_break_inside(start) }
   @steps.push(step)
+  @is_in_literal = false
 }

@@ -39,3 +39,20 @@ test "a mistake is refused, with its place or its field" {
   expect parsed("%m %msg") fails :second_message("msg")
   expect parse("%a", [("a", :int), ("a", :word)]) fails :typed_twice("a")
 }
+
+test "an optional part counts its steps, and keeps its fixed text to itself" {
+  expect parsed(`a%?{b%notEmpty{%pid}c}d`) == [
+    :literal("a"),
+    :optional(4),
+    :literal("b"),
+    :optional(1),
+    field("pid", :int),
+    :literal("c"),
+    :literal("d"),
+  ]
+  expect parsed(`a%?{b`) fails :unclosed_brace(3)
+}
+
+test "other braces are fixed text" {
+  expect parsed(`%?{{a}\}}}{`) == [:optional(1), :literal(`{a}}`), :literal(`}{`)]
+}

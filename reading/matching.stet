@@ -3,7 +3,7 @@
 // This is a backtracking search that never tries the same step at the same byte twice, so its time
 // grows in proportion to the line's length, however many free-text fields the layout has.
 import bitset { BitSet }
-import ../layout/steps { Step }
+import ../layout/steps { Field, Step }
 import ../layout/values { Value }
 import ./cells { Cell }
 
@@ -25,7 +25,7 @@ pub fn match_start(steps: [Step], line: Str) -> Match? {
 type Place { step: Size, at: Size }
 
 // A step on the current path that might be matched another way.
-type Choice { step: Size, cell: Cell }
+type Choice = field(step: Size, cell: Cell) | optional(without: Place)
 
 type Search {
   steps: [Step],
@@ -59,8 +59,13 @@ fn Search.advance(edit self, place: Place) -> Place? {
     :field(field) => {
       if not @entered.add(@key(place)) { return none }
       cell = try cells.first(field, @line, place.at)
-      @path.push(Choice { step: place.step, cell })
+      @path.push(:field(place.step, cell))
       cell.end
+    }
+    :optional(size) => {
+      if not @entered.add(@key(place)) { return none }
+      @path.push(:optional(Place { ..place, step: place.step + 1 + size }))
+      place.at
     }
   }
 
@@ -69,25 +74,38 @@ fn Search.advance(edit self, place: Place) -> Place? {
 
 // Changes the latest choice that has another way left, and returns the place after it.
 fn Search.backtrack(edit self) -> Place? {
-  while @path.pop() is some(Choice { step, cell }) {
-    :field(field) = @steps[step] else panic("only a field is a choice")
-    next = cells.next(field, @line, cell) else continue
-
-    // If free text grew to here from another start, with no limit, every later end has failed too.
-    is_unlimited = field.type.is_free_text() and next.limit == @line.size
-    if is_unlimited and not @grown.add(@key(Place { step, at: next.end })) { continue }
-    @path.push(Choice { step, cell: next })
-    return Place { step: step + 1, at: next.end }
+  while @path.pop() is some(choice) {
+    match choice {
+      :optional(without) => return without
+      :field(step, cell) => if @resize(step, cell) is some(place) { return place }
+    }
   }
 
   none
+}
+
+fn Search.resize(edit self, step: Size, cell: Cell) -> Place? {
+  field = field_at(@steps, step)
+  next = try cells.next(field, @line, cell)
+
+  // If free text grew to here from another start, with no limit, every later end has failed too.
+  is_unlimited = field.type.is_free_text() and next.limit == @line.size
+  if is_unlimited and not @grown.add(@key(Place { step, at: next.end })) { return none }
+  @path.push(:field(step, next))
+  Place { step: step + 1, at: next.end }
 }
 
 fn Search.key(self, place: Place) -> Size { place.at * @steps.size + place.step }
 
 fn Search.fields(self) -> List<NamedValue> {
   @path.filter_map(choice => {
-    :field(field) = @steps[choice.step] else return none
-    NamedValue { name: field.name, value: cells.value(field, @line, choice.cell) }
+    :field(step, cell) = choice else return none
+    field = field_at(@steps, step)
+    NamedValue { name: field.name, value: cells.value(field, @line, cell) }
   })
+}
+
+fn field_at(steps: [Step], step: Size) -> read Field {
+  :field(field) = steps[step] else panic("only a field has a cell")
+  field
 }

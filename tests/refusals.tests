@@ -16,3 +16,15 @@ test "a refusal names both fields" {
   expect "{loglayout.LayoutError.adjacent_free_text("name", "msg")}"
     == "name and msg are both free text, and nothing has to come between them"
 }
+
+test "an optional part doesn't separate free text, whether it's there or not" {
+  text = each(`%a%?{ - }%b`, `%a%?{%b!}`, `%?{ %a}%b`, `%a%?{%pid}%?{%?{x}%b}`, `%a%?{}%b`)
+  expect compile(text, [("a", :text), ("b", :text), ("pid", :int)]) fails :adjacent_free_text(
+    "a",
+    "b",
+  )
+}
+
+test "free text may be optional together with its separator" {
+  _ = compile(each(`%a%?{ %b}`, `%?{%a }%b`, `%a%?{ %?{x}%b}`), [("a", :text), ("b", :text)])
+}

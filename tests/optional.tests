@@ -1,0 +1,33 @@
+import ./helpers { parsed }
+
+test "an optional part's fields are absent when it is" {
+  text = each(`%level %?{[%user] }%msg`, `%level %notEmpty{[%user] }%msg`)
+  expect parsed(text, "INFO [ann] up") == "level=INFO|user=ann|up"
+  expect parsed(text, "INFO up") == "level=INFO|up"
+}
+
+test "an optional part is there whole or not at all" {
+  expect parsed(`%level %?{[%user:%pid] }%msg`, "INFO [ann:x] up") == "level=INFO|[ann:x] up"
+}
+
+test "an optional part is given up if the rest doesn't parse after it" {
+  expect parsed(`%?{%pid }%line %msg`, "7 up") == "line=7|up"
+  expect parsed(`%?{%pid }%line %msg`, "7 8 up") == "pid=7|line=8|up"
+}
+
+test "optional parts nest" {
+  text = `%name%?{[%pid%?{/%thread}]}: %msg`
+  expect parsed(text, "sshd: up") == "name=sshd|up"
+  expect parsed(text, "sshd[7]: up") == "name=sshd|pid=7|up"
+  expect parsed(text, "sshd[7/io]: up") == "name=sshd|pid=7|thread=io|up"
+}
+
+test "the message may be optional" {
+  expect parsed(`%level%?{ - %msg}`, "INFO - up") == "level=INFO|up"
+  expect parsed(`%level%?{ - %msg}`, "INFO") == "level=INFO|"
+  expect parsed(`%level%?{ - %msg}`, "INFO up") is none
+}
+
+test "many optional parts don't multiply the work on a line that fails" {
+  expect parsed(`%?{a}`.repeat(60) + "!", "a".repeat(60)) is none
+}
