@@ -8,26 +8,67 @@ import ./layout/steps { Step, check_separated }
 import ./layout/syntax
 import ./layout/values
 import ./reading/entries
-import ./reading/matching
+import ./reading/matching { Match }
 
 pub type FieldType = field_types.FieldType
 pub type LayoutError = errors.LayoutError
+pub type Item = entries.Item
+pub type Line = entries.Line
 pub type Entry = entries.Entry
 pub type NamedValue = matching.NamedValue
 pub type Value = values.Value
 
-pub type Layout { steps: List<Step> }
+pub type Layout { steps: List<Step>, message_step: Int? }
 
 // Compiles a layout such as "%time [%thread] %-5level %name - %message". Each field but the message
 // needs a type, and `types` may also name fields that this layout doesn't have.
 pub fn compile(layout: Str, types: [(Str, FieldType)]) -> Layout fails LayoutError {
   parsed = syntax.parse(layout, types)
   check_separated(parsed)
-  Layout { steps: parsed }
+  Layout { message_step: parsed.find_where(step => step.is_message()), steps: parsed }
+}
+
+// Reads a whole log, whose lines end with LF or CR LF.
+pub fn Layout.read(self, log: Str) -> List<Item> {
+  var reader = Reader(self), items = List<Item>()
+  for line in log.lines() {
+    if reader.push(line) is some(item) { items.push(item) }
+  }
+
+  if reader.flush() is some(item) { items.push(item) }
+  items
 }
 
 // Reads one line, without its line ending, as a whole entry.
-pub fn Layout.parse_line(self, line: Str) -> Entry? {
-  found = try matching.match_start(@steps, line)
-  Entry { fields: found.fields, message: found.message }
+pub fn Layout.parse_line(self, line: Str) -> Entry? { @begin_entry(line, 1) }
+
+fn Layout.begin_entry(self, line: Str, line_number: Int) -> Entry? {
+  Match { fields, message } = try matching.match_start(@steps, line)
+  Entry { line_number, lines: [line], fields, message }
 }
+
+// Reads a log a line at a time, and holds only the entry that may still grow.
+pub type Reader { layout: Layout, lines_read: Int = 0, open_entry: Entry? = none }
+
+pub fn Reader.new(take layout: Layout) -> Reader { Reader { layout } }
+
+// Takes the next line, without its line ending, and returns the item that this completes. An entry
+// with a message is complete only once the next one begins, so call `flush` after the last line.
+pub fn Reader.push(edit self, line: Str) -> Item? {
+  @lines_read += 1
+  if @layout.begin_entry(line, @lines_read) is some(entry) {
+    if @layout.message_step is none { return :entry(entry) }
+    previous = @flush()
+    @open_entry = entry
+    return previous
+  }
+
+  edit entry = @open_entry else return :unmatched(Line { number: @lines_read, text: line })
+  entry.lines.push(line)
+  entry.message.add("\n{line}")
+  none
+}
+
+// Returns the entry that was waiting for more lines. If more of its lines do come, they're
+// unmatched.
+pub fn Reader.flush(edit self) -> Item? { :entry(try @open_entry.take()) }

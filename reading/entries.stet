@@ -2,9 +2,19 @@
 import ../layout/values { Value }
 import ./matching { NamedValue }
 
+pub type Item = entry(Entry) | unmatched(Line)
+
+// Lines are numbered from 1, and don't include their line endings.
+pub data Line { number: Int, text: Text }
+
 pub data Entry {
+  // The number of the entry's first line.
+  line_number: Int,
+  // The entry's lines, as they were written.
+  lines: List<Text>,
   // The fields other than the message, in the layout's order.
   fields: List<NamedValue>,
+  // The message, with "\n" between its lines. It's empty if the layout has none.
   message: Text,
 }
 

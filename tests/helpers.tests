@@ -1,4 +1,4 @@
-import loglayout { Entry, FieldType, Layout }
+import loglayout { Entry, FieldType, Item, Layout }
 
 pub const types: List<(Str, FieldType)> = [
   ("level", :one_of(["DEBUG", "INFO", "WARN", "WARNING", "ERROR"])),
@@ -26,4 +26,16 @@ pub fn summary(entry: Entry) -> Text {
 
 pub fn parsed(layout_text: Str, line: Str) -> Text? {
   layout(layout_text).parse_line(line).map(entry => summary(entry))
+}
+
+// Writes each item after its line number, with a ? before a line that's unmatched.
+pub fn summaries(items: [Item]) -> List<Text> {
+  items.map(item => match item {
+    :entry(entry) => "{entry.line_number} {summary(entry)}"
+    :unmatched(line) => "{line.number} ? {line.text}"
+  })
+}
+
+pub fn read_log(layout_text: Str, log: Str) -> List<Text> {
+  summaries(layout(layout_text).read(log))
 }
