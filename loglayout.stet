@@ -9,6 +9,11 @@ import ./layout/syntax
 import ./layout/values
 import ./reading/entries
 import ./reading/matching { Match }
+import ./times/times
+
+pub type Nanosecond = times.Nanosecond
+
+pub type Second = times.Second
 
 pub type FieldType = field_types.FieldType
 pub type LayoutError = errors.LayoutError
@@ -17,6 +22,7 @@ pub type Line = entries.Line
 pub type Entry = entries.Entry
 pub type NamedValue = matching.NamedValue
 pub type Value = values.Value
+pub type Time = times.Time
 
 pub type Layout { steps: List<Step>, message_step: Int? }
 

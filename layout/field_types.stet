@@ -13,6 +13,8 @@ pub type FieldType =
   | float
   // One of these texts, spelled exactly.
   | one_of(List<Text>)
+  // An ISO 8601 time, with or without its date, fraction and offset.
+  | time
 
 // Nothing in a free-text value says where it ends, so what follows it in the layout has to.
 pub fn FieldType.is_free_text(self) -> Bool { self is :text | :word | :message }

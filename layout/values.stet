@@ -1,7 +1,9 @@
 // Reads one value of a field's type.
+import ../times/iso
+import ../times/times { Time }
 import ./field_types { FieldType }
 
-pub type Value = text(Text) | int(Int) | float(F64)
+pub type Value = text(Text) | int(Int) | float(F64) | time(Time)
 
 const digits = ascii_set("0123456789")
 
@@ -16,6 +18,7 @@ pub fn measure(type: FieldType, text: Str) -> Size? {
     :int => measure_number(text, integer_size, number => number.to_int() is not none)
     :float => measure_number(text, float_size, number => number.to_float() is not none)
     :one_of(choices) => measure_choice(choices, text)
+    :time => (try read_time(text)).1
   }
 }
 
@@ -33,7 +36,15 @@ pub fn convert(type: FieldType, text: Str) -> Value {
     :text | :word | :message | :one_of(_) => :text(text)
     :int => :int(text.to_int() else panic("an integer that was measured parses"))
     :float => :float(text.to_float() else panic("a number that was measured parses"))
+    :time => :time((read_time(text) else panic("a time that was measured parses")).0)
   }
+}
+
+// Returns the time that `text` begins with, and its size.
+fn read_time(text: Str) -> (Time, Size)? {
+  var rest = text
+  found = try iso.eat_time(edit rest)
+  (found, text.size - rest.size)
 }
 
 fn measure_choice(choices: [Text], text: Str) -> Size? {

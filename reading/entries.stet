@@ -1,5 +1,6 @@
 // What a log is read into.
 import ../layout/values { Value }
+import ../times/times { Time }
 import ./matching { NamedValue }
 
 pub type Item = entry(Entry) | unmatched(Line)
@@ -38,4 +39,8 @@ pub fn Entry.int(self, name: Str) -> Int? {
 
 pub fn Entry.float(self, name: Str) -> F64? {
   if @get(name) is some(:float(number)) { number } else { none }
+}
+
+pub fn Entry.time(self, name: Str) -> Time? {
+  if @get(name) is some(:time(time)) { time } else { none }
 }

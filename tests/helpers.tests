@@ -2,6 +2,7 @@ import loglayout { Entry, FieldType, Item, Layout }
 
 pub const types: List<(Str, FieldType)> = [
   ("level", :one_of(["DEBUG", "INFO", "WARN", "WARNING", "ERROR"])),
+  ("time", :time),
   ("thread", :text),
   ("user", :text),
   ("name", :word),
@@ -19,6 +20,7 @@ pub fn summary(entry: Entry) -> Text {
     :text(text) => "{field.name}={text}|"
     :int(number) => "{field.name}={number}|"
     :float(number) => "{field.name}={number}|"
+    :time(_) => "{field.name}|"
   })
 
   fields.join("") + entry.message
