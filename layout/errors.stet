@@ -4,6 +4,7 @@ pub type LayoutError =
   | unclosed_brace(offset: Size)
   | bad_width(offset: Size)
   | line_break_inside(offset: Size)
+  | bad_time_format(format: Text)
   | missing_type(name: Text)
   | typed_twice(name: Text)
   | choices_cut_alike(first: Text, second: Text)
@@ -17,6 +18,7 @@ pub LayoutError is Shown {
       :unclosed_brace(offset) => "the brace at offset {offset} is never closed"
       :bad_width(offset) => "the field at offset {offset} has a width that no value can have"
       :line_break_inside(offset) => "the layout goes on after a line break, at offset {offset}"
+      :bad_time_format(format) => "{format} isn't a time format that can be read"
       :missing_type(name) => "no type was given for the field {name}"
       :typed_twice(name) => "more than one type was given for the field {name}"
       :choices_cut_alike(first, second) => "the layout cuts {first} and {second} to the same text"

@@ -13,7 +13,8 @@ pub type FieldType =
   | float
   // One of these texts, spelled exactly.
   | one_of(List<Text>)
-  // An ISO 8601 time, with or without its date, fraction and offset.
+  // A time in the format that the layout gives, as in %time{HH:mm:ss}. With no format, it's an
+  // ISO 8601 time, with or without its date, fraction and offset.
   | time
 
 // Nothing in a free-text value says where it ends, so what follows it in the layout has to.

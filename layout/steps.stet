@@ -1,4 +1,5 @@
 // A compiled layout is a list of steps, which a line has to satisfy from left to right.
+import ../times/formats { TimeFormat }
 import ./errors { LayoutError }
 import ./field_types { FieldType }
 import ./widths { Width }
@@ -13,6 +14,7 @@ pub data Field {
   name: Text,
   type: FieldType,
   width: Width = Width {},
+  time_format: TimeFormat = :iso,
   // If the width cuts a `one_of`, its type lists what's written, and this maps each to its choice.
   whole_choices: Map<Text, Text> = Map(),
 }

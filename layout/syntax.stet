@@ -1,5 +1,6 @@
 // Parses a layout string, in the syntax of Logback and Log4j, into steps.
 import scan
+import ../times/formats
 import ./errors { LayoutError }
 import ./field_types { FieldType }
 import ./steps { Field, Step }
@@ -108,6 +109,10 @@ fn Parser.parse_field(edit self, start: Size) {
 
   var field = Field { name, type: @type_of(name), width }
   if width.max is not none { cut_choices(edit field) }
+  if field.type is :time {
+    field.time_format = formats.parse(option) else fail LayoutError.bad_time_format(option)
+  }
+
   @add_field(field, start)
 }
 

@@ -1,7 +1,6 @@
 // Reads one value of a field's type.
-import ../times/iso
 import ../times/times { Time }
-import ./field_types { FieldType }
+import ./steps { Field }
 
 pub type Value = text(Text) | int(Int) | float(F64) | time(Time)
 
@@ -12,39 +11,33 @@ const digits = ascii_set("0123456789")
 const longest_number = 1077
 
 // Returns the size of the longest value that `text` begins with.
-pub fn measure(type: FieldType, text: Str) -> Size? {
-  match type {
+pub fn measure(field: Field, text: Str) -> Size? {
+  match field.type {
     :text | :word | :message => panic("free text has no size of its own")
     :int => measure_number(text, integer_size, number => number.to_int() is not none)
     :float => measure_number(text, float_size, number => number.to_float() is not none)
     :one_of(choices) => measure_choice(choices, text)
-    :time => (try read_time(text)).1
+    :time => (try field.time_format.read(text)).1
   }
 }
 
 // Returns the size of the next longest value that `value` begins with, such as WARN in WARNING.
 // A run of digits is given up whole, since cutting one would turn a number into two others.
-pub fn measure_shorter(type: FieldType, value: Str) -> Size? {
+pub fn measure_shorter(field: Field, value: Str) -> Size? {
   var shorter = value
   last = try shorter.next_back()
-  measure(type, if last.is_digit() { shorter.trim_end_chars(digits) } else { shorter })
+  measure(field, if last.is_digit() { shorter.trim_end_chars(digits) } else { shorter })
 }
 
 // Converts text that is known to be one whole value.
-pub fn convert(type: FieldType, text: Str) -> Value {
-  match type {
-    :text | :word | :message | :one_of(_) => :text(text)
+pub fn convert(field: Field, text: Str) -> Value {
+  match field.type {
+    :text | :word | :message => :text(text)
+    :one_of(_) => :text(field.whole_choices.get(text) else text)
     :int => :int(text.to_int() else panic("an integer that was measured parses"))
     :float => :float(text.to_float() else panic("a number that was measured parses"))
-    :time => :time((read_time(text) else panic("a time that was measured parses")).0)
+    :time => :time((field.time_format.read(text) else panic("a time that was measured parses")).0)
   }
-}
-
-// Returns the time that `text` begins with, and its size.
-fn read_time(text: Str) -> (Time, Size)? {
-  var rest = text
-  found = try iso.eat_time(edit rest)
-  (found, text.size - rest.size)
 }
 
 fn measure_choice(choices: [Text], text: Str) -> Size? {

@@ -22,7 +22,7 @@ pub fn first(field: Field, line: Str, start: Size) -> Cell? {
     :word => first_word(field, line, cell)
     else => {
       limit = if cell.value_start > start { cell.end } else { cell.limit }
-      fit(cell, try values.measure(field.type, line[cell.value_start..limit]))
+      fit(cell, try values.measure(field, line[cell.value_start..limit]))
     }
   }
 }
@@ -30,14 +30,12 @@ pub fn first(field: Field, line: Str, start: Size) -> Cell? {
 // Returns the cell to try if the rest of the line didn't parse after this one.
 pub fn next(field: Field, line: Str, cell: Cell) -> Cell? {
   if field.type.is_free_text() { return grow(field, line, cell) }
-  size = try values.measure_shorter(field.type, line[cell.value_start..cell.value_end])
+  size = try values.measure_shorter(field, line[cell.value_start..cell.value_end])
   fit(try narrowest(field, line, cell.start), size)
 }
 
 pub fn value(field: Field, line: Str, cell: Cell) -> Value {
-  text = line[cell.value_start..cell.value_end]
-  if field.whole_choices.get(text) is some(choice) { return :text(choice) }
-  values.convert(field.type, text)
+  values.convert(field, line[cell.value_start..cell.value_end])
 }
 
 // Returns the cell that has just the field's minimum width, unless the line ends before it does.

@@ -1,5 +1,6 @@
 import loglayout { Time }
 import time
+import zone
 import ./helpers { layout, parsed }
 
 fn time_in(layout_text: Str, line: Str) -> Time? {
@@ -57,4 +58,50 @@ test "a time that's written as RFC 3339 reads back the same" (nanos: Int, offset
   written = time.Timestamp.from_nanos(nanos)
   found = try time_in("%time", written.format_with_offset(offset))
   expect found.moment() == written.moment() and found.offset == offset
+}
+
+fn time_as(format: Str, text: Str) -> Time? { time_in("%time\{{format}}", text) }
+
+// From 2000 to 2099, which is all that a two-digit year can mean.
+type Milliseconds = Int where 946_684_800_000 <= it < 4_102_444_800_000
+
+test "a format reads what strftime writes for it" (milliseconds: Milliseconds) {
+  moment = Moment.from_ms(milliseconds)
+  formats = [
+    ("yyyy-MM-dd'T'HH:mm:ss.SSSXXX", "%FT%T.%3f%:z"),
+    ("dd/MMM/yyyy:HH:mm:ss.SSSSSS Z", "%d/%b/%Y:%T.%6f %z"),
+    ("EEE MMM ppd HH:mm:ss,SSS zzz uuuu", "%a %b %e %T,%3f %Z %Y"),
+    ("EEEE, MMMM d ''yy 'at' h:mm:ss.SSS a", "%A, %B %-d '%y at %-I:%M:%S.%3f %p"),
+    (`"M/d/yy H:m:s,SSS"`, "%-m/%-d/%y %-H:%-M:%-S,%3f"),
+    ("ISO8601", "%F %T,%3f"),
+    ("ISO8601_BASIC", "%Y%m%dT%H%M%S,%3f"),
+    ("DATE", "%d %b %Y %T,%3f"),
+    ("COMPACT", "%Y%m%d%H%M%S%3f"),
+    ("UNIX_MILLIS", "%s%3f"),
+  ]
+
+  for (format, strftime) in formats {
+    expect time_as(format, zone.format(strftime, moment))?.moment(assumed_offset: 0) == moment
+  }
+}
+
+test "a Unix time has to be before the year 10000" {
+  expect time_as("UNIX", "253402300799")?.moment() == try time.parse("9999-12-31T23:59:59Z")
+  expect time_as("UNIX", "253402300800") is none
+}
+
+test "what a format leaves open isn't guessed" {
+  expect time_as("MMM ppd", "Feb 29") == Time { month: 2, day: 29 }
+  expect time_as("hh:mm z", "03:15 CST") == Time { minute: 15 }
+}
+
+test "a time has to fit its format" {
+  expect time_as("MMM d", each("Feb 30", "Fev 3", "February 3")) is none
+  expect time_as("h a", each("0 AM", "13 PM")) is none
+  expect time_as("ss.SSS", each("01.25", "01.2500", "1.250")) is none
+}
+
+test "a format that can't be read is refused" {
+  expect layout(`%time{YYYY-ww}`) fails :bad_time_format("YYYY-ww")
+  expect layout(each(`%time{%H:%M}`, `%time{HH 'h}`, `%time{HHH}`)) fails :bad_time_format(_)
 }

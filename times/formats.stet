@@ -1,0 +1,155 @@
+// The formats that a layout can give a time, as in %time{dd MMM yyyy HH:mm:ss}.
+import scan
+import time
+import ./iso { eat_fraction, eat_number, eat_offset }
+import ./times { Second, Time }
+
+pub type TimeFormat = iso | unix_seconds | unix_milliseconds | pattern(List<Part>)
+
+pub type Part =
+  | fixed(Text)
+  | number(unit: Unit, min_digits: Size, max_digits: Size)
+  | padding
+  | fraction(digits: FractionDigits)
+  | month_name(is_short: Bool)
+  | weekday_name(is_short: Bool)
+  | half_day
+  | offset
+  | zone_name
+
+pub type Unit = year | year_of_century | month | day | hour | hour_of_half_day | minute | second
+pub type FractionDigits = Int where 1 <= it <= 9
+
+const capitals = ascii_set_where(c => c is 'A'..='Z')
+const weekday_names = ["Monday", "Tuesday", "Wednesday", "Thursday", "Friday", "Saturday", "Sunday"]
+
+// Parses one of Log4j's named formats, or a pattern in the letters of Java's DateTimeFormatter.
+pub fn parse(option: Str) -> TimeFormat? {
+  // Logback wants quotes around a pattern that has a comma.
+  text = option.strip_prefix(`"`)?.strip_suffix(`"`) else option
+  match text {
+    "" => :iso
+    "UNIX" => :unix_seconds
+    "UNIX_MILLIS" => :unix_milliseconds
+    "DATE" => parse_pattern("dd MMM yyyy HH:mm:ss,SSS")
+    "COMPACT" => parse_pattern("yyyyMMddHHmmssSSS")
+    "ISO8601_BASIC" => parse_pattern("yyyyMMdd'T'HHmmss,SSS")
+    "ISO8601_BASIC_PERIOD" => parse_pattern("yyyyMMdd'T'HHmmss.SSS")
+    _ if ["ISO8601", "DEFAULT", "ABSOLUTE"].any(family => text.starts_with(family)) => :iso
+    else => parse_pattern(text)
+  }
+}
+
+fn parse_pattern(pattern: Str) -> TimeFormat? {
+  var input = scan.new(pattern), parts = List<Part>(), is_quoted = false
+  while input.next() is some(character) {
+    if character == '\'' and not input.eat("'") {
+      is_quoted = not is_quoted
+    } else if not is_quoted and character is 'a'..='z' | 'A'..='Z' | '%' {
+      parts.push(try part_for(character, 1 + input.eat_chars_while(next => next == character).size))
+    } else {
+      parts.push(:fixed("{character}"))
+    }
+  }
+
+  if is_quoted { none } else { :pattern(parts) }
+}
+
+// A % has no row, so that a strftime pattern such as %H:%M is refused and not read as Java's.
+table part_for(letter: Char, count: Int) -> Part? {
+  'y' or 'u'        | 2     => :number(:year_of_century, 2, 2)
+  'y' or 'u'        | 1..=4 => :number(:year, 4, 4)
+  'M'               | 1..=2 => :number(:month, count, 2)
+  'M'               | 3..=4 => :month_name(count == 3)
+  'd'               | 1..=2 => :number(:day, count, 2)
+  'E'               | 1..=4 => :weekday_name(count < 4)
+  'H'               | 1..=2 => :number(:hour, count, 2)
+  'h'               | 1..=2 => :number(:hour_of_half_day, count, 2)
+  'a'               | 1     => :half_day
+  'm'               | 1..=2 => :number(:minute, count, 2)
+  's'               | 1..=2 => :number(:second, count, 2)
+  'S' or 'n'        | 1..=9 => :fraction(count)
+  'X' or 'x' or 'Z' | 1..=3 => :offset
+  'z'               | 1..=3 => :zone_name
+  'p'               | 2     => :padding
+  _                 | _     => none
+}
+
+// Returns the time that `text` begins with, and its size.
+pub fn TimeFormat.read(self, text: Str) -> (Time, Size)? {
+  var rest = text
+  found = try match self {
+    :iso => iso.eat_time(edit rest)
+    :unix_seconds => time_from_unix((try eat_number(edit rest, 1, 12)) * 1000)
+    :unix_milliseconds => time_from_unix(try eat_number(edit rest, 1, 15))
+    :pattern(parts) => eat_pattern(edit rest, parts)
+  }
+
+  (found, text.size - rest.size)
+}
+
+fn time_from_unix(milliseconds: Int) -> Time? {
+  if milliseconds > time.max_millis { return none }
+  moment = try Moment.checked_from_ms(milliseconds)
+  time.Date { year, month, day } = time.date(moment)
+  time.TimeOfDay { hour, minute, second, ms } = time.time_of_day(moment)
+  Time { year, month, day, hour, minute, second, nanosecond: ms * 1_000_000, offset: 0 }
+}
+
+fn eat_pattern(edit rest: Str, parts: [Part]) -> Time? {
+  var found = Time {}, hour_of_half_day: Int? = none, half_day: Int? = none
+  for part in parts {
+    match part {
+      :fixed(text) => rest = try rest.strip_prefix(text)
+      :number(unit, min_digits, max_digits) => {
+        number = try eat_number(edit rest, min_digits, max_digits)
+        match unit {
+          :year => found.year = try time.Year.of(number)
+          :year_of_century => found.year = try time.Year.of(2000 + number)
+          :month => found.month = try time.Month.of(number)
+          :day => found.day = try time.Day.of(number)
+          :hour => found.hour = try time.Hour.of(number)
+          :hour_of_half_day => if 1 <= number <= 12 {
+            hour_of_half_day = number % 12
+          } else {
+            return none
+          }
+          :minute => found.minute = try time.MinuteOrSecond.of(number)
+          :second => found.second = try Second.of(number)
+        }
+      }
+      :padding => rest = rest.trim_prefix(" ")
+      :fraction(digits) => found.nanosecond = try eat_fraction(edit rest, digits, digits)
+      :month_name(is_short) => found.month = 1 + try eat_name(edit rest, time.month_names, is_short)
+      :weekday_name(is_short) => _ = try eat_name(edit rest, weekday_names, is_short)
+      :half_day => half_day = try eat_name(edit rest, ["AM", "PM"], is_short: false)
+      :offset => found.offset = try eat_offset(edit rest)
+      :zone_name => if (try eat_zone_name(edit rest)) is "UTC" | "GMT" | "Z" { found.offset = 0 }
+    }
+  }
+
+  // With no AM or PM, an hour from 1 to 12 doesn't say which hour it was.
+  if hour_of_half_day is some(hour) and half_day is some(half) { found.hour = hour + 12 * half }
+  if found.is_on_calendar() { found } else { none }
+}
+
+// Returns the position of the name that `rest` begins with, in upper or lower case.
+fn eat_name(edit rest: Str, names: [Str], is_short: Bool) -> Int? {
+  for position, name in names {
+    written = if is_short { name.first_bytes(3) } else { name }
+    if rest.bytes.starts_with_no_case_ascii(written) {
+      rest = rest[written.size..]
+      return position
+    }
+  }
+
+  none
+}
+
+// An abbreviation such as CST stands for several zones, so only those of UTC give an offset.
+fn eat_zone_name(edit rest: Str) -> Str? {
+  longest_abbreviation = 5
+  name = rest[..rest.bytes.first_items(longest_abbreviation).skip(0, capitals)]
+  rest = rest[name.size..]
+  if name.is_empty() { none } else { name }
+}
