@@ -8,7 +8,8 @@ import ./layout/steps { Step, check_separated }
 import ./layout/syntax
 import ./layout/values
 import ./reading/entries
-import ./reading/matching { Match }
+import ./reading/matching
+import ./reading/messages
 import ./times/times
 
 pub type Nanosecond = times.Nanosecond
@@ -24,14 +25,14 @@ pub type NamedValue = matching.NamedValue
 pub type Value = values.Value
 pub type Time = times.Time
 
-pub type Layout { steps: List<Step>, message_step: Int? }
+pub type Layout { steps: List<Step>, has_message: Bool }
 
 // Compiles a layout such as "%time [%thread] %-5level %name - %message". Each field but the message
 // needs a type, and `types` may also name fields that this layout doesn't have.
 pub fn compile(layout: Str, types: [(Str, FieldType)]) -> Layout fails LayoutError {
   parsed = syntax.parse(layout, types)
   check_separated(parsed)
-  Layout { message_step: parsed.find_where(step => step.is_message()), steps: parsed }
+  Layout { has_message: parsed.any(step => step.is_message()), steps: parsed }
 }
 
 // Reads a whole log, whose lines end with LF or CR LF.
@@ -46,15 +47,35 @@ pub fn Layout.read(self, log: Str) -> List<Item> {
 }
 
 // Reads one line, without its line ending, as a whole entry.
-pub fn Layout.parse_line(self, line: Str) -> Entry? { @begin_entry(line, 1) }
+pub fn Layout.parse_line(self, line: Str) -> Entry? { @finish_entry(try @begin_entry(line, 1)) }
 
-fn Layout.begin_entry(self, line: Str, line_number: Int) -> Entry? {
-  Match { fields, message } = try matching.match_start(@steps, line)
-  Entry { line_number, lines: [line], fields, message }
+// An entry whose message may still grow.
+type OpenEntry {
+  line_number: Int,
+  lines: List<Text>,
+  leading_fields: List<NamedValue>,
+  message_place: matching.Place,
+}
+
+fn Layout.begin_entry(self, line: Str, line_number: Int) -> OpenEntry? {
+  (leading_fields, message_place) = try matching.match_start(@steps, line)
+  OpenEntry { line_number, lines: [line], leading_fields, message_place }
+}
+
+fn Layout.finish_entry(self, take open: OpenEntry) -> Entry {
+  OpenEntry { line_number, lines, leading_fields, message_place } = take open
+  text = lines.join("\n")
+  message = messages.parse(@steps[message_place.step..], text[message_place.at..])
+  Entry {
+    line_number,
+    lines,
+    fields: leading_fields + message.trailing_fields,
+    message: message.text,
+  }
 }
 
 // Reads a log a line at a time, and holds only the entry that may still grow.
-pub type Reader { layout: Layout, lines_read: Int = 0, open_entry: Entry? = none }
+pub type Reader { layout: Layout, lines_read: Int = 0, open_entry: OpenEntry? = none }
 
 pub fn Reader.new(take layout: Layout) -> Reader { Reader { layout } }
 
@@ -63,7 +84,7 @@ pub fn Reader.new(take layout: Layout) -> Reader { Reader { layout } }
 pub fn Reader.push(edit self, line: Str) -> Item? {
   @lines_read += 1
   if @layout.begin_entry(line, @lines_read) is some(entry) {
-    if @layout.message_step is none { return :entry(entry) }
+    if not @layout.has_message { return :entry(@layout.finish_entry(entry)) }
     previous = @flush()
     @open_entry = entry
     return previous
@@ -71,10 +92,9 @@ pub fn Reader.push(edit self, line: Str) -> Item? {
 
   edit entry = @open_entry else return :unmatched(Line { number: @lines_read, text: line })
   entry.lines.push(line)
-  entry.message.add("\n{line}")
   none
 }
 
 // Returns the entry that was waiting for more lines. If more of its lines do come, they're
 // unmatched.
-pub fn Reader.flush(edit self) -> Item? { :entry(try @open_entry.take()) }
+pub fn Reader.flush(edit self) -> Item? { :entry(@layout.finish_entry(try @open_entry.take())) }

@@ -3,26 +3,53 @@
 // This is a backtracking search that never tries the same step at the same byte twice, so its time
 // grows in proportion to the line's length, however many free-text fields the layout has.
 import bitset { BitSet }
-import ../layout/steps { Field, Step }
+import ../layout/steps { Field, Step, opening_fields }
 import ../layout/values { Value }
 import ./cells { Cell }
 
 pub data NamedValue { name: Text, value: Value }
 
-// The fields that were found in a line, and what they leave of it for the message.
-pub data Match { fields: List<NamedValue>, message: Str }
+// The next step to match, and the byte to match it at.
+pub data Place { step: Size, at: Size }
 
-// Matches the steps up to the message. If they have no message, they have to take the whole line.
-pub fn match_start(steps: [Step], line: Str) -> Match? {
-  from line
-
+// Matches the steps up to the message, and returns their fields and the message's place. If the
+// steps come to no message, they have to take the whole line.
+pub fn match_start(steps: [Step], line: Str) -> (List<NamedValue>, Place)? {
   var search = Search { steps, line }
   end = try search.run(0)
-  Match { fields: search.fields(), message: line[end..] }
+  (search.fields(), end)
 }
 
-// The next step to match, and the byte to match it at.
-type Place { step: Size, at: Size }
+// Matches the steps that follow a message against the end of a line, and returns their fields and
+// the byte where they begin. Each optional part is taken if it can be, from left to right.
+pub fn match_end(steps: [Step], line: Str) -> (List<NamedValue>, Size)? {
+  var required = BitSet()
+  var best = try find_ending(steps, line, required)
+  for index, step in steps {
+    if step is not :optional(_) { continue }
+    required.add(index)
+    if find_ending(steps, line, required) is some(found) {
+      best = found
+    } else {
+      required.remove(index)
+    }
+  }
+
+  best
+}
+
+// Fixed text ends the message at its last occurrence that works, since a message may well contain
+// it. A field that touches the message begins as early as it can, so that 125 isn't read as 5.
+fn find_ending(steps: [Step], line: Str, required: BitSet) -> (List<NamedValue>, Size)? {
+  is_from_right = opening_fields(steps).is_empty()
+  var search = Search { steps, line, required }
+  for distance in 0..=line.size {
+    start = if is_from_right { line.size - distance } else { distance }
+    if line.is_boundary(start) and search.run(start) is not none { return (search.fields(), start) }
+  }
+
+  none
+}
 
 // A step on the current path that might be matched another way.
 type Choice = field(step: Size, cell: Cell) | optional(without: Place)
@@ -30,6 +57,8 @@ type Choice = field(step: Size, cell: Cell) | optional(without: Place)
 type Search {
   steps: [Step],
   line: Str,
+  // The optional steps that may not be left out.
+  required: BitSet = BitSet(),
   path: List<Choice> = [],
   // The places where a choice has been made.
   entered: BitSet = BitSet(),
@@ -38,10 +67,10 @@ type Search {
 }
 
 // Returns where the match ends, and leaves its choices in `path`.
-fn Search.run(edit self, start: Size) -> Size? {
+fn Search.run(edit self, start: Size) -> Place? {
   var place = Place { step: 0, at: start }
   while not @is_goal(place) { place = try (@advance(place) else @backtrack()) }
-  place.at
+  place
 }
 
 fn Search.is_goal(self, place: Place) -> Bool {
@@ -64,7 +93,8 @@ fn Search.advance(edit self, place: Place) -> Place? {
     }
     :optional(size) => {
       if not @entered.add(@key(place)) { return none }
-      @path.push(:optional(Place { ..place, step: place.step + 1 + size }))
+      without = Place { ..place, step: place.step + 1 + size }
+      if not @required.has(place.step) { @path.push(:optional(without)) }
       place.at
     }
   }

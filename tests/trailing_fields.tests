@@ -1,0 +1,49 @@
+import ./helpers { parsed, read_log }
+
+test "fields may follow the message" {
+  expect parsed("%level %msg (%file:%line)%n", "INFO up (app.c:12)")
+    == "level=INFO|file=app.c|line=12|up"
+}
+
+test "a message may contain the fixed text that follows it" {
+  expect parsed("%msg [%thread]", "got [é] here [pool 1]") == "thread=pool 1|got [é] here"
+  expect parsed("%msg [%user] [%thread]", "x [1] [2] [3]") == "user=2|thread=3|x [1]"
+}
+
+test "a number that touches the message is read whole" {
+  expect parsed("%msg%took", "took-12.5") == "took=-12.5|took"
+}
+
+test "optional trailing fields are taken when they're there" {
+  text = `%msg%?{ [%user]}%?{ <%pid>}`
+  expect parsed(text, "up [ann] <7>") == "user=ann|pid=7|up"
+  expect parsed(text, "up <7>") == "pid=7|up"
+  expect parsed(text, "up <x>") == "up <x>"
+  expect parsed(`%msg %?{pid %pid }line %line`, "up pid 7 line 8") == "pid=7|line=8|up"
+}
+
+test "trailing fields are on the message's last line" {
+  expect read_log("%level %msg (%file:%line)", "INFO see (a.c:1)\nand more (b.c:2)")
+    == ["1 level=INFO|file=b.c|line=2|see (a.c:1)\nand more"]
+}
+
+test "lines after the trailing fields still join the message" {
+  text = each("%level %msg <%pid>", `%level %msg%?{ <%pid>}`)
+  expect read_log(text, "ERROR a\nb <7>\n\tat main\n\n")
+    == ["1 level=ERROR|pid=7|a\nb\n\tat main\n"]
+}
+
+test "an entry that was cut off has no trailing fields" {
+  expect read_log("%level %msg <%pid>", "INFO a <7\nINFO b <8>")
+    == ["1 level=INFO|a <7", "2 level=INFO|pid=8|b"]
+}
+
+test "fields aren't read twice when the message was left out" {
+  expect read_log(`%level%?{: %msg} <%pid>`, "INFO <7>\nx <8>") == ["1 level=INFO|pid=7|\nx <8>"]
+}
+
+test "a message loses its padding" {
+  expect parsed("%-6msg <%pid>", "up     <7>") == "pid=7|up"
+  expect parsed("%-2msg <%pid>", "up  <7>") == "pid=7|up "
+  expect read_log("%level %6msg", "INFO     up\n at main") == ["1 level=INFO|up\n at main"]
+}
