@@ -10,6 +10,7 @@ import ./layout/values
 import ./reading/entries
 import ./reading/matching
 import ./reading/messages
+import ./reading/pairs
 import ./times/times
 
 pub type Nanosecond = times.Nanosecond
@@ -22,17 +23,20 @@ pub type Item = entries.Item
 pub type Line = entries.Line
 pub type Entry = entries.Entry
 pub type NamedValue = matching.NamedValue
+pub type Pair = pairs.Pair
 pub type Value = values.Value
 pub type Time = times.Time
 
-pub type Layout { steps: List<Step>, has_message: Bool }
+pub type Layout { steps: List<Step>, has_message: Bool, split_pairs: Bool }
 
 // Compiles a layout such as "%time [%thread] %-5level %name - %message". Each field but the message
-// needs a type, and `types` may also name fields that this layout doesn't have.
-pub fn compile(layout: Str, types: [(Str, FieldType)]) -> Layout fails LayoutError {
+// needs a type, and `types` may also name fields that this layout doesn't have. With
+// `split_pairs`, the key=value pairs that end a message are moved to the entry's `pairs`.
+pub fn compile(layout: Str, types: [(Str, FieldType)], split_pairs: Bool = false) -> Layout
+    fails LayoutError {
   parsed = syntax.parse(layout, types)
   check_separated(parsed)
-  Layout { has_message: parsed.any(step => step.is_message()), steps: parsed }
+  Layout { has_message: parsed.any(step => step.is_message()), steps: parsed, split_pairs }
 }
 
 // Reads a whole log, whose lines end with LF or CR LF.
@@ -65,12 +69,13 @@ fn Layout.begin_entry(self, line: Str, line_number: Int) -> OpenEntry? {
 fn Layout.finish_entry(self, take open: OpenEntry) -> Entry {
   OpenEntry { line_number, lines, leading_fields, message_place } = take open
   text = lines.join("\n")
-  message = messages.parse(@steps[message_place.step..], text[message_place.at..])
+  message = messages.parse(@steps[message_place.step..], text[message_place.at..], @split_pairs)
   Entry {
     line_number,
     lines,
     fields: leading_fields + message.trailing_fields,
     message: message.text,
+    pairs: message.pairs,
   }
 }
 

@@ -2,6 +2,7 @@
 import ../layout/values { Value }
 import ../times/times { Time }
 import ./matching { NamedValue }
+import ./pairs { Pair }
 
 pub type Item = entry(Entry) | unmatched(Line)
 
@@ -17,6 +18,8 @@ pub data Entry {
   fields: List<NamedValue>,
   // The message, with "\n" between its lines. It's empty if the layout has none.
   message: Text,
+  // The key=value pairs that were split from the message, in order and with any repeats.
+  pairs: List<Pair>,
 }
 
 // Returns the value of the first field that has this name.
@@ -43,4 +46,11 @@ pub fn Entry.float(self, name: Str) -> F64? {
 
 pub fn Entry.time(self, name: Str) -> Time? {
   if @get(name) is some(:time(time)) { time } else { none }
+}
+
+// Returns the value of the first pair that has this key.
+pub fn Entry.pair(self, key: Str) -> Str? {
+  from self
+
+  (try @pairs.first_where(pair => pair.key == key)).value
 }

@@ -2,14 +2,21 @@
 import ../layout/steps { Step }
 import ../layout/widths { Width }
 import ./matching { NamedValue }
+import ./pairs { Pair }
 
-pub data Message { text: Text, trailing_fields: List<NamedValue> = [] }
+pub data Message { text: Text, trailing_fields: List<NamedValue> = [], pairs: List<Pair> = [] }
 
 // `steps` begins with the message's own step, or is empty if the entry's first line had no message.
-pub fn parse(steps: [Step], text: Str) -> Message {
+pub fn parse(steps: [Step], text: Str, split_pairs: Bool) -> Message {
   [:field(field), ..] = steps else return Message { text }
   Parts { message, trailing_fields, later_lines } = split_trailing_fields(text, steps[1..])
-  Message { text: without_padding(message, field.width) + later_lines, trailing_fields }
+  unpadded = without_padding(message, field.width)
+  if not split_pairs {
+    return Message { text: unpadded + later_lines, trailing_fields }
+  }
+
+  (kept, found) = pairs.split(unpadded)
+  Message { text: kept + later_lines, trailing_fields, pairs: found }
 }
 
 type Parts {
