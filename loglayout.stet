@@ -13,10 +13,6 @@ import ./reading/messages
 import ./reading/pairs
 import ./times/times
 
-pub type Nanosecond = times.Nanosecond
-
-pub type Second = times.Second
-
 pub type FieldType = field_types.FieldType
 pub type LayoutError = errors.LayoutError
 pub type Item = entries.Item
@@ -26,6 +22,8 @@ pub type NamedValue = matching.NamedValue
 pub type Pair = pairs.Pair
 pub type Value = values.Value
 pub type Time = times.Time
+pub type Second = times.Second
+pub type Nanosecond = times.Nanosecond
 
 pub type Layout { steps: List<Step>, has_message: Bool, split_pairs: Bool }
 

@@ -16,6 +16,10 @@ pub type FieldType =
   // A time in the format that the layout gives, as in %time{HH:mm:ss}. With no format, it's an
   // ISO 8601 time, with or without its date, fraction and offset.
   | time
+  // A type of the caller's own, whose value is its text. The function is given the rest of the
+  // line, and returns how many bytes of it the value takes, or none if it doesn't begin with one. A
+  // size that's past the end or inside a character is a bug in that function, and panics.
+  | custom(fn(Str) -> Size?)
 
 // Nothing in a free-text value says where it ends, so what follows it in the layout has to.
 pub fn FieldType.is_free_text(self) -> Bool { self is :text | :word | :message }

@@ -18,12 +18,19 @@ pub fn measure(field: Field, text: Str) -> Size? {
     :float => measure_number(text, float_size, number => number.to_float() is not none)
     :one_of(choices) => measure_choice(choices, text)
     :time => (try field.time_format.read(text)).1
+    :custom(size_of) => {
+      size = try size_of(text)
+      if not text.is_boundary(size) { panic("a custom field type returned an impossible size") }
+      size
+    }
   }
 }
 
 // Returns the size of the next longest value that `value` begins with, such as WARN in WARNING.
 // A run of digits is given up whole, since cutting one would turn a number into two others.
 pub fn measure_shorter(field: Field, value: Str) -> Size? {
+  if field.type is :custom(_) { return none }
+
   var shorter = value
   last = try shorter.next_back()
   measure(field, if last.is_digit() { shorter.trim_end_chars(digits) } else { shorter })
@@ -32,7 +39,7 @@ pub fn measure_shorter(field: Field, value: Str) -> Size? {
 // Converts text that is known to be one whole value.
 pub fn convert(field: Field, text: Str) -> Value {
   match field.type {
-    :text | :word | :message => :text(text)
+    :text | :word | :message | :custom(_) => :text(text)
     :one_of(_) => :text(field.whole_choices.get(text) else text)
     :int => :int(text.to_int() else panic("an integer that was measured parses"))
     :float => :float(text.to_float() else panic("a number that was measured parses"))

@@ -1,3 +1,4 @@
+import loglayout
 import ./helpers { layout, parsed }
 
 test "each field comes back with its type" {
@@ -43,4 +44,19 @@ test "a layout with no message has to take the whole line" {
 
 test "many free-text fields don't multiply the work on a line that fails" {
   expect parsed("%user:%name:%thread:%file:%user!", ":".repeat(20_000)) is none
+}
+
+fn hex_id(text: Str, size: Size) -> Size? {
+  if (try text.bytes.slice(0, size)).all(byte => byte.to_digit(16) is not none) {
+    size
+  } else {
+    none
+  }
+}
+
+test "a type of the caller's own says where its field ends" {
+  traced = loglayout.compile("%trace%msg", [("trace", :custom(hex_id(_, 4)))])
+  entry = try traced.parse_line("c0deadded")
+  expect entry.text("trace") == "c0de" and entry.message == "added"
+  expect traced.parse_line("cold start") is none
 }
