@@ -39,8 +39,31 @@ pub fn compile(layout: Str, types: [(Str, FieldType)], split_pairs: Bool = false
 
 // Reads a whole log, whose lines end with LF or CR LF.
 pub fn Layout.read(self, log: Str) -> List<Item> {
+  // Each line is in exactly one item, in order and under its own number.
+  claim all_lines(result) == log.lines()
+  claim is_numbered(result)
+
+  // An entry begins at each line whose leading fields parse, and at no other.
+  claim every item in result { @is_grouped(item) }
+
+  // Once there's a message to join, no line is unmatched.
+  claim if @has_message {
+    every at in 1..result.size { result[at] is :entry(_) or result[at - 1] is :unmatched(_) }
+  }
+
+  lines = log.lines()
   var reader = Reader(self), items = List<Item>()
-  for line in log.lines() {
+  for at, line in lines {
+    invariant identical(reader.layout, self) and reader.lines_read == at
+    invariant all_lines(items) + reader.held_lines() == lines[..at]
+    invariant is_numbered(items)
+    invariant every item in items { @is_grouped(item) }
+    invariant if @has_message {
+      every i in 1..items.size { items[i] is :entry(_) or items[i - 1] is :unmatched(_) }
+    }
+
+    invariant if @has_message and reader.open_entry is none { items.last() is not some(:entry(_)) }
+
     if reader.push(line) is some(item) { items.push(item) }
   }
 
@@ -65,6 +88,8 @@ fn Layout.begin_entry(self, line: Str, line_number: Int) -> OpenEntry? {
 }
 
 fn Layout.finish_entry(self, take open: OpenEntry) -> Entry {
+  claim result.lines == old open.lines and result.line_number == old open.line_number
+
   OpenEntry { line_number, lines, leading_fields, message_place } = take open
   text = lines.join("\n")
   message = messages.parse(@steps[message_place.step..], text[message_place.at..], @split_pairs)
@@ -79,18 +104,32 @@ fn Layout.finish_entry(self, take open: OpenEntry) -> Entry {
 
 // Reads a log a line at a time, and holds only the entry that may still grow.
 pub type Reader { layout: Layout, lines_read: Int = 0, open_entry: OpenEntry? = none }
+  claim if @open_entry is some(entry) {
+    @layout.has_message
+      and @layout.is_one_entry(entry.lines)
+      and entry.line_number + entry.lines.size == @lines_read + 1
+  }
 
 pub fn Reader.new(take layout: Layout) -> Reader { Reader { layout } }
 
 // Takes the next line, without its line ending, and returns the item that this completes. An entry
 // with a message is complete only once the next one begins, so call `flush` after the last line.
 pub fn Reader.push(edit self, line: Str) -> Item? {
+  spec held = (old self).held_lines()
+
+  claim identical(@layout, old @layout) and @lines_read == old @lines_read + 1
+  claim if result is some(item) {
+    lines_of(item) + @held_lines() == held + [line]
+      and number_of(item) == @lines_read - held.size
+      and @layout.is_grouped(item)
+  } else {
+    @held_lines() == held + [line]
+  }
+
   @lines_read += 1
   if @layout.begin_entry(line, @lines_read) is some(entry) {
-    if not @layout.has_message { return :entry(@layout.finish_entry(entry)) }
-    previous = @flush()
-    @open_entry = entry
-    return previous
+    complete = if @layout.has_message { try replace(edit @open_entry, entry) } else { entry }
+    return :entry(@layout.finish_entry(complete))
   }
 
   edit entry = @open_entry else return :unmatched(Line { number: @lines_read, text: line })
@@ -101,3 +140,49 @@ pub fn Reader.push(edit self, line: Str) -> Item? {
 // Returns the entry that was waiting for more lines. If more of its lines do come, they're
 // unmatched.
 pub fn Reader.flush(edit self) -> Item? { :entry(@layout.finish_entry(try @open_entry.take())) }
+
+// The claims above are written in terms of these definitions.
+
+spec fn lines_of(item: Item) -> [Text] {
+  match item {
+    :entry(entry) => entry.lines
+    :unmatched(line) => [line.text]
+  }
+}
+
+spec fn number_of(item: Item) -> Int {
+  match item {
+    :entry(entry) => entry.line_number
+    :unmatched(line) => line.number
+  }
+}
+
+spec fn all_lines(items: [Item]) -> [Text] {
+  last = items.last() else return []
+  all_lines(items[..items.size - 1]) + lines_of(last)
+}
+
+spec fn is_numbered(items: [Item]) -> Bool {
+  last = items.last() else return true
+  earlier = items[..items.size - 1]
+  is_numbered(earlier) and number_of(last) == all_lines(earlier).size + 1
+}
+
+spec fn Layout.is_grouped(self, item: Item) -> Bool {
+  match item {
+    :entry(entry) => @is_one_entry(entry.lines) and (@has_message or entry.lines.size == 1)
+    :unmatched(line) => not @leading_fields_parse(line.text)
+  }
+}
+
+spec fn Layout.is_one_entry(self, lines: [Text]) -> Bool {
+  lines.size > 0 and every at, line in lines { @leading_fields_parse(line) == (at == 0) }
+}
+
+spec fn Layout.leading_fields_parse(self, line: Str) -> Bool {
+  matching.match_start(@steps, line) is not none
+}
+
+spec fn Reader.held_lines(self) -> [Text] {
+  if @open_entry is some(entry) { entry.lines } else { [] }
+}
