@@ -4,7 +4,7 @@ pub module
 
 import ./layout/errors
 import ./layout/field_types
-import ./layout/steps { Step, check_separated }
+import ./layout/steps { Step, check_separated, is_separated }
 import ./layout/syntax
 import ./layout/values
 import ./reading/entries
@@ -32,6 +32,8 @@ pub type Layout { steps: List<Step>, has_message: Bool, split_pairs: Bool }
 // `split_pairs`, the key=value pairs that end a message are moved to the entry's `pairs`.
 pub fn compile(layout: Str, types: [(Str, FieldType)], split_pairs: Bool = false) -> Layout
     fails LayoutError {
+  claim if succeeds { is_separated(result.steps) }
+
   parsed = syntax.parse(layout, types)
   check_separated(parsed)
   Layout { has_message: parsed.any(step => step.is_message()), steps: parsed, split_pairs }

@@ -24,22 +24,32 @@ pub fn Step.is_message(self) -> Bool { self is :field(field) and field.type is :
 // Fails if a free-text field can come straight after another, since no line could show where the
 // first one ends.
 pub fn check_separated(steps: [Step]) {
+  claim succeeds == is_separated(steps)
+
   for at, step in steps {
+    invariant every earlier in 0..at { is_separated_at(steps, earlier) }
+
     :field(first) = step else continue
     if not first.type.is_free_text() { continue }
-    if opening_fields(steps[at + 1..]).first_where(next => next.type.is_free_text())
-        is some(second) {
+    followers = opening_fields(steps, at + 1)
+    if followers.first_where(next => next.type.is_free_text()) is some(second) {
       fail LayoutError.adjacent_free_text(first.name, second.name)
     }
   }
 }
 
-// Returns the fields that these steps can begin with, as their optional parts come and go.
-pub fn opening_fields(steps: [Step]) -> List<Field> {
-  var fields = List<Field>(), reached = Set.of([0])
-  for at, step in steps {
+// Returns the fields that can come first from `start` on, as optional parts come and go.
+pub fn opening_fields(steps: [Step], start: Size) -> List<Field> {
+  claim result.any(field => is_free(field)) == can_open_with_free_text(steps, start)
+
+  var fields = List<Field>(), reached = Set<Int>.of([start])
+  for at in start..steps.size {
+    invariant can_open_with_free_text(steps, start)
+      == (fields.any(field => is_free(field))
+        or any later in reached { later >= at and can_open_with_free_text(steps, later) })
+
     if not reached.has(at) { continue }
-    match step {
+    match steps[at] {
       :literal(_) => {}
       :field(field) => fields.push(field)
       :optional(size) => reached.extend([at + 1, at + 1 + size])
@@ -48,3 +58,25 @@ pub fn opening_fields(steps: [Step]) -> List<Field> {
 
   fields
 }
+
+pub spec fn is_separated(steps: [Step]) -> Bool {
+  every at in 0..steps.size { is_separated_at(steps, at) }
+}
+
+spec fn is_separated_at(steps: [Step], at: Int) -> Bool {
+  not (steps.get(at) is some(:field(field))
+    and is_free(field)
+    and can_open_with_free_text(steps, at + 1))
+}
+
+spec fn can_open_with_free_text(steps: [Step], at: Int) -> Bool {
+  if at < 0 or at >= steps.size { return false }
+  match steps[at] {
+    :literal(_) => false
+    :field(field) => is_free(field)
+    :optional(size) =>
+      can_open_with_free_text(steps, at + 1) or can_open_with_free_text(steps, at + 1 + size)
+  }
+}
+
+spec fn is_free(field: Field) -> Bool { field.type is :text | :word | :message }

@@ -41,7 +41,7 @@ pub fn match_end(steps: [Step], line: Str) -> (List<NamedValue>, Size)? {
 // Fixed text ends the message at its last occurrence that works, since a message may well contain
 // it. A field that touches the message begins as early as it can, so that 125 isn't read as 5.
 fn find_ending(steps: [Step], line: Str, required: BitSet) -> (List<NamedValue>, Size)? {
-  is_from_right = opening_fields(steps).is_empty()
+  is_from_right = opening_fields(steps, 0).is_empty()
   var search = Search { steps, line, required }
   for distance in 0..=line.size {
     start = if is_from_right { line.size - distance } else { distance }
