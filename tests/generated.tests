@@ -1,0 +1,118 @@
+// Writes logs as a logger would, and reads them back. Also tries input that no logger would write.
+import loglayout { Item, Reader }
+import zone
+import ./helpers { layout, types }
+
+type Level = info | warn | warning | error
+
+data Event { seconds: u32, thread: Text, level: Level, pid: Int?, took: F64, message: List<Text> }
+
+fn one_line(text: Str) -> Text { text.replace("\n", "").replace("\r", "") }
+
+// Padding would hide a space at the end of the thread's name.
+fn Event.thread_name(self) -> Text { one_line(@thread).trim_end_chars(" ") }
+
+fn Event.message_text(self) -> Text { @message.map(line => one_line(line)).join("\n") }
+
+fn Event.written(self) -> Text {
+  time = zone.format("%F %T,%3f", Moment.from_seconds(@seconds))
+  pid = if @pid is some(number) { "{"{number}".pad_start(5)} " } else { "" }
+  level = @level.name.upper_ascii().pad_end(5)
+  "{time} [{@thread_name().pad_end(6)}] {level} {pid}- {@message_text()} ({@took}s)\n"
+}
+
+test "what a logger wrote is read back" (generated: List<Event>) {
+  events = generated.filter(event => event.took.is_finite())
+  log = events.map(event => event.written()).join("")
+  items = layout(`%time [%-6thread] %-5level %?{%5pid }- %msg (%took{}s)%n`).read(log)
+  expect items.size == events.size
+  for at, event in events {
+    :entry(entry) = items[at] else panic("a line is unmatched")
+    expect entry.time("time")?.moment(assumed_offset: 0) == Moment.from_seconds(event.seconds)
+    expect entry.text("thread") == event.thread_name()
+    expect entry.text("level") == event.level.name.upper_ascii()
+    expect entry.int("pid") == event.pid and entry.float("took") == event.took
+    expect entry.message == event.message_text()
+  }
+}
+
+const layout_pieces = [
+  "%msg",
+  "%-4msg",
+  "%user",
+  "%3.5name",
+  "%-4pid",
+  "%took",
+  "%.5level",
+  "%time",
+  `%time{MMM d}`,
+  `%time{UNIX}`,
+  `%?{`,
+  "}",
+  " ",
+  " ",
+  "é",
+  ":",
+  "%",
+  `\`,
+]
+
+const log_pieces = [
+  "\n",
+  "\n",
+  "\r",
+  " ",
+  " ",
+  "é",
+  ":",
+  "7",
+  "-",
+  ".",
+  "INFO",
+  "09:30:00",
+  "Jan ",
+  "k=",
+  `"`,
+  `\`,
+]
+
+fn pick(pieces: [Str], picks: [u8]) -> Text {
+  picks.map(pick => pieces[Int(pick) % pieces.size]).join("")
+}
+
+test "any log is read the same whole or a line at a time" (
+  layout_picks: List<u8>,
+  log_picks: List<u8>,
+  noise: Text,
+) {
+  compiled = loglayout.compile(
+    pick(layout_pieces, layout_picks),
+    types,
+    split_pairs: true,
+  ) catch _ {
+    return
+  }
+
+  log = pick(log_pieces, log_picks) + noise
+
+  var reader = Reader(compiled), items = List<Item>()
+  for line in log.lines() {
+    if reader.push(line) is some(item) { items.push(item) }
+  }
+
+  if reader.flush() is some(item) { items.push(item) }
+  expect items == compiled.read(log)
+}
+
+test "any text is compiled or refused, and doesn't panic" (text: Text) {
+  for attempt in [text, "%{text}", "%time\{{text}}"] {
+    _ = layout(attempt) catch _ { continue }
+  }
+}
+
+test "hostile lines take time in proportion to their length" {
+  layout_text =
+    each("%user%took! %msg", "%-3user:%3name:%.9thread! %msg", `%msg %user%?{ %thread}!`, "%msg")
+  line = each("0", ":", " ", `k="a `).repeat(20_000)
+  expect loglayout.compile(layout_text, types, split_pairs: true).read(line).size == 1
+}
