@@ -94,9 +94,8 @@ fn Parser.parse_field(edit self, start: Size) {
   width = @parse_width() else fail LayoutError.bad_width(start)
   word = @input.eat_while(name_characters)
   if word.is_empty() { fail LayoutError.missing_name(start) }
-  option = @parse_options()
 
-  var name = word
+  var name = word, option = @parse_options()
   if not @types.has(word) {
     if word == "n" { return @add_literal('\n', start) }
 
@@ -104,7 +103,9 @@ fn Parser.parse_field(edit self, start: Size) {
     if @has_line_ended and stack_trace_names.has(word) { return }
 
     // %X{user:-nobody} is the field "user".
-    if context_names.has(word) and not option.is_empty() { name = option.cut_text(":-").0 }
+    if context_names.has(word) and not option.is_empty() {
+      (name, option) = (option.cut_text(":-").0, "")
+    }
   }
 
   var field = Field { name, type: @type_of(name), width }

@@ -56,3 +56,7 @@ test "an optional part counts its steps, and keeps its fixed text to itself" {
 test "other braces are fixed text" {
   expect parsed(`%?{{a}\}}}{`) == [:optional(1), :literal(`{a}}`), :literal(`}{`)]
 }
+
+test "a context key isn't taken for a time's format" {
+  expect parse(`%X{started}`, [("started", :time)]) == [field("started", :time)]
+}
