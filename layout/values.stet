@@ -4,6 +4,17 @@ import ./steps { Field }
 
 pub type Value = text(Text) | int(Int) | float(F64) | time(Time)
 
+pub Value is Shown {
+  fn text(self) -> Text {
+    match self {
+      :text(text) => text
+      :int(number) => "{number}"
+      :float(number) => "{number}"
+      :time(time) => "{time}"
+    }
+  }
+}
+
 const digits = ascii_set("0123456789")
 
 // An F64 that's written out exactly takes at most this many bytes. Looking no further keeps a line

@@ -16,14 +16,7 @@ pub fn layout(text: Str) -> Layout { loglayout.compile(text, types) }
 
 // Writes an entry as in "level=INFO|pid=7|the message".
 pub fn summary(entry: Entry) -> Text {
-  fields = entry.fields.map(field => match field.value {
-    :text(text) => "{field.name}={text}|"
-    :int(number) => "{field.name}={number}|"
-    :float(number) => "{field.name}={number}|"
-    :time(_) => "{field.name}|"
-  })
-
-  fields.join("") + entry.message
+  entry.fields.map(field => "{field.name}={field.value}|").join("") + entry.message
 }
 
 pub fn parsed(layout_text: Str, line: Str) -> Text? {

@@ -10,7 +10,7 @@ fn time_in(layout_text: Str, line: Str) -> Time? {
 test "the layout from the specification" {
   line = "2027-01-08 09:30:00,250 [pool 1] INFO  shop.Cart - 2 items - paid"
   expect parsed("%time [%thread] %-5level %name - %message", line)
-    == "time|thread=pool 1|level=INFO|name=shop.Cart|2 items - paid"
+    == "time=2027-01-08T09:30:00.25|thread=pool 1|level=INFO|name=shop.Cart|2 items - paid"
 }
 
 test "a time with an offset is a moment" {
@@ -50,8 +50,8 @@ test "a time has to exist" {
 }
 
 test "a time gives back what only looks like a fraction or an offset" {
-  expect parsed("%time,%pid,%msg", "09:30:00,1234,up") == "time|pid=1234|up"
-  expect parsed("%time-%pid %msg", "09:30:00-1234 up") == "time|pid=1234|up"
+  expect parsed("%time,%pid,%msg", "09:30:00,1234,up") == "time=09:30:00|pid=1234|up"
+  expect parsed("%time-%pid %msg", "09:30:00-1234 up") == "time=09:30:00|pid=1234|up"
 }
 
 test "a time that's written as RFC 3339 reads back the same" (nanos: Int, offset: time.Offset) {
@@ -104,4 +104,10 @@ test "a time has to fit its format" {
 test "a format that can't be read is refused" {
   expect layout(`%time{YYYY-ww}`) fails :bad_time_format("YYYY-ww")
   expect layout(each(`%time{%H:%M}`, `%time{HH 'h}`, `%time{HHH}`)) fails :bad_time_format(_)
+}
+
+test "a time is shown with what it lacks" {
+  expect "{try time_as("MMM d HH:mm Z", "Jan 8 09:30 -0330")}" == "????-01-08T09:30:??-03:30"
+  expect "{try time_as("yyyyMMdd", "20270108")}" == "2027-01-08"
+  expect "{try time_as("UNIX", "60")}" == "1970-01-01T00:01:00Z"
 }

@@ -18,6 +18,31 @@ pub data Time {
   offset: time.Offset? = none,
 }
 
+// A time is shown as in ISO 8601, with a ? for each digit that the log left out.
+pub Time is Shown {
+  fn text(self) -> Text {
+    var halves = List<Text>()
+    if (@year else @month else @day) is not none {
+      halves.push("{digits(@year, 4)}-{digits(@month, 2)}-{digits(@day, 2)}")
+    }
+
+    if (@hour else @minute else @second) is not none {
+      fraction = ".{@nanosecond.zero_pad(9)}".trim_end_chars("0").trim_suffix(".")
+      halves.push("{digits(@hour, 2)}:{digits(@minute, 2)}:{digits(@second, 2)}{fraction}")
+    }
+
+    halves.join("T") + (@offset.map(offset_text) else "")
+  }
+}
+
+fn digits(number: Int?, count: Size) -> Text { number?.zero_pad(count) else "?".repeat(count) }
+
+fn offset_text(offset: time.Offset) -> Text {
+  if offset == 0 { return "Z" }
+  sign = if offset < 0 { "-" } else { "+" }
+  "{sign}{digits(offset.abs() / 60, 2)}:{digits(offset.abs() % 60, 2)}"
+}
+
 pub fn Time.date(self) -> Date? { Date.of(try @year, try @month, try @day) }
 
 // Returns none unless the time has a date, an hour and a minute, and it has an offset or is given
