@@ -141,7 +141,14 @@ pub fn Reader.push(edit self, line: Str) -> Item? {
 
 // Returns the entry that was waiting for more lines. If more of its lines do come, they're
 // unmatched.
-pub fn Reader.flush(edit self) -> Item? { :entry(@layout.finish_entry(try @open_entry.take())) }
+pub fn Reader.flush(edit self) -> Item? {
+  spec held = (old self).held_lines()
+
+  claim if result is some(item) { lines_of(item) == held } else { held.size == 0 }
+  claim @held_lines().size == 0
+
+  :entry(@layout.finish_entry(try @open_entry.take()))
+}
 
 // The claims above are written in terms of these definitions.
 
