@@ -1,7 +1,10 @@
 # Notes
 
 ## Open questions
-None yet.
+- **Should two fixed-width free-text fields be allowed to touch?** `%-9.9name%message` has only one reading, but the spec makes no exception, so it's refused. A word counts as free text too.
+- **What if an entry's trailing fields never come,** as when a log of `%level %message (%file:%line)` is cut off? Only the leading fields decide whether an entry starts, so it's still an entry. Those fields are absent, and all the text stays in the message.
+- **Where does a message end when a stack trace follows it?** Nothing in the log says. Trailing fields come from the entry's last line that ends with them. Pairs come from the end of that line, or if there's none from the last line that isn't blank, and failing that from the first line. So a line of a trace that looks like either can be taken for it. `entry.lines` always has the original.
+- **Should padding be exact?** It is, since the width is often all that shows where text ends. So `%-5level %message` doesn't match `INFO up` with one space. Widths count Unicode characters, so a padded value can fail to match if its logger counted bytes, or UTF-16 units and the value has an emoji.
 
 ## Rules that must always hold
 1. No line is lost or read twice. Each one belongs to exactly one entry or comes back as unmatched, in order and with its own line number.
@@ -9,5 +12,18 @@ None yet.
 3. A line that doesn't begin an entry joins the previous message, if there is one.
 4. A layout in which two free-text fields can have nothing between them is refused when it's compiled.
 5. What the logger wrote is what is read back, without the padding, wherever the line can be read in only one way.
-6. A log gives the same entries however it's cut into chunks.
+6. A log gives the same entries whether it's read whole or a line at a time.
 7. No line of a log can crash the reader or stall it.
+
+## Other rules
+- If a layout has no message, its fields have to take the whole line, and any other line is unmatched.
+- A blank line joins the previous message like any other.
+- After `flush`, lines are unmatched until the next entry begins.
+- Fixed text has to match exactly, including its spaces.
+- Fixed text after the message ends it at the last place that works. A field that touches the message begins as early as it can.
+- A number is never cut between two digits, except by a maximum width. One that doesn't fit an Int or an F64, or is over 1,077 bytes long, doesn't parse.
+- A time has to be on the calendar, and may have a leap second. A weekday isn't checked against its date, names are English, and a two-digit year is from 2000 to 2099.
+- A zone's abbreviation gives an offset only if it's UTC, GMT or Z. An hour from 1 to 12 with no AM or PM is left unknown.
+- A layout is refused if it cuts two of a field's choices to the same text, or has two messages.
+- A field's name or a pair's key may appear twice. Both are listed, and a lookup finds the first.
+- A pair's key is ASCII letters, digits, `_`, `.` and `-`, and begins with a letter or `_`. Its value is text: either a run with no blanks or double quotes that doesn't begin with `=`, or in double quotes with `\"`, `\\`, `\n`, `\r` and `\t`.
