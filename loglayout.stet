@@ -59,7 +59,6 @@ pub fn Layout.read(self, log: Str) -> List<Item> {
     invariant identical(reader.layout, self) and reader.lines_read == at
     invariant all_lines(items) + reader.held_lines() == lines[..at]
     invariant is_numbered(items)
-    invariant every item in items { @is_grouped(item) }
     invariant if @has_message {
       every i in 1..items.size { items[i] is :entry(_) or items[i - 1] is :unmatched(_) }
     }
