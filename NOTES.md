@@ -21,7 +21,7 @@
 - After `flush`, lines are unmatched until the next entry begins.
 - Fixed text has to match exactly, including its spaces.
 - Fixed text after the message ends it at the last place that works. A field that touches the message begins as early as it can.
-- A number is never cut between two digits, except by a maximum width. One that doesn't fit an Int or an F64, or is over 1,077 bytes long, doesn't parse.
+- A number never ends between two digits, except at the edge of its width. One that doesn't fit an Int or an F64, or is over 1,077 bytes long, doesn't parse.
 - A time has to be on the calendar, and may have a leap second. A weekday isn't checked against its date, names are English, and a two-digit year is from 2000 to 2099.
 - A zone's abbreviation gives an offset only if it's UTC, GMT or Z. An hour from 1 to 12 with no AM or PM is left unknown.
 - A layout is refused if it cuts two of a field's choices to the same text, or has two messages.
