@@ -17,6 +17,7 @@
 
 ## Other rules
 - If a layout has no message, its fields have to take the whole line, and any other line is unmatched.
+- Byte order marks at the start of a log's first line are dropped, by `read`, `push` and `parse_line` alike. On a later line they're text. A log that's nothing but one mark has no lines.
 - A blank line joins the previous message like any other.
 - After `flush`, lines are unmatched until the next entry begins.
 - Fixed text has to match exactly, including its spaces.

@@ -25,6 +25,8 @@ pub type Time = times.Time
 pub type Second = times.Second
 pub type Nanosecond = times.Nanosecond
 
+const byte_order_mark = "\u{feff}"
+
 pub type Layout { steps: List<Step>, has_message: Bool, split_pairs: Bool }
 
 // Compiles a layout such as "%time [%thread] %-5level %name - %message". Each field but the message
@@ -42,7 +44,7 @@ pub fn compile(layout: Str, types: [(Str, FieldType)], split_pairs: Bool = false
 // Reads a whole log, whose lines end with LF or CR LF.
 pub fn Layout.read(self, log: Str) -> List<Item> {
   // Each line is in exactly one item, in order and under its own number.
-  claim all_lines(result) == log.lines()
+  claim all_lines(result) == with_first_unmarked(log.lines())
   claim is_numbered(result)
 
   // An entry begins at each line whose leading fields parse, and at no other.
@@ -57,7 +59,7 @@ pub fn Layout.read(self, log: Str) -> List<Item> {
   var reader = Reader(self), items = List<Item>()
   for at, line in lines {
     invariant identical(reader.layout, self) and reader.lines_read == at
-    invariant all_lines(items) + reader.held_lines() == lines[..at]
+    invariant all_lines(items) + reader.held_lines() == with_first_unmarked(lines)[..at]
     invariant is_numbered(items)
     invariant if @has_message {
       every i in 1..items.size { items[i] is :entry(_) or items[i - 1] is :unmatched(_) }
@@ -73,7 +75,24 @@ pub fn Layout.read(self, log: Str) -> List<Item> {
 }
 
 // Reads one line, without its line ending, as a whole entry.
-pub fn Layout.parse_line(self, line: Str) -> Entry? { @finish_entry(try @begin_entry(line, 1)) }
+pub fn Layout.parse_line(self, line: Str) -> Entry? {
+  @finish_entry(try @begin_entry(without_marks(line), 1))
+}
+
+// A byte order mark isn't part of a log's first line. Some ways to split a log into lines drop one
+// and others don't, so only dropping them all gives the same line either way.
+fn without_marks(line: Str) -> Str {
+  claim result == unmarked(line)
+
+  var rest = line
+  while rest.strip_prefix(byte_order_mark) is some(after) {
+    invariant unmarked(rest) == unmarked(line)
+
+    rest = after
+  }
+
+  rest
+}
 
 // An entry whose message may still grow.
 type OpenEntry {
@@ -117,24 +136,26 @@ pub fn Reader.new(take layout: Layout) -> Reader { Reader { layout } }
 // with a message is complete only once the next one begins, so call `flush` after the last line.
 pub fn Reader.push(edit self, line: Str) -> Item? {
   spec held = (old self).held_lines()
+  spec taken = if old @lines_read == 0 { unmarked(line) } else { line }
 
   claim identical(@layout, old @layout) and @lines_read == old @lines_read + 1
   claim if result is some(item) {
-    lines_of(item) + @held_lines() == held + [line]
+    lines_of(item) + @held_lines() == held + [taken]
       and number_of(item) == @lines_read - held.size
       and @layout.is_grouped(item)
   } else {
-    @held_lines() == held + [line]
+    @held_lines() == held + [taken]
   }
 
+  text = if @lines_read == 0 { without_marks(line) } else { line }
   @lines_read += 1
-  if @layout.begin_entry(line, @lines_read) is some(entry) {
+  if @layout.begin_entry(text, @lines_read) is some(entry) {
     complete = if @layout.has_message { try replace(edit @open_entry, entry) } else { entry }
     return :entry(@layout.finish_entry(complete))
   }
 
-  edit entry = @open_entry else return :unmatched(Line { number: @lines_read, text: line })
-  entry.lines.push(line)
+  edit entry = @open_entry else return :unmatched(Line { number: @lines_read, text })
+  entry.lines.push(text)
   none
 }
 
@@ -150,6 +171,14 @@ pub fn Reader.flush(edit self) -> Item? {
 }
 
 // The claims above are written in terms of these definitions.
+
+spec fn unmarked(line: [u8]) -> [u8] {
+  if line.starts_with("\u{feff}") { unmarked(line[3..]) } else { line }
+}
+
+spec fn with_first_unmarked(lines: [[u8]]) -> [[u8]] {
+  if lines.size == 0 { [] } else { [unmarked(lines[0])] + lines[1..] }
+}
 
 spec fn lines_of(item: Item) -> [Text] {
   match item {

@@ -1,7 +1,7 @@
 // Writes logs as a logger would, and reads them back. Also tries input that no logger would write.
-import loglayout { Item, Reader }
+import loglayout
 import zone
-import ./helpers { layout, types }
+import ./helpers { layout, pushed, types }
 
 type Level = info | warn | warning | error
 
@@ -74,6 +74,7 @@ const log_pieces = [
   "k=",
   `"`,
   `\`,
+  "\u{feff}",
 ]
 
 fn pick(pieces: [Str], picks: [u8]) -> Text {
@@ -95,13 +96,43 @@ test "any log is read the same whole or a line at a time" (
 
   log = pick(log_pieces, log_picks) + noise
 
-  var reader = Reader(compiled), items = List<Item>()
-  for line in log.lines() {
-    if reader.push(line) is some(item) { items.push(item) }
+  expect pushed(compiled, log.lines()) == compiled.read(log)
+}
+
+table Ending | text: Str {
+  lf         | "\n"
+  cr_lf      | "\r\n"
+}
+
+type Start = nothing | entry | mark | marked_entry | twice_marked_entry
+
+table spelled(start: Start) -> Str {
+  :nothing            => ""
+  :entry              => "INFO "
+  :mark               => "\u{feff}"
+  :marked_entry       => "\u{feff}INFO "
+  :twice_marked_entry => "\u{feff}\u{feff}INFO "
+}
+
+// The reader gets the lines that the log was made from, so nothing has split them for both.
+test "a log is read as the lines that were written to it" (
+  written: List<(Start, Text, Ending)>,
+  is_cut_off: Bool,
+) {
+  var lines = List<Text>(), log = ""
+  for (start, rest, ending) in written {
+    line = spelled(start) + one_line(rest)
+    lines.push(line)
+    log.add(line + ending.text)
   }
 
-  if reader.flush() is some(item) { items.push(item) }
-  expect items == compiled.read(log)
+  if is_cut_off {
+    lines.push("INFO la")
+    log.add("INFO la")
+  }
+
+  compiled = layout(each("%level %msg", "%level %user", "%msg"))
+  expect pushed(compiled, lines.map(line => line[..])) == compiled.read(log)
 }
 
 test "any text is compiled or refused, and doesn't panic" (text: Text) {

@@ -1,4 +1,4 @@
-import loglayout { Entry, FieldType, Item, Layout }
+import loglayout { Entry, FieldType, Item, Layout, Reader }
 
 pub const types: List<(Str, FieldType)> = [
   ("level", :one_of(["DEBUG", "INFO", "WARN", "WARNING", "ERROR"])),
@@ -33,4 +33,15 @@ pub fn summaries(items: [Item]) -> List<Text> {
 
 pub fn read_log(layout_text: Str, log: Str) -> List<Text> {
   summaries(layout(layout_text).read(log))
+}
+
+// Gives a new reader these lines, and then flushes it.
+pub fn pushed(compiled: Layout, lines: [Str]) -> List<Item> {
+  var reader = Reader(compiled), items = List<Item>()
+  for line in lines {
+    if reader.push(line) is some(item) { items.push(item) }
+  }
+
+  if reader.flush() is some(item) { items.push(item) }
+  items
 }

@@ -1,5 +1,5 @@
 import loglayout { Reader }
-import ./helpers { layout, read_log, summaries }
+import ./helpers { layout, parsed, pushed, read_log, summaries }
 
 test "lines that don't begin an entry join the previous message" {
   log = "ERROR 1: failed\n\tat main\n\nERROR x: isn't a number\nINFO 2: fine\n"
@@ -30,6 +30,14 @@ test "with no leading fields, every line is an entry" {
 
 test "a byte order mark and CR LF aren't part of a line" {
   expect read_log("%level %msg", "\u{feff}INFO a\r\nb\rc\r\n") == ["1 level=INFO|a\nb\rc"]
+}
+
+test "byte order marks are dropped from the first line, however it's given" {
+  first = each("\u{feff}INFO a", "\u{feff}\u{feff}INFO a")
+  expected: List<Text> = ["1 level=INFO|a\n\u{feff}INFO b"]
+  expect read_log("%level %msg", "{first}\n\u{feff}INFO b") == expected
+  expect summaries(pushed(layout("%level %msg"), [first, "\u{feff}INFO b"])) == expected
+  expect parsed("%level %msg", first) == "level=INFO|a"
 }
 
 test "an empty log has no items" { expect read_log("%level %msg", "") == [] }
