@@ -35,6 +35,9 @@ pub type Layout { steps: List<Step>, has_message: Bool, split_pairs: Bool }
 pub fn compile(layout: Str, types: [(Str, FieldType)], split_pairs: Bool = false) -> Layout
     fails LayoutError {
   claim if succeeds { is_separated(result.steps) }
+  claim if succeeds {
+    result.has_message == any step in result.steps { step.is_message() }
+  }
 
   parsed = syntax.parse(layout, types)
   check_separated(parsed)
@@ -76,6 +79,9 @@ pub fn Layout.read(self, log: Str) -> List<Item> {
 
 // Reads one line, without its line ending, as a whole entry.
 pub fn Layout.parse_line(self, line: Str) -> Entry? {
+  claim (result is not none) == @leading_fields_parse(unmarked(line))
+  claim if result is some(entry) { entry.line_number == 1 and entry.lines == [unmarked(line)] }
+
   @finish_entry(try @begin_entry(without_marks(line), 1))
 }
 
@@ -130,7 +136,12 @@ pub type Reader { layout: Layout, lines_read: Int = 0, open_entry: OpenEntry? = 
       and entry.line_number + entry.lines.size == @lines_read + 1
   }
 
-pub fn Reader.new(take layout: Layout) -> Reader { Reader { layout } }
+pub fn Reader.new(take layout: Layout) -> Reader {
+  claim identical(result.layout, old layout) and result.lines_read == 0
+  claim result.held_lines().size == 0
+
+  Reader { layout }
+}
 
 // Takes the next line, without its line ending, and returns the item that this completes. An entry
 // with a message is complete only once the next one begins, so call `flush` after the last line.
@@ -146,6 +157,14 @@ pub fn Reader.push(edit self, line: Str) -> Item? {
   } else {
     @held_lines() == held + [taken]
   }
+
+  // An entry isn't returned while a line could still join it, or held back if none could.
+  claim (result is none)
+    == if @layout.leading_fields_parse(taken) {
+      @layout.has_message and held.size == 0
+    } else {
+      held.size > 0
+    }
 
   text = if @lines_read == 0 { without_marks(line) } else { line }
   @lines_read += 1
@@ -164,8 +183,17 @@ pub fn Reader.push(edit self, line: Str) -> Item? {
 pub fn Reader.flush(edit self) -> Item? {
   spec held = (old self).held_lines()
 
-  claim if result is some(item) { lines_of(item) == held } else { held.size == 0 }
+  // Later lines are read with the same layout, and their numbers go on from the same count.
+  claim identical(@layout, old @layout) and @lines_read == old @lines_read
   claim @held_lines().size == 0
+  claim if result is some(item) {
+    item is :entry(_)
+      and lines_of(item) == held
+      and number_of(item) == @lines_read - held.size + 1
+      and @layout.is_grouped(item)
+  } else {
+    held.size == 0
+  }
 
   :entry(@layout.finish_entry(try @open_entry.take()))
 }

@@ -49,3 +49,11 @@ test "a reader returns an entry when the next one begins, or when it's flushed" 
   expect summaries(items) == ["1 level=INFO|a\nb", "3 level=WARN|c", "4 ? late"]
   expect reader.flush() is none
 }
+
+test "line numbers go on after a flush" {
+  var reader = Reader(layout("%level %msg"))
+  expect reader.flush() is none and reader.push("INFO a") is none and reader.push("b") is none
+  expect summaries([try reader.flush()]) == ["1 level=INFO|a\nb"]
+  expect reader.push("WARN c") is none and reader.push("d") is none
+  expect summaries([try reader.flush()]) == ["3 level=WARN|c\nd"]
+}
