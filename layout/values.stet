@@ -38,13 +38,15 @@ pub fn measure(field: Field, text: Str) -> Size? {
 }
 
 // Returns the size of the next longest value that `value` begins with, such as WARN in WARNING.
-// A run of digits is given up whole, since cutting one would turn a number into two others.
+// A number or a time gives up a run of digits whole, since cutting one would turn it into two
+// others.
 pub fn measure_shorter(field: Field, value: Str) -> Size? {
   if field.type is :custom(_) { return none }
 
   var shorter = value
   last = try shorter.next_back()
-  measure(field, if last.is_digit() { shorter.trim_end_chars(digits) } else { shorter })
+  is_in_number = last.is_digit() and field.type is not :one_of(_)
+  measure(field, if is_in_number { shorter.trim_end_chars(digits) } else { shorter })
 }
 
 // Converts text that is known to be one whole value.

@@ -32,6 +32,12 @@ test "a typed field gives back what the rest of the layout needs" {
   expect parsed("%took.%pid %msg", "1.25 x") == "took=1|pid=25|x"
 }
 
+test "a choice may end between two digits" {
+  versions = loglayout.compile("%api%pid", [("api", :one_of(["V1", "V12"])), ("pid", :int)])
+  entry = try versions.parse_line("V12")
+  expect entry.text("api") == "V1" and entry.int("pid") == 2
+}
+
 test "a line doesn't parse unless every leading field does" {
   line = each("x INFO a: b", "7 LOUD a: b", "7 INFO a b", "7 INFO", " 7 INFO a: b", "")
   expect parsed("%pid %level %name: %msg", line) is none
