@@ -21,6 +21,7 @@
 - A blank line joins the previous message like any other.
 - After `flush`, lines are unmatched until the next entry begins.
 - Fixed text has to match exactly, including its spaces.
+- Spaces at the start of a field that's padded on the left are padding, unless the line only parses with them as part of the value.
 - Fixed text after the message ends it at the last place that works. A field that touches the message begins as early as it can.
 - A number never ends between two digits, except at the edge of its width. One that doesn't fit an Int or an F64, or is over 1,077 bytes long, doesn't parse.
 - A time has to be on the calendar, and may have a leap second. A weekday isn't checked against its date, names are English, and a two-digit year is from 2000 to 2099.

@@ -20,18 +20,18 @@ pub fn first(field: Field, line: Str, start: Size) -> Cell? {
   match field.type {
     :text => cell
     :word => first_word(field, line, cell)
-    else => {
-      limit = if cell.value_start > start { cell.end } else { cell.limit }
-      fit(cell, try values.measure(field, line[cell.value_start..limit]))
-    }
+    else => longest(field, line, cell, cell.value_start)
   }
 }
 
 // Returns the cell to try if the rest of the line didn't parse after this one.
 pub fn next(field: Field, line: Str, cell: Cell) -> Cell? {
   if field.type.is_free_text() { return grow(field, line, cell) }
-  size = try values.measure_shorter(field, line[cell.value_start..cell.value_end])
-  fit(try narrowest(field, line, cell.start), size)
+  narrow = try narrowest(field, line, cell.start)
+
+  // A value that has padding before it can't be any shorter.
+  if cell.value_start > cell.start { return longest(field, line, narrow, cell.value_start - 1) }
+  fit(narrow, cell.start, try values.measure_shorter(field, line[cell.start..cell.value_end]))
 }
 
 pub fn value(field: Field, line: Str, cell: Cell) -> Value {
@@ -70,9 +70,21 @@ fn grow(field: Field, line: Str, cell: Cell) -> Cell? {
   Cell { ..cell, end: cell.end + size, value_start: cell.start, value_end: cell.end + size }
 }
 
-// Puts a value of this size in the narrowest cell, which it has to fill apart from the padding.
-fn fit(cell: Cell, size: Size) -> Cell? {
-  value_end = cell.value_start + size
-  if value_end < cell.value_end { return none }
-  Cell { ..cell, end: max(cell.end, value_end), value_end }
+// Finds the longest value that begins at `latest_start`. Failing that it looks further back, since
+// what looks like padding may be part of a value, as in the day " 8".
+fn longest(field: Field, line: Str, narrow: Cell, latest_start: Size) -> Cell? {
+  for value_start in reverse narrow.start..=latest_start {
+    limit = if value_start > narrow.start { narrow.end } else { narrow.limit }
+    size = values.measure(field, line[value_start..limit]) else continue
+    if fit(narrow, value_start, size) is some(cell) { return cell }
+  }
+
+  none
+}
+
+// Puts a value in the narrowest cell, which it has to fill apart from the padding.
+fn fit(narrow: Cell, value_start: Size, size: Size) -> Cell? {
+  value_end = value_start + size
+  if value_end < narrow.value_end { return none }
+  Cell { ..narrow, end: max(narrow.end, value_end), value_start, value_end }
 }

@@ -31,6 +31,12 @@ test "a line that the layout couldn't have padded doesn't parse" {
   expect parsed("%4name|", " abcd|") is none
 }
 
+test "a choice or a time may begin with a space that looks like padding" {
+  risks = [("risk", loglayout.FieldType.one_of(["HIGH RISK", "SAFE"]))]
+  expect loglayout.compile("%5.5risk", risks).parse_line(" RISK")?.text("risk") == "HIGH RISK"
+  expect parsed(`%3time{ppd MMM}`, " 8 Jan") == "time=????-01-08|"
+}
+
 test "widths count characters" {
   expect parsed("%-4user|%.2name%pid", "éü  |日本7") == "user=éü|name=日本|pid=7|"
 }
