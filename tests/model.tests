@@ -1,117 +1,26 @@
 // Compares the package with a slow, plain model on generated layouts and lines. The model tries
 // every way to cut a line, and keeps a cut if a logger could have written each piece.
-import loglayout { FieldType, Layout, NamedValue, Value }
+import loglayout { NamedValue, Time, Value }
+import random
+import ./pieces { Kind, Piece, Width, chosen, levels, noise, some_pieces, syntax, types, written }
 
-type Kind = text | word | level
+pub data Reading { fields: List<NamedValue>, message: Text }
 
-// With so few characters, values and fixed text often look like each other.
-table Letter | text: Str {
-  a          | "a"
-  b          | "b"
-  space      | " "
-  colon      | ":"
-  accent     | "é"
-}
-
-table Width | syntax: Str | min: Int | max: Int | is_left_aligned: Bool {
-  unpadded  | ""          | 0        | 1000     | false
-  left      | "-3"        | 3        | 1000     | true
-  right     | "3"         | 3        | 1000     | false
-  cut       | ".3"        | 0        | 3        | false
-  fixed     | "-3.3"      | 3        | 3        | true
-  ranged    | "2.4"       | 2        | 4        | false
-}
-
-type Sample = List<Letter> where it.size <= 4
-
-// A field and an optional part also say what the logger will write for them.
-type Piece = literal(Letter) | field(Kind, Width, Sample)
-type Pieces = List<Piece> where it.size <= 2
-data Group { pieces: Pieces, is_optional: Bool, is_written: Bool }
-type Groups = List<Group> where it.size <= 4
-
-const levels: List<Text> = ["a", "ab", "abé"]
-const types: List<(Str, FieldType)> = [("text", :text), ("word", :word), ("level", :one_of(levels))]
-
-fn compiled(groups: [Group], has_message: Bool) -> Layout {
-  var layout = ""
-  for group in groups {
-    text = group.pieces.map(piece => piece.syntax()).join("")
-    layout.add(if group.is_optional { "%?\{{text}}" } else { text })
-  }
-
-  loglayout.compile(if has_message { layout + "%msg" } else { layout }, types)
-}
-
-fn Piece.syntax(self) -> Text {
-  match self {
-    :literal(letter) => letter.text
-    :field(kind, width, _) => "%{width.syntax}{kind.name}\{}"
-  }
-}
-
-fn spelled(letters: [Letter]) -> Text { letters.map(letter => letter.text).join("") }
-
-fn Width.pad(self, value: Str) -> Text {
-  padding = " ".repeat(max(@min - value.char_count(), 0))
-  if @is_left_aligned { value + padding } else { padding + value }
-}
-
-fn Piece.written(self) -> Text {
-  match self {
-    :literal(letter) => letter.text
-    :field(:text, width, sample) => width.pad(spelled(sample).first_chars(width.max))
-    :field(:word, width, sample) =>
-      width.pad("{spelled(sample)}b".replace(" ", "").first_chars(width.max))
-    :field(:level, width, sample) => width.pad(levels[sample.size % levels.size])
-  }
-}
-
-// Returns the shortest value that a logger would pad to just this text.
-fn value_in(cell: Str, kind: Kind, width: Width) -> Text? {
-  trimmed = if width.is_left_aligned { cell.trim_end() } else { cell.trim_start() }
-  value = try [trimmed, cell].first_where(value => width.pad(value) == cell)
-  is_valid = match kind {
-    :text => true
-    :word => not value.is_empty() and not value.has(' ')
-    :level => levels.has(value)
-  }
-
-  if is_valid and cell.char_count() <= width.max { value } else { none }
-}
-
-data Reading { fields: List<NamedValue>, message: Text }
-
-// Matches `pieces`, and then `groups`.
-fn model(pieces: [Piece], groups: [Group], line: Str, has_message: Bool) -> Reading? {
+// Returns the first way to read the line, in the order of preference that README.md gives.
+pub fn model(pieces: [Piece], line: Str, has_message: Bool) -> Reading? {
   match pieces.first() {
-    none => {
-      group = groups.first() else {
-        return if has_message or line.is_empty() {
-          Reading { fields: [], message: line }
-        } else {
-          none
-        }
-      }
-
-      present = model(group.pieces, groups[1..], line, has_message)
-      if present is none and group.is_optional {
-        model([], groups[1..], line, has_message)
-      } else {
-        present
-      }
+    none => if has_message or line.is_empty() {
+      Reading { fields: [], message: line }
+    } else {
+      none
     }
-    some(:literal(letter)) =>
-      model(pieces[1..], groups, try line.strip_prefix(letter.text), has_message)
-    some(:field(kind, width, _)) => {
-      for count in 0..=line.char_count() {
-        cell = line.first_chars(if kind is :level { line.char_count() - count } else { count })
-        value = value_in(cell, kind, width) else continue
-        rest = model(pieces[1..], groups, line[cell.size..], has_message) else continue
-        return Reading {
-          ..rest,
-          fields: [NamedValue { name: kind.name, value: Value.text(value) }] + rest.fields,
-        }
+    some(:literal(text)) => model(pieces[1..], try line.strip_prefix(text), has_message)
+    some(:optional(_, inner)) =>
+      model(inner + pieces[1..], line, has_message) else model(pieces[1..], line, has_message)
+    some(:field(kind, width)) => {
+      for (size, value) in cuts(kind, width, line) {
+        rest = model(pieces[1..], line[size..], has_message) else continue
+        return Reading { ..rest, fields: [NamedValue { name: kind.name, value }] + rest.fields }
       }
 
       none
@@ -119,47 +28,144 @@ fn model(pieces: [Piece], groups: [Group], line: Str, has_message: Bool) -> Read
   }
 }
 
-// Tries every choice of optional parts.
-fn has_adjacent_free_text(groups: [Group], has_message: Bool) -> Bool {
-  for choice in 0..(1 << groups.size) {
-    var is_free = List<Bool>()
-    for index, group in groups {
-      if group.is_optional and ((choice >> index) & 1) == 0 { continue }
-      is_free.append(group.pieces.map(piece => piece is :field(:text | :word, _, _)))
-    }
-
-    is_free.push(has_message)
-    for at in 1..is_free.size {
-      if is_free[at - 1] and is_free[at] { return true }
+// Returns the size and value of each cell that the line could begin with, the best first.
+fn cuts(kind: Kind, width: Width, line: Str) -> List<(Int, Value)> {
+  var found = List<(Int, Value)>()
+  for padding in reverse 0..=(if width.is_left_aligned { 0 } else { width.min }) {
+    if not line.starts_with(" ".repeat(padding)) { continue }
+    room = line[padding..].first_chars(if padding > 0 { width.min - padding } else { width.max })
+    for count in reverse 0..=room.char_count() {
+      text = room.first_chars(count)
+      cell = width.pad(text)
+      if not line.starts_with(cell) or not cell[padding..].starts_with(text) { continue }
+      if value_of(kind, text) is some(value) and not is_cut_short(kind, text, room) {
+        found.push((cell.size, value))
+      }
     }
   }
 
-  false
+  // Free text is as short as it can be, and has none of the padding.
+  if kind is :text | :word { found.sort_by(((size, value)) => (size, "{value}".size)) }
+  found
 }
 
-test "layouts and lines are treated as the model says" (
-  groups: Groups,
-  has_message: Bool,
-  noise: Sample,
-) {
-  if has_adjacent_free_text(groups, has_message) {
-    expect compiled(groups, has_message) fails :adjacent_free_text(_, _)
-    return
+fn value_of(kind: Kind, text: Str) -> Value? {
+  match kind {
+    :text => :text(text)
+    :word => if text.is_empty() or text.has(' ') or text.has('\t') { none } else { :text(text) }
+    :level => if levels.has(text) { :text(text) } else { none }
+    :int => :int(try text.to_int())
+    :float => if looks_like_float(text) { :float(try text.to_float()) } else { none }
+    :time => :time(try iso_time(text))
+    :hour => match text {
+      "1" | " 1" => :time(Time { hour: 1 })
+      "11" | " 11" => :time(Time { hour: 11 })
+      else => none
+    }
+    :tag => if text.is_empty() or not text.trim_chars(ascii_set("ae")).is_empty() {
+      none
+    } else {
+      :text(text)
+    }
+  }
+}
+
+// Whether a value that `room` begins with leaves behind something that has to be part of it.
+fn is_cut_short(kind: Kind, text: Str, room: Str) -> Bool {
+  rest = room[text.size..]
+  ones = rest.bytes.skip(0, "1")
+  match kind {
+    :text | :word | :level => false
+    :tag => rest.starts_with("a") or rest.starts_with("e")
+    :int => ones > 0
+    :float => ones > 0 or longest_float(room).to_float() is none
+    :hour => ones > 0 and text.trim().size == 1
+    :time =>
+      (ones > 0 and text.cut_last('.').1?.has('-') == false) or (ones > 1 and text.ends_with("-11"))
+  }
+}
+
+// The only digit in the models' lines is 1.
+fn looks_like_float(text: Str) -> Bool {
+  var shape = copy text.bytes
+  shape.dedup_by(byte => byte)
+  if shape.count(byte => byte != '1') < text.bytes.count(byte => byte != '1') { return false }
+  (mantissa, exponent) = shape.lower_ascii().utf8_lossy().replace("+", "-").cut('e')
+  mantissa.trim_prefix("-") is "1" | ".1" | "1.1" and exponent is none | some("1" | "-1")
+}
+
+fn longest_float(text: Str) -> Str {
+  for count in reverse 0..=text.char_count() {
+    if looks_like_float(text.first_chars(count)) { return text.first_chars(count) }
   }
 
-  layout = compiled(groups, has_message)
-  written = groups.filter(group => group.is_written or not group.is_optional)
-  line = written.flat_map(group => group.pieces.map(piece => piece.written())).join("")
-  expect layout.parse_line(line) is not none
+  ""
+}
 
-  // The line is also tried with each character lost, and with noise at each place.
-  for count in 0..=line.char_count() {
-    before = line.first_chars(count)
-    shortened = before + line[line.first_chars(count + 1).size..]
-    for changed in [shortened, before + spelled(noise) + line[before.size..]] {
-      found = layout.parse_line(changed)
-        .map(entry => Reading { fields: entry.fields, message: entry.message })
-      expect found == model([], groups, changed, has_message)
+fn iso_time(text: Str) -> Time? {
+  var time = Time { hour: 11, minute: 11, second: 11 }, rest = text
+  if rest.strip_prefix("1111-11-11 ") is some(after) {
+    (time, rest) = (Time { ..time, year: 1111, month: 11, day: 11 }, after)
+  }
+
+  rest = try rest.strip_prefix("11:11:11")
+  if rest.starts_with(".1") {
+    end = rest.bytes.skip(1, "1")
+    if end > 10 { return none }
+    time.nanosecond = try rest[1..end].pad_end(9, '0').to_int()
+    rest = rest[end..]
+  }
+
+  match rest {
+    "" => time
+    "-11" => Time { ..time, offset: -660 }
+    "+11" => Time { ..time, offset: 660 }
+    "-1111" | "-11:11" => Time { ..time, offset: -671 }
+    "+1111" | "+11:11" => Time { ..time, offset: 671 }
+    else => none
+  }
+}
+
+// Tries every choice of optional parts. The message counts as a text field.
+pub fn has_adjacent_free_text(pieces: [Piece], follows_free_text: Bool = false) -> Bool {
+  match pieces.first() {
+    none => false
+    some(:optional(_, inner)) => has_adjacent_free_text(inner + pieces[1..], follows_free_text)
+      or has_adjacent_free_text(pieces[1..], follows_free_text)
+    some(:field(:text | :word, _)) => follows_free_text or has_adjacent_free_text(pieces[1..], true)
+    else => has_adjacent_free_text(pieces[1..])
+  }
+}
+
+test "layouts and lines are treated as the model says" (seed: u64, has_message: Bool) {
+  var rng = random.new(seed)
+  for _ in 0..10 {
+    pieces = some_pieces(edit rng, 7)
+    text = syntax(pieces) + if has_message { "%msg" } else { "" }
+    ending: Piece = if has_message { :field(:text, :unpadded) } else { :literal("") }
+    if has_adjacent_free_text(pieces + [ending]) {
+      expect loglayout.compile(text, types()) fails :adjacent_free_text(_, _)
+      continue
+    }
+
+    layout = loglayout.compile(text, types())
+    present = chosen(edit rng, pieces)
+    line = written(edit rng, present)
+
+    // The other kinds can be cut to what isn't a value, or run into what follows them.
+    if present.all(piece => piece is :literal(_) | :field(:text | :word | :level, _)) {
+      expect layout.parse_line(line) is not none
+    }
+
+    // The line is also tried with each character lost, and with noise at each place.
+    for count in 0..=line.char_count() {
+      before = line.first_chars(count)
+      shortened = before + line[line.first_chars(count + 1).size..]
+      for changed in [shortened, before + noise(edit rng) + line[before.size..]] {
+        found = layout.parse_line(changed)
+          .map(entry => Reading { fields: entry.fields, message: entry.message })
+        expect (text, changed, found) == (text, changed, model(pieces, changed, has_message))
+      }
     }
   }
 }

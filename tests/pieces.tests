@@ -1,0 +1,129 @@
+// Makes up layouts for the models, and writes lines in them as a logger would.
+import loglayout { FieldType }
+import random { Rng }
+
+// An hour is a time in the format ppH, and a tag is a type of the caller's own.
+pub type Kind = text | word | level | int | float | time | hour | tag
+
+pub table Width | syntax: Str | min: Int | max: Int | is_left_aligned: Bool {
+  unpadded      | ""          | 0        | 1000     | false
+  left          | "-3"        | 3        | 1000     | true
+  right         | "3"         | 3        | 1000     | false
+  cut           | ".3"        | 0        | 3        | false
+  fixed         | "-3.3"      | 3        | 3        | true
+  ranged        | "2.4"       | 2        | 4        | false
+  wide_left     | "-10.12"    | 10       | 12       | true
+  wide_right    | "10"        | 10       | 1000     | false
+}
+
+// No two optional parts of a layout have the same id.
+pub type Piece = literal(Text) | field(Kind, Width) | optional(id: Int, pieces: List<Piece>)
+
+// With so few characters, values and fixed text often look like each other.
+const letters: List<Text> = ["a", "e", " ", " ", ":", "é", "1", "-", "."]
+
+pub const levels: List<Text> = ["a", "ae", "aeé", "a1", "a11", " e", " ae"]
+
+fn tag_size(text: Str) -> Size? {
+  size = text.bytes.skip(0, ascii_set("ae"))
+  if size > 0 { size } else { none }
+}
+
+pub fn types() -> List<(Str, FieldType)> {
+  [
+    ("text", :text),
+    ("word", :word),
+    ("level", :one_of(levels)),
+    ("int", :int),
+    ("float", :float),
+    ("time", :time),
+    ("hour", :time),
+    ("tag", :custom(tag_size)),
+  ]
+}
+
+pub fn pick<T: Copy>(edit rng: Rng, choices: [T]) -> T { choices[rng.below(choices.size)] }
+
+pub fn noise(edit rng: Rng) -> Text {
+  var text = ""
+  for _ in 0..rng.below(5) { text.add(pick(edit rng, letters)) }
+  text
+}
+
+// Returns up to `most` pieces, with optional parts that nest three deep.
+pub fn some_pieces(edit rng: Rng, most: Int, parent: Int = 0) -> List<Piece> {
+  var pieces = List<Piece>()
+  for at in 0..rng.below(most + 1) {
+    id = parent * 10 + at + 1
+    pieces.push(match rng.below(if parent < 100 { 9 } else { 7 }) {
+      0..=2 => :literal(pick(edit rng, letters))
+      3 => :field(pick(edit rng, [Kind.text, :word]), pick(edit rng, Width.all))
+      4 => :field(pick(edit rng, Kind.all), pick(edit rng, Width.all))
+      5 | 6 => :field(pick(edit rng, Kind.all), :unpadded)
+      else => :optional(id, some_pieces(edit rng, 3, id))
+    })
+  }
+
+  pieces
+}
+
+pub fn syntax(pieces: [Piece]) -> Text {
+  var layout = ""
+  for piece in pieces {
+    layout.add(match piece {
+      :literal(text) => text
+      :field(:hour, width) => "%{width.syntax}hour\{ppH}"
+      :field(kind, width) => "%{width.syntax}{kind.name}\{}"
+      :optional(_, inner) => "%?\{{syntax(inner)}}"
+    })
+  }
+
+  layout
+}
+
+// Takes or leaves each optional part.
+pub fn chosen(edit rng: Rng, pieces: [Piece]) -> List<Piece> {
+  var kept = List<Piece>()
+  for piece in pieces {
+    if piece is :optional(_, inner) {
+      if rng.below(3) > 0 { kept.append(chosen(edit rng, inner)) }
+    } else {
+      kept.push(piece)
+    }
+  }
+
+  kept
+}
+
+pub fn written(edit rng: Rng, pieces: [Piece]) -> Text {
+  var line = ""
+  for piece in chosen(edit rng, pieces) {
+    if piece is :literal(text) { line.add(text) }
+    if piece is :field(kind, width) {
+      line.add(width.pad(some_value(edit rng, kind).first_chars(width.max)))
+    }
+  }
+
+  line
+}
+
+fn some_value(edit rng: Rng, kind: Kind) -> Text {
+  match kind {
+    :text => noise(edit rng)
+    :word => "{noise(edit rng)}e".replace(" ", "")
+    :level => pick(edit rng, levels)
+    :int => pick(edit rng, ["1", "11", "-1", "+111", "1111111111111111111"])
+    :float => pick(edit rng, ["1", "-1.1", ".11", "1e1", "1.1E-11", "1e111"])
+    :time => pick(edit rng, ["", "", "1111-11-11 "])
+      + "11:11:11"
+      + pick(edit rng, ["", "", ".1", ".111111111"])
+      + pick(edit rng, ["", "", "-11", "-1111", "-11:11"])
+    :hour => pick(edit rng, [" 1", "11"])
+    :tag => pick(edit rng, ["a", "ea", "aeae"])
+  }
+}
+
+pub fn Width.pad(self, value: Str) -> Text {
+  padding = " ".repeat(max(@min - value.char_count(), 0))
+  if @is_left_aligned { value + padding } else { padding + value }
+}
