@@ -39,7 +39,7 @@ pub fn check_separated(steps: [Step]) {
 }
 
 // Returns the fields that can come first from `start` on, as optional parts come and go.
-pub fn opening_fields(steps: [Step], start: Size) -> List<Field> {
+fn opening_fields(steps: [Step], start: Size) -> List<Field> {
   claim result.any(field => is_free(field)) == can_open_with_free_text(steps, start)
 
   var fields = List<Field>(), reached = Set<Int>.of([start])

@@ -3,7 +3,7 @@
 // This is a backtracking search that never tries the same step at the same byte twice, so its time
 // grows in proportion to the line's length, however many free-text fields the layout has.
 import bitset { BitSet }
-import ../layout/steps { Field, Step, opening_fields }
+import ../layout/steps { Field, Step }
 import ../layout/values { Value }
 import ./cells { Cell }
 
@@ -41,7 +41,7 @@ pub fn match_end(steps: [Step], line: Str) -> (List<NamedValue>, Size)? {
 // Fixed text ends the message at its last occurrence that works, since a message may well contain
 // it. A field that touches the message begins as early as it can, so that 125 isn't read as 5.
 fn find_ending(steps: [Step], line: Str, required: BitSet) -> (List<NamedValue>, Size)? {
-  is_from_right = opening_fields(steps, 0).is_empty()
+  is_from_right = not opens_with_field(steps, required)
   var search = Search { steps, line, required }
   for distance in 0..=line.size {
     start = if is_from_right { line.size - distance } else { distance }
@@ -49,6 +49,16 @@ fn find_ending(steps: [Step], line: Str, required: BitSet) -> (List<NamedValue>,
   }
 
   none
+}
+
+// Whether a field comes first when just the required optional parts are there.
+fn opens_with_field(steps: [Step], required: BitSet) -> Bool {
+  var at = 0
+  while steps.get(at) is some(:optional(size)) {
+    at += if required.has(at) { 1 } else { 1 + size }
+  }
+
+  steps.get(at) is some(:field(_))
 }
 
 // A step on the current path that might be matched another way.

@@ -14,6 +14,12 @@ test "a number that touches the message is read whole" {
   expect parsed("%msg%took", "took-12.5") == "took=-12.5|took"
 }
 
+test "a field that's left out doesn't move the end of the message" {
+  text = `%msg%?{%pid} [%thread]`
+  expect parsed(text, "a [x] [y]") == "thread=y|a [x]"
+  expect parsed(text, "a125 [y]") == "pid=125|thread=y|a"
+}
+
 test "optional trailing fields are taken when they're there" {
   text = `%msg%?{ [%user]}%?{ <%pid>}`
   expect parsed(text, "up [ann] <7>") == "user=ann|pid=7|up"
