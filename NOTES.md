@@ -3,7 +3,7 @@
 ## Open questions
 - **Should two fixed-width free-text fields be allowed to touch?** `%-9.9name%message` has only one reading, but the spec makes no exception, so it's refused. A word counts as free text too.
 - **What if an entry's trailing fields never come,** as when a log of `%level %message (%file:%line)` is cut off? Only the leading fields decide whether an entry starts, so it's still an entry. Those fields are absent, and all the text stays in the message.
-- **Where does a message end when a stack trace follows it?** Nothing in the log says. Trailing fields come from the entry's last line that ends with them. Pairs come from the end of that line, or if there's none from the last line that isn't blank, and failing that from the first line. So a line of a trace that looks like either can be taken for it. `entry.lines` always has the original.
+- **Where does a message end when a stack trace follows it?** Nothing in the log says. Trailing fields come from the entry's last line that ends with them. Pairs come from the last line up to there that isn't blank, and failing that from the first line. So a line of a trace that looks like either can be taken for it. `entry.lines` always has the original.
 - **Should padding be exact?** It is, since the width is often all that shows where text ends. So `%-5level %message` doesn't match `INFO up` with one space. Widths count Unicode characters, so a padded value can fail to match if its logger counted bytes, or UTF-16 units and the value has an emoji.
 
 ## Rules that must always hold

@@ -15,7 +15,7 @@ pub fn model(pieces: [Piece], line: Str, has_message: Bool) -> Reading? {
       none
     }
     some(:literal(text)) => model(pieces[1..], try line.strip_prefix(text), has_message)
-    some(:optional(_, inner)) =>
+    some(:optional(inner)) =>
       model(inner + pieces[1..], line, has_message) else model(pieces[1..], line, has_message)
     some(:field(kind, width)) => {
       for (size, value) in cuts(kind, width, line) {
@@ -80,8 +80,8 @@ fn is_cut_short(kind: Kind, text: Str, room: Str) -> Bool {
     :int => ones > 0
     :float => ones > 0 or longest_float(room).to_float() is none
     :hour => ones > 0 and text.trim().size == 1
-    :time =>
-      (ones > 0 and text.cut_last('.').1?.has('-') == false) or (ones > 1 and text.ends_with("-11"))
+    :time => (ones > 0 and text.trim_end_chars("1").ends_with("."))
+      or (ones > 1 and (text.ends_with("-11") or text.ends_with("+11")))
   }
 }
 
@@ -130,7 +130,7 @@ fn iso_time(text: Str) -> Time? {
 pub fn has_adjacent_free_text(pieces: [Piece], follows_free_text: Bool = false) -> Bool {
   match pieces.first() {
     none => false
-    some(:optional(_, inner)) => has_adjacent_free_text(inner + pieces[1..], follows_free_text)
+    some(:optional(inner)) => has_adjacent_free_text(inner + pieces[1..], follows_free_text)
       or has_adjacent_free_text(pieces[1..], follows_free_text)
     some(:field(:text | :word, _)) => follows_free_text or has_adjacent_free_text(pieces[1..], true)
     else => has_adjacent_free_text(pieces[1..])

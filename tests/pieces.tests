@@ -16,8 +16,7 @@ pub table Width | syntax: Str | min: Int | max: Int | is_left_aligned: Bool {
   wide_right    | "10"        | 10       | 1000     | false
 }
 
-// No two optional parts of a layout have the same id.
-pub type Piece = literal(Text) | field(Kind, Width) | optional(id: Int, pieces: List<Piece>)
+pub type Piece = literal(Text) | field(Kind, Width) | optional(List<Piece>)
 
 // With so few characters, values and fixed text often look like each other.
 const letters: List<Text> = ["a", "e", " ", " ", ":", "é", "1", "-", "."]
@@ -51,16 +50,15 @@ pub fn noise(edit rng: Rng) -> Text {
 }
 
 // Returns up to `most` pieces, with optional parts that nest three deep.
-pub fn some_pieces(edit rng: Rng, most: Int, parent: Int = 0) -> List<Piece> {
+pub fn some_pieces(edit rng: Rng, most: Int, depth: Int = 0) -> List<Piece> {
   var pieces = List<Piece>()
-  for at in 0..rng.below(most + 1) {
-    id = parent * 10 + at + 1
-    pieces.push(match rng.below(if parent < 100 { 9 } else { 7 }) {
+  for _ in 0..rng.below(most + 1) {
+    pieces.push(match rng.below(if depth < 3 { 9 } else { 7 }) {
       0..=2 => :literal(pick(edit rng, letters))
       3 => :field(pick(edit rng, [Kind.text, :word]), pick(edit rng, Width.all))
       4 => :field(pick(edit rng, Kind.all), pick(edit rng, Width.all))
       5 | 6 => :field(pick(edit rng, Kind.all), :unpadded)
-      else => :optional(id, some_pieces(edit rng, 3, id))
+      else => :optional(some_pieces(edit rng, 3, depth + 1))
     })
   }
 
@@ -74,7 +72,7 @@ pub fn syntax(pieces: [Piece]) -> Text {
       :literal(text) => text
       :field(:hour, width) => "%{width.syntax}hour\{ppH}"
       :field(kind, width) => "%{width.syntax}{kind.name}\{}"
-      :optional(_, inner) => "%?\{{syntax(inner)}}"
+      :optional(inner) => "%?\{{syntax(inner)}}"
     })
   }
 
@@ -85,7 +83,7 @@ pub fn syntax(pieces: [Piece]) -> Text {
 pub fn chosen(edit rng: Rng, pieces: [Piece]) -> List<Piece> {
   var kept = List<Piece>()
   for piece in pieces {
-    if piece is :optional(_, inner) {
+    if piece is :optional(inner) {
       if rng.below(3) > 0 { kept.append(chosen(edit rng, inner)) }
     } else {
       kept.push(piece)

@@ -52,6 +52,7 @@ test "a time has to exist" {
 test "a time gives back what only looks like a fraction or an offset" {
   expect parsed("%time,%pid,%msg", "09:30:00,1234,up") == "time=09:30:00|pid=1234|up"
   expect parsed("%time-%pid %msg", "09:30:00-1234 up") == "time=09:30:00|pid=1234|up"
+  expect parsed("%time%pid", "09:30:00.1+111") == "time=09:30:00.1+11:00|pid=1|"
 }
 
 test "a time that's written as RFC 3339 reads back the same" (nanos: Int, offset: time.Offset) {

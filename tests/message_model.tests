@@ -1,0 +1,174 @@
+// Compares an entry's message, trailing fields and pairs with a slow, plain model of the rules in
+// NOTES.md. The model works on lists of lines and words, where the package works on offsets.
+import loglayout { NamedValue, Pair }
+import random { Rng }
+import ./model { has_adjacent_free_text, model }
+import ./pieces { Piece, Width, noise, pick, some_pieces, syntax, types, written }
+
+data Parts { message: Text, fields: List<NamedValue>, pairs: List<Pair> }
+
+fn parts_of(text: Str, width: Width, trailing: [Piece], split_pairs: Bool) -> Parts {
+  var lines = text.split('\n').map(line => "{line}")
+  var fields = List<NamedValue>(), later = List<Text>()
+  for at in reverse 0..lines.size {
+    (before, found) = ending(trailing, lines[at]) else continue
+    if before == lines[at] { continue }
+    later = lines.split_off(at + 1)
+    (lines[at], fields) = (before, found)
+    break
+  }
+
+  lines = unpadded(lines, width)
+
+  var pairs = List<Pair>()
+  for at in [lines.find_last_where(line => not line.is_blank()) else 0, 0] {
+    if split_pairs and pairs.is_empty() { (lines[at], pairs) = ending_pairs(lines[at]) }
+  }
+
+  Parts { message: (lines + later).join("\n"), fields, pairs }
+}
+
+// Returns what comes before the trailing fields, and those fields.
+fn ending(trailing: [Piece], line: Str) -> (Text, List<NamedValue>)? {
+  // Each optional part is settled in turn, from left to right.
+  if trailing.find_where(piece => piece is :optional(_)) is some(at) {
+    :optional(inner) = trailing[at] else panic("it was just found")
+    return ending(trailing[..at] + inner + trailing[at + 1..], line)
+      else ending(trailing[..at] + trailing[at + 1..], line)
+  }
+
+  var found = List<(Text, List<NamedValue>)>()
+  for count in 0..=line.char_count() {
+    before = line.first_chars(count)
+    reading = model(trailing, line[before.size..], has_message: false) else continue
+    found.push((before, reading.fields))
+  }
+
+  if trailing.first() is some(:field(_, _)) { found.first() } else { found.last() }
+}
+
+// The padding is on the most lines that fit in the width, unless the width ends inside a line.
+fn unpadded(lines: [Text], width: Width) -> List<Text> {
+  for count in 1..=lines.size {
+    text = lines[..count].join("\n")
+    if text.char_count() == width.min or (count == lines.size and text.char_count() < width.min) {
+      value = if width.is_left_aligned {
+        text.trim_end_chars(" ")
+      } else {
+        text.trim_start_chars(" ")
+      }
+
+      return value.split('\n').map(line => "{line}") + lines[count..]
+    }
+  }
+
+  lines
+}
+
+// Returns the line up to its last word that isn't a pair, and the pairs after that.
+fn ending_pairs(line: Str) -> (Text, List<Pair>) {
+  var kept = "", pairs = List<Pair>(), rest = line.trim_start_chars(blanks)
+  while not rest.is_empty() {
+    word = first_word(rest)
+    if as_pair(word) is some(pair) {
+      pairs.push(pair)
+    } else {
+      (kept, pairs) = (line[..line.size - rest.size] + word, [])
+    }
+
+    rest = rest[word.size..].trim_start_chars(blanks)
+  }
+
+  if pairs.is_empty() { (line, []) } else { (kept, pairs) }
+}
+
+const blanks = ascii_set(" \t")
+
+// A word goes past a blank only if it's a pair with a quoted value.
+fn first_word(text: Str) -> Str {
+  for end in 1..=text.size {
+    is_end = end == text.size or blanks.has(text[end])
+    if is_end and as_pair(text[..end]) is not none { return text[..end] }
+  }
+
+  text.cut_in(blanks).0
+}
+
+fn as_pair(word: Str) -> Pair? {
+  (key, rest) = word.cut('=')
+  value = try rest
+  is_key = key.bytes.all(byte => byte.is_letter() or byte.is_digit() or "_.-".has(byte))
+  if not is_key or key.bytes.first() is none | some('0'..='9' | '.' | '-') { return none }
+  if value.strip_prefix(`"`)?.strip_suffix(`"`) is some(quoted) {
+    return Pair { key, value: try unescaped(quoted) }
+  }
+
+  is_bare = value.bytes.all(byte => byte is not ' ' | '\t' | '"') and not value.starts_with("=")
+  if is_bare { Pair { key, value } } else { none }
+}
+
+fn unescaped(text: Str) -> Text? {
+  if text.is_empty() { return "" }
+  if text == `\` or text.starts_with(`"`) { return none }
+  escapes = [(`\"`, `"`), (`\\`, `\`), (`\n`, "\n"), (`\r`, "\r"), (`\t`, "\t")]
+  (escape, meaning) = escapes.first_where(escape => text.starts_with(escape.0))
+    else (text.first_chars(1), text.first_chars(1))
+  meaning + try unescaped(text[escape.size..])
+}
+
+const fragments = [
+  "\n",
+  "\n",
+  " ",
+  "\t",
+  " k=1",
+  " k=1",
+  "_a.1-=",
+  "=",
+  ` q="`,
+  ` q="a k=1"`,
+  ` q="\"\\\n\r\t\é"`,
+  `"`,
+  `\`,
+]
+
+fn some_text(edit rng: Rng, trailing: [Piece]) -> Text {
+  var text = ""
+  for _ in 0..rng.below(5) {
+    text.add(match rng.below(8) {
+      0 => written(edit rng, trailing)
+      1 | 2 => noise(edit rng)
+      else => pick(edit rng, fragments)
+    })
+  }
+
+  text
+}
+
+test "messages, trailing fields and pairs are read as the model says" (
+  seed: u64,
+  split_pairs: Bool,
+) {
+  var rng = random.new(seed)
+  for _ in 0..10 {
+    width = pick(edit rng, [Width.unpadded, :unpadded, :left, :right, :wide_left, :wide_right])
+    trailing = some_pieces(edit rng, 4)
+    text = ">%{width.syntax}msg\{}{syntax(trailing)}"
+    if has_adjacent_free_text(trailing, follows_free_text: true) {
+      expect loglayout.compile(text, types()) fails :adjacent_free_text(_, _)
+      continue
+    }
+
+    layout = loglayout.compile(text, types(), split_pairs)
+    for _ in 0..10 {
+      // The trailing fields may be lost, and other lines may follow them.
+      var body = width.pad(some_text(edit rng, trailing))
+      if rng.below(5) > 0 { body.add(written(edit rng, trailing)) }
+      if rng.below(2) > 0 { body.add("\n" + some_text(edit rng, trailing)) }
+
+      [:entry(entry)] = layout.read(">{body}\n") else panic("only the first line begins with >")
+      found = Parts { message: entry.message, fields: entry.fields, pairs: entry.pairs }
+      expect (text, body, found) == (text, body, parts_of(body, width, trailing, split_pairs))
+    }
+  }
+}
