@@ -1,7 +1,10 @@
 // The formats that a layout can give a time, as in %time{dd MMM yyyy HH:mm:ss}.
+
+must not panic
+
 import scan
 import time
-import ./iso { eat_fraction, eat_number, eat_offset }
+import ./iso { eat_fraction, eat_number, eat_offset, is_tail }
 import ./times { Second, Time }
 
 pub type TimeFormat = iso | unix_seconds | unix_milliseconds | pattern(List<Part>)
@@ -19,6 +22,7 @@ pub type Part =
 
 pub type Unit = year | year_of_century | month | day | hour | hour_of_half_day | minute | second
 pub type FractionDigits = Int where 1 <= it <= 9
+type HourOfHalfDay = Int where 0 <= it < 12
 
 const capitals = ascii_set_where(c => c is 'A'..='Z')
 const weekday_names = ["Monday", "Tuesday", "Wednesday", "Thursday", "Friday", "Saturday", "Sunday"]
@@ -77,6 +81,8 @@ table part_for(letter: Char, count: Int) -> Part? {
 
 // Returns the time that `text` begins with, and its size.
 pub fn TimeFormat.read(self, text: Str) -> (Time, Size)? {
+  claim if result is some((_, size)) { text.is_boundary(size) }
+
   var rest = text
   found = try match self {
     :iso => iso.eat_time(edit rest)
@@ -97,8 +103,12 @@ fn time_from_unix(milliseconds: Int) -> Time? {
 }
 
 fn eat_pattern(edit rest: Str, parts: [Part]) -> Time? {
-  var found = Time {}, hour_of_half_day: Int? = none, half_day: Int? = none
+  claim is_tail(rest, old rest)
+
+  var found = Time {}, hour_of_half_day: HourOfHalfDay? = none, is_pm: Bool? = none
   for part in parts {
+    invariant is_tail(rest, old rest)
+
     match part {
       :fixed(text) => rest = try rest.strip_prefix(text)
       :number(unit, min_digits, max_digits) => {
@@ -122,23 +132,27 @@ fn eat_pattern(edit rest: Str, parts: [Part]) -> Time? {
       :fraction(digits) => found.nanosecond = try eat_fraction(edit rest, digits, digits)
       :month_name(is_short) => found.month = 1 + try eat_name(edit rest, time.month_names, is_short)
       :weekday_name(is_short) => _ = try eat_name(edit rest, weekday_names, is_short)
-      :half_day => half_day = try eat_name(edit rest, ["AM", "PM"], is_short: false)
+      :half_day => is_pm = (try eat_name(edit rest, ["AM", "PM"], is_short: false)) == 1
       :offset => found.offset = try eat_offset(edit rest)
       :zone_name => if (try eat_zone_name(edit rest)) is "UTC" | "GMT" | "Z" { found.offset = 0 }
     }
   }
 
   // With no AM or PM, an hour from 1 to 12 doesn't say which hour it was.
-  if hour_of_half_day is some(hour) and half_day is some(half) { found.hour = hour + 12 * half }
+  if hour_of_half_day is some(hour) and is_pm is some(pm) { found.hour = hour + 12 * Int(pm) }
   if found.is_on_calendar() { found } else { none }
 }
 
 // Returns the position of the name that `rest` begins with, in upper or lower case.
 fn eat_name(edit rest: Str, names: [Str], is_short: Bool) -> Int? {
+  claim is_tail(rest, old rest)
+  claim if result is some(position) { 0 <= position < names.size }
+
   for position, name in names {
     written = if is_short { name.first_bytes(3) } else { name }
-    if rest.bytes.starts_with_no_case_ascii(written) {
-      rest = rest[written.size..]
+    start = rest.first_bytes(written.size)
+    if start.bytes.equals_no_case_ascii(written) {
+      rest = rest[start.size..]
       return position
     }
   }
@@ -148,6 +162,8 @@ fn eat_name(edit rest: Str, names: [Str], is_short: Bool) -> Int? {
 
 // An abbreviation such as CST stands for several zones, so only those of UTC give an offset.
 fn eat_zone_name(edit rest: Str) -> Str? {
+  claim is_tail(rest, old rest)
+
   longest_abbreviation = 5
   name = rest[..rest.bytes.first_items(longest_abbreviation).skip(0, capitals)]
   rest = rest[name.size..]

@@ -7,9 +7,14 @@ import ./times { Nanosecond, Second, Time }
 
 const digits = ascii_set("0123456789")
 
+// The longest number in a time is a count of milliseconds, which has up to 15 digits.
+internal type Number = Int where 0 <= it < 1_000_000_000_000_000
+
 // Reads a time such as 2027-01-08T09:30:00.250+01:00. The date, the fraction and the offset may be
 // left out, the T may be a space, and the dot may be a comma.
 pub fn eat_time(edit rest: Str) -> Time? {
+  claim is_tail(rest, old rest)
+
   var found = Time {}
   if rest.get(4) == '-' {
     found.year = try time.Year.of(try eat_number(edit rest, 4, 4))
@@ -33,25 +38,31 @@ pub fn eat_time(edit rest: Str) -> Time? {
   if found.is_on_calendar() { found } else { none }
 }
 
-internal fn eat_number(edit rest: Str, min_digits: Size, max_digits: Size) -> Int? {
+internal fn eat_number(edit rest: Str, min_digits: Size, max_digits: Size) -> Number? {
+  claim is_tail(rest, old rest)
+  claim 0 <= old rest.size - rest.size <= max_digits
+
   size = rest.bytes.first_items(max_digits).skip(0, digits)
   if size < min_digits { return none }
   number = rest.bytes[..size].parse_digits(10)
   rest = rest[size..]
-  number
+  Number.of(try number)
 }
 
 // Reads the digits after a second's decimal point.
 internal fn eat_fraction(edit rest: Str, min_digits: Size, max_digits: Size) -> Nanosecond? {
   require max_digits <= 9
+  claim is_tail(rest, old rest)
 
   size_before = rest.size
-  number = try eat_number(edit rest, min_digits, max_digits)
+  number = try Nanosecond.of(try eat_number(edit rest, min_digits, max_digits))
   Nanosecond.of(number * 10.pow(9 - (size_before - rest.size)))
 }
 
 // Reads Z, +01, +0100 or +01:00.
 internal fn eat_offset(edit rest: Str) -> time.Offset? {
+  claim is_tail(rest, old rest)
+
   sign = match try rest.next_char() {
     'Z' => return 0
     '+' => 1
@@ -67,6 +78,13 @@ internal fn eat_offset(edit rest: Str) -> time.Offset? {
 }
 
 fn eat_two_digits_after(edit rest: Str, separator: Str) -> Int? {
+  claim is_tail(rest, old rest)
+
   rest = try rest.strip_prefix(separator)
   eat_number(edit rest, 2, 2)
+}
+
+// Whether `rest` is what's left of `whole` once some whole characters are taken off its front.
+internal spec fn is_tail(rest: [u8], whole: [u8]) -> Bool {
+  rest.size <= whole.size and rest == whole[whole.size - rest.size..]
 }
