@@ -91,6 +91,6 @@ These are proved for every layout and log, of calls that return:
 The rest is only tested:
 - Which lines the matcher accepts, and where it ends each field. Text, words, choices, padding and optional parts are compared with a plain model, on generated layouts and lines.
 - Parsing the layout string, numbers, times, the message's text, trailing fields and pairs, by examples and by writing generated logs and reading them back.
-- That no log causes a panic, and that the time for a line grows in proportion to its length. Indexes that aren't proved are checked at run time, as is the size that a `:custom` function returns.
+- That no log causes a panic, and that the time for a line grows in proportion to its length. Indexes that aren't proved are checked at run time.
 
 The demo reads about 600,000 entries (65 MB) a second on one core, and holds one entry at a time.

@@ -18,7 +18,7 @@ pub type FieldType =
   | time
   // A type of the caller's own, whose value is its text. The function is given the rest of the
   // line, and returns how many bytes of it the value takes, or none if it doesn't begin with one. A
-  // size that's past the end or inside a character is a bug in that function, and panics.
+  // size that's past the end or inside a character counts as none, so no line can make it panic.
   | custom(fn(Str) -> Size?)
 
 // Nothing in a free-text value says where it ends, so what follows it in the layout has to.

@@ -1,4 +1,7 @@
 // Reads one value of a field's type.
+
+must not panic
+
 import ../times/times { Time }
 import ./steps { Field }
 
@@ -21,57 +24,74 @@ const digits = ascii_set("0123456789")
 // that is all digits from being scanned again from each of them.
 const longest_number = 1077
 
-// Returns the size of the longest value that `text` begins with.
-pub fn measure(field: Field, text: Str) -> Size? {
+// What a field holds. Text isn't copied out of a line until the whole line has matched.
+pub type Content = text | int(Int) | float(F64) | time(Time)
+
+// Returns the longest value that `text` begins with, and its size. Free text has no size of its
+// own, so there's none for that.
+pub fn read(field: Field, text: Str) -> (Content, Size)? {
+  claim if result is some((_, size)) { text.is_boundary(size) }
+
   match field.type {
-    :text | :word | :message => panic("free text has no size of its own")
-    :int => measure_number(text, integer_size, number => number.to_int() is not none)
-    :float => measure_number(text, float_size, number => number.to_float() is not none)
-    :one_of(choices) => measure_choice(choices, text)
-    :time => (try field.time_format.read(text)).1
-    :custom(size_of) => {
-      size = try size_of(text)
-      if not text.is_boundary(size) { panic("a custom field type returned an impossible size") }
-      size
+    :text | :word | :message => none
+    :int => {
+      number = try number_in(text, integer_size)
+      (:int(try number.to_int()), number.size)
     }
+    :float => {
+      number = try number_in(text, float_size)
+      (:float(try number.to_float()), number.size)
+    }
+    :one_of(choices) => (:text, try measure_choice(choices, text))
+    :time => {
+      (time, size) = try field.time_format.read(text)
+      (:time(time), size)
+    }
+    :custom(size_of) => (:text, (try text.slice(0, try size_of(text))).size)
   }
 }
 
-// Returns the size of the next longest value that `value` begins with, such as WARN in WARNING.
-// A number or a time gives up a run of digits whole, since cutting one would turn it into two
-// others.
-pub fn measure_shorter(field: Field, value: Str) -> Size? {
+// Returns the part of a value in which to look for a shorter one, such as WARN in WARNING. A number
+// or a time gives up a run of digits whole, since cutting one would turn it into two others.
+pub fn shortened(field: Field, value: Str) -> Str? {
+  from value
+  claim if result is some(part) { part.size < value.size and value.is_boundary(part.size) }
+
   if field.type is :custom(_) { return none }
 
   var shorter = value
   last = try shorter.next_back()
   is_in_number = last.is_digit() and field.type is not :one_of(_)
-  measure(field, if is_in_number { shorter.trim_end_chars(digits) } else { shorter })
+  if is_in_number { shorter.trim_end_chars(digits) } else { shorter }
 }
 
-// Converts text that is known to be one whole value.
-pub fn convert(field: Field, text: Str) -> Value {
-  match field.type {
-    :text | :word | :message | :custom(_) => :text(text)
-    :one_of(_) => :text(field.whole_choices.get(text) else text)
-    :int => :int(text.to_int() else panic("an integer that was measured parses"))
-    :float => :float(text.to_float() else panic("a number that was measured parses"))
-    :time => :time((field.time_format.read(text) else panic("a time that was measured parses")).0)
+// `text` is the value as it was written.
+pub fn Content.value(self, field: Field, text: Str) -> Value {
+  match self {
+    :text => :text(field.whole_choices.get(text) else text)
+    :int(number) => :int(number)
+    :float(number) => :float(number)
+    :time(time) => :time(time)
   }
 }
 
 fn measure_choice(choices: [Text], text: Str) -> Size? {
+  claim if result is some(size) { text.is_boundary(size) }
+
   var longest: Size? = none
   for choice in choices {
+    invariant if longest is some(size) { text.is_boundary(size) }
+
     if text.starts_with(choice) { longest = max(choice.size, longest else 0) }
   }
 
   longest
 }
 
-fn measure_number(text: [u8], size_of: fn([u8]) -> Size, is_valid: fn([u8]) -> Bool) -> Size? {
-  size = size_of(text.first_items(longest_number + 1))
-  if size <= longest_number and is_valid(text[..size]) { size } else { none }
+// Returns as much of the text as looks like a number.
+inline fn number_in(text: Str, size_of: fn([u8]) -> Size) -> Str? {
+  size = size_of(text.bytes.first_items(longest_number + 1))
+  if size <= longest_number { text.slice(0, size) } else { none }
 }
 
 fn integer_size(text: [u8]) -> Size {

@@ -1,9 +1,9 @@
 import ./field_types { FieldType }
 
-fn longest(type: FieldType, text: Str) -> Size? { measure(Field { name: "x", type }, text) }
+fn longest(type: FieldType, text: Str) -> Size? { (try read(Field { name: "x", type }, text)).1 }
 
 fn shorter(type: FieldType, value: Str) -> Size? {
-  measure_shorter(Field { name: "x", type }, value)
+  longest(type, try shortened(Field { name: "x", type }, value))
 }
 
 test "an integer is a sign and all the digits after it" {

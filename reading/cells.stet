@@ -1,6 +1,6 @@
 // Finds the places where one field could end, in the order in which they should be tried.
 import ../layout/steps { Field }
-import ../layout/values { Value }
+import ../layout/values { Content, Value }
 
 const blanks = ascii_set(" \t")
 
@@ -10,8 +10,9 @@ pub data Cell {
   end: Size,
   value_start: Size,
   value_end: Size,
-  // Free text can grow as far as this.
+  // Free text can grow as far as this, and any other value was read from the text before it.
   limit: Size,
+  content: Content = :text,
 }
 
 // Free text starts as short as it can be, and any other value as long as it can be.
@@ -31,11 +32,12 @@ pub fn next(field: Field, line: Str, cell: Cell) -> Cell? {
 
   // A value that has padding before it can't be any shorter.
   if cell.value_start > cell.start { return longest(field, line, narrow, cell.value_start - 1) }
-  fit(narrow, cell.start, try values.measure_shorter(field, line[cell.start..cell.value_end]))
+  shorter = try values.shortened(field, line[cell.start..cell.value_end])
+  fit(field, line, narrow, cell.start, cell.start + shorter.size)
 }
 
 pub fn value(field: Field, line: Str, cell: Cell) -> Value {
-  values.convert(field, line[cell.value_start..cell.value_end])
+  cell.content.value(field, line[cell.value_start..cell.value_end])
 }
 
 // Returns the cell that has just the field's minimum width, unless the line ends before it does.
@@ -75,16 +77,17 @@ fn grow(field: Field, line: Str, cell: Cell) -> Cell? {
 fn longest(field: Field, line: Str, narrow: Cell, latest_start: Size) -> Cell? {
   for value_start in reverse narrow.start..=latest_start {
     limit = if value_start > narrow.start { narrow.end } else { narrow.limit }
-    size = values.measure(field, line[value_start..limit]) else continue
-    if fit(narrow, value_start, size) is some(cell) { return cell }
+    if fit(field, line, narrow, value_start, limit) is some(cell) { return cell }
   }
 
   none
 }
 
-// Puts a value in the narrowest cell, which it has to fill apart from the padding.
-fn fit(narrow: Cell, value_start: Size, size: Size) -> Cell? {
+// Reads a value from between `value_start` and `limit`. It has to fill the narrowest cell, apart
+// from the padding.
+fn fit(field: Field, line: Str, narrow: Cell, value_start: Size, limit: Size) -> Cell? {
+  (content, size) = try values.read(field, line[value_start..limit])
   value_end = value_start + size
   if value_end < narrow.value_end { return none }
-  Cell { ..narrow, end: max(narrow.end, value_end), value_start, value_end }
+  Cell { ..narrow, end: max(narrow.end, value_end), value_start, value_end, limit, content }
 }

@@ -66,3 +66,11 @@ test "a type of the caller's own says where its field ends" {
   expect entry.text("trace") == "c0de" and entry.message == "added"
   expect traced.parse_line("cold start") is none
 }
+
+fn four_bytes(_text: Str) -> Size? { 4 }
+
+test "a line doesn't parse if the caller's type can't end where it says" {
+  traced = loglayout.compile("%trace%msg", [("trace", :custom(four_bytes))])
+  expect traced.parse_line("abcd")?.text("trace") == "abcd"
+  expect traced.parse_line(each("abc", "abcé")) is none
+}

@@ -86,5 +86,5 @@ fn eat_two_digits_after(edit rest: Str, separator: Str) -> Int? {
 
 // Whether `rest` is what's left of `whole` once some whole characters are taken off its front.
 internal spec fn is_tail(rest: [u8], whole: [u8]) -> Bool {
-  rest.size <= whole.size and rest == whole[whole.size - rest.size..]
+  whole.is_boundary(whole.size - rest.size) and rest == whole[whole.size - rest.size..]
 }
