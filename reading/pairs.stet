@@ -1,5 +1,7 @@
 // Splits key=value pairs, as logfmt writes them, from the end of a message.
 
+must not panic
+
 pub data Pair { key: Text, value: Text }
 
 const blanks = ascii_set(" \t")
@@ -9,6 +11,8 @@ const quote_or_backslash = ascii_set(`"\`)
 // Returns the message without its pairs, and the pairs. If the last line has none, they're taken
 // from the first, which is where they are when a stack trace follows.
 pub fn split(message: Str) -> (Text, List<Pair>) {
+  claim terminates
+
   text_end = message.trim_end().size
   last_line_end = text_end + message.bytes[text_end..].find_or_end('\n')
   for end in [last_line_end, message.find_or_end('\n')] {
@@ -23,8 +27,14 @@ pub fn split(message: Str) -> (Text, List<Pair>) {
 }
 
 fn split_line(line: Str) -> (Str, List<Pair>) {
+  claim line.is_boundary(result.0.size)
+
   var pairs = List<Pair>(), kept = 0, at = line.skip(0, blanks)
   while at < line.size {
+    invariant line.is_boundary(at) and line.is_boundary(kept)
+    invariant at == line.size or not blanks.has(line[at])
+    decreases line.size - at
+
     if read_pair(line, at) is some((pair, end)) {
       pairs.push(pair)
       at = line.skip(end, blanks)
@@ -41,6 +51,9 @@ fn split_line(line: Str) -> (Str, List<Pair>) {
 
 // Returns the pair that begins at `start`, and where it ends.
 fn read_pair(line: Str, start: Size) -> (Pair, Size)? {
+  require start < line.size
+  claim if result is some((_, end)) { start < end and line.is_boundary(end) }
+
   if not (line[start].is_letter() or line[start] == '_') { return none }
   equals = line.skip(start, key_characters)
   if line.get(equals) != '=' { return none }
@@ -57,6 +70,9 @@ fn read_pair(line: Str, start: Size) -> (Pair, Size)? {
 
 // Neither a==b nor the end of "set a=1" is a pair.
 fn read_bare(line: Str, start: Size) -> (Text, Size)? {
+  require line.is_boundary(start)
+  claim if result is some((_, end)) { start <= end and line.is_boundary(end) }
+
   end = word_end(line, start)
   value = line[start..end]
   if value.starts_with("=") or value.has('"') { none } else { (value, end) }
@@ -64,8 +80,13 @@ fn read_bare(line: Str, start: Size) -> (Text, Size)? {
 
 // `start` is just past the opening quote. An escape that isn't listed here keeps its backslash.
 fn read_quoted(line: Str, start: Size) -> (Text, Size)? {
+  require line.is_boundary(start)
+  claim if result is some((_, end)) { start < end and line.is_boundary(end) }
+
   var value = "", at = start
   loop {
+    invariant start <= at and line.is_boundary(at)
+
     special = at + try line.bytes[at..].find_in(quote_or_backslash)
     value.add(line[at..special])
     if line[special] == '"' { return (value, special + 1) }
@@ -85,4 +106,9 @@ table unescape(letter: u8) -> Str? {
   else => none
 }
 
-fn word_end(line: Str, start: Size) -> Size { start + line.bytes[start..].find_in_or_end(blanks) }
+fn word_end(line: Str, start: Size) -> Size {
+  require start <= line.size
+  claim start <= result and line.is_boundary(result)
+
+  start + line.bytes[start..].find_in_or_end(blanks)
+}
