@@ -2,13 +2,16 @@
 
 pub module
 
+must only panic explicitly
+must terminate
+
 import ./layout/errors
 import ./layout/field_types
-import ./layout/steps { Step, check_separated, is_separated }
+import ./layout/steps { Step, check_separated, is_separated, is_well_formed }
 import ./layout/syntax
 import ./layout/values
 import ./reading/entries
-import ./reading/matching
+import ./reading/matching { out_of_room }
 import ./reading/messages
 import ./reading/pairs
 import ./times/times
@@ -28,6 +31,7 @@ pub type Nanosecond = times.Nanosecond
 const byte_order_mark = "\u{feff}"
 
 pub type Layout { steps: List<Step>, has_message: Bool, split_pairs: Bool }
+  claim is_well_formed(@steps)
 
 // Compiles a layout such as "%time [%thread] %-5level %name - %message". Each field but the message
 // needs a type, and `types` may also name fields that this layout doesn't have. With
@@ -114,10 +118,12 @@ fn Layout.begin_entry(self, line: Str, line_number: Int) -> OpenEntry? {
 }
 
 fn Layout.finish_entry(self, take open: OpenEntry) -> Entry {
+  proved require @has_begun(open)
   claim result.lines == old open.lines and result.line_number == old open.line_number
 
   OpenEntry { line_number, lines, leading_fields, message_place } = take open
   text = lines.join("\n")
+  proof first_line_is_kept(lines)
   message = messages.parse(@steps[message_place.step..], text[message_place.at..], @split_pairs)
   Entry {
     line_number,
@@ -133,6 +139,7 @@ pub type Reader { layout: Layout, lines_read: Int = 0, open_entry: OpenEntry? = 
   claim if @open_entry is some(entry) {
     @layout.has_message
       and @layout.is_one_entry(entry.lines)
+      and @layout.has_begun(entry)
       and entry.line_number + entry.lines.size == @lines_read + 1
   }
 
@@ -167,7 +174,7 @@ pub fn Reader.push(edit self, line: Str) -> Item? {
     }
 
   text = if @lines_read == 0 { without_marks(line) } else { line }
-  @lines_read += 1
+  @lines_read = @lines_read.checked_add(1) else out_of_room()
   if @layout.begin_entry(text, @lines_read) is some(entry) {
     complete = if @layout.has_message { try replace(edit @open_entry, entry) } else { entry }
     return :entry(@layout.finish_entry(complete))
@@ -248,6 +255,18 @@ spec fn Layout.leading_fields_parse(self, line: Str) -> Bool {
   matching.match_start(@steps, line) is not none
 }
 
+spec fn Layout.has_begun(self, entry: OpenEntry) -> Bool {
+  entry.lines.size > 0 and entry.message_place.is_in(@steps, entry.lines[0])
+}
+
 spec fn Reader.held_lines(self) -> [Text] {
   if @open_entry is some(entry) { entry.lines } else { [] }
+}
+
+proof fn first_line_is_kept(lines: [[u8]]) {
+  require lines.size > 0
+  claim lines.join("\n").starts_with(lines[0])
+  claim lines.join("\n").is_boundary(lines[0].size)
+
+  if lines.size > 1 { first_line_is_kept(lines[..lines.size - 1]) }
 }

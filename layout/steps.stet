@@ -59,6 +59,13 @@ fn opening_fields(steps: [Step], start: Size) -> List<Field> {
   fields
 }
 
+// Whether each optional part ends before the layout does.
+pub spec fn is_well_formed(steps: [Step]) -> Bool {
+  every at, step in steps {
+    if step is :optional(size) { at + size < steps.size }
+  }
+}
+
 pub spec fn is_separated(steps: [Step]) -> Bool {
   every at in 0..steps.size { is_separated_at(steps, at) }
 }

@@ -1,9 +1,12 @@
 // Parses a layout string, in the syntax of Logback and Log4j, into steps.
+
+must not panic
+
 import scan
 import ../times/formats
 import ./errors { LayoutError }
 import ./field_types { FieldType }
-import ./steps { Field, Step }
+import ./steps { Field, Step, is_well_formed }
 import ./widths { Width }
 
 const digits = ascii_set("0123456789")
@@ -23,11 +26,18 @@ type Parser {
   is_in_literal: Bool = false,
   has_line_ended: Bool = false,
 }
+  claim is_well_formed(@steps)
+  claim every brace in @open_braces {
+    if brace.optional_step is some(step) { step < @steps.size }
+  }
 
 // A brace opens the optional part at a step, or else is fixed text.
 type Brace { offset: Size, optional_step: Size? }
 
 pub fn parse(layout: Str, types: [(Str, FieldType)]) -> List<Step> {
+  claim terminates
+  claim if succeeds { is_well_formed(result) }
+
   var parser = Parser { input: scan.new(layout), types: types_by_name(types) }
   while not parser.input.is_at_end() { parser.parse_piece() }
   if parser.open_braces.first_where(brace => brace.optional_step is not none) is some(brace) {
@@ -48,12 +58,15 @@ fn types_by_name(types: [(Str, FieldType)]) -> Map<Text, FieldType> {
 }
 
 fn Parser.parse_piece(edit self) {
+  claim if succeeds and old @input.remaining() > 0 { @input.remaining() < old @input.remaining() }
+
   start = @input.offset()
   if @input.eat("%%") {
     @add_literal('%', start)
   } else if @input.eat(`%?{`) or @input.eat(`%notEmpty{`) {
-    @open_braces.push(Brace { offset: @input.offset() - 1, optional_step: @steps.size })
+    brace = Brace { offset: @input.offset() - 1, optional_step: @steps.size }
     @add_step(:optional(0), start)
+    @open_braces.push(brace)
   } else if @input.eat("%") {
     @parse_field(start)
   } else if @input.eat(`\`) {
@@ -91,6 +104,8 @@ fn Parser.parse_escape(edit self) -> Char {
 
 // Parses what follows the % at `start`.
 fn Parser.parse_field(edit self, start: Size) {
+  claim @input.remaining() <= old @input.remaining()
+
   width = @parse_width() else fail LayoutError.bad_width(start)
   word = @input.eat_while(name_characters)
   if word.is_empty() { fail LayoutError.missing_name(start) }
@@ -147,6 +162,8 @@ fn cut_choices(edit field: Field) {
 
 // Parses any groups in braces after a field's name, and returns what the first one holds.
 fn Parser.parse_options(edit self) -> Str {
+  claim @input.remaining() <= old @input.remaining()
+
   var first: Str? = none
   while @input.peek() == '{' {
     brace = @input.offset()
@@ -187,6 +204,8 @@ fn Parser.add_literal(edit self, character: Char, start: Size) {
 
 // One line decides whether an entry starts, so a layout can't go on after a line break.
 fn Parser.add_step(edit self, take step: Step, start: Size) {
+  proved require if step is :optional(size) { size == 0 }
+
   if @has_line_ended { fail LayoutError.line_break_inside(start) }
   @steps.push(step)
   @is_in_literal = false

@@ -23,6 +23,8 @@ pub fn Width.cut(self, value: Str) -> Str {
 // Returns where the value starts and ends in what the logger wrote. A value that's wider than the
 // minimum wasn't padded, so its spaces are its own.
 pub fn Width.value_range(self, written: Str) -> (Size, Size) {
+  claim result.0 <= result.1 and written.is_boundary(result.0) and written.is_boundary(result.1)
+
   if written.first_chars(@min).size < written.size { return (0, written.size) }
   match @padded_side {
     :left => (written.skip(0, " "), written.size)

@@ -1,4 +1,7 @@
 // Finds the places where one field could end, in the order in which they should be tried.
+
+must not panic
+
 import ../layout/steps { Field }
 import ../layout/values { Content, Value }
 
@@ -17,6 +20,9 @@ pub data Cell {
 
 // Free text starts as short as it can be, and any other value as long as it can be.
 pub fn first(field: Field, line: Str, start: Size) -> Cell? {
+  require line.is_boundary(start)
+  claim if result is some(cell) { cell.is_in(field, line) and cell.start == start }
+
   cell = try narrowest(field, line, start)
   match field.type {
     :text => cell
@@ -27,6 +33,10 @@ pub fn first(field: Field, line: Str, start: Size) -> Cell? {
 
 // Returns the cell to try if the rest of the line didn't parse after this one.
 pub fn next(field: Field, line: Str, cell: Cell) -> Cell? {
+  proved require cell.is_in(field, line)
+  claim if result is some(other) { other.is_in(field, line) and other.start == cell.start }
+  claim if result is some(other) { other.tries_left(field, line) < cell.tries_left(field, line) }
+
   if field.type.is_free_text() { return grow(field, line, cell) }
   narrow = try narrowest(field, line, cell.start)
 
@@ -37,14 +47,20 @@ pub fn next(field: Field, line: Str, cell: Cell) -> Cell? {
 }
 
 pub fn value(field: Field, line: Str, cell: Cell) -> Value {
+  proved require cell.is_in(field, line)
+
   cell.content.value(field, line[cell.value_start..cell.value_end])
 }
 
 // Returns the cell that has just the field's minimum width, unless the line ends before it does.
 fn narrowest(field: Field, line: Str, start: Size) -> Cell? {
+  require line.is_boundary(start)
+  claim if result is some(cell) { cell.is_in(field, line) and cell.start == start }
+
   rest = line[start..]
   written = rest.first_chars(field.width.min)
   if written.char_count() < field.width.min { return none }
+  proof spaces_are_characters(written, written.skip(0, " "))
   (value_start, value_end) = field.width.value_range(written)
   widest = if field.width.max is some(max) { rest.first_chars(max) } else { rest }
   Cell {
@@ -57,6 +73,9 @@ fn narrowest(field: Field, line: Str, start: Size) -> Cell? {
 }
 
 fn first_word(field: Field, line: Str, cell: Cell) -> Cell? {
+  proved require cell.is_in(field, line)
+  claim if result is some(word) { word.is_in(field, line) and word.start == cell.start }
+
   if cell.end == cell.start { return grow(field, line, cell) }
   word = line[cell.value_start..cell.value_end]
   if word.is_empty() or word.find_in(blanks) is not none { return none }
@@ -67,7 +86,13 @@ fn first_word(field: Field, line: Str, cell: Cell) -> Cell? {
 
 // Adds one character to free text.
 fn grow(field: Field, line: Str, cell: Cell) -> Cell? {
+  proved require cell.is_in(field, line)
+  claim if result is some(wider) {
+    wider.is_in(field, line) and wider.start == cell.start and wider.end > cell.end
+  }
+
   (_, size) = try line.bytes[..cell.limit].decode_char(cell.end)
+  proof character_ends(line, cell.end)
   if field.type is :word and blanks.has(line[cell.end]) { return none }
   Cell { ..cell, end: cell.end + size, value_start: cell.start, value_end: cell.end + size }
 }
@@ -75,7 +100,13 @@ fn grow(field: Field, line: Str, cell: Cell) -> Cell? {
 // Finds the longest value that begins at `latest_start`. Failing that it looks further back, since
 // what looks like padding may be part of a value, as in the day " 8".
 fn longest(field: Field, line: Str, narrow: Cell, latest_start: Size) -> Cell? {
-  for value_start in reverse narrow.start..=latest_start {
+  proved require narrow.is_in(field, line) and latest_start - narrow.start <= field.width.min
+  proved require every at in narrow.start..latest_start { line.get(at) == ' ' }
+  claim if result is some(cell) {
+    cell.is_in(field, line) and cell.start == narrow.start and cell.value_start <= latest_start
+  }
+
+  for value_start in reverse narrow.start..=min(latest_start, narrow.value_start) {
     limit = if value_start > narrow.start { narrow.end } else { narrow.limit }
     if fit(field, line, narrow, value_start, limit) is some(cell) { return cell }
   }
@@ -86,8 +117,58 @@ fn longest(field: Field, line: Str, narrow: Cell, latest_start: Size) -> Cell? {
 // Reads a value from between `value_start` and `limit`. It has to fill the narrowest cell, apart
 // from the padding.
 fn fit(field: Field, line: Str, narrow: Cell, value_start: Size, limit: Size) -> Cell? {
+  proved require narrow.is_in(field, line) and narrow.start <= value_start <= limit
+  proved require value_start - narrow.start <= field.width.min
+  proved require line.is_boundary(value_start) and line.is_boundary(limit)
+  proved require every at in narrow.start..value_start { line[at] == ' ' }
+  claim if result is some(cell) {
+    cell.is_in(field, line)
+      and cell.start == narrow.start
+      and cell.value_start == value_start
+      and cell.value_end <= limit
+  }
+
   (content, size) = try values.read(field, line[value_start..limit])
   value_end = value_start + size
   if value_end < narrow.value_end { return none }
   Cell { ..narrow, end: max(narrow.end, value_end), value_start, value_end, limit, content }
+}
+
+// Whether the cell's offsets are in order, and between the line's characters, with only spaces
+// before its value.
+pub spec fn Cell.is_in(self, field: Field, line: [u8]) -> Bool {
+  @start <= @value_start <= @value_end <= @end
+    and @start <= @limit
+    and @value_start - @start <= field.width.min <= @end - @start
+    and line.is_boundary(@start)
+    and line.is_boundary(@value_start)
+    and line.is_boundary(@value_end)
+    and line.is_boundary(@end)
+    and line.is_boundary(@limit)
+    and every at in @start..@value_start { line[at] == ' ' }
+}
+
+// The most cells that can come after this one.
+pub spec fn Cell.tries_left(self, field: Field, line: [u8]) -> Int {
+  claim result >= 0
+
+  if field.type.is_free_text() { return max(line.size - @end, 0) }
+  if @value_start > @start { line.size + @value_start } else { @value_end }
+}
+
+proof fn character_ends(line: [u8], at: Int) {
+  require is_utf8(line), line.is_boundary(at), at < line.size
+  claim line.is_boundary(at + utf8_width(line[at]))
+
+  utf8_chars_cut(line, at)
+  utf8_rest(line[at..])
+}
+
+proof fn spaces_are_characters(text: [u8], count: Int) {
+  require 0 <= count <= text.size, every at in 0..count { text[at] == ' ' }
+  claim count <= text.char_count()
+
+  if text.size > 0 {
+    spaces_are_characters(text[..text.size - 1], min(count, text.size - 1))
+  }
 }

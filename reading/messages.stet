@@ -1,5 +1,5 @@
 // Takes apart what a layout wrote from the start of an entry's message onward.
-import ../layout/steps { Step }
+import ../layout/steps { Step, is_well_formed }
 import ../layout/widths { Width }
 import ./matching { NamedValue }
 import ./pairs { Pair }
@@ -8,6 +8,8 @@ pub data Message { text: Text, trailing_fields: List<NamedValue> = [], pairs: Li
 
 // `steps` begins with the message's own step, or is empty if the entry's first line had no message.
 pub fn parse(steps: [Step], text: Str, split_pairs: Bool) -> Message {
+  proved require is_well_formed(steps)
+
   [:field(field), ..] = steps else return Message { text }
   Parts { message, trailing_fields, later_lines } = split_trailing_fields(text, steps[1..])
   unpadded = without_padding(message, field.width)
@@ -30,10 +32,13 @@ type Parts {
 // have joined the entry since, so this looks for the last line that ends with them.
 fn split_trailing_fields(text: Str, steps: [Step]) -> Parts {
   from text
+  proved require is_well_formed(steps)
 
   if steps.is_empty() { return Parts { message: text } }
   var end = text.size
   while end > 0 {
+    invariant end < 0 or text.is_boundary(end)
+
     start = if text.bytes[..end].find_last('\n') is some(newline) { newline + 1 } else { 0 }
     if matching.match_end(steps, text[start..end]) is some((fields, at)) and start + at < end {
       return Parts {

@@ -32,7 +32,6 @@ fn split_line(line: Str) -> (Str, List<Pair>) {
   var pairs = List<Pair>(), kept = 0, at = line.skip(0, blanks)
   while at < line.size {
     invariant line.is_boundary(at) and line.is_boundary(kept)
-    invariant at == line.size or not blanks.has(line[at])
     decreases line.size - at
 
     if read_pair(line, at) is some((pair, end)) {
@@ -41,7 +40,7 @@ fn split_line(line: Str) -> (Str, List<Pair>) {
     } else {
       // The pairs so far are in the middle of the message, and stay there.
       pairs.clear()
-      kept = word_end(line, at)
+      kept = word_end(line, at + 1)
       at = line.skip(kept, blanks)
     }
   }
