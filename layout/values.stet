@@ -30,6 +30,10 @@ pub type Content = text | int(Int) | float(F64) | time(Time)
 // Returns the longest value that `text` begins with, and its size. Free text has no size of its
 // own, so there's none for that.
 pub fn read(field: Field, text: Str) -> (Content, Size)? {
+  claim if result is some((content, size)) {
+    text.slice(0, size) is some(written) and is_value(field, written, text, content)
+  }
+
   claim if result is some((_, size)) { text.is_boundary(size) }
 
   match field.type {
@@ -76,11 +80,11 @@ pub fn Content.value(self, field: Field, text: Str) -> Value {
 }
 
 fn measure_choice(choices: [Text], text: Str) -> Size? {
-  claim if result is some(size) { text.is_boundary(size) }
+  claim if result is some(size) { text.is_boundary(size) and choices.has(text[..size]) }
 
   var longest: Size? = none
   for choice in choices {
-    invariant if longest is some(size) { text.is_boundary(size) }
+    invariant if longest is some(size) { text.is_boundary(size) and choices.has(text[..size]) }
 
     if text.starts_with(choice) { longest = max(choice.size, longest else 0) }
   }
@@ -107,4 +111,25 @@ fn float_size(text: [u8]) -> Size {
   }
 
   size
+}
+
+// Whether `written` is a value of the field's type, and means `content`. A time's format and a
+// caller's function say for themselves where a value ends, given the `room` that begins with it.
+pub spec fn is_value(field: Field, written: Str, room: Str, content: Content) -> Bool {
+  match field.type {
+    :text => content is :text
+    :word => content is :text
+      and written.size > 0
+      and every byte in written.bytes { byte is not ' ' | '\t' }
+    :message => false
+    :int => content is :int(number) and parsed_int(written) == number
+    :float =>
+      content is :float(number) and written.to_float() is some(parsed) and identical(parsed, number)
+    :one_of(choices) => content is :text and choices.has(written)
+    :time => content is :time(time)
+      and field.time_format.read(room) is some((found, size))
+      and found == time
+      and size == written.size
+    :custom(size_of) => content is :text and size_of(room) == written.size
+  }
 }

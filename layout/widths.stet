@@ -7,7 +7,7 @@ pub data Width {
   max: Size? = none,
   padded_side: Side = :left,
   cut_side: Side = :left,
-}
+} where (max else min) >= min
 
 // Returns what the logger writes of a value, before it's padded.
 pub fn Width.cut(self, value: Str) -> Str {
@@ -23,8 +23,21 @@ pub fn Width.cut(self, value: Str) -> Str {
 // Returns where the value starts and ends in what the logger wrote. A value that's wider than the
 // minimum wasn't padded, so its spaces are its own.
 pub fn Width.value_range(self, written: Str) -> (Size, Size) {
+  claim if written.char_count() <= @min {
+    match @padded_side {
+      :left => result.1 == written.size
+        and is_spaces(written, 0, result.0)
+        and written.get(result.0) != ' '
+      :right => result.0 == 0
+        and is_spaces(written, result.1, written.size)
+        and written.get(result.1 - 1) != ' '
+    }
+  }
+
   claim result.0 <= result.1 and written.is_boundary(result.0) and written.is_boundary(result.1)
 
+  proof count_between(written, 0, written.first_chars(@min).size)
+  proof count_between(written, 0, written.size)
   if written.first_chars(@min).size < written.size { return (0, written.size) }
   match @padded_side {
     :left => (written.skip(0, " "), written.size)
@@ -37,4 +50,35 @@ pub fn Width.unpadded(self, written: Str) -> Str {
 
   (start, end) = @value_range(written)
   written[start..end]
+}
+
+pub spec fn is_spaces(text: [u8], start: Int, end: Int) -> Bool {
+  0 <= start and end <= text.size and every at in start..end { text[at] == ' ' }
+}
+
+// The number of characters that begin before a byte.
+pub spec fn column(line: [u8], at: Int) -> Int {
+  opaque
+
+  line[..at.clamp(0, line.size)].char_count()
+}
+
+pub proof fn count_between(line: [u8], start: Int, end: Int) {
+  require 0 <= start <= end <= line.size
+  claim line[start..end].char_count() == column(line, end) - column(line, start)
+
+  if start < end { count_between(line, start, end - 1) }
+}
+
+pub proof fn columns_rise(line: [u8], start: Int, end: Int) {
+  about column(line, start), column(line, end)
+  claim if 0 <= start <= end <= line.size {
+    0 <= column(line, end) - column(line, start) <= end - start
+  }
+
+  claim if start < end <= line.size and line.is_boundary(start) {
+    column(line, start) < column(line, end)
+  }
+
+  if 0 <= start < end <= line.size { columns_rise(line, start, end - 1) }
 }

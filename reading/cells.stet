@@ -3,7 +3,8 @@
 must not panic
 
 import ../layout/steps { Field }
-import ../layout/values { Content, Value }
+import ../layout/values { Content, Value, is_value }
+import ../layout/widths { Width, column, count_between, is_spaces }
 
 const blanks = ascii_set(" \t")
 
@@ -21,7 +22,7 @@ pub data Cell {
 // Free text starts as short as it can be, and any other value as long as it can be.
 pub fn first(field: Field, line: Str, start: Size) -> Cell? {
   require line.is_boundary(start)
-  claim if result is some(cell) { cell.is_in(field, line) and cell.start == start }
+  claim if result is some(cell) { cell.is_offered(field, line) and cell.start == start }
 
   cell = try narrowest(field, line, start)
   match field.type {
@@ -33,8 +34,8 @@ pub fn first(field: Field, line: Str, start: Size) -> Cell? {
 
 // Returns the cell to try if the rest of the line didn't parse after this one.
 pub fn next(field: Field, line: Str, cell: Cell) -> Cell? {
-  proved require cell.is_in(field, line)
-  claim if result is some(other) { other.is_in(field, line) and other.start == cell.start }
+  proved require cell.is_offered(field, line)
+  claim if result is some(other) { other.is_offered(field, line) and other.start == cell.start }
   claim if result is some(other) { other.tries_left(field, line) < cell.tries_left(field, line) }
 
   if field.type.is_free_text() { return grow(field, line, cell) }
@@ -47,7 +48,7 @@ pub fn next(field: Field, line: Str, cell: Cell) -> Cell? {
 }
 
 pub fn value(field: Field, line: Str, cell: Cell) -> Value {
-  proved require cell.is_in(field, line)
+  proved require cell.is_in(line)
 
   cell.content.value(field, line[cell.value_start..cell.value_end])
 }
@@ -55,14 +56,17 @@ pub fn value(field: Field, line: Str, cell: Cell) -> Value {
 // Returns the cell that has just the field's minimum width, unless the line ends before it does.
 fn narrowest(field: Field, line: Str, start: Size) -> Cell? {
   require line.is_boundary(start)
-  claim if result is some(cell) { cell.is_in(field, line) and cell.start == start }
+  claim if result is some(cell) { cell.is_narrowest(field.width, line) and cell.start == start }
+  claim (result is none) == (column(line, line.size) - column(line, start) < field.width.min)
 
   rest = line[start..]
   written = rest.first_chars(field.width.min)
+  proof count_between(line, start, line.size)
+  proof count_between(line, start, start + written.size)
   if written.char_count() < field.width.min { return none }
-  proof spaces_are_characters(written, written.skip(0, " "))
   (value_start, value_end) = field.width.value_range(written)
   widest = if field.width.max is some(max) { rest.first_chars(max) } else { rest }
+  proof count_between(line, start, start + widest.size)
   Cell {
     start,
     end: start + written.size,
@@ -73,8 +77,8 @@ fn narrowest(field: Field, line: Str, start: Size) -> Cell? {
 }
 
 fn first_word(field: Field, line: Str, cell: Cell) -> Cell? {
-  proved require cell.is_in(field, line)
-  claim if result is some(word) { word.is_in(field, line) and word.start == cell.start }
+  proved require field.type is :word and cell.is_narrowest(field.width, line)
+  claim if result is some(word) { word.is_offered(field, line) and word.start == cell.start }
 
   if cell.end == cell.start { return grow(field, line, cell) }
   word = line[cell.value_start..cell.value_end]
@@ -86,9 +90,11 @@ fn first_word(field: Field, line: Str, cell: Cell) -> Cell? {
 
 // Adds one character to free text.
 fn grow(field: Field, line: Str, cell: Cell) -> Cell? {
-  proved require cell.is_in(field, line)
+  proved require field.type is :text | :word
+  proved require cell.is_offered(field, line)
+    or (cell.is_narrowest(field.width, line) and cell.end == cell.start)
   claim if result is some(wider) {
-    wider.is_in(field, line) and wider.start == cell.start and wider.end > cell.end
+    wider.is_offered(field, line) and wider.start == cell.start and wider.end > cell.end
   }
 
   (_, size) = try line.bytes[..cell.limit].decode_char(cell.end)
@@ -100,13 +106,12 @@ fn grow(field: Field, line: Str, cell: Cell) -> Cell? {
 // Finds the longest value that begins at `latest_start`. Failing that it looks further back, since
 // what looks like padding may be part of a value, as in the day " 8".
 fn longest(field: Field, line: Str, narrow: Cell, latest_start: Size) -> Cell? {
-  proved require narrow.is_in(field, line) and latest_start - narrow.start <= field.width.min
-  proved require every at in narrow.start..latest_start { line.get(at) == ' ' }
+  proved require narrow.is_narrowest(field.width, line) and latest_start <= narrow.value_start
   claim if result is some(cell) {
-    cell.is_in(field, line) and cell.start == narrow.start and cell.value_start <= latest_start
+    cell.is_offered(field, line) and cell.start == narrow.start and cell.value_start <= latest_start
   }
 
-  for value_start in reverse narrow.start..=min(latest_start, narrow.value_start) {
+  for value_start in reverse narrow.start..=latest_start {
     limit = if value_start > narrow.start { narrow.end } else { narrow.limit }
     if fit(field, line, narrow, value_start, limit) is some(cell) { return cell }
   }
@@ -117,12 +122,12 @@ fn longest(field: Field, line: Str, narrow: Cell, latest_start: Size) -> Cell? {
 // Reads a value from between `value_start` and `limit`. It has to fill the narrowest cell, apart
 // from the padding.
 fn fit(field: Field, line: Str, narrow: Cell, value_start: Size, limit: Size) -> Cell? {
-  proved require narrow.is_in(field, line) and narrow.start <= value_start <= limit
-  proved require value_start - narrow.start <= field.width.min
-  proved require line.is_boundary(value_start) and line.is_boundary(limit)
-  proved require every at in narrow.start..value_start { line[at] == ' ' }
+  proved require narrow.is_narrowest(field.width, line)
+  proved require narrow.start <= value_start <= min(narrow.value_start, limit)
+  proved require line.is_boundary(limit)
+    and limit <= if value_start > narrow.start { narrow.end } else { narrow.limit }
   claim if result is some(cell) {
-    cell.is_in(field, line)
+    cell.is_offered(field, line)
       and cell.start == narrow.start
       and cell.value_start == value_start
       and cell.value_end <= limit
@@ -134,18 +139,77 @@ fn fit(field: Field, line: Str, narrow: Cell, value_start: Size, limit: Size) ->
   Cell { ..narrow, end: max(narrow.end, value_end), value_start, value_end, limit, content }
 }
 
-// Whether the cell's offsets are in order, and between the line's characters, with only spaces
-// before its value.
-pub spec fn Cell.is_in(self, field: Field, line: [u8]) -> Bool {
+// The claims above are written in terms of these definitions.
+
+// Whether the cell holds a value of the field's type, padded as a logger would pad it.
+pub spec fn Cell.is_written(self, field: Field, line: Str) -> Bool {
+  @is_padded(field.width, line)
+    and (not field.type.is_free_text() or @is_trimmed(field.width, line))
+    and line.slice(@value_start, @value_end) is some(written)
+    and line.slice(@value_start, @limit) is some(room)
+    and is_value(field, written, room, @content)
+}
+
+// Whether the cell's offsets are in order, and between the line's characters.
+pub spec fn Cell.is_in(self, line: [u8]) -> Bool {
   @start <= @value_start <= @value_end <= @end
-    and @start <= @limit
-    and @value_start - @start <= field.width.min <= @end - @start
+    and @value_end <= @limit
     and line.is_boundary(@start)
     and line.is_boundary(@value_start)
     and line.is_boundary(@value_end)
     and line.is_boundary(@end)
     and line.is_boundary(@limit)
-    and every at in @start..@value_start { line[at] == ' ' }
+}
+
+// Whether the cell fits the width, and has only spaces beside its value, which are on the right
+// side and bring it up to just the minimum.
+spec fn Cell.is_padded(self, width: Width, line: [u8]) -> Bool {
+  count = @characters_to(@end, line)
+  @is_in(line)
+    and width.min <= count <= (width.max else count)
+    and (count == width.min or (@value_start == @start and @value_end == @end))
+    and match width.padded_side {
+      :left => is_spaces(line, @start, @value_start) and @value_end == @end
+      :right => is_spaces(line, @value_end, @end) and @value_start == @start
+    }
+}
+
+// Whether none of what could be padding is left in the value.
+spec fn Cell.is_trimmed(self, width: Width, line: [u8]) -> Bool {
+  @characters_to(@end, line) > width.min or @value_start == @value_end or match width.padded_side {
+    :left => line.get(@value_start) != ' '
+    :right => line.get(@value_end - 1) != ' '
+  }
+}
+
+spec fn Cell.characters_to(self, end: Int, line: [u8]) -> Int {
+  column(line, end) - column(line, @start)
+}
+
+// What `next` needs to know of a cell.
+pub spec fn Cell.is_offered(self, field: Field, line: Str) -> Bool {
+  is_padded_word = field.type is :word and @value_end - @value_start < @end - @start
+  @is_written(field, line)
+    and if is_padded_word {
+      @limit == @end
+    } else if field.type.is_free_text() {
+      @has_all_room(field.width, line)
+    } else {
+      true
+    }
+}
+
+spec fn Cell.is_narrowest(self, width: Width, line: [u8]) -> Bool {
+  @is_padded(width, line)
+    and @is_trimmed(width, line)
+    and @has_all_room(width, line)
+    and @characters_to(@end, line) == width.min
+    and @content is :text
+}
+
+spec fn Cell.has_all_room(self, width: Width, line: [u8]) -> Bool {
+  room = @characters_to(@limit, line)
+  @end <= @limit and room <= (width.max else room) and (@limit == line.size or width.max == room)
 }
 
 // The most cells that can come after this one.
@@ -159,16 +223,8 @@ pub spec fn Cell.tries_left(self, field: Field, line: [u8]) -> Int {
 proof fn character_ends(line: [u8], at: Int) {
   require is_utf8(line), line.is_boundary(at), at < line.size
   claim line.is_boundary(at + utf8_width(line[at]))
+  claim every inside in at + 1..at + utf8_width(line[at]) { not line.is_boundary(inside) }
 
   utf8_chars_cut(line, at)
   utf8_rest(line[at..])
-}
-
-proof fn spaces_are_characters(text: [u8], count: Int) {
-  require 0 <= count <= text.size, every at in 0..count { text[at] == ' ' }
-  claim count <= text.char_count()
-
-  if text.size > 0 {
-    spaces_are_characters(text[..text.size - 1], min(count, text.size - 1))
-  }
 }

@@ -216,9 +216,9 @@ pub spec fn Place.is_in(self, steps: [Step], line: [u8]) -> Bool {
   @step <= steps.size and line.is_boundary(@at)
 }
 
-spec fn Choice.is_in(self, steps: [Step], line: [u8]) -> Bool {
+spec fn Choice.is_in(self, steps: [Step], line: Str) -> Bool {
   match self {
-    :field(step, cell) => steps.get(step) is some(:field(field)) and cell.is_in(field, line)
+    :field(step, cell) => steps.get(step) is some(:field(field)) and cell.is_offered(field, line)
     :optional(without) => without.is_in(steps, line)
   }
 }
