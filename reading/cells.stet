@@ -49,6 +49,7 @@ pub fn next(field: Field, line: Str, cell: Cell) -> Cell? {
 
 pub fn value(field: Field, line: Str, cell: Cell) -> Value {
   proved require cell.is_in(line)
+  claim cell.holds(field, line, result)
 
   cell.content.value(field, line[cell.value_start..cell.value_end])
 }
@@ -148,6 +149,22 @@ pub spec fn Cell.is_written(self, field: Field, line: Str) -> Bool {
     and line.slice(@value_start, @value_end) is some(written)
     and line.slice(@value_start, @limit) is some(room)
     and is_value(field, written, room, @content)
+}
+
+// Whether this is the cell's value. A choice that the layout cut stands for the whole one.
+pub spec fn Cell.holds(self, field: Field, line: [u8], value: Value) -> Bool {
+  match @content {
+    :text => value is :text(text)
+      and @is_in(line)
+      and if field.whole_choices.get(line[@value_start..@value_end]) is some(whole) {
+        text == whole
+      } else {
+        text == line[@value_start..@value_end]
+      }
+    :int(number) => value == :int(number)
+    :float(number) => identical(value, :float(number))
+    :time(time) => value == :time(time)
+  }
 }
 
 // Whether the cell's offsets are in order, and between the line's characters.

@@ -6,6 +6,7 @@ import bitset { BitSet }
 import ../layout/steps { Field, Step, is_well_formed }
 import ../layout/values { Value }
 import ./cells { Cell }
+import ./readings { are_values, covers, covers_both, is_ending, is_reading, is_stop }
 
 pub data NamedValue { name: Text, value: Value }
 
@@ -16,7 +17,9 @@ pub data Place { step: Size, at: Size }
 // steps come to no message, they have to take the whole line.
 pub fn match_start(steps: [Step], line: Str) -> (List<NamedValue>, Place)? {
   proved require is_well_formed(steps)
-  claim if result is some((_, end)) { end.is_in(steps, line) }
+  claim if result is some((fields, end)) {
+    end.is_in(steps, line) and is_stop(steps, line, end) and is_reading(steps, line, 0, fields, end)
+  }
 
   var search = Search { steps, line }
   end = try search.run(0)
@@ -27,11 +30,13 @@ pub fn match_start(steps: [Step], line: Str) -> (List<NamedValue>, Place)? {
 // the byte where they begin. Each optional part is taken if it can be, from left to right.
 pub fn match_end(steps: [Step], line: Str) -> (List<NamedValue>, Size)? {
   proved require is_well_formed(steps)
-  claim if result is some((_, start)) { line.is_boundary(start) }
+  claim if result is some((fields, start)) { is_ending(steps, line, start, fields) }
 
   var required = BitSet()
   var best = try find_ending(steps, line, required)
   for index, step in steps {
+    invariant is_ending(steps, line, best.1, best.0)
+
     if step is not :optional(_) { continue }
     required.add(index)
     if find_ending(steps, line, required) is some(found) {
@@ -48,11 +53,13 @@ pub fn match_end(steps: [Step], line: Str) -> (List<NamedValue>, Size)? {
 // it. A field that touches the message begins as early as it can, so that 125 isn't read as 5.
 fn find_ending(steps: [Step], line: Str, required: BitSet) -> (List<NamedValue>, Size)? {
   proved require is_well_formed(steps)
-  claim if result is some((_, start)) { line.is_boundary(start) }
+  claim if result is some((fields, start)) { is_ending(steps, line, start, fields) }
 
   is_from_right = not opens_with_field(steps, required)
   var search = Search { steps, line, required }
   for distance in 0..=line.size {
+    invariant search.path.size == 0
+
     start = if is_from_right { line.size - distance } else { distance }
     if line.is_boundary(start) and search.run(start) is not none { return (search.fields(), start) }
   }
@@ -83,19 +90,29 @@ type Search {
   entered: BitSet = BitSet(),
   // The places where a free-text field has been made to end, after growing.
   grown: BitSet = BitSet(),
+  // The byte that the path starts from.
+  start: ProofOnly<Size> = proof_only(0),
 }
   claim is_well_formed(@steps)
   claim every choice in @path { choice.is_in(@steps, @line) }
+  claim is_trail(@steps, @line, @start, @path)
 
 // Returns where the match ends, and leaves its choices in `path`.
 fn Search.run(edit self, start: Size) -> Place? {
-  proved require @line.is_boundary(start)
-  claim if result is some(end) { end.is_in(@steps, @line) }
+  proved require @line.is_boundary(start) and @path.size == 0
+  claim @start == start
+  claim if result is some(end) {
+    @has_reached(end) and is_stop(@steps, @line, end)
+  } else {
+    @path.size == 0
+  }
+
   claim terminates
 
+  @start = proof_only(start)
   var place = Place { step: 0, at: start }
   while not @is_goal(place) {
-    invariant place.is_in(@steps, @line)
+    invariant @has_reached(place)
     decreases (@unentered(), @tries_left(), @steps.size - place.step)
 
     place = try (@advance(place) else @backtrack())
@@ -111,31 +128,37 @@ fn Search.is_goal(self, place: Place) -> Bool {
 
 // Matches one step in the way that it prefers.
 fn Search.advance(edit self, place: Place) -> Place? {
-  proved require place.is_in(@steps, @line)
-  claim if result is some(next) { next.is_in(@steps, @line) and next.step > place.step }
+  proved require @has_reached(place) and not is_stop(@steps, @line, place)
+  claim if result is some(next) { @has_reached(next) and next.step > place.step }
   claim @unentered() < (old self).unentered()
     or (@unentered() == (old self).unentered() and identical(@path, old @path))
 
-  end = match try @steps.get(place.step) {
+  match try @steps.get(place.step) {
     :literal(text) => {
       if not @line.bytes[place.at..].starts_with(text) { return none }
-      place.at + text.size
+      next = Place { step: place.step + 1, at: place.at + text.size }
+      prove appears_at(@line, text, place.at)
+      proof moves_on(self, place, [], next)
+      next
     }
     :field(field) => {
       if not @enter(place) { return none }
       cell = try cells.first(field, @line, place.at)
+      next = Place { step: place.step + 1, at: cell.end }
+      proof moves_on(self, place, [(place.step, cell)], next)
       @path.push(:field(place.step, cell))
-      cell.end
+      next
     }
     :optional(size) => {
       if not @enter(place) { return none }
+      next = Place { ..place, step: place.step + 1 }
       without = Place { ..place, step: place.step + 1 + size }
+      proof moves_on(self, place, [], next)
+      proof moves_on(self, place, [], without)
       if not @required.has(place.step) { @path.push(:optional(without)) }
-      place.at
+      next
     }
   }
-
-  Place { step: place.step + 1, at: end }
 }
 
 // Returns false if a choice has been made at this place before.
@@ -152,7 +175,9 @@ fn Search.enter(edit self, place: Place) -> Bool {
 // Changes the latest choice that has another way left, and returns the place after it.
 fn Search.backtrack(edit self) -> Place? {
   claim if result is some(place) {
-    place.is_in(@steps, @line) and @tries_left() < (old self).tries_left()
+    @has_reached(place) and @tries_left() < (old self).tries_left()
+  } else {
+    @path.size == 0
   }
 
   while @path.pop() is some(choice) {
@@ -171,8 +196,9 @@ fn Search.backtrack(edit self) -> Place? {
 fn Search.resize(edit self, step: Size, cell: Cell) -> Place? {
   claim terminates
   proved require Choice.field(step, cell).is_in(@steps, @line)
+  proved require @has_reached(Place { step, at: cell.start })
   claim if result is some(place) {
-    place.is_in(@steps, @line)
+    @has_reached(place)
       and @tries_left()
         < (old self).tries_left() + Choice.field(step, cell).tries_left(@steps, @line)
   } else {
@@ -185,8 +211,10 @@ fn Search.resize(edit self, step: Size, cell: Cell) -> Place? {
   // If free text grew to here from another start, with no limit, every later end has failed too.
   is_unlimited = field.type.is_free_text() and next.limit == @line.size
   if is_unlimited and not @grown.add(@key(Place { step, at: next.end })) { return none }
+  place = Place { step: step + 1, at: next.end }
+  proof moves_on(self, Place { step, at: cell.start }, [(step, next)], place)
   @path.push(:field(step, next))
-  Place { step: step + 1, at: next.end }
+  place
 }
 
 fn Search.key(self, place: Place) -> Size {
@@ -198,11 +226,18 @@ fn Search.key(self, place: Place) -> Size {
 pub fn out_of_room() -> never { panic("the log is too large to keep count of") }
 
 fn Search.fields(self) -> List<NamedValue> {
-  @path.filter_map(choice => {
-    :field(step, cell) = choice else return none
+  claim are_values(@steps, @line, cells_of(@path), result)
+
+  var fields = List<NamedValue>()
+  for at, choice in @path {
+    invariant are_values(@steps, @line, cells_of(@path[..at]), fields)
+
+    :field(step, cell) = choice else continue
     field = field_at(@steps, step)
-    NamedValue { name: field.name, value: cells.value(field, @line, cell) }
-  })
+    fields.push(NamedValue { name: field.name, value: cells.value(field, @line, cell) })
+  }
+
+  fields
 }
 
 fn field_at(steps: [Step], step: Size) -> read Field {
@@ -221,6 +256,39 @@ spec fn Choice.is_in(self, steps: [Step], line: Str) -> Bool {
     :field(step, cell) => steps.get(step) is some(:field(field)) and cell.is_offered(field, line)
     :optional(without) => without.is_in(steps, line)
   }
+}
+
+// Whether the cells on the path, and fixed text, take up the line as far as this place.
+spec fn Search.has_reached(self, place: Place) -> Bool {
+  place.is_in(@steps, @line) and covers(@steps, @line, 0, @start, cells_of(@path), place)
+}
+
+// Whether the search has reached the place that each choice would go on from.
+spec fn is_trail(steps: [Step], line: Str, start: Size, path: [Choice]) -> Bool {
+  last = path.last() else return true
+  earlier = path[..path.size - 1]
+  place = match last {
+    :field(step, cell) => Place { step, at: cell.start }
+    :optional(without) => without
+  }
+
+  is_trail(steps, line, start, earlier) and covers(steps, line, 0, start, cells_of(earlier), place)
+}
+
+proof fn moves_on(search: Search, place: Place, taken: [(Size, Cell)], next: Place) {
+  require search.has_reached(place),
+    covers(search.steps, search.line, place.step, place.at, taken, next)
+  claim covers(search.steps, search.line, 0, search.start, cells_of(search.path) + taken, next)
+
+  covers_both(search.steps, search.line, 0, search.start, cells_of(search.path), place, taken, next)
+}
+
+spec fn cells_of(path: [Choice]) -> [(Size, Cell)] {
+  claim result.size <= path.size
+
+  last = path.last() else return []
+  earlier = cells_of(path[..path.size - 1])
+  if last is :field(step, cell) { earlier + [(step, cell)] } else { earlier }
 }
 
 // The search ends because each move enters a new place, or uses up a try, or passes fixed text.

@@ -1,0 +1,102 @@
+// Says what it means for a line to be read by a layout, for the claims on the matcher. None of
+// this is built, and it knows nothing of how the matcher searches.
+import ../layout/steps { Step }
+import ./cells { Cell }
+import ./matching { NamedValue, Place }
+
+// Whether the line, from the byte `start` up to `end`, is what a logger could write for these
+// fields, in the steps before `end`.
+pub spec fn is_reading(
+  steps: [Step],
+  line: Str,
+  start: Size,
+  fields: [NamedValue],
+  end: Place,
+) -> Bool {
+  any taken: List<(Size, Cell)> {
+    covers(steps, line, 0, start, taken, end) and are_values(steps, line, taken, fields)
+  }
+}
+
+// The same for the steps that follow a message, which are read from `start` until they stop.
+pub spec fn is_ending(steps: [Step], line: Str, start: Size, fields: [NamedValue]) -> Bool {
+  line.is_boundary(start) and any end: Place {
+    is_stop(steps, line, end) and is_reading(steps, line, start, fields, end)
+  }
+}
+
+// Whether fixed text and these cells, each at its step, take up the line from `at` to `end`.
+pub spec fn covers(
+  steps: [Step],
+  line: Str,
+  step: Int,
+  at: Int,
+  taken: [(Size, Cell)],
+  end: Place,
+) -> Bool {
+  decreases max(end.step - step, 0)
+
+  if step >= end.step { return step == end.step and at == end.at and taken.size == 0 }
+  match steps.get(step) {
+    none => false
+    some(:literal(text)) =>
+      appears_at(line, text, at) and covers(steps, line, step + 1, at + text.size, taken, end)
+    some(:optional(size)) => covers(steps, line, step + 1, at, taken, end)
+      or covers(steps, line, step + 1 + size, at, taken, end)
+    some(:field(field)) => taken.first() is some((cell_step, cell))
+      and cell_step == step
+      and cell.start == at
+      and cell.is_written(field, line)
+      and covers(steps, line, step + 1, cell.end, taken[1..], end)
+  }
+}
+
+pub spec fn are_values(
+  steps: [Step],
+  line: [u8],
+  taken: [(Size, Cell)],
+  fields: [NamedValue],
+) -> Bool {
+  fields.size == taken.size and every at in 0..taken.size {
+    steps.get(taken[at].0) is some(:field(field))
+      and fields[at].name == field.name
+      and taken[at].1.holds(field, line, fields[at].value)
+  }
+}
+
+// Whether a match may stop here, which is at the message or else at the end of the line.
+pub spec fn is_stop(steps: [Step], line: [u8], place: Place) -> Bool {
+  if place.step == steps.size { return place.at == line.size }
+  steps.get(place.step) is some(:field(field)) and field.type is :message
+}
+
+pub proof fn covers_both(
+  steps: [Step],
+  line: Str,
+  step: Int,
+  at: Int,
+  first: [(Size, Cell)],
+  middle: Place,
+  second: [(Size, Cell)],
+  end: Place,
+) {
+  require covers(steps, line, step, at, first, middle)
+  require covers(steps, line, middle.step, middle.at, second, end)
+  decreases max(middle.step - step, 0)
+  claim covers(steps, line, step, at, first + second, end)
+
+  if step >= middle.step { return }
+  match steps[step] {
+    :literal(text) => covers_both(steps, line, step + 1, at + text.size, first, middle, second, end)
+    :optional(size) => {
+      next = if covers(steps, line, step + 1, at, first, middle) {
+        step + 1
+      } else {
+        step + 1 + size
+      }
+
+      covers_both(steps, line, next, at, first, middle, second, end)
+    }
+    :field(_) => covers_both(steps, line, step + 1, first[0].1.end, first[1..], middle, second, end)
+  }
+}
