@@ -23,6 +23,11 @@ pub data Cell {
 pub fn first(field: Field, line: Str, start: Size) -> Cell? {
   require line.is_boundary(start)
   claim if result is some(cell) { cell.is_offered(field, line) and cell.start == start }
+  claim every other: Cell {
+    if field.type is :text | :word and other.start == start and other.is_written(field, line) {
+      result is some(cell) and (cell.end == other.end or cell.can_grow_to(field, line, other.end))
+    }
+  }
 
   cell = try narrowest(field, line, start)
   match field.type {
@@ -37,6 +42,7 @@ pub fn next(field: Field, line: Str, cell: Cell) -> Cell? {
   proved require cell.is_offered(field, line)
   claim if result is some(other) { other.is_offered(field, line) and other.start == cell.start }
   claim if result is some(other) { other.tries_left(field, line) < cell.tries_left(field, line) }
+  claim if field.type is :text | :word { is_next_wider(field, line, cell, result) }
 
   if field.type.is_free_text() { return grow(field, line, cell) }
   narrow = try narrowest(field, line, cell.start)
@@ -98,8 +104,10 @@ fn grow(field: Field, line: Str, cell: Cell) -> Cell? {
     wider.is_offered(field, line) and wider.start == cell.start and wider.end > cell.end
   }
 
+  claim is_next_wider(field, line, cell, result)
+
+  proof character_ends(line, cell.end, cell.limit)
   (_, size) = try line.bytes[..cell.limit].decode_char(cell.end)
-  proof character_ends(line, cell.end)
   if field.type is :word and blanks.has(line[cell.end]) { return none }
   Cell { ..cell, end: cell.end + size, value_start: cell.start, value_end: cell.end + size }
 }
@@ -229,6 +237,50 @@ spec fn Cell.has_all_room(self, width: Width, line: [u8]) -> Bool {
   @end <= @limit and room <= (width.max else room) and (@limit == line.size or width.max == room)
 }
 
+// Whether a field that begins at `start` can end at `end`. Text and words can end wherever they
+// could have been written. For other types, it's wherever `first` and `next` say.
+pub spec fn can_end(field: Field, line: Str, start: Size, end: Size) -> Bool {
+  if field.type is :text | :word {
+    return any cell: Cell {
+      cell.start == start and cell.end == end and cell.is_written(field, line)
+    }
+  }
+
+  line.is_boundary(start)
+    and first(field, line, start) is some(cell)
+    and (cell.end == end or cell.can_end_next(field, line, end))
+}
+
+// Whether a cell that comes after this one ends at `end`.
+pub spec fn Cell.can_end_next(self, field: Field, line: Str, end: Size) -> Bool {
+  decreases @tries_left(field, line)
+
+  if field.type is :text | :word { return @can_grow_to(field, line, end) }
+  @is_offered(field, line)
+    and next(field, line, self) is some(other)
+    and (other.end == end or other.can_end_next(field, line, end))
+}
+
+pub spec fn Cell.can_grow_to(self, field: Field, line: [u8], end: Int) -> Bool {
+  end <= @limit and can_stretch(field, line, @end, end)
+}
+
+// Whether free text that ends at `from` can take in what's up to `to`, if its width allows.
+pub spec fn can_stretch(field: Field, line: [u8], from: Size, to: Int) -> Bool {
+  from < to
+    and line.is_boundary(to)
+    and (field.type is :text or every at in from..to { line[at] is not ' ' | '\t' })
+}
+
+// Whether `wider` is the cell after this one, with no end passed over.
+pub spec fn is_next_wider(field: Field, line: [u8], cell: Cell, wider: Cell?) -> Bool {
+  every end: Size {
+    if cell.can_grow_to(field, line, end) {
+      wider is some(other) and (other.end == end or other.can_grow_to(field, line, end))
+    }
+  }
+}
+
 // The most cells that can come after this one.
 pub spec fn Cell.tries_left(self, field: Field, line: [u8]) -> Int {
   claim result >= 0
@@ -237,11 +289,16 @@ pub spec fn Cell.tries_left(self, field: Field, line: [u8]) -> Int {
   if @value_start > @start { line.size + @value_start } else { @value_end }
 }
 
-proof fn character_ends(line: [u8], at: Int) {
-  require is_utf8(line), line.is_boundary(at), at < line.size
-  claim line.is_boundary(at + utf8_width(line[at]))
-  claim every inside in at + 1..at + utf8_width(line[at]) { not line.is_boundary(inside) }
+proof fn character_ends(line: [u8], at: Int, limit: Int) {
+  require is_utf8(line), line.is_boundary(at), line.is_boundary(limit)
+  claim if at < limit {
+    end = at + utf8_width(line[at])
+    utf8_whole(line[..limit], at)
+      and line.is_boundary(end)
+      and every inside in at + 1..end { line[inside] >= 128 and not line.is_boundary(inside) }
+  }
 
-  utf8_chars_cut(line, at)
-  utf8_rest(line[at..])
+  if at >= limit { return }
+  utf8_part(line, at, limit)
+  utf8_rest(line[at..limit])
 }
