@@ -8,8 +8,8 @@ part search_proofs
 import bitset { BitSet }
 import ../layout/steps { Field, Step, is_well_formed }
 import ../layout/values { Value }
-import ./cells { Cell }
-import ./readings { are_values, covers, covers_both, is_ending, is_reading, is_stop }
+import ./cells { Cell, can_end, can_stretch }
+import ./readings { are_values, can_be_read, covers, covers_both, is_ending, is_reading, is_stop }
 
 pub data NamedValue { name: Text, value: Value }
 
@@ -23,6 +23,8 @@ pub fn match_start(steps: [Step], line: Str) -> (List<NamedValue>, Place)? {
   claim if result is some((fields, end)) {
     end.is_in(steps, line) and is_stop(steps, line, end) and is_reading(steps, line, 0, fields, end)
   }
+
+  claim if can_be_read(steps, line, 0, 0) { result is not none }
 
   var search = Search { steps, line }
   end = try search.run(0)
@@ -110,12 +112,14 @@ fn Search.run(edit self, start: Size) -> Place? {
     @path.size == 0
   }
 
+  claim if (old self).is_new() and can_be_read(@steps, @line, 0, start) { result is not none }
   claim terminates
 
   @start = proof_only(start)
   var place = Place { step: 0, at: start }
   while not @is_goal(place) {
     invariant @has_reached(place)
+    invariant if (old self).is_new() { @has_missed_nothing(:optional(place)) }
     decreases (@unentered(), @tries_left(), @steps.size - place.step)
 
     place = try (@advance(place) else @backtrack())
@@ -135,6 +139,11 @@ fn Search.advance(edit self, place: Place) -> Place? {
   claim if result is some(next) { @has_reached(next) and next.step > place.step }
   claim @unentered() < (old self).unentered()
     or (@unentered() == (old self).unentered() and identical(@path, old @path))
+  claim if (old self).has_missed_nothing(:optional(place)) {
+    @has_missed_nothing(going_on(result))
+  } by {
+    misses_nothing(old self, :optional(place), self, going_on(result), place.step, 0)
+  }
 
   match try @steps.get(place.step) {
     :literal(text) => {
@@ -166,6 +175,12 @@ fn Search.advance(edit self, place: Place) -> Place? {
 
 // Returns false if a choice has been made at this place before.
 fn Search.enter(edit self, place: Place) -> Bool {
+  proved require place.step < @steps.size
+  claim result == not (old self).has_entered(place)
+  claim every other: Place {
+    @has_entered(other) == (other == place or (old self).has_entered(other))
+  }
+
   claim @unentered() == (old self).unentered() - Int(result)
 
   key = @key(place)
@@ -183,7 +198,10 @@ fn Search.backtrack(edit self) -> Place? {
     @path.size == 0
   }
 
+  claim if (old self).has_missed_nothing(none) { @has_missed_nothing(going_on(result)) }
+
   while @path.pop() is some(choice) {
+    invariant if (old self).has_missed_nothing(none) { @has_missed_nothing(none) }
     invariant @tries_left() <= (old self).tries_left()
     decreases @path.size
 
@@ -208,6 +226,19 @@ fn Search.resize(edit self, step: Size, cell: Cell) -> Place? {
     identical(@path, old @path)
   }
 
+  claim if (old self).has_missed_nothing(:field(step, cell)) {
+    @has_missed_nothing(going_on(result))
+  } by {
+    misses_nothing(
+      old self,
+      :field(step, cell),
+      self,
+      going_on(result),
+      step,
+      next_reach(@steps, @line, step, cell),
+    )
+  }
+
   field = field_at(@steps, step)
   next = try cells.next(field, @line, cell)
 
@@ -221,6 +252,9 @@ fn Search.resize(edit self, step: Size, cell: Cell) -> Place? {
 }
 
 fn Search.key(self, place: Place) -> Size {
+  proved require place.step < @steps.size
+  claim is_key(@steps.size, place, result) by { key_is_unique(@steps.size, place, result) }
+
   row = Size.of(place.at.checked_mul(@steps.size) else out_of_room()) else out_of_room()
   Size.of(row + place.step) else out_of_room()
 }

@@ -1,7 +1,7 @@
 // Says what it means for a line to be read by a layout, for the claims on the matcher. None of
 // this is built, and it knows nothing of how the matcher searches.
 import ../layout/steps { Step }
-import ./cells { Cell }
+import ./cells { Cell, can_end }
 import ./matching { NamedValue, Place }
 
 // Whether the line, from the byte `start` up to `end`, is what a logger could write for these
@@ -68,6 +68,23 @@ pub spec fn are_values(
 pub spec fn is_stop(steps: [Step], line: [u8], place: Place) -> Bool {
   if place.step == steps.size { return place.at == line.size }
   steps.get(place.step) is some(:field(field)) and field.type is :message
+}
+
+// Whether there's any way to read the line from this step and byte on, as far as the message.
+pub spec fn can_be_read(steps: [Step], line: Str, step: Int, at: Size) -> Bool {
+  decreases max(steps.size - step, 0)
+
+  if step < 0 { return false }
+  match steps.get(step) {
+    none => at == line.size
+    some(:literal(text)) =>
+      appears_at(line, text, at) and can_be_read(steps, line, step + 1, at + text.size)
+    some(:optional(size)) =>
+      can_be_read(steps, line, step + 1, at) or can_be_read(steps, line, step + 1 + size, at)
+    some(:field(field)) => field.type is :message or any end: Size {
+      can_end(field, line, at, end) and can_be_read(steps, line, step + 1, end)
+    }
+  }
 }
 
 pub proof fn covers_both(

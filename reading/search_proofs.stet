@@ -42,6 +42,174 @@ spec fn cells_of(path: [Choice]) -> [(Size, Cell)] {
   if last is :field(step, cell) { earlier + [(step, cell)] } else { earlier }
 }
 
+// The search misses no reading, though it never goes back to a place. If a place that it has marked
+// can lead to a reading, then it still has a choice left that can, and that's at least as far on.
+
+spec fn Search.is_new(self) -> Bool {
+  every key: Int {
+    not @entered.has(key) and not @grown.has(key) and not @required.has(key)
+  }
+}
+
+// `current` is the choice in hand, which isn't on the path.
+spec fn Search.has_missed_nothing(self, current: Choice?) -> Bool {
+  (every step: Int { not @required.has(step) }) and every step: Int {
+    every reach: Size {
+      if @has_promise(step, reach) { @has_choice_past(current, step, reach) }
+    }
+  }
+}
+
+// Whether the start, or a place that's marked at this step, leads to a reading. `reach` is how far
+// free text had grown there, or else 0.
+spec fn Search.has_promise(self, step: Int, reach: Size) -> Bool {
+  if step == -1 { return reach == 0 and can_be_read(@steps, @line, 0, @start) }
+  if step < 0 or step >= @steps.size { return false }
+  if reach == 0 {
+    any at: Size {
+      @has_entered(Place { step, at }) and can_be_read(@steps, @line, step, at)
+    }
+  } else {
+    is_marked(@grown, @steps.size, Place { step, at: reach })
+      and can_be_read_from(@steps, @line, step, reach)
+  }
+}
+
+// Whether there's a reading in which the free text at this step ends at `reach` or later.
+spec fn can_be_read_from(steps: [Step], line: Str, step: Int, reach: Size) -> Bool {
+  steps.get(step) is some(:field(field)) and any end: Size {
+    (end == reach or can_stretch(field, line, reach, end))
+      and can_be_read(steps, line, step + 1, end)
+  }
+}
+
+spec fn Search.has_choice_past(self, current: Choice?, step: Int, reach: Size) -> Bool {
+  (current is some(choice) and choice.leads_past(@steps, @line, step, reach))
+    or any choice in @path { choice.leads_past(@steps, @line, step, reach) }
+}
+
+spec fn Choice.leads_past(self, steps: [Step], line: Str, step: Int, reach: Size) -> Bool {
+  match self {
+    :optional(place) => place.step > step and can_be_read(steps, line, place.step, place.at)
+    :field(own_step, cell) => steps.get(own_step) is some(:field(field))
+      and (own_step > step or (own_step == step and reach_of(steps, own_step, cell) >= reach))
+      and any end: Size {
+        cell.can_end_next(field, line, end) and can_be_read(steps, line, own_step + 1, end)
+      }
+  }
+}
+
+// One move, from `before` with `current` in hand to `after` with `next`, which may mark the place
+// at `step` and `reach`. If `current` leads to a reading, either something that it's replaced by
+// does, or that place was marked already.
+proof fn misses_nothing(
+  before: Search,
+  current: Choice,
+  after: Search,
+  next: Choice?,
+  step: Size,
+  reach: Size,
+) {
+  require before.has_missed_nothing(current)
+  require identical(after, Search {
+    ..before,
+    path: after.path,
+    entered: after.entered,
+    grown: after.grown,
+  })
+
+  require before.path.size <= after.path.size
+    and identical(before.path, after.path[..before.path.size])
+  require every other: Int {
+    every far: Size {
+      if after.has_promise(other, far) {
+        before.has_promise(other, far)
+          or (other == step
+            and far == reach
+            and current.leads_past(before.steps, before.line, -1, 0))
+      }
+    }
+  }
+
+  require match current {
+    :optional(place) => place.step == step
+    :field(own_step, cell) => own_step == step and reach_of(before.steps, step, cell) <= reach
+  }
+
+  require if current.leads_past(before.steps, before.line, -1, 0) {
+    after.has_choice_past(next, step, reach)
+      or (before.has_promise(step, reach)
+        and not current.leads_past(before.steps, before.line, step, reach))
+  }
+
+  claim after.has_missed_nothing(next)
+
+  prove if current.leads_past(before.steps, before.line, -1, 0) {
+    after.has_choice_past(next, step, reach)
+  }
+
+  prove every other: Int {
+    every far: Size {
+      if before.has_choice_past(current, other, far) and other >= -1 {
+        after.has_choice_past(next, other, far)
+      }
+    }
+  }
+}
+
+// How far the next cell reaches, if this is free text that has one.
+spec fn next_reach(steps: [Step], line: Str, step: Size, cell: Cell) -> Size {
+  if steps.get(step) is some(:field(field))
+      and field.type is :text | :word
+      and cell.is_offered(field, line)
+      and cells.next(field, line, cell) is some(next) {
+    next.end
+  } else {
+    reach_of(steps, step, cell)
+  }
+}
+
+spec fn reach_of(steps: [Step], step: Size, cell: Cell) -> Size {
+  if steps.get(step) is some(:field(field)) and field.type is :text | :word { cell.end } else { 0 }
+}
+
+// To go on from a place is the same choice as to leave out an optional part that ends there.
+spec fn going_on(place: Place?) -> Choice? { :optional(try place) }
+
+spec fn Search.has_entered(self, place: Place) -> Bool { is_marked(@entered, @steps.size, place) }
+
+spec fn is_marked(marks: BitSet, step_count: Int, place: Place) -> Bool {
+  key = place.at * step_count + place.step
+  place.step < step_count and 0 <= key < key_count and marks.has(key)
+}
+
+spec fn is_key(step_count: Int, place: Place, key: Size) -> Bool {
+  every other: Place {
+    if other.step < step_count {
+      (other.at * step_count + other.step == key) == (other == place)
+    }
+  }
+}
+
+proof fn key_is_unique(step_count: Int, place: Place, key: Size) {
+  require place.step < step_count, key == place.at * step_count + place.step
+  claim is_key(step_count, place, key)
+
+  prove every other: Place {
+    if other.step < step_count and other.at * step_count + other.step == key { other == place }
+  } by {
+    keys_differ(step_count, place, other)
+  }
+}
+
+proof fn keys_differ(step_count: Int, a: Place, b: Place) {
+  claim if a.step < step_count
+      and b.step < step_count
+      and a.at * step_count + a.step == b.at * step_count + b.step {
+    a == b
+  }
+}
+
 // The search ends because each move enters a new place, or uses up a try, or passes fixed text.
 
 const key_count = (1 << 56) + 1
