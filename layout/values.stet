@@ -34,6 +34,12 @@ pub fn read(field: Field, text: Str) -> (Content, Size)? {
     text.slice(0, size) is some(written) and is_value(field, written, text, content)
   }
 
+  claim if field.type is :one_of(choices) {
+    every choice in choices {
+      if text.starts_with(choice) { result is some((_, size)) and choice.size <= size }
+    }
+  }
+
   claim if result is some((_, size)) { text.is_boundary(size) }
 
   match field.type {
@@ -60,6 +66,11 @@ pub fn read(field: Field, text: Str) -> (Content, Size)? {
 pub fn shortened(field: Field, value: Str) -> Str? {
   from value
   claim if result is some(part) { part.size < value.size and value.is_boundary(part.size) }
+  claim if field.type is :one_of(_) {
+    every size in 0..value.size {
+      if value.is_boundary(size) { result is some(part) and size <= part.size }
+    }
+  }
 
   if field.type is :custom(_) { return none }
 
@@ -81,9 +92,16 @@ pub fn Content.value(self, field: Field, text: Str) -> Value {
 
 fn measure_choice(choices: [Text], text: Str) -> Size? {
   claim if result is some(size) { text.is_boundary(size) and choices.has(text[..size]) }
+  claim every choice in choices {
+    if text.starts_with(choice) { result is some(size) and choice.size <= size }
+  }
 
   var longest: Size? = none
-  for choice in choices {
+  for at, choice in choices {
+    invariant every earlier in choices[..at] {
+      if text.starts_with(earlier) { longest is some(size) and earlier.size <= size }
+    }
+
     invariant if longest is some(size) { text.is_boundary(size) and choices.has(text[..size]) }
 
     if text.starts_with(choice) { longest = max(choice.size, longest else 0) }

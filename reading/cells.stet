@@ -29,6 +29,12 @@ pub fn first(field: Field, line: Str, start: Size) -> Cell? {
     }
   }
 
+  claim every other: Cell {
+    if other.is_choice(field, line, start) {
+      result is some(cell) and other.is_at_or_after(field, line, cell)
+    }
+  }
+
   cell = try narrowest(field, line, start)
   match field.type {
     :text => cell
@@ -43,6 +49,12 @@ pub fn next(field: Field, line: Str, cell: Cell) -> Cell? {
   claim if result is some(other) { other.is_offered(field, line) and other.start == cell.start }
   claim if result is some(other) { other.tries_left(field, line) < cell.tries_left(field, line) }
   claim if field.type is :text | :word { is_next_wider(field, line, cell, result) }
+  claim every other: Cell {
+    if other.is_choice(field, line, cell.start)
+        and other.tries_left(field, line) < cell.tries_left(field, line) {
+      result is some(found) and other.is_at_or_after(field, line, found)
+    }
+  }
 
   if field.type.is_free_text() { return grow(field, line, cell) }
   narrow = try narrowest(field, line, cell.start)
@@ -120,7 +132,18 @@ fn longest(field: Field, line: Str, narrow: Cell, latest_start: Size) -> Cell? {
     cell.is_offered(field, line) and cell.start == narrow.start and cell.value_start <= latest_start
   }
 
-  for value_start in reverse narrow.start..=latest_start {
+  claim every other: Cell {
+    if other.is_choice(field, line, narrow.start) and other.value_start <= latest_start {
+      result is some(cell) and other.is_at_or_after(field, line, cell)
+    }
+  }
+
+  for value_start in reverse narrow.start..latest_start + 1 {
+    invariant every other: Cell {
+      not (other.is_choice(field, line, narrow.start)
+        and value_start <= other.value_start <= latest_start)
+    }
+
     limit = if value_start > narrow.start { narrow.end } else { narrow.limit }
     if fit(field, line, narrow, value_start, limit) is some(cell) { return cell }
   }
@@ -140,6 +163,14 @@ fn fit(field: Field, line: Str, narrow: Cell, value_start: Size, limit: Size) ->
       and cell.start == narrow.start
       and cell.value_start == value_start
       and cell.value_end <= limit
+  }
+
+  claim every other: Cell {
+    if other.is_choice(field, line, narrow.start)
+        and other.value_start == value_start
+        and other.value_end <= limit {
+      result is some(cell) and other.is_at_or_after(field, line, cell)
+    }
   }
 
   (content, size) = try values.read(field, line[value_start..limit])
@@ -237,10 +268,10 @@ spec fn Cell.has_all_room(self, width: Width, line: [u8]) -> Bool {
   @end <= @limit and room <= (width.max else room) and (@limit == line.size or width.max == room)
 }
 
-// Whether a field that begins at `start` can end at `end`. Text and words can end wherever they
-// could have been written. For other types, it's wherever `first` and `next` say.
+// Whether a field that begins at `start` can end at `end`. Text, words and choices can end wherever
+// they could have been written. For other types, it's wherever `first` and `next` say.
 pub spec fn can_end(field: Field, line: Str, start: Size, end: Size) -> Bool {
-  if field.type is :text | :word {
+  if field.type is :text | :word | :one_of(_) {
     return any cell: Cell {
       cell.start == start and cell.end == end and cell.is_written(field, line)
     }
@@ -256,6 +287,14 @@ pub spec fn Cell.can_end_next(self, field: Field, line: Str, end: Size) -> Bool 
   decreases @tries_left(field, line)
 
   if field.type is :text | :word { return @can_grow_to(field, line, end) }
+  if field.type is :one_of(_) {
+    return any other: Cell {
+      other.is_choice(field, line, @start)
+        and other.end == end
+        and other.tries_left(field, line) < @tries_left(field, line)
+    }
+  }
+
   @is_offered(field, line)
     and next(field, line, self) is some(other)
     and (other.end == end or other.can_end_next(field, line, end))
@@ -279,6 +318,15 @@ pub spec fn is_next_wider(field: Field, line: [u8], cell: Cell, wider: Cell?) ->
       wider is some(other) and (other.end == end or other.can_grow_to(field, line, end))
     }
   }
+}
+
+pub spec fn Cell.is_choice(self, field: Field, line: Str, start: Size) -> Bool {
+  field.type is :one_of(_) and @start == start and @is_written(field, line)
+}
+
+// Whether this ends where `cell` does, or else is tried after it.
+pub spec fn Cell.is_at_or_after(self, field: Field, line: [u8], cell: Cell) -> Bool {
+  @end == cell.end or @tries_left(field, line) < cell.tries_left(field, line)
 }
 
 // The most cells that can come after this one.
