@@ -12,8 +12,9 @@ import ./layout/syntax
 import ./layout/values
 import ./reading/entries
 import ./reading/matching { out_of_room }
-import ./reading/messages
+import ./reading/messages { is_message_of }
 import ./reading/pairs
+import ./reading/readings { can_be_read, is_reading, is_stop }
 import ./times/times
 
 pub type FieldType = field_types.FieldType
@@ -54,7 +55,8 @@ pub fn Layout.read(self, log: Str) -> List<Item> {
   claim all_lines(result) == with_first_unmarked(log.lines())
   claim is_numbered(result)
 
-  // An entry begins at each line whose leading fields parse, and at no other.
+  // An entry begins at each line whose leading fields parse, and at no other, and accounts for all
+  // of its text.
   claim every item in result { @is_grouped(item) }
 
   // Once there's a message to join, no line is unmatched.
@@ -84,7 +86,9 @@ pub fn Layout.read(self, log: Str) -> List<Item> {
 // Reads one line, without its line ending, as a whole entry.
 pub fn Layout.parse_line(self, line: Str) -> Entry? {
   claim (result is not none) == @leading_fields_parse(unmarked(line))
-  claim if result is some(entry) { entry.line_number == 1 and entry.lines == [unmarked(line)] }
+  claim if result is some(entry) {
+    entry.line_number == 1 and entry.lines == [unmarked(line)] and @accounts_for(entry)
+  }
 
   @finish_entry(try @begin_entry(without_marks(line), 1))
 }
@@ -120,18 +124,23 @@ fn Layout.begin_entry(self, line: Str, line_number: Int) -> OpenEntry? {
 fn Layout.finish_entry(self, take open: OpenEntry) -> Entry {
   proved require @has_begun(open)
   claim result.lines == old open.lines and result.line_number == old open.line_number
+  claim @accounts_for(result)
 
   OpenEntry { line_number, lines, leading_fields, message_place } = take open
   text = lines.join("\n")
   proof first_line_is_kept(lines)
   message = messages.parse(@steps[message_place.step..], text[message_place.at..], @split_pairs)
-  Entry {
+  spec count = leading_fields.size
+  entry = Entry {
     line_number,
     lines,
     fields: leading_fields + message.trailing_fields,
     message: message.text,
     pairs: message.pairs,
   }
+
+  prove @is_divided_at(entry, count, message_place)
+  entry
 }
 
 // Reads a log a line at a time, and holds only the entry that may still grow.
@@ -242,21 +251,64 @@ spec fn is_numbered(items: [Item]) -> Bool {
 
 spec fn Layout.is_grouped(self, item: Item) -> Bool {
   match item {
-    :entry(entry) => @is_one_entry(entry.lines) and (@has_message or entry.lines.size == 1)
+    :entry(entry) => @is_one_entry(entry.lines)
+      and (@has_message or entry.lines.size == 1)
+      and @accounts_for(entry)
     :unmatched(line) => not @leading_fields_parse(line.text)
   }
+}
+
+// Whether the entry's fields, message and pairs are what its lines say, with no text left over.
+spec fn Layout.accounts_for(self, entry: Entry) -> Bool {
+  any count: Size {
+    any place: matching.Place { @is_divided_at(entry, count, place) }
+  }
+}
+
+// The entry has `count` leading fields, and its message begins at `place`.
+spec fn Layout.is_divided_at(self, entry: Entry, count: Size, place: matching.Place) -> Bool {
+  entry.lines.size > 0
+    and count <= entry.fields.size
+    and is_stop(@steps, entry.lines[0], place)
+    and is_reading(@steps, entry.lines[0], 0, entry.fields[..count], place)
+    and any text: Text {
+      entry.lines.join("\n") == entry.lines[0].bytes.first_items(place.at) + text
+        and is_message_of(
+          @steps[place.step..],
+          text,
+          @split_pairs,
+          entry.message,
+          entry.fields[count..],
+          entry.pairs,
+        )
+    }
 }
 
 spec fn Layout.is_one_entry(self, lines: [Text]) -> Bool {
   lines.size > 0 and every at, line in lines { @leading_fields_parse(line) == (at == 0) }
 }
 
+// This is whatever the matcher accepts, so `accepts_just_readings` says what that is.
 spec fn Layout.leading_fields_parse(self, line: Str) -> Bool {
   matching.match_start(@steps, line) is not none
 }
 
+// A line begins an entry if there's any way to read it by the layout, and only if there is.
+pub proof fn accepts_just_readings(layout: Layout, line: Str) {
+  claim if matching.match_start(layout.steps, line) returns found {
+    if found is some((fields, place)) {
+      is_stop(layout.steps, line, place) and is_reading(layout.steps, line, 0, fields, place)
+    } else {
+      not can_be_read(layout.steps, line, 0, 0)
+    }
+  }
+}
+
 spec fn Layout.has_begun(self, entry: OpenEntry) -> Bool {
-  entry.lines.size > 0 and entry.message_place.is_in(@steps, entry.lines[0])
+  entry.lines.size > 0
+    and entry.message_place.is_in(@steps, entry.lines[0])
+    and is_stop(@steps, entry.lines[0], entry.message_place)
+    and is_reading(@steps, entry.lines[0], 0, entry.leading_fields, entry.message_place)
 }
 
 spec fn Reader.held_lines(self) -> [Text] {

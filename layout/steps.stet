@@ -59,11 +59,14 @@ fn opening_fields(steps: [Step], start: Size) -> List<Field> {
   fields
 }
 
-// Whether each optional part ends before the layout does.
+// Whether each optional part ends before the layout does, and there's at most one message.
 pub spec fn is_well_formed(steps: [Step]) -> Bool {
-  every at, step in steps {
+  (every at, step in steps {
     if step is :optional(size) { at + size < steps.size }
-  }
+  })
+    and every at in 0..steps.size {
+      every earlier in 0..at { not (steps[earlier].is_message() and steps[at].is_message()) }
+    }
 }
 
 pub spec fn is_separated(steps: [Step]) -> Bool {

@@ -205,6 +205,7 @@ fn Parser.add_literal(edit self, character: Char, start: Size) {
 // One line decides whether an entry starts, so a layout can't go on after a line break.
 fn Parser.add_step(edit self, take step: Step, start: Size) {
   proved require if step is :optional(size) { size == 0 }
+  proved require if step.is_message() { not @steps.any(other => other.is_message()) }
 
   if @has_line_ended { fail LayoutError.line_break_inside(start) }
   @steps.push(step)

@@ -1,18 +1,21 @@
 // Takes apart what a layout wrote from the start of an entry's message onward.
 import ../layout/steps { Step, is_well_formed }
 import ../layout/widths { Width }
-import ./matching { NamedValue }
-import ./pairs { Pair }
+import ./matching { NamedValue, Place }
+import ./pairs { Pair, is_split }
+import ./readings { is_reading }
 
 pub data Message { text: Text, trailing_fields: List<NamedValue> = [], pairs: List<Pair> = [] }
 
 // `steps` begins with the message's own step, or is empty if the entry's first line had no message.
 pub fn parse(steps: [Step], text: Str, split_pairs: Bool) -> Message {
-  proved require is_well_formed(steps)
+  proved require is_well_formed(steps) and (steps.size == 0 or steps[0].is_message())
+  claim is_message_of(steps, text, split_pairs, result.text, result.trailing_fields, result.pairs)
 
   [:field(field), ..] = steps else return Message { text }
   Parts { message, trailing_fields, later_lines } = split_trailing_fields(text, steps[1..])
   unpadded = without_padding(message, field.width)
+  prove is_ended(steps[1..], text, message, trailing_fields, later_lines)
   if not split_pairs {
     return Message { text: unpadded + later_lines, trailing_fields }
   }
@@ -32,15 +35,17 @@ type Parts {
 // have joined the entry since, so this looks for the last line that ends with them.
 fn split_trailing_fields(text: Str, steps: [Step]) -> Parts {
   from text
-  proved require is_well_formed(steps)
+  proved require is_well_formed(steps) and not steps.any(step => step.is_message())
+  claim is_ended(steps, text, result.message, result.trailing_fields, result.later_lines)
 
   if steps.is_empty() { return Parts { message: text } }
   var end = text.size
   while end > 0 {
-    invariant end < 0 or text.is_boundary(end)
+    invariant end < 0 or end == text.size or text.get(end) == '\n'
 
     start = if text.bytes[..end].find_last('\n') is some(newline) { newline + 1 } else { 0 }
     if matching.match_end(steps, text[start..end]) is some((fields, at)) and start + at < end {
+      prove is_trailer(steps, text, start, start + at, end, fields)
       return Parts {
         message: text[..start + at],
         trailing_fields: fields,
@@ -56,7 +61,81 @@ fn split_trailing_fields(text: Str, steps: [Step]) -> Parts {
 
 // A padded message has exactly the minimum width, so any lines after that aren't the logger's.
 fn without_padding(message: Str, width: Width) -> Text {
+  claim is_unpadded(message, width, result)
+
   padded = message.first_chars(width.min)
   rest = message[padded.size..]
   if rest.is_empty() or rest.starts_with("\n") { width.unpadded(padded) + rest } else { message }
+}
+
+// The claims above are written in terms of these definitions.
+
+// Whether a message, its trailing fields and its pairs account for all of the text.
+pub spec fn is_message_of(
+  steps: [Step],
+  text: Str,
+  split_pairs: Bool,
+  message: [u8],
+  fields: [NamedValue],
+  found: [Pair],
+) -> Bool {
+  [:field(field), ..] = steps else return message == text and fields.size == 0 and found.size == 0
+  (split_pairs or found.size == 0) and any written: Text {
+    any later: Text {
+      is_ended(steps[1..], text, written, fields, later)
+        and message.ends_with(later)
+        and any unpadded: Text {
+          is_unpadded(written, field.width, unpadded)
+            and is_split(unpadded, message[..message.size - later.size], found)
+        }
+    }
+  }
+}
+
+// Whether the text is the message as it was written, then any trailing fields, and then later
+// lines.
+spec fn is_ended(
+  steps: [Step],
+  text: Str,
+  written: [u8],
+  fields: [NamedValue],
+  later: [u8],
+) -> Bool {
+  (written == text and fields.size == 0 and later.size == 0)
+    or (text.starts_with(written) and text.bytes.ends_with(later) and any line_start: Size {
+      is_trailer(steps, text, line_start, written.size, text.size - later.size, fields)
+    })
+}
+
+// Whether the steps read these fields from `start` to `end`, where a line ends.
+spec fn is_trailer(
+  steps: [Step],
+  text: Str,
+  line_start: Size,
+  start: Int,
+  end: Int,
+  fields: [NamedValue],
+) -> Bool {
+  line_start <= start < end
+    and text.get(end) is none | some('\n')
+    and text.slice(line_start, end) is some(line)
+    and is_reading(steps, line, start - line_start, fields, Place {
+      step: steps.size,
+      at: line.size,
+    })
+}
+
+// Whether `value` is what was written, less any spaces that pad it to the minimum width.
+spec fn is_unpadded(written: Str, width: Width, value: [u8]) -> Bool {
+  padded = written.first_chars(width.min).bytes
+  rest = written.bytes[padded.size..]
+  if rest.first() is not none | some('\n') { return value == written }
+  value == trimmed(padded, width) + rest
+}
+
+spec fn trimmed(padded: [u8], width: Width) -> [u8] {
+  match width.padded_side {
+    :left => padded[padded.skip(0, " ")..]
+    :right => padded.trim_end_chars(" ")
+  }
 }
