@@ -9,6 +9,11 @@ test "each field comes back with its type" {
   expect entry.int("thread") is none and entry.get("user") is none
 }
 
+test "a name may appear twice, and a lookup finds the first" {
+  entry = try layout("%pid %pid").parse_line("1 2")
+  expect entry.int("pid") == 1 and entry.fields.size == 2
+}
+
 test "free text ends at the first place from which the rest parses" {
   expect parsed("%user - %msg", "ann - a - b") == "user=ann|a - b"
   expect parsed("[%thread] %level %msg", "[a[1] b] INFO [c] WARN d")

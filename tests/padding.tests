@@ -55,6 +55,12 @@ test "a choice that the layout cuts comes back whole" {
   expect loglayout.compile("%.-1level%msg", levels).parse_line("Wait")?.text("level") == "WARN"
 }
 
+test "a choice is cut by characters, from either side" {
+  seasons = [("season", loglayout.FieldType.one_of(["été", "hiver"]))]
+  expect loglayout.compile("%.-2season", seasons).parse_line("ét")?.text("season") == "été"
+  expect loglayout.compile("%.2season", seasons).parse_line("té")?.text("season") == "été"
+}
+
 test "a width is refused if it's impossible, or makes two choices look alike" {
   expect layout(each("%5.4user", "%5.user", "%99999999999999999999user")) fails :bad_width(0)
   expect layout("%.-1level") fails :choices_cut_alike("WARN", "WARNING")

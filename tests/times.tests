@@ -76,6 +76,8 @@ test "a format reads what strftime writes for it" (milliseconds: Milliseconds) {
     (`"M/d/yy H:m:s,SSS"`, "%-m/%-d/%y %-H:%-M:%-S,%3f"),
     ("ISO8601", "%F %T,%3f"),
     ("ISO8601_BASIC", "%Y%m%dT%H%M%S,%3f"),
+    ("ISO8601_BASIC_PERIOD", "%Y%m%dT%H%M%S.%3f"),
+    ("DEFAULT", "%F %T,%3f"),
     ("DATE", "%d %b %Y %T,%3f"),
     ("COMPACT", "%Y%m%d%H%M%S%3f"),
     ("UNIX_MILLIS", "%s%3f"),
@@ -94,6 +96,14 @@ test "a Unix time has to be before the year 10000" {
 test "what a format leaves open isn't guessed" {
   expect time_as("MMM ppd", "Feb 29") == Time { month: 2, day: 29 }
   expect time_as("hh:mm z", "03:15 CST") == Time { minute: 15 }
+}
+
+test "each name for UTC gives an offset" {
+  expect time_as("HH z", each("03 UTC", "03 GMT", "03 Z")) == Time { hour: 3, offset: 0 }
+}
+
+test "a name may be in either case" {
+  expect time_as("MMM h a", each("JAN 3 PM", "jan 3 pm")) == Time { month: 1, hour: 15 }
 }
 
 test "a time has to fit its format" {
