@@ -1,0 +1,46 @@
+// Reads logs that are made to be slow. Each takes a second or so if the time grows in proportion to
+// its length, and many minutes if it grows with the square.
+import loglayout { FieldType }
+import tasks
+
+const size = 2_000_000
+
+const types: List<(Str, FieldType)> = [
+  ("level", :one_of(["INFO", "WARN", "WARNING"])),
+  ("time", :time),
+  ("user", :text),
+  ("name", :word),
+  ("pid", :int),
+  ("took", :float),
+]
+
+// A layout, the start of a log, and what's repeated after that. Each log is a single item.
+const cases = [
+  ("%user%pid! %msg", "", "0"),
+  ("%user%took! %msg", "", "1.1e1"),
+  ("%user%time! %msg", "", "09:30:00.123+01:00"),
+  ("%user%5level! %msg", "", " WARNING"),
+  ("%user:%name:%user:%name! %msg", "", ":"),
+  ("%-3user:%3name:%.9user! %msg", "", "é:"),
+  (`%user %?{%pid }%?{%?{%pid }%name }! %msg`, "", "1 "),
+  (`>%msg %user%?{ %user}!`, ">", " "),
+  (">%msg%pid!", ">", "0"),
+  (`>%msg [%user]%?{ <%pid>}`, ">", " [a\n"),
+  (">%msg", ">", "\n"),
+  (">%msg", ">", `k="a `),
+  (">%msg", `> k="`, `\" k=\"`),
+  (">%msg", ">", "k=1 "),
+  (">%msg", "", "\u{feff}"),
+]
+
+fn main() {
+  for (layout, start, piece) in cases {
+    Console.print("{layout} on {piece.replace("\n", `\n`)}")
+    log = start + piece.repeat(size / piece.size)
+    count = tasks.isolated(limits: tasks.Limits { cpu: :total(60s) }, () => {
+      loglayout.compile(layout, types, split_pairs: true).read(log).size
+    })
+
+    if count != 1 { panic("the log was read as {count} items") }
+  }
+}
