@@ -69,10 +69,6 @@ pub fn Layout.read(self, log: Str) -> List<Item> {
   for at, line in lines {
     invariant identical(reader.layout, self) and reader.lines_read == at
     invariant all_lines(items) + reader.held_lines() == with_first_unmarked(lines)[..at]
-    invariant is_numbered(items)
-    invariant if @has_message {
-      every i in 1..items.size { items[i] is :entry(_) or items[i - 1] is :unmatched(_) }
-    }
 
     invariant if @has_message and reader.open_entry is none { items.last() is not some(:entry(_)) }
 

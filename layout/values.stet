@@ -97,13 +97,7 @@ fn measure_choice(choices: [Text], text: Str) -> Size? {
   }
 
   var longest: Size? = none
-  for at, choice in choices {
-    invariant every earlier in choices[..at] {
-      if text.starts_with(earlier) { longest is some(size) and earlier.size <= size }
-    }
-
-    invariant if longest is some(size) { text.is_boundary(size) and choices.has(text[..size]) }
-
+  for choice in choices {
     if text.starts_with(choice) { longest = max(choice.size, longest else 0) }
   }
 

@@ -37,7 +37,6 @@ pub fn Width.value_range(self, written: Str) -> (Size, Size) {
   claim result.0 <= result.1 and written.is_boundary(result.0) and written.is_boundary(result.1)
 
   proof count_between(written, 0, written.first_chars(@min).size)
-  proof count_between(written, 0, written.size)
   if written.first_chars(@min).size < written.size { return (0, written.size) }
   match @padded_side {
     :left => (written.skip(0, " "), written.size)

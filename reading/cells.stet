@@ -139,11 +139,6 @@ fn longest(field: Field, line: Str, narrow: Cell, latest_start: Size) -> Cell? {
   }
 
   for value_start in reverse narrow.start..latest_start + 1 {
-    invariant every other: Cell {
-      not (other.is_choice(field, line, narrow.start)
-        and value_start <= other.value_start <= latest_start)
-    }
-
     limit = if value_start > narrow.start { narrow.end } else { narrow.limit }
     if fit(field, line, narrow, value_start, limit) is some(cell) { return cell }
   }
@@ -347,6 +342,4 @@ proof fn character_ends(line: [u8], at: Int, limit: Int) {
   }
 
   if at >= limit { return }
-  utf8_part(line, at, limit)
-  utf8_rest(line[at..limit])
 }

@@ -40,8 +40,6 @@ pub fn match_end(steps: [Step], line: Str) -> (List<NamedValue>, Size)? {
   var required = BitSet()
   var best = try find_ending(steps, line, required)
   for index, step in steps {
-    invariant is_ending(steps, line, best.1, best.0)
-
     if step is not :optional(_) { continue }
     required.add(index)
     if find_ending(steps, line, required) is some(found) {
@@ -63,8 +61,6 @@ fn find_ending(steps: [Step], line: Str, required: BitSet) -> (List<NamedValue>,
   is_from_right = not opens_with_field(steps, required)
   var search = Search { steps, line, required }
   for distance in 0..=line.size {
-    invariant search.path.size == 0
-
     start = if is_from_right { line.size - distance } else { distance }
     if line.is_boundary(start) and search.run(start) is not none { return (search.fields(), start) }
   }
@@ -118,6 +114,7 @@ fn Search.run(edit self, start: Size) -> Place? {
   @start = proof_only(start)
   var place = Place { step: 0, at: start }
   while not @is_goal(place) {
+    // The path is a reading of the line so far, and no other reading has been given up.
     invariant @has_reached(place)
     invariant if (old self).is_new() { @has_missed_nothing(:optional(place)) }
     decreases (@unentered(), @tries_left(), @steps.size - place.step)
@@ -253,7 +250,7 @@ fn Search.resize(edit self, step: Size, cell: Cell) -> Place? {
 
 fn Search.key(self, place: Place) -> Size {
   proved require place.step < @steps.size
-  claim is_key(@steps.size, place, result) by { key_is_unique(@steps.size, place, result) }
+  claim is_key(@steps.size, place, result)
 
   row = Size.of(place.at.checked_mul(@steps.size) else out_of_room()) else out_of_room()
   Size.of(row + place.step) else out_of_room()

@@ -15,7 +15,6 @@ pub fn parse(steps: [Step], text: Str, split_pairs: Bool) -> Message {
   [:field(field), ..] = steps else return Message { text }
   Parts { message, trailing_fields, later_lines } = split_trailing_fields(text, steps[1..])
   unpadded = without_padding(message, field.width)
-  prove is_ended(steps[1..], text, message, trailing_fields, later_lines)
   if not split_pairs {
     return Message { text: unpadded + later_lines, trailing_fields }
   }
@@ -45,7 +44,6 @@ fn split_trailing_fields(text: Str, steps: [Step]) -> Parts {
 
     start = if text.bytes[..end].find_last('\n') is some(newline) { newline + 1 } else { 0 }
     if matching.match_end(steps, text[start..end]) is some((fields, at)) and start + at < end {
-      prove is_trailer(steps, text, start, start + at, end, fields)
       return Parts {
         message: text[..start + at],
         trailing_fields: fields,

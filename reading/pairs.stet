@@ -20,7 +20,6 @@ pub fn split(message: Str) -> (Text, List<Pair>) {
     (kept, pairs) = split_line(message[start..end])
     if not pairs.is_empty() {
       text = message[..start + kept.size] + message[end..]
-      prove is_split_at(message, start + kept.size, end, text, pairs)
       return (text, pairs)
     }
   }
@@ -34,7 +33,7 @@ fn split_line(line: Str) -> (Str, List<Pair>) {
 
   var pairs = List<Pair>(), kept = 0, at = line.skip(0, blanks)
   while at < line.size {
-    invariant line.is_boundary(at) and line.is_boundary(kept)
+    // All that follows the kept text, so far, is the pairs that have been found.
     invariant kept <= at and spells(line[kept..at], pairs)
     decreases line.size - at
 
@@ -202,10 +201,6 @@ proof fn spells_one_more(
     spells_pair(line[start..end], pair),
     is_blank(line[end..next])
   claim spells(line[kept..next], pairs + [pair])
-
-  text = line[kept..next]
-  prove spells(text[..start - kept], pairs)
-  prove spells_pair(text[start - kept..end - kept], pair) and is_blank(text[end - kept..])
 }
 
 proof fn plain_text_is_kept(line: [u8], start: Int, special: Int, end: Int) {

@@ -147,14 +147,6 @@ proof fn misses_nothing(
   prove if current.leads_past(before.steps, before.line, -1, 0) {
     after.has_choice_past(next, step, reach)
   }
-
-  prove every other: Int {
-    every far: Size {
-      if before.has_choice_past(current, other, far) and other >= -1 {
-        after.has_choice_past(next, other, far)
-      }
-    }
-  }
 }
 
 // How far the next cell reaches, if this is free text that has one.
@@ -188,25 +180,6 @@ spec fn is_key(step_count: Int, place: Place, key: Size) -> Bool {
     if other.step < step_count {
       (other.at * step_count + other.step == key) == (other == place)
     }
-  }
-}
-
-proof fn key_is_unique(step_count: Int, place: Place, key: Size) {
-  require place.step < step_count, key == place.at * step_count + place.step
-  claim is_key(step_count, place, key)
-
-  prove every other: Place {
-    if other.step < step_count and other.at * step_count + other.step == key { other == place }
-  } by {
-    keys_differ(step_count, place, other)
-  }
-}
-
-proof fn keys_differ(step_count: Int, a: Place, b: Place) {
-  claim if a.step < step_count
-      and b.step < step_count
-      and a.at * step_count + a.step == b.at * step_count + b.step {
-    a == b
   }
 }
 

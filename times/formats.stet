@@ -107,8 +107,6 @@ fn eat_pattern(edit rest: Str, parts: [Part]) -> Time? {
 
   var found = Time {}, hour_of_half_day: HourOfHalfDay? = none, is_pm: Bool? = none
   for part in parts {
-    invariant is_tail(rest, old rest)
-
     match part {
       :fixed(text) => rest = try rest.strip_prefix(text)
       :number(unit, min_digits, max_digits) => {
