@@ -32,18 +32,14 @@ pub type Nanosecond = times.Nanosecond
 const byte_order_mark = "\u{feff}"
 
 pub type Layout { steps: List<Step>, has_message: Bool, split_pairs: Bool }
-  claim is_well_formed(@steps)
+  claim is_well_formed(@steps) and is_separated(@steps)
+  claim @has_message == any step in @steps { step.is_message() }
 
 // Compiles a layout such as "%time [%thread] %-5level %name - %message". Each field but the message
 // needs a type, and `types` may also name fields that this layout doesn't have. With
 // `split_pairs`, the key=value pairs that end a message are moved to the entry's `pairs`.
 pub fn compile(layout: Str, types: [(Str, FieldType)], split_pairs: Bool = false) -> Layout
     fails LayoutError {
-  claim if succeeds { is_separated(result.steps) }
-  claim if succeeds {
-    result.has_message == any step in result.steps { step.is_message() }
-  }
-
   parsed = syntax.parse(layout, types)
   check_separated(parsed)
   Layout { has_message: parsed.any(step => step.is_message()), steps: parsed, split_pairs }
@@ -69,7 +65,6 @@ pub fn Layout.read(self, log: Str) -> List<Item> {
   for at, line in lines {
     invariant identical(reader.layout, self) and reader.lines_read == at
     invariant all_lines(items) + reader.held_lines() == with_first_unmarked(lines)[..at]
-
     invariant if @has_message and reader.open_entry is none { items.last() is not some(:entry(_)) }
 
     if reader.push(line) is some(item) { items.push(item) }

@@ -179,7 +179,7 @@ fn fit(field: Field, line: Str, narrow: Cell, value_start: Size, limit: Size) ->
 // Whether the cell holds a value of the field's type, padded as a logger would pad it.
 pub spec fn Cell.is_written(self, field: Field, line: Str) -> Bool {
   @is_padded(field.width, line)
-    and (not field.type.is_free_text() or @is_trimmed(field.width, line))
+    and (field.type is not :text | :word or @is_trimmed(field.width, line))
     and line.slice(@value_start, @value_end) is some(written)
     and line.slice(@value_start, @limit) is some(room)
     and is_value(field, written, room, @content)
@@ -212,7 +212,7 @@ pub spec fn Cell.is_in(self, line: [u8]) -> Bool {
     and line.is_boundary(@limit)
 }
 
-// Whether the cell fits the width, and has only spaces beside its value, which are on the right
+// Whether the cell fits the width, and has only spaces beside its value, which are on the padded
 // side and bring it up to just the minimum.
 spec fn Cell.is_padded(self, width: Width, line: [u8]) -> Bool {
   count = @characters_to(@end, line)
@@ -315,6 +315,7 @@ pub spec fn is_next_wider(field: Field, line: [u8], cell: Cell, wider: Cell?) ->
   }
 }
 
+// Whether this is one of the field's choices, as a logger would write it at `start`.
 pub spec fn Cell.is_choice(self, field: Field, line: Str, start: Size) -> Bool {
   field.type is :one_of(_) and @start == start and @is_written(field, line)
 }
