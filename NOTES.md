@@ -5,6 +5,7 @@
 - **What if an entry's trailing fields never come,** as when a log of `%level %message (%file:%line)` is cut off? Only the leading fields decide whether an entry starts, so it's still an entry. Those fields are absent, and all the text stays in the message.
 - **Where does a message end when a stack trace follows it?** Nothing in the log says. Trailing fields come from the entry's last line that ends with them. Pairs come from the last line up to there that isn't blank, and failing that from the first line. So a line of a trace that looks like either can be taken for it. `entry.lines` always has the original.
 - **Should padding be exact?** It is, since the width is often all that shows where text ends. So `%-5level %message` doesn't match `INFO up` with one space. Widths count Unicode characters, so a padded value can fail to match if its logger counted bytes, or UTF-16 units and the value has an emoji.
+- **What if a `:custom` function returns a size that's past the end of the line, or inside a character?** Its field doesn't parse there. A panic would show the function's bug sooner, but would let a line of a log crash the reader.
 
 ## Rules that must always hold
 1. No line is lost or read twice. Each one belongs to exactly one entry or comes back as unmatched, in order and with its own line number.
@@ -25,7 +26,6 @@
 - Fixed text after the message ends it at the last place that works. A field that touches the message begins as early as it can.
 - A number or a time never leaves a digit that it could have taken, except at its maximum width or where it has padding before it. So `%3pid%line` doesn't match `1234`.
 - A number that doesn't fit an Int or an F64, or is over 1,077 bytes long, doesn't parse, and nor does any shorter part of it.
-- If a `:custom` function returns a size that's past the end of the line or inside a character, its field doesn't parse there.
 - A time has to be on the calendar, and may have a leap second. A weekday isn't checked against its date, names are English, and a two-digit year is from 2000 to 2099.
 - A zone's abbreviation gives an offset only if it's UTC, GMT or Z. An hour from 1 to 12 with no AM or PM is left unknown.
 - A layout is refused if it cuts two of a field's choices to the same text, or has two messages.

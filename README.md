@@ -83,14 +83,17 @@ The first three are free text. Text and words end at the first place from which 
 Layouts with fields on several lines, color and padding groups such as `%highlight(…)`, and Python's `%(name)s` aren't supported. [NOTES.md](NOTES.md) says how ambiguous lines are read.
 
 ## What's proved, and what's tested
-These are proved for every layout and log, of calls that return:
-- `read` puts each line in exactly one entry or returns it as unmatched, in order and under its own number. A `Reader`'s `push` and `flush` lose and repeat no line either.
-- `read` begins an entry at each line that the line matcher accepts, and at no other. If the layout has a message, only lines before the first entry are unmatched.
-- Once a layout is parsed, it's refused for adjacent free text exactly when some choice of its optional parts lets two free-text fields touch.
+The proofs cover every log and every compiled layout. They suppose that a `:custom` function of yours returns.
 
-The rest is only tested:
-- Which lines the matcher accepts, and where it ends each field. Text, words, choices, padding and optional parts are compared with a plain model, on generated layouts and lines.
-- Parsing the layout string, numbers, times, the message's text, trailing fields and pairs, by examples and by writing generated logs and reading them back.
-- That no log causes a panic, and that the time for a line grows in proportion to its length. Indexes that aren't proved are checked at run time.
+| Proved | Where the proof stops |
+|-|-|
+| `read` puts each line in exactly one entry or returns it as unmatched, in order and under its own number. So do a `Reader`'s `push` and `flush`, whose numbers go on after a flush. | Byte order marks at the start of the first line are dropped. That the two ways give equal entries is only tested. |
+| A line begins an entry only if it's the layout's fixed text and leading fields, with no gap. Each field fits its width, has only spaces for padding, and is a value of its type, which is the value that you get. | A time is whatever its format's reader says, and that reader is only tested. So is restoring a choice that the layout cut. |
+| A line that can be read in such a way always begins an entry. Any other line joins the entry that's waiting for more lines, or is unmatched if there's none. | Text, words and choices are proved to be tried wherever they could end. Where a number, a time or a custom value may end is only tested. So is which reading wins, if a line has several. |
+| An entry's fields, message and pairs account for all of its text, apart from the layout's fixed text, padding, and the blanks, equals signs and quoting of its pairs. | That trailing fields and pairs are found at all, on which line, and what counts as a pair, are only tested. |
+| A layout is refused for adjacent free text exactly when some choice of its optional parts lets two free-text fields touch. | Parsing the layout string into its parts is only tested, as are the other refusals. |
+| No layout or log breaks an index, a sum or any other guard in this package, and every loop ends. | One `panic` is left, for 2^63 lines, or a line whose bytes times the layout's parts come to 2^56. Running out of memory isn't covered. That the time grows in proportion to a log's length is only tested. |
+
+The tests compare leading fields, and messages with their trailing fields and pairs, against two plain models, on generated layouts that have every type, padding and nested optional parts. They also write logs and times as a logger would and read them back, and [test/hostile_logs.stet](test/hostile_logs.stet) reads 2 MB logs that are made to be slow. An `Entry`'s lookups and a `Time`'s conversions are only tested.
 
 The demo reads about 600,000 entries (65 MB) a second on one core, and holds one entry at a time.
