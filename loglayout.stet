@@ -7,7 +7,7 @@ must terminate
 
 import ./layout/errors
 import ./layout/field_types
-import ./layout/steps { Step, check_separated, is_separated, is_well_formed }
+import ./layout/steps { Step, check_separated, is_separated, is_well_formed, reads_message }
 import ./layout/syntax
 import ./layout/values
 import ./reading/entries
@@ -33,7 +33,7 @@ const byte_order_mark = "\u{feff}"
 
 pub type Layout { steps: List<Step>, has_message: Bool, split_pairs: Bool }
   claim is_well_formed(@steps) and is_separated(@steps)
-  claim @has_message == any step in @steps { step.is_message() }
+  claim @has_message == any step in @steps { reads_message(step) }
 
 // Compiles a layout such as "%time [%thread] %-5level %name - %message". Each field but the message
 // needs a type, and `types` may also name fields that this layout doesn't have. With

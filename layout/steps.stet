@@ -65,9 +65,14 @@ pub spec fn is_well_formed(steps: [Step]) -> Bool {
     if step is :optional(size) { at + size < steps.size }
   })
     and every at in 0..steps.size {
-      every earlier in 0..at { not (steps[earlier].is_message() and steps[at].is_message()) }
+      every earlier in 0..at {
+        not (reads_message(steps[earlier]) and reads_message(steps[at]))
+      }
     }
 }
+
+// Claims use this in place of `Step.is_message`, so that they also check that.
+pub spec fn reads_message(step: Step) -> Bool { step is :field(field) and field.type is :message }
 
 pub spec fn is_separated(steps: [Step]) -> Bool {
   every at in 0..steps.size { is_separated_at(steps, at) }

@@ -6,7 +6,7 @@ import scan
 import ../times/formats
 import ./errors { LayoutError }
 import ./field_types { FieldType }
-import ./steps { Field, Step, is_well_formed }
+import ./steps { Field, Step, is_well_formed, reads_message }
 import ./widths { Width }
 
 const digits = ascii_set("0123456789")
@@ -205,7 +205,9 @@ fn Parser.add_literal(edit self, character: Char, start: Size) {
 // One line decides whether an entry starts, so a layout can't go on after a line break.
 fn Parser.add_step(edit self, take step: Step, start: Size) {
   proved require if step is :optional(size) { size == 0 }
-  proved require if step.is_message() { not @steps.any(other => other.is_message()) }
+  proved require if reads_message(step) {
+    every other in @steps { not reads_message(other) }
+  }
 
   if @has_line_ended { fail LayoutError.line_break_inside(start) }
   @steps.push(step)

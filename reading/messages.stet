@@ -1,5 +1,5 @@
 // Takes apart what a layout wrote from the start of an entry's message onward.
-import ../layout/steps { Step, is_well_formed }
+import ../layout/steps { Step, is_well_formed, reads_message }
 import ../layout/widths { Width }
 import ./matching { NamedValue, Place }
 import ./pairs { Pair, is_split }
@@ -9,7 +9,7 @@ pub data Message { text: Text, trailing_fields: List<NamedValue> = [], pairs: Li
 
 // `steps` begins with the message's own step, or is empty if the entry's first line had no message.
 pub fn parse(steps: [Step], text: Str, split_pairs: Bool) -> Message {
-  proved require is_well_formed(steps) and (steps.size == 0 or steps[0].is_message())
+  proved require is_well_formed(steps) and (steps.size == 0 or reads_message(steps[0]))
   claim is_message_of(steps, text, split_pairs, result.text, result.trailing_fields, result.pairs)
 
   [:field(field), ..] = steps else return Message { text }
@@ -34,7 +34,7 @@ type Parts {
 // have joined the entry since, so this looks for the last line that ends with them.
 fn split_trailing_fields(text: Str, steps: [Step]) -> Parts {
   from text
-  proved require is_well_formed(steps) and not steps.any(step => step.is_message())
+  proved require is_well_formed(steps) and every step in steps { not reads_message(step) }
   claim is_ended(steps, text, result.message, result.trailing_fields, result.later_lines)
 
   if steps.is_empty() { return Parts { message: text } }
