@@ -96,4 +96,6 @@ The proofs cover every log and every compiled layout. They suppose that a `:cust
 
 The tests compare leading fields, and messages with their trailing fields and pairs, against two plain models, on generated layouts that have every type, padding and nested optional parts. They also write logs and times as a logger would and read them back, and [test/hostile_logs.stet](test/hostile_logs.stet) reads 2 MB logs that are made to be slow. An `Entry`'s lookups and a `Time`'s conversions are only tested.
 
+`stet add` still lists three loops, since it doesn't use the claims that prove that they end. A program that says `must terminate` can't yet prove two of them for itself.
+
 The demo reads about 600,000 entries (65 MB) a second on one core, and holds one entry at a time.

@@ -7,8 +7,8 @@ must terminate
 
 import ./layout/errors
 import ./layout/field_types
-import ./layout/steps { Step, check_separated, is_separated, is_well_formed, reads_message }
-import ./layout/syntax
+import ./layout/steps { check_separated, is_separated, reads_message }
+import ./layout/syntax { Steps }
 import ./layout/values
 import ./reading/entries
 import ./reading/matching { out_of_room }
@@ -31,9 +31,9 @@ pub type Nanosecond = times.Nanosecond
 
 const byte_order_mark = "\u{feff}"
 
-pub type Layout { steps: List<Step>, has_message: Bool, split_pairs: Bool }
-  claim is_well_formed(@steps) and is_separated(@steps)
-  claim @has_message == any step in @steps { reads_message(step) }
+pub type Layout { steps: Steps, has_message: Bool, split_pairs: Bool }
+  claim is_separated(@steps.list)
+  claim @has_message == any step in @steps.list { reads_message(step) }
 
 // Compiles a layout such as "%time [%thread] %-5level %name - %message". Each field but the message
 // needs a type, and `types` may also name fields that this layout doesn't have. With
@@ -41,8 +41,8 @@ pub type Layout { steps: List<Step>, has_message: Bool, split_pairs: Bool }
 pub fn compile(layout: Str, types: [(Str, FieldType)], split_pairs: Bool = false) -> Layout
     fails LayoutError {
   parsed = syntax.parse(layout, types)
-  check_separated(parsed)
-  Layout { has_message: parsed.any(step => step.is_message()), steps: parsed, split_pairs }
+  check_separated(parsed.list)
+  Layout { has_message: parsed.list.any(step => step.is_message()), steps: parsed, split_pairs }
 }
 
 // Reads a whole log, whose lines end with LF or CR LF.
@@ -120,7 +120,10 @@ fn Layout.finish_entry(self, take open: OpenEntry) -> Entry {
   OpenEntry { line_number, lines, leading_fields, message_place } = take open
   text = lines.join("\n")
   proof first_line_is_kept(lines)
-  message = messages.parse(@steps[message_place.step..], text[message_place.at..], @split_pairs)
+  message = messages.parse(@steps, message_place.step, text[message_place.at..], @split_pairs)
+
+  // All that follows the leading fields goes to the message.
+  prove text == lines[0].bytes.first_items(message_place.at) + text[message_place.at..]
   spec count = leading_fields.size
   entry = Entry {
     line_number,
@@ -139,9 +142,9 @@ pub type Reader { layout: Layout, lines_read: Int = 0, open_entry: OpenEntry? = 
   claim if @open_entry is some(entry) {
     @layout.has_message
       and @layout.is_one_entry(entry.lines)
-      and @layout.has_begun(entry)
       and entry.line_number + entry.lines.size == @lines_read + 1
   }
+  claim if @open_entry is some(entry) { @layout.has_begun(entry) }
 
 pub fn Reader.new(take layout: Layout) -> Reader {
   claim identical(result.layout, old layout) and result.lines_read == 0
@@ -260,12 +263,12 @@ spec fn Layout.accounts_for(self, entry: Entry) -> Bool {
 spec fn Layout.is_divided_at(self, entry: Entry, count: Size, place: matching.Place) -> Bool {
   entry.lines.size > 0
     and count <= entry.fields.size
-    and is_stop(@steps, entry.lines[0], place)
-    and is_reading(@steps, entry.lines[0], 0, entry.fields[..count], place)
+    and is_stop(@steps.list, entry.lines[0], place)
+    and is_reading(@steps.list, entry.lines[0], 0, entry.fields[..count], place)
     and any text: Text {
       entry.lines.join("\n") == entry.lines[0].bytes.first_items(place.at) + text
         and is_message_of(
-          @steps[place.step..],
+          @steps.list[place.step..],
           text,
           @split_pairs,
           entry.message,
@@ -288,18 +291,19 @@ spec fn Layout.leading_fields_parse(self, line: Str) -> Bool {
 pub proof fn accepts_just_readings(layout: Layout, line: Str) {
   claim if matching.match_start(layout.steps, line) returns found {
     if found is some((fields, place)) {
-      is_stop(layout.steps, line, place) and is_reading(layout.steps, line, 0, fields, place)
+      is_stop(layout.steps.list, line, place)
+        and is_reading(layout.steps.list, line, 0, fields, place)
     } else {
-      not can_be_read(layout.steps, line, 0, 0)
+      not can_be_read(layout.steps.list, line, 0, 0)
     }
   }
 }
 
 spec fn Layout.has_begun(self, entry: OpenEntry) -> Bool {
   entry.lines.size > 0
-    and entry.message_place.is_in(@steps, entry.lines[0])
-    and is_stop(@steps, entry.lines[0], entry.message_place)
-    and is_reading(@steps, entry.lines[0], 0, entry.leading_fields, entry.message_place)
+    and entry.message_place.is_in(@steps.list, entry.lines[0])
+    and is_stop(@steps.list, entry.lines[0], entry.message_place)
+    and is_reading(@steps.list, entry.lines[0], 0, entry.leading_fields, entry.message_place)
 }
 
 spec fn Reader.held_lines(self) -> [Text] {

@@ -17,6 +17,11 @@ const message_names = ["message", "msg", "m"]
 const context_names = ["X", "mdc", "MDC"]
 const stack_trace_names = ["ex", "exception", "throwable", "xEx", "xException", "xThrowable", "wEx"]
 
+// A layout's steps. What the readers need of them is a claim here, and not a `proved require` on a
+// `pub` function, which every program that imports this package would have to prove again.
+pub type Steps { pub readonly list: List<Step> }
+  claim is_well_formed(@list)
+
 type Parser {
   input: scan.Scanner,
   types: Map<Text, FieldType>,
@@ -34,9 +39,8 @@ type Parser {
 // A brace opens the optional part at a step, or else is fixed text.
 type Brace { offset: Size, optional_step: Size? }
 
-pub fn parse(layout: Str, types: [(Str, FieldType)]) -> List<Step> {
+pub fn parse(layout: Str, types: [(Str, FieldType)]) -> Steps {
   claim terminates
-  claim if succeeds { is_well_formed(result) }
 
   var parser = Parser { input: scan.new(layout), types: types_by_name(types) }
   while not parser.input.is_at_end() { parser.parse_piece() }
@@ -44,7 +48,7 @@ pub fn parse(layout: Str, types: [(Str, FieldType)]) -> List<Step> {
     fail LayoutError.unclosed_brace(brace.offset)
   }
 
-  parser.steps
+  Steps { list: parser.steps }
 }
 
 fn types_by_name(types: [(Str, FieldType)]) -> Map<Text, FieldType> {

@@ -1,4 +1,4 @@
-fn parsed(layout: Str) -> List<Step> { parse(layout, [("user", :text), ("pid", :int)]) }
+fn parsed(layout: Str) -> List<Step> { parse(layout, [("user", :text), ("pid", :int)]).list }
 
 fn field(name: Str, type: FieldType) -> Step { :field(Field { name, type }) }
 
@@ -26,7 +26,7 @@ test "a layout may end with a line break, and then a stack trace" {
 }
 
 test "the caller's types come before the built-in names" {
-  expect parse("%n%m", [("n", :int), ("m", :word)]) == [field("n", :int), field("m", :word)]
+  expect parse("%n%m", [("n", :int), ("m", :word)]).list == [field("n", :int), field("m", :word)]
 }
 
 test "a mistake is refused, with its place or its field" {
@@ -58,5 +58,5 @@ test "other braces are fixed text" {
 }
 
 test "a context key isn't taken for a time's format" {
-  expect parse(`%X{started}`, [("started", :time)]) == [field("started", :time)]
+  expect parse(`%X{started}`, [("started", :time)]).list == [field("started", :time)]
 }

@@ -20,7 +20,7 @@ pub data Cell {
 }
 
 // Free text starts as short as it can be, and any other value as long as it can be.
-pub fn first(field: Field, line: Str, start: Size) -> Cell? {
+internal fn first(field: Field, line: Str, start: Size) -> Cell? {
   require line.is_boundary(start)
   claim if result is some(cell) { cell.is_offered(field, line) and cell.start == start }
   claim every other: Cell {
@@ -44,7 +44,7 @@ pub fn first(field: Field, line: Str, start: Size) -> Cell? {
 }
 
 // Returns the cell to try if the rest of the line didn't parse after this one.
-pub fn next(field: Field, line: Str, cell: Cell) -> Cell? {
+internal fn next(field: Field, line: Str, cell: Cell) -> Cell? {
   proved require cell.is_offered(field, line)
   claim if result is some(other) { other.is_offered(field, line) and other.start == cell.start }
   claim if result is some(other) { other.tries_left(field, line) < cell.tries_left(field, line) }
@@ -65,7 +65,7 @@ pub fn next(field: Field, line: Str, cell: Cell) -> Cell? {
   fit(field, line, narrow, cell.start, cell.start + shorter.size)
 }
 
-pub fn value(field: Field, line: Str, cell: Cell) -> Value {
+internal fn value(field: Field, line: Str, cell: Cell) -> Value {
   proved require cell.is_in(line)
   claim cell.holds(field, line, result)
 
@@ -113,7 +113,11 @@ fn grow(field: Field, line: Str, cell: Cell) -> Cell? {
   proved require cell.is_offered(field, line)
     or (cell.is_narrowest(field.width, line) and cell.end == cell.start)
   claim if result is some(wider) {
-    wider.is_offered(field, line) and wider.start == cell.start and wider.end > cell.end
+    wider.is_offered(field, line)
+      and wider.start == cell.start
+      and wider.end > cell.end
+      and wider.limit == cell.limit
+      and cell.can_grow_to(field, line, wider.end)
   }
 
   claim is_next_wider(field, line, cell, result)
@@ -139,6 +143,12 @@ fn longest(field: Field, line: Str, narrow: Cell, latest_start: Size) -> Cell? {
   }
 
   for value_start in reverse narrow.start..latest_start + 1 {
+    // No choice begins at any of the later starts. An importer's proofs need to be told this.
+    invariant every other: Cell {
+      not (other.is_choice(field, line, narrow.start)
+        and value_start <= other.value_start <= latest_start)
+    }
+
     limit = if value_start > narrow.start { narrow.end } else { narrow.limit }
     if fit(field, line, narrow, value_start, limit) is some(cell) { return cell }
   }

@@ -7,6 +7,7 @@ part search_proofs
 
 import bitset { BitSet }
 import ../layout/steps { Field, Step, is_well_formed }
+import ../layout/syntax { Steps }
 import ../layout/values { Value }
 import ./cells { Cell, can_end, can_stretch }
 import ./readings { are_values, can_be_read, covers, covers_both, is_ending, is_reading, is_stop }
@@ -18,22 +19,25 @@ pub data Place { step: Size, at: Size }
 
 // Matches the steps up to the message, and returns their fields and the message's place. If the
 // steps come to no message, they have to take the whole line.
-pub fn match_start(steps: [Step], line: Str) -> (List<NamedValue>, Place)? {
-  proved require is_well_formed(steps)
+pub fn match_start(steps: Steps, line: Str) -> (List<NamedValue>, Place)? {
   claim if result is some((fields, end)) {
-    end.is_in(steps, line) and is_stop(steps, line, end) and is_reading(steps, line, 0, fields, end)
+    end.is_in(steps.list, line)
+      and is_stop(steps.list, line, end)
+      and is_reading(steps.list, line, 0, fields, end)
   }
 
-  claim if can_be_read(steps, line, 0, 0) { result is not none }
+  claim if can_be_read(steps.list, line, 0, 0) { result is not none }
 
-  var search = Search { steps, line }
+  var search = Search { steps: steps.list, line }
   end = try search.run(0)
-  (search.fields(), end)
+  fields = search.fields()
+  proof is_read(search, fields, end)
+  (fields, end)
 }
 
 // Matches the steps that follow a message against the end of a line, and returns their fields and
 // the byte where they begin. Each optional part is taken if it can be, from left to right.
-pub fn match_end(steps: [Step], line: Str) -> (List<NamedValue>, Size)? {
+internal fn match_end(steps: [Step], line: Str) -> (List<NamedValue>, Size)? {
   proved require is_well_formed(steps)
   claim if result is some((fields, start)) { is_ending(steps, line, start, fields) }
 
@@ -241,11 +245,23 @@ fn Search.resize(edit self, step: Size, cell: Cell) -> Place? {
 
   // If free text grew to here from another start, with no limit, every later end has failed too.
   is_unlimited = field.type.is_free_text() and next.limit == @line.size
-  if is_unlimited and not @grown.add(@key(Place { step, at: next.end })) { return none }
+  proof passes_on(@steps, @line, step, cell, next)
+  if is_unlimited and not @grow_to(Place { step, at: next.end }) { return none }
   place = Place { step: step + 1, at: next.end }
   proof moves_on(self, Place { step, at: cell.start }, [(step, next)], place)
   @path.push(:field(step, next))
   place
+}
+
+// Returns false if free text has grown to this place before.
+fn Search.grow_to(edit self, place: Place) -> Bool {
+  proved require place.step < @steps.size
+  claim result == not (old self).has_grown_to(place)
+  claim every other: Place {
+    @has_grown_to(other) == (other == place or (old self).has_grown_to(other))
+  }
+
+  @grown.add(@key(place))
 }
 
 fn Search.key(self, place: Place) -> Size {

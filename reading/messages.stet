@@ -1,5 +1,6 @@
 // Takes apart what a layout wrote from the start of an entry's message onward.
 import ../layout/steps { Step, is_well_formed, reads_message }
+import ../layout/syntax { Steps }
 import ../layout/widths { Width }
 import ./matching { NamedValue, Place }
 import ./pairs { Pair, is_split }
@@ -7,11 +8,21 @@ import ./readings { is_reading }
 
 pub data Message { text: Text, trailing_fields: List<NamedValue> = [], pairs: List<Pair> = [] }
 
-// `steps` begins with the message's own step, or is empty if the entry's first line had no message.
-pub fn parse(steps: [Step], text: Str, split_pairs: Bool) -> Message {
-  proved require is_well_formed(steps) and (steps.size == 0 or reads_message(steps[0]))
-  claim is_message_of(steps, text, split_pairs, result.text, result.trailing_fields, result.pairs)
+// `first` is the message's own step, or is past the last if the entry's first line had no message.
+pub fn parse(all: Steps, first: Size, text: Str, split_pairs: Bool) -> Message {
+  require first <= all.list.size
+  claim if first == all.list.size or reads_message(all.list[first]) {
+    is_message_of(
+      all.list[first..],
+      text,
+      split_pairs,
+      result.text,
+      result.trailing_fields,
+      result.pairs,
+    )
+  }
 
+  steps = all.list[first..]
   [:field(field), ..] = steps else return Message { text }
   Parts { message, trailing_fields, later_lines } = split_trailing_fields(text, steps[1..])
   unpadded = without_padding(message, field.width)
@@ -34,8 +45,10 @@ type Parts {
 // have joined the entry since, so this looks for the last line that ends with them.
 fn split_trailing_fields(text: Str, steps: [Step]) -> Parts {
   from text
-  proved require is_well_formed(steps) and every step in steps { not reads_message(step) }
-  claim is_ended(steps, text, result.message, result.trailing_fields, result.later_lines)
+  proved require is_well_formed(steps)
+  claim if every step in steps { not reads_message(step) } {
+    is_ended(steps, text, result.message, result.trailing_fields, result.later_lines)
+  }
 
   if steps.is_empty() { return Parts { message: text } }
   var end = text.size

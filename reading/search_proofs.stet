@@ -34,6 +34,12 @@ proof fn moves_on(search: Search, place: Place, taken: [(Size, Cell)], next: Pla
   covers_both(search.steps, search.line, 0, search.start, cells_of(search.path), place, taken, next)
 }
 
+proof fn is_read(search: Search, fields: [NamedValue], end: Place) {
+  require search.has_reached(end),
+    are_values(search.steps, search.line, cells_of(search.path), fields)
+  claim is_reading(search.steps, search.line, search.start, fields, end)
+}
+
 spec fn cells_of(path: [Choice]) -> [(Size, Cell)] {
   claim result.size <= path.size
 
@@ -70,8 +76,7 @@ spec fn Search.has_promise(self, step: Int, reach: Size) -> Bool {
       @has_entered(Place { step, at }) and can_be_read(@steps, @line, step, at)
     }
   } else {
-    is_marked(@grown, @steps.size, Place { step, at: reach })
-      and can_be_read_from(@steps, @line, step, reach)
+    @has_grown_to(Place { step, at: reach }) and can_be_read_from(@steps, @line, step, reach)
   }
 }
 
@@ -149,6 +154,26 @@ proof fn misses_nothing(
   }
 }
 
+// Whatever reading a cell leads to, the next cell either gives or leads to.
+proof fn passes_on(steps: [Step], line: Str, step: Size, cell: Cell, next: Cell) {
+  require steps.get(step) is some(:field(field))
+    and cell.is_offered(field, line)
+    and cells.next(field, line, cell) is some(found)
+    and identical(found, next)
+
+  spec leads = Choice.field(step, cell).leads_past(steps, line, -1, 0)
+  claim if leads {
+    can_be_read(steps, line, step + 1, next.end)
+      or Choice.field(step, next).leads_past(steps, line, step, reach_of(steps, step, next))
+  }
+
+  claim if steps[step] is :field(field)
+      and field.type is :text | :word
+      and next.limit == line.size {
+    leads == can_be_read_from(steps, line, step, next.end)
+  }
+}
+
 // How far the next cell reaches, if this is free text that has one.
 spec fn next_reach(steps: [Step], line: Str, step: Size, cell: Cell) -> Size {
   if steps.get(step) is some(:field(field))
@@ -169,6 +194,8 @@ spec fn reach_of(steps: [Step], step: Size, cell: Cell) -> Size {
 spec fn going_on(place: Place?) -> Choice? { :optional(try place) }
 
 spec fn Search.has_entered(self, place: Place) -> Bool { is_marked(@entered, @steps.size, place) }
+
+spec fn Search.has_grown_to(self, place: Place) -> Bool { is_marked(@grown, @steps.size, place) }
 
 spec fn is_marked(marks: BitSet, step_count: Int, place: Place) -> Bool {
   key = place.at * step_count + place.step
