@@ -30,9 +30,7 @@ pub fn match_start(steps: Steps, line: Str) -> (List<NamedValue>, Place)? {
 
   var search = Search { steps: steps.list, line }
   end = try search.run(0)
-  fields = search.fields()
-  proof is_read(search, fields, end)
-  (fields, end)
+  (search.fields(), end)
 }
 
 // Matches the steps that follow a message against the end of a line, and returns their fields and

@@ -34,12 +34,6 @@ proof fn moves_on(search: Search, place: Place, taken: [(Size, Cell)], next: Pla
   covers_both(search.steps, search.line, 0, search.start, cells_of(search.path), place, taken, next)
 }
 
-proof fn is_read(search: Search, fields: [NamedValue], end: Place) {
-  require search.has_reached(end),
-    are_values(search.steps, search.line, cells_of(search.path), fields)
-  claim is_reading(search.steps, search.line, search.start, fields, end)
-}
-
 spec fn cells_of(path: [Choice]) -> [(Size, Cell)] {
   claim result.size <= path.size
 
