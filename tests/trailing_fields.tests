@@ -53,3 +53,11 @@ test "a message loses its padding" {
   expect parsed("%-2msg <%pid>", "up  <7>") == "pid=7|up "
   expect read_log("%level %6msg", "INFO     up\n at main") == ["1 level=INFO|up\n at main"]
 }
+
+test "a message's width says where it ends" {
+  expect parsed("%-10.10msg %user", "up         ann lee") == "user=ann lee|up"
+  expect parsed("%-10.10msg%pid", "order 123489") == "pid=89|order 1234"
+  expect parsed("%.-5msg|%user", "hello|a|b") == "user=a|b|hello"
+  expect read_log("%level %-6.6msg %user", "INFO a\nb    ann lee\nat main")
+    == ["1 level=INFO|user=ann lee|a\nb\nat main"]
+}
