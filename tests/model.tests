@@ -29,7 +29,7 @@ pub fn model(pieces: [Piece], line: Str, has_message: Bool) -> Reading? {
 }
 
 // Returns the size and value of each cell that the line could begin with, the best first.
-fn cuts(kind: Kind, width: Width, line: Str) -> List<(Int, Value)> {
+pub fn cuts(kind: Kind, width: Width, line: Str) -> List<(Int, Value)> {
   var found = List<(Int, Value)>()
   for padding in reverse 0..=(if width.is_left_aligned { 0 } else { width.min }) {
     if not line.starts_with(" ".repeat(padding)) { continue }
@@ -51,7 +51,7 @@ fn cuts(kind: Kind, width: Width, line: Str) -> List<(Int, Value)> {
 
 fn value_of(kind: Kind, text: Str) -> Value? {
   match kind {
-    :text => :text(text)
+    :text | :message => :text(text)
     :word => if text.is_empty() or text.has(' ') or text.has('\t') { none } else { :text(text) }
     :level => if levels.has(text) { :text(text) } else { none }
     :int => :int(try text.to_int())
@@ -75,7 +75,7 @@ fn is_cut_short(kind: Kind, text: Str, room: Str) -> Bool {
   rest = room[text.size..]
   ones = rest.bytes.skip(0, "1")
   match kind {
-    :text | :word | :level => false
+    :text | :word | :message | :level => false
     :tag => rest.starts_with("a") or rest.starts_with("e")
     :int => ones > 0
     :float => ones > 0 or longest_float(room).to_float() is none
@@ -126,13 +126,14 @@ fn iso_time(text: Str) -> Time? {
   }
 }
 
-// Tries every choice of optional parts. The message counts as a text field.
+// Tries every choice of optional parts.
 pub fn has_adjacent_free_text(pieces: [Piece], follows_free_text: Bool = false) -> Bool {
   match pieces.first() {
     none => false
     some(:optional(inner)) => has_adjacent_free_text(inner + pieces[1..], follows_free_text)
       or has_adjacent_free_text(pieces[1..], follows_free_text)
-    some(:field(:text | :word, _)) => follows_free_text or has_adjacent_free_text(pieces[1..], true)
+    some(:field(:text | :word | :message, _)) =>
+      follows_free_text or has_adjacent_free_text(pieces[1..], true)
     else => has_adjacent_free_text(pieces[1..])
   }
 }
@@ -142,7 +143,7 @@ test "layouts and lines are treated as the model says" (seed: u64, has_message: 
   for _ in 0..10 {
     pieces = some_pieces(edit rng, 7)
     text = syntax(pieces) + if has_message { "%msg" } else { "" }
-    ending: Piece = if has_message { :field(:text, :unpadded) } else { :literal("") }
+    ending: Piece = if has_message { :field(:message, :unpadded) } else { :literal("") }
     if has_adjacent_free_text(pieces + [ending]) {
       expect loglayout.compile(text, types()) fails :adjacent_free_text(_, _)
       continue

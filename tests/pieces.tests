@@ -3,7 +3,7 @@ import loglayout { FieldType }
 import random { Rng }
 
 // An hour is a time in the format ppH, and a tag is a type of the caller's own.
-pub type Kind = text | word | level | int | float | time | hour | tag
+pub type Kind = text | word | level | int | float | time | hour | tag | message
 
 pub table Width | syntax: Str | min: Int | max: Int | is_left_aligned: Bool {
   unpadded      | ""          | 0        | 1000     | false
@@ -49,6 +49,9 @@ pub fn noise(edit rng: Rng) -> Text {
   text
 }
 
+// A layout has at most one message, so a test puts that in for itself.
+fn some_kind(edit rng: Rng) -> Kind { pick(edit rng, Kind.all.filter(kind => kind != :message)) }
+
 // Returns up to `most` pieces, with optional parts that nest three deep.
 pub fn some_pieces(edit rng: Rng, most: Int, depth: Int = 0) -> List<Piece> {
   var pieces = List<Piece>()
@@ -56,8 +59,8 @@ pub fn some_pieces(edit rng: Rng, most: Int, depth: Int = 0) -> List<Piece> {
     pieces.push(match rng.below(if depth < 3 { 9 } else { 7 }) {
       0..=2 => :literal(pick(edit rng, letters))
       3 => :field(pick(edit rng, [Kind.text, :word]), pick(edit rng, Width.all))
-      4 => :field(pick(edit rng, Kind.all), pick(edit rng, Width.all))
-      5 | 6 => :field(pick(edit rng, Kind.all), :unpadded)
+      4 => :field(some_kind(edit rng), pick(edit rng, Width.all))
+      5 | 6 => :field(some_kind(edit rng), :unpadded)
       else => :optional(some_pieces(edit rng, 3, depth + 1))
     })
   }
@@ -107,7 +110,7 @@ pub fn written(edit rng: Rng, pieces: [Piece]) -> Text {
 
 fn some_value(edit rng: Rng, kind: Kind) -> Text {
   match kind {
-    :text => noise(edit rng)
+    :text | :message => noise(edit rng)
     :word => "{noise(edit rng)}e".replace(" ", "")
     :level => pick(edit rng, levels)
     :int => pick(edit rng, ["1", "11", "-1", "+111", "1111111111111111111"])

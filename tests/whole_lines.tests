@@ -1,0 +1,52 @@
+// An entry must never say something that the logger couldn't have logged. This lists all that a
+// whole line could stand for, and knows nothing of which reading the package prefers.
+import loglayout { Entry, NamedValue }
+import random { Rng }
+import ./helpers { summary }
+import ./model { cuts, has_adjacent_free_text }
+import ./pieces { Piece, Width, pick, some_pieces, syntax, types, written }
+
+// Returns each list of values, with the message among them, that would be written as this line.
+fn readings(pieces: [Piece], line: Str) -> List<List<NamedValue>> {
+  match pieces.first() {
+    none => if line.is_empty() { [[]] } else { [] }
+    some(:literal(text)) => readings(pieces[1..], line.strip_prefix(text) else return [])
+    some(:optional(inner)) => readings(inner + pieces[1..], line) + readings(pieces[1..], line)
+    some(:field(kind, width)) => cuts(kind, width, line).flat_map(
+      ((size, value)) => readings(pieces[1..], line[size..])
+        .map(rest => [NamedValue { name: kind.name, value }] + rest)
+    )
+  }
+}
+
+fn is_entry_of(entry: Entry, reading: [NamedValue]) -> Bool {
+  message = reading.first_where(field => field.name == "message").map(field => "{field.value}")
+  entry.message == (message else "")
+    and entry.fields == reading.filter(field => field.name != "message")
+}
+
+fn some_layout(edit rng: Rng) -> List<Piece> {
+  message = Piece.field(:message, pick(edit rng, Width.all))
+  [message] + some_pieces(edit rng, 3)
+}
+
+test "a line that a logger wrote is read as something that it could have logged" (seed: u64) {
+  var rng = random.new(seed)
+  for _ in 0..20 {
+    pieces = some_layout(edit rng)
+    if has_adjacent_free_text(pieces) { continue }
+    text = syntax(pieces)
+    layout = loglayout.compile(text, types())
+    for _ in 0..5 {
+      line = written(edit rng, pieces)
+      possible = readings(pieces, line)
+
+      // A width can cut a number or a time to what isn't one.
+      if possible.is_empty() { continue }
+      entry = try layout.parse_line(line)
+      if not possible.any(reading => is_entry_of(entry, reading)) {
+        panic("`{text}` read `{line}` as `{summary(entry)}`")
+      }
+    }
+  }
+}
