@@ -44,6 +44,26 @@ pub fn Width.value_range(self, written: Str) -> (Size, Size) {
   }
 }
 
+// The sizes that the start of some text may have, in bytes.
+pub data Sizes { least: Size, most: Size }
+
+// Returns the sizes that are left once `count` bytes are taken off the start.
+pub fn Sizes.after(self, count: Size) -> Sizes? {
+  Sizes { least: max(@least - count, 0), most: try Size.of(@most - count) }
+}
+
+// Returns how much of the start of `text` could be one value with its padding, or none if it's too
+// short. Java counts a character such as an emoji as two, and so pads it less.
+pub fn Width.sizes_in(self, text: Str) -> Sizes? {
+  var rest = text, count = 0
+  while count < @min {
+    count += if (try rest.next_char()).utf8_size() == 4 { 2 } else { 1 }
+  }
+
+  widest = if @max is some(max) { text.first_chars(max) } else { text }
+  Sizes { least: text.size - rest.size, most: widest.size }
+}
+
 pub fn Width.unpadded(self, written: Str) -> Str {
   from written
 

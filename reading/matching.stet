@@ -9,6 +9,7 @@ import bitset { BitSet }
 import ../layout/steps { Field, Step, is_well_formed }
 import ../layout/syntax { Steps }
 import ../layout/values { Value }
+import ../layout/widths { Sizes }
 import ./cells { Cell, can_end, can_stretch }
 import ./readings { are_values, can_be_read, covers, covers_both, is_ending, is_reading, is_stop }
 
@@ -34,17 +35,18 @@ pub fn match_start(steps: Steps, line: Str) -> (List<NamedValue>, Place)? {
 }
 
 // Matches the steps that follow a message against the end of a line, and returns their fields and
-// the byte where they begin. Each optional part is taken if it can be, from left to right.
-internal fn match_end(steps: [Step], line: Str) -> (List<NamedValue>, Size)? {
+// the byte where they begin, which is one of `starts`. Each optional part is taken if it can be,
+// from left to right.
+internal fn match_end(steps: [Step], line: Str, starts: Sizes) -> (List<NamedValue>, Size)? {
   proved require is_well_formed(steps)
   claim if result is some((fields, start)) { is_ending(steps, line, start, fields) }
 
   var required = BitSet()
-  var best = try find_ending(steps, line, required)
+  var best = try find_ending(steps, line, starts, required)
   for index, step in steps {
     if step is not :optional(_) { continue }
     required.add(index)
-    if find_ending(steps, line, required) is some(found) {
+    if find_ending(steps, line, starts, required) is some(found) {
       best = found
     } else {
       required.remove(index)
@@ -56,7 +58,12 @@ internal fn match_end(steps: [Step], line: Str) -> (List<NamedValue>, Size)? {
 
 // Fixed text ends the message at its last occurrence that works, since a message may well contain
 // it. A field that touches the message begins as early as it can, so that 125 isn't read as 5.
-fn find_ending(steps: [Step], line: Str, required: BitSet) -> (List<NamedValue>, Size)? {
+fn find_ending(
+  steps: [Step],
+  line: Str,
+  starts: Sizes,
+  required: BitSet,
+) -> (List<NamedValue>, Size)? {
   proved require is_well_formed(steps)
   claim if result is some((fields, start)) { is_ending(steps, line, start, fields) }
 
@@ -64,6 +71,7 @@ fn find_ending(steps: [Step], line: Str, required: BitSet) -> (List<NamedValue>,
   var search = Search { steps, line, required }
   for distance in 0..=line.size {
     start = if is_from_right { line.size - distance } else { distance }
+    if not starts.least <= start <= starts.most { continue }
     if line.is_boundary(start) and search.run(start) is not none { return (search.fields(), start) }
   }
 

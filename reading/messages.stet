@@ -24,7 +24,8 @@ pub fn parse(all: Steps, first: Size, text: Str, split_pairs: Bool) -> Message {
 
   steps = all.list[first..]
   [:field(field), ..] = steps else return Message { text }
-  Parts { message, trailing_fields, later_lines } = split_trailing_fields(text, steps[1..])
+  Parts { message, trailing_fields, later_lines } =
+    split_trailing_fields(text, field.width, steps[1..])
   unpadded = without_padding(message, field.width)
   if not split_pairs {
     return Message { text: unpadded + later_lines, trailing_fields }
@@ -41,9 +42,9 @@ type Parts {
   later_lines: Str = "",
 }
 
-// A logger writes the steps that follow the message on the message's last line. But other lines may
-// have joined the entry since, so this looks for the last line that ends with them.
-fn split_trailing_fields(text: Str, steps: [Step]) -> Parts {
+// The message fits its width if it can. A logger may have counted it another way, as when it had a
+// CR LF in it, and that's no reason to lose the fields.
+fn split_trailing_fields(text: Str, width: Width, steps: [Step]) -> Parts {
   from text
   proved require is_well_formed(steps)
   claim if every step in steps { not reads_message(step) } {
@@ -51,23 +52,44 @@ fn split_trailing_fields(text: Str, steps: [Step]) -> Parts {
   }
 
   if steps.is_empty() { return Parts { message: text } }
-  var end = text.size
-  while end > 0 {
+  end_message(text, width, steps)
+    else end_message(text, Width {}, steps)
+    else Parts { message: text }
+}
+
+// A logger writes the steps that follow the message on the message's last line. But other lines may
+// have joined the entry since, so this looks for the last line that ends with them. It returns none
+// if no message that fits the width is followed by the steps.
+fn end_message(text: Str, width: Width, steps: [Step]) -> Parts? {
+  from text
+  proved require is_well_formed(steps)
+  claim if result is some(parts) and every step in steps { not reads_message(step) } {
+    is_ended(steps, text, parts.message, parts.trailing_fields, parts.later_lines)
+  }
+
+  sizes = try width.sizes_in(text)
+  var end = text.size, can_end_bare = false
+  while end >= 0 {
     invariant end < 0 or end == text.size or text.get(end) == '\n'
 
     start = if text.bytes[..end].find_last('\n') is some(newline) { newline + 1 } else { 0 }
-    if matching.match_end(steps, text[start..end]) is some((fields, at)) and start + at < end {
-      return Parts {
-        message: text[..start + at],
-        trailing_fields: fields,
-        later_lines: text[end..],
+    if sizes.after(start) is some(starts)
+        and matching.match_end(steps, text[start..end], starts) is some((fields, at)) {
+      if start + at < end {
+        return Parts {
+          message: text[..start + at],
+          trailing_fields: fields,
+          later_lines: text[end..],
+        }
       }
+
+      can_end_bare = true
     }
 
     end = start - 1
   }
 
-  Parts { message: text }
+  if can_end_bare { Parts { message: text } } else { none }
 }
 
 // A padded message has exactly the minimum width, so any lines after that aren't the logger's.

@@ -10,8 +10,15 @@ data Parts { message: Text, fields: List<NamedValue>, pairs: List<Pair> }
 fn parts_of(text: Str, width: Width, trailing: [Piece], split_pairs: Bool) -> Parts {
   var lines = text.split('\n').map(line => "{line}")
   var fields = List<NamedValue>(), later = List<Text>()
+
+  // The width counts, unless no message that fits it is followed by the trailing pieces.
+  var limits = Width.unpadded
+  for at in 0..lines.size {
+    if ending(trailing, lines[..at + 1], width) is not none { limits = width }
+  }
+
   for at in reverse 0..lines.size {
-    (before, found) = ending(trailing, lines[at]) else continue
+    (before, found) = ending(trailing, lines[..at + 1], limits) else continue
     if before == lines[at] { continue }
     later = lines.split_off(at + 1)
     (lines[at], fields) = (before, found)
@@ -28,17 +35,20 @@ fn parts_of(text: Str, width: Width, trailing: [Piece], split_pairs: Bool) -> Pa
   Parts { message: (lines + later).join("\n"), fields, pairs }
 }
 
-// Returns what comes before the trailing fields, and those fields.
-fn ending(trailing: [Piece], line: Str) -> (Text, List<NamedValue>)? {
+// Returns what comes before the trailing fields on the last of these lines, and those fields.
+fn ending(trailing: [Piece], lines: [Text], width: Width) -> (Text, List<NamedValue>)? {
   // Each optional part is settled in turn, from left to right.
   if trailing.find_where(piece => piece is :optional(_)) is some(at) {
     :optional(inner) = trailing[at] else panic("it was just found")
-    return ending(trailing[..at] + inner + trailing[at + 1..], line)
-      else ending(trailing[..at] + trailing[at + 1..], line)
+    return ending(trailing[..at] + inner + trailing[at + 1..], lines, width)
+      else ending(trailing[..at] + trailing[at + 1..], lines, width)
   }
 
+  line = try lines.last()
+  earlier = lines.join("\n").char_count() - line.char_count()
   var found = List<(Text, List<NamedValue>)>()
   for count in 0..=line.char_count() {
+    if not width.min <= earlier + count <= width.max { continue }
     before = line.first_chars(count)
     reading = model(trailing, line[before.size..], has_message: false) else continue
     found.push((before, reading.fields))

@@ -61,3 +61,13 @@ test "a message's width says where it ends" {
   expect read_log("%level %-6.6msg %user", "INFO a\nb    ann lee\nat main")
     == ["1 level=INFO|user=ann lee|a\nb\nat main"]
 }
+
+test "Java counts an emoji in a padded message as two characters" {
+  expect parsed("%-6.6msg %user", "😀😀   ann lee") == "user=ann lee|😀😀"
+  expect parsed("%-6.6msg %user", "😀😀     ann lee") == "user=ann lee|😀😀"
+}
+
+test "a message that doesn't fit its width keeps its trailing fields" {
+  expect parsed("%-20msg <%pid>", "up <7>") == "pid=7|up"
+  expect parsed("%.-2msg <%pid>", "hello <7>") == "pid=7|hello"
+}
