@@ -1,4 +1,4 @@
-import ./helpers { parsed }
+import ./helpers { parsed, read_log }
 
 test "an optional part's fields are absent when it is" {
   text = each(`%level %?{[%user] }%msg`, `%level %notEmpty{[%user] }%msg`)
@@ -30,4 +30,16 @@ test "the message may be optional" {
 
 test "many optional parts don't multiply the work on a line that fails" {
   expect parsed(`%?{a}`.repeat(60) + "!", "a".repeat(60)) is none
+}
+
+test "an optional part is given up if the fields after the message need its text" {
+  expect parsed(`%level%notEmpty{ %msg} (%file:%line)`, "INFO (a.c:1)")
+    == "level=INFO|file=a.c|line=1|"
+  expect parsed(`%level %?{%pid }%msg %took{}ms`, "INFO 404 12ms") == "level=INFO|took=12|404"
+  expect read_log(`%level %?{[%user] }%msg [%thread]`, "ERROR [lost] [main]\n\tat main")
+    == ["1 level=ERROR|thread=main|[lost]\n\tat main"]
+}
+
+test "an optional part is given up if a padded message needs its text" {
+  expect parsed(`%?{%pid }%-10msg`, "7 apples  ") == "7 apples"
 }
