@@ -26,8 +26,10 @@ fn is_entry_of(entry: Entry, reading: [NamedValue]) -> Bool {
 }
 
 fn some_layout(edit rng: Rng) -> List<Piece> {
-  message = Piece.field(:message, pick(edit rng, Width.all))
-  [message] + some_pieces(edit rng, 3)
+  var middle = some_pieces(edit rng, 2)
+  middle.insert(rng.below(middle.size + 1), :field(:message, pick(edit rng, Width.all)))
+  if rng.below(3) == 0 { middle = [:optional(middle)] }
+  some_pieces(edit rng, 3) + middle + some_pieces(edit rng, 3)
 }
 
 test "a line that a logger wrote is read as something that it could have logged" (seed: u64) {
