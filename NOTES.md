@@ -25,6 +25,8 @@
 - Spaces at the start of a field that's padded on the left are padding, unless the line only parses with them as part of the value.
 - Fixed text after the message ends it at the last place that works. A field that touches the message begins as early as it can.
 - A place works only if the message then fits its width, in which an emoji may count as one character or two. If no place does, the width is ignored.
+- Leading fields give up their usual reading if it leaves a message that doesn't fit its width or lacks its trailing fields, and another reading of the entry's first line doesn't. So `%?{%pid }%msg %took{}ms` reads `404 12ms` with no pid.
+- Trailing fields that together take no text are absent.
 - A number or a time never leaves a digit that it could have taken, except at its maximum width or where it has padding before it. So `%3pid%line` doesn't match `1234`.
 - A number that doesn't fit an Int or an F64, or is over 1,077 bytes long, doesn't parse, and nor does any shorter part of it.
 - A time has to be on the calendar, and may have a leap second. A weekday isn't checked against its date, names are English, and a two-digit year is from 2000 to 2099.

@@ -117,6 +117,22 @@ fn Layout.finish_entry(self, take open: OpenEntry) -> Entry {
   claim result.lines == old open.lines and result.line_number == old open.line_number
   claim @accounts_for(result)
 
+  (entry, is_complete) = @divide(open)
+  if is_complete { return entry }
+
+  // The leading fields may have taken text that belongs to the message, or to the fields after it.
+  (leading_fields, message_place) =
+    matching.match_start_of_whole(@steps, entry.lines[0]) else return entry
+  Entry { line_number, lines, .. } = take entry
+  @divide(OpenEntry { line_number, lines, leading_fields, message_place }).0
+}
+
+// Returns the entry with these leading fields, and whether the rest of it is as the layout says.
+fn Layout.divide(self, take open: OpenEntry) -> (Entry, Bool) {
+  proved require @has_begun(open)
+  claim result.0.lines == old open.lines and result.0.line_number == old open.line_number
+  claim @accounts_for(result.0)
+
   OpenEntry { line_number, lines, leading_fields, message_place } = take open
   text = lines.join("\n")
   proof first_line_is_kept(lines)
@@ -134,7 +150,7 @@ fn Layout.finish_entry(self, take open: OpenEntry) -> Entry {
   }
 
   prove @is_divided_at(entry, count, message_place)
-  entry
+  (entry, message.is_complete)
 }
 
 // Reads a log a line at a time, and holds only the entry that may still grow.

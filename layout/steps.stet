@@ -21,6 +21,14 @@ pub data Field {
 
 pub fn Step.is_message(self) -> Bool { self is :field(field) and field.type is :message }
 
+pub fn Step.with_message_as_text(self) -> Step {
+  if self is :field(field) and @is_message() {
+    :field(Field { ..field, type: :text })
+  } else {
+    self
+  }
+}
+
 // Fails if a free-text field can come straight after another, since no line could show where the
 // first one ends.
 pub fn check_separated(steps: [Step]) {
@@ -73,6 +81,17 @@ pub spec fn is_well_formed(steps: [Step]) -> Bool {
 
 // Claims use this in place of `Step.is_message`, so that they also check that.
 pub spec fn reads_message(step: Step) -> Bool { step is :field(field) and field.type is :message }
+
+// Whether `other` is the same steps, apart from a text field in the message's place.
+pub spec fn has_text_for_message(steps: [Step], other: [Step]) -> Bool {
+  other.size == steps.size and every at in 0..steps.size {
+    if reads_message(steps[at]) {
+      other[at] is :field(field) and field.type is :text
+    } else {
+      identical(other[at], steps[at])
+    }
+  }
+}
 
 pub spec fn is_separated(steps: [Step]) -> Bool {
   every at in 0..steps.size { is_separated_at(steps, at) }

@@ -6,7 +6,7 @@ import scan
 import ../times/formats
 import ./errors { LayoutError }
 import ./field_types { FieldType }
-import ./steps { Field, Step, is_well_formed, reads_message }
+import ./steps { Field, Step, has_text_for_message, is_well_formed, reads_message }
 import ./widths { Width }
 
 const digits = ascii_set("0123456789")
@@ -19,8 +19,13 @@ const stack_trace_names = ["ex", "exception", "throwable", "xEx", "xException", 
 
 // A layout's steps. What the readers need of them is a claim here, and not a `proved require` on a
 // `pub` function, which every program that imports this package would have to prove again.
-pub type Steps { pub readonly list: List<Step> }
-  claim is_well_formed(@list)
+pub type Steps {
+  pub readonly list: List<Step>,
+  // The same steps with text in place of the message, so that they have to take a whole line.
+  pub readonly whole_line: List<Step>,
+}
+  claim is_well_formed(@list) and is_well_formed(@whole_line)
+  claim has_text_for_message(@list, @whole_line)
 
 type Parser {
   input: scan.Scanner,
@@ -48,7 +53,7 @@ pub fn parse(layout: Str, types: [(Str, FieldType)]) -> Steps {
     fail LayoutError.unclosed_brace(brace.offset)
   }
 
-  Steps { list: parser.steps }
+  Steps { whole_line: parser.steps.map(step => step.with_message_as_text()), list: parser.steps }
 }
 
 fn types_by_name(types: [(Str, FieldType)]) -> Map<Text, FieldType> {

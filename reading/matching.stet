@@ -11,7 +11,10 @@ import ../layout/syntax { Steps }
 import ../layout/values { Value }
 import ../layout/widths { Sizes }
 import ./cells { Cell, can_end, can_stretch }
-import ./readings { are_values, can_be_read, covers, covers_both, is_ending, is_reading, is_stop }
+import ./readings {
+  are_values, can_be_read, covers, covers_both, covers_with_message, has_no_message, is_ending,
+  is_reading, is_stop,
+}
 
 pub data NamedValue { name: Text, value: Value }
 
@@ -31,6 +34,32 @@ pub fn match_start(steps: Steps, line: Str) -> (List<NamedValue>, Place)? {
 
   var search = Search { steps: steps.list, line }
   end = try search.run(0)
+  (search.fields(), end)
+}
+
+// Like `match_start`, but the message has to fit its width, and the steps after it have to take the
+// rest of the line.
+pub fn match_start_of_whole(steps: Steps, line: Str) -> (List<NamedValue>, Place)? {
+  claim if result is some((fields, end)) {
+    end.is_in(steps.list, line)
+      and is_stop(steps.list, line, end)
+      and is_reading(steps.list, line, 0, fields, end)
+  }
+
+  var search = Search { steps: steps.whole_line, line }
+  var end = try search.run(0)
+  for at, choice in search.path {
+    invariant has_no_message(steps.list, cells_of(search.path[..at]))
+
+    if choice is :field(step, cell) and steps.list[step].is_message() {
+      proof start_is_trail(search.steps, line, 0, search.path, at + 1)
+      end = Place { step, at: cell.start }
+      search.path.truncate(at)
+      break
+    }
+  }
+
+  proof covers_with_message(steps.list, steps.whole_line, line, 0, 0, cells_of(search.path), end)
   (search.fields(), end)
 }
 

@@ -6,7 +6,13 @@ import ./matching { NamedValue, Place }
 import ./pairs { Pair, is_split }
 import ./readings { is_reading }
 
-pub data Message { text: Text, trailing_fields: List<NamedValue> = [], pairs: List<Pair> = [] }
+pub data Message {
+  text: Text,
+  trailing_fields: List<NamedValue> = [],
+  pairs: List<Pair> = [],
+  // Whether it fits its width, and is followed by what the layout has after it.
+  is_complete: Bool = true,
+}
 
 // `first` is the message's own step, or is past the last if the entry's first line had no message.
 pub fn parse(all: Steps, first: Size, text: Str, split_pairs: Bool) -> Message {
@@ -24,15 +30,20 @@ pub fn parse(all: Steps, first: Size, text: Str, split_pairs: Bool) -> Message {
 
   steps = all.list[first..]
   [:field(field), ..] = steps else return Message { text }
-  Parts { message, trailing_fields, later_lines } =
-    split_trailing_fields(text, field.width, steps[1..])
+  fitting = split_trailing_fields(text, field.width, steps[1..])
+  is_complete = fitting is not none
+
+  // A logger may have counted the width another way, as when the message had a CR LF in it, and
+  // that's no reason to lose the fields.
+  parts = fitting else split_trailing_fields(text, Width {}, steps[1..])
+  Parts { message, trailing_fields, later_lines } = (parts else Parts { message: text })
   unpadded = without_padding(message, field.width)
   if not split_pairs {
-    return Message { text: unpadded + later_lines, trailing_fields }
+    return Message { text: unpadded + later_lines, trailing_fields, is_complete }
   }
 
   (kept, found) = pairs.split(unpadded)
-  Message { text: kept + later_lines, trailing_fields, pairs: found }
+  Message { text: kept + later_lines, trailing_fields, pairs: found, is_complete }
 }
 
 type Parts {
@@ -42,25 +53,10 @@ type Parts {
   later_lines: Str = "",
 }
 
-// The message fits its width if it can. A logger may have counted it another way, as when it had a
-// CR LF in it, and that's no reason to lose the fields.
-fn split_trailing_fields(text: Str, width: Width, steps: [Step]) -> Parts {
-  from text
-  proved require is_well_formed(steps)
-  claim if every step in steps { not reads_message(step) } {
-    is_ended(steps, text, result.message, result.trailing_fields, result.later_lines)
-  }
-
-  if steps.is_empty() { return Parts { message: text } }
-  end_message(text, width, steps)
-    else end_message(text, Width {}, steps)
-    else Parts { message: text }
-}
-
 // A logger writes the steps that follow the message on the message's last line. But other lines may
 // have joined the entry since, so this looks for the last line that ends with them. It returns none
 // if no message that fits the width is followed by the steps.
-fn end_message(text: Str, width: Width, steps: [Step]) -> Parts? {
+fn split_trailing_fields(text: Str, width: Width, steps: [Step]) -> Parts? {
   from text
   proved require is_well_formed(steps)
   claim if result is some(parts) and every step in steps { not reads_message(step) } {

@@ -1,6 +1,6 @@
 // Says what it means for a line to be read by a layout, for the claims on the matcher. None of
 // this is built, and it knows nothing of how the matcher searches.
-import ../layout/steps { Step }
+import ../layout/steps { Step, has_text_for_message, reads_message }
 import ./cells { Cell, can_end }
 import ./matching { NamedValue, Place }
 
@@ -116,4 +116,39 @@ pub proof fn covers_both(
     }
     :field(_) => covers_both(steps, line, step + 1, first[0].1.end, first[1..], middle, second, end)
   }
+}
+
+pub spec fn has_no_message(steps: [Step], taken: [(Size, Cell)]) -> Bool {
+  every at in 0..taken.size {
+    steps.get(taken[at].0) is some(step) and not reads_message(step)
+  }
+}
+
+// Until it comes to the message, a reading is the same with text in the message's place.
+pub proof fn covers_with_message(
+  steps: [Step],
+  with_text: [Step],
+  line: Str,
+  step: Int,
+  at: Int,
+  taken: [(Size, Cell)],
+  end: Place,
+) {
+  require has_text_for_message(steps, with_text), has_no_message(steps, taken)
+  require covers(with_text, line, step, at, taken, end)
+  decreases max(end.step - step, 0)
+  claim covers(steps, line, step, at, taken, end)
+
+  if step >= end.step { return }
+  (next, next_at, rest) = match with_text[step] {
+    :literal(text) => (step + 1, at + text.size, taken)
+    :optional(size) => if covers(with_text, line, step + 1, at, taken, end) {
+      (step + 1, at, taken)
+    } else {
+      (step + 1 + size, at, taken)
+    }
+    :field(_) => (step + 1, taken[0].1.end, taken[1..])
+  }
+
+  covers_with_message(steps, with_text, line, next, next_at, rest, end)
 }

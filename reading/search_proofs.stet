@@ -26,6 +26,15 @@ spec fn is_trail(steps: [Step], line: Str, start: Size, path: [Choice]) -> Bool 
   is_trail(steps, line, start, earlier) and covers(steps, line, 0, start, cells_of(earlier), place)
 }
 
+proof fn start_is_trail(steps: [Step], line: Str, start: Size, path: [Choice], count: Size) {
+  require is_trail(steps, line, start, path), count <= path.size
+  claim is_trail(steps, line, start, path[..count])
+
+  if count < path.size {
+    start_is_trail(steps, line, start, path[..path.size - 1], count)
+  }
+}
+
 proof fn moves_on(search: Search, place: Place, taken: [(Size, Cell)], next: Place) {
   require search.has_reached(place),
     covers(search.steps, search.line, place.step, place.at, taken, next)

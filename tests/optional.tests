@@ -43,3 +43,9 @@ test "an optional part is given up if the fields after the message need its text
 test "an optional part is given up if a padded message needs its text" {
   expect parsed(`%?{%pid }%-10msg`, "7 apples  ") == "7 apples"
 }
+
+test "an optional part is kept if the trailing fields come on a later line, or never" {
+  text = `%level %?{[%user] }%msg [%thread]`
+  expect read_log(text, "INFO [ann] [a]\nb [main]") == ["1 level=INFO|user=ann|thread=main|[a]\nb"]
+  expect parsed(text, "INFO [ann] cut o") == "level=INFO|user=ann|cut o"
+}
