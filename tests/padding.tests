@@ -69,3 +69,7 @@ test "a width is refused if it's impossible, or makes two choices look alike" {
 test "a width doesn't separate two free-text fields" {
   expect layout(each("%-9user%msg", "%-9.9user%msg")) fails :adjacent_free_text("user", "msg")
 }
+
+test "a wide maximum doesn't multiply the work on a line that fails" {
+  expect parsed("%user:%.10000thread!", ":".repeat(200_000)) is none
+}
