@@ -33,14 +33,32 @@ const cases = [
   (">%msg", "", "\u{feff}"),
 ]
 
-fn main() {
-  for (layout, start, piece) in cases {
-    Console.print("{layout} on {piece.replace("\n", `\n`)}")
-    log = start + piece.repeat(size / piece.size)
-    count = tasks.isolated(limits: tasks.Limits { cpu: :total(60s) }, () => {
-      loglayout.compile(layout, types, split_pairs: true).read(log).size
-    })
+// Each kind of free text is tried at each place where it can have many starts, with these widths.
+const free_text_cases = [
+  ("%user:%WIDTHuser! %msg", ""),
+  ("%user:%WIDTHname! %msg", ""),
+  (">%user:%WIDTHmsg!", ">"),
+  (">%msg:%WIDTHuser!", ">"),
+  (">%msg:%WIDTHname!", ">"),
+]
 
-    if count != 1 { panic("the log was read as {count} items") }
+const widths = ["", "-9", ".20000", "9.20000"]
+
+fn main() {
+  for (layout, start, piece) in cases { read_as_one_item(layout, start, piece) }
+  for (layout, start) in free_text_cases {
+    for width in widths {
+      read_as_one_item(layout.replace("WIDTH", width), start, "a:")
+    }
   }
+}
+
+fn read_as_one_item(layout: Str, start: Str, piece: Str) {
+  Console.print("{layout} on {piece.replace("\n", `\n`)}")
+  log = start + piece.repeat(size / piece.size)
+  count = tasks.isolated(limits: tasks.Limits { cpu: :total(60s) }, () => {
+    loglayout.compile(layout, types, split_pairs: true).read(log).size
+  })
+
+  if count != 1 { panic("the log was read as {count} items") }
 }
