@@ -49,6 +49,10 @@ internal fn next(field: Field, line: Str, cell: Cell) -> Cell? {
   claim if result is some(other) { other.is_offered(field, line) and other.start == cell.start }
   claim if result is some(other) { other.tries_left(field, line) < cell.tries_left(field, line) }
   claim if field.type is :text | :word { is_next_wider(field, line, cell, result) }
+  claim if field.type is :text | :word and result is some(other) {
+    cell.can_grow_to(field, line, other.end)
+  }
+
   claim every other: Cell {
     if other.is_choice(field, line, cell.start)
         and other.tries_left(field, line) < cell.tries_left(field, line) {
@@ -63,6 +67,11 @@ internal fn next(field: Field, line: Str, cell: Cell) -> Cell? {
   if cell.value_start > cell.start { return longest(field, line, narrow, cell.value_start - 1) }
   shorter = try values.shortened(field, line[cell.start..cell.value_end])
   fit(field, line, narrow, cell.start, cell.start + shorter.size)
+}
+
+// Returns the cell that free text has once it has grown to this end.
+internal fn Cell.grown_to(self, end: Size) -> Cell {
+  Cell { ..self, end, value_start: @start, value_end: end }
 }
 
 internal fn value(field: Field, line: Str, cell: Cell) -> Value {
@@ -125,7 +134,7 @@ fn grow(field: Field, line: Str, cell: Cell) -> Cell? {
   proof character_ends(line, cell.end, cell.limit)
   (_, size) = try line.bytes[..cell.limit].decode_char(cell.end)
   if field.type is :word and blanks.has(line[cell.end]) { return none }
-  Cell { ..cell, end: cell.end + size, value_start: cell.start, value_end: cell.end + size }
+  cell.grown_to(cell.end + size)
 }
 
 // Finds the longest value that begins at `latest_start`. Failing that it looks further back, since

@@ -10,11 +10,12 @@ import ../layout/steps { Field, Step, is_well_formed }
 import ../layout/syntax { Steps }
 import ../layout/values { Value }
 import ../layout/widths { Sizes }
-import ./cells { Cell, can_end, can_stretch }
+import ./cells { Cell, can_end }
 import ./readings {
   are_values, can_be_read, covers, covers_both, covers_with_message, has_no_message, is_ending,
   is_reading, is_stop,
 }
+import ./tried_ends { TriedEnds }
 
 pub data NamedValue { name: Text, value: Value }
 
@@ -32,7 +33,7 @@ pub fn match_start(steps: Steps, line: Str) -> (List<NamedValue>, Place)? {
 
   claim if can_be_read(steps.list, line, 0, 0) { result is not none }
 
-  var search = Search { steps: steps.list, line }
+  var search = Search(steps.list, line)
   end = try search.run(0)
   (search.fields(), end)
 }
@@ -46,7 +47,7 @@ pub fn match_start_of_whole(steps: Steps, line: Str) -> (List<NamedValue>, Place
       and is_reading(steps.list, line, 0, fields, end)
   }
 
-  var search = Search { steps: steps.whole_line, line }
+  var search = Search(steps.whole_line, line)
   var end = try search.run(0)
   for at, choice in search.path {
     invariant has_no_message(steps.list, cells_of(search.path[..at]))
@@ -97,7 +98,7 @@ fn find_ending(
   claim if result is some((fields, start)) { is_ending(steps, line, start, fields) }
 
   is_from_right = not opens_with_field(steps, required)
-  var search = Search { steps, line, required }
+  var search = Search(steps, line, required)
   for distance in 0..=line.size {
     start = if is_from_right { line.size - distance } else { distance }
     if not starts.least <= start <= starts.most { continue }
@@ -128,14 +129,23 @@ type Search {
   path: List<Choice> = [],
   // The places where a choice has been made.
   entered: BitSet = BitSet(),
-  // The places where a free-text field has been made to end, after growing.
-  grown: BitSet = BitSet(),
+  // Where the free text at each step has been made to end, after growing.
+  tried: List<TriedEnds>,
   // The byte that the path starts from.
   start: ProofOnly<Size> = proof_only(0),
 }
   claim is_well_formed(@steps)
   claim every choice in @path { choice.is_in(@steps, @line) }
   claim is_trail(@steps, @line, @start, @path)
+  claim @tried.size == @steps.size and every at, step in @steps {
+    if step is :field(field) { @tried[at].is_in(field, @line) }
+  }
+
+fn Search.new(steps: [Step], line: Str, take required: BitSet = BitSet()) -> Search {
+  proved require is_well_formed(steps)
+
+  Search { steps, line, required, tried: List.filled(steps.size, TriedEnds()) }
+}
 
 // Returns where the match ends, and leaves its choices in `path`.
 fn Search.run(edit self, start: Size) -> Place? {
@@ -243,11 +253,25 @@ fn Search.backtrack(edit self) -> Place? {
 
     match choice {
       :optional(without) => return without
-      :field(step, cell) => if @resize(step, cell) is some(place) { return place }
+      :field(step, cell) => if @resize(step, @past_tried_ends(step, cell)) is some(place) {
+        return place
+      }
     }
   }
 
   none
+}
+
+// Lets free text grow at once through the ends that it was tried at from another start.
+fn Search.past_tried_ends(self, step: Size, cell: Cell) -> Cell {
+  proved require Choice.field(step, cell).is_in(@steps, @line)
+  claim Choice.field(step, result).is_in(@steps, @line) and result.start == cell.start
+  claim Choice.field(step, result).tries_left(@steps, @line)
+    <= Choice.field(step, cell).tries_left(@steps, @line)
+  claim if @has_missed_nothing(:field(step, cell)) { @has_missed_nothing(:field(step, result)) }
+
+  end = min(@tried[step].reach(cell.end), cell.limit)
+  if end > cell.end { cell.grown_to(end) } else { cell }
 }
 
 fn Search.resize(edit self, step: Size, cell: Cell) -> Place? {
@@ -277,26 +301,12 @@ fn Search.resize(edit self, step: Size, cell: Cell) -> Place? {
 
   field = field_at(@steps, step)
   next = try cells.next(field, @line, cell)
-
-  // If free text grew to here from another start, with no limit, every later end has failed too.
-  is_unlimited = field.type.is_free_text() and next.limit == @line.size
   proof passes_on(@steps, @line, step, cell, next)
-  if is_unlimited and not @grow_to(Place { step, at: next.end }) { return none }
+  if field.type.is_free_text() { @tried[step].add(cell.end, next.end) }
   place = Place { step: step + 1, at: next.end }
   proof moves_on(self, Place { step, at: cell.start }, [(step, next)], place)
   @path.push(:field(step, next))
   place
-}
-
-// Returns false if free text has grown to this place before.
-fn Search.grow_to(edit self, place: Place) -> Bool {
-  proved require place.step < @steps.size
-  claim result == not (old self).has_grown_to(place)
-  claim every other: Place {
-    @has_grown_to(other) == (other == place or (old self).has_grown_to(other))
-  }
-
-  @grown.add(@key(place))
 }
 
 fn Search.key(self, place: Place) -> Size {

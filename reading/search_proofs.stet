@@ -56,7 +56,7 @@ spec fn cells_of(path: [Choice]) -> [(Size, Cell)] {
 
 spec fn Search.is_new(self) -> Bool {
   every key: Int {
-    not @entered.has(key) and not @grown.has(key) and not @required.has(key)
+    not @entered.has(key) and not @required.has(key) and every ends in @tried { not ends.has(key) }
   }
 }
 
@@ -79,15 +79,9 @@ spec fn Search.has_promise(self, step: Int, reach: Size) -> Bool {
       @has_entered(Place { step, at }) and can_be_read(@steps, @line, step, at)
     }
   } else {
-    @has_grown_to(Place { step, at: reach }) and can_be_read_from(@steps, @line, step, reach)
-  }
-}
-
-// Whether there's a reading in which the free text at this step ends at `reach` or later.
-spec fn can_be_read_from(steps: [Step], line: Str, step: Int, reach: Size) -> Bool {
-  steps.get(step) is some(:field(field)) and any end: Size {
-    (end == reach or can_stretch(field, line, reach, end))
-      and can_be_read(steps, line, step + 1, end)
+    @tried[step].has(reach)
+      and @line.is_boundary(reach)
+      and can_be_read(@steps, @line, step + 1, reach)
   }
 }
 
@@ -123,7 +117,7 @@ proof fn misses_nothing(
     ..before,
     path: after.path,
     entered: after.entered,
-    grown: after.grown,
+    tried: after.tried,
   })
 
   require before.path.size <= after.path.size
@@ -164,16 +158,9 @@ proof fn passes_on(steps: [Step], line: Str, step: Size, cell: Cell, next: Cell)
     and cells.next(field, line, cell) is some(found)
     and identical(found, next)
 
-  spec leads = Choice.field(step, cell).leads_past(steps, line, -1, 0)
-  claim if leads {
+  claim if Choice.field(step, cell).leads_past(steps, line, -1, 0) {
     can_be_read(steps, line, step + 1, next.end)
       or Choice.field(step, next).leads_past(steps, line, step, reach_of(steps, step, next))
-  }
-
-  claim if steps[step] is :field(field)
-      and field.type is :text | :word
-      and next.limit == line.size {
-    leads == can_be_read_from(steps, line, step, next.end)
   }
 }
 
@@ -197,8 +184,6 @@ spec fn reach_of(steps: [Step], step: Size, cell: Cell) -> Size {
 spec fn going_on(place: Place?) -> Choice? { :optional(try place) }
 
 spec fn Search.has_entered(self, place: Place) -> Bool { is_marked(@entered, @steps.size, place) }
-
-spec fn Search.has_grown_to(self, place: Place) -> Bool { is_marked(@grown, @steps.size, place) }
 
 spec fn is_marked(marks: BitSet, step_count: Int, place: Place) -> Bool {
   key = place.at * step_count + place.step

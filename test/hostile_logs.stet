@@ -44,19 +44,23 @@ const free_text_cases = [
 
 const widths = ["", "-9", ".20000", "9.20000"]
 
+// A field still counts out its maximum from each start, which is slow in a script's plain build.
+// Even at this size, growing through it from each start goes over the limit.
+const free_text_size = 100_000
+
 fn main() {
-  for (layout, start, piece) in cases { read_as_one_item(layout, start, piece) }
+  for (layout, start, piece) in cases { read_as_one_item(layout, start, piece, size, 60s) }
   for (layout, start) in free_text_cases {
     for width in widths {
-      read_as_one_item(layout.replace("WIDTH", width), start, "a:")
+      read_as_one_item(layout.replace("WIDTH", width), start, "a:", free_text_size, 25s)
     }
   }
 }
 
-fn read_as_one_item(layout: Str, start: Str, piece: Str) {
+fn read_as_one_item(layout: Str, start: Str, piece: Str, log_size: Size, limit: Duration) {
   Console.print("{layout} on {piece.replace("\n", `\n`)}")
-  log = start + piece.repeat(size / piece.size)
-  count = tasks.isolated(limits: tasks.Limits { cpu: :total(60s) }, () => {
+  log = start + piece.repeat(log_size / piece.size)
+  count = tasks.isolated(limits: tasks.Limits { cpu: :total(limit) }, () => {
     loglayout.compile(layout, types, split_pairs: true).read(log).size
   })
 
