@@ -1,7 +1,7 @@
 import loglayout { Time }
 import time
 import zone
-import ./helpers { layout, parsed }
+import ./helpers { layout, parsed, read_log }
 
 fn time_in(layout_text: Str, line: Str) -> Time? {
   layout(layout_text).parse_line(line)?.time("time")
@@ -121,4 +121,15 @@ test "a time is shown with what it lacks" {
   expect "{try time_as("MMM d HH:mm Z", "Jan 8 09:30 -0330")}" == "????-01-08T09:30:??-03:30"
   expect "{try time_as("yyyyMMdd", "20270108")}" == "2027-01-08"
   expect "{try time_as("UNIX", "60")}" == "1970-01-01T00:01:00Z"
+}
+
+test "a time in another format doesn't begin an entry" {
+  expect read_log(`%time{ISO8601} %msg`, "2027-01-08 09:30:00,250 today:\n10:00:00 doors open")
+    == ["1 time=2027-01-08T09:30:00.25|today:\n10:00:00 doors open"]
+  expect parsed(`%time{ABSOLUTE} %msg`, "2027-01-08T10:00:00Z up") is none
+}
+
+test "a named format with no offset doesn't take one from the next field" {
+  expect parsed(`%time{DEFAULT}%?{-%pid} %msg`, "2027-01-08 09:30:00,250-1234 up")
+    == "time=2027-01-08T09:30:00.25|pid=1234|up"
 }
