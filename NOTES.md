@@ -29,6 +29,7 @@
 - Trailing fields that together take no text are absent.
 - A number or a time never leaves a digit that it could have taken, except at its maximum width or where it has padding before it. So `%3pid%line` doesn't match `1234`.
 - A number that doesn't fit an Int or an F64, or is over 1,077 bytes long, doesn't parse, and nor does any shorter part of it.
+- A named time format reads only what Log4j writes for it. `ISO8601` may also have a space for its T, as in Logback.
 - A time has to be on the calendar, and may have a leap second. A weekday isn't checked against its date, names are English, and a two-digit year is from 2000 to 2099.
 - A zone's abbreviation gives an offset only if it's UTC, GMT or Z. An hour from 1 to 12 with no AM or PM is left unknown.
 - A layout is refused if it cuts two of a field's choices to the same text, or has two messages.

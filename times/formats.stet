@@ -13,6 +13,8 @@ pub type Part =
   | fixed(Text)
   | number(unit: Unit, min_digits: Size, max_digits: Size)
   | padding
+  // Log4j's ISO8601 has a T between the date and the time, and Logback's has a space.
+  | t_or_space
   | fraction(digits: FractionDigits)
   | month_name(is_short: Bool)
   | weekday_name(is_short: Bool)
@@ -31,20 +33,42 @@ const weekday_names = ["Monday", "Tuesday", "Wednesday", "Thursday", "Friday", "
 pub fn parse(option: Str) -> TimeFormat? {
   // Logback wants quotes around a pattern that has a comma.
   text = option.strip_prefix(`"`)?.strip_suffix(`"`) else option
-  match text {
-    "" => :iso
+
+  // Logback lets a zone follow a name, after a comma.
+  match text.cut(',').0.trim() {
+    _ if text.is_empty() => :iso
     "UNIX" => :unix_seconds
     "UNIX_MILLIS" => :unix_milliseconds
-    "DATE" => parse_pattern("dd MMM yyyy HH:mm:ss,SSS")
-    "COMPACT" => parse_pattern("yyyyMMddHHmmssSSS")
-    "ISO8601_BASIC" => parse_pattern("yyyyMMdd'T'HHmmss,SSS")
-    "ISO8601_BASIC_PERIOD" => parse_pattern("yyyyMMdd'T'HHmmss.SSS")
-    _ if ["ISO8601", "DEFAULT", "ABSOLUTE"].any(family => text.starts_with(family)) => :iso
-    else => parse_pattern(text)
+    "ISO8601" => :pattern(
+      (try parse_pattern("yyyy-MM-dd")) + [:t_or_space] + try parse_pattern("HH:mm:ss,SSS")
+    )
+    name => :pattern(try parse_pattern(named_pattern(name) else text))
   }
 }
 
-fn parse_pattern(pattern: Str) -> TimeFormat? {
+table named_pattern(name: Str) -> Str? {
+  "ABSOLUTE"                       => "HH:mm:ss,SSS"
+  "ABSOLUTE_MICROS"                => "HH:mm:ss,SSSSSS"
+  "ABSOLUTE_NANOS"                 => "HH:mm:ss,SSSSSSSSS"
+  "ABSOLUTE_PERIOD"                => "HH:mm:ss.SSS"
+  "COMPACT"                        => "yyyyMMddHHmmssSSS"
+  "DATE"                           => "dd MMM yyyy HH:mm:ss,SSS"
+  "DATE_PERIOD"                    => "dd MMM yyyy HH:mm:ss.SSS"
+  "DEFAULT"                        => "yyyy-MM-dd HH:mm:ss,SSS"
+  "DEFAULT_MICROS"                 => "yyyy-MM-dd HH:mm:ss,SSSSSS"
+  "DEFAULT_NANOS"                  => "yyyy-MM-dd HH:mm:ss,SSSSSSSSS"
+  "DEFAULT_PERIOD"                 => "yyyy-MM-dd HH:mm:ss.SSS"
+  "ISO8601_BASIC"                  => "yyyyMMdd'T'HHmmss,SSS"
+  "ISO8601_BASIC_PERIOD"           => "yyyyMMdd'T'HHmmss.SSS"
+  "ISO8601_OFFSET_DATE_TIME_HH"    => "yyyy-MM-dd'T'HH:mm:ss,SSSX"
+  "ISO8601_OFFSET_DATE_TIME_HHMM"  => "yyyy-MM-dd'T'HH:mm:ss,SSSXX"
+  "ISO8601_OFFSET_DATE_TIME_HHCMM" => "yyyy-MM-dd'T'HH:mm:ss,SSSXXX"
+  "ISO8601_PERIOD"                 => "yyyy-MM-dd'T'HH:mm:ss.SSS"
+  "ISO8601_PERIOD_MICROS"          => "yyyy-MM-dd'T'HH:mm:ss.SSSSSS"
+  else                             => none
+}
+
+fn parse_pattern(pattern: Str) -> List<Part>? {
   var input = scan.new(pattern), parts = List<Part>(), is_quoted = false
   while input.next() is some(character) {
     if character == '\'' and not input.eat("'") {
@@ -56,7 +80,7 @@ fn parse_pattern(pattern: Str) -> TimeFormat? {
     }
   }
 
-  if is_quoted { none } else { :pattern(parts) }
+  if is_quoted { none } else { parts }
 }
 
 // A % has no row, so that a strftime pattern such as %H:%M is refused and not read as Java's.
@@ -127,6 +151,7 @@ fn eat_pattern(edit rest: Str, parts: [Part]) -> Time? {
         }
       }
       :padding => rest = rest.trim_prefix(" ")
+      :t_or_space => rest = try (rest.strip_prefix("T") else rest.strip_prefix(" "))
       :fraction(digits) => found.nanosecond = try eat_fraction(edit rest, digits, digits)
       :month_name(is_short) => found.month = 1 + try eat_name(edit rest, time.month_names, is_short)
       :weekday_name(is_short) => _ = try eat_name(edit rest, weekday_names, is_short)
