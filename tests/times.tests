@@ -133,3 +133,23 @@ test "a named format with no offset doesn't take one from the next field" {
   expect parsed(`%time{DEFAULT}%?{-%pid} %msg`, "2027-01-08 09:30:00,250-1234 up")
     == "time=2027-01-08T09:30:00.25|pid=1234|up"
 }
+
+test "a zone that Java writes as an offset gives that offset" {
+  zone = each("GMT+04:00", "UTC+04:00", "UT+04:00", "+04:00")
+  expect parsed(`%time{HH z}%?{ %level}%msg`, "09 {zone} INFO: up")
+    == "time=09:??:??+04:00|level=INFO|: up"
+}
+
+test "Guam's zone and a British September are read" {
+  expect time_as("d MMM z", "8 Sept ChST") == Time { month: 9, day: 8 }
+}
+
+test "a number in a time leaves the digits that the numbers after it need" {
+  expect time_as("Hmmss", "93000") == Time { hour: 9, minute: 30, second: 0 }
+  expect time_as("dMMyyyy", "1012027") == Time { year: 2027, month: 1, day: 1 }
+}
+
+test "an offset of whole hours leaves a colon and a number to the next field" {
+  expect parsed(`%time{HHX}:%line:%msg`, "09+01:45:12:up") == "time=09:??:??+01:00|line=45|12:up"
+  expect parsed("%time:%line %msg", "09:30:00+01:75 up") == "time=09:30:00+01:00|line=75|up"
+}
