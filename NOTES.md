@@ -30,8 +30,9 @@
 - A number or a time never leaves a digit that it could have taken, except at its maximum width or where it has padding before it. So `%3pid%line` doesn't match `1234`.
 - A number that doesn't fit an Int or an F64, or is over 1,077 bytes long, doesn't parse, and nor does any shorter part of it.
 - A named time format reads only what Log4j writes for it. `ISO8601` may also have a space for its T, as in Logback.
-- A time has to be on the calendar, and may have a leap second. A weekday isn't checked against its date, names are English, and a two-digit year is from 2000 to 2099.
-- A zone's abbreviation gives an offset only if it's UTC, GMT or Z. An hour from 1 to 12 with no AM or PM is left unknown.
+- A time has to be on the calendar, and may have a leap second. A weekday isn't checked against its date, names are English (with `Sep` or `Sept`), and a two-digit year is from 2000 to 2099.
+- In a time, a number of one or two digits leaves enough for the numbers that touch it, so `Hmm` reads `130` as 1:30. Otherwise it takes two, so `Md` doesn't match `131`.
+- A zone gives an offset only if it's UTC, GMT, UT or Z, or is written like `GMT+04:00` or `+04:00`. A single `X` or `x` has no colon. An hour from 1 to 12 with no AM or PM is left unknown.
 - A layout is refused if it cuts two of a field's choices to the same text, or has two messages.
 - A field's name or a pair's key may appear twice. Both are listed, and a lookup finds the first.
 - A pair's key is ASCII letters, digits, `_`, `.` and `-`, and begins with a letter or `_`. Its value is text: either a run with no blanks or double quotes that doesn't begin with `=`, or in double quotes with `\"`, `\\`, `\n`, `\r` and `\t`.

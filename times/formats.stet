@@ -19,7 +19,7 @@ pub type Part =
   | month_name(is_short: Bool)
   | weekday_name(is_short: Bool)
   | half_day
-  | offset
+  | offset(may_have_colon: Bool)
   | zone_name
 
 pub type Unit = year | year_of_century | month | day | hour | hour_of_half_day | minute | second
@@ -97,7 +97,8 @@ table part_for(letter: Char, count: Int) -> Part? {
   'm'               | 1..=2 => :number(:minute, count, 2)
   's'               | 1..=2 => :number(:second, count, 2)
   'S' or 'n'        | 1..=9 => :fraction(count)
-  'X' or 'x' or 'Z' | 1..=3 => :offset
+  'X' or 'x'        | 1     => :offset(false)
+  'X' or 'x' or 'Z' | 1..=3 => :offset(true)
   'z'               | 1..=3 => :zone_name
   'p'               | 2     => :padding
   _                 | _     => none
@@ -130,11 +131,17 @@ fn eat_pattern(edit rest: Str, parts: [Part]) -> Time? {
   claim is_tail(rest, old rest)
 
   var found = Time {}, hour_of_half_day: HourOfHalfDay? = none, is_pm: Bool? = none
-  for part in parts {
+  for at, part in parts {
     match part {
       :fixed(text) => rest = try rest.strip_prefix(text)
       :number(unit, min_digits, max_digits) => {
-        number = try eat_number(edit rest, min_digits, max_digits)
+        most = if min_digits < max_digits and is_crowded(rest, max_digits, parts[at + 1..]) {
+          min_digits
+        } else {
+          max_digits
+        }
+
+        number = try eat_number(edit rest, min_digits, most)
         match unit {
           :year => found.year = try time.Year.of(number)
           :year_of_century => found.year = try time.Year.of(2000 + number)
@@ -153,17 +160,41 @@ fn eat_pattern(edit rest: Str, parts: [Part]) -> Time? {
       :padding => rest = rest.trim_prefix(" ")
       :t_or_space => rest = try (rest.strip_prefix("T") else rest.strip_prefix(" "))
       :fraction(digits) => found.nanosecond = try eat_fraction(edit rest, digits, digits)
-      :month_name(is_short) => found.month = 1 + try eat_name(edit rest, time.month_names, is_short)
+      :month_name(is_short) => {
+        found.month = 1 + try eat_name(edit rest, time.month_names, is_short)
+
+        // Java writes Sept in most kinds of English but American.
+        if is_short and found.month == 9 { rest = rest.trim_prefix("t") }
+      }
       :weekday_name(is_short) => _ = try eat_name(edit rest, weekday_names, is_short)
       :half_day => is_pm = (try eat_name(edit rest, ["AM", "PM"], is_short: false)) == 1
-      :offset => found.offset = try eat_offset(edit rest)
-      :zone_name => if (try eat_zone_name(edit rest)) is "UTC" | "GMT" | "Z" { found.offset = 0 }
+      :offset(may_have_colon) => found.offset = try eat_offset(edit rest, may_have_colon)
+      :zone_name => if (try eat_zone(edit rest)) is :offset(offset) { found.offset = offset }
     }
   }
 
   // With no AM or PM, an hour from 1 to 12 doesn't say which hour it was.
   if hour_of_half_day is some(hour) and is_pm is some(pm) { found.hour = hour + 12 * Int(pm) }
   if found.is_on_calendar() { found } else { none }
+}
+
+// Whether taking `count` digits would leave too few for the parts that come straight after, as the
+// H in Hmm would with 930.
+fn is_crowded(text: Str, count: Size, later: [Part]) -> Bool {
+  var after = text.bytes.slice(count, text.size) else return true
+  for part in later {
+    needed: Size = match part {
+      :number(_, min_digits, _) => min_digits
+      :fraction(digits) => digits
+      :fixed(fixed) if fixed.bytes is ['0'..='9'] => 1
+      else => break
+    }
+
+    if after.size < needed or not after[..needed].all(byte => byte.is_digit()) { return true }
+    after = after[needed..]
+  }
+
+  false
 }
 
 // Returns the position of the name that `rest` begins with, in upper or lower case.
@@ -183,12 +214,35 @@ fn eat_name(edit rest: Str, names: [Str], is_short: Bool) -> Int? {
   none
 }
 
-// An abbreviation such as CST stands for several zones, so only those of UTC give an offset.
-fn eat_zone_name(edit rest: Str) -> Str? {
+// An abbreviation such as CST stands for several zones, so it doesn't give an offset.
+type Zone = offset(time.Offset) | abbreviation
+
+// Reads an abbreviation, or what Java writes for a zone that has none, such as GMT+04:00 or +04:00.
+fn eat_zone(edit rest: Str) -> Zone? {
   claim is_tail(rest, old rest)
 
+  // Only Guam's has a small letter.
   longest_abbreviation = 5
-  name = rest[..rest.bytes.first_items(longest_abbreviation).skip(0, capitals)]
-  rest = rest[name.size..]
-  if name.is_empty() { none } else { name }
+  size = if rest.starts_with("ChST") {
+    4
+  } else {
+    rest.bytes.first_items(longest_abbreviation).skip(0, capitals)
+  }
+
+  name = rest[..size]
+  rest = rest[size..]
+  if name is "UTC" | "GMT" | "UT" | ""
+      and rest.bytes is ['+' | '-', _, _, ':', '0'..='5', '0'..='9', ..] {
+    var after = rest
+    if eat_offset(edit after) is some(offset) {
+      rest = after
+      return :offset(offset)
+    }
+  }
+
+  match name {
+    "" => none
+    "UTC" | "GMT" | "UT" | "Z" => :offset(0)
+    else => :abbreviation
+  }
 }

@@ -59,8 +59,8 @@ internal fn eat_fraction(edit rest: Str, min_digits: Size, max_digits: Size) -> 
   Nanosecond.of(number * 10.pow(9 - (size_before - rest.size)))
 }
 
-// Reads Z, +01, +0100 or +01:00.
-internal fn eat_offset(edit rest: Str) -> time.Offset? {
+// Reads Z, +01, +0100 or +01:00. What can't be its minutes is left for whatever follows.
+internal fn eat_offset(edit rest: Str, may_have_colon: Bool = true) -> time.Offset? {
   claim is_tail(rest, old rest)
 
   sign = match try rest.next_char() {
@@ -71,10 +71,11 @@ internal fn eat_offset(edit rest: Str) -> time.Offset? {
   }
 
   hours = try time.Hour.of(try eat_number(edit rest, 2, 2))
-  var after = rest.trim_prefix(":")
-  minutes = eat_number(edit after, 2, 2) else return sign * hours * 60
+  var after = if may_have_colon { rest.trim_prefix(":") } else { rest }
+  number = eat_number(edit after, 2, 2) else return sign * hours * 60
+  minutes = time.MinuteOrSecond.of(number) else return sign * hours * 60
   rest = after
-  sign * (hours * 60 + try time.MinuteOrSecond.of(minutes))
+  sign * (hours * 60 + minutes)
 }
 
 fn eat_two_digits_after(edit rest: Str, separator: Str) -> Int? {
