@@ -153,3 +153,9 @@ test "an offset of whole hours leaves a colon and a number to the next field" {
   expect parsed(`%time{HHX}:%line:%msg`, "09+01:45:12:up") == "time=09:??:??+01:00|line=45|12:up"
   expect parsed("%time:%line %msg", "09:30:00+01:75 up") == "time=09:30:00+01:00|line=75|up"
 }
+
+test "Logback's single quotes around a format aren't Java's" {
+  expect time_as("'HH:mm:ss,SSS'", "09:30:00,250")
+    == Time { hour: 9, minute: 30, second: 0, nanosecond: 250_000_000 }
+  expect time_as("'at' HH 'h'", "at 09 h") == Time { hour: 9 }
+}
