@@ -31,6 +31,11 @@ const weekday_names = ["Monday", "Tuesday", "Wednesday", "Thursday", "Friday", "
 
 // Parses one of Log4j's named formats, or a pattern in the letters of Java's DateTimeFormatter.
 pub fn parse(option: Str) -> TimeFormat? {
+  // A format that has no part of a time in it has been misunderstood.
+  claim if result is some(:pattern(parts)) {
+    any part in parts { part is not :fixed(_) | :padding | :t_or_space }
+  }
+
   // Logback wants quotes around a pattern that has a comma.
   text = option.strip_prefix(`"`)?.strip_suffix(`"`) else option
 
