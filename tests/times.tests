@@ -117,6 +117,10 @@ test "a format that can't be read is refused" {
   expect layout(each(`%time{%H:%M}`, `%time{HH 'h}`, `%time{HHH}`)) fails :bad_time_format(_)
 }
 
+test "a format that has no part of a time is refused" {
+  expect layout(each(`%time{--}`, `%time{pp}`, `%time{'at' 'ten'}`)) fails :bad_time_format(_)
+}
+
 test "a time is shown with what it lacks" {
   expect "{try time_as("MMM d HH:mm Z", "Jan 8 09:30 -0330")}" == "????-01-08T09:30:??-03:30"
   expect "{try time_as("yyyyMMdd", "20270108")}" == "2027-01-08"

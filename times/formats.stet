@@ -36,10 +36,8 @@ pub fn parse(option: Str) -> TimeFormat? {
     any part in parts { part is not :fixed(_) | :padding | :t_or_space }
   }
 
-  // Logback wants quotes around a pattern that has a comma.
-  text = option.strip_prefix(`"`)?.strip_suffix(`"`) else option
-
   // Logback lets a zone follow a name, after a comma.
+  text = unquoted(option)
   match text.cut(',').0.trim() {
     _ if text.is_empty() => :iso
     "UNIX" => :unix_seconds
@@ -49,6 +47,16 @@ pub fn parse(option: Str) -> TimeFormat? {
     )
     name => :pattern(try parse_pattern(named_pattern(name) else text))
   }
+}
+
+// Logback wants quotes around a pattern that has a comma. Single quotes with more inside are
+// Java's.
+fn unquoted(option: Str) -> Str {
+  if option.strip_prefix("'")?.strip_suffix("'") is some(text) and not text.has('\'') {
+    return text
+  }
+
+  option.strip_prefix(`"`)?.strip_suffix(`"`) else option
 }
 
 table named_pattern(name: Str) -> Str? {
@@ -85,7 +93,11 @@ fn parse_pattern(pattern: Str) -> List<Part>? {
     }
   }
 
-  if is_quoted { none } else { parts }
+  if is_quoted or parts.all(part => part is :fixed(_) | :padding | :t_or_space) {
+    none
+  } else {
+    parts
+  }
 }
 
 // A % has no row, so that a strftime pattern such as %H:%M is refused and not read as Java's.
