@@ -28,3 +28,9 @@ test "an optional part doesn't separate free text, whether it's there or not" {
 test "free text may be optional together with its separator" {
   _ = compile(each(`%a%?{ %b}`, `%?{%a }%b`, `%a%?{ %?{x}%b}`), [("a", :text), ("b", :text)])
 }
+
+test "a choice that can be empty doesn't separate free text" {
+  types: List<(Str, FieldType)> = [("user", :text), ("flag", :one_of(["", "*"]))]
+  expect compile(`%user%flag%msg`, types) fails :adjacent_free_text("user", "msg")
+  _ = compile(each(`%user%1flag%msg`, `%user%flag %msg`), types)
+}
