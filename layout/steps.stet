@@ -107,10 +107,19 @@ spec fn can_open_with_free_text(steps: [Step], at: Int) -> Bool {
   if at < 0 or at >= steps.size { return false }
   match steps[at] {
     :literal(_) => false
-    :field(field) => is_free(field)
+    :field(field) =>
+      is_free(field) or (can_be_empty(field) and can_open_with_free_text(steps, at + 1))
     :optional(size) =>
       can_open_with_free_text(steps, at + 1) or can_open_with_free_text(steps, at + 1 + size)
   }
 }
 
 spec fn is_free(field: Field) -> Bool { field.type is :text | :word | :message }
+
+// Whether a field that isn't free text can take none of a line. A number has a digit, a time has a
+// part, and only the caller knows what a type of their own can take.
+spec fn can_be_empty(field: Field) -> Bool {
+  field.width.min == 0
+    and field.type is :one_of(choices)
+    and any choice in choices { choice.size == 0 }
+}
