@@ -46,7 +46,8 @@ pub fn check_separated(steps: [Step]) {
   }
 }
 
-// Returns the fields that can come first from `start` on, as optional parts come and go.
+// Returns the fields that can come first from `start` on, as optional parts come and go and choices
+// are empty.
 fn opening_fields(steps: [Step], start: Size) -> List<Field> {
   claim result.any(field => is_free(field)) == can_open_with_free_text(steps, start)
 
@@ -59,7 +60,12 @@ fn opening_fields(steps: [Step], start: Size) -> List<Field> {
     if not reached.has(at) { continue }
     match steps[at] {
       :literal(_) => {}
-      :field(field) => fields.push(field)
+      :field(field) => {
+        fields.push(field)
+        if field.width.min == 0 and field.type is :one_of(choices) and choices.has("") {
+          reached.add(at + 1)
+        }
+      }
       :optional(size) => reached.extend([at + 1, at + 1 + size])
     }
   }
