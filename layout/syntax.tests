@@ -60,3 +60,7 @@ test "other braces are fixed text" {
 test "a context key isn't taken for a time's format" {
   expect parse(`%X{started}`, [("started", :time)]).list == [field("started", :time)]
 }
+
+test "an option may have braces in it" {
+  expect parsed(`[%user{%X{id}}{JSON}]`) == [:literal("["), field("user", :text), :literal("]")]
+}
