@@ -64,3 +64,23 @@ test "a context key isn't taken for a time's format" {
 test "an option may have braces in it" {
   expect parsed(`[%user{%X{id}}{JSON}]`) == [:literal("["), field("user", :text), :literal("]")]
 }
+
+type Option = letter | percent | space | braces(List<Option>)
+
+fn written(options: [Option]) -> Text {
+  options
+    .map(option => match option {
+      :letter => "é"
+      :percent => "%"
+      :space => " "
+      :braces(inner) => "\{{written(inner)}}"
+    })
+    .join("")
+}
+
+test "a field's options add nothing to the layout, whatever is in them" (
+  groups: List<List<Option>>,
+) {
+  options = written(groups.map(group => Option.braces(group)))
+  expect parsed("%?\{[%user{options}]}%pid") == parsed(`%?{[%user]}%pid`)
+}
