@@ -177,12 +177,22 @@ fn Parser.parse_options(edit self) -> Str {
   while @input.peek() == '{' {
     brace = @input.offset()
     _ = @input.next()
-    option = @input.eat_until('}')
+    option = eat_option(edit @input)
     if not @input.eat("}") { fail LayoutError.unclosed_brace(brace) }
     if first is none { first = option }
   }
 
   first else ""
+}
+
+// Takes the text up to the brace that closes an option, which may have other braces inside it.
+fn eat_option(edit input: scan.Scanner) -> Str {
+  var depth = 0
+  input.eat_chars_while(character => {
+    if character == '{' { depth += 1 }
+    if character == '}' { depth -= 1 }
+    depth >= 0
+  })
 }
 
 fn Parser.type_of(self, name: Str) -> FieldType {
