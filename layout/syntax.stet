@@ -177,22 +177,24 @@ fn Parser.parse_options(edit self) -> Str {
   while @input.peek() == '{' {
     brace = @input.offset()
     _ = @input.next()
-    option = eat_option(edit @input)
-    if not @input.eat("}") { fail LayoutError.unclosed_brace(brace) }
+    option = option_in(@input.rest) else fail LayoutError.unclosed_brace(brace)
+    _ = @input.eat("{option}}")
     if first is none { first = option }
   }
 
   first else ""
 }
 
-// Takes the text up to the brace that closes an option, which may have other braces inside it.
-fn eat_option(edit input: scan.Scanner) -> Str {
+// Returns the text up to the brace that closes an option, which may have other braces inside it.
+fn option_in(text: Str) -> Str? {
   var depth = 0
-  input.eat_chars_while(character => {
-    if character == '{' { depth += 1 }
-    if character == '}' { depth -= 1 }
-    depth >= 0
-  })
+  for at, byte in text.bytes {
+    if byte == '}' and depth == 0 { return text[..at] }
+    if byte == '{' { depth += 1 }
+    if byte == '}' { depth -= 1 }
+  }
+
+  none
 }
 
 fn Parser.type_of(self, name: Str) -> FieldType {
