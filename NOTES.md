@@ -3,9 +3,15 @@
 ## Open questions
 - **Should two fixed-width free-text fields be allowed to touch?** `%-9.9name%message` has only one reading, but the spec makes no exception, so it's refused. A word counts as free text too.
 - **What if an entry's trailing fields never come,** as when a log of `%level %message (%file:%line)` is cut off? Only the leading fields decide whether an entry starts, so it's still an entry. Those fields are absent, and all the text stays in the message.
-- **Where does a message end when a stack trace follows it?** Nothing in the log says. Trailing fields come from the entry's last line that ends with them. Pairs come from the last line up to there that isn't blank, and failing that from the first line. So a line of a trace that looks like either can be taken for it. `entry.lines` always has the original.
+- **Where does a message end when a stack trace follows it?** Nothing in the log says. Trailing fields come from the entry's last line that ends with them. Pairs come from the last line up to there that isn't blank, and failing that from the first line. So a line of a trace that looks like either can be taken for it, with no warning. Under `%msg [%thread]`, Logback's `at a.B.c(B.java:1) [app.jar:1.0]` gives the thread `app.jar:1.0`, and a last line of `Error: code=5` hides the first line's pairs. Preferring the first line would mend those, and misread a message of several lines. `entry.lines` always has the original.
 - **Should padding be exact?** It is, since the width is often all that shows where text ends. So `%-5level %message` doesn't match `INFO up` with one space. Widths count Unicode characters, so a padded value can fail to match if its logger counted bytes, or UTF-16 units and the value has an emoji.
 - **What if a `:custom` function returns a size that's past the end of the line, or inside a character?** Its field doesn't parse there. A panic would show the function's bug sooner, but would let a line of a log crash the reader.
+- **Should a `:custom` function be able to return 0?** It can, so that a value may be empty. But then free text on both sides of it touches, and `%user%id%msg` always gives an empty user. Only the caller can know, so the layout isn't refused.
+- **Should a line that only just fails be reported?** A pid of `?` or 2^64, or a float of `NaN`, doesn't parse, so its line joins the message before it, as the spec says. Nothing tells the caller.
+- **Should numbers that touch be split in every way?** They aren't, since most splits would turn one number into two others. So `%3pid%line` refuses `1234`, and the time `Md` refuses `131`, though each has one reading. That's an exception to rule 5.
+- **Should there be a limit on a line's work?** There's none, and two things can multiply it, where a field has many places to start. A `:custom` function is called at each, so one that scans a long run takes minutes on a hostile line of 2 MB. A maximum width is counted out at each, so `%.10000user` takes 10 to 30 s on one that isn't ASCII.
+- **Which Java do a time's letters mean?** `S` and `n` are a fraction with that many digits, as in Log4j, though `SimpleDateFormat` writes 5 ms as `.5` for `S`. Square brackets are fixed text, and not `DateTimeFormatter`'s optional parts. A zone in the layout, as in `%d{HH:mm}{UTC}`, gives no offset, and Logback's `%d{HH:mm, UTC}` is refused.
+- **Should `%msg%ex%n` be read as `%msg%n%ex`?** It's refused, since `%ex` would be free text that touches the message. And `%msg%n%n` isn't refused, but its blank line joins each message.
 
 ## Rules that must always hold
 1. No line is lost or read twice. Each one belongs to exactly one entry or comes back as unmatched, in order and with its own line number.
@@ -36,4 +42,5 @@
 - A zone gives an offset only if it's UTC, GMT, UT or Z, or is written like `GMT+04:00` or `+04:00`. A single `X` or `x` has no colon. An hour from 1 to 12 with no AM or PM is left unknown.
 - A layout is refused if it cuts two of a field's choices to the same text, or has two messages.
 - A field's name or a pair's key may appear twice. Both are listed, and a lookup finds the first.
-- A pair's key is ASCII letters, digits, `_`, `.` and `-`, and begins with a letter or `_`. Its value is text: either a run with no blanks or double quotes that doesn't begin with `=`, or in double quotes with `\"`, `\\`, `\n`, `\r` and `\t`.
+- A choice of `""` doesn't separate free text, unless its field is padded.
+- A pair's key is ASCII letters, digits, `_`, `.` and `-`, and begins with a letter or `_`. Its value is text: either a run with no blanks or double quotes that doesn't begin with `=`, or in double quotes with `\"`, `\\`, `\n`, `\r` and `\t`. It may be empty, so base64 that ends a message with one `=` can be taken for a pair.

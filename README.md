@@ -90,11 +90,11 @@ The proofs cover every log and every compiled layout. They suppose that a `:cust
 | `read` puts each line in exactly one entry or returns it as unmatched, in order and under its own number. So do a `Reader`'s `push` and `flush`, whose numbers go on after a flush. | Byte order marks at the start of the first line are dropped. That the two ways give equal entries is only tested. |
 | A line begins an entry only if it's the layout's fixed text and leading fields, with no gap. Each field fits its width, has only spaces for padding, and is a value of its type, which is the value that you get. | A time is whatever its format's reader says, and that reader is only tested. So is restoring a choice that the layout cut. |
 | A line that can be read in such a way always begins an entry. Any other line joins the entry that's waiting for more lines, or is unmatched if there's none. | Text, words and choices are proved to be tried wherever they could end. Where a number, a time or a custom value may end is only tested. So is which reading wins, if a line has several. |
-| An entry's fields, message and pairs account for all of its text, apart from the layout's fixed text, padding, and the blanks, equals signs and quoting of its pairs. | That trailing fields and pairs are found at all, on which line, and what counts as a pair, are only tested. |
-| A layout is refused for adjacent free text exactly when some choice of its optional parts lets two free-text fields touch. | Parsing the layout string into its parts is only tested, as are the other refusals. |
-| No layout or log breaks an index, a sum or any other guard in this package, and every loop ends. | One `panic` is left, for 2^63 lines, or a line whose bytes times the layout's parts come to 2^56. Running out of memory isn't covered. That the time grows in proportion to a log's length is only tested. |
+| An entry's fields, message and pairs account for all of its text, apart from the layout's fixed text, padding, and the blanks, equals signs and quoting of its pairs. | That trailing fields and pairs are found at all, on which line, and what counts as a pair, are only tested. So is that a message fits its width. |
+| A layout is refused for adjacent free text exactly when two free-text fields can touch, by leaving out optional parts or across an empty choice. | A `:custom` field counts as keeping them apart, even if your function returns 0. Parsing the layout string into its parts is only tested, as are the other refusals. |
+| No layout or log breaks an index, a sum or any other guard in this package, and every loop ends. | One `panic` is left, for 2^63 lines, or a line whose bytes times the layout's parts come to 2^56. Running out of memory isn't covered. That the time grows in proportion to a log's length is only tested, and a very wide maximum or a slow `:custom` function multiplies it. |
 
-The tests compare leading fields, and messages with their trailing fields and pairs, against two plain models, on generated layouts that have every type, padding and nested optional parts. They also write logs and times as a logger would and read them back, and [test/hostile_logs.stet](test/hostile_logs.stet) reads 2 MB logs that are made to be slow. An `Entry`'s lookups and a `Time`'s conversions are only tested.
+The tests compare leading fields, and messages with their trailing fields and pairs, against two plain models, on generated layouts that have every type, padding and nested optional parts. Another checks that a whole line is read as something that its logger could have logged. They also write logs, and times in generated formats, as a logger would and read them back, and [test/hostile_logs.stet](test/hostile_logs.stet) reads logs of up to 2 MB that are made to be slow. An `Entry`'s lookups and a `Time`'s conversions are only tested.
 
 `stet add` still lists three loops, since it doesn't use the claims that prove that they end. A program that says `must terminate` can't yet prove two of them for itself.
 
