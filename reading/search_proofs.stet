@@ -145,10 +145,6 @@ proof fn misses_nothing(
   }
 
   claim after.has_missed_nothing(next)
-
-  prove if current.leads_past(before.steps, before.line, -1, 0) {
-    after.has_choice_past(next, step, reach)
-  }
 }
 
 // Whatever reading a cell leads to, the next cell either gives or leads to.
