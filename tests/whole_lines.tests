@@ -45,6 +45,7 @@ test "a line that a logger wrote is read as something that it could have logged"
 
       // A width can cut a number or a time to what isn't one.
       if possible.is_empty() { continue }
+      expect layout.parse_line(line) is not none
       entry = try layout.parse_line(line)
       if not possible.any(reading => is_entry_of(entry, reading)) {
         panic("`{text}` read `{line}` as `{summary(entry)}`")
