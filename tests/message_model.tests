@@ -8,7 +8,32 @@ import ./pieces { Piece, Width, noise, pick, some_pieces, syntax, types, written
 data Parts { message: Text, fields: List<NamedValue>, pairs: List<Pair> }
 
 fn parts_of(text: Str, width: Width, trailing: [Piece], split_pairs: Bool) -> Parts {
-  var lines = text.split('\n').map(line => "{line}")
+  lines = text.split('\n').map(line => "{line}")
+  var has_required_fields = trailing.all(piece => piece is not :field(_, _))
+  for at in 1..lines.size {
+    if ending(trailing, lines[..at], :unpadded) is not none { has_required_fields = true }
+    if not begins_with_trace(lines[at..]) { continue }
+    if not has_required_fields { break }
+    parts = parts_of_whole(lines[..at], width, trailing, split_pairs)
+    return Parts { ..parts, message: ([parts.message] + lines[at..]).join("\n") }
+  }
+
+  parts_of_whole(lines, width, trailing, split_pairs)
+}
+
+fn begins_with_trace(lines: [Text]) -> Bool {
+  lines[0] == "Traceback (most recent call last):" or lines.first_items(2).any(line => {
+    (indent, rest) = line.cut_text("at ")
+    rest is not none and not indent.is_empty() and indent.bytes.all(byte => byte is ' ' | '\t')
+  })
+}
+
+fn parts_of_whole(
+  take lines: List<Text>,
+  width: Width,
+  trailing: [Piece],
+  split_pairs: Bool,
+) -> Parts {
   var fields = List<NamedValue>(), later = List<Text>()
 
   // The width counts, unless no message that fits it is followed by the trailing pieces.
@@ -142,12 +167,23 @@ const fragments = [
   `\`,
 ]
 
+// Lines that begin a trace, and lines that nearly do.
+const trace_fragments = [
+  "\n\tat ",
+  "\n \t at ",
+  "\nat ",
+  "\n at",
+  "\nTraceback (most recent call last):",
+  "\n Traceback (most recent call last):",
+]
+
 fn some_text(edit rng: Rng, trailing: [Piece]) -> Text {
   var text = ""
   for _ in 0..rng.below(5) {
-    text.add(match rng.below(8) {
+    text.add(match rng.below(9) {
       0 => written(edit rng, trailing)
       1 | 2 => noise(edit rng)
+      3 => pick(edit rng, trace_fragments)
       else => pick(edit rng, fragments)
     })
   }

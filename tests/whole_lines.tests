@@ -53,3 +53,25 @@ test "a line that a logger wrote is read as something that it could have logged"
     }
   }
 }
+
+test "a trace adds to the message and changes nothing else, however its lines end" (seed: u64) {
+  var rng = random.new(seed)
+  for _ in 0..20 {
+    pieces = [:literal(">")] + some_layout(edit rng)
+    line = written(edit rng, pieces)
+    if has_adjacent_free_text(pieces) or readings(pieces, line).is_empty() { continue }
+    layout = loglayout.compile(syntax(pieces), types(), split_pairs: true)
+
+    // Each ... is like the end of an entry.
+    template = pick(edit rng, [
+      "\tat ...",
+      "Error...\n  at ...\n...",
+      "Traceback (most recent call last):\n...",
+    ])
+    trace = template.replace("...", pick(edit rng, [" k=1", written(edit rng, pieces[1..])]))
+    [:entry(entry)] =
+      layout.read("{line}\n{trace}\n") else panic("only the first line begins with >")
+    plain = try layout.parse_line(line)
+    expect entry == Entry { ..plain, lines: entry.lines, message: "{plain.message}\n{trace}" }
+  }
+}
