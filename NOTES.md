@@ -3,7 +3,6 @@
 ## Open questions
 - **Should two fixed-width free-text fields be allowed to touch?** `%-9.9name%message` has only one reading, but the spec makes no exception, so it's refused. A word counts as free text too.
 - **What if an entry's trailing fields never come,** as when a log of `%level %message (%file:%line)` is cut off? Only the leading fields decide whether an entry starts, so it's still an entry. Those fields are absent, and all the text stays in the message.
-- **Where does a message end when a stack trace follows it?** Nothing in the log says. Trailing fields come from the entry's last line that ends with them. Pairs come from the last line up to there that isn't blank, and failing that from the first line. So a line of a trace that looks like either can be taken for it, with no warning. Under `%msg [%thread]`, Logback's `at a.B.c(B.java:1) [app.jar:1.0]` gives the thread `app.jar:1.0`, and a last line of `Error: code=5` hides the first line's pairs. Preferring the first line would mend those, and misread a message of several lines. `entry.lines` always has the original.
 - **Should padding be exact?** It is, since the width is often all that shows where text ends. So `%-5level %message` doesn't match `INFO up` with one space. Widths count Unicode characters, so a padded value can fail to match if its logger counted bytes, or UTF-16 units and the value has an emoji.
 - **What if a `:custom` function returns a size that's past the end of the line, or inside a character?** Its field doesn't parse there. A panic would show the function's bug sooner, but would let a line of a log crash the reader.
 - **Should a `:custom` function be able to return 0?** It can, so that a value may be empty. But then free text on both sides of it touches, and `%user%id%msg` always gives an empty user. Only the caller can know, so the layout isn't refused.
@@ -21,6 +20,7 @@
 5. What the logger wrote is what is read back, without the padding, wherever the line can be read in only one way.
 6. A log gives the same entries whether it's read whole or a line at a time.
 7. No line of a log can crash the reader or stall it.
+8. No field or pair comes from a stack trace, unless the entry otherwise lacks fields that its layout requires.
 
 ## Other rules
 - If a layout has no message, its fields have to take the whole line, and any other line is unmatched.
@@ -29,6 +29,8 @@
 - After `flush`, lines are unmatched until the next entry begins.
 - Fixed text has to match exactly, including its spaces.
 - Spaces at the start of a field that's padded on the left are padding, unless the line only parses with them as part of the value.
+- Trailing fields come from the last line before any trace that ends with them. Pairs come from the last line up to there that isn't blank, and failing that from the first line.
+- A trailing field is required unless it's in an optional part that begins after the message. A trace isn't searched for fixed text alone, or for fields that together can take no text.
 - Fixed text after the message ends it at the last place that works. A field that touches the message begins as early as it can.
 - A place works only if the message then fits its width, in which an emoji may count as one character or two. If no place does, the width is ignored.
 - Leading fields give up their usual reading if it leaves a message that doesn't fit its width or lacks its trailing fields, and another reading of the entry's first line doesn't. So `%?{%pid }%msg %took{}ms` reads `404 12ms` with no pid.

@@ -82,6 +82,11 @@ The first three are free text. Text and words end at the first place from which 
 
 Layouts with fields on several lines, color and padding groups such as `%highlight(…)`, and Python's `%(name)s` aren't supported. [NOTES.md](NOTES.md) says how ambiguous lines are read.
 
+## Stack traces
+A frame is a line that begins with spaces or tabs and then `at `. An entry's trace begins on the line before its first frame, or on a line that's exactly `Traceback (most recent call last):`, whichever is earlier, and runs to the entry's end. The entry's first line is never a frame or part of a trace.
+
+Trailing fields and pairs are found as if the entry ended before its trace, which then follows in the message, unchanged. Only if that leaves the entry without trailing fields that its layout requires is it read whole. Any other kind of trace, or the earlier lines of an exception's own text, can still be taken for the message's end. `entry.lines` always has the original.
+
 ## What's proved, and what's tested
 The proofs cover every log and every compiled layout. They suppose that a `:custom` function of yours returns.
 
@@ -91,6 +96,7 @@ The proofs cover every log and every compiled layout. They suppose that a `:cust
 | A line begins an entry only if it's the layout's fixed text and leading fields, with no gap. Each field fits its width, has only spaces for padding, and is a value of its type, which is the value that you get. | A time is whatever its format's reader says, and that reader is only tested. So is restoring a choice that the layout cut. |
 | A line that can be read in such a way always begins an entry. Any other line joins the entry that's waiting for more lines, or is unmatched if there's none. | Text, words and choices are proved to be tried wherever they could end. Where a number, a time or a custom value may end is only tested. So is which reading wins, if a line has several. |
 | An entry's fields, message and pairs account for all of its text, apart from the layout's fixed text, padding, and the blanks, equals signs and quoting of its pairs. | That trailing fields and pairs are found at all, on which line, and what counts as a pair, are only tested. So is that a message fits its width. |
+| If a layout requires no field after its message, a stack trace ends the message unchanged, and no field or pair comes from it. | In other layouts, an entry is proved to be read either that way or whole. That it's read whole just when it lacks those fields is only tested. |
 | A layout is refused for adjacent free text exactly when two free-text fields can touch, by leaving out optional parts or across an empty choice. | A `:custom` field counts as keeping them apart, even if your function returns 0. Parsing the layout string into its parts is only tested, as are the other refusals. |
 | No layout or log breaks an index, a sum or any other guard in this package, and every loop ends. | One `panic` is left, for 2^63 lines, or a line whose bytes times the layout's parts come to 2^56. Running out of memory isn't covered. That the time grows in proportion to a log's length is only tested, and a very wide maximum or a slow `:custom` function multiplies it. |
 

@@ -7,14 +7,15 @@ must terminate
 
 import ./layout/errors
 import ./layout/field_types
-import ./layout/steps { check_separated, is_separated, reads_message }
+import ./layout/steps { always_has_field, check_separated, is_separated, reads_message }
 import ./layout/syntax { Steps }
 import ./layout/values
 import ./reading/entries
 import ./reading/matching { out_of_room }
-import ./reading/messages { is_message_of }
+import ./reading/messages { Fit, is_message_of }
 import ./reading/pairs
 import ./reading/readings { can_be_read, is_reading, is_stop }
+import ./reading/traces
 import ./times/times
 
 pub type FieldType = field_types.FieldType
@@ -117,21 +118,53 @@ fn Layout.finish_entry(self, take open: OpenEntry) -> Entry {
   claim result.lines == old open.lines and result.line_number == old open.line_number
   claim @accounts_for(result)
 
-  (entry, is_complete) = @divide(open)
-  if is_complete { return entry }
+  if traces.start(open.lines) is some(start) and @read_around_trace(open, start) is some(entry) {
+    return entry
+  }
+
+  @read_whole(open).0
+}
+
+// Reads the entry as if it ended before the line at `start`, and then adds the rest to its message.
+// Returns none if that leaves it without a field that the layout requires.
+fn Layout.read_around_trace(self, open: OpenEntry, start: Size) -> Entry? {
+  proved require @has_begun(open) and traces.is_start(open.lines, start)
+  claim if result is some(entry) {
+    entry.lines == open.lines
+      and entry.line_number == open.line_number
+      and @keeps_trace(entry, start)
+  } else {
+    @requires_trailing_field()
+  }
+
+  (head, fit) = @read_whole(OpenEntry { ..open, lines: open.lines[..start] })
+  if fit is :lacks_fields { return none }
+  Entry { ..head, lines: open.lines, message: head.message + "\n" + open.lines[start..].join("\n") }
+}
+
+// Looks for trailing fields and pairs in all of the lines.
+fn Layout.read_whole(self, take open: OpenEntry) -> (Entry, Fit) {
+  proved require @has_begun(open)
+  claim result.0.lines == old open.lines and result.0.line_number == old open.line_number
+  claim @is_divided(result.0)
+  claim if result.1 is :lacks_fields { @requires_trailing_field() }
+
+  (entry, fit) = @divide(open)
+  if fit is :complete { return (entry, fit) }
 
   // The leading fields may have taken text that belongs to the message, or to the fields after it.
   (leading_fields, message_place) =
-    matching.match_start_of_whole(@steps, entry.lines[0]) else return entry
+    matching.match_start_of_whole(@steps, entry.lines[0]) else return (entry, fit)
   Entry { line_number, lines, .. } = take entry
-  @divide(OpenEntry { line_number, lines, leading_fields, message_place }).0
+  @divide(OpenEntry { line_number, lines, leading_fields, message_place })
 }
 
-// Returns the entry with these leading fields, and whether the rest of it is as the layout says.
-fn Layout.divide(self, take open: OpenEntry) -> (Entry, Bool) {
+// Returns the entry with these leading fields, and how well the rest of it fits the layout.
+fn Layout.divide(self, take open: OpenEntry) -> (Entry, Fit) {
   proved require @has_begun(open)
   claim result.0.lines == old open.lines and result.0.line_number == old open.line_number
-  claim @accounts_for(result.0)
+  claim @is_divided(result.0)
+  claim if result.1 is :lacks_fields { @requires_trailing_field() }
 
   OpenEntry { line_number, lines, leading_fields, message_place } = take open
   text = lines.join("\n")
@@ -150,7 +183,7 @@ fn Layout.divide(self, take open: OpenEntry) -> (Entry, Bool) {
   }
 
   prove @is_divided_at(entry, count, message_place)
-  (entry, message.is_complete)
+  (entry, message.fit)
 }
 
 // Reads a log a line at a time, and holds only the entry that may still grow.
@@ -268,8 +301,34 @@ spec fn Layout.is_grouped(self, item: Item) -> Bool {
   }
 }
 
-// Whether the entry's fields, message and pairs are what its lines say, with no text left over.
+// Whether the entry's fields, message and pairs are what its lines say, with no text left over. A
+// trace is all in the message, unless the layout requires a field after that.
 spec fn Layout.accounts_for(self, entry: Entry) -> Bool {
+  (any start: Size {
+    traces.is_start(entry.lines, start) and @keeps_trace(entry, start)
+  }) or (@is_divided(entry) and (traces.has_none(entry.lines) or @requires_trailing_field()))
+}
+
+// Whether the lines before `start` give all of the entry, apart from the trace that ends its
+// message.
+spec fn Layout.keeps_trace(self, entry: Entry, start: Size) -> Bool {
+  start <= entry.lines.size and any head: Entry {
+    @is_divided(head)
+      and head.lines == entry.lines[..start]
+      and identical(entry.fields, head.fields)
+      and entry.pairs == head.pairs
+      and entry.message == head.message.bytes + "\n" + entry.lines[start..].join("\n")
+  }
+}
+
+spec fn Layout.requires_trailing_field(self) -> Bool {
+  any at, step in @steps.list {
+    reads_message(step) and always_has_field(@steps.list, at + 1)
+  }
+}
+
+// Whether all of the entry's lines are divided among its fields, message and pairs.
+spec fn Layout.is_divided(self, entry: Entry) -> Bool {
   any count: Size {
     any place: matching.Place { @is_divided_at(entry, count, place) }
   }

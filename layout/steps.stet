@@ -29,6 +29,24 @@ pub fn Step.with_message_as_text(self) -> Step {
   }
 }
 
+// Whether there's a field from `start` on that isn't in an optional part.
+pub fn requires_field(steps: [Step], start: Size) -> Bool {
+  claim result == always_has_field(steps, start)
+
+  var at: Int = start
+  while steps.get(at) is some(step) {
+    invariant always_has_field(steps, at) == always_has_field(steps, start)
+
+    match step {
+      :literal(_) => at += 1
+      :field(_) => return true
+      :optional(size) => at += 1 + size
+    }
+  }
+
+  false
+}
+
 // Fails if a free-text field can come straight after another, since no line could show where the
 // first one ends.
 pub fn check_separated(steps: [Step]) {
@@ -96,6 +114,15 @@ pub spec fn has_text_for_message(steps: [Step], other: [Step]) -> Bool {
     } else {
       identical(other[at], steps[at])
     }
+  }
+}
+
+pub spec fn always_has_field(steps: [Step], at: Int) -> Bool {
+  if at < 0 or at >= steps.size { return false }
+  match steps[at] {
+    :literal(_) => always_has_field(steps, at + 1)
+    :field(_) => true
+    :optional(size) => always_has_field(steps, at + 1 + size)
   }
 }
 

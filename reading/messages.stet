@@ -1,5 +1,5 @@
 // Takes apart what a layout wrote from the start of an entry's message onward.
-import ../layout/steps { Step, is_well_formed, reads_message }
+import ../layout/steps { Step, always_has_field, is_well_formed, reads_message, requires_field }
 import ../layout/syntax { Steps }
 import ../layout/widths { Width }
 import ./matching { NamedValue, Place }
@@ -10,9 +10,15 @@ pub data Message {
   text: Text,
   trailing_fields: List<NamedValue> = [],
   pairs: List<Pair> = [],
-  // Whether it fits its width, and is followed by what the layout has after it.
-  is_complete: Bool = true,
+  fit: Fit = :complete,
 }
+
+pub type Fit =
+  // The message fits its width, and is followed by what the layout has after it.
+  | complete
+  // It breaks its width or lacks fixed text, but lacks no field that the layout requires.
+  | loose
+  | lacks_fields
 
 // `first` is the message's own step, or is past the last if the entry's first line had no message.
 pub fn parse(all: Steps, first: Size, text: Str, split_pairs: Bool) -> Message {
@@ -28,22 +34,31 @@ pub fn parse(all: Steps, first: Size, text: Str, split_pairs: Bool) -> Message {
     )
   }
 
+  claim if result.fit is :lacks_fields { always_has_field(all.list, first + 1) }
+
   steps = all.list[first..]
   [:field(field), ..] = steps else return Message { text }
   fitting = split_trailing_fields(text, field.width, steps[1..])
-  is_complete = fitting is not none
 
   // A logger may have counted the width another way, as when the message had a CR LF in it, and
   // that's no reason to lose the fields.
   parts = fitting else split_trailing_fields(text, Width {}, steps[1..])
+  fit: Fit = if fitting is not none {
+    :complete
+  } else if parts is none and requires_field(all.list, first + 1) {
+    :lacks_fields
+  } else {
+    :loose
+  }
+
   Parts { message, trailing_fields, later_lines } = (parts else Parts { message: text })
   unpadded = without_padding(message, field.width)
   if not split_pairs {
-    return Message { text: unpadded + later_lines, trailing_fields, is_complete }
+    return Message { text: unpadded + later_lines, trailing_fields, fit }
   }
 
   (kept, found) = pairs.split(unpadded)
-  Message { text: kept + later_lines, trailing_fields, pairs: found, is_complete }
+  Message { text: kept + later_lines, trailing_fields, pairs: found, fit }
 }
 
 type Parts {

@@ -35,8 +35,14 @@ test "trailing fields are on the message's last line" {
 
 test "lines after the trailing fields still join the message" {
   text = each("%level %msg <%pid>", `%level %msg%?{ <%pid>}`)
-  expect read_log(text, "ERROR a\nb <7>\n\tat main\n\n")
-    == ["1 level=ERROR|pid=7|a\nb\n\tat main\n"]
+  expect read_log(text, "ERROR a\nb <7>\n\tin main\n\n")
+    == ["1 level=ERROR|pid=7|a\nb\n\tin main\n"]
+}
+
+test "the line before a frame gives a trailing field only if it's required" {
+  log = "ERROR a\nb <7>\n\tat main\n\n"
+  expect read_log("%level %msg <%pid>", log) == ["1 level=ERROR|pid=7|a\nb\n\tat main\n"]
+  expect read_log(`%level %msg%?{ <%pid>}`, log) == ["1 level=ERROR|a\nb <7>\n\tat main\n"]
 }
 
 test "an entry that was cut off has no trailing fields" {
