@@ -1,5 +1,5 @@
 import loglayout
-import ./helpers { layout, parsed }
+import ./helpers { layout, parsed, read_log }
 
 test "padding is left out of a value, on either side" {
   expect parsed("%-5level %msg", "INFO  up") == "level=INFO|up"
@@ -39,6 +39,30 @@ test "a choice or a time may begin with a space that looks like padding" {
 
 test "widths count characters" {
   expect parsed("%-4user|%.2name%pid", "éü  |日本7") == "user=éü|name=日本|pid=7|"
+}
+
+test "a character above U+FFFF counts as two in padding" {
+  expect read_log("%level [%-6thread] %msg", "INFO [main  ] up\nERROR [a😀   ] down")
+    == ["1 level=INFO|thread=main|up", "2 level=ERROR|thread=a😀|down"]
+  expect parsed("%level %-6user %msg", "ERROR a😀    is down") == "level=ERROR|user=a😀|is down"
+}
+
+test "a value that an emoji takes past its minimum width keeps its spaces" {
+  expect parsed("%2user|", " 😀|") == "user= 😀|"
+  expect parsed("%2msg", " 😀") == " 😀"
+}
+
+test "a character above U+FFFF counts as two in cutting" {
+  text = "%level [%6.6thread] %msg"
+  expect parsed(text, "ERROR [abcd😀] down") == "level=ERROR|thread=abcd😀|down"
+  expect parsed(text, "ERROR [abcde😀] down") is none
+}
+
+test "a choice that's cut inside an emoji has a ? for the half that's left" {
+  (text, line) =
+    each(("%.2mood", "😎"), ("%.3mood", "?😎"), ("%.-2mood", "a?"), ("%.-3mood", "a😀"))
+  moods = [("mood", loglayout.FieldType.one_of(["a😀😎"]))]
+  expect loglayout.compile(text, moods).parse_line(line)?.text("mood") == "a😀😎"
 }
 
 test "a maximum width ends a field" {
