@@ -18,7 +18,8 @@ fn Event.written(self) -> Text {
   time = zone.format("%F %T,%3f", Moment.from_seconds(@seconds))
   pid = if @pid is some(number) { "{"{number}".pad_start(5)} " } else { "" }
   level = @level.name.upper_ascii().pad_end(5)
-  "{time} [{@thread_name().pad_end(6)}] {level} {pid}- {@message_text()} ({@took}s)\n"
+  thread = @thread_name() + " ".repeat(max(6 - @thread_name().utf16_size(), 0))
+  "{time} [{thread}] {level} {pid}- {@message_text()} ({@took}s)\n"
 }
 
 test "what a logger wrote is read back" (generated: List<Event>) {
@@ -34,6 +35,50 @@ test "what a logger wrote is read back" (generated: List<Event>) {
     expect entry.int("pid") == event.pid and entry.float("took") == event.took
     expect entry.message == event.message_text()
   }
+}
+
+type Count = Int where 0 <= it <= 6
+
+// The characters at each edge of UTF-8's sizes.
+const characters = [
+  "a",
+  "\u{7f}",
+  "\u{80}",
+  "\u{7ff}",
+  "\u{800}",
+  "\u{ffff}",
+  "\u{10000}",
+  "\u{10ffff}",
+]
+
+// Java cuts a string's UTF-16 units, and writes ? for half a pair.
+fn cut_by_java(value: Str, count: Size, keeps_start: Bool) -> Text {
+  all = value.to_utf16()
+  var kept = copy if keeps_start { all.first_items(count) } else { all.last_items(count) }
+  if kept.first() is some(0xdc00..=0xdfff) { kept[0] = 0x3f }
+  if kept.last() is some(0xd800..=0xdbff) { kept[kept.size - 1] = 0x3f }
+  Text.from_utf16(kept)
+}
+
+test "a value that Java padded and cut is read back, whatever its characters" (
+  picks: List<u8>,
+  least: Count,
+  spare: Count,
+  is_left_aligned: Bool,
+  keeps_start: Bool,
+) {
+  value = pick(characters, picks)
+  kept = cut_by_java(value, least + spare, keeps_start)
+  padding = " ".repeat(max(least - kept.utf16_size(), 0))
+  cell = if is_left_aligned { kept + padding } else { padding + kept }
+  width = "{"-".repeat(Int(is_left_aligned))}{least}.{"-".repeat(Int(keeps_start))}{least + spare}"
+  compiled = loglayout.compile("[%{width}user|%{width}choice|%{width}msg]", [
+    ("user", :text),
+    ("choice", :one_of([value])),
+  ])
+
+  entry = compiled.parse_line("[{cell}|{cell}|{cell}]") else panic("%{width} refused `{cell}`")
+  expect entry.text("user") == kept and entry.text("choice") == value and entry.message == kept
 }
 
 const layout_pieces = [

@@ -70,11 +70,11 @@ fn ending(trailing: [Piece], lines: [Text], width: Width) -> (Text, List<NamedVa
   }
 
   line = try lines.last()
-  earlier = lines.join("\n").char_count() - line.char_count()
+  earlier = lines.join("\n").utf16_size() - line.utf16_size()
   var found = List<(Text, List<NamedValue>)>()
   for count in 0..=line.char_count() {
-    if not width.min <= earlier + count <= width.max { continue }
     before = line.first_chars(count)
+    if not width.min <= earlier + before.utf16_size() <= width.max { continue }
     reading = model(trailing, line[before.size..], has_message: false) else continue
     found.push((before, reading.fields))
   }
@@ -86,7 +86,7 @@ fn ending(trailing: [Piece], lines: [Text], width: Width) -> (Text, List<NamedVa
 fn unpadded(lines: [Text], width: Width) -> List<Text> {
   for count in 1..=lines.size {
     text = lines[..count].join("\n")
-    if text.char_count() == width.min or (count == lines.size and text.char_count() < width.min) {
+    if text.utf16_size() == width.min or (count == lines.size and text.utf16_size() < width.min) {
       value = if width.is_left_aligned {
         text.trim_end_chars(" ")
       } else {

@@ -2,7 +2,7 @@
 // every way to cut a line, and keeps a cut if a logger could have written each piece.
 import loglayout { NamedValue, Time, Value }
 import random
-import ./pieces { Kind, Piece, Width, chosen, levels, noise, some_pieces, syntax, types, written }
+import ./pieces { Kind, Piece, Width, chosen, first_units, levels, noise, some_pieces, syntax, types, written }
 
 pub data Reading { fields: List<NamedValue>, message: Text }
 
@@ -33,7 +33,7 @@ pub fn cuts(kind: Kind, width: Width, line: Str) -> List<(Int, Value)> {
   var found = List<(Int, Value)>()
   for padding in reverse 0..=(if width.is_left_aligned { 0 } else { width.min }) {
     if not line.starts_with(" ".repeat(padding)) { continue }
-    room = line[padding..].first_chars(if padding > 0 { width.min - padding } else { width.max })
+    room = first_units(line[padding..], if padding > 0 { width.min - padding } else { width.max })
     for count in reverse 0..=room.char_count() {
       text = room.first_chars(count)
       cell = width.pad(text)

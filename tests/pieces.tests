@@ -19,9 +19,9 @@ pub table Width | syntax: Str | min: Int | max: Int | is_left_aligned: Bool {
 pub type Piece = literal(Text) | field(Kind, Width) | optional(List<Piece>)
 
 // With so few characters, values and fixed text often look like each other.
-const letters: List<Text> = ["a", "e", " ", " ", ":", "é", "1", "-", "."]
+const letters: List<Text> = ["a", "e", " ", " ", ":", "é", "😀", "1", "-", "."]
 
-pub const levels: List<Text> = ["a", "ae", "aeé", "a1", "a11", " e", " ae"]
+pub const levels: List<Text> = ["a", "ae", "aeé", "a😀", "a1", "a11", " e", " ae"]
 
 fn tag_size(text: Str) -> Size? {
   size = text.bytes.skip(0, ascii_set("ae"))
@@ -101,7 +101,7 @@ pub fn written(edit rng: Rng, pieces: [Piece]) -> Text {
   for piece in chosen(edit rng, pieces) {
     if piece is :literal(text) { line.add(text) }
     if piece is :field(kind, width) {
-      line.add(width.pad(some_value(edit rng, kind).first_chars(width.max)))
+      line.add(width.pad(first_units(some_value(edit rng, kind), width.max)))
     }
   }
 
@@ -125,6 +125,13 @@ fn some_value(edit rng: Rng, kind: Kind) -> Text {
 }
 
 pub fn Width.pad(self, value: Str) -> Text {
-  padding = " ".repeat(max(@min - value.char_count(), 0))
+  padding = " ".repeat(max(@min - value.utf16_size(), 0))
   if @is_left_aligned { value + padding } else { padding + value }
+}
+
+// Returns the whole characters that Java would find in the text's first `count` units.
+pub fn first_units(text: Str, count: Int) -> Str {
+  var kept = text.first_chars(count)
+  while kept.utf16_size() > count { _ = kept.next_back() }
+  kept
 }
