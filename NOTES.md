@@ -3,7 +3,7 @@
 ## Open questions
 - **Should two fixed-width free-text fields be allowed to touch?** `%-9.9name%message` has only one reading, but the spec makes no exception, so it's refused. A word counts as free text too.
 - **What if an entry's trailing fields never come,** as when a log of `%level %message (%file:%line)` is cut off? Only the leading fields decide whether an entry starts, so it's still an entry. Those fields are absent, and all the text stays in the message.
-- **Should padding be exact?** It is, since the width is often all that shows where text ends. So `%-5level %message` doesn't match `INFO up` with one space. Widths count Unicode characters, so a padded value can fail to match if its logger counted bytes, or UTF-16 units and the value has an emoji.
+- **Should padding be exact?** It is, since the width is often all that shows where text ends. So `%-5level %message` doesn't match `INFO up` with one space.
 - **What if a `:custom` function returns a size that's past the end of the line, or inside a character?** Its field doesn't parse there. A panic would show the function's bug sooner, but would let a line of a log crash the reader.
 - **Should a `:custom` function be able to return 0?** It can, so that a value may be empty. But then free text on both sides of it touches, and `%user%id%msg` always gives an empty user. Only the caller can know, so the layout isn't refused.
 - **Should a line that only just fails be reported?** A pid of `?` or 2^64, or a float of `NaN`, doesn't parse, so its line joins the message before it, as the spec says. Nothing tells the caller.
@@ -32,7 +32,7 @@
 - Trailing fields come from the last line before any trace that ends with them. Pairs come from the last line up to there that isn't blank, and failing that from the first line.
 - A trailing field is required unless it's in an optional part that begins after the message. A trace isn't searched for fixed text alone, or for fields that together can take no text.
 - Fixed text after the message ends it at the last place that works. A field that touches the message begins as early as it can.
-- A place works only if the message then fits its width, in which an emoji may count as one character or two. If no place does, the width is ignored.
+- A place works only if the message then fits its width. If no place does, the width is ignored.
 - Leading fields give up their usual reading if it leaves a message that doesn't fit its width or lacks its trailing fields, and another reading of the entry's first line doesn't. So `%?{%pid }%msg %took{}ms` reads `404 12ms` with no pid.
 - Trailing fields that together take no text are absent.
 - A number or a time never leaves a digit that it could have taken, except at its maximum width or where it has padding before it. So `%3pid%line` doesn't match `1234`.
@@ -42,6 +42,7 @@
 - A time has to be on the calendar, and may have a leap second. A weekday isn't checked against its date, names are English (with `Sep` or `Sept`), and a two-digit year is from 2000 to 2099.
 - In a time, a number of one or two digits leaves enough for the numbers that touch it, so `Hmm` reads `130` as 1:30. Otherwise it takes two, so `Md` doesn't match `131`.
 - A zone gives an offset only if it's UTC, GMT, UT or Z, or is written like `GMT+04:00` or `+04:00`. A single `X` or `x` has no colon. An hour from 1 to 12 with no AM or PM is left unknown.
+- A choice that's cut in the middle of a character above U+FFFF is looked for with a `?` for the half that's left, as Java writes it.
 - A layout is refused if it cuts two of a field's choices to the same text, or has two messages.
 - A field's name or a pair's key may appear twice. Both are listed, and a lookup finds the first.
 - A choice of `""` doesn't separate free text, unless its field is padded.

@@ -68,6 +68,8 @@ The syntax is that of Logback and Log4j. In Stet, put a layout that has braces i
 | `%%`, `\}`, `\t`, `\\` | Those characters. |
 | `%n`, `%n%ex` | The end of the layout. |
 
+Every width, the message's too, is counted as Java does: a character above U+FFFF, such as most emoji, counts as two, and any other as one. A logger that counts another way may be misread.
+
 | Type | Reads |
 |-|-|
 | `:text` | Anything, even nothing. |

@@ -2,9 +2,10 @@
 
 must not panic
 
+import ../layout/columns { character_ends, column, reach }
 import ../layout/steps { Field }
 import ../layout/values { Content, Value, is_value }
-import ../layout/widths { Width, column, count_between, is_spaces }
+import ../layout/widths { Width, is_spaces }
 
 const blanks = ascii_set(" \t")
 
@@ -81,27 +82,24 @@ internal fn value(field: Field, line: Str, cell: Cell) -> Value {
   cell.content.value(field, line[cell.value_start..cell.value_end])
 }
 
-// Returns the cell that has just the field's minimum width, unless the line ends before it does.
+// Returns the narrowest cell that fits the field's width, if the line has one.
 fn narrowest(field: Field, line: Str, start: Size) -> Cell? {
   require line.is_boundary(start)
   claim if result is some(cell) { cell.is_narrowest(field.width, line) and cell.start == start }
-  claim (result is none) == (column(line, line.size) - column(line, start) < field.width.min)
-
-  rest = line[start..]
-  written = rest.first_chars(field.width.min)
-  proof count_between(line, start, line.size)
-  proof count_between(line, start, start + written.size)
-  if written.char_count() < field.width.min { return none }
-  (value_start, value_end) = field.width.value_range(written)
-  widest = if field.width.max is some(max) { rest.first_chars(max) } else { rest }
-  proof count_between(line, start, start + widest.size)
-  Cell {
-    start,
-    end: start + written.size,
-    value_start: start + value_start,
-    value_end: start + value_end,
-    limit: start + widest.size,
+  claim every other: Cell {
+    if other.start == start and other.is_padded(field.width, line) { result is not none }
   }
+
+  least = reach(line, start, field.width.min)
+  end = try least.rounded_up(line)
+  limit = if field.width.max is some(max) { reach(line, start, max).end } else { line.size }
+  if end > limit { return none }
+
+  // A value that goes past the minimum wasn't padded.
+  cell = Cell { start, end, value_start: start, value_end: end, limit }
+  if least.short_by > 0 { return cell }
+  (value_start, value_end) = field.width.value_range(line[start..end])
+  Cell { ..cell, value_start: start + value_start, value_end: start + value_end }
 }
 
 fn first_word(field: Field, line: Str, cell: Cell) -> Cell? {
@@ -234,7 +232,7 @@ pub spec fn Cell.is_in(self, line: [u8]) -> Bool {
 // Whether the cell fits the width, and has only spaces beside its value, which are on the padded
 // side and bring it up to just the minimum.
 spec fn Cell.is_padded(self, width: Width, line: [u8]) -> Bool {
-  count = @characters_to(@end, line)
+  count = @columns_to(@end, line)
   @is_in(line)
     and width.min <= count <= (width.max else count)
     and (count == width.min or (@value_start == @start and @value_end == @end))
@@ -246,13 +244,13 @@ spec fn Cell.is_padded(self, width: Width, line: [u8]) -> Bool {
 
 // Whether none of what could be padding is left in the value.
 spec fn Cell.is_trimmed(self, width: Width, line: [u8]) -> Bool {
-  @characters_to(@end, line) > width.min or @value_start == @value_end or match width.padded_side {
+  @columns_to(@end, line) > width.min or @value_start == @value_end or match width.padded_side {
     :left => line.get(@value_start) != ' '
     :right => line.get(@value_end - 1) != ' '
   }
 }
 
-spec fn Cell.characters_to(self, end: Int, line: [u8]) -> Int {
+spec fn Cell.columns_to(self, end: Int, line: [u8]) -> Int {
   column(line, end) - column(line, @start)
 }
 
@@ -273,13 +271,17 @@ spec fn Cell.is_narrowest(self, width: Width, line: [u8]) -> Bool {
   @is_padded(width, line)
     and @is_trimmed(width, line)
     and @has_all_room(width, line)
-    and @characters_to(@end, line) == width.min
     and @content is :text
+    and every at in @start..@end {
+      if line.is_boundary(at) { @columns_to(at, line) < width.min }
+    }
 }
 
 spec fn Cell.has_all_room(self, width: Width, line: [u8]) -> Bool {
-  room = @characters_to(@limit, line)
-  @end <= @limit and room <= (width.max else room) and (@limit == line.size or width.max == room)
+  room = @columns_to(@limit, line)
+  @end <= @limit
+    and room <= (width.max else room)
+    and (@limit == line.size or (width.max is some(max) and @columns_to(@limit + 1, line) > max))
 }
 
 // Whether a field that begins at `start` can end at `end`. Text, words and choices can end wherever
@@ -350,16 +352,4 @@ pub spec fn Cell.tries_left(self, field: Field, line: [u8]) -> Int {
 
   if field.type.is_free_text() { return max(line.size - @end, 0) }
   if @value_start > @start { line.size + @value_start } else { @value_end }
-}
-
-proof fn character_ends(line: [u8], at: Int, limit: Int) {
-  require is_utf8(line), line.is_boundary(at), line.is_boundary(limit)
-  claim if at < limit {
-    end = at + utf8_width(line[at])
-    utf8_whole(line[..limit], at)
-      and line.is_boundary(end)
-      and every inside in at + 1..end { line[inside] >= 128 and not line.is_boundary(inside) }
-  }
-
-  if at >= limit { return }
 }

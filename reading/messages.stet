@@ -1,4 +1,5 @@
 // Takes apart what a layout wrote from the start of an entry's message onward.
+import ../layout/columns { reach }
 import ../layout/steps { Step, always_has_field, is_well_formed, reads_message, requires_field }
 import ../layout/syntax { Steps }
 import ../layout/widths { Width }
@@ -107,7 +108,7 @@ fn split_trailing_fields(text: Str, width: Width, steps: [Step]) -> Parts? {
 fn without_padding(message: Str, width: Width) -> Text {
   claim is_unpadded(message, width, result)
 
-  padded = message.first_chars(width.min)
+  padded = message[..reach(message, 0, width.min).end]
   rest = message[padded.size..]
   if rest.is_empty() or rest.starts_with("\n") { width.unpadded(padded) + rest } else { message }
 }
@@ -171,7 +172,7 @@ spec fn is_trailer(
 
 // Whether `value` is what was written, less any spaces that pad it to the minimum width.
 spec fn is_unpadded(written: Str, width: Width, value: [u8]) -> Bool {
-  padded = written.first_chars(width.min).bytes
+  padded = written.bytes[..reach(written, 0, width.min).end]
   rest = written.bytes[padded.size..]
   if rest.first() is not none | some('\n') { return value == written }
   value == trimmed(padded, width) + rest

@@ -2,7 +2,9 @@
 // every way to cut a line, and keeps a cut if a logger could have written each piece.
 import loglayout { NamedValue, Time, Value }
 import random
-import ./pieces { Kind, Piece, Width, chosen, first_units, levels, noise, some_pieces, syntax, types, written }
+import ./pieces {
+  Kind, Piece, Width, chosen, first_units, levels, noise, some_pieces, syntax, types, written,
+}
 
 pub data Reading { fields: List<NamedValue>, message: Text }
 

@@ -70,7 +70,7 @@ test "a message's width says where it ends" {
 
 test "Java counts an emoji in a padded message as two characters" {
   expect parsed("%-6.6msg %user", "😀😀   ann lee") == "user=ann lee|😀😀"
-  expect parsed("%-6.6msg %user", "😀😀     ann lee") == "user=ann lee|😀😀"
+  expect parsed("%-6.6msg %user", "😀😀     ann lee") == "user=  ann lee|😀😀"
 }
 
 test "a message that doesn't fit its width keeps its trailing fields" {
