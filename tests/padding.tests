@@ -95,5 +95,5 @@ test "a width doesn't separate two free-text fields" {
 }
 
 test "a wide maximum doesn't multiply the work on a line that fails" {
-  expect parsed("%user:%.10000thread!", ":".repeat(200_000)) is none
+  expect parsed("%user:%.10000thread!", each(":", "é:", "😀:").repeat(200_000)) is none
 }

@@ -9,6 +9,7 @@ const types: List<(Str, FieldType)> = [
   ("level", :one_of(["INFO", "WARN", "WARNING"])),
   ("time", :time),
   ("user", :text),
+  ("thread", :text),
   ("name", :word),
   ("pid", :int),
   ("took", :float),
@@ -44,15 +45,17 @@ const free_text_cases = [
 
 const widths = ["", "-9", ".20000", "9.20000"]
 
-// A field still counts out its maximum from each start, which is slow in a script's plain build.
+// A field still counts out its maximum from each start.
 // Even at this size, growing through it from each start goes over the limit.
 const free_text_size = 100_000
 
 fn main() {
-  for (layout, start, piece) in cases { read_as_one_item(layout, start, piece, size, 60s) }
+  read_as_one_item("%user:%.10000thread!", "", "é:", size, 5s)
+  read_as_one_item("%user:%.10000thread!", "", "😀:", size, 5s)
+  for (layout, start, piece) in cases { read_as_one_item(layout, start, piece, size, 15s) }
   for (layout, start) in free_text_cases {
     for width in widths {
-      read_as_one_item(layout.replace("WIDTH", width), start, "a:", free_text_size, 25s)
+      read_as_one_item(layout.replace("WIDTH", width), start, "a:", free_text_size, 15s)
     }
   }
 }
