@@ -34,38 +34,42 @@ const cases = [
   (">%msg", "", "\u{feff}"),
 ]
 
-// Each kind of free text is tried at each place where it can have many starts, with these widths.
-const free_text_cases = [
+// Each kind of field is tried at each place where it can have many starts, with these widths and on
+// characters of each size.
+const width_cases = [
   ("%user:%WIDTHuser! %msg", ""),
   ("%user:%WIDTHname! %msg", ""),
+  ("%user:%WIDTHpid! %msg", ""),
+  ("%user:%WIDTHid! %msg", ""),
   (">%user:%WIDTHmsg!", ">"),
   (">%msg:%WIDTHuser!", ">"),
   (">%msg:%WIDTHname!", ">"),
 ]
 
-const widths = ["", "-9", ".20000", "9.20000"]
-
-// A field still counts out its maximum from each start.
-// Even at this size, growing through it from each start goes over the limit.
-const free_text_size = 100_000
+const widths = ["", "-9", ".20000", "9.200000"]
+const characters = ["a:", "é:日:😀:"]
 
 fn main() {
-  read_as_one_item("%user:%.10000thread!", "", "é:", size, 5s)
-  read_as_one_item("%user:%.10000thread!", "", "😀:", size, 5s)
-  for (layout, start, piece) in cases { read_as_one_item(layout, start, piece, size, 15s) }
-  for (layout, start) in free_text_cases {
+  read_as_one_item("%user:%.10000thread!", "", "é:", limit: 5s)
+  read_as_one_item("%user:%.10000thread!", "", "😀:", limit: 5s)
+  for (layout, start, piece) in cases { read_as_one_item(layout, start, piece) }
+  for (layout, start) in width_cases {
     for width in widths {
-      read_as_one_item(layout.replace("WIDTH", width), start, "a:", free_text_size, 15s)
+      for piece in characters {
+        read_as_one_item(layout.replace("WIDTH", width), start, piece)
+      }
     }
   }
 }
 
-fn read_as_one_item(layout: Str, start: Str, piece: Str, log_size: Size, limit: Duration) {
+fn read_as_one_item(layout: Str, start: Str, piece: Str, limit: Duration = 15s) {
   Console.print("{layout} on {piece.replace("\n", `\n`)}")
-  log = start + piece.repeat(log_size / piece.size)
+  log = start + piece.repeat(size / piece.size)
   count = tasks.isolated(limits: tasks.Limits { cpu: :total(limit) }, () => {
-    loglayout.compile(layout, types, split_pairs: true).read(log).size
+    loglayout.compile(layout, types + [("id", :custom(one_byte))], split_pairs: true).read(log).size
   })
 
   if count != 1 { panic("the log was read as {count} items") }
 }
+
+fn one_byte(_text: Str) -> Size? { 1 }
