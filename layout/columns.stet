@@ -22,6 +22,21 @@ pub fn reach(text: [u8], start: Size, count: Size) -> Reach {
   Reach { end: text.size, short_by: left }
 }
 
+// Counts the columns from one byte to another.
+pub fn between(text: [u8], start: Size, end: Size) -> Size {
+  require start <= end <= text.size
+  claim result == column(text, end) - column(text, start)
+
+  var count = 0
+  for at in start..end {
+    invariant count == column(text, at) - column(text, start) and 0 <= count <= 2 * at
+
+    count += columns_begun(text[at])
+  }
+
+  count
+}
+
 // Returns the first end that isn't short of the column, if the text has one.
 pub fn Reach.rounded_up(self, text: Str) -> Size? {
   spec goal = column(text, @end) + @short_by
@@ -55,6 +70,8 @@ table columns_begun(byte: u8) -> Size {
 // The columns of the characters that begin before a byte.
 pub spec fn column(text: [u8], at: Int) -> Int {
   opaque
+
+  claim 0 <= result <= 2 * max(at, 0)
 
   if at <= 0 { 0 } else { column(text, at - 1) + columns_at(text, at - 1) }
 }

@@ -2,10 +2,11 @@
 
 must not panic
 
-import ../layout/columns { character_ends, column, reach }
+import ../layout/columns { character_ends, column }
 import ../layout/steps { Field }
 import ../layout/values { Content, Value, is_value }
 import ../layout/widths { Width, is_spaces }
+import ./marks { Mark, are_marks, reach }
 
 const blanks = ascii_set(" \t")
 
@@ -21,8 +22,8 @@ pub data Cell {
 }
 
 // Free text starts as short as it can be, and any other value as long as it can be.
-internal fn first(field: Field, line: Str, start: Size) -> Cell? {
-  require line.is_boundary(start)
+internal fn first(field: Field, line: Str, marks: [Mark], start: Size) -> Cell? {
+  proved require are_marks(marks, line) and line.is_boundary(start)
   claim if result is some(cell) { cell.is_offered(field, line) and cell.start == start }
   claim every other: Cell {
     if field.type is :text | :word and other.start == start and other.is_written(field, line) {
@@ -36,7 +37,7 @@ internal fn first(field: Field, line: Str, start: Size) -> Cell? {
     }
   }
 
-  cell = try narrowest(field, line, start)
+  cell = try narrowest(field, line, marks, start)
   match field.type {
     :text => cell
     :word => first_word(field, line, cell)
@@ -45,8 +46,8 @@ internal fn first(field: Field, line: Str, start: Size) -> Cell? {
 }
 
 // Returns the cell to try if the rest of the line didn't parse after this one.
-internal fn next(field: Field, line: Str, cell: Cell) -> Cell? {
-  proved require cell.is_offered(field, line)
+internal fn next(field: Field, line: Str, marks: [Mark], cell: Cell) -> Cell? {
+  proved require are_marks(marks, line) and cell.is_offered(field, line)
   claim if result is some(other) { other.is_offered(field, line) and other.start == cell.start }
   claim if result is some(other) { other.tries_left(field, line) < cell.tries_left(field, line) }
   claim if field.type is :text | :word { is_next_wider(field, line, cell, result) }
@@ -62,7 +63,7 @@ internal fn next(field: Field, line: Str, cell: Cell) -> Cell? {
   }
 
   if field.type.is_free_text() { return grow(field, line, cell) }
-  narrow = try narrowest(field, line, cell.start)
+  narrow = try narrowest(field, line, marks, cell.start)
 
   // A value that has padding before it can't be any shorter.
   if cell.value_start > cell.start { return longest(field, line, narrow, cell.value_start - 1) }
@@ -83,16 +84,16 @@ internal fn value(field: Field, line: Str, cell: Cell) -> Value {
 }
 
 // Returns the narrowest cell that fits the field's width, if the line has one.
-fn narrowest(field: Field, line: Str, start: Size) -> Cell? {
-  require line.is_boundary(start)
+fn narrowest(field: Field, line: Str, marks: [Mark], start: Size) -> Cell? {
+  proved require are_marks(marks, line) and line.is_boundary(start)
   claim if result is some(cell) { cell.is_narrowest(field.width, line) and cell.start == start }
   claim every other: Cell {
     if other.start == start and other.is_padded(field.width, line) { result is not none }
   }
 
-  least = reach(line, start, field.width.min)
+  least = reach(marks, line, start, field.width.min)
   end = try least.rounded_up(line)
-  limit = if field.width.max is some(max) { reach(line, start, max).end } else { line.size }
+  limit = if field.width.max is some(max) { reach(marks, line, start, max).end } else { line.size }
   if end > limit { return none }
 
   // A value that goes past the minimum wasn't padded.
@@ -294,7 +295,7 @@ pub spec fn can_end(field: Field, line: Str, start: Size, end: Size) -> Bool {
   }
 
   line.is_boundary(start)
-    and first(field, line, start) is some(cell)
+    and first(field, line, [], start) is some(cell)
     and (cell.end == end or cell.can_end_next(field, line, end))
 }
 
@@ -312,7 +313,7 @@ pub spec fn Cell.can_end_next(self, field: Field, line: Str, end: Size) -> Bool 
   }
 
   @is_offered(field, line)
-    and next(field, line, self) is some(other)
+    and next(field, line, [], self) is some(other)
     and (other.end == end or other.can_end_next(field, line, end))
 }
 
@@ -352,4 +353,15 @@ pub spec fn Cell.tries_left(self, field: Field, line: [u8]) -> Int {
 
   if field.type.is_free_text() { return max(line.size - @end, 0) }
   if @value_start > @start { line.size + @value_start } else { @value_end }
+}
+
+// Marks only save time.
+pub proof fn first_needs_no_marks(field: Field, line: Str, marks: [Mark], start: Size) {
+  require are_marks(marks, line), line.is_boundary(start)
+  claim identical(first(field, line, marks, start), first(field, line, [], start))
+}
+
+pub proof fn next_needs_no_marks(field: Field, line: Str, marks: [Mark], cell: Cell) {
+  require are_marks(marks, line), cell.is_offered(field, line)
+  claim identical(next(field, line, marks, cell), next(field, line, [], cell))
 }

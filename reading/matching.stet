@@ -11,6 +11,7 @@ import ../layout/syntax { Steps }
 import ../layout/values { Value }
 import ../layout/widths { Sizes }
 import ./cells { Cell, can_end }
+import ./marks { Mark, are_marks }
 import ./readings {
   are_values, can_be_read, covers, covers_both, covers_with_message, has_no_message, is_ending,
   is_reading, is_stop,
@@ -124,6 +125,7 @@ type Choice = field(step: Size, cell: Cell) | optional(without: Place)
 type Search {
   steps: [Step],
   line: Str,
+  marks: List<Mark>,
   // The optional steps that may not be left out.
   required: BitSet = BitSet(),
   path: List<Choice> = [],
@@ -134,7 +136,7 @@ type Search {
   // The byte that the path starts from.
   start: ProofOnly<Size> = proof_only(0),
 }
-  claim is_well_formed(@steps)
+  claim is_well_formed(@steps) and are_marks(@marks, @line)
   claim every choice in @path { choice.is_in(@steps, @line) }
   claim is_trail(@steps, @line, @start, @path)
   claim @tried.size == @steps.size and every at, step in @steps {
@@ -144,7 +146,13 @@ type Search {
 fn Search.new(steps: [Step], line: Str, take required: BitSet = BitSet()) -> Search {
   proved require is_well_formed(steps)
 
-  Search { steps, line, required, tried: List.filled(steps.size, TriedEnds()) }
+  Search {
+    steps,
+    line,
+    marks: marks.of_line(line, steps),
+    required,
+    tried: List.filled(steps.size, TriedEnds()),
+  }
 }
 
 // Returns where the match ends, and leaves its choices in `path`.
@@ -201,7 +209,8 @@ fn Search.advance(edit self, place: Place) -> Place? {
     }
     :field(field) => {
       if not @enter(place) { return none }
-      cell = try cells.first(field, @line, place.at)
+      proof cells.first_needs_no_marks(field, @line, @marks, place.at)
+      cell = try cells.first(field, @line, @marks, place.at)
       next = Place { step: place.step + 1, at: cell.end }
       proof moves_on(self, place, [(place.step, cell)], next)
       @path.push(:field(place.step, cell))
@@ -300,7 +309,8 @@ fn Search.resize(edit self, step: Size, cell: Cell) -> Place? {
   }
 
   field = field_at(@steps, step)
-  next = try cells.next(field, @line, cell)
+  proof cells.next_needs_no_marks(field, @line, @marks, cell)
+  next = try cells.next(field, @line, @marks, cell)
   proof passes_on(@steps, @line, step, cell, next)
   if field.type.is_free_text() { @tried[step].add(cell.end, next.end) }
   place = Place { step: step + 1, at: next.end }

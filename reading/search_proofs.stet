@@ -151,7 +151,7 @@ proof fn misses_nothing(
 proof fn passes_on(steps: [Step], line: Str, step: Size, cell: Cell, next: Cell) {
   require steps.get(step) is some(:field(field))
     and cell.is_offered(field, line)
-    and cells.next(field, line, cell) is some(found)
+    and cells.next(field, line, [], cell) is some(found)
     and identical(found, next)
 
   claim if Choice.field(step, cell).leads_past(steps, line, -1, 0) {
@@ -165,7 +165,7 @@ spec fn next_reach(steps: [Step], line: Str, step: Size, cell: Cell) -> Size {
   if steps.get(step) is some(:field(field))
       and field.type is :text | :word
       and cell.is_offered(field, line)
-      and cells.next(field, line, cell) is some(next) {
+      and cells.next(field, line, [], cell) is some(next) {
     next.end
   } else {
     reach_of(steps, step, cell)

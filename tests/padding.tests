@@ -94,6 +94,14 @@ test "a width doesn't separate two free-text fields" {
   expect layout(each("%-9user%msg", "%-9.9user%msg")) fails :adjacent_free_text("user", "msg")
 }
 
+test "a wide width is counted exactly on a long line" {
+  user = each("aa", "é日", "😀").repeat(100)
+  expect parsed("%pid:%-201.201user!", "7:{user} !") == "pid=7|user={user}|"
+  expect parsed("%pid:%.{each(200, 1 << 56)}user!", "7:{user}!") == "pid=7|user={user}|"
+  expect parsed(each("%pid:%.199user!", "%pid:%201user!"), "7:{user}!") is none
+  expect parsed("%user:%.{1 << 56}pid!", "{user}:7!") == "user={user}|pid=7|"
+}
+
 test "a wide maximum doesn't multiply the work on a line that fails" {
   expect parsed("%user:%.10000thread!", each(":", "é:", "😀:").repeat(200_000)) is none
 }
