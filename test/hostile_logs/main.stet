@@ -50,6 +50,13 @@ const width_cases = [
 const widths = ["", "-9", ".20000", "9.200000"]
 const characters = ["a:", "é:日:😀:"]
 
+// Each choice of optional parts starts the last field in another stretch of the line.
+const scattering_parts = [
+  `%?{%.50000user;}%name!`,
+  `%?{%.50000user;}%?{%.20000user,}%name!`,
+  `%?{%50000.50004user;}%?{%20000.20004user,}%.10000user!`,
+]
+
 fn main() {
   read_as_one_item("%user:%.10000thread!", "", "é:", limit: 5s)
   read_as_one_item("%user:%.10000thread!", "", "😀:", limit: 5s)
@@ -59,6 +66,12 @@ fn main() {
       for piece in characters {
         read_as_one_item(layout.replace("WIDTH", width), start, piece)
       }
+    }
+  }
+
+  for (layout, start) in [("%user:PARTS", ""), (">%msg:PARTS", ">")] {
+    for parts in scattering_parts {
+      read_as_one_item(layout.replace("PARTS", parts), start, ":;,é".repeat(2000) + " ")
     }
   }
 }
