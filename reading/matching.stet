@@ -262,8 +262,9 @@ fn Search.backtrack(edit self) -> Place? {
 
     match choice {
       :optional(without) => return without
-      :field(step, cell) => if @resize(step, @past_tried_ends(step, cell)) is some(place) {
-        return place
+      :field(step, cell) => {
+        widest = @past_tried_ends(step, cell)
+        if @resize(step, widest) is some(place) { return place }
       }
     }
   }
@@ -272,12 +273,14 @@ fn Search.backtrack(edit self) -> Place? {
 }
 
 // Lets free text grow at once through the ends that it was tried at from another start.
-fn Search.past_tried_ends(self, step: Size, cell: Cell) -> Cell {
+fn Search.past_tried_ends(edit self, step: Size, cell: Cell) -> Cell {
   proved require Choice.field(step, cell).is_in(@steps, @line)
   claim Choice.field(step, result).is_in(@steps, @line) and result.start == cell.start
   claim Choice.field(step, result).tries_left(@steps, @line)
     <= Choice.field(step, cell).tries_left(@steps, @line)
-  claim if @has_missed_nothing(:field(step, cell)) { @has_missed_nothing(:field(step, result)) }
+  claim if (old self).has_missed_nothing(:field(step, cell)) {
+    @has_missed_nothing(:field(step, result))
+  }
 
   end = min(@tried[step].reach(cell.end), cell.limit)
   if end > cell.end { cell.grown_to(end) } else { cell }

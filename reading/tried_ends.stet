@@ -1,39 +1,70 @@
 // Remembers where one free-text field has been made to end. What follows a field doesn't depend on
 // where it began, so once it's tried from another start, it can pass over those ends at once.
 import ../layout/steps { Field }
-import ./cells { can_stretch }
 
-// The ends after the byte `from`, up to `to`.
-data Span { from: Size = 0, to: Size = 0 }
-
-// A field's starts move steadily left or right, so its last two spans are enough to keep.
-pub type TriedEnds { latest: Span = Span {}, earlier: Span = Span {} }
+pub type TriedEnds {
+  // The ends after each byte have been tried as far as this one, if it's further on.
+  jumps: List<Size> = [],
+  // Most fields match within this many ends, which are quicker to try again than to record.
+  left_to_forget: Size = 256,
+}
 
 pub fn TriedEnds.new() -> TriedEnds { TriedEnds {} }
 
 // Records that the field has grown from one end to another.
 pub fn TriedEnds.add(edit self, from: Size, to: Size) {
-  if not @latest.touches(from) { (@earlier, @latest) = (@latest, Span { from, to }) }
-  @latest.to = max(@latest.to, to)
-  if @earlier.touches(@latest.to) { @latest.to = @earlier.to }
+  require from < to
+
+  if @left_to_forget > 0 {
+    @left_to_forget -= 1
+  } else {
+    @jumps.grow_to(to, 0)
+    @jumps[from] = to
+  }
 }
 
 // Returns how far the ends after this one are known to have been tried.
-pub fn TriedEnds.reach(self, end: Size) -> Size {
-  if @latest.touches(end) { @latest.to } else { end }
-}
+pub fn TriedEnds.reach(edit self, end: Size) -> Size {
+  claim every other: Int { @has(other) == (old self).has(other) }
+  claim every other in end + 1..=result { @has(other) }
+  claim result == end or (end < result and (old self).jumps_to(result))
+  claim every other: Int {
+    if @jumps_to(other) { (old self).jumps_to(other) }
+  }
 
-fn Span.touches(self, at: Size) -> Bool { @from <= at <= @to }
+  var at = end
+  while @jumps.get(at) is some(next) and next > at {
+    invariant every other: Int { @has(other) == (old self).has(other) }
+    invariant every other in end + 1..=at { (old self).has(other) }
+    invariant at == end or (end < at and (old self).jumps_to(at))
+    invariant every other: Int {
+      if @jumps_to(other) { (old self).jumps_to(other) }
+    }
+
+    // Joining each jump to the next keeps the way short.
+    if @jumps.get(next) is some(further) and further > next { @jumps[at] = further }
+    at = next
+  }
+
+  at
+}
 
 pub spec fn TriedEnds.has(self, end: Int) -> Bool {
-  @latest.from < end <= @latest.to or @earlier.from < end <= @earlier.to
+  any from, to in @jumps { from < end <= to }
 }
 
-// Whether the field could grow through each span.
+spec fn TriedEnds.jumps_to(self, end: Int) -> Bool {
+  any from, to in @jumps { from < to and to == end }
+}
+
+// Whether the field could grow through each jump.
 pub spec fn TriedEnds.is_in(self, field: Field, line: [u8]) -> Bool {
-  @latest.is_in(field, line) and @earlier.is_in(field, line)
-}
-
-spec fn Span.is_in(self, field: Field, line: [u8]) -> Bool {
-  @from == @to or (field.type is :text | :word and can_stretch(field, line, @from, @to))
+  (every end: Int {
+    if @jumps_to(end) { line.is_boundary(end) }
+  })
+    and every end: Int {
+      if @has(end) {
+        field.type is :text or (field.type is :word and line.get(end - 1) is not some(' ' | '\t'))
+      }
+    }
 }

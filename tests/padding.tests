@@ -105,3 +105,10 @@ test "a wide width is counted exactly on a long line" {
 test "a wide maximum doesn't multiply the work on a line that fails" {
   expect parsed("%user:%.10000thread!", each(":", "é:", "😀:").repeat(200_000)) is none
 }
+
+test "a field that has been tried from many starts still ends at the first place that works" {
+  user = "é:".repeat(400) + "a"
+  thread = "b:".repeat(49) + "cd"
+  expect parsed("%user:%.100thread!%msg", "{user}:{thread}!up!")
+    == "user={user}|thread={thread}|up!"
+}
