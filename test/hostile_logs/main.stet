@@ -33,6 +33,7 @@ const cases = [
   (">%msg", ">", "k=1 "),
   (">%msg", "", "\u{feff}"),
   (`%user:%?{%20000.20000user;}%.10000user!`, "", ":;"),
+  ("%user %-20000.20000thread!", "", " "),
 ]
 
 // Each kind of field is tried at each place where it can have many starts, with these widths and on
