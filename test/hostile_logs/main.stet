@@ -70,6 +70,14 @@ fn main() {
     }
   }
 
+  // These lines are all padding, or all one word.
+  for (name, _) in types {
+    for width in ["500000", "-500000"] {
+      read_as_one_item("%user %{width}{name}!", "", " ")
+      read_as_one_item("%user:%{width}{name}!", "", "é:")
+    }
+  }
+
   for (layout, start) in [("%user:PARTS", ""), (">%msg:PARTS", ">")] {
     for parts in scattering_parts {
       read_as_one_item(layout.replace("PARTS", parts), start, ":;,é".repeat(2000) + " ")
