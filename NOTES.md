@@ -8,7 +8,6 @@
 - **Should a `:custom` function be able to return 0?** It can, so that a value may be empty. But then free text on both sides of it touches, and `%user%id%msg` always gives an empty user. Only the caller can know, so the layout isn't refused.
 - **Should a line that only just fails be reported?** A pid of `?` or 2^64, or a float of `NaN`, doesn't parse, so its line joins the message before it, as the spec says. Nothing tells the caller.
 - **Should numbers that touch be split in every way?** They aren't, since most splits would turn one number into two others. So `%3pid%line` refuses `1234`, and the time `Md` refuses `131`, though each has one reading. That's an exception to rule 5.
-- **Should there be a limit on a line's work?** There's none, and two things can multiply it, where a field has many places to start. A `:custom` function is called at each, so one that scans a long run takes minutes on a hostile line of 2 MB. A maximum width is counted out at each, so `%.10000user` takes 10 to 30 s on one that isn't ASCII.
 - **Which Java do a time's letters mean?** `S` and `n` are a fraction with that many digits, as in Log4j, though `SimpleDateFormat` writes 5 ms as `.5` for `S`. Square brackets are fixed text, and not `DateTimeFormatter`'s optional parts. A zone in the layout, as in `%d{HH:mm}{UTC}`, gives no offset, and Logback's `%d{HH:mm, UTC}` is refused.
 - **Should `%msg%ex%n` be read as `%msg%n%ex`?** It's refused, since `%ex` would be free text that touches the message. And `%msg%n%n` isn't refused, but its blank line joins each message.
 
@@ -19,7 +18,7 @@
 4. A layout in which two free-text fields can have nothing between them is refused when it's compiled.
 5. What the logger wrote is what is read back, without the padding, wherever the line can be read in only one way.
 6. A log gives the same entries whether it's read whole or a line at a time.
-7. No line of a log can crash the reader or stall it.
+7. No line of a log can crash the reader or stall it, except in the caller's own `:custom` function.
 8. No field or pair comes from a stack trace, unless the entry otherwise lacks fields that its layout requires.
 
 ## Other rules
@@ -37,6 +36,7 @@
 - Trailing fields that together take no text are absent.
 - A number or a time never leaves a digit that it could have taken, except at its maximum width or where it has padding before it. So `%3pid%line` doesn't match `1234`.
 - A number that doesn't fit an Int or an F64, or is over 1,077 bytes long, doesn't parse, and nor does any shorter part of it.
+- A `:custom` function's speed is the caller's concern. It's called at each place where its value could start, which includes each space of any padding before it.
 - A time format that has no part of a time is refused. One may be in double quotes, or in single quotes if it has none inside.
 - A named time format reads only what Log4j writes for it. `ISO8601` may also have a space for its T, as in Logback.
 - A time has to be on the calendar, and may have a leap second. A weekday isn't checked against its date, names are English (with `Sep` or `Sept`), and a two-digit year is from 2000 to 2099.

@@ -80,6 +80,17 @@ pub fn shortened(field: Field, value: Str) -> Str? {
   if is_in_number { shorter.trim_end_chars(digits) } else { shorter }
 }
 
+// Returns false if no value of the field's type begins with this many spaces.
+pub fn may_begin_with_spaces(field: Field, count: Size) -> Bool {
+  count == 0 or match field.type {
+    :word | :int | :float => false
+    :one_of(choices) => choices.any(choice => count <= choice.size)
+    // No part of a format takes more than one space.
+    :time => field.time_format is :pattern(parts) and count <= parts.size
+    :text | :message | :custom(_) => true
+  }
+}
+
 // `text` is the value as it was written.
 pub fn Content.value(self, field: Field, text: Str) -> Value {
   match self {

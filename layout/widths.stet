@@ -28,25 +28,6 @@ pub fn Width.cut(self, value: Str) -> Text {
   }
 }
 
-// Returns where the value starts and ends in text that's no wider than the minimum. Any that's
-// wider wasn't padded, so its spaces are its own.
-pub fn Width.value_range(self, written: Str) -> (Size, Size) {
-  claim match @padded_side {
-    :left =>
-      result.1 == written.size and is_spaces(written, 0, result.0) and written.get(result.0) != ' '
-    :right => result.0 == 0
-      and is_spaces(written, result.1, written.size)
-      and written.get(result.1 - 1) != ' '
-  }
-
-  claim result.0 <= result.1 and written.is_boundary(result.0) and written.is_boundary(result.1)
-
-  match @padded_side {
-    :left => (written.skip(0, " "), written.size)
-    :right => (0, written.trim_end_chars(" ").size)
-  }
-}
-
 // The sizes that the start of some text may have, in bytes.
 pub data Sizes { least: Size, most: Size }
 
@@ -62,11 +43,15 @@ pub fn Width.sizes_in(self, text: Str) -> Sizes? {
   Sizes { least: try reach(text, 0, @min).rounded_up(text), most }
 }
 
+// `written` is no wider than the minimum. Text that's wider wasn't padded, so its spaces are its
+// own.
 pub fn Width.unpadded(self, written: Str) -> Str {
   from written
 
-  (start, end) = @value_range(written)
-  written[start..end]
+  match @padded_side {
+    :left => written[written.skip(0, " ")..]
+    :right => written.trim_end_chars(" ")
+  }
 }
 
 pub spec fn is_spaces(text: [u8], start: Int, end: Int) -> Bool {

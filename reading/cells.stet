@@ -6,7 +6,7 @@ import ../layout/columns { character_ends, column }
 import ../layout/steps { Field }
 import ../layout/values { Content, Value, is_value }
 import ../layout/widths { Width, is_spaces }
-import ./marks { Mark, are_marks, reach }
+import ./marks { Mark, after_spaces, are_marks, before_spaces, has_blank, reach }
 
 const blanks = ascii_set(" \t")
 
@@ -40,7 +40,7 @@ internal fn first(field: Field, line: Str, marks: [Mark], start: Size) -> Cell? 
   cell = try narrowest(field, line, marks, start)
   match field.type {
     :text => cell
-    :word => first_word(field, line, cell)
+    :word => first_word(field, line, marks, cell)
     else => longest(field, line, cell, cell.value_start)
   }
 }
@@ -96,23 +96,26 @@ fn narrowest(field: Field, line: Str, marks: [Mark], start: Size) -> Cell? {
   limit = if field.width.max is some(max) { reach(marks, line, start, max).end } else { line.size }
   if end > limit { return none }
 
-  // A value that goes past the minimum wasn't padded.
+  // A value has no padding if there's no minimum, or if it goes past that.
   cell = Cell { start, end, value_start: start, value_end: end, limit }
-  if least.short_by > 0 { return cell }
-  (value_start, value_end) = field.width.value_range(line[start..end])
-  Cell { ..cell, value_start: start + value_start, value_end: start + value_end }
+  if end == start or least.short_by > 0 { return cell }
+  match field.width.padded_side {
+    :left => Cell { ..cell, value_start: after_spaces(marks, line, start, end) }
+    :right => Cell { ..cell, value_end: before_spaces(marks, line, start, end) }
+  }
 }
 
-fn first_word(field: Field, line: Str, cell: Cell) -> Cell? {
+fn first_word(field: Field, line: Str, marks: [Mark], cell: Cell) -> Cell? {
+  proved require are_marks(marks, line)
   proved require field.type is :word and cell.is_narrowest(field.width, line)
   claim if result is some(word) { word.is_offered(field, line) and word.start == cell.start }
 
   if cell.end == cell.start { return grow(field, line, cell) }
-  word = line[cell.value_start..cell.value_end]
-  if word.is_empty() or word.find_in(blanks) is not none { return none }
+  size = cell.value_end - cell.value_start
+  if size == 0 or has_blank(marks, line, cell.value_start, cell.value_end) { return none }
 
   // If a padded word grew, its padding would become part of it.
-  if word.size < cell.end - cell.start { Cell { ..cell, limit: cell.end } } else { cell }
+  if size < cell.end - cell.start { Cell { ..cell, limit: cell.end } } else { cell }
 }
 
 // Adds one character to free text.
@@ -157,6 +160,7 @@ fn longest(field: Field, line: Str, narrow: Cell, latest_start: Size) -> Cell? {
         and value_start <= other.value_start <= latest_start)
     }
 
+    if not values.may_begin_with_spaces(field, narrow.value_start - value_start) { break }
     limit = if value_start > narrow.start { narrow.end } else { narrow.limit }
     if fit(field, line, narrow, value_start, limit) is some(cell) { return cell }
   }

@@ -112,3 +112,11 @@ test "a field that has been tried from many starts still ends at the first place
   expect parsed("%user:%.100thread!%msg", "{user}:{thread}!up!")
     == "user={user}|thread={thread}|up!"
 }
+
+test "wide padding is left out of a value, wherever it begins" {
+  before = "é".repeat(each(0..40))
+  (name, value) = each(("thread", "a b"), ("name", "ab"), ("pid", "42"), ("level", "INFO"))
+  (width, cell) = each(("200", value.pad_start(200)), ("-200", value.pad_end(200)))
+  expect parsed("%user:  %{width}{name}  !", "{before}:  {cell}  !")
+    == "user={before}|{name}={value}|"
+}
