@@ -32,21 +32,27 @@ pub fn TriedEnds.reach(edit self, end: Size) -> Size {
     if @jumps_to(other) { (old self).jumps_to(other) }
   }
 
+  var last = end
+  while @jumps.get(last) is some(next) and next > last {
+    invariant every other in end + 1..=last { @has(other) }
+    invariant last == end or (end < last and @jumps_to(last))
+
+    last = next
+  }
+
+  // From now on, each of those jumps goes the whole way.
   var at = end
-  while @jumps.get(at) is some(next) and next > at {
+  while @jumps.get(at) is some(next) and at < next < last {
+    invariant end <= at
     invariant every other: Int { @has(other) == (old self).has(other) }
-    invariant every other in end + 1..=at { (old self).has(other) }
-    invariant at == end or (end < at and (old self).jumps_to(at))
     invariant every other: Int {
       if @jumps_to(other) { (old self).jumps_to(other) }
     }
 
-    // Joining each jump to the next keeps the way short.
-    if @jumps.get(next) is some(further) and further > next { @jumps[at] = further }
-    at = next
+    at = replace(edit @jumps[at], last)
   }
 
-  at
+  last
 }
 
 pub spec fn TriedEnds.has(self, end: Int) -> Bool {

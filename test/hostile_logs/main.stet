@@ -86,7 +86,7 @@ fn main() {
 }
 
 fn read_as_one_item(layout: Str, start: Str, piece: Str, limit: Duration = 15s) {
-  Console.print("{layout} on {piece.replace("\n", `\n`)}")
+  Console.print("{layout} on {piece.first_chars(20).replace("\n", `\n`)}")
   log = start + piece.repeat(size / piece.size)
   count = tasks.isolated(limits: tasks.Limits { cpu: :total(limit) }, () => {
     loglayout.compile(layout, types + [("id", :custom(one_byte))], split_pairs: true).read(log).size
