@@ -40,7 +40,8 @@ test "a named format reads its own times, and no others" {
       if found is some(time) {
         expect (time.hour, time.minute, time.second, time.nanosecond) == (9, 30, 5, 250_000_000)
         expect (time.year is 2027 and time.month is 1 and time.day is 8) == text.contains("2027")
-        expect time.offset == if text.contains("+") { 60 } else { none }
+        expect time.offset
+          == if text.contains("+") { 60 } else if zone.is_empty() { none } else { 0 }
       }
     }
   }

@@ -53,3 +53,51 @@ test "a comma inside quotes doesn't begin a zone" {
 test "a zone doesn't excuse a format that can't be read" {
   expect layout(`%time{YYYY-ww, UTC}`) fails :bad_time_format("YYYY-ww, UTC")
 }
+
+// A format, a time that's written in it, and that time's own offset.
+const formats: List<(Str, Str, Int?)> = [
+  ("", "09:30:00", none),
+  ("", "09:30:00-02:00", -120),
+  ("ISO8601", "2027-01-08 09:30:00,250", none),
+  (`"DATE"`, "08 Jan 2027 09:30:00,250", none),
+  ("ISO8601_OFFSET_DATE_TIME_HH", "2027-01-08T09:30:00,250+01", 60),
+  ("UNIX", "34200", 0),
+  ("HH:mm:ss,SSS", "09:30:00,250", none),
+  (`"EEE, HH 'h'"`, "Fri, 09 h", none),
+  ("'HH:mm:ss,SSS'", "09:30:00,250", none),
+  (`HH'h, "'mm`, `09h, "30`, none),
+  ("HH z", "09 GMT+01:00", 60),
+]
+
+const zones: List<(Str, Int?)> = [
+  ("UTC", 0),
+  ("GMT", 0),
+  ("UT", 0),
+  ("Z", 0),
+  ("GMT+04:00", 240),
+  ("UTC-03:30", -210),
+  ("-04:00", -240),
+  ("Europe/Paris", none),
+  ("America/Argentina/La_Rioja", none),
+  ("America/Port-au-Prince", none),
+  ("Etc/GMT+4", none),
+]
+
+test "each zone means the same with each format, wherever it's put" {
+  for (format, text, own_offset) in formats {
+    for (zone, offset) in zones {
+      for joint in [`}{`, `}{ `, ",", ", ", " ,  "] {
+        // These would go on with the pattern, as a letter or as fixed text.
+        if zone is "Z" | "-04:00"
+            and joint.has(',')
+            and format.contains("HH")
+            and not format.has('_') {
+          continue
+        }
+
+        options = "\{{format}{joint}{zone}}"
+        expect (options, offset_of(options, text)) == (options, own_offset else offset)
+      }
+    }
+  }
+}
