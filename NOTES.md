@@ -8,7 +8,8 @@
 - **Should a `:custom` function be able to return 0?** It can, so that a value may be empty. But then free text on both sides of it touches, and `%user%id%msg` always gives an empty user. Only the caller can know, so the layout isn't refused.
 - **Should a line that only just fails be reported?** A pid of `?` or 2^64, or a float of `NaN`, doesn't parse, so its line joins the message before it, as the spec says. Nothing tells the caller.
 - **Should numbers that touch be split in every way?** They aren't, since most splits would turn one number into two others. So `%3pid%line` refuses `1234`, and the time `Md` refuses `131`, though each has one reading. That's an exception to rule 5.
-- **Which Java do a time's letters mean?** `S` and `n` are a fraction with that many digits, as in Log4j, though `SimpleDateFormat` writes 5 ms as `.5` for `S`. Square brackets are fixed text, and not `DateTimeFormatter`'s optional parts. A zone in the layout, as in `%d{HH:mm}{UTC}`, gives no offset, and Logback's `%d{HH:mm, UTC}` is refused.
+- **Should `%d{HH:mm, -04:00}` name a zone?** It reads as letters and fixed text to its end, so it keeps that meaning, and matches only a line that has `, -04:00` in it. `%d{"HH:mm", Z}` likewise keeps its quotes as fixed text. `GMT-04:00`, `UTC` or a second option gives the zone.
+- **Should `GMT+8`, `+0400`, `CET` or `Japan` count as zones?** Java takes them, but here they don't count. They're ignored as a second option or after a named format, and aren't split from a pattern.
 - **Should `%msg%ex%n` be read as `%msg%n%ex`?** It's refused, since `%ex` would be free text that touches the message. And `%msg%n%n` isn't refused, but its blank line joins each message.
 
 ## Rules that must always hold
@@ -42,6 +43,8 @@
 - A time has to be on the calendar, and may have a leap second. A weekday isn't checked against its date, names are English (with `Sep` or `Sept`), and a two-digit year is from 2000 to 2099.
 - In a time, a number of one or two digits leaves enough for the numbers that touch it, so `Hmm` reads `130` as 1:30. Otherwise it takes two, so `Md` doesn't match `131`.
 - A zone gives an offset only if it's UTC, GMT, UT or Z, or is written like `GMT+04:00` or `+04:00`. A single `X` or `x` has no colon. An hour from 1 to 12 with no AM or PM is left unknown.
+- A region is one of the zone database's areas, such as `Europe`, `US` or `Etc`, then a slash and a place, which isn't looked up. So `Etc/UTC` gives no offset. A zone after a comma comes before a second option, and a Unix time's offset is always 0.
+- In a time format, `S` and `n` are a fraction with that many digits, as in Log4j, and square brackets are fixed text.
 - A choice that's cut in the middle of a character above U+FFFF is looked for with a `?` for the half that's left, as Java writes it.
 - A layout is refused if it cuts two of a field's choices to the same text, or has two messages.
 - A field's name or a pair's key may appear twice. Both are listed, and a lookup finds the first.

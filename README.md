@@ -64,6 +64,7 @@ The syntax is that of Logback and Log4j. In Stet, put a layout that has braces i
 | `%.30name`, `%.-1level` | A field that's cut to its last 30 characters, or to its first. |
 | `%?{[%user] }`, `%notEmpty{…}` | A part that may be left out. These can nest. |
 | `%time{dd MMM yyyy HH:mm:ss}` | A time in Java's letters (`y u M d E H h a m s S n X x Z z pp`), or a named format such as `ISO8601`, `DATE` or `UNIX_MILLIS`. |
+| `%time{HH:mm}{UTC}`, `%time{HH:mm, UTC}` | A time in a zone. `UTC`, `GMT`, `UT`, `Z` and forms like `GMT+04:00` or `-04:00` give it that offset, unless it has its own. A region such as `Europe/Paris` gives none. A format that reads as letters and fixed text to its end, such as `HH:mm, Z`, has no zone in it. |
 | `%X{user}` | The field `user`. Other options, as in `%logger{36}`, are ignored, so `%took{}ms` puts letters straight after a field. |
 | `%%`, `\}`, `\t`, `\\` | Those characters. |
 | `%n`, `%n%ex` | The end of the layout. |

@@ -14,7 +14,7 @@ pub data Field {
   name: Text,
   type: FieldType,
   width: Width = Width {},
-  time_format: TimeFormat = :iso,
+  time_format: TimeFormat = TimeFormat {},
   // If the width cuts a `one_of`, its type lists what's written, and this maps each to its choice.
   whole_choices: Map<Text, Text> = Map(),
 }

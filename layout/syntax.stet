@@ -119,7 +119,8 @@ fn Parser.parse_field(edit self, start: Size) {
   word = @input.eat_while(name_characters)
   if word.is_empty() { fail LayoutError.missing_name(start) }
 
-  var name = word, option = @parse_options()
+  options = @parse_options()
+  var name = word, option = options.get(0) else ""
   if not @types.has(word) {
     if word == "n" { return @add_literal('\n', start) }
 
@@ -135,7 +136,8 @@ fn Parser.parse_field(edit self, start: Size) {
   var field = Field { name, type: @type_of(name), width }
   if width.max is not none { cut_choices(edit field) }
   if field.type is :time {
-    field.time_format = formats.parse(option) else fail LayoutError.bad_time_format(option)
+    field.time_format =
+      formats.parse(option, options.get(1) else "") else fail LayoutError.bad_time_format(option)
   }
 
   @add_field(field, start)
@@ -169,20 +171,20 @@ fn cut_choices(edit field: Field) {
   field.type = :one_of(field.whole_choices.keys())
 }
 
-// Parses any groups in braces after a field's name, and returns what the first one holds.
-fn Parser.parse_options(edit self) -> Str {
+// Parses any groups in braces after a field's name, and returns what each one holds.
+fn Parser.parse_options(edit self) -> List<Str> {
   claim @input.remaining() <= old @input.remaining()
 
-  var first: Str? = none
+  var options = List<Str>()
   while @input.peek() == '{' {
     brace = @input.offset()
     _ = @input.next()
     option = option_in(@input.rest) else fail LayoutError.unclosed_brace(brace)
     _ = @input.eat("{option}}")
-    if first is none { first = option }
+    options.push(option)
   }
 
-  first else ""
+  options
 }
 
 // Returns the text up to the brace that closes an option, which may have other braces inside it.

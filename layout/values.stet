@@ -86,7 +86,7 @@ pub fn may_begin_with_spaces(field: Field, count: Size) -> Bool {
     :word | :int | :float => false
     :one_of(choices) => choices.any(choice => count <= choice.size)
     // No part of a format takes more than one space.
-    :time => field.time_format is :pattern(parts) and count <= parts.size
+    :time => field.time_format.shape is :pattern(parts) and count <= parts.size
     :text | :message | :custom(_) => true
   }
 }

@@ -32,6 +32,7 @@ test "a time keeps its own offset" {
 
 test "a format that reads to its end has no zone" {
   expect offset_of(`{HH:mm:ss, Z}`, "09:30:00, +0100") == 60
+  expect layout(`%time{,Z}`).parse_line(",+0100")?.time("time") == Time { offset: 60 }
   expect offset_of(`{HH:mm:ss, -04:00}`, "09:30:00, -04:00") is none
   expect layout(`%time{HH:mm:ss,SSS} %msg`).parse_line("09:30:00,250 up")?.time("time")
     == Time { hour: 9, minute: 30, second: 0, nanosecond: 250_000_000 }
@@ -83,18 +84,18 @@ const zones: List<(Str, Int?)> = [
   ("Etc/GMT+4", none),
 ]
 
+// Whether the zone would be more of a pattern after a comma, as a letter or as fixed text.
+fn reads_as_pattern(format: Str, zone: Str) -> Bool {
+  is_named = ["ISO", "DATE", "UNIX"].any(name => format.contains(name))
+  has_letters = not format.is_empty() and not format.starts_with("'")
+  not is_named and (zone == "Z" or (zone == "-04:00" and has_letters))
+}
+
 test "each zone means the same with each format, wherever it's put" {
   for (format, text, own_offset) in formats {
     for (zone, offset) in zones {
       for joint in [`}{`, `}{ `, ",", ", ", " ,  "] {
-        // These would go on with the pattern, as a letter or as fixed text.
-        if zone is "Z" | "-04:00"
-            and joint.has(',')
-            and format.contains("HH")
-            and not format.has('_') {
-          continue
-        }
-
+        if joint.has(',') and reads_as_pattern(format, zone) { continue }
         options = "\{{format}{joint}{zone}}"
         expect (options, offset_of(options, text)) == (options, own_offset else offset)
       }

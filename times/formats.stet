@@ -7,7 +7,13 @@ import time
 import ./iso { eat_fraction, eat_number, eat_offset, is_tail }
 import ./times { Second, Time }
 
-pub type TimeFormat = iso | unix_seconds | unix_milliseconds | pattern(List<Part>)
+pub data TimeFormat {
+  shape: Shape = :iso,
+  // What the layout's zone gives a time that has no offset of its own.
+  offset: time.Offset? = none,
+}
+
+pub type Shape = iso | unix_seconds | unix_milliseconds | pattern(List<Part>)
 
 pub type Part =
   | fixed(Text)
@@ -29,14 +35,62 @@ type HourOfHalfDay = Int where 0 <= it < 12
 const capitals = ascii_set_where(c => c is 'A'..='Z')
 const weekday_names = ["Monday", "Tuesday", "Wednesday", "Thursday", "Friday", "Saturday", "Sunday"]
 
+// A region's name begins with one of these, which tells it from a pattern such as MM/YYYY.
+const areas = [
+  "Africa", "America", "Antarctica", "Arctic", "Asia", "Atlantic", "Australia", "Brazil", "Canada",
+  "Chile", "Etc", "Europe", "Indian", "Mexico", "Pacific", "SystemV", "US",
+]
+
+const place_characters =
+  ascii_set_where(c => c.is_letter() or c.is_digit() or c is '/' | '_' | '-' | '+')
+
+// Parses a time's first two options. Logback puts a zone at the end of the first, and Log4j makes
+// it the second.
+pub fn parse(first: Str, second: Str) -> TimeFormat? {
+  if split_zone(first) is some((format, zone)) {
+    return TimeFormat { shape: try parse_shape(format), offset: zone.offset }
+  }
+
+  TimeFormat { shape: try parse_shape(first), offset: parse_zone(second)?.offset }
+}
+
+// Returns what comes before the option's last comma, and the zone after it.
+fn split_zone(option: Str) -> (Str, Zone)? {
+  // In "HH:mm, Z", the Z is one of the pattern's letters.
+  if parse_pattern(unquoted(option)) is not none { return none }
+
+  (format, name) = option.cut_last(',')
+  if ends_inside_quotes(format) { none } else { (format.trim(), try parse_zone(try name)) }
+}
+
+fn ends_inside_quotes(text: Str) -> Bool {
+  var open: u8? = none
+  for byte in text.bytes {
+    if open == byte { open = none } else if open is none and byte is '\'' | '"' { open = byte }
+  }
+
+  open is not none
+}
+
+fn parse_zone(text: Str) -> Zone? {
+  var name = text.trim()
+  if name.cut('/') is (area, some(place)) {
+    is_place = not place.is_empty() and place.skip(0, place_characters) == place.size
+    return if areas.has(area) and is_place { Zone { offset: none } } else { none }
+  }
+
+  offset = try eat_zone(edit name)?.offset
+  if name.is_empty() { Zone { offset } } else { none }
+}
+
 // Parses one of Log4j's named formats, or a pattern in the letters of Java's DateTimeFormatter.
-pub fn parse(option: Str) -> TimeFormat? {
+fn parse_shape(option: Str) -> Shape? {
   // A format that has no part of a time in it has been misunderstood.
   claim if result is some(:pattern(parts)) {
     any part in parts { part is not :fixed(_) | :padding | :t_or_space }
   }
 
-  // Logback lets a zone follow a name, after a comma.
+  // Logback lets other options follow a name, after a comma.
   text = unquoted(option)
   match text.cut(',').0.trim() {
     _ if text.is_empty() => :iso
@@ -126,14 +180,14 @@ pub fn TimeFormat.read(self, text: Str) -> (Time, Size)? {
   claim if result is some((_, size)) { text.is_boundary(size) }
 
   var rest = text
-  found = try match self {
+  found = try match @shape {
     :iso => iso.eat_time(edit rest)
     :unix_seconds => time_from_unix((try eat_number(edit rest, 1, 12)) * 1000)
     :unix_milliseconds => time_from_unix(try eat_number(edit rest, 1, 15))
     :pattern(parts) => eat_pattern(edit rest, parts)
   }
 
-  (found, text.size - rest.size)
+  (Time { ..found, offset: found.offset else @offset }, text.size - rest.size)
 }
 
 fn time_from_unix(milliseconds: Int) -> Time? {
@@ -186,7 +240,7 @@ fn eat_pattern(edit rest: Str, parts: [Part]) -> Time? {
       :weekday_name(is_short) => _ = try eat_name(edit rest, weekday_names, is_short)
       :half_day => is_pm = (try eat_name(edit rest, ["AM", "PM"], is_short: false)) == 1
       :offset(may_have_colon) => found.offset = try eat_offset(edit rest, may_have_colon)
-      :zone_name => if (try eat_zone(edit rest)) is :offset(offset) { found.offset = offset }
+      :zone_name => if (try eat_zone(edit rest)).offset is some(offset) { found.offset = offset }
     }
   }
 
@@ -231,8 +285,9 @@ fn eat_name(edit rest: Str, names: [Str], is_short: Bool) -> Int? {
   none
 }
 
-// An abbreviation such as CST stands for several zones, so it doesn't give an offset.
-type Zone = offset(time.Offset) | abbreviation
+// An abbreviation such as CST stands for several zones, and a region's offset depends on the date,
+// so neither gives one.
+type Zone { offset: time.Offset? }
 
 // Reads an abbreviation, or what Java writes for a zone that has none, such as GMT+04:00 or +04:00.
 fn eat_zone(edit rest: Str) -> Zone? {
@@ -253,13 +308,13 @@ fn eat_zone(edit rest: Str) -> Zone? {
     var after = rest
     if eat_offset(edit after) is some(offset) {
       rest = after
-      return :offset(offset)
+      return Zone { offset }
     }
   }
 
   match name {
     "" => none
-    "UTC" | "GMT" | "UT" | "Z" => :offset(0)
-    else => :abbreviation
+    "UTC" | "GMT" | "UT" | "Z" => Zone { offset: 0 }
+    else => Zone { offset: none }
   }
 }
