@@ -1,5 +1,5 @@
 import loglayout
-import ./helpers { layout, parsed }
+import ./helpers { layout, parsed, summary }
 
 test "each field comes back with its type" {
   entry = try layout("%pid [%thread] %level %took - %msg").parse_line("7 [pool 1] INFO 0.25 - up")
@@ -78,4 +78,30 @@ test "a line doesn't parse if the caller's type can't end where it says" {
   traced = loglayout.compile("%trace%msg", [("trace", :custom(four_bytes))])
   expect traced.parse_line("abcd")?.text("trace") == "abcd"
   expect traced.parse_line(each("abc", "abcé")) is none
+}
+
+fn leading_digits(text: Str) -> Size? { text.skip(0, ascii_set("0123456789")) }
+
+fn parsed_with_id(text: Str, line: Str) -> Text? {
+  compiled = loglayout.compile(text, [
+    ("user", :text),
+    ("id", :custom(leading_digits)),
+    ("flag", :one_of(["", "*"])),
+  ])
+  compiled.parse_line(line).map(entry => summary(entry))
+}
+
+test "a caller's type can't be empty between two free-text fields" {
+  expect parsed_with_id("%user%id%msg", "ann42hello") == "user=ann|id=42|hello"
+  expect parsed_with_id("%msg%id%user", "hello42ann") == "id=42|user=ann|hello"
+
+  text = each("%user%id%msg", "%user%.3id%msg", "%user%flag%id%msg", `%user%id%?{ - }%msg`)
+  expect parsed_with_id(text, each("hello", "ann* - hello")) is none
+  expect parsed_with_id("%user%id%id%msg", "ann42hello") is none
+}
+
+test "a caller's type may be empty anywhere else, or if it's padded" {
+  expect parsed_with_id("[%id] %msg", "[] up") == "id=|up"
+  expect parsed_with_id("%user%id %id%msg", "ann up") == "user=ann|id=|id=|up"
+  expect parsed_with_id("%user%3id%msg", "ann   up") == "user=ann|id=|up"
 }
