@@ -149,10 +149,12 @@ spec fn can_open_with_free_text(steps: [Step], at: Int) -> Bool {
 
 spec fn is_free(field: Field) -> Bool { field.type is :text | :word | :message }
 
-// Whether a field that isn't free text can take none of a line. A number has a digit, a time has a
-// part, and only the caller knows what a type of their own can take.
+// Whether a field that isn't free text can take none of a line. A number has a digit, and a time
+// has a part.
 spec fn can_be_empty(field: Field) -> Bool {
-  field.width.min == 0
-    and field.type is :one_of(choices)
-    and any choice in choices { choice.size == 0 }
+  field.width.min == 0 and match field.type {
+    :one_of(choices) => any choice in choices { choice.size == 0 }
+    :custom(_) => true
+    else => false
+  }
 }
