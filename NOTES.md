@@ -5,7 +5,6 @@
 - **What if an entry's trailing fields never come,** as when a log of `%level %message (%file:%line)` is cut off? Only the leading fields decide whether an entry starts, so it's still an entry. Those fields are absent, and all the text stays in the message.
 - **Should padding be exact?** It is, since the width is often all that shows where text ends. So `%-5level %message` doesn't match `INFO up` with one space.
 - **What if a `:custom` function returns a size that's past the end of the line, or inside a character?** Its field doesn't parse there. A panic would show the function's bug sooner, but would let a line of a log crash the reader.
-- **Should a `:custom` function be able to return 0?** It can, so that a value may be empty. But then free text on both sides of it touches, and `%user%id%msg` always gives an empty user. Only the caller can know, so the layout isn't refused.
 - **Should a line that only just fails be reported?** A pid of `?` or 2^64, or a float of `NaN`, doesn't parse, so its line joins the message before it, as the spec says. Nothing tells the caller.
 - **Should numbers that touch be split in every way?** They aren't, since most splits would turn one number into two others. So `%3pid%line` refuses `1234`, and the time `Md` refuses `131`, though each has one reading. That's an exception to rule 5.
 - **Should `%d{HH:mm, -04:00}` name a zone?** It reads as letters and fixed text to its end, so it keeps that meaning, and matches only a line that has `, -04:00` in it. `%d{"HH:mm", Z}` likewise keeps its quotes as fixed text. `GMT-04:00`, `UTC` or a second option gives the zone.
@@ -49,4 +48,5 @@
 - A layout is refused if it cuts two of a field's choices to the same text, or has two messages.
 - A field's name or a pair's key may appear twice. Both are listed, and a lookup finds the first.
 - A choice of `""` doesn't separate free text, unless its field is padded.
+- The layout alone decides whether a custom value may be empty. So it can't be in `%user%id%?{ - }%msg`, even on a line that has the dash, and neither can be in `%user%id%id%msg`.
 - A pair's key is ASCII letters, digits, `_`, `.` and `-`, and begins with a letter or `_`. Its value is text: either a run with no blanks or double quotes that doesn't begin with `=`, or in double quotes with `\"`, `\\`, `\n`, `\r` and `\t`. It may be empty, so base64 that ends a message with one `=` can be taken for a pair.

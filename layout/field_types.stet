@@ -19,6 +19,7 @@ pub type FieldType =
   // A type of the caller's own, whose value is its text. The function is given the rest of the
   // line, and returns how many bytes of it the value takes, or none if it doesn't begin with one. A
   // size that's past the end or inside a character counts as none, so no line can make it panic.
+  // So does a size of 0, if the field isn't padded and free text could touch across it.
   | custom(fn(Str) -> Size?)
 
 // Nothing in a free-text value says where it ends, so what follows it in the layout has to.

@@ -17,6 +17,8 @@ pub data Field {
   time_format: TimeFormat = TimeFormat {},
   // If the width cuts a `one_of`, its type lists what's written, and this maps each to its choice.
   whole_choices: Map<Text, Text> = Map(),
+  // Whether this is a custom field that can't be empty, since free text could then touch.
+  is_separator: Bool = false,
 }
 
 pub fn Step.is_message(self) -> Bool { self is :field(field) and field.type is :message }
@@ -58,31 +60,53 @@ pub fn check_separated(steps: [Step]) {
     :field(first) = step else continue
     if not first.type.is_free_text() { continue }
     followers = opening_fields(steps, at + 1)
-    if followers.first_where(next => next.type.is_free_text()) is some(second) {
+    if followers.first_where(((_, next)) => next.type.is_free_text()) is some((_, second)) {
       fail LayoutError.adjacent_free_text(first.name, second.name)
     }
   }
 }
 
-// Returns the fields that can come first from `start` on, as optional parts come and go and choices
-// are empty.
-fn opening_fields(steps: [Step], start: Size) -> List<Field> {
-  claim result.any(field => is_free(field)) == can_open_with_free_text(steps, start)
+// Returns the steps of the unpadded custom fields that, by being empty, could let two free-text
+// fields touch.
+pub fn separators(steps: [Step]) -> List<Size> {
+  var after_free_text = Set<Size>()
+  for at, step in steps {
+    if not (step is :field(first) and first.type.is_free_text()) { continue }
+    for (next, field) in opening_fields(steps, at + 1) {
+      if field.type is :custom(_) and field.can_vanish() { after_free_text.add(next) }
+    }
+  }
 
-  var fields = List<Field>(), reached = Set<Int>.of([start])
+  after_free_text.keys()
+    .filter(at => opening_fields(steps, at).any(((_, field)) => field.type.is_free_text()))
+}
+
+fn Field.can_vanish(self) -> Bool {
+  @width.min == 0
+    and if @type is :one_of(choices) {
+      choices.has("")
+    } else {
+      @type is :custom(_) and not @is_separator
+    }
+}
+
+// Returns the fields that can come first from `start` on, each with its step, as optional parts
+// come and go and values are empty.
+fn opening_fields(steps: [Step], start: Size) -> List<(Size, Field)> {
+  claim result.any(found => is_free(found.1)) == can_open_with_free_text(steps, start)
+
+  var fields = List<(Size, Field)>(), reached = Set<Int>.of([start])
   for at in start..steps.size {
     invariant can_open_with_free_text(steps, start)
-      == (fields.any(field => is_free(field))
+      == (fields.any(found => is_free(found.1))
         or any later in reached { later >= at and can_open_with_free_text(steps, later) })
 
     if not reached.has(at) { continue }
     match steps[at] {
       :literal(_) => {}
       :field(field) => {
-        fields.push(field)
-        if field.width.min == 0 and field.type is :one_of(choices) and choices.has("") {
-          reached.add(at + 1)
-        }
+        fields.push((at, field))
+        if field.can_vanish() { reached.add(at + 1) }
       }
       :optional(size) => reached.extend([at + 1, at + 1 + size])
     }
@@ -154,7 +178,7 @@ spec fn is_free(field: Field) -> Bool { field.type is :text | :word | :message }
 spec fn can_be_empty(field: Field) -> Bool {
   field.width.min == 0 and match field.type {
     :one_of(choices) => any choice in choices { choice.size == 0 }
-    :custom(_) => true
+    :custom(_) => not field.is_separator
     else => false
   }
 }

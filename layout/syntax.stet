@@ -6,7 +6,7 @@ import scan
 import ../times/formats
 import ./errors { LayoutError }
 import ./field_types { FieldType }
-import ./steps { Field, Step, has_text_for_message, is_well_formed, reads_message }
+import ./steps { Field, Step, has_text_for_message, is_well_formed, reads_message, separators }
 import ./widths { Width }
 
 const digits = ascii_set("0123456789")
@@ -51,6 +51,10 @@ pub fn parse(layout: Str, types: [(Str, FieldType)]) -> Steps {
   while not parser.input.is_at_end() { parser.parse_piece() }
   if parser.open_braces.first_where(brace => brace.optional_step is not none) is some(brace) {
     fail LayoutError.unclosed_brace(brace.offset)
+  }
+
+  for at in separators(parser.steps) {
+    if edit parser.steps.get(at) is some(:field(field)) { field.is_separator = true }
   }
 
   Steps { whole_line: parser.steps.map(step => step.with_message_as_text()), list: parser.steps }

@@ -57,7 +57,10 @@ pub fn read(field: Field, text: Str) -> (Content, Size)? {
       (time, size) = try field.time_format.read(text)
       (:time(time), size)
     }
-    :custom(size_of) => (:text, (try text.slice(0, try size_of(text))).size)
+    :custom(size_of) => {
+      value = try text.slice(0, try size_of(text))
+      if value.is_empty() and field.is_separator { none } else { (:text, value.size) }
+    }
   }
 }
 
@@ -153,6 +156,8 @@ pub spec fn is_value(field: Field, written: Str, room: Str, content: Content) ->
       and field.time_format.read(room) is some((found, size))
       and found == time
       and size == written.size
-    :custom(size_of) => content is :text and size_of(room) == written.size
+    :custom(size_of) => content is :text
+      and size_of(room) == written.size
+      and (written.size > 0 or not field.is_separator)
   }
 }

@@ -8,7 +8,7 @@ table Filler    | syntax: Str     | written: Str | can_vanish: Bool {
   nested        | `%?{%?{-}%pid}` | "-7"         | true
   choice        | "%flag"         | "*"          | true
   padded_choice | "%1flag"        | "*"          | false
-  number        | "%pid"          | "7"          | false
+  number        | "%pid"          | "-7"         | false
   custom        | "%plus"         | "+"          | true
   padded_custom | "%1plus"        | "+"          | false
 }
