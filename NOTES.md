@@ -1,15 +1,8 @@
 # Notes
 
 ## Open questions
-- **Should two fixed-width free-text fields be allowed to touch?** `%-9.9name%message` has only one reading, but the spec makes no exception, so it's refused. A word counts as free text too.
-- **What if an entry's trailing fields never come,** as when a log of `%level %message (%file:%line)` is cut off? Only the leading fields decide whether an entry starts, so it's still an entry. Those fields are absent, and all the text stays in the message.
-- **Should padding be exact?** It is, since the width is often all that shows where text ends. So `%-5level %message` doesn't match `INFO up` with one space.
-- **What if a `:custom` function returns a size that's past the end of the line, or inside a character?** Its field doesn't parse there. A panic would show the function's bug sooner, but would let a line of a log crash the reader.
-- **Should a line that only just fails be reported?** A pid of `?` or 2^64, or a float of `NaN`, doesn't parse, so its line joins the message before it, as the spec says. Nothing tells the caller.
-- **Should numbers that touch be split in every way?** They aren't, since most splits would turn one number into two others. So `%3pid%line` refuses `1234`, and the time `Md` refuses `131`, though each has one reading. That's an exception to rule 5.
 - **Should `%d{HH:mm, -04:00}` name a zone?** It reads as letters and fixed text to its end, so it keeps that meaning, and matches only a line that has `, -04:00` in it. `%d{"HH:mm", Z}` likewise keeps its quotes as fixed text. `GMT-04:00`, `UTC` or a second option gives the zone.
 - **Should `GMT+8`, `+0400`, `CET` or `Japan` count as zones?** Java takes them, but here they don't count. They're ignored as a second option or after a named format, and aren't split from a pattern.
-- **Should `%msg%ex%n` be read as `%msg%n%ex`?** It's refused, since `%ex` would be free text that touches the message. And `%msg%n%n` isn't refused, but its blank line joins each message.
 
 ## Rules that must always hold
 1. No line is lost or read twice. Each one belongs to exactly one entry or comes back as unmatched, in order and with its own line number.
@@ -24,18 +17,22 @@
 ## Other rules
 - If a layout has no message, its fields have to take the whole line, and any other line is unmatched.
 - Byte order marks at the start of a log's first line are dropped, by `read`, `push` and `parse_line` alike. On a later line they're text. A log that's nothing but one mark has no lines.
-- A blank line joins the previous message like any other.
+- A blank line joins the previous message like any other, including the one that `%msg%n%n` writes.
+- A line that only just fails, as with a pid of `?` or a float of `NaN`, begins no entry, and nothing tells the caller.
 - After `flush`, lines are unmatched until the next entry begins.
 - Fixed text has to match exactly, including its spaces.
+- Padding is exact, so `%-5level %message` doesn't match `INFO up` with one space.
 - Spaces at the start of a field that's padded on the left are padding, unless the line only parses with them as part of the value.
 - Trailing fields come from the last line before any trace that ends with them. Pairs come from the last line up to there that isn't blank, and failing that from the first line.
 - A trailing field is required unless it's in an optional part that begins after the message. A trace isn't searched for fixed text alone, or for fields that together can take no text.
 - Fixed text after the message ends it at the last place that works. A field that touches the message begins as early as it can.
 - A place works only if the message then fits its width. If no place does, the width is ignored.
 - Leading fields give up their usual reading if it leaves a message that doesn't fit its width or lacks its trailing fields, and another reading of the entry's first line doesn't. So `%?{%pid }%msg %took{}ms` reads `404 12ms` with no pid.
+- An entry whose trailing fields never come is still an entry. Those fields are absent, and their text stays in the message.
 - Trailing fields that together take no text are absent.
-- A number or a time never leaves a digit that it could have taken, except at its maximum width or where it has padding before it. So `%3pid%line` doesn't match `1234`.
+- A number or a time never leaves a digit that it could have taken, except at its maximum width or where it has padding before it. So numbers that touch aren't split in every way, which is an exception to rule 5, and `%3pid%line` doesn't match `1234`.
 - A number that doesn't fit an Int or an F64, or is over 1,077 bytes long, doesn't parse, and nor does any shorter part of it.
+- A `:custom` field doesn't parse where its function returns a size that's past the end of the line, or inside a character.
 - A `:custom` function's speed is the caller's concern. It's called at each place where its value could start, which includes each space of any padding before it.
 - A time format that has no part of a time is refused. One may be in double quotes, or in single quotes if it has none inside.
 - A named time format reads only what Log4j writes for it. `ISO8601` may also have a space for its T, as in Logback.
@@ -47,6 +44,7 @@
 - A choice that's cut in the middle of a character above U+FFFF is looked for with a `?` for the half that's left, as Java writes it.
 - A layout is refused if it cuts two of a field's choices to the same text, or has two messages.
 - A field's name or a pair's key may appear twice. Both are listed, and a lookup finds the first.
+- Free text may not touch even if its width is fixed, so `%-9.9name%message` is refused. So is `%msg%ex%n`.
 - A choice of `""` doesn't separate free text, unless its field is padded.
 - The layout alone decides whether a custom value may be empty. So it can't be in `%user%id%?{ - }%msg`, even on a line that has the dash, and neither can be in `%user%id%id%msg`.
 - A pair's key is ASCII letters, digits, `_`, `.` and `-`, and begins with a letter or `_`. Its value is text: either a run with no blanks or double quotes that doesn't begin with `=`, or in double quotes with `\"`, `\\`, `\n`, `\r` and `\t`. It may be empty, so base64 that ends a message with one `=` can be taken for a pair.

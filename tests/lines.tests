@@ -57,3 +57,8 @@ test "line numbers go on after a flush" {
   expect reader.push("WARN c") is none and reader.push("d") is none
   expect summaries([try reader.flush()]) == ["3 level=WARN|c\nd"]
 }
+
+test "a blank line that the layout writes joins the message" {
+  expect read_log("%level %msg%n%n", "INFO a\n\nINFO b\n\n")
+    == ["1 level=INFO|a\n", "3 level=INFO|b\n"]
+}

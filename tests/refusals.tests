@@ -34,3 +34,8 @@ test "a choice that can be empty doesn't separate free text" {
   expect compile(`%user%flag%msg`, types) fails :adjacent_free_text("user", "msg")
   _ = compile(each(`%user%1flag%msg`, `%user%flag %msg`), types)
 }
+
+test "a stack trace can't come straight after the message" {
+  expect compile("%msg%ex%n", []) fails :missing_type("ex")
+  expect compile("%msg%ex%n", [("ex", :text)]) fails :adjacent_free_text("msg", "ex")
+}
