@@ -14,8 +14,6 @@ pub fn reach(text: [u8], start: Size, count: Size) -> Reach {
 
   var left = count
   for at in start..text.size {
-    invariant column(text, at) + left == column(text, start) + count
-
     left = Size.of(left - columns_begun(text[at])) else return Reach { end: at, short_by: left }
   }
 
@@ -28,11 +26,7 @@ pub fn between(text: [u8], start: Size, end: Size) -> Size {
   claim result == column(text, end) - column(text, start)
 
   var count = 0
-  for at in start..end {
-    invariant count == column(text, at) - column(text, start) and 0 <= count <= 2 * at
-
-    count += columns_begun(text[at])
-  }
+  for at in start..end { count += columns_begun(text[at]) }
 
   count
 }

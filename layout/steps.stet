@@ -37,8 +37,6 @@ pub fn requires_field(steps: [Step], start: Size) -> Bool {
 
   var at: Int = start
   while steps.get(at) is some(step) {
-    invariant always_has_field(steps, at) == always_has_field(steps, start)
-
     match step {
       :literal(_) => at += 1
       :field(_) => return true

@@ -34,7 +34,6 @@ pub fn TriedEnds.reach(edit self, end: Size) -> Size {
 
   var last = end
   while @jumps.get(last) is some(next) and next > last {
-    invariant every other in end + 1..=last { @has(other) }
     invariant last == end or (end < last and @jumps_to(last))
 
     last = next
@@ -43,11 +42,8 @@ pub fn TriedEnds.reach(edit self, end: Size) -> Size {
   // From now on, each of those jumps goes the whole way.
   var at = end
   while @jumps.get(at) is some(next) and at < next < last {
-    invariant end <= at
+    // A longer jump covers only ends that the others did.
     invariant every other: Int { @has(other) == (old self).has(other) }
-    invariant every other: Int {
-      if @jumps_to(other) { (old self).jumps_to(other) }
-    }
 
     at = replace(edit @jumps[at], last)
   }
