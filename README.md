@@ -100,7 +100,7 @@ The proofs cover every log and every compiled layout. They suppose that a `:cust
 | A line that can be read in such a way always begins an entry. Any other line joins the entry that's waiting for more lines, or is unmatched if there's none. | Text, words and choices are proved to be tried wherever they could end. Where a number, a time or a custom value may end is only tested. So is which reading wins, if a line has several. |
 | An entry's fields, message and pairs account for all of its text, apart from the layout's fixed text, padding, and the blanks, equals signs and quoting of its pairs. | That trailing fields and pairs are found at all, on which line, and what counts as a pair, are only tested. So is that a message fits its width. |
 | If a layout requires no field after its message, a stack trace ends the message unchanged, and no field or pair comes from it. | In other layouts, an entry is proved to be read either that way or whole. That it's read whole just when it lacks those fields is only tested. |
-| A layout is refused for adjacent free text exactly when two free-text fields can touch, by leaving out optional parts or across choices and `:custom` values that may be empty. | That just the right `:custom` fields refuse an empty value, so that no layout is refused for one, is only tested. Parsing the layout string into its parts is only tested, as are the other refusals. |
+| A layout is refused for adjacent free text exactly when two free-text fields can touch, by leaving out optional parts or across choices and `:custom` values that may be empty. | Which `:custom` values may be empty is only tested. So are the other refusals, and parsing the layout string into its parts. |
 | No layout or log breaks an index, a sum or any other guard in this package, and every loop ends. | One `panic` is left, for 2^63 lines, or a line whose bytes times the layout's parts come to 2^56. Running out of memory isn't covered. That the time grows in proportion to a log's length, and not with a field's width, is only tested. A `:custom` function multiplies it if it's slow, or has wide padding before it. |
 
 The tests compare leading fields, and messages with their trailing fields and pairs, against two plain models, on generated layouts that have every type, padding and nested optional parts. Another checks that a whole line is read as something that its logger could have logged. They also write logs, and times in generated formats, as a logger would and read them back, and [test/hostile_logs](test/hostile_logs/main.stet) reads logs of up to 2 MB that are made to be slow. An `Entry`'s lookups and a `Time`'s conversions are only tested.

@@ -28,6 +28,8 @@ const cases = [
   (">%msg%pid!", ">", "0"),
   (`>%msg [%user]%?{ <%pid>}`, ">", " [a\n"),
   (">%msg", ">", "\n"),
+  (">%msg [%user]", ">", "\n\tat [a"),
+  (">%msg [%user]", "> [a]", "\n\tat [a]"),
   (">%msg", ">", `k="a `),
   (">%msg", `> k="`, `\" k=\"`),
   (">%msg", ">", "k=1 "),
