@@ -103,7 +103,7 @@ The proofs cover every log and every compiled layout. They suppose that a `:cust
 | A layout is refused for adjacent free text exactly when two free-text fields can touch, by leaving out optional parts or across choices and `:custom` values that may be empty. | Which `:custom` values may be empty is only tested. So are the other refusals, and parsing the layout string into its parts. |
 | No layout or log breaks an index, a sum or any other guard in this package, and every loop ends. | One `panic` is left, for 2^63 lines, or a line whose bytes times the layout's parts come to 2^56. Running out of memory isn't covered. That the time grows in proportion to a log's length, and not with a field's width, is only tested. A `:custom` function multiplies it if it's slow, or has wide padding before it. |
 
-The tests compare leading fields, and messages with their trailing fields and pairs, against two plain models, on generated layouts that have every type, padding and nested optional parts. Another checks that a whole line is read as something that its logger could have logged. They also write logs, and times in generated formats, as a logger would and read them back, and [test/hostile_logs](test/hostile_logs/main.stet) reads logs of up to 2 MB that are made to be slow. An `Entry`'s lookups and a `Time`'s conversions are only tested.
+The tests compare leading fields, and messages with their trailing fields and pairs, against two plain models, on generated layouts that have every type, padding and nested optional parts. Another checks that a whole line is read as something that its logger could have logged. They also write logs, and times in generated formats, as a logger would and read them back, and [hostile_logs/main.stet](hostile_logs/main.stet) reads logs of up to 2 MB that are made to be slow. An `Entry`'s lookups and a `Time`'s conversions are only tested.
 
 `stet add` still lists three loops, since it doesn't use the claims that prove that they end. A program that says `must terminate` can't yet prove two of them for itself.
 

@@ -3,5 +3,5 @@
 set -e
 folder=$(mktemp -d)
 trap 'rm -rf "$folder"' EXIT
-stet build test/hostile_logs/main.stet -o "$folder/hostile_logs"
+stet build hostile_logs/main.stet -o "$folder/hostile_logs"
 "$folder/hostile_logs"
