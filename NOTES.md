@@ -1,8 +1,9 @@
 # Notes
 
 ## Open questions
-- **Should `%d{HH:mm, -04:00}` name a zone?** It reads as letters and fixed text to its end, so it keeps that meaning, and matches only a line that has `, -04:00` in it. `%d{"HH:mm", Z}` likewise keeps its quotes as fixed text. `GMT-04:00`, `UTC` or a second option gives the zone.
-- **Should `GMT+8`, `+0400`, `CET` or `Japan` count as zones?** Java takes them, but here they don't count. They're ignored as a second option or after a named format, and aren't split from a pattern.
+- **Should a last line of nothing but color codes add a blank line to the message?** `%highlight{%m%n}` ends its log that way, with no line ending. The log without color has no such line, but a `Reader` can't tell it from a blank one, so rules 1 and 6 come before rule 9 and it joins the message. For the same reason, a CR with a code between it and the LF is text.
+- **Should `%X{msg}` with no type always be text?** Like `%X{m}` and `%X{message}`, it used to be the message. So by rule 10 it still is, if every other field has a type under the name as written and none of them is the message.
+- **Should a color code in a layout's own fixed text be dropped, if the layout has a color group?** It's kept, so it doesn't match a line that has lost its codes.
 
 ## Rules that must always hold
 1. No line is lost or read twice. Each one belongs to exactly one entry or comes back as unmatched, in order and with its own line number.
@@ -11,12 +12,14 @@
 4. A layout in which two free-text fields can have nothing between them is refused when it's compiled.
 5. What the logger wrote is what is read back, without the padding, wherever the line can be read in only one way.
 6. A log gives the same entries whether it's read whole or a line at a time.
-7. No line of a log can crash the reader or stall it, except in the caller's own `:custom` function.
+7. No line of a log can crash the reader or stall it, whatever color codes it has, whole or broken, except in the caller's own `:custom` function.
 8. No field or pair comes from a stack trace, unless the entry otherwise lacks fields that its layout requires.
+9. Under a layout with a color group, a colored log gives the same entries as the same lines without their codes, apart from the lines as written.
+10. A layout that compiled before there were standard names and color groups reads every log as it did then, and as fast.
 
 ## Other rules
 - If a layout has no message, its fields have to take the whole line, and any other line is unmatched.
-- Byte order marks at the start of a log's first line are dropped, by `read`, `push` and `parse_line` alike. On a later line they're text. A log that's nothing but one mark has no lines.
+- Byte order marks at the start of a log's first line are dropped, by `read`, `push` and `parse_line` alike. If ignored color codes come before them, they stay in the line as written, but aren't read. On a later line they're text. A log that's nothing but one mark has no lines.
 - A blank line joins the previous message like any other, including the one that `%msg%n%n` writes.
 - A line that only just fails, as with a pid of `?` or a float of `NaN`, begins no entry, and nothing tells the caller.
 - After `flush`, lines are unmatched until the next entry begins.
@@ -38,11 +41,18 @@
 - A named time format reads only what Log4j writes for it. `ISO8601` may also have a space for its T, as in Logback.
 - A time has to be on the calendar, and may have a leap second. A weekday isn't checked against its date, names are English (with `Sep` or `Sept`), and a two-digit year is from 2000 to 2099.
 - In a time, a number of one or two digits leaves enough for the numbers that touch it, so `Hmm` reads `130` as 1:30. Otherwise it takes two, so `Md` doesn't match `131`.
+- A format that reads as letters and fixed text to its end names no zone. So `%d{HH:mm, -04:00}` matches only a line that has `, -04:00` in it, and `%d{"HH:mm", Z}` keeps its quotes as fixed text.
+- `GMT+8`, `+0400`, `CET` and `Japan` aren't zones, though Java takes them. They're ignored as a second option or after a named format, and aren't split from a pattern.
 - A zone gives an offset only if it's UTC, GMT, UT or Z, or is written like `GMT+04:00` or `+04:00`. A single `X` or `x` has no colon. An hour from 1 to 12 with no AM or PM is left unknown.
 - A region is one of the zone database's areas, such as `Europe`, `US` or `Etc`, then a slash and a place, which isn't looked up. So `Etc/UTC` gives no offset. A zone after a comma comes before a second option, and a Unix time's offset is always 0.
 - In a time format, `S` and `n` are a fraction with that many digits, as in Log4j, and square brackets are fixed text.
 - A choice that's cut in the middle of a character above U+FFFF is looked for with a `?` for the half that's left, as Java writes it.
 - A layout is refused if it cuts two of a field's choices to the same text, or has two messages.
+- A standard name takes the type given for it as written, and then keeps that name. Otherwise it has its full name, and the type given for that or else the standard one. A key, as in `%X{pid}`, is never a standard name.
+- A `line` may be `?` only if it was given no type, not even `:int`. It's then absent, but counts as found, so a trace isn't searched for it.
+- A color group reads as its contents would. Inside `%red(…)`, a `)` ends the group even if it's in an optional part or a `%blue{…}`, which then overlaps it. Braces that are fixed text may cross its ends.
+- A refusal of a color group gives the offset of its `%`. If two overlap, that's the one in parentheses. What's never closed is refused as that, and not as an overlap.
+- Color codes are found once, in the line as written, so what comes together when one is left out is text.
 - A field's name or a pair's key may appear twice. Both are listed, and a lookup finds the first.
 - Free text may not touch even if its width is fixed, so `%-9.9name%message` is refused. So is `%msg%ex%n`.
 - A choice of `""` doesn't separate free text, unless its field is padded.
