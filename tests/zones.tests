@@ -34,6 +34,7 @@ test "a format that reads to its end has no zone" {
   expect offset_of(`{HH:mm:ss, Z}`, "09:30:00, +0100") == 60
   expect layout(`%time{,Z}`).parse_line(",+0100")?.time("time") == Time { offset: 60 }
   expect offset_of(`{HH:mm:ss, -04:00}`, "09:30:00, -04:00") is none
+  expect offset_of(`{"HH:mm", Z}`, `"09:30", +0100`) == 60
   expect layout(`%time{HH:mm:ss,SSS} %msg`).parse_line("09:30:00,250 up")?.time("time")
     == Time { hour: 9, minute: 30, second: 0, nanosecond: 250_000_000 }
 }
@@ -43,6 +44,17 @@ test "what isn't a zone is ignored as an option or after a name, and refused aft
   expect offset_of("\{HH}\{{other}}\{UTC}", "09") is none
   expect offset_of("\{ABSOLUTE, {other}}", "09:30:00,250") is none
   expect layout("%time\{HH:mm:ss, {other}} %msg") fails :bad_time_format(_)
+}
+
+test "some of what Java takes for a zone isn't one" {
+  other = each("GMT+8", "+0400", "CET", "Japan")
+  expect offset_of("\{HH}\{{other}}", "09") is none
+  expect offset_of("\{ABSOLUTE, {other}}", "09:30:00,250") is none
+}
+
+test "what isn't a zone stays in its pattern" {
+  expect offset_of(`{HH:mm, +0400}`, "09:30, +0400") is none
+  expect layout("%time\{HH:mm, {each("GMT+8", "CET", "Japan")}}") fails :bad_time_format(_)
 }
 
 test "a comma inside quotes doesn't begin a zone" {
