@@ -36,9 +36,9 @@ pub type Layout { steps: Steps, has_message: Bool, split_pairs: Bool }
   claim is_separated(@steps.list)
   claim @has_message == any step in @steps.list { reads_message(step) }
 
-// Compiles a layout such as "%time [%thread] %-5level %name - %message". Each field but the message
-// needs a type, and `types` may also name fields that this layout doesn't have. With
-// `split_pairs`, the key=value pairs that end a message are moved to the entry's `pairs`.
+// Compiles a layout such as "%time [%thread] %-5level %name - %message". A field needs a type
+// unless it has a standard name, and `types` may also name fields that this layout doesn't have.
+// With `split_pairs`, the key=value pairs that end a message are moved to the entry's `pairs`.
 pub fn compile(layout: Str, types: [(Str, FieldType)], split_pairs: Bool = false) -> Layout
     fails LayoutError {
   parsed = syntax.parse(layout, types)

@@ -6,6 +6,7 @@ import scan
 import ../times/formats
 import ./errors { LayoutError }
 import ./field_types { FieldType }
+import ./standard_names { standard_field }
 import ./steps { Field, Step, has_text_for_message, is_well_formed, reads_message, separators }
 import ./widths { Width }
 
@@ -124,7 +125,7 @@ fn Parser.parse_field(edit self, start: Size) {
   if word.is_empty() { fail LayoutError.missing_name(start) }
 
   options = @parse_options()
-  var name = word, option = options.get(0) else ""
+  var option = options.get(0) else "", key: Str? = none
   if not @types.has(word) {
     if word == "n" { return @add_literal('\n', start) }
 
@@ -133,11 +134,17 @@ fn Parser.parse_field(edit self, start: Size) {
 
     // %X{user:-nobody} is the field "user".
     if context_names.has(word) and not option.is_empty() {
-      (name, option) = (option.cut_text(":-").0, "")
+      (key, option) = (option.cut_text(":-").0, "")
     }
   }
 
-  var field = Field { name, type: @type_of(name), width }
+  var field = if key is some(name) {
+    Field { name, type: @type_of(name) else fail LayoutError.missing_type(name) }
+  } else {
+    @named_field(word, options)
+  }
+
+  field.width = width
   if width.max is not none { cut_choices(edit field) }
   if field.type is :time {
     field.time_format =
@@ -203,10 +210,22 @@ fn option_in(text: Str) -> Str? {
   none
 }
 
-fn Parser.type_of(self, name: Str) -> FieldType {
+fn Parser.named_field(self, word: Str, options: [Str]) -> Field {
+  if @type_of(word) is some(type) { return Field { name: word, type } }
+  standard = standard_field(word) else fail LayoutError.missing_type(word)
+  if @types.get(standard.name) is some(type) { return Field { name: standard.name, type } }
+
+  // An option can respell the levels, and then every entry would be buried.
+  if standard is :level and options.any(option => not option.is_empty()) {
+    fail LayoutError.missing_type(word)
+  }
+
+  Field { name: standard.name, type: standard.type() }
+}
+
+fn Parser.type_of(self, name: Str) -> FieldType? {
   if @types.get(name) is some(type) { return type }
-  if not message_names.has(name) { fail LayoutError.missing_type(name) }
-  :message
+  if message_names.has(name) { :message } else { none }
 }
 
 fn Parser.add_field(edit self, take field: Field, start: Size) {

@@ -14,6 +14,11 @@ pub const types: List<(Str, FieldType)> = [
 
 pub fn layout(text: Str) -> Layout { loglayout.compile(text, types) }
 
+// Compiles a layout as it stands in a logger's configuration.
+pub fn pasted(text: Str, given: [(Str, FieldType)] = []) -> Layout {
+  loglayout.compile(text, given, split_pairs: true)
+}
+
 // Writes an entry as in "level=INFO|pid=7|the message".
 pub fn summary(entry: Entry) -> Text {
   entry.fields.map(field => "{field.name}={field.value}|").join("") + entry.message
