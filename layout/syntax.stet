@@ -32,6 +32,8 @@ type Parser {
   input: scan.Scanner,
   types: Map<Text, FieldType>,
   steps: List<Step> = [],
+  // The steps of the fields, other than the message, that have no type under their name as written.
+  untyped_steps: List<Size> = [],
   open_braces: List<Brace> = [],
   // Whether more fixed text belongs in the last step. It doesn't once an optional part has closed.
   is_in_literal: Bool = false,
@@ -54,6 +56,7 @@ pub fn parse(layout: Str, types: [(Str, FieldType)]) -> Steps {
     fail LayoutError.unclosed_brace(brace.offset)
   }
 
+  parser.keep_keyed_message()
   for at in separators(parser.steps) {
     if edit parser.steps.get(at) is some(:field(field)) { field.is_separator = true }
   }
@@ -138,12 +141,7 @@ fn Parser.parse_field(edit self, start: Size) {
     }
   }
 
-  var field = if key is some(name) {
-    Field { name, type: @type_of(name) else fail LayoutError.missing_type(name) }
-  } else {
-    @named_field(word, options)
-  }
-
+  var field = if key is some(name) { @keyed_field(name) } else { @named_field(word, options) }
   field.width = width
   if width.max is not none { cut_choices(edit field) }
   if field.type is :time {
@@ -210,8 +208,16 @@ fn option_in(text: Str) -> Str? {
   none
 }
 
-fn Parser.named_field(self, word: Str, options: [Str]) -> Field {
-  if @type_of(word) is some(type) { return Field { name: word, type } }
+fn Parser.keyed_field(edit self, key: Str) -> Field {
+  if @types.get(key) is some(type) { return Field { name: key, type } }
+  @untyped_steps.push(@steps.size)
+  Field { name: key, type: :text }
+}
+
+fn Parser.named_field(edit self, word: Str, options: [Str]) -> Field {
+  if @types.get(word) is some(type) { return Field { name: word, type } }
+  if message_names.has(word) { return Field { name: word, type: :message } }
+  @untyped_steps.push(@steps.size)
   standard = standard_field(word) else fail LayoutError.missing_type(word)
   if @types.get(standard.name) is some(type) { return Field { name: standard.name, type } }
 
@@ -223,9 +229,14 @@ fn Parser.named_field(self, word: Str, options: [Str]) -> Field {
   Field { name: standard.name, type: standard.type() }
 }
 
-fn Parser.type_of(self, name: Str) -> FieldType? {
-  if @types.get(name) is some(type) { return type }
-  if message_names.has(name) { :message } else { none }
+// %X{msg} was the message before a field could go without a type, so it still is in any layout that
+// could be compiled then.
+fn Parser.keep_keyed_message(edit self) {
+  [at] = @untyped_steps else return
+  if @steps.any(step => step.is_message()) { return }
+  if edit @steps.get(at) is some(:field(field)) and message_names.has(field.name) {
+    field.type = :message
+  }
 }
 
 fn Parser.add_field(edit self, take field: Field, start: Size) {

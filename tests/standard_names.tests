@@ -92,3 +92,32 @@ test "a level with an option needs a type, unless the option is empty" {
 test "standard text is free text" {
   expect pasted("%t%m") fails :adjacent_free_text("thread", "m")
 }
+
+test "a key with no type is text, even if it's a standard name" {
+  entry = try pasted(`[%X{user}] [%X{pid}] %m`).parse_line("[] [7] up")
+  expect entry.text("user") == "" and entry.text("pid") == "7" and entry.message == "up"
+
+  keys = pasted(`[%mdc{p:-none}] [%MDC{level}] %m`)
+  expect summary(try keys.parse_line("[a] [b] up")) == "p=a|level=b|up"
+}
+
+test "a key takes only a type that's given for it" {
+  keys = pasted(`%X{pid} %X{processId}`, [("pid", :float)])
+  expect (try keys.parse_line("7 7")).fields.map(field => field.value) == [:float(7.0), :text("7")]
+}
+
+test "the whole logging context still needs a type" {
+  expect pasted(each("%X %m", `%X{} %m`)) fails :missing_type("X")
+}
+
+test "a key that was the message still is" {
+  layout = pasted("%p %X\{{each("m", "msg", "message")}}", [("p", :one_of(["INFO"]))])
+  expect summaries(layout.read("INFO up\nmore")) == ["1 p=INFO|up\nmore"]
+}
+
+test "in any other layout, that key is text too" {
+  expect summary(try pasted(`[%X{msg}] %m`).parse_line("[a] b")) == "msg=a|b"
+  expect summary(try pasted(`%m [%X{m}]`).parse_line("a [b]")) == "m=b|a"
+  expect summary(try pasted(`%X{m} %X{msg}`).parse_line("a b")) == "m=a|msg=b|"
+  expect summary(try pasted(`%p %X{msg}`).parse_line("INFO a")) == "level=INFO|msg=a|"
+}
