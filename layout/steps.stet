@@ -19,6 +19,8 @@ pub data Field {
   whole_choices: Map<Text, Text> = Map(),
   // Whether this is a custom field that can't be empty, since free text could then touch.
   is_separator: Bool = false,
+  // Whether this is an int for which the logger writes ? if it doesn't know the value.
+  may_be_unknown: Bool = false,
 }
 
 pub fn Step.is_message(self) -> Bool { self is :field(field) and field.type is :message }

@@ -226,7 +226,7 @@ fn Parser.named_field(edit self, word: Str, options: [Str]) -> Field {
     fail LayoutError.missing_type(word)
   }
 
-  Field { name: standard.name, type: standard.type() }
+  Field { name: standard.name, type: standard.type(), may_be_unknown: standard is :line }
 }
 
 // %X{msg} was the message before a field could go without a type, so it still is in any layout that

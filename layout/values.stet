@@ -25,7 +25,7 @@ const digits = ascii_set("0123456789")
 const longest_number = 1077
 
 // What a field holds. Text isn't copied out of a line until the whole line has matched.
-pub type Content = text | int(Int) | float(F64) | time(Time)
+pub type Content = text | int(Int) | float(F64) | time(Time) | unknown
 
 // Returns the longest value that `text` begins with, and its size. Free text has no size of its
 // own, so there's none for that.
@@ -44,6 +44,7 @@ pub fn read(field: Field, text: Str) -> (Content, Size)? {
 
   match field.type {
     :text | :word | :message => none
+    :int if field.may_be_unknown and text.starts_with("?") => (:unknown, 1)
     :int => {
       number = try number_in(text, integer_size)
       (:int(try number.to_int()), number.size)
@@ -94,13 +95,14 @@ pub fn may_begin_with_spaces(field: Field, count: Size) -> Bool {
   }
 }
 
-// `text` is the value as it was written.
-pub fn Content.value(self, field: Field, text: Str) -> Value {
+// `text` is the value as it was written. Returns none if the logger didn't know it.
+pub fn Content.value(self, field: Field, text: Str) -> Value? {
   match self {
     :text => :text(field.whole_choices.get(text) else text)
     :int(number) => :int(number)
     :float(number) => :float(number)
     :time(time) => :time(time)
+    :unknown => none
   }
 }
 
@@ -148,7 +150,8 @@ pub spec fn is_value(field: Field, written: Str, room: Str, content: Content) ->
       and written.size > 0
       and every byte in written.bytes { byte is not ' ' | '\t' }
     :message => false
-    :int => content is :int(number) and parsed_int(written) == number
+    :int => (content is :int(number) and parsed_int(written) == number)
+      or (content is :unknown and field.may_be_unknown and written == "?")
     :float =>
       content is :float(number) and written.to_float() is some(parsed) and identical(parsed, number)
     :one_of(choices) => content is :text and choices.has(written)

@@ -76,9 +76,13 @@ internal fn Cell.grown_to(self, end: Size) -> Cell {
   Cell { ..self, end, value_start: @start, value_end: end }
 }
 
-internal fn value(field: Field, line: Str, cell: Cell) -> Value {
+internal fn value(field: Field, line: Str, cell: Cell) -> Value? {
   proved require cell.is_in(line)
-  claim cell.holds(field, line, result)
+  claim if result is some(found) {
+    cell.holds(field, line, found)
+  } else {
+    cell.content is :unknown
+  }
 
   cell.content.value(field, line[cell.value_start..cell.value_end])
 }
@@ -220,6 +224,7 @@ pub spec fn Cell.holds(self, field: Field, line: [u8], value: Value) -> Bool {
     :int(number) => value == :int(number)
     :float(number) => identical(value, :float(number))
     :time(time) => value == :time(time)
+    :unknown => false
   }
 }
 

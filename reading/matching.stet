@@ -342,7 +342,8 @@ fn Search.fields(self) -> List<NamedValue> {
 
     :field(step, cell) = choice else continue
     field = field_at(@steps, step)
-    fields.push(NamedValue { name: field.name, value: cells.value(field, @line, cell) })
+    value = cells.value(field, @line, cell) else continue
+    fields.push(NamedValue { name: field.name, value })
   }
 
   fields

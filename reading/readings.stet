@@ -51,16 +51,18 @@ pub spec fn covers(
   }
 }
 
+// Whether there's a field for each cell, other than those whose value the logger didn't know.
 pub spec fn are_values(
   steps: [Step],
   line: [u8],
   taken: [(Size, Cell)],
   fields: [NamedValue],
 ) -> Bool {
-  fields.size == taken.size and every at in 0..taken.size {
-    steps.get(taken[at].0) is some(:field(field))
+  known = taken.filter(((_, cell)) => cell.content is not :unknown)
+  fields.size == known.size and every at in 0..known.size {
+    steps.get(known[at].0) is some(:field(field))
       and fields[at].name == field.name
-      and taken[at].1.holds(field, line, fields[at].value)
+      and known[at].1.holds(field, line, fields[at].value)
   }
 }
 

@@ -22,12 +22,17 @@ pub fn model(pieces: [Piece], line: Str, has_message: Bool) -> Reading? {
     some(:field(kind, width)) => {
       for (size, value) in cuts(kind, width, line) {
         rest = model(pieces[1..], line[size..], has_message) else continue
-        return Reading { ..rest, fields: [NamedValue { name: kind.name, value }] + rest.fields }
+        return Reading { ..rest, fields: as_fields(kind, value) + rest.fields }
       }
 
       none
     }
   }
+}
+
+// A line number of ? is absent.
+pub fn as_fields(kind: Kind, value: Value) -> List<NamedValue> {
+  if kind is :line and value == :text("?") { [] } else { [NamedValue { name: kind.name, value }] }
 }
 
 // Returns the size and value of each cell that the line could begin with, the best first.
@@ -57,6 +62,7 @@ fn value_of(kind: Kind, text: Str) -> Value? {
     :word => if text.is_empty() or text.has(' ') or text.has('\t') { none } else { :text(text) }
     :level => if levels.has(text) { :text(text) } else { none }
     :int => :int(try text.to_int())
+    :line => if text == "?" { :text(text) } else { :int(try text.to_int()) }
     :float => if looks_like_float(text) { :float(try text.to_float()) } else { none }
     :time => :time(try iso_time(text))
     :hour => match text {
@@ -80,6 +86,7 @@ fn is_cut_short(kind: Kind, text: Str, room: Str) -> Bool {
     :text | :word | :message | :level => false
     :tag => rest.starts_with("a") or rest.starts_with("e")
     :int => ones > 0
+    :line => ones > 0 and text != "?"
     :float => ones > 0 or longest_float(room).to_float() is none
     :hour => ones > 0 and text.trim().size == 1
     :time => (ones > 0 and text.trim_end_chars("1").ends_with("."))

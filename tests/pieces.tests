@@ -2,8 +2,9 @@
 import loglayout { FieldType }
 import random { Rng }
 
-// An hour is a time in the format ppH, and a tag is a type of the caller's own.
-pub type Kind = text | word | level | int | float | time | hour | tag | message
+// A line has its standard type, an hour is a time in the format ppH, and a tag is a type of the
+// caller's own.
+pub type Kind = text | word | level | int | line | float | time | hour | tag | message
 
 pub table Width | syntax: Str | min: Int | max: Int | is_left_aligned: Bool {
   unpadded      | ""          | 0        | 1000     | false
@@ -19,7 +20,7 @@ pub table Width | syntax: Str | min: Int | max: Int | is_left_aligned: Bool {
 pub type Piece = literal(Text) | field(Kind, Width) | optional(List<Piece>)
 
 // With so few characters, values and fixed text often look like each other.
-const letters: List<Text> = ["a", "e", " ", " ", ":", "é", "😀", "1", "-", "."]
+const letters: List<Text> = ["a", "e", " ", " ", ":", "é", "😀", "1", "-", ".", "?"]
 
 pub const levels: List<Text> = ["a", "ae", "aeé", "a😀", "a1", "a11", " e", " ae"]
 
@@ -114,6 +115,7 @@ fn some_value(edit rng: Rng, kind: Kind) -> Text {
     :word => "{noise(edit rng)}e".replace(" ", "")
     :level => pick(edit rng, levels)
     :int => pick(edit rng, ["1", "11", "-1", "+111", "1111111111111111111"])
+    :line => pick(edit rng, ["1", "11", "?", "?"])
     :float => pick(edit rng, ["1", "-1.1", ".11", "1e1", "1.1E-11", "1e111"])
     :time => pick(edit rng, ["", "", "1111-11-11 "])
       + "11:11:11"

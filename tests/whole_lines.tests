@@ -3,7 +3,7 @@
 import loglayout { Entry, NamedValue }
 import random { Rng }
 import ./helpers { summary }
-import ./model { cuts, has_adjacent_free_text }
+import ./model { as_fields, cuts, has_adjacent_free_text }
 import ./pieces { Piece, Width, pick, some_pieces, syntax, types, written }
 
 // Returns each list of values, with the message among them, that would be written as this line.
@@ -14,7 +14,7 @@ fn readings(pieces: [Piece], line: Str) -> List<List<NamedValue>> {
     some(:optional(inner)) => readings(inner + pieces[1..], line) + readings(pieces[1..], line)
     some(:field(kind, width)) => cuts(kind, width, line).flat_map(
       ((size, value)) => readings(pieces[1..], line[size..])
-        .map(rest => [NamedValue { name: kind.name, value }] + rest)
+        .map(rest => as_fields(kind, value) + rest)
     )
   }
 }
