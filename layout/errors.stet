@@ -4,6 +4,9 @@ pub type LayoutError =
   | unclosed_brace(offset: Size)
   | bad_width(offset: Size)
   | line_break_inside(offset: Size)
+  | unclosed_group(offset: Size)
+  | overlapping_group(offset: Size)
+  | group_with_width(offset: Size)
   | bad_time_format(format: Text)
   | missing_type(name: Text)
   | typed_twice(name: Text)
@@ -18,6 +21,10 @@ pub LayoutError is Shown {
       :unclosed_brace(offset) => "the brace at offset {offset} is never closed"
       :bad_width(offset) => "the field at offset {offset} has a width that no value can have"
       :line_break_inside(offset) => "the layout goes on after a line break, at offset {offset}"
+      :unclosed_group(offset) => "the color group at offset {offset} is never closed"
+      :overlapping_group(offset) =>
+        "the color group at offset {offset} partly overlaps another group or an optional part"
+      :group_with_width(offset) => "the color group at offset {offset} has a width"
       :bad_time_format(format) => "{format} isn't a time format that can be read"
       :missing_type(name) => "no type was given for the field {name}"
       :typed_twice(name) => "more than one type was given for the field {name}"

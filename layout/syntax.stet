@@ -18,6 +18,13 @@ const message_names = ["message", "msg", "m"]
 const context_names = ["X", "mdc", "MDC"]
 const stack_trace_names = ["ex", "exception", "throwable", "xEx", "xException", "xThrowable", "wEx"]
 
+const color_names = [
+  "highlight", "clr", "style",
+  "black", "red", "green", "yellow", "blue", "magenta", "cyan", "white", "gray",
+  "boldBlack", "boldRed", "boldGreen", "boldYellow", "boldBlue", "boldMagenta", "boldCyan",
+  "boldWhite", "boldGray",
+]
+
 // A layout's steps. What the readers need of them is a claim here, and not a `proved require` on a
 // `pub` function, which every program that imports this package would have to prove again.
 pub type Steps {
@@ -35,27 +42,30 @@ type Parser {
   // The steps of the fields, other than the message, that have no type under their name as written.
   untyped_steps: List<Size> = [],
   open_braces: List<Brace> = [],
+  // The offsets of the open color groups that a parenthesis will close.
+  open_parentheses: List<Size> = [],
+  // The offset of the first such group that closed out of turn, or outlasted what it began in.
+  overlap: Size? = none,
   // Whether more fixed text belongs in the last step. It doesn't once an optional part has closed.
   is_in_literal: Bool = false,
   has_line_ended: Bool = false,
 }
   claim is_well_formed(@steps)
   claim every brace in @open_braces {
-    if brace.optional_step is some(step) { step < @steps.size }
+    if brace.opens is :optional(step) { step < @steps.size }
   }
 
-// A brace opens the optional part at a step, or else is fixed text.
-type Brace { offset: Size, optional_step: Size? }
+type Brace { offset: Size, opens: Opening }
+
+// A brace opens the optional part at a step, or the color group at an offset, or is fixed text.
+type Opening = optional(step: Size) | group(start: Size) | nothing
 
 pub fn parse(layout: Str, types: [(Str, FieldType)]) -> Steps {
   claim terminates
 
   var parser = Parser { input: scan.new(layout), types: types_by_name(types) }
   while not parser.input.is_at_end() { parser.parse_piece() }
-  if parser.open_braces.first_where(brace => brace.optional_step is not none) is some(brace) {
-    fail LayoutError.unclosed_brace(brace.offset)
-  }
-
+  parser.check_nesting()
   parser.keep_keyed_message()
   for at in separators(parser.steps) {
     if edit parser.steps.get(at) is some(:field(field)) { field.is_separator = true }
@@ -81,7 +91,7 @@ fn Parser.parse_piece(edit self) {
   if @input.eat("%%") {
     @add_literal('%', start)
   } else if @input.eat(`%?{`) or @input.eat(`%notEmpty{`) {
-    brace = Brace { offset: @input.offset() - 1, optional_step: @steps.size }
+    brace = Brace { offset: @input.offset() - 1, opens: :optional(@steps.size) }
     @add_step(:optional(0), start)
     @open_braces.push(brace)
   } else if @input.eat("%") {
@@ -89,19 +99,57 @@ fn Parser.parse_piece(edit self) {
   } else if @input.eat(`\`) {
     @add_literal(@parse_escape(), start)
   } else if @input.eat(`{`) {
-    @open_braces.push(Brace { offset: start, optional_step: none })
+    @open_braces.push(Brace { offset: start, opens: :nothing })
     @add_literal('{', start)
   } else if @input.eat("}") {
     @close_brace(start)
+  } else if @input.eat(")") {
+    @close_parenthesis(start)
   } else if @input.next() is some(character) {
     @add_literal(character, start)
   }
 }
 
 fn Parser.close_brace(edit self, start: Size) {
-  step = @open_braces.pop()?.optional_step else return @add_literal('}', start)
-  @steps[step] = :optional(@steps.size - step - 1)
-  @is_in_literal = false
+  claim @input.remaining() <= old @input.remaining()
+
+  brace = @open_braces.pop() else return @add_literal('}', start)
+  match brace.opens {
+    :nothing => return @add_literal('}', start)
+    :group(_) => _ = @parse_options()
+    :optional(step) => {
+      @steps[step] = :optional(@steps.size - step - 1)
+      @is_in_literal = false
+    }
+  }
+
+  if @open_parentheses.last() is some(group) and group > brace.offset {
+    @overlap = @overlap else group
+  }
+}
+
+fn Parser.close_parenthesis(edit self, start: Size) {
+  claim @input.remaining() <= old @input.remaining()
+
+  group = @open_parentheses.pop() else return @add_literal(')', start)
+  _ = @parse_options()
+  if @open_braces.any(brace => brace.offset > group and brace.opens is not :nothing) {
+    @overlap = @overlap else group
+  }
+}
+
+// An overlap is only reported here, since one of its sides may turn out never to be closed.
+fn Parser.check_nesting(self) {
+  for brace in @open_braces {
+    match brace.opens {
+      :optional(_) => fail LayoutError.unclosed_brace(brace.offset)
+      :group(start) => fail LayoutError.unclosed_group(start)
+      :nothing => {}
+    }
+  }
+
+  if @open_parentheses.first() is some(group) { fail LayoutError.unclosed_group(group) }
+  if @overlap is some(group) { fail LayoutError.overlapping_group(group) }
 }
 
 // A backslash that doesn't begin one of these escapes stands for itself.
@@ -124,8 +172,13 @@ fn Parser.parse_field(edit self, start: Size) {
   claim @input.remaining() <= old @input.remaining()
 
   width = @parse_width() else fail LayoutError.bad_width(start)
+  has_width = @input.offset() > start + 1
   word = @input.eat_while(name_characters)
   if word.is_empty() { fail LayoutError.missing_name(start) }
+  if color_names.has(word) and not @types.has(word) and @input.peek() is some('(' | '{') {
+    if has_width { fail LayoutError.group_with_width(start) }
+    return @open_group(start)
+  }
 
   options = @parse_options()
   var option = options.get(0) else "", key: Str? = none
@@ -150,6 +203,16 @@ fn Parser.parse_field(edit self, start: Size) {
   }
 
   @add_field(field, start)
+}
+
+// A color group reads as its contents alone would, so it needs no step.
+fn Parser.open_group(edit self, start: Size) {
+  offset = @input.offset()
+  if @input.next() == '(' {
+    @open_parentheses.push(start)
+  } else {
+    @open_braces.push(Brace { offset, opens: :group(start) })
+  }
 }
 
 // Parses a width such as 5, -5, .30 or -15.-15, which may be left out.
@@ -180,7 +243,8 @@ fn cut_choices(edit field: Field) {
   field.type = :one_of(field.whole_choices.keys())
 }
 
-// Parses any groups in braces after a field's name, and returns what each one holds.
+// Parses any options in braces after a field's name or a color group, and returns what each one
+// holds.
 fn Parser.parse_options(edit self) -> List<Str> {
   claim @input.remaining() <= old @input.remaining()
 

@@ -84,3 +84,50 @@ test "a field's options add nothing to the layout, whatever is in them" (
   options = written(groups.map(group => Option.braces(group)))
   expect parsed("%?\{[%user{options}]}%pid") == parsed(`%?{[%user]}%pid`)
 }
+
+test "a color group adds no step, and its options are left out" {
+  name = each(color_names)
+  group = each("%{name}(b%pid )", "%{name}\{b%pid }")
+  expect parsed("a{group}{each("", `{faint}`, `{a)b}{{}}`)}c") == parsed("ab%pid c")
+}
+
+test "a group in parentheses ends at the first one that's its own" {
+  expect parsed(`%red((a)b)`) == [:literal("(ab)")]
+  expect parsed(`%red(a\)b)`) == [:literal("a)b")]
+  expect parsed(`%red(%user{)}b)`) == parsed(`%user{}b`)
+  expect parsed(`%red(a%blue(b){)}c)d`) == [:literal("abcd")]
+}
+
+test "a group in braces may hold parentheses and other braces" {
+  expect parsed(`%red{(a){b}\}}c`) == [:literal(`(a){b}}c`)]
+}
+
+test "braces that are fixed text may cross a group's ends" {
+  expect parsed(each(`{%red(a})`, `%red({a)}`)) == [:literal(`{a}`)]
+}
+
+test "a group may hold the end of the layout" {
+  expect parsed(each(`%red(%m%n)`, `%red{%m%n%ex}{x}`, `%m%red(%n)%blue{%ex}`)) == parsed("%m")
+  expect parsed("%m%n%red(a)") fails :line_break_inside(9)
+}
+
+test "a group that's never closed is refused" {
+  expect parsed(
+    each(`a%red(b`, `a%red{b`, `a%red(b\)`, `a%red(%blue(b)`, `a%red{b)`)
+  ) fails :unclosed_group(1)
+  expect parsed(`%?{%red(a}`) fails :unclosed_group(3)
+  expect parsed(`%red(%?{a)`) fails :unclosed_brace(7)
+  expect parsed(`%red(a){b`) fails :unclosed_brace(7)
+}
+
+test "a group that partly overlaps something is refused" {
+  expect parsed(
+    each(`%red(%?{a)}`, `%red(%blue{a)}`, `%red(%?{(a)})`, `%red(%?{{a)}}`)
+  ) fails :overlapping_group(0)
+  expect parsed(`%?{%red(a})`) fails :overlapping_group(3)
+  expect parsed(`%blue{%red(a})`) fails :overlapping_group(6)
+}
+
+test "a group with a width is refused" {
+  expect parsed("a%{each("8", "-8", ".8", "0")}red{each("(b)", `{b}`)}") fails :group_with_width(1)
+}
