@@ -10,6 +10,7 @@ import ./layout/field_types
 import ./layout/steps { always_has_field, check_separated, is_separated, reads_message }
 import ./layout/syntax { Steps }
 import ./layout/values
+import ./reading/color_codes { uncolored, without_codes }
 import ./reading/entries
 import ./reading/matching { out_of_room }
 import ./reading/messages { Fit, is_message_of }
@@ -77,7 +78,7 @@ pub fn Layout.read(self, log: Str) -> List<Item> {
 
 // Reads one line, without its line ending, as a whole entry.
 pub fn Layout.parse_line(self, line: Str) -> Entry? {
-  claim (result is not none) == @leading_fields_parse(unmarked(line))
+  claim (result is not none) == @leading_fields_parse(unmarked(line), 1)
   claim if result is some(entry) {
     entry.line_number == 1 and entry.lines == [unmarked(line)] and @accounts_for(entry)
   }
@@ -100,7 +101,16 @@ fn without_marks(line: Str) -> Str {
   rest
 }
 
-// An entry whose message may still grow.
+// Returns the line as it would be in a log without color.
+fn plain_line(line: Str, number: Int) -> Text {
+  claim result == if number == 1 { unmarked(uncolored(line)) } else { uncolored(line) }
+
+  plain = without_codes(line)
+  if number == 1 { without_marks(plain) } else { plain }
+}
+
+// An entry whose message may still grow. Its place is in the first line as that's read, which is
+// without its codes if the layout has color.
 type OpenEntry {
   line_number: Int,
   lines: List<Text>,
@@ -109,14 +119,34 @@ type OpenEntry {
 }
 
 fn Layout.begin_entry(self, line: Str, line_number: Int) -> OpenEntry? {
-  (leading_fields, message_place) = try matching.match_start(@steps, line)
+  (leading_fields, message_place) = try @match_start(line, line_number)
   OpenEntry { line_number, lines: [line], leading_fields, message_place }
 }
 
+fn Layout.match_start(self, line: Str, number: Int) -> (List<NamedValue>, matching.Place)? {
+  if @steps.has_color {
+    return matching.match_start(@steps, plain_line(line, number))
+  }
+
+  matching.match_start(@steps, line)
+}
+
 fn Layout.finish_entry(self, take open: OpenEntry) -> Entry {
-  proved require @has_begun(open)
+  proved require @has_begun_as_written(open)
   claim result.lines == old open.lines and result.line_number == old open.line_number
   claim @accounts_for(result)
+
+  if not @steps.has_color { return @read_plain(open) }
+  plain = List.filled_by(open.lines.size, at => plain_line(open.lines[at], open.line_number + at))
+  written = replace(edit open.lines, plain)
+  Entry { ..@read_plain(open), lines: written }
+}
+
+// Reads an entry whose lines have no codes left to ignore.
+fn Layout.read_plain(self, take open: OpenEntry) -> Entry {
+  proved require @has_begun(open)
+  claim result.lines == old open.lines and result.line_number == old open.line_number
+  claim @accounts_for_plain(result)
 
   if traces.start(open.lines) is some(start) and @read_around_trace(open, start) is some(entry) {
     return entry
@@ -190,10 +220,10 @@ fn Layout.divide(self, take open: OpenEntry) -> (Entry, Fit) {
 pub type Reader { layout: Layout, lines_read: Int = 0, open_entry: OpenEntry? = none }
   claim if @open_entry is some(entry) {
     @layout.has_message
-      and @layout.is_one_entry(entry.lines)
+      and @layout.is_one_entry(entry.lines, entry.line_number)
       and entry.line_number + entry.lines.size == @lines_read + 1
   }
-  claim if @open_entry is some(entry) { @layout.has_begun(entry) }
+  claim if @open_entry is some(entry) { @layout.has_begun_as_written(entry) }
 
 pub fn Reader.new(take layout: Layout) -> Reader {
   claim identical(result.layout, old layout) and result.lines_read == 0
@@ -219,7 +249,7 @@ pub fn Reader.push(edit self, line: Str) -> Item? {
 
   // An entry isn't returned while a line could still join it, or held back if none could.
   claim (result is none)
-    == if @layout.leading_fields_parse(taken) {
+    == if @layout.leading_fields_parse(taken, @lines_read) {
       @layout.has_message and held.size == 0
     } else {
       held.size > 0
@@ -294,16 +324,30 @@ spec fn is_numbered(items: [Item]) -> Bool {
 
 spec fn Layout.is_grouped(self, item: Item) -> Bool {
   match item {
-    :entry(entry) => @is_one_entry(entry.lines)
+    :entry(entry) => @is_one_entry(entry.lines, entry.line_number)
       and (@has_message or entry.lines.size == 1)
       and @accounts_for(entry)
-    :unmatched(line) => not @leading_fields_parse(line.text)
+    :unmatched(line) => not @leading_fields_parse(line.text, line.number)
+  }
+}
+
+// What's read of the line that has this number.
+spec fn Layout.as_read(self, line: [u8], number: Int) -> [u8] {
+  if not @steps.has_color { return line }
+  if number == 1 { unmarked(uncolored(line)) } else { uncolored(line) }
+}
+
+spec fn Layout.accounts_for(self, entry: Entry) -> Bool {
+  any plain: List<Text> {
+    plain.size == entry.lines.size
+      and (every at, line in entry.lines { plain[at] == @as_read(line, entry.line_number + at) })
+      and @accounts_for_plain(Entry { ..entry, lines: plain })
   }
 }
 
 // Whether the entry's fields, message and pairs are what its lines say, with no text left over. A
 // trace is all in the message, unless the layout requires a field after that.
-spec fn Layout.accounts_for(self, entry: Entry) -> Bool {
+spec fn Layout.accounts_for_plain(self, entry: Entry) -> Bool {
   (any start: Size {
     traces.is_start(entry.lines, start) and @keeps_trace(entry, start)
   }) or (@is_divided(entry) and (traces.has_none(entry.lines) or @requires_trailing_field()))
@@ -353,24 +397,33 @@ spec fn Layout.is_divided_at(self, entry: Entry, count: Size, place: matching.Pl
     }
 }
 
-spec fn Layout.is_one_entry(self, lines: [Text]) -> Bool {
-  lines.size > 0 and every at, line in lines { @leading_fields_parse(line) == (at == 0) }
+spec fn Layout.is_one_entry(self, lines: [Text], first_number: Int) -> Bool {
+  lines.size > 0
+    and every at, line in lines { @leading_fields_parse(line, first_number + at) == (at == 0) }
 }
 
 // This is whatever the matcher accepts, so `accepts_just_readings` says what that is.
-spec fn Layout.leading_fields_parse(self, line: Str) -> Bool {
-  matching.match_start(@steps, line) is not none
+spec fn Layout.leading_fields_parse(self, line: Str, number: Int) -> Bool {
+  @match_start(line, number) is not none
 }
 
 // A line begins an entry if there's any way to read it by the layout, and only if there is.
-pub proof fn accepts_just_readings(layout: Layout, line: Str) {
-  claim if matching.match_start(layout.steps, line) returns found {
+pub proof fn accepts_just_readings(layout: Layout, written: Str, number: Int, line: Str) {
+  claim if line == layout.as_read(written, number)
+      and layout.match_start(written, number) returns found {
     if found is some((fields, place)) {
       is_stop(layout.steps.list, line, place)
         and is_reading(layout.steps.list, line, 0, fields, place)
     } else {
       not can_be_read(layout.steps.list, line, 0, 0)
     }
+  }
+}
+
+spec fn Layout.has_begun_as_written(self, entry: OpenEntry) -> Bool {
+  entry.lines.size > 0 and any first: Text {
+    first == @as_read(entry.lines[0], entry.line_number)
+      and @has_begun(OpenEntry { ..entry, lines: [first] })
   }
 }
 

@@ -31,6 +31,8 @@ pub type Steps {
   pub readonly list: List<Step>,
   // The same steps with text in place of the message, so that they have to take a whole line.
   pub readonly whole_line: List<Step>,
+  // Whether the layout has a color group anywhere in it.
+  pub readonly has_color: Bool,
 }
   claim is_well_formed(@list) and is_well_formed(@whole_line)
   claim has_text_for_message(@list, @whole_line)
@@ -49,6 +51,7 @@ type Parser {
   // Whether more fixed text belongs in the last step. It doesn't once an optional part has closed.
   is_in_literal: Bool = false,
   has_line_ended: Bool = false,
+  has_color: Bool = false,
 }
   claim is_well_formed(@steps)
   claim every brace in @open_braces {
@@ -71,7 +74,11 @@ pub fn parse(layout: Str, types: [(Str, FieldType)]) -> Steps {
     if edit parser.steps.get(at) is some(:field(field)) { field.is_separator = true }
   }
 
-  Steps { whole_line: parser.steps.map(step => step.with_message_as_text()), list: parser.steps }
+  Steps {
+    whole_line: parser.steps.map(step => step.with_message_as_text()),
+    list: parser.steps,
+    has_color: parser.has_color,
+  }
 }
 
 fn types_by_name(types: [(Str, FieldType)]) -> Map<Text, FieldType> {
@@ -207,6 +214,7 @@ fn Parser.parse_field(edit self, start: Size) {
 
 // A color group reads as its contents alone would, so it needs no step.
 fn Parser.open_group(edit self, start: Size) {
+  @has_color = true
   offset = @input.offset()
   if @input.next() == '(' {
     @open_parentheses.push(start)
