@@ -1,6 +1,6 @@
 // Reads logs that are made to be slow. Each takes a second or so if the time grows in proportion to
 // its length, and many minutes if it grows with the square.
-import loglayout { FieldType }
+import loglayout { FieldType, Item }
 import tasks
 
 const size = 2_000_000
@@ -36,6 +36,13 @@ const cases = [
   (">%msg", "", "\u{feff}"),
   (`%user:%?{%20000.20000user;}%.10000user!`, "", ":;"),
   ("%user %-20000.20000thread!", "", " "),
+  ("%user%L! %msg", "", "?"),
+  ("%user %500000L!", "", " "),
+  (">%red(%msg)", ">", "\u{1b}"),
+  (">%red(%msg)", ">", "\u{1b}[m"),
+  (">%red(%msg)", ">", "\u{1b}[" + "1;".repeat(50_000)),
+  (">%red(%msg) [%user]", ">", "\n\u{1b}[m\tat [a"),
+  (">%red(%msg)", "", "\u{1b}[m\u{feff}"),
 ]
 
 // Each kind of field is tried at each place where it can have many starts, with these widths and on
@@ -61,6 +68,7 @@ const scattering_parts = [
 ]
 
 fn main() {
+  read_color_codes()
   read_as_one_item("%user:%.10000thread!", "", "é:", limit: 5s)
   read_as_one_item("%user:%.10000thread!", "", "😀:", limit: 5s)
   for (layout, start, piece) in cases { read_as_one_item(layout, start, piece) }
@@ -87,8 +95,39 @@ fn main() {
   }
 }
 
+fn read_color_codes() {
+  if not (read_colored("INFO " + "\u{1b}[0ma".repeat(400_000)) is [:entry(entry)]
+      and entry.message == "a".repeat(400_000)) {
+    panic("the codes weren't left out of the message")
+  }
+
+  broken = ["\u{1b}[" + ";".repeat(size), "\u{1b}[".repeat(size / 2)]
+  for log in broken {
+    if not (read_colored(log) is [:unmatched(line)] and line.text == log) {
+      panic("a line of broken codes wasn't returned as it was")
+    }
+  }
+
+  // Leaving out each code makes another, which has to stay.
+  nested = "INFO " + "\u{1b}[".repeat(size / 3) + "m".repeat(size / 3)
+  if not (read_colored(nested) is [:entry(kept)] and kept.message.size == nested.size - 8) {
+    panic("more than the innermost code was left out")
+  }
+}
+
+fn read_colored(log: Str) -> List<Item> {
+  Console.print("%red(%p) %m on {shown(log)}")
+  tasks.isolated(limits: tasks.Limits { cpu: :total(5s) }, () => {
+    loglayout.compile("%red(%p) %m", [], split_pairs: true).read(log)
+  })
+}
+
+fn shown(text: Str) -> Text {
+  text.first_chars(20).replace("\n", `\n`).replace("\u{1b}", "␛")
+}
+
 fn read_as_one_item(layout: Str, start: Str, piece: Str, limit: Duration = 15s) {
-  Console.print("{layout} on {piece.first_chars(20).replace("\n", `\n`)}")
+  Console.print("{layout} on {shown(piece)}")
   log = start + piece.repeat(size / piece.size)
   count = tasks.isolated(limits: tasks.Limits { cpu: :total(limit) }, () => {
     loglayout.compile(layout, types + [("id", :custom(one_byte))], split_pairs: true).read(log).size
