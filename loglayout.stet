@@ -78,7 +78,7 @@ pub fn Layout.read(self, log: Str) -> List<Item> {
 
 // Reads one line, without its line ending, as a whole entry.
 pub fn Layout.parse_line(self, line: Str) -> Entry? {
-  claim (result is not none) == @leading_fields_parse(unmarked(line), 1)
+  claim (result is not none) == @leading_fields_parse(unmarked(line), true)
   claim if result is some(entry) {
     entry.line_number == 1 and entry.lines == [unmarked(line)] and @accounts_for(entry)
   }
@@ -102,11 +102,11 @@ fn without_marks(line: Str) -> Str {
 }
 
 // Returns the line as it would be in a log without color.
-fn plain_line(line: Str, number: Int) -> Text {
-  claim result == if number == 1 { unmarked(uncolored(line)) } else { uncolored(line) }
+fn plain_line(line: Str, is_first: Bool) -> Text {
+  claim result == if is_first { unmarked(uncolored(line)) } else { uncolored(line) }
 
   plain = without_codes(line)
-  if number == 1 { without_marks(plain) } else { plain }
+  if is_first { without_marks(plain) } else { plain }
 }
 
 // An entry whose message may still grow. Its place is in the first line as that's read, which is
@@ -119,13 +119,13 @@ type OpenEntry {
 }
 
 fn Layout.begin_entry(self, line: Str, line_number: Int) -> OpenEntry? {
-  (leading_fields, message_place) = try @match_start(line, line_number)
+  (leading_fields, message_place) = try @match_start(line, line_number == 1)
   OpenEntry { line_number, lines: [line], leading_fields, message_place }
 }
 
-fn Layout.match_start(self, line: Str, number: Int) -> (List<NamedValue>, matching.Place)? {
+fn Layout.match_start(self, line: Str, is_first: Bool) -> (List<NamedValue>, matching.Place)? {
   if @steps.has_color {
-    return matching.match_start(@steps, plain_line(line, number))
+    return matching.match_start(@steps, plain_line(line, is_first))
   }
 
   matching.match_start(@steps, line)
@@ -137,7 +137,10 @@ fn Layout.finish_entry(self, take open: OpenEntry) -> Entry {
   claim @accounts_for(result)
 
   if not @steps.has_color { return @read_plain(open) }
-  plain = List.filled_by(open.lines.size, at => plain_line(open.lines[at], open.line_number + at))
+  plain = List.filled_by(
+    open.lines.size,
+    at => plain_line(open.lines[at], open.line_number == 1 and at == 0),
+  )
   written = replace(edit open.lines, plain)
   Entry { ..@read_plain(open), lines: written }
 }
@@ -218,9 +221,11 @@ fn Layout.divide(self, take open: OpenEntry) -> (Entry, Fit) {
 
 // Reads a log a line at a time, and holds only the entry that may still grow.
 pub type Reader { layout: Layout, lines_read: Int = 0, open_entry: OpenEntry? = none }
+  claim @lines_read >= 0
   claim if @open_entry is some(entry) {
     @layout.has_message
       and @layout.is_one_entry(entry.lines, entry.line_number)
+      and entry.line_number >= 1
       and entry.line_number + entry.lines.size == @lines_read + 1
   }
   claim if @open_entry is some(entry) { @layout.has_begun_as_written(entry) }
@@ -249,7 +254,7 @@ pub fn Reader.push(edit self, line: Str) -> Item? {
 
   // An entry isn't returned while a line could still join it, or held back if none could.
   claim (result is none)
-    == if @layout.leading_fields_parse(taken, @lines_read) {
+    == if @layout.leading_fields_parse(taken, @lines_read == 1) {
       @layout.has_message and held.size == 0
     } else {
       held.size > 0
@@ -327,20 +332,22 @@ spec fn Layout.is_grouped(self, item: Item) -> Bool {
     :entry(entry) => @is_one_entry(entry.lines, entry.line_number)
       and (@has_message or entry.lines.size == 1)
       and @accounts_for(entry)
-    :unmatched(line) => not @leading_fields_parse(line.text, line.number)
+    :unmatched(line) => not @leading_fields_parse(line.text, line.number == 1)
   }
 }
 
-// What's read of the line that has this number.
-spec fn Layout.as_read(self, line: [u8], number: Int) -> [u8] {
+// What's read of a line, which may be the log's first.
+spec fn Layout.as_read(self, line: [u8], is_first: Bool) -> [u8] {
   if not @steps.has_color { return line }
-  if number == 1 { unmarked(uncolored(line)) } else { uncolored(line) }
+  if is_first { unmarked(uncolored(line)) } else { uncolored(line) }
 }
 
 spec fn Layout.accounts_for(self, entry: Entry) -> Bool {
   any plain: List<Text> {
     plain.size == entry.lines.size
-      and (every at, line in entry.lines { plain[at] == @as_read(line, entry.line_number + at) })
+      and (every at, line in entry.lines {
+        plain[at] == @as_read(line, entry.line_number == 1 and at == 0)
+      })
       and @accounts_for_plain(Entry { ..entry, lines: plain })
   }
 }
@@ -398,19 +405,20 @@ spec fn Layout.is_divided_at(self, entry: Entry, count: Size, place: matching.Pl
 }
 
 spec fn Layout.is_one_entry(self, lines: [Text], first_number: Int) -> Bool {
-  lines.size > 0
-    and every at, line in lines { @leading_fields_parse(line, first_number + at) == (at == 0) }
+  lines.size > 0 and every at, line in lines {
+    @leading_fields_parse(line, first_number == 1 and at == 0) == (at == 0)
+  }
 }
 
 // This is whatever the matcher accepts, so `accepts_just_readings` says what that is.
-spec fn Layout.leading_fields_parse(self, line: Str, number: Int) -> Bool {
-  @match_start(line, number) is not none
+spec fn Layout.leading_fields_parse(self, line: Str, is_first: Bool) -> Bool {
+  @match_start(line, is_first) is not none
 }
 
 // A line begins an entry if there's any way to read it by the layout, and only if there is.
-pub proof fn accepts_just_readings(layout: Layout, written: Str, number: Int, line: Str) {
-  claim if line == layout.as_read(written, number)
-      and layout.match_start(written, number) returns found {
+pub proof fn accepts_just_readings(layout: Layout, written: Str, is_first: Bool, line: Str) {
+  claim if line == layout.as_read(written, is_first)
+      and layout.match_start(written, is_first) returns found {
     if found is some((fields, place)) {
       is_stop(layout.steps.list, line, place)
         and is_reading(layout.steps.list, line, 0, fields, place)
@@ -422,7 +430,7 @@ pub proof fn accepts_just_readings(layout: Layout, written: Str, number: Int, li
 
 spec fn Layout.has_begun_as_written(self, entry: OpenEntry) -> Bool {
   entry.lines.size > 0 and any first: Text {
-    first == @as_read(entry.lines[0], entry.line_number)
+    first == @as_read(entry.lines[0], entry.line_number == 1)
       and @has_begun(OpenEntry { ..entry, lines: [first] })
   }
 }

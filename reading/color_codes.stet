@@ -12,6 +12,7 @@ pub fn without_codes(line: Str) -> Text {
   while rest.bytes.find(0x1b) is some(start) {
     invariant plain.bytes + uncolored(rest) == uncolored(line)
 
+    proof text_is_kept(rest, start)
     if code_size(rest.bytes[start..]) is some(size) {
       plain.add(rest[..start])
       rest = rest[start + size..]
@@ -21,6 +22,7 @@ pub fn without_codes(line: Str) -> Text {
     }
   }
 
+  proof text_is_kept(rest, rest.size)
   plain + rest
 }
 
@@ -49,4 +51,11 @@ spec fn code_at_start(text: [u8]) -> Int? {
   } else {
     none
   }
+}
+
+proof fn text_is_kept(text: [u8], end: Int) {
+  require 0 <= end <= text.size, every at in 0..end { text[at] != 0x1b }
+  claim uncolored(text) == text[..end] + uncolored(text[end..])
+
+  if end > 0 { text_is_kept(text[1..], end - 1) }
 }
