@@ -38,6 +38,14 @@ line 1 is unmatched
   at shop.Checkout.pay
 ```
 
+A layout that uses the [standard names](#standard-names) needs no types, so you can paste it from the logger's configuration, color and all. Fill in any `${…}` first, with the value that your logger gave it.
+
+```stet
+layout = loglayout.compile(`%d{HH:mm:ss.SSS} [%t] %highlight(%-5p) %cyan(%c{36}) - %m%n`, [])
+entry = layout.parse_line("09:30:00.250 [main] \u{1b}[31mERROR\u{1b}[0m shop.Checkout - down")
+// entry?.text("level") is "ERROR", and entry?.text("logger") is "shop.Checkout".
+```
+
 For a log that's large or still being written, give a `Reader` one line at a time, as [demo/main.stet](demo/main.stet) does:
 
     stet build demo/main.stet -o tmp/demo && tmp/demo < demo/shop.log
@@ -59,14 +67,15 @@ The syntax is that of Logback and Log4j. In Stet, put a layout that has braces i
 
 | Write | For |
 |-|-|
-| `%name` | A field, which needs a type. `%message`, `%msg` and `%m` are the message unless you give them another type. |
+| `%name` | A field, which needs a type unless it has a standard name. `%message`, `%msg` and `%m` are the message unless you give them another type. |
 | `%-5level`, `%5pid` | A field that's padded with spaces to 5 characters, on the right or on the left. |
 | `%.30name`, `%.-1level` | A field that's cut to its last 30 characters, or to its first. |
 | `%?{[%user] }`, `%notEmpty{…}` | A part that may be left out. These can nest. |
 | `%time{dd MMM yyyy HH:mm:ss}` | A time in Java's letters (`y u M d E H h a m s S n X x Z z pp`), or a named format such as `ISO8601`, `DATE` or `UNIX_MILLIS`. |
 | `%time{HH:mm}{UTC}`, `%time{HH:mm, UTC}` | A time in a zone. `UTC`, `GMT`, `UT`, `Z` and forms like `GMT+04:00` or `-04:00` give it that offset, unless it has its own. A region such as `Europe/Paris` gives none. A format that reads as letters and fixed text to its end, such as `HH:mm, Z`, has no zone in it. |
-| `%X{user}` | The field `user`. Other options, as in `%logger{36}`, are ignored, so `%took{}ms` puts letters straight after a field. |
-| `%%`, `\}`, `\t`, `\\` | Those characters. |
+| `%highlight(…)`, `%red{…}` | A [color group](#color), which reads as its contents would. |
+| `%X{user}` | The field `user`, which is text unless you give it a type. Other options, as in `%logger{36}`, are ignored, so `%took{}ms` puts letters straight after a field. |
+| `%%`, `\}`, `\)`, `\t`, `\\` | Those characters. |
 | `%n`, `%n%ex` | The end of the layout. |
 
 Every width, the message's too, is counted as Java does: a character above U+FFFF, such as most emoji, counts as two, and any other as one. A logger that counts another way may be misread.
@@ -83,7 +92,32 @@ Every width, the message's too, is counted as Java does: a character above U+FFF
 
 The first three are free text. Text and words end at the first place from which the rest of the line parses, so `[%thread] %level` can read a thread named `a[1] b`. Other fields take the longest value that works, and an optional part is taken if it can be. A layout in which two free-text fields could touch, such as `%name%?{ - }%message`, is refused.
 
-Layouts with fields on several lines, color and padding groups such as `%highlight(…)`, and Python's `%(name)s` aren't supported. [NOTES.md](NOTES.md) says how ambiguous lines are read.
+Layouts with fields on several lines, padding groups such as `%-30(…)`, and Python's `%(name)s` aren't supported. [NOTES.md](NOTES.md) says how ambiguous lines are read.
+
+## Standard names
+| Field | Also written | Type |
+|-|-|-|
+| `time` | `d`, `date` | time |
+| `level` | `p`, `le` | one of `TRACE`, `DEBUG`, `INFO`, `WARN`, `ERROR`, `FATAL` |
+| `thread` | `t`, `tn`, `threadName` | text |
+| `logger` | `c`, `lo` | text |
+| `class` | `C` | text |
+| `method` | `M` | text |
+| `file` | `F` | text |
+| `ndc` | `x`, `NDC` | text |
+| `marker` | | text |
+| `kvp` | | text |
+| `line` | `L` | int, or `?`, which leaves the field absent |
+| `relative` | `r` | int |
+| `pid` | `processId` | int |
+| `tid` | `T`, `threadId` | int |
+
+A type that you give for the name as written comes first, and the field keeps that name. Otherwise the field is named by the first column, and has the type that you give for that name, or else the table's. A level with an option that isn't empty, as in `%level{length=1}`, needs a type. The table doesn't apply to a key, as in `%X{pid}`.
+
+## Color
+A color group is `%name(…)` or `%name{…}`, and options in braces after it are ignored. The names are `highlight`, `clr`, `style`, `black`, `red`, `green`, `yellow`, `blue`, `magenta`, `cyan`, `white` and `gray`, and each of those colors after `bold`, as in `boldRed`. A name that you give a type is a field instead. A group may hold anything that a layout may. It's refused if it's never closed, partly overlaps another group or an optional part, or has a width.
+
+If a layout has a color group, every line is read as if its color codes weren't there, so the same layout reads the console's log and the file's. A code is the escape character, `[`, any digits and semicolons, and `m`. Any other escape is text, and so are codes under any other layout. `entry.lines` and unmatched lines keep their codes.
 
 ## Stack traces
 A frame is a line that begins with spaces or tabs and then `at `. An entry's trace begins on the line before its first frame, or on a line that's exactly `Traceback (most recent call last):`, whichever is earlier, and runs to the entry's end. The entry's first line is never a frame or part of a trace.
@@ -91,19 +125,20 @@ A frame is a line that begins with spaces or tabs and then `at `. An entry's tra
 Trailing fields and pairs are found as if the entry ended before its trace, which then follows in the message, unchanged. Only if that leaves the entry without trailing fields that its layout requires is it read whole. Any other kind of trace, or the earlier lines of an exception's own text, can still be taken for the message's end. `entry.lines` always has the original.
 
 ## What's proved, and what's tested
-The proofs cover every log and every compiled layout. They suppose that a `:custom` function of yours returns.
+The proofs cover every log and every compiled layout. They suppose that a `:custom` function of yours returns. Under a layout with a color group, what they say of reading a line is about that line without its codes.
 
 | Proved | Where the proof stops |
 |-|-|
 | `read` puts each line in exactly one entry or returns it as unmatched, in order and under its own number. So do a `Reader`'s `push` and `flush`, whose numbers go on after a flush. | Byte order marks at the start of the first line are dropped. That the two ways give equal entries is only tested. |
-| A line begins an entry only if it's the layout's fixed text and leading fields, with no gap. Each field fits its width, has only spaces for padding, and is a value of its type, which is the value that you get. | A time is whatever its format's reader says, and that reader is only tested. So is restoring a choice that the layout cut. |
+| A line begins an entry only if it's the layout's fixed text and leading fields, with no gap. Each field fits its width, has only spaces for padding, and is a value of its type, which is the value that you get. Only a `?` for an unknown line number gives no field. | A time is whatever its format's reader says, and that reader is only tested. So is restoring a choice that the layout cut. |
 | A line that can be read in such a way always begins an entry. Any other line joins the entry that's waiting for more lines, or is unmatched if there's none. | Text, words and choices are proved to be tried wherever they could end. Where a number, a time or a custom value may end is only tested. So is which reading wins, if a line has several. |
 | An entry's fields, message and pairs account for all of its text, apart from the layout's fixed text, padding, and the blanks, equals signs and quoting of its pairs. | That trailing fields and pairs are found at all, on which line, and what counts as a pair, are only tested. So is that a message fits its width. |
 | If a layout requires no field after its message, a stack trace ends the message unchanged, and no field or pair comes from it. | In other layouts, an entry is proved to be read either that way or whole. That it's read whole just when it lacks those fields is only tested. |
-| A layout is refused for adjacent free text exactly when two free-text fields can touch, by leaving out optional parts or across choices and `:custom` values that may be empty. | Which `:custom` values may be empty is only tested. So are the other refusals, and parsing the layout string into its parts. |
+| Under a layout with a color group, just the color codes are left out of what's read, and the lines that you get keep them. Under any other, no code is left out. | Noticing that a layout has a group is only tested. So is that a colored log's entries equal those of the log without color. |
+| A layout is refused for adjacent free text exactly when two free-text fields can touch, by leaving out optional parts or across choices and `:custom` values that may be empty. | Which `:custom` values may be empty is only tested. So are the other refusals, and parsing the layout string into its parts, which includes its color groups, its standard names and types, and which field may be `?`. |
 | No layout or log breaks an index, a sum or any other guard in this package, and every loop ends. | One `panic` is left, for 2^63 lines, or a line whose bytes times the layout's parts come to 2^56. Running out of memory isn't covered. That the time grows in proportion to a log's length, and not with a field's width, is only tested. A `:custom` function multiplies it if it's slow, or has wide padding before it. |
 
-The tests compare leading fields, and messages with their trailing fields and pairs, against two plain models, on generated layouts that have every type, padding and nested optional parts. Another checks that a whole line is read as something that its logger could have logged. They also write logs, and times in generated formats, as a logger would and read them back, and [hostile_logs/main.stet](hostile_logs/main.stet) reads logs of up to 2 MB that are made to be slow. An `Entry`'s lookups and a `Time`'s conversions are only tested.
+The tests compare leading fields, and messages with their trailing fields and pairs, against two plain models, on generated layouts that have every type, padding and nested optional parts. Another checks that a whole line is read as something that its logger could have logged, and another colors those layouts and their logs. They also write logs, and times in generated formats, as a logger would and read them back, and [hostile_logs/main.stet](hostile_logs/main.stet) reads logs of up to 2 MB that are made to be slow. An `Entry`'s lookups and a `Time`'s conversions are only tested.
 
 `stet add` still lists three loops, since it doesn't use the claims that prove that they end. A program that says `must terminate` can't yet prove two of them for itself.
 

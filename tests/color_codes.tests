@@ -1,4 +1,4 @@
-import loglayout { Entry, Item, Line, Pair, Time }
+import loglayout { Pair, Time }
 import ./helpers { pasted, pushed, summaries, summary }
 
 // These tests write ␛ for the escape character.
@@ -97,4 +97,10 @@ test "codes don't hide a byte order mark on the first line" {
   line = escaped("␛[m\u{feff}␛[m\u{feff}INFO a")
   expect pasted("%red(%p) %m").parse_line("\u{feff}{line}")?.lines == [line]
   expect read("%red(%p) %m", "{line}\n{line}") == ["1 level=INFO|a\n\u{feff}\u{feff}INFO a"]
+}
+
+test "README.md's pasted layout reads its line" {
+  layout = loglayout.compile(`%d{HH:mm:ss.SSS} [%t] %highlight(%-5p) %cyan(%c{36}) - %m%n`, [])
+  entry = layout.parse_line("09:30:00.250 [main] \u{1b}[31mERROR\u{1b}[0m shop.Checkout - down")
+  expect entry?.text("level") == "ERROR" and entry?.text("logger") == "shop.Checkout"
 }
