@@ -46,7 +46,7 @@ type Parser {
   open_braces: List<Brace> = [],
   // The offsets of the open color groups that a parenthesis will close.
   open_parentheses: List<Size> = [],
-  // The offset of the first such group that closed out of turn, or outlasted what it began in.
+  // The offset of the first of those groups that partly overlaps another, or an optional part.
   overlap: Size? = none,
   // Whether more fixed text belongs in the last step. It doesn't once an optional part has closed.
   is_in_literal: Bool = false,
