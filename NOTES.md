@@ -1,9 +1,10 @@
 # Notes
 
 ## Open questions
-- **Should a last line of nothing but color codes add a blank line to the message?** `%highlight{%m%n}` ends its log that way, with no line ending. The log without color has no such line, but a `Reader` can't tell it from a blank one, so rules 1 and 6 come before rule 9 and it joins the message. For the same reason, a CR with a code between it and the LF is text.
-- **Should `%X{msg}` with no type always be text?** Like `%X{m}` and `%X{message}`, it used to be the message. So by rule 10 it still is, if every other field has a type under the name as written and none of them is the message.
-- **Should a color code in a layout's own fixed text be dropped, if the layout has a color group?** It's kept, so it doesn't match a line that has lost its codes.
+- **Should a layout still compile if only a typed key parts two free-text fields, as in `%t%X{n}%m`?** It's refused by rule 4, since the two touch when the key is unset. A default or padding on the key is enough to part them.
+- **Should a key be unset inside `%notEmpty{…}`?** Log4j leaves out the whole part then. It may be, as anywhere else, so `%notEmpty{[%X{n}] }%m` reads `[] a` as the message `a`.
+- **Should a key's value win over an earlier end of the free text before it?** It doesn't, since a value is only tried first at each place. So `%t%X{n} %m` reads `pool 5 up` with no `n`, and `%m%X{n} [%t]` ends its message at the first ` [` that works.
+- **Should numbers be split where an unset key leaves them touching?** They aren't, since nothing says where. So with a choice for `tier`, `%pid%X{tier}%L` doesn't match `1234`, which is an exception to rule 11.
 
 ## Rules that must always hold
 1. No line is lost or read twice. Each one belongs to exactly one entry or comes back as unmatched, in order and with its own line number.
@@ -15,7 +16,8 @@
 7. No line of a log can crash the reader or stall it, whatever color codes it has, whole or broken, except in the caller's own `:custom` function.
 8. No field or pair comes from a stack trace, unless the entry otherwise lacks fields that its layout requires.
 9. Under a layout with a color group, a colored log gives the same entries as the same lines without their codes, apart from the lines as written.
-10. A layout that compiled before there were standard names and color groups reads every log as it did then, and as fast.
+10. A layout with no typed key reads every log as it did before keys could be unset, and as fast, unless it has `%X{msg}`, `%X{m}` or `%X{message}`.
+11. No entry is buried because one of its keys was unset.
 
 ## Other rules
 - If a layout has no message, its fields have to take the whole line, and any other line is unmatched.
@@ -49,12 +51,18 @@
 - A choice that's cut in the middle of a character above U+FFFF is looked for with a `?` for the half that's left, as Java writes it.
 - A layout is refused if it cuts two of a field's choices to the same text, or has two messages.
 - A standard name takes the type given for it as written, and then keeps that name. Otherwise it has its full name, and the type given for that or else the standard one. A key, as in `%X{pid}`, is never a standard name.
+- `%X{msg}`, `%X{m}` and `%X{message}` with no type are always text, and never the message.
+- A key's default is all that follows the first `:-`, exactly as it's written.
+- An unset key is absent, but counts as found, so a trace isn't searched for it.
+- A default that's a number or a time is that value even if a digit touches it, so `%X{n:-0}%pid` reads `012` as 0 and 12. A `:custom` key's default is a value only where its function takes just that text.
 - A `line` may be `?` only if it was given no type, not even `:int`. It's then absent, but counts as found, so a trace isn't searched for it.
 - A color group reads as its contents would. Inside `%red(…)`, a `)` ends the group even if it's in an optional part or a `%blue{…}`, which then overlaps it. Braces that are fixed text may cross its ends.
 - A refusal of a color group gives the offset of its `%`. If two overlap, that's the one in parentheses. What's never closed is refused as that, and not as an overlap.
 - Color codes are found once, in the line as written, so what comes together when one is left out is text.
+- A last line of nothing but color codes, as `%highlight{%m%n}` leaves, is a blank line and joins the message. A CR that a code parts from its LF is text. Both are exceptions to rule 9.
+- A color code in a colored layout's own fixed text is kept, so it doesn't match a line that has lost its codes.
 - A field's name or a pair's key may appear twice. Both are listed, and a lookup finds the first.
 - Free text may not touch even if its width is fixed, so `%-9.9name%message` is refused. So is `%msg%ex%n`.
-- A choice of `""` doesn't separate free text, unless its field is padded.
+- A choice of `""` doesn't separate free text unless its field is padded, and nor does a key that's written as nothing when it's unset.
 - The layout alone decides whether a custom value may be empty. So it can't be in `%user%id%?{ - }%msg`, even on a line that has the dash, and neither can be in `%user%id%id%msg`.
 - A pair's key is ASCII letters, digits, `_`, `.` and `-`, and begins with a letter or `_`. Its value is text: either a run with no blanks or double quotes that doesn't begin with `=`, or in double quotes with `\"`, `\\`, `\n`, `\r` and `\t`. It may be empty, so base64 that ends a message with one `=` can be taken for a pair.
