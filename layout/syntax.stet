@@ -41,8 +41,6 @@ type Parser {
   input: scan.Scanner,
   types: Map<Text, FieldType>,
   steps: List<Step> = [],
-  // The steps of the fields, other than the message, that have no type under their name as written.
-  untyped_steps: List<Size> = [],
   open_braces: List<Brace> = [],
   // The offsets of the open color groups that a parenthesis will close.
   open_parentheses: List<Size> = [],
@@ -69,7 +67,6 @@ pub fn parse(layout: Str, types: [(Str, FieldType)]) -> Steps {
   var parser = Parser { input: scan.new(layout), types: types_by_name(types) }
   while not parser.input.is_at_end() { parser.parse_piece() }
   parser.check_nesting()
-  parser.keep_keyed_message()
   for at in separators(parser.steps) {
     if edit parser.steps.get(at) is some(:field(field)) { field.is_separator = true }
   }
@@ -280,16 +277,13 @@ fn option_in(text: Str) -> Str? {
   none
 }
 
-fn Parser.keyed_field(edit self, key: Str) -> Field {
-  if @types.get(key) is some(type) { return Field { name: key, type } }
-  @untyped_steps.push(@steps.size)
-  Field { name: key, type: :text }
+fn Parser.keyed_field(self, key: Str) -> Field {
+  Field { name: key, type: @types.get(key) else :text }
 }
 
-fn Parser.named_field(edit self, word: Str, options: [Str]) -> Field {
+fn Parser.named_field(self, word: Str, options: [Str]) -> Field {
   if @types.get(word) is some(type) { return Field { name: word, type } }
   if message_names.has(word) { return Field { name: word, type: :message } }
-  @untyped_steps.push(@steps.size)
   standard = standard_field(word) else fail LayoutError.missing_type(word)
   if @types.get(standard.name) is some(type) { return Field { name: standard.name, type } }
 
@@ -299,16 +293,6 @@ fn Parser.named_field(edit self, word: Str, options: [Str]) -> Field {
   }
 
   Field { name: standard.name, type: standard.type(), may_be_unknown: standard is :line }
-}
-
-// %X{msg} was the message before a field could go without a type, so it still is in any layout that
-// could be compiled then.
-fn Parser.keep_keyed_message(edit self) {
-  [at] = @untyped_steps else return
-  if @steps.any(step => step.is_message()) { return }
-  if edit @steps.get(at) is some(:field(field)) and message_names.has(field.name) {
-    field.type = :message
-  }
 }
 
 fn Parser.add_field(edit self, take field: Field, start: Size) {

@@ -110,12 +110,20 @@ test "the whole logging context still needs a type" {
   expect pasted(each("%X %m", `%X{} %m`)) fails :missing_type("X")
 }
 
-test "a key that was the message still is" {
-  layout = pasted("%p %X\{{each("m", "msg", "message")}}", [("p", :one_of(["INFO"]))])
-  expect summaries(layout.read("INFO up\nmore")) == ["1 p=INFO|up\nmore"]
+test "a key with no type is text, even if it has a message's name" {
+  key = each("m", "msg", "message")
+  expect summaries(pasted("%X\{{key}} %d", [("d", :time)]).read("up 09:30:00\nmore"))
+    == ["1 {key}=up|d=09:30:00|", "2 ? more"]
+  expect summaries(pasted("%p %X\{{key}}", [("p", :one_of(["INFO"]))]).read("INFO up\nmore"))
+    == ["1 p=INFO|{key}=up|", "2 ? more"]
 }
 
-test "in any other layout, that key is text too" {
+test "a key is the message if it's given that type" {
+  expect summaries(pasted(`%p %X{msg}`, [("msg", :message)]).read("INFO up\nmore"))
+    == ["1 level=INFO|up\nmore"]
+}
+
+test "a key with a message's name may stand beside the message, or another such key" {
   expect summary(try pasted(`[%X{msg}] %m`).parse_line("[a] b")) == "msg=a|b"
   expect summary(try pasted(`%m [%X{m}]`).parse_line("a [b]")) == "m=b|a"
   expect summary(try pasted(`%X{m} %X{msg}`).parse_line("a b")) == "m=a|msg=b|"
