@@ -119,6 +119,10 @@ A color group is `%name(…)` or `%name{…}`, and options in braces after it ar
 
 If a layout has a color group, every line is read as if its color codes weren't there, so the same layout reads the console's log and the file's. A code is the escape character, `[`, any digits and semicolons, and `m`. Any other escape is text, and so are codes under any other layout. `entry.lines` and unmatched lines keep their codes.
 
+There are two limits:
+- A log is split into lines before its codes are left out. So a last line of nothing but codes, as `%highlight{%m%n}` leaves, adds a blank line to the last message, and a CR that a code parts from its LF is text.
+- A code in the layout's own fixed text is kept, so it doesn't match a line that has lost its codes. Take it out of a layout that has a color group.
+
 ## Stack traces
 A frame is a line that begins with spaces or tabs and then `at `. An entry's trace begins on the line before its first frame, or on a line that's exactly `Traceback (most recent call last):`, whichever is earlier, and runs to the entry's end. The entry's first line is never a frame or part of a trace.
 

@@ -93,6 +93,11 @@ test "a CR that a code parts from its LF is text" {
   expect read("%p %red(%m)%n", "INFO a\r␛[m\n") == ["1 level=INFO|a\r"]
 }
 
+test "a code in a colored layout's own fixed text is kept" {
+  line = each("␛[1mINFO up", "INFO up")
+  expect read(escaped("␛[1m%red(%p) %m"), line) == ["1 ? {line}"]
+}
+
 test "codes don't hide a byte order mark on the first line" {
   line = escaped("␛[m\u{feff}␛[m\u{feff}INFO a")
   expect pasted("%red(%p) %m").parse_line("\u{feff}{line}")?.lines == [line]
