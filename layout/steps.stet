@@ -21,6 +21,8 @@ pub data Field {
   is_separator: Bool = false,
   // Whether this is an int for which the logger writes ? if it doesn't know the value.
   may_be_unknown: Bool = false,
+  // If this is a key that may be unset, what the logger then writes, cut but not yet padded.
+  unset_text: Text? = none,
 }
 
 pub fn Step.is_message(self) -> Bool { self is :field(field) and field.type is :message }
@@ -82,12 +84,13 @@ pub fn separators(steps: [Step]) -> List<Size> {
 }
 
 fn Field.can_vanish(self) -> Bool {
-  @width.min == 0
-    and if @type is :one_of(choices) {
-      choices.has("")
-    } else {
-      @type is :custom(_) and not @is_separator
-    }
+  if @width.min > 0 { return false }
+  if @unset_text == "" { return true }
+  if @type is :one_of(choices) {
+    choices.has("")
+  } else {
+    @type is :custom(_) and not @is_separator
+  }
 }
 
 // Returns the fields that can come first from `start` on, each with its step, as optional parts
@@ -174,11 +177,12 @@ spec fn can_open_with_free_text(steps: [Step], at: Int) -> Bool {
 spec fn is_free(field: Field) -> Bool { field.type is :text | :word | :message }
 
 // Whether a field that isn't free text can take none of a line. A number has a digit, and a time
-// has a part.
+// has a part, unless it's a key that's unset.
 spec fn can_be_empty(field: Field) -> Bool {
-  field.width.min == 0 and match field.type {
-    :one_of(choices) => any choice in choices { choice.size == 0 }
-    :custom(_) => not field.is_separator
-    else => false
-  }
+  field.width.min == 0
+    and ((field.unset_text is some(text) and text.size == 0) or match field.type {
+      :one_of(choices) => any choice in choices { choice.size == 0 }
+      :custom(_) => not field.is_separator
+      else => false
+    })
 }

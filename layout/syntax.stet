@@ -192,13 +192,15 @@ fn Parser.parse_field(edit self, start: Size) {
     // A stack trace on lines of its own joins the message, so it needs no step.
     if @has_line_ended and stack_trace_names.has(word) { return }
 
-    // %X{user:-nobody} is the field "user".
-    if context_names.has(word) and not option.is_empty() {
-      (key, option) = (option.cut_text(":-").0, "")
-    }
+    if context_names.has(word) and not option.is_empty() { (key, option) = (option, "") }
   }
 
-  var field = if key is some(name) { @keyed_field(name) } else { @named_field(word, options) }
+  var field = if key is some(text) {
+    @keyed_field(text, width)
+  } else {
+    @named_field(word, options)
+  }
+
   field.width = width
   if width.max is not none { cut_choices(edit field) }
   if field.type is :time {
@@ -277,8 +279,12 @@ fn option_in(text: Str) -> Str? {
   none
 }
 
-fn Parser.keyed_field(self, key: Str) -> Field {
-  Field { name: key, type: @types.get(key) else :text }
+// %X{user:-nobody} is the field "user", which is written as "nobody" if it isn't set.
+fn Parser.keyed_field(self, option: Str, width: Width) -> Field {
+  (name, default_text) = option.cut_text(":-")
+  type = @types.get(name) else :text
+  if type is :text | :message { return Field { name, type } }
+  Field { name, type, unset_text: width.cut(default_text else "") }
 }
 
 fn Parser.named_field(self, word: Str, options: [Str]) -> Field {

@@ -71,6 +71,22 @@ internal fn next(field: Field, line: Str, marks: [Mark], cell: Cell) -> Cell? {
   fit(field, line, narrow, cell.start, cell.start + shorter.size)
 }
 
+// Returns where the field ends, if it's a key and is written at `start` as it is when it's unset.
+internal fn unset_end(field: Field, line: Str, marks: [Mark], start: Size) -> Size? {
+  text = try field.unset_text
+  padding = max(field.width.min - columns.between(text, 0, text.size), 0)
+  if padding + text.size > line.size - start { return none }
+  (text_start, padding_start) = match field.width.padded_side {
+    :left => (start + padding, start)
+    :right => (start, start + text.size)
+  }
+
+  padding_end = padding_start + padding
+  if not line.bytes[text_start..].starts_with(text) { return none }
+  if after_spaces(marks, line, padding_start, padding_end) < padding_end { return none }
+  start + padding + text.size
+}
+
 // Returns the cell that free text has once it has grown to this end.
 internal fn Cell.grown_to(self, end: Size) -> Cell {
   Cell { ..self, end, value_start: @start, value_end: end }

@@ -119,7 +119,8 @@ fn opens_with_field(steps: [Step], required: BitSet) -> Bool {
   steps.get(at) is some(:field(_))
 }
 
-// A step on the current path that might be matched another way.
+// A step on the current path that might be matched another way. Both an optional part and the value
+// of a key that may be unset can be done without.
 type Choice = field(step: Size, cell: Cell) | optional(without: Place)
 
 type Search {
@@ -209,6 +210,11 @@ fn Search.advance(edit self, place: Place) -> Place? {
     }
     :field(field) => {
       if not @enter(place) { return none }
+      if cells.unset_end(field, @line, @marks, place.at) is some(end) {
+        // The search comes back to this once every value has failed.
+        @path.push(:optional(Place { step: place.step + 1, at: end }))
+      }
+
       proof cells.first_needs_no_marks(field, @line, @marks, place.at)
       cell = try cells.first(field, @line, @marks, place.at)
       next = Place { step: place.step + 1, at: cell.end }

@@ -1,0 +1,130 @@
+// For a key that isn't set, a logger writes its default, or nothing if it has none.
+import loglayout { FieldType, Layout, Pair }
+import ./helpers { pasted, pushed, summaries, summary }
+
+fn keyed(text: Str, type: FieldType = :int) -> Layout { pasted(text, [("n", type)]) }
+
+fn parsed(text: Str, line: Str, type: FieldType = :int) -> Text? {
+  keyed(text, type).parse_line(line).map(entry => summary(entry))
+}
+
+fn hashes(text: Str) -> Size? {
+  size = text.bytes.skip(0, "#")
+  if size > 0 { size } else { none }
+}
+
+fn unsettable_types() -> List<FieldType> {
+  [:word, :int, :float, :one_of(["gold"]), :time, :custom(hashes)]
+}
+
+test "an unset key is absent, and its line begins an entry" {
+  layout = keyed("%p [id:%{each("X", "mdc", "MDC")}\{n}] %m")
+  lines: List<Str> = ["INFO [id:] a", "INFO [id:1] b", "WARN [id:] c", "INFO [id:x] d"]
+  items = layout.read(lines.join("\n"))
+  expect summaries(items)
+    == ["1 level=INFO|a", "2 level=INFO|n=1|b", "3 level=WARN|c\nINFO [id:x] d"]
+  expect items[1] is :entry(entry) and entry.int("n") == 1
+  expect pushed(layout, lines) == items
+}
+
+test "a key with a default is unset only where that's written" {
+  expect parsed(`%p [%mdc{n:-none}] %m`, "INFO [none] a") == "level=INFO|a"
+  expect parsed(`%p [%mdc{n:-none}] %m`, "INFO [{each("", "non", "nonee", "None")}] a") is none
+  expect parsed(`[%X{n:-a:-b}] %m`, "[a:-b] a") == "a"
+  expect parsed(`[%X{n:-}] %m`, "[] a") == "a"
+}
+
+test "a value is tried first" {
+  expect keyed(`%p [%X{n:-0}] %m`).parse_line("INFO [0] a")?.int("n") == 0
+  expect parsed(`%p [%X{n:--}] %m`, "INFO [-] a") == "level=INFO|a"
+  expect keyed(`%p [%X{n:--}] %m`).parse_line("INFO [-5] a")?.int("n") == -5
+  expect parsed(`%X{n}%m`, "12a") == "n=12|a"
+  expect parsed(`[%X{n:-none}] %m`, "[none] a", :word) == "n=none|a"
+  expect parsed(`[%X{n}] %m`, "[] a", :one_of(["", "*"])) == "n=|a"
+  expect parsed(`[%.2X{n:-none}] %m`, "[ne] a", :one_of(["none"])) == "n=none|a"
+}
+
+test "a key is unset if the line doesn't parse with a value" {
+  expect parsed(`%X{n}%pid %m`, "12 a") == "pid=12|a"
+  expect parsed(`%X{n:-not set}: %m`, "not set: a", :word) == "a"
+}
+
+test "an unset key is padded and cut like any value" {
+  expect parsed(`%p [%3X{n}] %m`, "INFO [   ] a") == "level=INFO|a"
+  expect parsed(`%p [%3X{n}] %m`, "INFO [  7] a") == "level=INFO|n=7|a"
+  expect parsed(`%p [%3X{n}] %m`, "INFO [{each("", "  ", "    ")}] a") is none
+  expect parsed(`%p [%-6X{n:-none}] %m`, "INFO [none  ] a") == "level=INFO|a"
+  expect parsed(`%p [%-6X{n:-none}] %m`, "INFO [{each("none", "  none", "      ")}] a") is none
+  expect parsed(`%p [%.2X{n:-none}] %m`, "INFO [ne] a") == "level=INFO|a"
+  expect parsed(`%p [%.2X{n:-none}] %m`, "INFO [{each("none", "no")}] a") is none
+  expect parsed(`[%.-2X{n:-none}] %m`, "[no] a") == "a"
+  expect parsed(`[%4X{n:-é😀}] %m`, "[ é😀] a") == "a"
+  expect parsed(`[%.-2X{n:-é😀}] %m`, "[é?] a") == "a"
+}
+
+test "wide padding is exact too" {
+  (text, start, end) = each((`[%200X{n:--}] %m`, "[", "-] a"), (`[%-200X{n:--}] %m`, "[-", "] a"))
+  expect parsed(text, start + " ".repeat(199) + end) == "a"
+  expect parsed(text, start + " ".repeat(each(198, 200)) + end) is none
+  at = each(0..199)
+  expect parsed(text, start + " ".repeat(at) + "x" + " ".repeat(198 - at) + end) is none
+}
+
+test "a key of any type but text or message may be unset, before or after the message" {
+  (text, line) = each((`[%X{n}] %m`, "[] a"), (`%m [%X{n}]`, "a []"), (`%m %-2X{n}`, "a   "))
+  expect parsed(text, line, each(unsettable_types())) == "a"
+}
+
+test "several keys may be unset at once" {
+  text = `%p [%X{user}|%X{took}|%X{at}|%X{tier}] %m`
+  typed =
+    pasted(text, [("user", :word), ("took", :float), ("at", :time), ("tier", :one_of(["gold"]))])
+  expect summary(try typed.parse_line("INFO [|||] a")) == "level=INFO|a"
+  expect summary(try typed.parse_line("INFO [ann||09:30:00|] a"))
+    == "level=INFO|user=ann|at=09:30:00|a"
+  expect summary(try pasted(text).parse_line("INFO [|||] a"))
+    == "level=INFO|user=|took=|at=|tier=|a"
+}
+
+test "text keys, and fields that aren't keys, are never unset" {
+  expect parsed(`[%X{n:-none}] %m`, "[none] a", :text) == "n=none|a"
+  expect parsed(`[%X{n}] %m`, "[] a", :text) == "n=|a"
+  expect parsed("%p [%pid] %m", "INFO [] a") is none
+  expect parsed(each("[%n] %m", `[%n{n:-}] %m`), "[] a", each(unsettable_types())) is none
+  expect pasted(`[%X{n}] %m`, [("X", :int), ("n", :int)]).parse_line("[] a") is none
+}
+
+test "an unset key after the message counts as found" {
+  trace = "java.io.IOException: row [5]\n\tat a.B.c(B.java:1)"
+  [:entry(entry)] =
+    keyed(`%p %m [%X{n}]`).read("ERROR failed order=7 []\n{trace}") else panic("not one entry")
+  expect summary(entry) == "level=ERROR|failed\n{trace}"
+  expect entry.pairs == [Pair { key: "order", value: "7" }]
+
+  expect summaries(keyed(`%p %m%X{n}`).read("ERROR failed\nError 5\n\tat row 6"))
+    == ["1 level=ERROR|failed\nError 5\n\tat row 6"]
+}
+
+test "a key that's written as nothing doesn't separate free text" {
+  expect keyed(
+    each(`%t%X{n}%m`, `%t%X{n:-}%m`, `%t%.0X{n:-none}%m`, `%t%X{n}%X{n}%m`),
+    each(unsettable_types().filter(type => type is not :word)),
+  ) fails :adjacent_free_text("thread", "m")
+  expect parsed(`%t%X{n:-none}%m`, "mainnoneup") == "thread=main|up"
+  expect parsed(`%t%2X{n}%m`, "main  up") == "thread=main|up"
+}
+
+test "a custom value can't be empty if only an unset key would then part free text" {
+  layout = pasted(`%t%X{n}%id%m`, [("n", :int), ("id", :custom(hashes_or_nothing))])
+  expect summary(try layout.parse_line("main#up")) == "thread=main|id=#|up"
+  expect layout.parse_line("mainup") is none
+}
+
+fn hashes_or_nothing(text: Str) -> Size? { text.bytes.skip(0, "#") }
+
+test "the open questions in NOTES.md have the answers that it gives" {
+  expect parsed(`%notEmpty{[%X{n}] }%m`, "[] a") == "a"
+  expect parsed(`%t%X{n} %m`, "pool 5 up") == "thread=pool|5 up"
+  expect parsed(`%m%X{n} [%t]`, "a [x] b5 [y]") == "thread=x] b5 [y|a"
+  expect parsed(`%pid%X{n}%L`, "1234", :one_of(["gold"])) is none
+}
