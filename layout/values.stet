@@ -66,7 +66,8 @@ pub fn read(field: Field, text: Str) -> (Content, Size)? {
 }
 
 // Returns the part of a value in which to look for a shorter one, such as WARN in WARNING. A number
-// or a time gives up a run of digits whole, since cutting one would turn it into two others.
+// or a time gives up a run of digits whole, since cutting one would turn it into two others. Only
+// a key's default may end inside the run.
 pub fn shortened(field: Field, value: Str) -> Str? {
   from value
   claim if result is some(part) { part.size < value.size and value.is_boundary(part.size) }
@@ -81,7 +82,22 @@ pub fn shortened(field: Field, value: Str) -> Str? {
   var shorter = value
   last = try shorter.next_back()
   is_in_number = last.is_digit() and field.type is not :one_of(_)
-  if is_in_number { shorter.trim_end_chars(digits) } else { shorter }
+  if not is_in_number { return shorter }
+  before_digits = shorter.trim_end_chars(digits)
+  if default_in(field, shorter) is some(text) and text.size > before_digits.size { return text }
+  before_digits
+}
+
+// Returns the default that `text` begins with, if the field is a key that's a number or a time.
+pub fn default_in(field: Field, text: Str) -> Str? {
+  from text
+
+  unset = try field.unset_text
+  if field.type is :int | :float | :time and text.starts_with(unset) {
+    text[..unset.size]
+  } else {
+    none
+  }
 }
 
 // Returns false if no value of the field's type begins with this many spaces.

@@ -41,7 +41,7 @@ internal fn first(field: Field, line: Str, marks: [Mark], start: Size) -> Cell? 
   match field.type {
     :text => cell
     :word => first_word(field, line, marks, cell)
-    else => longest(field, line, cell, cell.value_start)
+    else => longest(field, line, cell, cell.value_start) else default_value(field, line, cell)
   }
 }
 
@@ -186,6 +186,16 @@ fn longest(field: Field, line: Str, narrow: Cell, latest_start: Size) -> Cell? {
   }
 
   none
+}
+
+// Reads a key's default by itself, since with the digits that touch it, it may be too large to
+// parse.
+fn default_value(field: Field, line: Str, narrow: Cell) -> Cell? {
+  proved require narrow.is_narrowest(field.width, line)
+  claim if result is some(cell) { cell.is_offered(field, line) and cell.start == narrow.start }
+
+  text = try values.default_in(field, line[narrow.start..narrow.limit])
+  fit(field, line, narrow, narrow.start, narrow.start + text.size)
 }
 
 // Reads a value from between `value_start` and `limit`. It has to fill the narrowest cell, apart

@@ -44,6 +44,20 @@ test "a value is tried first" {
   expect parsed(`[%.2X{n:-none}] %m`, "[ne] a", :one_of(["none"])) == "n=none|a"
 }
 
+test "a default that's a value is that value, even if a digit touches it" {
+  expect parsed(`%X{n:-0}%pid %m`, "012 a") == "n=0|pid=12|a"
+  expect parsed(`%X{n:-0.5}%pid %m`, "0.512 a", :float) == "n=0.5|pid=12|a"
+  expect parsed(`%X{n:-09:30:00.1}%pid %m`, "09:30:00.12 a", :time) == "n=09:30:00.1|pid=2|a"
+  expect parsed(`%X{n:-1}%pid %m`, "11111111111111111111 a") == "n=1|pid=1111111111111111111|a"
+  expect parsed(`%X{n:-0}%m`, "012 a") == "n=12| a"
+  expect parsed(`%X{n:-0}%pid %m`, "112 a") is none
+}
+
+test "a custom key's default is a value only where its function takes just that" {
+  expect parsed(`%X{n:-#} %m`, "# a", :custom(hashes)) == "n=#|a"
+  expect parsed(`%X{n:-#}# %m`, "## a", :custom(hashes)) == "a"
+}
+
 test "a key is unset if the line doesn't parse with a value" {
   expect parsed(`%X{n}%pid %m`, "12 a") == "pid=12|a"
   expect parsed(`%X{n:-not set}: %m`, "not set: a", :word) == "a"
