@@ -2,6 +2,7 @@
 import loglayout
 import zone
 import ./helpers { layout, pushed, types }
+import ./pieces { cut_by_java }
 
 type Level = info | warn | warning | error
 
@@ -50,15 +51,6 @@ const characters = [
   "\u{10000}",
   "\u{10ffff}",
 ]
-
-// Java cuts a string's UTF-16 units, and writes ? for half a pair.
-fn cut_by_java(value: Str, count: Size, keeps_start: Bool) -> Text {
-  all = value.to_utf16()
-  var kept = copy if keeps_start { all.first_items(count) } else { all.last_items(count) }
-  if kept.first() is some(0xdc00..=0xdfff) { kept[0] = 0x3f }
-  if kept.last() is some(0xd800..=0xdbff) { kept[kept.size - 1] = 0x3f }
-  Text.from_utf16(kept)
-}
 
 test "a value that Java padded and cut is read back, whatever its characters" (
   picks: List<u8>,

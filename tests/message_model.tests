@@ -9,7 +9,7 @@ data Parts { message: Text, fields: List<NamedValue>, pairs: List<Pair> }
 
 fn parts_of(text: Str, width: Width, trailing: [Piece], split_pairs: Bool) -> Parts {
   lines = text.split('\n').map(line => "{line}")
-  var has_required_fields = trailing.all(piece => piece is not :field(_, _))
+  var has_required_fields = trailing.all(piece => piece is :literal(_) | :optional(_))
   for at in 1..lines.size {
     if ending(trailing, lines[..at], :unpadded) is not none { has_required_fields = true }
     if not begins_with_trace(lines[at..]) { continue }
@@ -79,7 +79,7 @@ fn ending(trailing: [Piece], lines: [Text], width: Width) -> (Text, List<NamedVa
     found.push((before, reading.fields))
   }
 
-  if trailing.first() is some(:field(_, _)) { found.first() } else { found.last() }
+  if trailing.first() is some(:field(_, _) | :key(_, _, _)) { found.first() } else { found.last() }
 }
 
 // The padding is on the most lines that fit in the width, unless the width ends inside a line.

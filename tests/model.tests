@@ -19,10 +19,10 @@ pub fn model(pieces: [Piece], line: Str, has_message: Bool) -> Reading? {
     some(:literal(text)) => model(pieces[1..], try line.strip_prefix(text), has_message)
     some(:optional(inner)) =>
       model(inner + pieces[1..], line, has_message) else model(pieces[1..], line, has_message)
-    some(:field(kind, width)) => {
-      for (size, value) in cuts(kind, width, line) {
+    some(piece) => {
+      for (size, fields) in cells(piece, line) {
         rest = model(pieces[1..], line[size..], has_message) else continue
-        return Reading { ..rest, fields: as_fields(kind, value) + rest.fields }
+        return Reading { ..rest, fields: fields + rest.fields }
       }
 
       none
@@ -30,13 +30,27 @@ pub fn model(pieces: [Piece], line: Str, has_message: Bool) -> Reading? {
   }
 }
 
+// Returns each size that a field or a key could have at the start of the line, the best first, with
+// what it then adds to the entry. A key's values come before its being unset, which adds nothing.
+pub fn cells(piece: Piece, line: Str) -> List<(Int, List<NamedValue>)> {
+  (kind, width, unset): (Kind, Width, Text?) = match piece {
+    :field(kind, width) => (kind, width, none)
+    :key(kind, width, default_text) => (kind, width, width.unset(default_text))
+    else => panic("only a field or a key has cells")
+  }
+
+  var found = cuts(kind, width, line, unset).map(((size, value)) => (size, as_fields(kind, value)))
+  if unset is some(text) and line.starts_with(text) { found.push((text.size, [])) }
+  found
+}
+
 // A line number of ? is absent.
-pub fn as_fields(kind: Kind, value: Value) -> List<NamedValue> {
+fn as_fields(kind: Kind, value: Value) -> List<NamedValue> {
   if kind is :line and value == :text("?") { [] } else { [NamedValue { name: kind.name, value }] }
 }
 
 // Returns the size and value of each cell that the line could begin with, the best first.
-pub fn cuts(kind: Kind, width: Width, line: Str) -> List<(Int, Value)> {
+fn cuts(kind: Kind, width: Width, line: Str, unset: Text?) -> List<(Int, Value)> {
   var found = List<(Int, Value)>()
   for padding in reverse 0..=(if width.is_left_aligned { 0 } else { width.min }) {
     if not line.starts_with(" ".repeat(padding)) { continue }
@@ -45,7 +59,11 @@ pub fn cuts(kind: Kind, width: Width, line: Str) -> List<(Int, Value)> {
       text = room.first_chars(count)
       cell = width.pad(text)
       if not line.starts_with(cell) or not cell[padding..].starts_with(text) { continue }
-      if value_of(kind, text) is some(value) and not is_cut_short(kind, text, room) {
+
+      // A default that's a number or a time is that value, whatever follows it.
+      is_default = cell == unset and kind is not :tag
+      if value_of(kind, text) is some(value)
+          and (is_default or not is_cut_short(kind, text, room)) {
         found.push((cell.size, value))
       }
     }
@@ -135,14 +153,16 @@ fn iso_time(text: Str) -> Time? {
   }
 }
 
-// Tries every choice of optional parts.
+// Tries every choice of optional parts, with the keys unset.
 pub fn has_adjacent_free_text(pieces: [Piece], follows_free_text: Bool = false) -> Bool {
   match pieces.first() {
     none => false
     some(:optional(inner)) => has_adjacent_free_text(inner + pieces[1..], follows_free_text)
       or has_adjacent_free_text(pieces[1..], follows_free_text)
-    some(:field(:text | :word | :message, _)) =>
+    some(:field(:text | :word | :message, _) | :key(:word, _, _)) =>
       follows_free_text or has_adjacent_free_text(pieces[1..], true)
+    some(:key(_, width, default_text)) if width.unset(default_text).is_empty() =>
+      has_adjacent_free_text(pieces[1..], follows_free_text)
     else => has_adjacent_free_text(pieces[1..])
   }
 }

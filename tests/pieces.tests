@@ -6,23 +6,31 @@ import random { Rng }
 // caller's own.
 pub type Kind = text | word | level | int | line | float | time | hour | tag | message
 
-pub table Width | syntax: Str | min: Int | max: Int | is_left_aligned: Bool {
-  unpadded      | ""          | 0        | 1000     | false
-  left          | "-3"        | 3        | 1000     | true
-  right         | "3"         | 3        | 1000     | false
-  cut           | ".3"        | 0        | 3        | false
-  fixed         | "-3.3"      | 3        | 3        | true
-  ranged        | "2.4"       | 2        | 4        | false
-  wide_left     | "-10.12"    | 10       | 12       | true
-  wide_right    | "10"        | 10       | 1000     | false
+pub table Width | syntax: Str | min: Int | max: Size | is_left_aligned: Bool {
+  unpadded      | ""          | 0        | 1000      | false
+  left          | "-3"        | 3        | 1000      | true
+  right         | "3"         | 3        | 1000      | false
+  cut           | ".3"        | 0        | 3         | false
+  fixed         | "-3.3"      | 3        | 3         | true
+  ranged        | "2.4"       | 2        | 4         | false
+  wide_left     | "-10.12"    | 10       | 12        | true
+  wide_right    | "10"        | 10       | 1000      | false
 }
 
-pub type Piece = literal(Text) | field(Kind, Width) | optional(List<Piece>)
+pub type Piece =
+  | literal(Text)
+  | field(Kind, Width)
+  // A key of the logging context, with its default.
+  | key(Kind, Width, Text)
+  | optional(List<Piece>)
 
 // With so few characters, values and fixed text often look like each other.
 const letters: List<Text> = ["a", "e", " ", " ", ":", "é", "😀", "1", "-", ".", "?"]
 
 pub const levels: List<Text> = ["a", "ae", "aeé", "a😀", "a1", "a11", " e", " ae"]
+
+// Some of these are values of a key's type, and some begin like one.
+const defaults: List<Text> = ["", "", "", "", "-", "1", "11", "a", "1a", " ", "e a", "😀aé"]
 
 fn tag_size(text: Str) -> Size? {
   size = text.bytes.skip(0, ascii_set("ae"))
@@ -53,15 +61,22 @@ pub fn noise(edit rng: Rng) -> Text {
 // A layout has at most one message, so a test puts that in for itself.
 fn some_kind(edit rng: Rng) -> Kind { pick(edit rng, Kind.all.filter(kind => kind != :message)) }
 
+pub fn some_key(edit rng: Rng) -> Piece {
+  kind = pick(edit rng, [Kind.word, :level, :int, :float, :time, :tag])
+  width = if rng.below(2) == 0 { Width.unpadded } else { pick(edit rng, Width.all) }
+  :key(kind, width, pick(edit rng, defaults))
+}
+
 // Returns up to `most` pieces, with optional parts that nest three deep.
 pub fn some_pieces(edit rng: Rng, most: Int, depth: Int = 0) -> List<Piece> {
   var pieces = List<Piece>()
   for _ in 0..rng.below(most + 1) {
-    pieces.push(match rng.below(if depth < 3 { 9 } else { 7 }) {
+    pieces.push(match rng.below(if depth < 3 { 10 } else { 8 }) {
       0..=2 => :literal(pick(edit rng, letters))
       3 => :field(pick(edit rng, [Kind.text, :word]), pick(edit rng, Width.all))
       4 => :field(some_kind(edit rng), pick(edit rng, Width.all))
       5 | 6 => :field(some_kind(edit rng), :unpadded)
+      7 => some_key(edit rng)
       else => :optional(some_pieces(edit rng, 3, depth + 1))
     })
   }
@@ -76,6 +91,8 @@ pub fn syntax(pieces: [Piece]) -> Text {
       :literal(text) => text
       :field(:hour, width) => "%{width.syntax}hour\{ppH}"
       :field(kind, width) => "%{width.syntax}{kind.name}\{}"
+      :key(kind, width, "") => "%{width.syntax}X\{{kind.name}}"
+      :key(kind, width, default_text) => "%{width.syntax}X\{{kind.name}:-{default_text}}"
       :optional(inner) => "%?\{{syntax(inner)}}"
     })
   }
@@ -100,9 +117,12 @@ pub fn chosen(edit rng: Rng, pieces: [Piece]) -> List<Piece> {
 pub fn written(edit rng: Rng, pieces: [Piece]) -> Text {
   var line = ""
   for piece in chosen(edit rng, pieces) {
-    if piece is :literal(text) { line.add(text) }
-    if piece is :field(kind, width) {
-      line.add(width.pad(first_units(some_value(edit rng, kind), width.max)))
+    match piece {
+      :literal(text) => line.add(text)
+      :key(_, width, default_text) if rng.below(2) == 0 => line.add(width.unset(default_text))
+      :field(kind, width) | :key(kind, width, _) =>
+        line.add(width.pad(first_units(some_value(edit rng, kind), width.max)))
+      :optional(_) => panic("the optional parts have been chosen")
     }
   }
 
@@ -129,6 +149,20 @@ fn some_value(edit rng: Rng, kind: Kind) -> Text {
 pub fn Width.pad(self, value: Str) -> Text {
   padding = " ".repeat(max(@min - value.utf16_size(), 0))
   if @is_left_aligned { value + padding } else { padding + value }
+}
+
+// Returns what's written for a key that isn't set.
+pub fn Width.unset(self, default_text: Str) -> Text {
+  @pad(cut_by_java(default_text, @max, keeps_start: false))
+}
+
+// Java cuts a string's UTF-16 units, and writes ? for half a pair.
+pub fn cut_by_java(value: Str, count: Size, keeps_start: Bool) -> Text {
+  all = value.to_utf16()
+  var kept = copy if keeps_start { all.first_items(count) } else { all.last_items(count) }
+  if kept.first() is some(0xdc00..=0xdfff) { kept[0] = 0x3f }
+  if kept.last() is some(0xd800..=0xdbff) { kept[kept.size - 1] = 0x3f }
+  Text.from_utf16(kept)
 }
 
 // Returns the whole characters that Java would find in the text's first `count` units.

@@ -1,6 +1,9 @@
 // For a key that isn't set, a logger writes its default, or nothing if it has none.
 import loglayout { FieldType, Layout, Pair }
+import random
 import ./helpers { pasted, pushed, summaries, summary }
+import ./model { has_adjacent_free_text }
+import ./pieces { Piece, Width, noise, pick, some_key, syntax, types, written }
 
 fn keyed(text: Str, type: FieldType = :int) -> Layout { pasted(text, [("n", type)]) }
 
@@ -135,6 +138,32 @@ test "a custom value can't be empty if only an unset key would then part free te
 }
 
 fn hashes_or_nothing(text: Str) -> Size? { text.bytes.skip(0, "#") }
+
+// This only writes lines as a logger would, and knows nothing of how they're read.
+test "no entry is buried because its keys were unset" (seed: u64) {
+  var rng = random.new(seed)
+  for _ in 0..20 {
+    var pieces = List<Piece>(), line = ""
+    for _ in 0..6 {
+      piece: Piece = match rng.below(4) {
+        0 => :literal(noise(edit rng))
+        1 => :field(pick(edit rng, [:text, :word, :level]), pick(edit rng, Width.all))
+        else => some_key(edit rng)
+      }
+
+      line.add(
+        if piece is :key(_, width, text) { width.unset(text) } else { written(edit rng, [piece]) }
+      )
+      if piece != :literal("") { pieces.push(piece) }
+    }
+
+    pieces.push(:field(:message, :unpadded))
+    if has_adjacent_free_text(pieces) { continue }
+    text = syntax(pieces)
+    items = pasted(text, types()).read("{line}a\n{line}b")
+    expect (text, line, items.count(item => item is :entry(_))) == (text, line, 2)
+  }
+}
 
 test "the open questions in NOTES.md have the answers that it gives" {
   expect parsed(`%notEmpty{[%X{n}] }%m`, "[] a") == "a"

@@ -3,7 +3,7 @@
 import loglayout { Entry, NamedValue }
 import random { Rng }
 import ./helpers { summary }
-import ./model { as_fields, cuts, has_adjacent_free_text }
+import ./model { cells, has_adjacent_free_text }
 import ./pieces { Piece, Width, pick, some_pieces, syntax, types, written }
 
 // Returns each list of values, with the message among them, that would be written as this line.
@@ -12,10 +12,8 @@ fn readings(pieces: [Piece], line: Str) -> List<List<NamedValue>> {
     none => if line.is_empty() { [[]] } else { [] }
     some(:literal(text)) => readings(pieces[1..], line.strip_prefix(text) else return [])
     some(:optional(inner)) => readings(inner + pieces[1..], line) + readings(pieces[1..], line)
-    some(:field(kind, width)) => cuts(kind, width, line).flat_map(
-      ((size, value)) => readings(pieces[1..], line[size..])
-        .map(rest => as_fields(kind, value) + rest)
-    )
+    some(piece) => cells(piece, line)
+      .flat_map(((size, fields)) => readings(pieces[1..], line[size..]).map(rest => fields + rest))
   }
 }
 
