@@ -251,8 +251,9 @@ fn Search.enter(edit self, place: Place) -> Bool {
   is_new
 }
 
-// Changes the latest choice that has another way left, and returns the place after it.
-fn Search.backtrack(edit self) -> Place? {
+// Changes the latest choice that has another way left, and returns the place after it. Free text
+// comes here for each character, so a call would cost about 5% of a log's time.
+inline fn Search.backtrack(edit self) -> Place? {
   claim if result is some(place) {
     @has_reached(place) and @tries_left() < (old self).tries_left()
   } else {
