@@ -1,19 +1,8 @@
 // Reads logs that are made to be slow. Each takes a second or so if the time grows in proportion to
 // its length, and many minutes if it grows with the square.
-import loglayout { FieldType, Item }
+import loglayout { Item }
 import tasks
-
-const size = 2_000_000
-
-const types: List<(Str, FieldType)> = [
-  ("level", :one_of(["INFO", "WARN", "WARNING"])),
-  ("time", :time),
-  ("user", :text),
-  ("thread", :text),
-  ("name", :word),
-  ("pid", :int),
-  ("took", :float),
-]
+import ./limits { read_as_one_item, shown, size, types }
 
 // A layout, the start of a log, and what's repeated after that. Each log is a single item.
 const cases = [
@@ -121,19 +110,3 @@ fn read_colored(log: Str) -> List<Item> {
     loglayout.compile("%red(%p) %m", [], split_pairs: true).read(log)
   })
 }
-
-fn shown(text: Str) -> Text {
-  text.first_chars(20).replace("\n", `\n`).replace("\u{1b}", "␛")
-}
-
-fn read_as_one_item(layout: Str, start: Str, piece: Str, limit: Duration = 15s) {
-  Console.print("{layout} on {shown(piece)}")
-  log = start + piece.repeat(size / piece.size)
-  count = tasks.isolated(limits: tasks.Limits { cpu: :total(limit) }, () => {
-    loglayout.compile(layout, types + [("id", :custom(one_byte))], split_pairs: true).read(log).size
-  })
-
-  if count != 1 { panic("the log was read as {count} items") }
-}
-
-fn one_byte(_text: Str) -> Size? { 1 }
