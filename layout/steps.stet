@@ -29,7 +29,7 @@ pub fn Step.is_message(self) -> Bool { self is :field(field) and field.type is :
 
 pub fn Step.with_message_as_text(self) -> Step {
   if self is :field(field) and @is_message() {
-    :field(Field { ..field, type: :text })
+    :field(Field { ..field, type: :text, unset_text: none })
   } else {
     self
   }
@@ -137,7 +137,7 @@ pub spec fn reads_message(step: Step) -> Bool { step is :field(field) and field.
 pub spec fn has_text_for_message(steps: [Step], other: [Step]) -> Bool {
   other.size == steps.size and every at in 0..steps.size {
     if reads_message(steps[at]) {
-      other[at] is :field(field) and field.type is :text
+      other[at] is :field(field) and field.type is :text and field.unset_text is none
     } else {
       identical(other[at], steps[at])
     }

@@ -73,6 +73,10 @@ internal fn next(field: Field, line: Str, marks: [Mark], cell: Cell) -> Cell? {
 
 // Returns where the field ends, if it's a key and is written at `start` as it is when it's unset.
 internal fn unset_end(field: Field, line: Str, marks: [Mark], start: Size) -> Size? {
+  proved require are_marks(marks, line) and line.is_boundary(start)
+  claim (result is not none) == is_unset(field, line, start)
+  claim if result is some(end) { end == start + unset_size(field) and line.is_boundary(end) }
+
   text = try field.unset_text
   padding = max(field.width.min - columns.between(text, 0, text.size), 0)
   if padding + text.size > line.size - start { return none }
@@ -235,6 +239,21 @@ pub spec fn Cell.is_written(self, field: Field, line: Str) -> Bool {
     and line.slice(@value_start, @value_end) is some(written)
     and line.slice(@value_start, @limit) is some(room)
     and is_value(field, written, room, @content)
+}
+
+// Whether the field is a key, and the line has at `start` what a logger writes if it isn't set.
+pub spec fn is_unset(field: Field, line: [u8], start: Int) -> Bool {
+  end = start + unset_size(field)
+  field.unset_text is some(text) and match field.width.padded_side {
+    :left => is_spaces(line, start, end - text.size) and appears_at(line, text, end - text.size)
+    :right => appears_at(line, text, start) and is_spaces(line, start + text.size, end)
+  }
+}
+
+// The bytes that an unset key takes up, with its padding.
+pub spec fn unset_size(field: Field) -> Int {
+  text = field.unset_text else return 0
+  text.size + max(field.width.min - column(text, text.size), 0)
 }
 
 // Whether this is the cell's value. A choice that the layout cut stands for the whole one.

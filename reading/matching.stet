@@ -212,7 +212,9 @@ fn Search.advance(edit self, place: Place) -> Place? {
       if not @enter(place) { return none }
       if cells.unset_end(field, @line, @marks, place.at) is some(end) {
         // The search comes back to this once every value has failed.
-        @path.push(:optional(Place { step: place.step + 1, at: end }))
+        unset = Place { step: place.step + 1, at: end }
+        proof moves_on(self, place, [], unset)
+        @path.push(:optional(unset))
       }
 
       proof cells.first_needs_no_marks(field, @line, @marks, place.at)

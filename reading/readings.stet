@@ -1,7 +1,7 @@
 // Says what it means for a line to be read by a layout, for the claims on the matcher. None of
 // this is built, and it knows nothing of how the matcher searches.
 import ../layout/steps { Step, has_text_for_message, reads_message }
-import ./cells { Cell, can_end }
+import ./cells { Cell, can_end, is_unset, unset_size }
 import ./matching { NamedValue, Place }
 
 // Whether the line, from the byte `start` up to `end`, is what a logger could write for these
@@ -25,7 +25,8 @@ pub spec fn is_ending(steps: [Step], line: Str, start: Size, fields: [NamedValue
   }
 }
 
-// Whether fixed text and these cells, each at its step, take up the line from `at` to `end`.
+// Whether fixed text, unset keys and these cells, each at its step, take up the line from `at` to
+// `end`.
 pub spec fn covers(
   steps: [Step],
   line: Str,
@@ -43,11 +44,13 @@ pub spec fn covers(
       appears_at(line, text, at) and covers(steps, line, step + 1, at + text.size, taken, end)
     some(:optional(size)) => covers(steps, line, step + 1, at, taken, end)
       or covers(steps, line, step + 1 + size, at, taken, end)
-    some(:field(field)) => taken.first() is some((cell_step, cell))
-      and cell_step == step
-      and cell.start == at
-      and cell.is_written(field, line)
-      and covers(steps, line, step + 1, cell.end, taken[1..], end)
+    some(:field(field)) => (taken.first() is some((cell_step, cell))
+        and cell_step == step
+        and cell.start == at
+        and cell.is_written(field, line)
+        and covers(steps, line, step + 1, cell.end, taken[1..], end))
+      or (is_unset(field, line, at)
+        and covers(steps, line, step + 1, at + unset_size(field), taken, end))
   }
 }
 
@@ -83,9 +86,11 @@ pub spec fn can_be_read(steps: [Step], line: Str, step: Int, at: Size) -> Bool {
       appears_at(line, text, at) and can_be_read(steps, line, step + 1, at + text.size)
     some(:optional(size)) =>
       can_be_read(steps, line, step + 1, at) or can_be_read(steps, line, step + 1 + size, at)
-    some(:field(field)) => field.type is :message or any end: Size {
-      can_end(field, line, at, end) and can_be_read(steps, line, step + 1, end)
-    }
+    some(:field(field)) => field.type is :message
+      or (is_unset(field, line, at) and can_be_read(steps, line, step + 1, at + unset_size(field)))
+      or any end: Size {
+        can_end(field, line, at, end) and can_be_read(steps, line, step + 1, end)
+      }
   }
 }
 
@@ -116,7 +121,14 @@ pub proof fn covers_both(
 
       covers_both(steps, line, next, at, first, middle, second, end)
     }
-    :field(_) => covers_both(steps, line, step + 1, first[0].1.end, first[1..], middle, second, end)
+    :field(field) => {
+      past = at + unset_size(field)
+      if is_unset(field, line, at) and covers(steps, line, step + 1, past, first, middle) {
+        covers_both(steps, line, step + 1, past, first, middle, second, end)
+      } else {
+        covers_both(steps, line, step + 1, first[0].1.end, first[1..], middle, second, end)
+      }
+    }
   }
 }
 
@@ -149,7 +161,12 @@ pub proof fn covers_with_message(
     } else {
       (step + 1 + size, at, taken)
     }
-    :field(_) => (step + 1, taken[0].1.end, taken[1..])
+    :field(field) => if is_unset(field, line, at)
+        and covers(with_text, line, step + 1, at + unset_size(field), taken, end) {
+      (step + 1, at + unset_size(field), taken)
+    } else {
+      (step + 1, taken[0].1.end, taken[1..])
+    }
   }
 
   covers_with_message(steps, with_text, line, next, next_at, rest, end)
