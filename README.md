@@ -74,7 +74,7 @@ The syntax is that of Logback and Log4j. In Stet, put a layout that has braces i
 | `%time{dd MMM yyyy HH:mm:ss}` | A time in Java's letters (`y u M d E H h a m s S n X x Z z pp`), or a named format such as `ISO8601`, `DATE` or `UNIX_MILLIS`. |
 | `%time{HH:mm}{UTC}`, `%time{HH:mm, UTC}` | A time in a zone. `UTC`, `GMT`, `UT`, `Z` and forms like `GMT+04:00` or `-04:00` give it that offset, unless it has its own. A region such as `Europe/Paris` gives none. A format that reads as letters and fixed text to its end, such as `HH:mm, Z`, has no zone in it. |
 | `%highlight(…)`, `%red{…}` | A [color group](#color), which reads as its contents would. |
-| `%X{user}` | The field `user`, which is text unless you give it a type. Other options, as in `%logger{36}`, are ignored, so `%took{}ms` puts letters straight after a field. |
+| `%X{user}`, `%X{user:-nobody}` | The field `user`, which is text unless you give it a type. With a type it [may be unset](#unset-keys). Other options, as in `%logger{36}`, are ignored, so `%took{}ms` puts letters straight after a field. |
 | `%%`, `\}`, `\)`, `\t`, `\\` | Those characters. |
 | `%n`, `%n%ex` | The end of the layout. |
 
@@ -114,6 +114,18 @@ Layouts with fields on several lines, padding groups such as `%-30(…)`, and Py
 
 A type that you give for the name as written comes first, and the field keeps that name. Otherwise the field is named by the first column, and has the type that you give for that name, or else the table's. A level with an option that isn't empty, as in `%level{length=1}`, needs a type. The table doesn't apply to a key, as in `%X{pid}`.
 
+## Unset keys
+A key under `%X`, `%mdc` or `%MDC` may be unset if you give it any type but `:text` or `:message`. The logger then writes its default, or nothing if it has none, padded and cut like any value. The field is absent from the entry but counts as found, before or after the message. A value of the key's type is tried first, and anything else in its place doesn't parse.
+
+| If `n` is an int | Has no `n` | Has `n` | Doesn't parse |
+|-|-|-|-|
+| `[%X{n}]` | `[]` | `[7]` | `[x]` |
+| `[%X{n:-none}]` | `[none]` | `[7]` | `[]` |
+| `[%X{n:-0}]` | | `[0]` | `[]` |
+| `[%-6X{n:-none}]` | `[none  ]` | `[7     ]` | `[none]` |
+
+A text key is whatever was written, even if that's nothing or its default. A key with no type is always text, even `%X{msg}`. A key that's written as nothing when it's unset doesn't keep free text apart, so `%t%X{n}%m` is refused.
+
 ## Color
 A color group is `%name(…)` or `%name{…}`, and options in braces after it are ignored. The names are `highlight`, `clr`, `style`, `black`, `red`, `green`, `yellow`, `blue`, `magenta`, `cyan`, `white` and `gray`, and each of those colors after `bold`, as in `boldRed`. A name that you give a type is a field instead. A group may hold anything that a layout may. It's refused if it's never closed, partly overlaps another group or an optional part, or has a width.
 
@@ -134,15 +146,15 @@ The proofs cover every log and every compiled layout. They suppose that a `:cust
 | Proved | Where the proof stops |
 |-|-|
 | `read` puts each line in exactly one entry or returns it as unmatched, in order and under its own number. So do a `Reader`'s `push` and `flush`, whose numbers go on after a flush. | Byte order marks at the start of the first line are dropped. That the two ways give equal entries is only tested. |
-| A line begins an entry only if it's the layout's fixed text and leading fields, with no gap. Each field fits its width, has only spaces for padding, and is a value of its type, which is the value that you get. Only a `?` for an unknown line number gives no field. | A time is whatever its format's reader says, and that reader is only tested. So is restoring a choice that the layout cut. |
-| A line that can be read in such a way always begins an entry. Any other line joins the entry that's waiting for more lines, or is unmatched if there's none. | Text, words and choices are proved to be tried wherever they could end. Where a number, a time or a custom value may end is only tested. So is which reading wins, if a line has several. |
-| An entry's fields, message and pairs account for all of its text, apart from the layout's fixed text, padding, and the blanks, equals signs and quoting of its pairs. | That trailing fields and pairs are found at all, on which line, and what counts as a pair, are only tested. So is that a message fits its width. |
+| A line begins an entry only if it's the layout's fixed text and leading fields, with no gap. Each field fits its width, has only spaces for padding, and is a value of its type, which is the value that you get. Only a `?` for an unknown line number gives no field, or a key that has just its default and padding in its place. | A time is whatever its format's reader says, and that reader is only tested. So are restoring a choice that the layout cut, and cutting a default. |
+| A line that can be read in such a way always begins an entry, whichever of its keys are unset. Any other line joins the entry that's waiting for more lines, or is unmatched if there's none. | Text, words and choices are proved to be tried wherever they could end. Where a number, a time or a custom value may end is only tested. So is which reading wins, if a line has several, and so that a key's value is tried before its being unset. |
+| An entry's fields, message and pairs account for all of its text, apart from the layout's fixed text, padding, the defaults of unset keys, and the blanks, equals signs and quoting of its pairs. | That trailing fields and pairs are found at all, on which line, and what counts as a pair, are only tested. So are that an unset key counts as found, and that a message fits its width. |
 | If a layout requires no field after its message, a stack trace ends the message unchanged, and no field or pair comes from it. | In other layouts, an entry is proved to be read either that way or whole. That it's read whole just when it lacks those fields is only tested. |
 | Under a layout with a color group, just the color codes are left out of what's read, and the lines that you get keep them. Under any other, no code is left out. | Noticing that a layout has a group is only tested. So is that a colored log's entries equal those of the log without color. |
-| A layout is refused for adjacent free text exactly when two free-text fields can touch, by leaving out optional parts or across choices and `:custom` values that may be empty. | Which `:custom` values may be empty is only tested. So are the other refusals, and parsing the layout string into its parts, which includes its color groups, its standard names and types, and which field may be `?`. |
+| A layout is refused for adjacent free text exactly when two free-text fields can touch, by leaving out optional parts or across choices, unset keys and `:custom` values that may be empty. | Which `:custom` values may be empty is only tested. So are the other refusals, and parsing the layout string into its parts, which includes its color groups, its standard names and types, which field may be `?`, and which keys may be unset and with what default. |
 | No layout or log breaks an index, a sum or any other guard in this package, and every loop ends. | One `panic` is left, for 2^63 lines, or a line whose bytes times the layout's parts come to 2^56. Running out of memory isn't covered. That the time grows in proportion to a log's length, and not with a field's width, is only tested. A `:custom` function multiplies it if it's slow, or has wide padding before it. |
 
-The tests compare leading fields, and messages with their trailing fields and pairs, against two plain models, on generated layouts that have every type, padding and nested optional parts. Another checks that a whole line is read as something that its logger could have logged, and another colors those layouts and their logs. They also write logs, and times in generated formats, as a logger would and read them back, and [hostile_logs/main.stet](hostile_logs/main.stet) reads logs of up to 2 MB that are made to be slow. An `Entry`'s lookups and a `Time`'s conversions are only tested.
+The tests compare leading fields, and messages with their trailing fields and pairs, against two plain models, on generated layouts that have every type, padding, keys and nested optional parts. Another checks that a whole line is read as something that its logger could have logged, and another colors those layouts and their logs. They also write logs, and times in generated formats, as a logger would and read them back, and the programs in [hostile_logs/](hostile_logs) read logs of up to 2 MB that are made to be slow. An `Entry`'s lookups and a `Time`'s conversions are only tested.
 
 `stet add` still lists three loops, since it doesn't use the claims that prove that they end. A program that says `must terminate` can't yet prove two of them for itself.
 
