@@ -35,3 +35,38 @@ These follow a written rule, or fall in a gap that the documents name or leave o
 8. **A key's type also applies to the standard field of that name.** With `method` one of `GET` and `POST`, `%p %M [%X{method}] %m` doesn't match `INFO handle [GET] a`.
 9. **Some times compile, and then lose their zone or never match.** `%d{ISO8601, UTC, en-US}` gives no offset, though `%d{ISO8601, UTC}` does. `%.12d{yyyy-MM-dd HH:mm:ss.SSS}` doesn't match `09:30:00.250`.
 10. **A plain `:custom` function can take time that grows with the square of a line.** With one that counts hex digits, `>%m%X{h}!` took 0.7 s on 100 KB of them, and 11.5 s on 400 KB.
+
+## 2027-01-08, a second review, at 6b456c9
+Two more bugs were found. The code hasn't changed since the review above, so its bug and its ten cases stand. Everything below was seen through a caller that imports the package. The examples have pairs split.
+
+Tried:
+- 200,000 times that Java 17's two formatters wrote, in generated formats, zones and English locales. Each was read as written, apart from names in some locales (see 1 below) and Java's root locale, which shortens `MMMM` and `EEEE`. No Logback or Log4j was run.
+- About 142,000 generated entries, with fields on both sides of the message, padding, optional parts and traces, against what was logged. The misses were the two bugs, and lines with more than one reading.
+- About 150 layouts and logs by hand: odd options and escapes, numbers and dates at their limits, cut lines, joined files, and logs or traces inside a message.
+- 26 logs made to be slow, each at two sizes, with up to 20 optional parts or 5,000 choices. Time grew about in step with size. The demo read CR LF, bad UTF-8 and a line of 200 MB.
+
+### Bugs
+**1. A plain `%d` loses its date to the text before it.** This happens where a space comes before `%d`, and before that a message, a text field after the message, or an optional text field. Below, TIME is `2027-01-08 09:30:00,250`, which is the loggers' default form for a plain `%d`.
+
+| Layout | Log | Right answer | What it gave, with no warning |
+|-|-|-|-|
+| `%p %m %d%n` | `INFO up port=80 TIME` | The whole time, the message `up` and the pair `port=80` | A time with no date, the message `up port=80 2027-01-08` and no pair |
+| `%p %m %t %d%n` | `INFO up main TIME` | The whole time, the thread `main` and the message `up` | A time with no date, the thread `2027-01-08` and the message `up main` |
+| `%notEmpty{%X{user} }%d %p %m%n` | `TIME INFO up` | The whole time, and no `user` | A time with no date, and the user `2027-01-08` |
+
+Under the first two layouts, that's every entry of the log. README.md says that a pasted layout needs no types, and that a time takes the longest value that works. The rules that a date may be left out, that a message ends at the last place that works and that an optional part is taken if it can be do permit these answers, but no logger meant them. With `%d{DEFAULT}`, which writes the same text, all three are read rightly.
+
+**2. A time's `pp` padding is taken for the space before it, which empties the field before that.** Under `%p %m %t %d{ppd MMM}`, `INFO up main  8 Jan` (two spaces) should have the thread `main` and the message `up`. Java always pads `ppd` to two characters, so the line has one reading, and rule 5 of NOTES.md applies. It gave an empty thread and the message `up main`, though `INFO up main 18 Jan` is read rightly. `ppH:mm` does the same before 10:00. Under `%p %m %d{ppd MMM}`, the message gains a space at its end.
+
+### For the owner to decide
+These follow a written rule, or fall in a gap that the documents name or leave open. Each could hurt a user, and the likeliest come first.
+
+1. **Some kinds of English begin no entry.** For `dd MMM yyyy`, Java 17 in Australia writes `01 June 2027`, so a log that read well in May is buried or unmatched through June and July. Canada's `Jun.`, and the `a.m.` of Canada and Ireland, don't parse either. Only `Sept` is allowed for.
+2. **Pairs are cut from the middle of a message.** The lines `INFO ran UPDATE t SET paid=1` and `WHERE id > 5` give the message `ran UPDATE t SET` and then `WHERE id > 5`. And a quoted Windows path is unescaped, so `path="C:\temp\new.txt"` gains a tab and a line break.
+3. **An exception with no frames gives the fields and pairs.** `ERROR failed order=7` and `java.lang.IllegalStateException: bad id=5` have only the pair `id=5`. Under `%p %m %t`, a second line of `java.lang.NullPointerException: null` gives the thread `null`. Java leaves out the frames of some exceptions that are thrown often.
+4. **A trace that's logged inside the message hides the fields after it.** Under `%p %m [%t]`, take `ERROR failed [db]`, an exception, a frame and ` [main]`. The thread is `db`.
+5. **A line of a message that begins with a clock time begins an entry.** Under `%d %m%n`, a line of `10:00:00 backup` does, though the logger's `%d` always has a date.
+6. **An optional text field takes text from the fields after it.** `%p %notEmpty{%marker }%c - %m` reads `INFO a.B - paid - order 7` with the marker `a.B` and the logger `- paid`.
+7. **A value after the message loses its start if that holds the fixed text before it.** `%p %m %X{s}`, with the choices `FOUND` and `NOT FOUND`, reads `INFO get NOT FOUND` as `FOUND`. With `s` an int, `%p %m-%X{s}` reads `INFO get--12` as 12.
+8. **More times compile, and then never match or lose a part.** `ss.S` doesn't match the `00.250` that `SimpleDateFormat` writes for it, and `%d{yyyy-MM-dd HH:mm:ss, +08:00}` doesn't match its own log. `hh:mm:ss` gives no hour. `{GMT+8}`, `{Etc/UTC}` and `%d{ISO8601, "UTC"}` give no offset.
+9. **Joining or trimming files buries entries.** That happens to a second file's first entry if it has a byte order mark. Under `%p %c - %m`, it also happens to `ERROR a.B -`, whose message was empty and whose last space was trimmed.
