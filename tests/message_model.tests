@@ -2,7 +2,7 @@
 // NOTES.md. The model works on lists of lines and words, where the package works on offsets.
 import loglayout { NamedValue, Pair }
 import random { Rng }
-import ./model { has_adjacent_free_text, model }
+import ./model { Reading, has_adjacent_free_text, preferred, readings }
 import ./pieces { Piece, Width, noise, pick, some_pieces, syntax, types, written }
 
 data Parts { message: Text, fields: List<NamedValue>, pairs: List<Pair> }
@@ -62,24 +62,31 @@ fn parts_of_whole(
 
 // Returns what comes before the trailing fields on the last of these lines, and those fields.
 fn ending(trailing: [Piece], lines: [Text], width: Width) -> (Text, List<NamedValue>)? {
+  line = try lines.last()
+  earlier = lines.join("\n").utf16_size() - line.utf16_size()
+  reading = try preferred(line, endings(trailing, line, earlier, width))
+  (reading.message, reading.fields)
+}
+
+// Returns every way to end a message on this line, the best first. The message has `earlier`
+// columns on other lines.
+fn endings(trailing: [Piece], line: Str, earlier: Int, width: Width) -> List<Reading> {
   // Each optional part is settled in turn, from left to right.
   if trailing.find_where(piece => piece is :optional(_)) is some(at) {
     :optional(inner) = trailing[at] else panic("it was just found")
-    return ending(trailing[..at] + inner + trailing[at + 1..], lines, width)
-      else ending(trailing[..at] + trailing[at + 1..], lines, width)
+    return endings(trailing[..at] + inner + trailing[at + 1..], line, earlier, width)
+      + endings(trailing[..at] + trailing[at + 1..], line, earlier, width)
   }
 
-  line = try lines.last()
-  earlier = lines.join("\n").utf16_size() - line.utf16_size()
-  var found = List<(Text, List<NamedValue>)>()
+  var found = List<Reading>()
   for count in 0..=line.char_count() {
-    before = line.first_chars(count)
-    if not width.min <= earlier + before.utf16_size() <= width.max { continue }
-    reading = model(trailing, line[before.size..], has_message: false) else continue
-    found.push((before, reading.fields))
+    message = line.first_chars(count)
+    if not width.min <= earlier + message.utf16_size() <= width.max { continue }
+    found += readings(trailing, line[message.size..]).map(rest => Reading { ..rest, message })
   }
 
-  if trailing.first() is some(:field(_, _) | :key(_, _, _)) { found.first() } else { found.last() }
+  if trailing.first() is some(:field(_, _) | :key(_, _, _)) { return found }
+  found.sorted_by(reading => -reading.message.size)
 }
 
 // The padding is on the most lines that fit in the width, unless the width ends inside a line.

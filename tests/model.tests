@@ -6,40 +6,77 @@ import ./pieces {
   Kind, Piece, Width, chosen, first_units, levels, noise, some_pieces, syntax, types, written,
 }
 
-pub data Reading { fields: List<NamedValue>, message: Text }
+pub data Reading { fields: List<NamedValue> = [], message: Text, cuts: List<Cut> = [] }
 
-// Returns the first way to read the line, in the order of preference that README.md gives.
-pub fn model(pieces: [Piece], line: Str, has_message: Bool) -> Reading? {
+// What a field or a key takes of a line, and all that comes after that.
+pub data Cut { piece: Piece, text: Text, rest: Text }
+
+// Returns every way to read the line, in the order of preference that README.md gives.
+pub fn readings(pieces: [Piece], line: Str, has_message: Bool = false) -> List<Reading> {
   match pieces.first() {
-    none => if has_message or line.is_empty() {
-      Reading { fields: [], message: line }
-    } else {
-      none
-    }
-    some(:literal(text)) => model(pieces[1..], try line.strip_prefix(text), has_message)
+    none => if has_message or line.is_empty() { [Reading { message: line }] } else { [] }
+    some(:literal(text)) =>
+      readings(pieces[1..], line.strip_prefix(text) else return [], has_message)
     some(:optional(inner)) =>
-      model(inner + pieces[1..], line, has_message) else model(pieces[1..], line, has_message)
-    some(piece) => {
-      for (size, fields) in cells(piece, line) {
-        rest = model(pieces[1..], line[size..], has_message) else continue
-        return Reading { ..rest, fields: fields + rest.fields }
-      }
-
-      none
-    }
+      readings(inner + pieces[1..], line, has_message) + readings(pieces[1..], line, has_message)
+    some(piece) => cells(piece, line).flat_map(((size, fields)) => {
+      cut = Cut { piece, text: line[..size], rest: line[size..] }
+      readings(pieces[1..], cut.rest, has_message)
+        .map(rest => Reading { ..rest, fields: fields + rest.fields, cuts: [cut] + rest.cuts })
+    })
   }
+}
+
+// Returns the first of a line's readings, unless it parts a time from its date and another doesn't.
+// The last time in the line has the first say.
+pub fn preferred(line: Str, all: [Reading]) -> Reading? {
+  first = try all.first()
+  for cut in reverse first.cuts {
+    (start, digit) = cut.whole_time(line) else continue
+    if cut.has_time(line, start, digit) { continue }
+    whole = all.filter(other => other.cuts.any(each => each.has_time(line, start, digit)))
+    if not whole.is_empty() { return preferred(line, whole) }
+  }
+
+  first
+}
+
+fn Cut.kind(self) -> Kind? {
+  if @piece is :field(kind, _) | :key(kind, _, _) { kind } else { none }
+}
+
+// Returns where the cut's value begins in the line.
+fn Cut.value_start(self, line: Str) -> Int {
+  line.size - @rest.size - @text.trim_start_chars(" ").size
+}
+
+// If this is a time that has a date before it, returns where each of those begins.
+fn Cut.whole_time(self, line: Str) -> (Int, Int)? {
+  own = match @kind() {
+    some(:time) if @text.trim().starts_with("11:") => "1111-11-11 "
+    else => return none
+  }
+
+  digit = @value_start(line)
+  ((try line[..digit].strip_suffix(own)).size, digit)
+}
+
+fn Cut.has_time(self, line: Str, start: Int, digit: Int) -> Bool {
+  end = line.size - @rest.size
+  @kind() is some(:time | :hour) and end - @text.size <= start <= @value_start(line) <= digit < end
 }
 
 // Returns each size that a field or a key could have at the start of the line, the best first, with
 // what it then adds to the entry. A key's values come before its being unset, which adds nothing.
-pub fn cells(piece: Piece, line: Str) -> List<(Int, List<NamedValue>)> {
+fn cells(piece: Piece, line: Str) -> List<(Int, List<NamedValue>)> {
   (kind, width, unset): (Kind, Width, Text?) = match piece {
     :field(kind, width) => (kind, width, none)
     :key(kind, width, default_text) => (kind, width, width.unset(default_text))
     else => panic("only a field or a key has cells")
   }
 
-  var found = cuts(kind, width, line, unset).map(((size, value)) => (size, as_fields(kind, value)))
+  var found =
+    values(kind, width, line, unset).map(((size, value)) => (size, as_fields(kind, value)))
   if unset is some(text) and line.starts_with(text) { found.push((text.size, [])) }
   found
 }
@@ -50,7 +87,7 @@ fn as_fields(kind: Kind, value: Value) -> List<NamedValue> {
 }
 
 // Returns the size and value of each cell that the line could begin with, the best first.
-fn cuts(kind: Kind, width: Width, line: Str, unset: Text?) -> List<(Int, Value)> {
+fn values(kind: Kind, width: Width, line: Str, unset: Text?) -> List<(Int, Value)> {
   var found = List<(Int, Value)>()
   for padding in reverse 0..=(if width.is_left_aligned { 0 } else { width.min }) {
     if not line.starts_with(" ".repeat(padding)) { continue }
@@ -192,9 +229,10 @@ test "layouts and lines are treated as the model says" (seed: u64, has_message: 
       before = line.first_chars(count)
       shortened = before + line[line.first_chars(count + 1).size..]
       for changed in [shortened, before + noise(edit rng) + line[before.size..]] {
-        found = layout.parse_line(changed)
-          .map(entry => Reading { fields: entry.fields, message: entry.message })
-        expect (text, changed, found) == (text, changed, model(pieces, changed, has_message))
+        found = layout.parse_line(changed).map(entry => (entry.fields, entry.message))
+        expected = preferred(changed, readings(pieces, changed, has_message))
+          .map(reading => (reading.fields, reading.message))
+        expect (text, changed, found) == (text, changed, expected)
       }
     }
   }

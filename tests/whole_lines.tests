@@ -3,19 +3,8 @@
 import loglayout { Entry, NamedValue }
 import random { Rng }
 import ./helpers { summary }
-import ./model { cells, has_adjacent_free_text }
+import ./model { has_adjacent_free_text, readings }
 import ./pieces { Piece, Width, pick, some_pieces, syntax, types, written }
-
-// Returns each list of values, with the message among them, that would be written as this line.
-fn readings(pieces: [Piece], line: Str) -> List<List<NamedValue>> {
-  match pieces.first() {
-    none => if line.is_empty() { [[]] } else { [] }
-    some(:literal(text)) => readings(pieces[1..], line.strip_prefix(text) else return [])
-    some(:optional(inner)) => readings(inner + pieces[1..], line) + readings(pieces[1..], line)
-    some(piece) => cells(piece, line)
-      .flat_map(((size, fields)) => readings(pieces[1..], line[size..]).map(rest => fields + rest))
-  }
-}
 
 fn is_entry_of(entry: Entry, reading: [NamedValue]) -> Bool {
   message = reading.first_where(field => field.name == "message").map(field => "{field.value}")
@@ -23,7 +12,7 @@ fn is_entry_of(entry: Entry, reading: [NamedValue]) -> Bool {
     and entry.fields == reading.filter(field => field.name != "message")
 }
 
-fn some_layout(edit rng: Rng) -> List<Piece> {
+pub fn some_layout(edit rng: Rng) -> List<Piece> {
   var middle = some_pieces(edit rng, 2)
   middle.insert(rng.below(middle.size + 1), :field(:message, pick(edit rng, Width.all)))
   if rng.below(3) == 0 { middle = [:optional(middle)] }
@@ -45,7 +34,7 @@ test "a line that a logger wrote is read as something that it could have logged"
       if possible.is_empty() { continue }
       expect layout.parse_line(line) is not none
       entry = try layout.parse_line(line)
-      if not possible.any(reading => is_entry_of(entry, reading)) {
+      if not possible.any(reading => is_entry_of(entry, reading.fields)) {
         panic("`{text}` read `{line}` as `{summary(entry)}`")
       }
     }

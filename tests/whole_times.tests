@@ -1,6 +1,10 @@
 // A time's date may be left out, so the text before a time could take it.
 import loglayout { FieldType, Pair }
+import random { Rng }
 import ./helpers { pasted, summaries, summary }
+import ./model { has_adjacent_free_text, readings }
+import ./pieces { Piece, pick, syntax, types, written }
+import ./whole_lines { some_layout }
 
 const written_time = "2027-01-08 09:30:00,250"
 const whole_time = "time=2027-01-08T09:30:00.25"
@@ -36,4 +40,45 @@ test "a time has no date if there's none straight before it" {
 test "a time has no date if the line can't be read with it" {
   expect parsed("%day %d %p %m", "{written_time} INFO up", [("day", :word)])
     == "day=2027-01-08|time=09:30:00.25|level=INFO|up"
+}
+
+// Returns the pieces without their times, and with spaces and @ signs among them.
+fn with_places(edit rng: Rng, pieces: [Piece]) -> List<Piece> {
+  var placed = List<Piece>()
+  for piece in pieces {
+    match piece {
+      :field(:time | :hour, _) | :key(:time, _, _) => continue
+      :optional(inner) => placed.push(:optional(with_places(edit rng, inner)))
+      else => placed.push(piece)
+    }
+
+    if rng.below(3) > 0 { placed.push(:literal(pick(edit rng, [" ", " ", " @", "@"]))) }
+  }
+
+  placed
+}
+
+// A format that can do without the start of a time, one that can't, and what both of them write.
+const formats: List<(Str, Str, Str)> = [
+  ("", "DEFAULT", written_time),
+  ("", "ISO8601_PERIOD", "2027-01-08T09:30:00.250"),
+]
+
+// This knows nothing of which reading the package prefers.
+test "a time that was logged whole is read as if its format needed all of it" (seed: u64) {
+  var rng = random.new(seed)
+  for _ in 0..100 {
+    pieces = with_places(edit rng, some_layout(edit rng))
+    (text, template) = (syntax(pieces), written(edit rng, pieces))
+    if text.count("@") != 1 or has_adjacent_free_text(pieces) { continue }
+
+    // A width can cut a number to what isn't one.
+    if readings(pieces, template).is_empty() { continue }
+    (lenient, strict, time) = pick(edit rng, formats)
+    line = template.replace("@", "{time}!")
+    expected = pasted(text.replace("@", "%d\{{strict}}!"), types()).parse_line(line) else continue
+    if expected.time("time") is none { continue }
+    found = pasted(text.replace("@", "%d\{{lenient}}!"), types()).parse_line(line)
+    expect (text, line, found.map(entry => summary(entry))) == (text, line, summary(expected))
+  }
 }
