@@ -16,7 +16,7 @@
 7. No line of a log can crash the reader or stall it, whatever color codes it has, whole or broken, except in the caller's own `:custom` function.
 8. No field or pair comes from a stack trace, unless the entry otherwise lacks fields that its layout requires.
 9. Under a layout with a color group, a colored log gives the same entries as the same lines without their codes, apart from the lines as written.
-10. A layout with no typed key reads every log as it did before keys could be unset, and as fast, unless it has `%X{msg}`, `%X{m}` or `%X{message}`.
+10. A time keeps its own date wherever the line can be read that way.
 11. No entry is buried because one of its keys was unset.
 
 ## Other rules
@@ -33,6 +33,7 @@
 - Fixed text after the message ends it at the last place that works. A field that touches the message begins as early as it can.
 - A place works only if the message then fits its width. If no place does, the width is ignored.
 - Leading fields give up their usual reading if it leaves a message that doesn't fit its width or lacks its trailing fields, and another reading of the entry's first line doesn't. So `%?{%pid }%msg %took{}ms` reads `404 12ms` with no pid.
+- Of the readings in which a time has its date, the usual rules choose one, and any of the layout's times may be the one that reads it. If two times can't both have theirs, one that has it already may lose it to the other, and the later in the line goes first.
 - An entry whose trailing fields never come is still an entry. Those fields are absent, and their text stays in the message.
 - Trailing fields that together take no text are absent.
 - A number or a time never leaves a digit that it could have taken, except at its maximum width or where it has padding before it. So numbers that touch aren't split in every way, which is an exception to rule 5, and `%3pid%line` doesn't match `1234`.

@@ -12,10 +12,11 @@ import ./layout/syntax { Steps }
 import ./layout/values
 import ./reading/color_codes { uncolored, without_codes }
 import ./reading/entries
-import ./reading/matching { out_of_room }
+import ./reading/matching { Beginning, out_of_room }
 import ./reading/messages { Fit, is_message_of }
 import ./reading/pairs
 import ./reading/readings { can_be_read, is_reading, is_stop }
+import ./reading/spans { Span, Window }
 import ./reading/traces
 import ./times/times
 
@@ -109,21 +110,16 @@ fn plain_line(line: Str, is_first: Bool) -> Text {
   if is_first { without_marks(plain) } else { plain }
 }
 
-// An entry whose message may still grow. Its place is in the first line as that's read, which is
-// without its codes if the layout has color.
-type OpenEntry {
-  line_number: Int,
-  lines: List<Text>,
-  leading_fields: List<NamedValue>,
-  message_place: matching.Place,
-}
+// An entry whose message may still grow. Its beginning is in the first line as that's read, which
+// is without its codes if the layout has color.
+type OpenEntry { line_number: Int, lines: List<Text>, beginning: Beginning }
 
 fn Layout.begin_entry(self, line: Str, line_number: Int) -> OpenEntry? {
-  (leading_fields, message_place) = try @match_start(line, line_number == 1)
-  OpenEntry { line_number, lines: [line], leading_fields, message_place }
+  beginning = try @match_start(line, line_number == 1)
+  OpenEntry { line_number, lines: [line], beginning }
 }
 
-fn Layout.match_start(self, line: Str, is_first: Bool) -> (List<NamedValue>, matching.Place)? {
+fn Layout.match_start(self, line: Str, is_first: Bool) -> Beginning? {
   if @steps.has_color {
     return matching.match_start(@steps, plain_line(line, is_first))
   }
@@ -175,6 +171,9 @@ fn Layout.read_around_trace(self, open: OpenEntry, start: Size) -> Entry? {
   Entry { ..head, lines: open.lines, message: head.message + "\n" + open.lines[start..].join("\n") }
 }
 
+// One way to read an entry, how well that fits the layout, and what its times lost.
+type Division { entry: Entry, fit: Fit, lost: List<Span> }
+
 // Looks for trailing fields and pairs in all of the lines.
 fn Layout.read_whole(self, take open: OpenEntry) -> (Entry, Fit) {
   proved require @has_begun(open)
@@ -182,27 +181,74 @@ fn Layout.read_whole(self, take open: OpenEntry) -> (Entry, Fit) {
   claim @is_divided(result.0)
   claim if result.1 is :lacks_fields { @requires_trailing_field() }
 
-  (entry, fit) = @divide(open)
-  if fit is :complete { return (entry, fit) }
-
-  // The leading fields may have taken text that belongs to the message, or to the fields after it.
-  (leading_fields, message_place) =
-    matching.match_start_of_whole(@steps, entry.lines[0]) else return (entry, fit)
-  Entry { line_number, lines, .. } = take entry
-  @divide(OpenEntry { line_number, lines, leading_fields, message_place })
+  usual = @divide_to_fit(open, [])
+  Division { entry, fit, .. } = if usual.lost.is_empty() { usual } else { @with_whole_times(usual) }
+  (entry, fit)
 }
 
-// Returns the entry with these leading fields, and how well the rest of it fits the layout.
-fn Layout.divide(self, take open: OpenEntry) -> (Entry, Fit) {
-  proved require @has_begun(open)
-  claim result.0.lines == old open.lines and result.0.line_number == old open.line_number
-  claim @is_divided(result.0)
-  claim if result.1 is :lacks_fields { @requires_trailing_field() }
+// Gives each time what it lost, if the entry can be read that way. That moves the fields before
+// it, so the last time goes first.
+fn Layout.with_whole_times(self, take best: Division) -> Division {
+  proved require @is_division(best, best.entry.lines, best.entry.line_number)
+  claim @is_division(result, old best.entry.lines, old best.entry.line_number)
 
-  OpenEntry { line_number, lines, leading_fields, message_place } = take open
+  var held = List<Span>()
+  while held.size < @steps.list.size and best.lost.pop() is some(span) {
+    invariant @is_division(best, old best.entry.lines, old best.entry.line_number)
+    decreases (@steps.list.size - held.size, best.lost.size)
+
+    held.push(span)
+    if @divide_again(best.entry, held) is some(better) and Int(better.fit) <= Int(best.fit) {
+      best = better
+    } else {
+      _ = held.pop()
+    }
+  }
+
+  best
+}
+
+// Reads the entry with each of these spans in a time, if it can be read that way.
+fn Layout.divide_again(self, entry: Entry, held: [Span]) -> Division? {
+  proved require entry.lines.size > 0
+  claim if result is some(found) { @is_division(found, entry.lines, entry.line_number) }
+
+  beginning = try (matching.match_start(@steps, entry.lines[0], held)
+    else matching.match_start_of_whole(@steps, entry.lines[0], held))
+  found = @divide_to_fit(
+    OpenEntry { line_number: entry.line_number, lines: entry.lines, beginning },
+    held,
+  )
+  if found.lost.any(span => held.has(span)) { none } else { found }
+}
+
+// Keeps the entry's leading fields, unless the rest only fits the layout after others.
+fn Layout.divide_to_fit(self, take open: OpenEntry, held: [Span]) -> Division {
+  proved require @has_begun(open)
+  claim @is_division(result, old open.lines, old open.line_number)
+
+  usual = @divide(open, held)
+  if usual.fit is :complete { return usual }
+
+  // The leading fields may have taken text that belongs to the message, or to the fields after it.
+  beginning = matching.match_start_of_whole(@steps, usual.entry.lines[0], held) else return usual
+  Entry { line_number, lines, .. } = take usual.entry
+  @divide(OpenEntry { line_number, lines, beginning }, held)
+}
+
+// Reads the rest of the entry, after these leading fields.
+fn Layout.divide(self, take open: OpenEntry, held: [Span]) -> Division {
+  proved require @has_begun(open)
+  claim @is_division(result, old open.lines, old open.line_number)
+
+  OpenEntry { line_number, lines, beginning } = take open
+  Beginning { fields: leading_fields, end: message_place, lost } = take beginning
   text = lines.join("\n")
   proof first_line_is_kept(lines)
-  message = messages.parse(@steps, message_place.step, text[message_place.at..], @split_pairs)
+  later = held.filter(span => span.end > message_place.at)
+  window = Window { text, line_start: message_place.at, held: later }
+  message =
+    messages.parse(@steps, message_place.step, text[message_place.at..], window, @split_pairs)
 
   // All that follows the leading fields goes to the message.
   prove text == lines[0].bytes.first_items(message_place.at) + text[message_place.at..]
@@ -216,7 +262,7 @@ fn Layout.divide(self, take open: OpenEntry) -> (Entry, Fit) {
   }
 
   prove @is_divided_at(entry, count, message_place)
-  (entry, message.fit)
+  Division { entry, fit: message.fit, lost: lost + message.lost }
 }
 
 // Reads a log a line at a time, and holds only the entry that may still grow.
@@ -378,6 +424,13 @@ spec fn Layout.requires_trailing_field(self) -> Bool {
   }
 }
 
+spec fn Layout.is_division(self, found: Division, lines: [Text], line_number: Int) -> Bool {
+  found.entry.lines == lines
+    and found.entry.line_number == line_number
+    and @is_divided(found.entry)
+    and (found.fit is not :lacks_fields or @requires_trailing_field())
+}
+
 // Whether all of the entry's lines are divided among its fields, message and pairs.
 spec fn Layout.is_divided(self, entry: Entry) -> Bool {
   any count: Size {
@@ -419,7 +472,7 @@ spec fn Layout.leading_fields_parse(self, line: Str, is_first: Bool) -> Bool {
 pub proof fn accepts_just_readings(layout: Layout, written: Str, is_first: Bool, line: Str) {
   claim if line == layout.as_read(written, is_first)
       and layout.match_start(written, is_first) returns found {
-    if found is some((fields, place)) {
+    if found is some(Beginning { fields, end: place, .. }) {
       is_stop(layout.steps.list, line, place)
         and is_reading(layout.steps.list, line, 0, fields, place)
     } else {
@@ -436,10 +489,11 @@ spec fn Layout.has_begun_as_written(self, entry: OpenEntry) -> Bool {
 }
 
 spec fn Layout.has_begun(self, entry: OpenEntry) -> Bool {
+  Beginning { fields, end, .. } = entry.beginning
   entry.lines.size > 0
-    and entry.message_place.is_in(@steps.list, entry.lines[0])
-    and is_stop(@steps.list, entry.lines[0], entry.message_place)
-    and is_reading(@steps.list, entry.lines[0], 0, entry.leading_fields, entry.message_place)
+    and end.is_in(@steps.list, entry.lines[0])
+    and is_stop(@steps.list, entry.lines[0], end)
+    and is_reading(@steps.list, entry.lines[0], 0, fields, end)
 }
 
 spec fn Reader.held_lines(self) -> [Text] {

@@ -27,6 +27,10 @@ const cases = [
   ("%user %-20000.20000thread!", "", " "),
   ("%user%L! %msg", "", "?"),
   ("%user %500000L!", "", " "),
+  (">%msg %user %time", ">", " 2027-01-08 09:30:00"),
+  (">%msg %time", ">", " 2027-01-08 09:30:00\n"),
+  (`>%user %?{%time }%user %10.10name %time %msg`, ">", " 2027-01-08 09:30:00"),
+  (`>%user:%msg %time{yyyy-MM-dd} %time`, ">", " 2027-01-08 09:30:00"),
   (">%red(%msg)", ">", "\u{1b}"),
   (">%red(%msg)", ">", "\u{1b}[m"),
   (">%red(%msg)", ">", "\u{1b}[" + "1;".repeat(50_000)),

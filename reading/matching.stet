@@ -16,6 +16,7 @@ import ./readings {
   are_values, can_be_read, covers, covers_both, covers_with_message, has_no_message, is_ending,
   is_reading, is_stop,
 }
+import ./spans { Span, Window }
 import ./tried_ends { TriedEnds }
 
 pub data NamedValue { name: Text, value: Value }
@@ -23,32 +24,38 @@ pub data NamedValue { name: Text, value: Value }
 // The next step to match, and the byte to match it at.
 pub data Place { step: Size, at: Size }
 
-// Matches the steps up to the message, and returns their fields and the message's place. If the
-// steps come to no message, they have to take the whole line.
-pub fn match_start(steps: Steps, line: Str) -> (List<NamedValue>, Place)? {
-  claim if result is some((fields, end)) {
+// The fields before a message, the message's place, and what any times among the fields lost.
+pub data Beginning { fields: List<NamedValue>, end: Place, lost: List<Span> }
+
+// The same for the fields after a message, which begin at the byte `start`.
+pub data Ending { fields: List<NamedValue>, start: Size, lost: List<Span> }
+
+// Matches the steps up to the message. If the steps come to no message, they have to take the whole
+// line.
+pub fn match_start(steps: Steps, line: Str, held: [Span] = []) -> Beginning? {
+  claim if result is some(Beginning { fields, end, .. }) {
     end.is_in(steps.list, line)
       and is_stop(steps.list, line, end)
       and is_reading(steps.list, line, 0, fields, end)
   }
 
-  claim if can_be_read(steps.list, line, 0, 0) { result is not none }
+  claim if held.is_empty() and can_be_read(steps.list, line, 0, 0) { result is not none }
 
-  var search = Search(steps.list, line)
+  var search = Search(steps.list, line, Window { text: line, held })
   end = try search.run(0)
-  (search.fields(), end)
+  Beginning { fields: search.fields(), end, lost: search.lost(is_leading: true) }
 }
 
 // Like `match_start`, but the message has to fit its width, and the steps after it have to take the
 // rest of the line.
-pub fn match_start_of_whole(steps: Steps, line: Str) -> (List<NamedValue>, Place)? {
-  claim if result is some((fields, end)) {
+pub fn match_start_of_whole(steps: Steps, line: Str, held: [Span]) -> Beginning? {
+  claim if result is some(Beginning { fields, end, .. }) {
     end.is_in(steps.list, line)
       and is_stop(steps.list, line, end)
       and is_reading(steps.list, line, 0, fields, end)
   }
 
-  var search = Search(steps.whole_line, line)
+  var search = Search(steps.whole_line, line, Window { text: line, held })
   var end = try search.run(0)
   for at, choice in search.path {
     invariant has_no_message(steps.list, cells_of(search.path[..at]))
@@ -62,22 +69,21 @@ pub fn match_start_of_whole(steps: Steps, line: Str) -> (List<NamedValue>, Place
   }
 
   proof covers_with_message(steps.list, steps.whole_line, line, 0, 0, cells_of(search.path), end)
-  (search.fields(), end)
+  Beginning { fields: search.fields(), end, lost: search.lost(is_leading: true) }
 }
 
-// Matches the steps that follow a message against the end of a line, and returns their fields and
-// the byte where they begin, which is one of `starts`. Each optional part is taken if it can be,
-// from left to right.
-internal fn match_end(steps: [Step], line: Str, starts: Sizes) -> (List<NamedValue>, Size)? {
+// Matches the steps that follow a message against the end of a line, from one of `starts`. Each
+// optional part is taken if it can be, from left to right.
+internal fn match_end(steps: [Step], line: Str, window: Window, starts: Sizes) -> Ending? {
   proved require is_well_formed(steps)
-  claim if result is some((fields, start)) { is_ending(steps, line, start, fields) }
+  claim if result is some(found) { is_ending(steps, line, found.start, found.fields) }
 
   var required = BitSet()
-  var best = try find_ending(steps, line, starts, required)
+  var best = try find_ending(steps, line, window, starts, required)
   for index, step in steps {
     if step is not :optional(_) { continue }
     required.add(index)
-    if find_ending(steps, line, starts, required) is some(found) {
+    if find_ending(steps, line, window, starts, required) is some(found) {
       best = found
     } else {
       required.remove(index)
@@ -92,18 +98,21 @@ internal fn match_end(steps: [Step], line: Str, starts: Sizes) -> (List<NamedVal
 fn find_ending(
   steps: [Step],
   line: Str,
+  window: Window,
   starts: Sizes,
   required: BitSet,
-) -> (List<NamedValue>, Size)? {
+) -> Ending? {
   proved require is_well_formed(steps)
-  claim if result is some((fields, start)) { is_ending(steps, line, start, fields) }
+  claim if result is some(found) { is_ending(steps, line, found.start, found.fields) }
 
   is_from_right = not opens_with_field(steps, required)
-  var search = Search(steps, line, required)
+  var search = Search(steps, line, window, required)
   for distance in 0..=line.size {
     start = if is_from_right { line.size - distance } else { distance }
     if not starts.least <= start <= starts.most { continue }
-    if line.is_boundary(start) and search.run(start) is not none { return (search.fields(), start) }
+    if line.is_boundary(start) and search.run(start) is not none {
+      return Ending { fields: search.fields(), start, lost: search.lost(is_leading: false) }
+    }
   }
 
   none
@@ -126,6 +135,7 @@ type Choice = field(step: Size, cell: Cell) | optional(without: Place)
 type Search {
   steps: [Step],
   line: Str,
+  window: Window,
   marks: List<Mark>,
   // The optional steps that may not be left out.
   required: BitSet = BitSet(),
@@ -144,12 +154,18 @@ type Search {
     if step is :field(field) { @tried[at].is_in(field, @line) }
   }
 
-fn Search.new(steps: [Step], line: Str, take required: BitSet = BitSet()) -> Search {
+fn Search.new(
+  steps: [Step],
+  line: Str,
+  window: Window,
+  take required: BitSet = BitSet(),
+) -> Search {
   proved require is_well_formed(steps)
 
   Search {
     steps,
     line,
+    window,
     marks: marks.of_line(line, steps),
     required,
     tried: List.filled(steps.size, TriedEnds()),
@@ -171,7 +187,7 @@ fn Search.run(edit self, start: Size) -> Place? {
 
   @start = proof_only(start)
   var place = Place { step: 0, at: start }
-  while not @is_goal(place) {
+  while not @is_goal(place) or @breaks_hold(place) {
     // The path is a reading of the line so far, and no other reading has been given up.
     invariant @has_reached(place)
     invariant if (old self).is_new() { @has_missed_nothing(:optional(place)) }
@@ -183,6 +199,19 @@ fn Search.run(edit self, start: Size) -> Place? {
   place
 }
 
+// Whether a span that's held is in none of the times on the path, and it's too late for another.
+inline fn Search.breaks_hold(self, place: Place) -> Bool {
+  not @window.held.is_empty() and @has_missed_span(place)
+}
+
+fn Search.has_missed_span(self, place: Place) -> Bool {
+  @window.held.any(span => {
+    is_late = span.start < @window.line_start + place.at
+      or (@is_goal(place) and (span.is_leading or place.step == @steps.size))
+    is_late and not @path.any(choice => choice is :field(_, cell) and @window.takes(cell, span))
+  })
+}
+
 fn Search.is_goal(self, place: Place) -> Bool {
   step = @steps.get(place.step) else return place.at == @line.size
   step.is_message()
@@ -190,7 +219,7 @@ fn Search.is_goal(self, place: Place) -> Bool {
 
 // Matches one step in the way that it prefers.
 fn Search.advance(edit self, place: Place) -> Place? {
-  proved require @has_reached(place) and not is_stop(@steps, @line, place)
+  proved require @has_reached(place) and (not is_stop(@steps, @line, place) or @breaks_hold(place))
   claim if result is some(next) { @has_reached(next) and next.step > place.step }
   claim @unentered() < (old self).unentered()
     or (@unentered() == (old self).unentered() and identical(@path, old @path))
@@ -209,7 +238,7 @@ fn Search.advance(edit self, place: Place) -> Place? {
       next
     }
     :field(field) => {
-      if not @enter(place) { return none }
+      if @breaks_hold(place) or not @enter(place) { return none }
       if cells.unset_end(field, @line, @marks, place.at) is some(end) {
         // The search comes back to this once every value has failed.
         unset = Place { step: place.step + 1, at: end }
@@ -225,7 +254,7 @@ fn Search.advance(edit self, place: Place) -> Place? {
       next
     }
     :optional(size) => {
-      if not @enter(place) { return none }
+      if @breaks_hold(place) or not @enter(place) { return none }
       next = Place { ..place, step: place.step + 1 }
       without = Place { ..place, step: place.step + 1 + size }
       proof moves_on(self, place, [], next)
@@ -324,7 +353,12 @@ fn Search.resize(edit self, step: Size, cell: Cell) -> Place? {
   proof cells.next_needs_no_marks(field, @line, @marks, cell)
   next = try cells.next(field, @line, @marks, cell)
   proof passes_on(@steps, @line, step, cell, next)
-  if field.type.is_free_text() { @tried[step].add(cell.end, next.end) }
+  if field.type.is_free_text() {
+    // These ends mustn't count as tried, since text that begins after the span may need them.
+    if @window.held.any(span => @window.overlaps(next, span)) { return none }
+    @tried[step].add(cell.end, next.end)
+  }
+
   place = Place { step: step + 1, at: next.end }
   proof moves_on(self, Place { step, at: cell.start }, [(step, next)], place)
   @path.push(:field(step, next))
@@ -356,6 +390,17 @@ fn Search.fields(self) -> List<NamedValue> {
   }
 
   fields
+}
+
+// Returns what the times on the path lost, from left to right.
+fn Search.lost(self, is_leading: Bool) -> List<Span> {
+  var lost = List<Span>()
+  for choice in @path {
+    :field(step, cell) = choice else continue
+    if @window.lost_by(field_at(@steps, step), cell, is_leading) is some(span) { lost.push(span) }
+  }
+
+  lost
 }
 
 fn field_at(steps: [Step], step: Size) -> read Field {

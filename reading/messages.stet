@@ -3,17 +3,21 @@ import ../layout/columns { reach }
 import ../layout/steps { Step, always_has_field, is_well_formed, reads_message, requires_field }
 import ../layout/syntax { Steps }
 import ../layout/widths { Width }
-import ./matching { NamedValue, Place }
+import ./matching { Ending, NamedValue, Place }
 import ./pairs { Pair, is_split }
 import ./readings { is_reading }
+import ./spans { Span, Window }
 
 pub data Message {
   text: Text,
   trailing_fields: List<NamedValue> = [],
   pairs: List<Pair> = [],
   fit: Fit = :complete,
+  // What the times among those fields lost, or the spans that were held if there are no fields.
+  lost: List<Span> = [],
 }
 
+// The best comes first.
 pub type Fit =
   // The message fits its width, and is followed by what the layout has after it.
   | complete
@@ -22,8 +26,8 @@ pub type Fit =
   | lacks_fields
 
 // `first` is the message's own step, or is past the last if the entry's first line had no message.
-pub fn parse(all: Steps, first: Size, text: Str, split_pairs: Bool) -> Message {
-  require first <= all.list.size
+pub fn parse(all: Steps, first: Size, text: Str, window: Window, split_pairs: Bool) -> Message {
+  require first <= all.list.size and window.line_start + text.size == window.text.size
   claim if first == all.list.size or reads_message(all.list[first]) {
     is_message_of(
       all.list[first..],
@@ -39,11 +43,11 @@ pub fn parse(all: Steps, first: Size, text: Str, split_pairs: Bool) -> Message {
 
   steps = all.list[first..]
   [:field(field), ..] = steps else return Message { text }
-  fitting = split_trailing_fields(text, field.width, steps[1..])
+  fitting = split_trailing_fields(text, window, field.width, steps[1..])
 
   // A logger may have counted the width another way, as when the message had a CR LF in it, and
   // that's no reason to lose the fields.
-  parts = fitting else split_trailing_fields(text, Width {}, steps[1..])
+  parts = fitting else split_trailing_fields(text, window, Width {}, steps[1..])
   fit: Fit = if fitting is not none {
     :complete
   } else if parts is none and requires_field(all.list, first + 1) {
@@ -52,14 +56,15 @@ pub fn parse(all: Steps, first: Size, text: Str, split_pairs: Bool) -> Message {
     :loose
   }
 
-  Parts { message, trailing_fields, later_lines } = (parts else Parts { message: text })
+  Parts { message, trailing_fields, later_lines, lost } =
+    (parts else Parts { message: text, lost: window.held })
   unpadded = without_padding(message, field.width)
   if not split_pairs {
-    return Message { text: unpadded + later_lines, trailing_fields, fit }
+    return Message { text: unpadded + later_lines, trailing_fields, fit, lost }
   }
 
   (kept, found) = pairs.split(unpadded)
-  Message { text: kept + later_lines, trailing_fields, pairs: found, fit }
+  Message { text: kept + later_lines, trailing_fields, pairs: found, fit, lost }
 }
 
 type Parts {
@@ -67,14 +72,15 @@ type Parts {
   trailing_fields: List<NamedValue> = [],
   // What comes after the trailing fields, such as a stack trace. It begins with a line break.
   later_lines: Str = "",
+  lost: List<Span> = [],
 }
 
 // A logger writes the steps that follow the message on the message's last line. But other lines may
 // have joined the entry since, so this looks for the last line that ends with them. It returns none
 // if no message that fits the width is followed by the steps.
-fn split_trailing_fields(text: Str, width: Width, steps: [Step]) -> Parts? {
+fn split_trailing_fields(text: Str, window: Window, width: Width, steps: [Step]) -> Parts? {
   from text
-  proved require is_well_formed(steps)
+  proved require is_well_formed(steps) and window.line_start + text.size == window.text.size
   claim if result is some(parts) and every step in steps { not reads_message(step) } {
     is_ended(steps, text, parts.message, parts.trailing_fields, parts.later_lines)
   }
@@ -85,13 +91,16 @@ fn split_trailing_fields(text: Str, width: Width, steps: [Step]) -> Parts? {
     invariant end < 0 or end == text.size or text.get(end) == '\n'
 
     start = if text.bytes[..end].find_last('\n') is some(newline) { newline + 1 } else { 0 }
+    line_window = Window { ..window, line_start: window.line_start + start }
     if sizes.after(start) is some(starts)
-        and matching.match_end(steps, text[start..end], starts) is some((fields, at)) {
+        and matching.match_end(steps, text[start..end], line_window, starts) is some(ending) {
+      Ending { fields, start: at, lost } = take ending
       if start + at < end {
         return Parts {
           message: text[..start + at],
           trailing_fields: fields,
           later_lines: text[end..],
+          lost,
         }
       }
 

@@ -42,6 +42,41 @@ test "a time has no date if the line can't be read with it" {
     == "day=2027-01-08|time=09:30:00.25|level=INFO|up"
 }
 
+test "a time doesn't move to another place in the line for want of its date" {
+  expect parsed("%t %d %m", "{written_time} next at 10:00:00 sharp")
+    == "thread=2027-01-08|time=09:30:00.25|next at 10:00:00 sharp"
+  expect parsed(`%t %?{%d }%m`, "{written_time} up") == "thread=2027-01-08|time=09:30:00.25|up"
+}
+
+test "the leading fields give way to the date of a time after the message" {
+  expect parsed(`%p%notEmpty{ %m} %d`, "INFO {written_time}") == "level=INFO|{whole_time}|"
+  expect parsed(`%p %?{%t }%m%d`, "INFO {written_time}") == "level=INFO|{whole_time}|"
+  expect parsed(`%?{%t %c }%?{%m }%d`, "up {written_time}") == "{whole_time}|up"
+}
+
+test "a leading time keeps its date even if the trailing fields are on a later line" {
+  expect summaries(pasted(`%p %?{%t }%?{%c %d }%m [%M]`).read("INFO a {written_time} b\nc [run]"))
+    == ["1 level=INFO|logger=a|{whole_time}|method=run|b\nc"]
+}
+
+test "each time keeps its date if it can, whether or not another can" {
+  expect parsed("%t %d %m %d", "{written_time} up {written_time}")
+    == "thread=2027-01-08|time=09:30:00.25|{whole_time}|up"
+  expect parsed("%m %d %t %d", "up {written_time} a {written_time} {written_time}")
+    == "{whole_time}|thread=a {written_time}|{whole_time}|up"
+}
+
+test "a date and its time may go to another of the layout's times" {
+  expect parsed(`%?{%t %X{since} }%d %m`, "{written_time} 10:00:00 up", [("since", :time)])
+    == "{whole_time}|10:00:00 up"
+}
+
+test "a time keeps its date before text that's long enough for its ends to be remembered" {
+  long = "a".repeat(1000)
+  expect parsed(`%?{a b %t %d }%M %?{%d }%c: %m`, "a b {written_time} {long} b: up")
+    == "method=a b|{whole_time}|logger={long} b|up"
+}
+
 // Returns the pieces without their times, and with spaces and @ signs among them.
 fn with_places(edit rng: Rng, pieces: [Piece]) -> List<Piece> {
   var placed = List<Piece>()

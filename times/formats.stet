@@ -190,6 +190,12 @@ pub fn TimeFormat.read(self, text: Str) -> (Time, Size)? {
   (Time { ..found, offset: found.offset else @offset }, text.size - rest.size)
 }
 
+// Returns where a time would begin, if the text before it ends with a part that it was read
+// without.
+pub fn TimeFormat.whole_start(self, found: Time, before: Str) -> Size? {
+  if @shape is :iso and found.year is none { iso.date_start(before) } else { none }
+}
+
 fn time_from_unix(milliseconds: Int) -> Time? {
   if milliseconds > time.max_millis { return none }
   moment = try Moment.checked_from_ms(milliseconds)

@@ -15,14 +15,7 @@ internal type Number = Int where 0 <= it < 1_000_000_000_000_000
 pub fn eat_time(edit rest: Str) -> Time? {
   claim is_tail(rest, old rest)
 
-  var found = Time {}
-  if rest.get(4) == '-' {
-    found.year = try time.Year.of(try eat_number(edit rest, 4, 4))
-    found.month = try time.Month.of(try eat_two_digits_after(edit rest, "-"))
-    found.day = try time.Day.of(try eat_two_digits_after(edit rest, "-"))
-    rest = try (rest.strip_prefix("T") else rest.strip_prefix(" "))
-  }
-
+  var found = if rest.get(4) == '-' { try eat_date(edit rest) } else { Time {} }
   found.hour = try time.Hour.of(try eat_number(edit rest, 2, 2))
   found.minute = try time.MinuteOrSecond.of(try eat_two_digits_after(edit rest, ":"))
   found.second = try Second.of(try eat_two_digits_after(edit rest, ":"))
@@ -35,6 +28,26 @@ pub fn eat_time(edit rest: Str) -> Time? {
 
   var after = rest
   if eat_offset(edit after) is some(offset) { (found.offset, rest) = (offset, after) }
+  found
+}
+
+// Returns where the date begins, if the text ends with one that a time could follow.
+internal fn date_start(text: Str) -> Size? {
+  var rest = text.last_bytes("yyyy-MM-ddT".size)
+  start = text.size - rest.size
+  _ = try eat_date(edit rest)
+  start
+}
+
+// Reads a date, and the T or space after it.
+fn eat_date(edit rest: Str) -> Time? {
+  claim is_tail(rest, old rest)
+
+  var found = Time {}
+  found.year = try time.Year.of(try eat_number(edit rest, 4, 4))
+  found.month = try time.Month.of(try eat_two_digits_after(edit rest, "-"))
+  found.day = try time.Day.of(try eat_two_digits_after(edit rest, "-"))
+  rest = try (rest.strip_prefix("T") else rest.strip_prefix(" "))
   if found.is_on_calendar() { found } else { none }
 }
 
