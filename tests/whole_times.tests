@@ -1,4 +1,4 @@
-// A time's date may be left out, so the text before a time could take it.
+// A time's date or padding may be left out, so the text before a time could take it.
 import loglayout { FieldType, Pair }
 import random { Rng }
 import ./helpers { pasted, summaries, summary }
@@ -75,6 +75,26 @@ test "a time keeps its date before text that's long enough for its ends to be re
   long = "a".repeat(1000)
   expect parsed(`%?{a b %t %d }%M %?{%d }%c: %m`, "a b {written_time} {long} b: up")
     == "method=a b|{whole_time}|logger={long} b|up"
+}
+
+test "a time keeps its padding, which may still be missing" {
+  expect parsed(`%p %m %t %d{ppd MMM}`, "INFO up main {each(" 8", "8")} Jan")
+    == "level=INFO|thread=main|time=????-01-08|up"
+  expect parsed(`%p %m %t %d{ppd MMM}`, "INFO up main 18 Jan")
+    == "level=INFO|thread=main|time=????-01-18|up"
+  expect parsed(`%p %m %t %d{ppH:mm}`, "INFO up main  8:30")
+    == "level=INFO|thread=main|time=08:30:??|up"
+  expect parsed(`%p %m %d{ppd MMM}`, "INFO up  8 Jan") == "level=INFO|time=????-01-08|up"
+  expect parsed(`%m %t %d{ppd MMM}`, "up main   8 Jan") == "thread=|time=????-01-08|up main"
+}
+
+test "a time takes no space that can't be its padding" {
+  expect parsed(`%m %t %d{ppd MMM}`, "up  18 Jan") == "thread=|time=????-01-18|up"
+  expect parsed(`%m %t %d{ppd MMM}`, "up main  08 Jan") == "thread=|time=????-01-08|up main"
+  expect parsed(`%m %t %d{d MMM}`, "up main  8 Jan") == "thread=|time=????-01-08|up main"
+  expect parsed(`%m %t %d{MMM ppd}`, "up main  Jan 8") == "thread=|time=????-01-08|up main"
+  expect parsed(`%m %t %d{ppHmm}`, "up main  1130") == "thread=|time=11:30:??|up main"
+  expect parsed(`%m %t %6d{ppd MMM}`, "up main   8 Jan") == "thread=|time=????-01-08|up main"
 }
 
 // Returns the pieces without their times, and with spaces and @ signs among them.
