@@ -27,8 +27,8 @@ pub fn readings(pieces: [Piece], line: Str, has_message: Bool = false) -> List<R
   }
 }
 
-// Returns the first of a line's readings, unless it parts a time from its date and another doesn't.
-// The last time in the line has the first say.
+// Returns the first of a line's readings, unless it parts a time from its date or padding and
+// another doesn't. The last time in the line has the first say.
 pub fn preferred(line: Str, all: [Reading]) -> Reading? {
   first = try all.first()
   for cut in reverse first.cuts {
@@ -50,10 +50,11 @@ fn Cut.value_start(self, line: Str) -> Int {
   line.size - @rest.size - @text.trim_start_chars(" ").size
 }
 
-// If this is a time that has a date before it, returns where each of those begins.
+// If this is a time that has its date or padding before it, returns where each of those begins.
 fn Cut.whole_time(self, line: Str) -> (Int, Int)? {
   own = match @kind() {
     some(:time) if @text.trim().starts_with("11:") => "1111-11-11 "
+    some(:hour) if @text.trim() == "1" => " "
     else => return none
   }
 

@@ -117,6 +117,9 @@ fn with_places(edit rng: Rng, pieces: [Piece]) -> List<Piece> {
 const formats: List<(Str, Str, Str)> = [
   ("", "DEFAULT", written_time),
   ("", "ISO8601_PERIOD", "2027-01-08T09:30:00.250"),
+  ("ppd MMM", "' 'd MMM", " 8 Jan"),
+  ("ppHmm", "' 'Hmm", " 930"),
+  (" ppH:mm", "'  'H:mm", "  9:30"),
 ]
 
 // This knows nothing of which reading the package prefers.
