@@ -16,7 +16,7 @@
 7. No line of a log can crash the reader or stall it, whatever color codes it has, whole or broken, except in the caller's own `:custom` function.
 8. No field or pair comes from a stack trace, unless the entry otherwise lacks fields that its layout requires.
 9. Under a layout with a color group, a colored log gives the same entries as the same lines without their codes, apart from the lines as written.
-10. A time keeps its own date wherever the line can be read that way.
+10. A time keeps its own date and padding wherever the line can be read that way.
 11. No entry is buried because one of its keys was unset.
 
 ## Other rules
@@ -33,13 +33,14 @@
 - Fixed text after the message ends it at the last place that works. A field that touches the message begins as early as it can.
 - A place works only if the message then fits its width. If no place does, the width is ignored.
 - Leading fields give up their usual reading if it leaves a message that doesn't fit its width or lacks its trailing fields, and another reading of the entry's first line doesn't. So `%?{%pid }%msg %took{}ms` reads `404 12ms` with no pid.
-- Of the readings in which a time has its date, the usual rules choose one, and any of the layout's times may be the one that reads it. If two times can't both have theirs, one that has it already may lose it to the other, and the later in the line goes first.
+- Of the readings in which a time has its date or padding, the usual rules choose one, and any of the layout's times may be the one that reads it. If two times can't both have theirs, one that has it already may lose it to the other, and the later in the line goes first.
 - An entry whose trailing fields never come is still an entry. Those fields are absent, and their text stays in the message.
 - Trailing fields that together take no text are absent.
 - A number or a time never leaves a digit that it could have taken, except at its maximum width or where it has padding before it. So numbers that touch aren't split in every way, which is an exception to rule 5, and `%3pid%line` doesn't match `1234`.
 - A number that doesn't fit an Int or an F64, or is over 1,077 bytes long, doesn't parse, and nor does any shorter part of it.
 - A `:custom` field doesn't parse where its function returns a size that's past the end of the line, or inside a character.
 - A `:custom` function's speed is the caller's concern. It's called at each place where its value could start, which includes each space of any padding before it.
+- A space is a time's own padding only before a `pp` part of one character, so it isn't before `18` or `08`.
 - A time format that has no part of a time is refused. One may be in double quotes, or in single quotes if it has none inside.
 - A named time format reads only what Log4j writes for it. `ISO8601` may also have a space for its T, as in Logback.
 - A time has to be on the calendar, and may have a leap second. A weekday isn't checked against its date, names are English (with `Sep` or `Sept`), and a two-digit year is from 2000 to 2099.

@@ -92,7 +92,7 @@ Every width, the message's too, is counted as Java does: a character above U+FFF
 
 The first three are free text. Text and words end at the first place from which the rest of the line parses, so `[%thread] %level` can read a thread named `a[1] b`. Other fields take the longest value that works, and an optional part is taken if it can be. A layout in which two free-text fields could touch, such as `%name%?{ - }%message`, is refused.
 
-Before all of that, a date belongs to the time straight after it wherever the line can be read that way. So `%m %d` reads `due 2027-01-09 09:30:00` as the message `due`, even if the logger wrote a time with no date. Give such a time its format. A date that isn't on the calendar stays in the text, and so does one that a field can't do without, as under `%day %d`.
+Before all of that, a date belongs to the time straight after it wherever the line can be read that way. So `%m %d` reads `due 2027-01-09 09:30:00` as the message `due`, even if the logger wrote a time with no date. Give such a time its format. A date that isn't on the calendar stays in the text, and so does one that a field can't do without, as under `%day %d`. Likewise, a space that can be a time's `pp` padding belongs to the time, even if the logger didn't pad it, and otherwise the padding may be missing.
 
 Layouts with fields on several lines, padding groups such as `%-30(…)`, and Python's `%(name)s` aren't supported. [NOTES.md](NOTES.md) says how ambiguous lines are read.
 

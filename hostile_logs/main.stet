@@ -31,6 +31,7 @@ const cases = [
   (">%msg %time", ">", " 2027-01-08 09:30:00\n"),
   (`>%user %?{%time }%user %10.10name %time %msg`, ">", " 2027-01-08 09:30:00"),
   (`>%user:%msg %time{yyyy-MM-dd} %time`, ">", " 2027-01-08 09:30:00"),
+  (`>%user %msg %time{ppH} %user`, ">", " 1"),
   (">%red(%msg)", ">", "\u{1b}"),
   (">%red(%msg)", ">", "\u{1b}[m"),
   (">%red(%msg)", ">", "\u{1b}[" + "1;".repeat(50_000)),

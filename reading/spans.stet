@@ -1,5 +1,5 @@
-// A time's date may be left out, so the usual reading of a line can give it to the text before the
-// time. This finds such a loss, and holds another search to the bytes that belong together.
+// A time's date or padding may be left out, so the usual reading of a line can give it to the text
+// before the time. This finds such a loss, and holds another search to the bytes that go together.
 
 must not panic
 
@@ -25,10 +25,11 @@ pub data Window {
 
 // Returns what the cell lost, if it's a time and its own start comes straight before it.
 internal fn Window.lost_by(self, field: Field, cell: Cell, is_leading: Bool) -> Span? {
-  :time(time) = cell.content else return none
+  if cell.content is not :time(_) { return none }
   before = try @text.slice(0, @line_start + cell.value_start)
-  start = try field.time_format.whole_start(time, before)
-  if start >= @line_start + cell.start { return none }
+  written = try @text.slice(before.size, @line_start + cell.value_end)
+  start = try field.time_format.whole_start(before, written)
+  if start >= @line_start + cell.start or written.is_empty() { return none }
   Span { start, end: before.size + 1, is_leading }
 }
 

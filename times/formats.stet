@@ -190,10 +190,23 @@ pub fn TimeFormat.read(self, text: Str) -> (Time, Size)? {
   (Time { ..found, offset: found.offset else @offset }, text.size - rest.size)
 }
 
-// Returns where a time would begin, if the text before it ends with a part that it was read
-// without.
-pub fn TimeFormat.whole_start(self, found: Time, before: Str) -> Size? {
-  if @shape is :iso and found.year is none { iso.date_start(before) } else { none }
+// Returns where a time would begin, if it was written without its date or its first padding, and
+// the text before it ends with that.
+pub fn TimeFormat.whole_start(self, before: Str, written: Str) -> Size? {
+  match @shape {
+    :iso if not iso.begins_with_date(written) => iso.date_start(before)
+    :pattern(parts) if lacks_padding(parts, written) => (try before.strip_suffix(" ")).size
+    else => none
+  }
+}
+
+// Whether the time begins with a part of one character, which Java would have padded.
+fn lacks_padding(parts: [Part], written: Str) -> Bool {
+  spaces = parts.find_where(part => part is not :fixed(" ")) else return false
+  [:padding, _, ..] = parts[spaces..] else return false
+  if written.get(spaces) == ' ' { return false }
+  var rest = written.slice(spaces + 1, written.size) else return false
+  eat_pattern(edit rest, parts[spaces + 2..]) is not none and rest.is_empty()
 }
 
 fn time_from_unix(milliseconds: Int) -> Time? {

@@ -15,7 +15,7 @@ internal type Number = Int where 0 <= it < 1_000_000_000_000_000
 pub fn eat_time(edit rest: Str) -> Time? {
   claim is_tail(rest, old rest)
 
-  var found = if rest.get(4) == '-' { try eat_date(edit rest) } else { Time {} }
+  var found = if begins_with_date(rest) { try eat_date(edit rest) } else { Time {} }
   found.hour = try time.Hour.of(try eat_number(edit rest, 2, 2))
   found.minute = try time.MinuteOrSecond.of(try eat_two_digits_after(edit rest, ":"))
   found.second = try Second.of(try eat_two_digits_after(edit rest, ":"))
@@ -30,6 +30,8 @@ pub fn eat_time(edit rest: Str) -> Time? {
   if eat_offset(edit after) is some(offset) { (found.offset, rest) = (offset, after) }
   found
 }
+
+internal fn begins_with_date(time_text: Str) -> Bool { time_text.get(4) == '-' }
 
 // Returns where the date begins, if the text ends with one that a time could follow.
 internal fn date_start(text: Str) -> Size? {
