@@ -1,0 +1,45 @@
+// A key may have any name, including one that has a meaning of its own in a layout.
+import loglayout { FieldType, Pair }
+import ./helpers { pasted, summaries, summary }
+
+fn parsed(text: Str, line: Str, given: [(Str, FieldType)]) -> Text? {
+  pasted(text, given).parse_line(line).map(entry => summary(entry))
+}
+
+test "a type for the key n leaves the layout's end alone" {
+  trace = "java.io.IOException: status 503\n\tat a.B.c(B.java:1)"
+  items = pasted(each(`%p [%X{n}] %m%n`, `%p [%X{n}] %m%n%ex`), [("n", :int)])
+    .read("INFO [] retry 3\nINFO [7] failed order=1093\nERROR [7] failed\n{trace}")
+  expect summaries(items)
+    == ["1 level=INFO|retry 3", "2 level=INFO|n=7|failed", "3 level=ERROR|n=7|failed\n{trace}"]
+  expect items[1] is :entry(entry) and entry.pairs == [Pair { key: "order", value: "1093" }]
+  expect parsed(`%p [%X{n}]%n`, "INFO [7]", [("n", :int)]) == "level=INFO|n=7|"
+  expect parsed(`%p [%X{n}] %m%n`, "INFO [a] b", [("n", :word)]) == "level=INFO|n=a|b"
+}
+
+test "a key's type leaves a standard name and the message alone" {
+  expect parsed(`%p %M [%X{method}] %m`, "INFO handle [GET] a", [
+    ("method", :one_of(["GET", "POST"])),
+  ]) == "level=INFO|method=handle|method=GET|a"
+  expect parsed(`%p [%X{msg}] %msg%n`, "INFO [12] a b", [("msg", :int)]) == "level=INFO|msg=12|a b"
+}
+
+test "a key's type leaves a color alone, even from inside its group" {
+  expect parsed(each(`%red([%X{red}]) %m`, `%red{[%X{red}]} %m`), "[7] a", [("red", :int)])
+    == "red=7|a"
+}
+
+test "any other field of a key's name takes its type" {
+  entry = try pasted(`%p %id [%X{id}] %m`, [("id", :int)]).parse_line("INFO 7 [8] a")
+  expect entry.fields[1..].map(field => field.value) == [:int(7), :int(8)]
+  expect parsed(`%red %X{red}`, "07 08", [("red", :int)]) == "red=7|red=8|"
+  expect parsed(`%ex %X{ex}%n%ex`, "07 08", [("ex", :int)]) == "ex=7|ex=8|"
+}
+
+test "a type applies to any name if the layout has no such key" {
+  expect parsed("%p %n %m", "INFO 7 a", [("n", :int)]) == "level=INFO|n=7|a"
+  expect parsed(each(`%n %%X{n}`, `%n \%X{n}`), `7 %X{n}`, [("n", :int)]) == "n=7|"
+  expect parsed(`%n %c{%X{n}}`, "7 a", [("n", :int)]) == "n=7|logger=a|"
+  expect parsed(`%n %red{%X{n}}`, "7 8", [("n", :int), ("red", :int)]) == "n=7|red=8|"
+  expect parsed(`%n %X{n}`, "7 8", [("n", :int), ("X", :int)]) == "n=7|X=8|"
+}
