@@ -1,6 +1,8 @@
 // A key may have any name, including one that has a meaning of its own in a layout.
 import loglayout { FieldType, Pair }
+import random
 import ./helpers { pasted, summaries, summary }
+import ./pieces { pick }
 
 fn parsed(text: Str, line: Str, given: [(Str, FieldType)]) -> Text? {
   pasted(text, given).parse_line(line).map(entry => summary(entry))
@@ -42,4 +44,46 @@ test "a type applies to any name if the layout has no such key" {
   expect parsed(`%n %c{%X{n}}`, "7 a", [("n", :int)]) == "n=7|logger=a|"
   expect parsed(`%n %red{%X{n}}`, "7 8", [("n", :int), ("red", :int)]) == "n=7|red=8|"
   expect parsed(`%n %X{n}`, "7 8", [("n", :int), ("X", :int)]) == "n=7|X=8|"
+}
+
+// Parts of a layout that need no type, with the names that they go by and what they might write.
+const parts: List<(Str, Str, Str)> = [
+  ("%d", "d time", "09:30:00"),
+  (`%date{HH:mm}`, "date time", "09:30"),
+  ("%-5p", "p level", "INFO "),
+  (`%level{length=1}`, "level", "I"),
+  ("%t", "t thread", "main"),
+  ("%method", "method", "run"),
+  ("%M", "M method", "run"),
+  ("%L", "L line", "?"),
+  ("%pid", "pid", "12"),
+  ("%m", "m", "retry 3"),
+  ("%msg", "msg message", "retry 3"),
+  ("%message", "message", "retry 3"),
+  ("%red(%c)", "red c logger", "\u{1b}[31ma.B\u{1b}[0m"),
+  (`%style{<KEY>}{bold}`, "style", "\u{1b}[1m<7>\u{1b}[0m"),
+  (`%?{%highlight{KEY;}}`, "highlight", "7;"),
+]
+
+// Returns the entries, or why the layout is refused, with the key under this name.
+fn with_key_named(name: Str, text: Str, type: FieldType, log: Str) -> Text {
+  layout = pasted(text.replace("NAME", name), [(name, type)]) catch e { return "{e}" }
+  summaries(layout.read(log)).join("\n")
+}
+
+test "what a key is called changes nothing but its own name" (seed: u64) {
+  var rng = random.new(seed)
+  for _ in 0..20 {
+    var used = List.filled_by(rng.below(4), _ => pick(edit rng, parts))
+    used.insert(rng.below(used.size + 1), ("KEY", "n ex", pick(edit rng, ["7", "7", ""])))
+    key = pick(edit rng, [`%X{NAME}`, `%mdc{NAME:-0}`, `%-1MDC{NAME}`])
+    text =
+      used.map(part => part.0.replace("KEY", key)).join("|") + pick(edit rng, ["", "%n", "%n%ex"])
+    log = used.map(part => part.2).join("|") + "\nError: status 503\n\tat a.B"
+
+    name = pick(edit rng, pick(edit rng, used).1.words().list())
+    type = pick(edit rng, [FieldType.int, :word, :text, :one_of(["7"]), :time])
+    expected = with_key_named("unheard_of", text, type, log).replace("unheard_of", name)
+    expect (text, name, with_key_named(name, text, type, log)) == (text, name, expected)
+  }
 }
