@@ -18,6 +18,7 @@
 9. Under a layout with a color group, a colored log gives the same entries as the same lines without their codes, apart from the lines as written.
 10. A time keeps its own date and padding wherever the line can be read that way.
 11. No entry is buried because one of its keys was unset.
+12. A key's type never changes what `%n`, `%m`, a standard name or a color means.
 
 ## Other rules
 - If a layout has no message, its fields have to take the whole line, and any other line is unmatched.
@@ -53,6 +54,7 @@
 - A choice that's cut in the middle of a character above U+FFFF is looked for with a `?` for the half that's left, as Java writes it.
 - A layout is refused if it cuts two of a field's choices to the same text, or has two messages.
 - A standard name takes the type given for it as written, and then keeps that name. Otherwise it has its full name, and the type given for that or else the standard one. A key, as in `%X{pid}`, is never a standard name.
+- A key's type doesn't count for a level with an option either, so `%p{length=1} %X{level}` needs a type for `p`. A type for `X`, `mdc` or `MDC` makes that word a plain field, even if a key has that name.
 - `%X{msg}`, `%X{m}` and `%X{message}` with no type are always text, and never the message.
 - A key's default is all that follows the first `:-`, exactly as it's written.
 - An unset key is absent, but counts as found, so a trace isn't searched for it.

@@ -116,6 +116,8 @@ Layouts with fields on several lines, padding groups such as `%-30(…)`, and Py
 
 A type that you give for the name as written comes first, and the field keeps that name. Otherwise the field is named by the first column, and has the type that you give for that name, or else the table's. A level with an option that isn't empty, as in `%level{length=1}`, needs a type. The table doesn't apply to a key, as in `%X{pid}`.
 
+If a layout has a key, the type that you give for its name doesn't apply to the layout's end, the message, a standard name or a color group, which read as if you hadn't given it. So with a type for `method`, `%M [%X{method}]` has two fields of that name, and only the second has your type. Any other field of the key's name takes the type, as in `%id [%X{id}]`.
+
 ## Unset keys
 A key under `%X`, `%mdc` or `%MDC` may be unset if you give it any type but `:text` or `:message`. The logger then writes its default, or nothing if it has none, padded and cut like any value. The field is absent from the entry but counts as found, before or after the message. A value of the key's type is tried first, and anything else in its place doesn't parse.
 
@@ -129,7 +131,7 @@ A key under `%X`, `%mdc` or `%MDC` may be unset if you give it any type but `:te
 A text key is whatever was written, even if that's nothing or its default. A key with no type is always text, even `%X{msg}`. A key that's written as nothing when it's unset doesn't keep free text apart, so `%t%X{n}%m` is refused.
 
 ## Color
-A color group is `%name(…)` or `%name{…}`, and options in braces after it are ignored. The names are `highlight`, `clr`, `style`, `black`, `red`, `green`, `yellow`, `blue`, `magenta`, `cyan`, `white` and `gray`, and each of those colors after `bold`, as in `boldRed`. A name that you give a type is a field instead. A group may hold anything that a layout may. It's refused if it's never closed, partly overlaps another group or an optional part, or has a width.
+A color group is `%name(…)` or `%name{…}`, and options in braces after it are ignored. The names are `highlight`, `clr`, `style`, `black`, `red`, `green`, `yellow`, `blue`, `magenta`, `cyan`, `white` and `gray`, and each of those colors after `bold`, as in `boldRed`. A name that you give a type is a field instead, unless the layout has a key of that name. A group may hold anything that a layout may. It's refused if it's never closed, partly overlaps another group or an optional part, or has a width.
 
 If a layout has a color group, every line is read as if its color codes weren't there, so the same layout reads the console's log and the file's. A code is the escape character, `[`, any digits and semicolons, and `m`. Any other escape is text, and so are codes under any other layout. `entry.lines` and unmatched lines keep their codes.
 

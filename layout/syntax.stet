@@ -13,7 +13,7 @@ import ./widths { Width }
 const digits = ascii_set("0123456789")
 const name_characters = ascii_set_where(c => c.is_letter() or c.is_digit() or c == '_')
 
-// These names have a meaning of their own, unless the caller gives them a type.
+// These names have a meaning of their own, unless the caller gives them a type that isn't a key's.
 const message_names = ["message", "msg", "m"]
 const context_names = ["X", "mdc", "MDC"]
 const stack_trace_names = ["ex", "exception", "throwable", "xEx", "xException", "xThrowable", "wEx"]
@@ -40,6 +40,9 @@ pub type Steps {
 type Parser {
   input: scan.Scanner,
   types: Map<Text, FieldType>,
+  // The names of all the layout's keys, and of those that have been parsed so far.
+  keys: Set<Text>,
+  keys_seen: Set<Text> = Set(),
   steps: List<Step> = [],
   open_braces: List<Brace> = [],
   // The offsets of the open color groups that a parenthesis will close.
@@ -64,7 +67,8 @@ type Opening = optional(step: Size) | group(start: Size) | nothing
 pub fn parse(layout: Str, types: [(Str, FieldType)]) -> Steps {
   claim terminates
 
-  var parser = Parser { input: scan.new(layout), types: types_by_name(types) }
+  by_name = types_by_name(types)
+  var parser = Parser { input: scan.new(layout), keys: key_names(layout, by_name), types: by_name }
   while not parser.input.is_at_end() { parser.parse_piece() }
   parser.check_nesting()
   for at in separators(parser.steps) {
@@ -88,8 +92,30 @@ fn types_by_name(types: [(Str, FieldType)]) -> Map<Text, FieldType> {
   by_name
 }
 
+// A key may be inside a color group, as in %style{%X{style}}, which is only a group if its name has
+// no type or is a key's. So each color with a type is taken for a key's until it turns out not to
+// be.
+fn key_names(layout: Str, types: Map<Text, FieldType>) -> Set<Text> {
+  typed_colors = color_names.filter(name => types.has(name))
+  var keys = keys_seen(layout, types, Set.of(typed_colors.map(name => "{name}")))
+  for _ in typed_colors { keys = keys_seen(layout, types, keys) }
+  keys
+}
+
+fn keys_seen(layout: Str, types: Map<Text, FieldType>, take keys: Set<Text>) -> Set<Text> {
+  claim terminates
+
+  var parser = Parser { input: scan.new(layout), types, keys }
+  while not parser.input.is_at_end() {
+    // What looks like a mistake may not be one once the keys are known.
+    parser.parse_piece() catch _ {}
+  }
+
+  take parser.keys_seen
+}
+
 fn Parser.parse_piece(edit self) {
-  claim if succeeds and old @input.remaining() > 0 { @input.remaining() < old @input.remaining() }
+  claim if old @input.remaining() > 0 { @input.remaining() < old @input.remaining() }
 
   start = @input.offset()
   if @input.eat("%%") {
@@ -179,20 +205,23 @@ fn Parser.parse_field(edit self, start: Size) {
   has_width = @input.offset() > start + 1
   word = @input.eat_while(name_characters)
   if word.is_empty() { fail LayoutError.missing_name(start) }
-  if color_names.has(word) and not @types.has(word) and @input.peek() is some('(' | '{') {
+  keeps_meaning = @overriding_type(word) is none
+  if color_names.has(word) and keeps_meaning and @input.peek() is some('(' | '{') {
     if has_width { fail LayoutError.group_with_width(start) }
     return @open_group(start)
   }
 
   options = @parse_options()
   var option = options.get(0) else "", key: Str? = none
-  if not @types.has(word) {
+  if keeps_meaning {
     if word == "n" { return @add_literal('\n', start) }
 
     // A stack trace on lines of its own joins the message, so it needs no step.
     if @has_line_ended and stack_trace_names.has(word) { return }
+  }
 
-    if context_names.has(word) and not option.is_empty() { (key, option) = (option, "") }
+  if context_names.has(word) and not @types.has(word) and not option.is_empty() {
+    (key, option) = (option, "")
   }
 
   var field = if key is some(text) {
@@ -280,18 +309,28 @@ fn option_in(text: Str) -> Str? {
 }
 
 // %X{user:-nobody} is the field "user", which is written as "nobody" if it isn't set.
-fn Parser.keyed_field(self, option: Str, width: Width) -> Field {
+fn Parser.keyed_field(edit self, option: Str, width: Width) -> Field {
   (name, default_text) = option.cut_text(":-")
+  @keys_seen.add(name)
   type = @types.get(name) else :text
   if type is :text | :message { return Field { name, type } }
   Field { name, type, unset_text: width.cut(default_text else "") }
 }
 
+// Returns the type that takes the place of a name's own meaning. A key's type never does.
+fn Parser.overriding_type(self, name: Str) -> read FieldType? {
+  if @keys.has(name) { none } else { @types.get(name) }
+}
+
 fn Parser.named_field(self, word: Str, options: [Str]) -> Field {
-  if @types.get(word) is some(type) { return Field { name: word, type } }
+  if @overriding_type(word) is some(type) { return Field { name: word, type } }
   if message_names.has(word) { return Field { name: word, type: :message } }
-  standard = standard_field(word) else fail LayoutError.missing_type(word)
-  if @types.get(standard.name) is some(type) { return Field { name: standard.name, type } }
+  standard = standard_field(word) else return Field {
+    name: word,
+    type: @types.get(word) else fail LayoutError.missing_type(word),
+  }
+
+  if @overriding_type(standard.name) is some(type) { return Field { name: standard.name, type } }
 
   // An option can respell the levels, and then every entry would be buried.
   if standard is :level and options.any(option => not option.is_empty()) {

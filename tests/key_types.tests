@@ -26,6 +26,12 @@ test "a key's type leaves a standard name and the message alone" {
   expect parsed(`%p [%X{msg}] %msg%n`, "INFO [12] a b", [("msg", :int)]) == "level=INFO|msg=12|a b"
 }
 
+test "a level with an option still needs a type, if the one that's given is a key's" {
+  text = `%p{length=1} [%X{level}] %m`
+  expect pasted(text, [("level", :int)]) fails :missing_type("p")
+  expect parsed(text, "I [7] a", [("level", :int), ("p", :word)]) == "p=I|level=7|a"
+}
+
 test "a key's type leaves a color alone, even from inside its group" {
   expect parsed(each(`%red([%X{red}]) %m`, `%red{[%X{red}]} %m`), "[7] a", [("red", :int)])
     == "red=7|a"

@@ -116,7 +116,7 @@ fn value_of(kind: Kind, text: Str) -> Value? {
   match kind {
     :text | :message => :text(text)
     :word => if text.is_empty() or text.has(' ') or text.has('\t') { none } else { :text(text) }
-    :level => if levels.has(text) { :text(text) } else { none }
+    :choice => if levels.has(text) { :text(text) } else { none }
     :int => :int(try text.to_int())
     :line => if text == "?" { :text(text) } else { :int(try text.to_int()) }
     :float => if looks_like_float(text) { :float(try text.to_float()) } else { none }
@@ -139,7 +139,7 @@ fn is_cut_short(kind: Kind, text: Str, room: Str) -> Bool {
   rest = room[text.size..]
   ones = rest.bytes.skip(0, "1")
   match kind {
-    :text | :word | :message | :level => false
+    :text | :word | :message | :choice => false
     :tag => rest.starts_with("a") or rest.starts_with("e")
     :int => ones > 0
     :line => ones > 0 and text != "?"
@@ -221,7 +221,7 @@ test "layouts and lines are treated as the model says" (seed: u64, has_message: 
     line = written(edit rng, present)
 
     // The other kinds can be cut to what isn't a value, or run into what follows them.
-    if present.all(piece => piece is :literal(_) | :field(:text | :word | :level, _)) {
+    if present.all(piece => piece is :literal(_) | :field(:text | :word | :choice, _)) {
       expect layout.parse_line(line) is not none
     }
 

@@ -4,7 +4,7 @@ import random { Rng }
 
 // A line has its standard type, an hour is a time in the format ppH, and a tag is a type of the
 // caller's own.
-pub type Kind = text | word | level | int | line | float | time | hour | tag | message
+pub type Kind = text | word | choice | int | line | float | time | hour | tag | message
 
 pub table Width | syntax: Str | min: Int | max: Size | is_left_aligned: Bool {
   unpadded      | ""          | 0        | 1000      | false
@@ -41,7 +41,7 @@ pub fn types() -> List<(Str, FieldType)> {
   [
     ("text", :text),
     ("word", :word),
-    ("level", :one_of(levels)),
+    ("choice", :one_of(levels)),
     ("int", :int),
     ("float", :float),
     ("time", :time),
@@ -62,7 +62,7 @@ pub fn noise(edit rng: Rng) -> Text {
 fn some_kind(edit rng: Rng) -> Kind { pick(edit rng, Kind.all.filter(kind => kind != :message)) }
 
 pub fn some_key(edit rng: Rng) -> Piece {
-  kind = pick(edit rng, [Kind.word, :level, :int, :float, :time, :tag])
+  kind = pick(edit rng, [Kind.word, :choice, :int, :float, :time, :tag])
   width = if rng.below(2) == 0 { Width.unpadded } else { pick(edit rng, Width.all) }
   :key(kind, width, pick(edit rng, defaults))
 }
@@ -133,7 +133,7 @@ fn some_value(edit rng: Rng, kind: Kind) -> Text {
   match kind {
     :text | :message => noise(edit rng)
     :word => "{noise(edit rng)}e".replace(" ", "")
-    :level => pick(edit rng, levels)
+    :choice => pick(edit rng, levels)
     :int => pick(edit rng, ["1", "11", "-1", "+111", "1111111111111111111"])
     :line => pick(edit rng, ["1", "11", "?", "?"])
     :float => pick(edit rng, ["1", "-1.1", ".11", "1e1", "1.1E-11", "1e111"])

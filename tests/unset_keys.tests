@@ -147,7 +147,7 @@ test "no entry is buried because its keys were unset" (seed: u64) {
     for _ in 0..6 {
       piece: Piece = match rng.below(4) {
         0 => :literal(noise(edit rng))
-        1 => :field(pick(edit rng, [:text, :word, :level]), pick(edit rng, Width.all))
+        1 => :field(pick(edit rng, [:text, :word, :choice]), pick(edit rng, Width.all))
         else => some_key(edit rng)
       }
 
