@@ -139,6 +139,30 @@ test "a custom value can't be empty if only an unset key would then part free te
 
 fn hashes_or_nothing(text: Str) -> Size? { text.bytes.skip(0, "#") }
 
+test "a %notEmpty part is left out if its only field is a key that's unset" {
+  expect parsed(`%p %m%notEmpty{ [%X{n}]}`, "INFO found []") == "level=INFO|found []"
+  expect parsed(`%p %m%notEmpty{ [%X{n}]}`, "INFO found [7]") == "level=INFO|n=7|found"
+  expect parsed(`%p %notEmpty{[%X{n}] }%m`, "INFO [] is empty") == "level=INFO|[] is empty"
+
+  text = each(
+    `%notEmpty{[%X{n:-}] }%m`,
+    `%notEmpty{[%red(%.3X{n})] }%m`,
+    `%notEmpty{%?{[%X{n}] }}%m`,
+    `%?{%notEmpty{[%X{n}] }%?{%pid }}%m`,
+  )
+
+  expect parsed(text, "[] a", each(unsettable_types())) == "[] a"
+}
+
+test "a key may be unset in any other optional part" {
+  expect parsed(`%p %?{[%X{n}] }%m`, "INFO [] a") == "level=INFO|a"
+  expect parsed(`%p %notEmpty{[%X{n:-none}] }%m`, "INFO [none] a") == "level=INFO|a"
+  expect parsed(`%p %notEmpty{[%3X{n}] }%m`, "INFO [   ] a") == "level=INFO|a"
+  expect parsed(`%p %notEmpty{[%X{n}|%X{user}] }%m`, "INFO [|ann] a") == "level=INFO|user=ann|a"
+  expect parsed(`%p %notEmpty{[%X{n}%?{|%pid}] }%m`, "INFO [] a") == "level=INFO|a"
+  expect parsed(`%p %notEmpty{[%X{n}] }%m`, "INFO [] a", :text) == "level=INFO|n=|a"
+}
+
 // This only writes lines as a logger would, and knows nothing of how they're read.
 test "no entry is buried because its keys were unset" (seed: u64) {
   var rng = random.new(seed)
@@ -166,7 +190,6 @@ test "no entry is buried because its keys were unset" (seed: u64) {
 }
 
 test "the open questions in NOTES.md have the answers that it gives" {
-  expect parsed(`%notEmpty{[%X{n}] }%m`, "[] a") == "a"
   expect parsed(`%t%X{n} %m`, "pool 5 up") == "thread=pool|5 up"
   expect parsed(`%m%X{n} [%t]`, "a [x] b5 [y]") == "thread=x] b5 [y|a"
   expect parsed(`%pid%X{n}%L`, "1234", :one_of(["gold"])) is none
