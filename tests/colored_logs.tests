@@ -3,7 +3,7 @@ import loglayout { Entry, Item, Line }
 import random { Rng }
 import ./helpers { pasted, pushed }
 import ./model { has_adjacent_free_text }
-import ./pieces { Piece, Width, noise, pick, some_pieces, syntax, types, written }
+import ./pieces { Piece, Width, noise, optional_name, pick, some_pieces, syntax, types, written }
 
 fn in_group(edit rng: Rng, contents: Str) -> Text {
   pick(edit rng, ["%red({contents})", "%clr({contents})\{faint}", "%style\{{contents}}\{bold}\{}"])
@@ -16,7 +16,10 @@ fn grouped(edit rng: Rng, pieces: [Piece]) -> Text {
     return in_group(edit rng, contents)
   }
 
-  if pieces is [:optional(inner)] { return "%?\{{grouped(edit rng, inner)}}" }
+  if pieces is [:optional(inner)] {
+    return "%{optional_name(inner)}\{{grouped(edit rng, inner)}}"
+  }
+
   if pieces.size < 2 { return syntax(pieces) }
   middle = 1 + rng.below(pieces.size - 1)
   grouped(edit rng, pieces[..middle]) + grouped(edit rng, pieces[middle..])

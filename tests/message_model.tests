@@ -85,7 +85,7 @@ fn endings(trailing: [Piece], line: Str, earlier: Int, width: Width) -> List<Rea
     found += readings(trailing, line[message.size..]).map(rest => Reading { ..rest, message })
   }
 
-  if trailing.first() is some(:field(_, _) | :key(_, _, _)) { return found }
+  if trailing.first() is not some(:literal(_)) { return found }
   found.sorted_by(reading => -reading.message.size)
 }
 

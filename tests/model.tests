@@ -42,7 +42,7 @@ pub fn preferred(line: Str, all: [Reading]) -> Reading? {
 }
 
 fn Cut.kind(self) -> Kind? {
-  if @piece is :field(kind, _) | :key(kind, _, _) { kind } else { none }
+  if @piece is :field(kind, _) | :key(kind, _, _) | :lone_key(kind, _) { kind } else { none }
 }
 
 // Returns where the cut's value begins in the line.
@@ -71,7 +71,7 @@ fn Cut.has_time(self, line: Str, start: Int, digit: Int) -> Bool {
 // what it then adds to the entry. A key's values come before its being unset, which adds nothing.
 fn cells(piece: Piece, line: Str) -> List<(Int, List<NamedValue>)> {
   (kind, width, unset): (Kind, Width, Text?) = match piece {
-    :field(kind, width) => (kind, width, none)
+    :field(kind, width) | :lone_key(kind, width) => (kind, width, none)
     :key(kind, width, default_text) => (kind, width, width.unset(default_text))
     else => panic("only a field or a key has cells")
   }
@@ -197,7 +197,7 @@ pub fn has_adjacent_free_text(pieces: [Piece], follows_free_text: Bool = false) 
     none => false
     some(:optional(inner)) => has_adjacent_free_text(inner + pieces[1..], follows_free_text)
       or has_adjacent_free_text(pieces[1..], follows_free_text)
-    some(:field(:text | :word | :message, _) | :key(:word, _, _)) =>
+    some(:field(:text | :word | :message, _) | :key(:word, _, _) | :lone_key(:word, _)) =>
       follows_free_text or has_adjacent_free_text(pieces[1..], true)
     some(:key(_, width, default_text)) if width.unset(default_text).is_empty() =>
       has_adjacent_free_text(pieces[1..], follows_free_text)

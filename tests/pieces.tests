@@ -22,6 +22,9 @@ pub type Piece =
   | field(Kind, Width)
   // A key of the logging context, with its default.
   | key(Kind, Width, Text)
+  // A key with no padding or default that's the only field of a %notEmpty part. The logger only
+  // writes that part if the key is set.
+  | lone_key(Kind, Width)
   | optional(List<Piece>)
 
 // With so few characters, values and fixed text often look like each other.
@@ -61,22 +64,32 @@ pub fn noise(edit rng: Rng) -> Text {
 // A layout has at most one message, so a test puts that in for itself.
 fn some_kind(edit rng: Rng) -> Kind { pick(edit rng, Kind.all.filter(kind => kind != :message)) }
 
+const key_kinds = [Kind.word, :choice, :int, :float, :time, :tag]
+
 pub fn some_key(edit rng: Rng) -> Piece {
-  kind = pick(edit rng, [Kind.word, :choice, :int, :float, :time, :tag])
+  kind = pick(edit rng, key_kinds)
   width = if rng.below(2) == 0 { Width.unpadded } else { pick(edit rng, Width.all) }
   :key(kind, width, pick(edit rng, defaults))
+}
+
+fn some_not_empty_part(edit rng: Rng) -> Piece {
+  var inner = List.filled_by(rng.below(3), _ => Piece.literal(pick(edit rng, letters)))
+  key = Piece.lone_key(pick(edit rng, key_kinds), pick(edit rng, [Width.unpadded, :unpadded, :cut]))
+  inner.insert(rng.below(inner.size + 1), key)
+  :optional(inner)
 }
 
 // Returns up to `most` pieces, with optional parts that nest three deep.
 pub fn some_pieces(edit rng: Rng, most: Int, depth: Int = 0) -> List<Piece> {
   var pieces = List<Piece>()
   for _ in 0..rng.below(most + 1) {
-    pieces.push(match rng.below(if depth < 3 { 10 } else { 8 }) {
+    pieces.push(match rng.below(if depth < 3 { 11 } else { 8 }) {
       0..=2 => :literal(pick(edit rng, letters))
       3 => :field(pick(edit rng, [Kind.text, :word]), pick(edit rng, Width.all))
       4 => :field(some_kind(edit rng), pick(edit rng, Width.all))
       5 | 6 => :field(some_kind(edit rng), :unpadded)
       7 => some_key(edit rng)
+      8 => some_not_empty_part(edit rng)
       else => :optional(some_pieces(edit rng, 3, depth + 1))
     })
   }
@@ -91,13 +104,17 @@ pub fn syntax(pieces: [Piece]) -> Text {
       :literal(text) => text
       :field(:hour, width) => "%{width.syntax}hour\{ppH}"
       :field(kind, width) => "%{width.syntax}{kind.name}\{}"
-      :key(kind, width, "") => "%{width.syntax}X\{{kind.name}}"
+      :key(kind, width, "") | :lone_key(kind, width) => "%{width.syntax}X\{{kind.name}}"
       :key(kind, width, default_text) => "%{width.syntax}X\{{kind.name}:-{default_text}}"
-      :optional(inner) => "%?\{{syntax(inner)}}"
+      :optional(inner) => "%{optional_name(inner)}\{{syntax(inner)}}"
     })
   }
 
   layout
+}
+
+pub fn optional_name(inner: [Piece]) -> Str {
+  if inner.any(piece => piece is :lone_key(_, _)) { "notEmpty" } else { "?" }
 }
 
 // Takes or leaves each optional part.
@@ -120,7 +137,7 @@ pub fn written(edit rng: Rng, pieces: [Piece]) -> Text {
     match piece {
       :literal(text) => line.add(text)
       :key(_, width, default_text) if rng.below(2) == 0 => line.add(width.unset(default_text))
-      :field(kind, width) | :key(kind, width, _) =>
+      :field(kind, width) | :key(kind, width, _) | :lone_key(kind, width) =>
         line.add(width.pad(first_units(some_value(edit rng, kind), width.max)))
       :optional(_) => panic("the optional parts have been chosen")
     }

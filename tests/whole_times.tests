@@ -102,7 +102,7 @@ fn with_places(edit rng: Rng, pieces: [Piece]) -> List<Piece> {
   var placed = List<Piece>()
   for piece in pieces {
     match piece {
-      :field(:time | :hour, _) | :key(:time, _, _) => continue
+      :field(:time | :hour, _) | :key(:time, _, _) | :lone_key(:time, _) => continue
       :optional(inner) => placed.push(:optional(with_places(edit rng, inner)))
       else => placed.push(piece)
     }
