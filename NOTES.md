@@ -2,7 +2,6 @@
 
 ## Open questions
 - **Should a layout still compile if only a typed key parts two free-text fields, as in `%t%X{n}%m`?** It's refused by rule 4, since the two touch when the key is unset. A default or padding on the key is enough to part them.
-- **Should a key be unset inside `%notEmpty{…}`?** Log4j leaves out the whole part then. It may be, as anywhere else, so `%notEmpty{[%X{n}] }%m` reads `[] a` as the message `a`.
 - **Should a key's value win over an earlier end of the free text before it?** It doesn't, since a value is only tried first at each place. So `%t%X{n} %m` reads `pool 5 up` with no `n`, and `%m%X{n} [%t]` ends its message at the first ` [` that works.
 - **Should numbers be split where an unset key leaves them touching?** They aren't, since nothing says where. So with a choice for `tier`, `%pid%X{tier}%L` doesn't match `1234`, which is an exception to rule 11.
 
@@ -57,6 +56,7 @@
 - A key's type doesn't count for a level with an option either, so `%p{length=1} %X{level}` needs a type for `p`. A type for `X`, `mdc` or `MDC` makes that word a plain field, even if a key has that name.
 - `%X{msg}`, `%X{m}` and `%X{message}` with no type are always text, and never the message.
 - A key's default is all that follows the first `:-`, exactly as it's written.
+- A typed key that's the only field in a `%notEmpty` part, counting those in any parts inside it, is never read there as unset and written as nothing. A choice of `""` or an empty `:custom` value is still read.
 - An unset key is absent, but counts as found, so a trace isn't searched for it.
 - A default that's a number or a time is that value even if a digit touches it, so `%X{n:-0}%pid` reads `012` as 0 and 12. A `:custom` key's default is a value only where its function takes just that text.
 - A `line` may be `?` only if it was given no type, not even `:int`. It's then absent, but counts as found, so a trace isn't searched for it.

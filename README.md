@@ -130,6 +130,8 @@ A key under `%X`, `%mdc` or `%MDC` may be unset if you give it any type but `:te
 
 A text key is whatever was written, even if that's nothing or its default. A key with no type is always text, even `%X{msg}`. A key that's written as nothing when it's unset doesn't keep free text apart, so `%t%X{n}%m` is refused.
 
+The logger leaves out a `%notEmpty` part whose only field is such a key, so `%m%notEmpty{ [%X{n}]}` reads `found []` as just a message. That doesn't go for a text key, a key with padding or a default that isn't empty, a part with several fields or `%?{…}`. Those still take the brackets, even if they were the message's.
+
 ## Color
 A color group is `%name(…)` or `%name{…}`, and options in braces after it are ignored. The names are `highlight`, `clr`, `style`, `black`, `red`, `green`, `yellow`, `blue`, `magenta`, `cyan`, `white` and `gray`, and each of those colors after `bold`, as in `boldRed`. A name that you give a type is a field instead, unless the layout has a key of that name. A group may hold anything that a layout may. It's refused if it's never closed, partly overlaps another group or an optional part, or has a width.
 

@@ -83,6 +83,9 @@ pub fn separators(steps: [Step]) -> List<Size> {
     .filter(at => opening_fields(steps, at).any(((_, field)) => field.type.is_free_text()))
 }
 
+// Whether this is a key that's written as nothing when it's unset.
+pub fn Field.is_nothing_when_unset(self) -> Bool { @unset_text == "" and @width.min == 0 }
+
 fn Field.can_vanish(self) -> Bool {
   if @width.min > 0 { return false }
   if @unset_text == "" { return true }

@@ -59,7 +59,7 @@ type Parser {
     if brace.opens is :optional(step) { step < @steps.size }
   }
 
-type Brace { offset: Size, opens: Opening }
+type Brace { offset: Size, opens: Opening, is_not_empty: Bool = false }
 
 // A brace opens the optional part at a step, or the color group at an offset, or is fixed text.
 type Opening = optional(step: Size) | group(start: Size) | nothing
@@ -120,10 +120,10 @@ fn Parser.parse_piece(edit self) {
   start = @input.offset()
   if @input.eat("%%") {
     @add_literal('%', start)
-  } else if @input.eat(`%?{`) or @input.eat(`%notEmpty{`) {
-    brace = Brace { offset: @input.offset() - 1, opens: :optional(@steps.size) }
-    @add_step(:optional(0), start)
-    @open_braces.push(brace)
+  } else if @input.eat(`%?{`) {
+    @open_optional(start, is_not_empty: false)
+  } else if @input.eat(`%notEmpty{`) {
+    @open_optional(start, is_not_empty: true)
   } else if @input.eat("%") {
     @parse_field(start)
   } else if @input.eat(`\`) {
@@ -140,6 +140,14 @@ fn Parser.parse_piece(edit self) {
   }
 }
 
+fn Parser.open_optional(edit self, start: Size, is_not_empty: Bool) {
+  proved require @input.offset() > 0
+
+  brace = Brace { offset: @input.offset() - 1, opens: :optional(@steps.size), is_not_empty }
+  @add_step(:optional(0), start)
+  @open_braces.push(brace)
+}
+
 fn Parser.close_brace(edit self, start: Size) {
   claim @input.remaining() <= old @input.remaining()
 
@@ -150,11 +158,22 @@ fn Parser.close_brace(edit self, start: Size) {
     :optional(step) => {
       @steps[step] = :optional(@steps.size - step - 1)
       @is_in_literal = false
+      if brace.is_not_empty { @require_lone_key(step) }
     }
   }
 
   if @open_parentheses.last() is some(group) and group > brace.offset {
     @overlap = @overlap else group
+  }
+}
+
+// The logger leaves out the %notEmpty part that has just closed if its only field would be empty.
+fn Parser.require_lone_key(edit self, part: Size) {
+  proved require part < @steps.size
+
+  if @steps[part..].count(step => step is :field(_)) != 1 { return }
+  for at in part..@steps.size {
+    if edit @steps[at] is :field(key) and key.is_nothing_when_unset() { key.unset_text = none }
   }
 }
 
