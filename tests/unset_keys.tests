@@ -163,6 +163,38 @@ test "a key may be unset in any other optional part" {
   expect parsed(`%p %notEmpty{[%X{n}] }%m`, "INFO [] a", :text) == "level=INFO|n=|a"
 }
 
+test "a key that touches the message doesn't move the fixed text after it" {
+  key = each(`%X{n}`, `%?{%X{n}}`, `%notEmpty{%X{n}}`, `%X{n:-}%?{ <%pid>}`)
+  text = "%p %m{key} [%t]"
+  expect parsed(text, "INFO got [1, 2] items [main]") == "level=INFO|thread=main|got [1, 2] items"
+  expect parsed(text, "INFO a [b] c17 [main]") == "level=INFO|n=17|thread=main|a [b] c"
+  expect parsed(text, "INFO got 3 [a] items [main]") == "level=INFO|thread=main|got 3 [a] items"
+}
+
+test "such a key takes the longest value that leaves a message of the right width" {
+  expect parsed(`%m%X{n} [%t]`, "a [b] c-1.5 [main]", :float) == "n=-1.5|thread=main|a [b] c"
+  expect parsed(`%m%X{n}%X{n} [%t]`, "a [b] c1-2 [main]") == "n=1|n=-2|thread=main|a [b] c"
+  expect parsed(`%-7.7m%X{n} [%t]`, "a [b] 123 [main]") == "n=23|thread=main|a [b] 1"
+  expect parsed(`%.-3m%X{n}.%t`, "1.1.2.main", :float) == "n=1.2|thread=main|1."
+}
+
+test "such a key's own %notEmpty part is taken at the last place that has a value" {
+  text = `%m%notEmpty{%X{n} }[%t]`
+  expect parsed(text, "a 1 [b] c 22 [main]") == "n=22|thread=main|a 1 [b] c "
+  expect parsed(text, "a 1 [b] c [main]") == "n=1|thread=b] c [main|a "
+}
+
+test "any other field that touches the message begins as early as it can" {
+  expect parsed(each(`%m%n [%t]`, `%m%X{n:--} [%t]`, `%m%1X{n} [%t]`), "a1 [b] c2 [main]")
+    == "n=1|thread=b] c2 [main|a"
+  expect parsed(`%m%X{n}%pid [%t]`, "a1 [b] c2 [main]") == "pid=1|thread=b] c2 [main|a"
+}
+
+test "such a key's fields come from the last line that ends with them" {
+  expect summaries(keyed(`%p %m%X{n} [%t]`).read("INFO a5 [x]\nb [y] c [main]\nd"))
+    == ["1 level=INFO|thread=main|a5 [x]\nb [y] c\nd"]
+}
+
 // This only writes lines as a logger would, and knows nothing of how they're read.
 test "no entry is buried because its keys were unset" (seed: u64) {
   var rng = random.new(seed)
@@ -191,6 +223,5 @@ test "no entry is buried because its keys were unset" (seed: u64) {
 
 test "the open questions in NOTES.md have the answers that it gives" {
   expect parsed(`%t%X{n} %m`, "pool 5 up") == "thread=pool|5 up"
-  expect parsed(`%m%X{n} [%t]`, "a [x] b5 [y]") == "thread=x] b5 [y|a"
   expect parsed(`%pid%X{n}%L`, "1234", :one_of(["gold"])) is none
 }
