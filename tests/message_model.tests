@@ -74,7 +74,15 @@ fn endings(trailing: [Piece], line: Str, earlier: Int, width: Width) -> List<Rea
   // Each optional part is settled in turn, from left to right.
   if trailing.find_where(piece => piece is :optional(_)) is some(at) {
     :optional(inner) = trailing[at] else panic("it was just found")
-    return endings(trailing[..at] + inner + trailing[at + 1..], line, earlier, width)
+
+    // A part with nothing but its key is written just as the key alone would be.
+    taken: List<Piece> = if inner is [:lone_key(kind, key_width)] {
+      [:key(kind, key_width, "")]
+    } else {
+      inner
+    }
+
+    return endings(trailing[..at] + taken + trailing[at + 1..], line, earlier, width)
       + endings(trailing[..at] + trailing[at + 1..], line, earlier, width)
   }
 
@@ -85,8 +93,14 @@ fn endings(trailing: [Piece], line: Str, earlier: Int, width: Width) -> List<Rea
     found += readings(trailing, line[message.size..]).map(rest => Reading { ..rest, message })
   }
 
-  if trailing.first() is not some(:literal(_)) { return found }
-  found.sorted_by(reading => -reading.message.size)
+  // Fixed text is at the last place that works, and any keys before it begin as early as they can.
+  keys = trailing.find_where(piece => not is_nothing_when_unset(piece)) else return found
+  if trailing[keys] is not :literal(_) { return found }
+  found.sorted_by(reading => -reading.message.size - reading.cuts[..keys].sum(cut => cut.text.size))
+}
+
+fn is_nothing_when_unset(piece: Piece) -> Bool {
+  piece is :lone_key(_, _) or (piece is :key(_, width, text) and width.unset(text).is_empty())
 }
 
 // The padding is on the most lines that fit in the width, unless the width ends inside a line.

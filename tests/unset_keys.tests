@@ -3,7 +3,7 @@ import loglayout { FieldType, Layout, Pair }
 import random
 import ./helpers { pasted, pushed, summaries, summary }
 import ./model { has_adjacent_free_text }
-import ./pieces { Piece, Width, noise, pick, some_key, syntax, types, written }
+import ./pieces { Piece, Width, noise, pick, some_key, some_pieces, syntax, types, written }
 
 fn keyed(text: Str, type: FieldType = :int) -> Layout { pasted(text, [("n", type)]) }
 
@@ -221,7 +221,28 @@ test "no entry is buried because its keys were unset" (seed: u64) {
   }
 }
 
-test "the open questions in NOTES.md have the answers that it gives" {
+// This knows nothing of where a message ends, only that the key has no say in it.
+test "a key that touches the message takes text from nothing but the message" (seed: u64) {
+  var rng = random.new(seed)
+  for _ in 0..50 {
+    after = [Piece.literal(pick(edit rng, [" ", ":", "e", "1", "."]))] + some_pieces(edit rng, 3)
+    if has_adjacent_free_text(after) { continue }
+    type = pick(edit rng, [FieldType.int, :float, :time, :one_of(["a", "a e", "e:"])])
+    key = pick(edit rng, [`%X{n}`, `%.3X{n:-}`, `%?{%X{n}}`, `%notEmpty{%X{n}}`, `%X{n}%X{n}`])
+    var log = ">"
+    for _ in 0..1 + rng.below(3) {
+      log.add(noise(edit rng) + written(edit rng, after) + pick(edit rng, ["", "", "\n"]))
+    }
+
+    plain = pasted(">%m\{}{syntax(after)}", types()).read(log)
+    with_key = pasted(">%m{key}{syntax(after)}", types() + [("n", type)]).read(log)
+    ([:entry(expected)], [:entry(found)]) = (plain, with_key) else panic("not one entry")
+    expect (key, after, log, found.fields.filter(field => field.name != "n"))
+      == (key, after, log, expected.fields)
+  }
+}
+
+test "a value is only tried first at each place, and numbers that touch aren't split" {
   expect parsed(`%t%X{n} %m`, "pool 5 up") == "thread=pool|5 up"
   expect parsed(`%pid%X{n}%L`, "1234", :one_of(["gold"])) is none
 }
