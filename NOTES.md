@@ -2,7 +2,6 @@
 
 ## Open questions
 - **Should a layout still compile if only a typed key parts two free-text fields, as in `%t%X{n}%m`?** It's refused by rule 4, since the two touch when the key is unset. A default or padding on the key is enough to part them.
-- **Should a key's value win over an earlier end of the free text before it?** It doesn't, since a value is only tried first at each place. So `%t%X{n} %m` reads `pool 5 up` with no `n`, and `%m%X{n} [%t]` ends its message at the first ` [` that works.
 - **Should numbers be split where an unset key leaves them touching?** They aren't, since nothing says where. So with a choice for `tier`, `%pid%X{tier}%L` doesn't match `1234`, which is an exception to rule 11.
 
 ## Rules that must always hold
@@ -31,6 +30,8 @@
 - Trailing fields come from the last line before any trace that ends with them. Pairs come from the last line up to there that isn't blank, and failing that from the first line.
 - A trailing field is required unless it's in an optional part that begins after the message. A trace isn't searched for fixed text alone, or for fields that together can take no text.
 - Fixed text after the message ends it at the last place that works. A field that touches the message begins as early as it can.
+- If the fields that touch the message are typed keys that are written as nothing when they're unset, and fixed text follows them, that text is at the last place that works. The keys take the longest values that end there, and else are unset. This has no say in which line has the trailing fields.
+- Anywhere else, a key's value is only tried first at each place, and doesn't move the end of the free text before it. So `%t%X{n} %m` reads `pool 5 up` with no `n`.
 - A place works only if the message then fits its width. If no place does, the width is ignored.
 - Leading fields give up their usual reading if it leaves a message that doesn't fit its width or lacks its trailing fields, and another reading of the entry's first line doesn't. So `%?{%pid }%msg %took{}ms` reads `404 12ms` with no pid.
 - Of the readings in which a time has its date or padding, the usual rules choose one, and any of the layout's times may be the one that reads it. If two times can't both have theirs, one that has it already may lose it to the other, and the later in the line goes first.
@@ -56,7 +57,7 @@
 - A key's type doesn't count for a level with an option either, so `%p{length=1} %X{level}` needs a type for `p`. A type for `X`, `mdc` or `MDC` makes that word a plain field, even if a key has that name.
 - `%X{msg}`, `%X{m}` and `%X{message}` with no type are always text, and never the message.
 - A key's default is all that follows the first `:-`, exactly as it's written.
-- A typed key that's the only field in a `%notEmpty` part, counting those in any parts inside it, is never read there as unset and written as nothing. A choice of `""` or an empty `:custom` value is still read.
+- A typed key that's the only field in a `%notEmpty` part, counting those in any parts inside it, is never read there as unset and written as nothing. A choice of `""` or an empty `:custom` value is still read. A part with no fixed text reads as its key alone would.
 - An unset key is absent, but counts as found, so a trace isn't searched for it.
 - A default that's a number or a time is that value even if a digit touches it, so `%X{n:-0}%pid` reads `012` as 0 and 12. A `:custom` key's default is a value only where its function takes just that text.
 - A `line` may be `?` only if it was given no type, not even `:int`. It's then absent, but counts as found, so a trace isn't searched for it.

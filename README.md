@@ -132,6 +132,11 @@ A text key is whatever was written, even if that's nothing or its default. A key
 
 The logger leaves out a `%notEmpty` part whose only field is such a key, so `%m%notEmpty{ [%X{n}]}` reads `found []` as just a message. That doesn't go for a text key, a key with padding or a default that isn't empty, a part with several fields or `%?{…}`. Those still take the brackets, even if they were the message's.
 
+Fixed text after the message is found at the last place that works, even if a key that's written as nothing comes between them. So `%m%X{n} [%t]` reads `got [1, 2] items [main]` with the thread `main`. Such keys have these limits:
+- The key takes the longest value that ends at that place, even if it was the end of the message, so `row 5 [main]` has an `n` of 5.
+- An optional part is still taken if it can be, so `%m%notEmpty{%X{n} }[%t]` reads `a 1 [b] c [main]` with an `n` of 1.
+- Other free text still ends at the first place that works, so `%t%X{n} %m` reads `pool 5 up` with no `n`.
+
 ## Color
 A color group is `%name(…)` or `%name{…}`, and options in braces after it are ignored. The names are `highlight`, `clr`, `style`, `black`, `red`, `green`, `yellow`, `blue`, `magenta`, `cyan`, `white` and `gray`, and each of those colors after `bold`, as in `boldRed`. A name that you give a type is a field instead, unless the layout has a key of that name. A group may hold anything that a layout may. It's refused if it's never closed, partly overlaps another group or an optional part, or has a width.
 

@@ -6,6 +6,11 @@ fn main() {
   read_as_one_item(`%user%X{pid:-0}%X{took:-0.0}! %msg`, "", "0")
   read_as_one_item(`>%msg%X{pid}`, ">", "a\n")
   read_as_one_item(`>%msg [%X{pid}]`, "> []", "\n\tat [5]")
+  for piece in [" [a]", "1 [1]", "1 [a]\n", "1.1.", " 2027-01-08 09:30:00"] {
+    read_as_one_item(`>%msg%X{pid} [%user]`, ">", piece)
+    read_as_one_item(`>%.500000msg%X{took}%X{pid}%?{;%name}.%user`, ">", piece)
+    read_as_one_item(`>%msg%notEmpty{%X{time} }%user`, ">", piece)
+  }
 
   // These lines are all padding, or all padded defaults.
   for (name, _) in types {

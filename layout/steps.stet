@@ -23,6 +23,8 @@ pub data Field {
   may_be_unknown: Bool = false,
   // If this is a key that may be unset, what the logger then writes, cut but not yet padded.
   unset_text: Text? = none,
+  // Whether this is a key that has no such text, since the logger would leave out its whole part.
+  is_lone_key: Bool = false,
 }
 
 pub fn Step.is_message(self) -> Bool { self is :field(field) and field.type is :message }

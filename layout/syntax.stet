@@ -172,8 +172,13 @@ fn Parser.require_lone_key(edit self, part: Size) {
   proved require part < @steps.size
 
   if @steps[part..].count(step => step is :field(_)) != 1 { return }
+
+  // With no fixed text, the part is written just as the key alone would be.
+  if not @steps[part..].any(step => step is :literal(_)) { return }
   for at in part..@steps.size {
-    if edit @steps[at] is :field(key) and key.is_nothing_when_unset() { key.unset_text = none }
+    if edit @steps[at] is :field(key) and key.is_nothing_when_unset() {
+      (key.unset_text, key.is_lone_key) = (none, true)
+    }
   }
 }
 

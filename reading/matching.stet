@@ -90,7 +90,8 @@ internal fn match_end(steps: [Step], line: Str, window: Window, starts: Sizes) -
     }
   }
 
-  best
+  :keys(text_step) = opening(steps, required) else return best
+  with_longest_keys(steps, line, window, starts.least, required, text_step, best)
 }
 
 // Fixed text ends the message at its last occurrence that works, since a message may well contain
@@ -105,27 +106,64 @@ fn find_ending(
   proved require is_well_formed(steps)
   claim if result is some(found) { is_ending(steps, line, found.start, found.fields) }
 
-  is_from_right = not opens_with_field(steps, required)
+  is_from_right = opening(steps, required) is not :field
   var search = Search(steps, line, window, required)
   for distance in 0..=line.size {
     start = if is_from_right { line.size - distance } else { distance }
     if not starts.least <= start <= starts.most { continue }
-    if line.is_boundary(start) and search.run(start) is not none {
-      return Ending { fields: search.fields(), start, lost: search.lost(is_leading: false) }
-    }
+    if line.is_boundary(start) and search.run(start) is not none { return search.ending(start) }
   }
 
   none
 }
 
-// Whether a field comes first when just the required optional parts are there.
-fn opens_with_field(steps: [Step], required: BitSet) -> Bool {
-  var at = 0
-  while steps.get(at) is some(:optional(size)) {
-    at += if required.has(at) { 1 } else { 1 + size }
+// `best` is the ending that begins last. This returns the one that has the fixed text after the
+// keys at its last place, and in which the keys begin first.
+fn with_longest_keys(
+  steps: [Step],
+  line: Str,
+  window: Window,
+  first_start: Size,
+  required: BitSet,
+  text_step: Size,
+  take best: Ending,
+) -> Ending {
+  proved require is_well_formed(steps) and is_ending(steps, line, best.start, best.fields)
+  claim is_ending(steps, line, result.start, result.fields)
+
+  var floor = Place { step: text_step, at: best.start }
+  var search = Search(steps, line, window, required, floor)
+  for start in first_start..best.start + 1 {
+    // If the message's width has run out, a value may still reach a later place.
+    while floor.at < line.size and line.is_boundary(start) and search.run(start) is not none {
+      best = search.ending(start)
+      floor.at = min(max(floor.at, search.end_before(text_step)) + 1, line.size)
+      search = Search(steps, line, window, required, floor)
+    }
   }
 
-  steps.get(at) is some(:field(_))
+  best
+}
+
+// What touches the message. Keys that are written as nothing when they're unset don't count as
+// fields if fixed text follows them.
+type Opening = text | keys(text_step: Size) | field
+
+// Returns what comes first when just the required optional parts are there.
+fn opening(steps: [Step], required: BitSet) -> Opening {
+  var at = 0, has_key = false
+  while steps.get(at) is some(step) {
+    match step {
+      :optional(size) => at += if required.has(at) { 1 } else { 1 + size }
+      :literal(_) => return if has_key { :keys(at) } else { :text }
+      :field(field) => {
+        if not (field.is_nothing_when_unset() or field.is_lone_key) { return :field }
+        (at, has_key) = (at + 1, true)
+      }
+    }
+  }
+
+  if has_key { :field } else { :text }
 }
 
 // A step on the current path that might be matched another way. Both an optional part and the value
@@ -139,6 +177,8 @@ type Search {
   marks: List<Mark>,
   // The optional steps that may not be left out.
   required: BitSet = BitSet(),
+  // The fixed text at this step may not come before this byte.
+  floor: Place,
   path: List<Choice> = [],
   // The places where a choice has been made.
   entered: BitSet = BitSet(),
@@ -159,6 +199,7 @@ fn Search.new(
   line: Str,
   window: Window,
   take required: BitSet = BitSet(),
+  floor: Place = Place { step: 0, at: 0 },
 ) -> Search {
   proved require is_well_formed(steps)
 
@@ -168,6 +209,7 @@ fn Search.new(
     window,
     marks: marks.of_line(line, steps),
     required,
+    floor,
     tried: List.filled(steps.size, TriedEnds()),
   }
 }
@@ -232,6 +274,7 @@ fn Search.advance(edit self, place: Place) -> Place? {
   match try @steps.get(place.step) {
     :literal(text) => {
       if not @line.bytes[place.at..].starts_with(text) { return none }
+      if place.step == @floor.step and place.at < @floor.at { return none }
       next = Place { step: place.step + 1, at: place.at + text.size }
       prove appears_at(@line, text, place.at)
       proof moves_on(self, place, [], next)
@@ -390,6 +433,16 @@ fn Search.fields(self) -> List<NamedValue> {
   }
 
   fields
+}
+
+fn Search.ending(self, start: Size) -> Ending {
+  Ending { fields: @fields(), start, lost: @lost(is_leading: false) }
+}
+
+// Returns where the last cell before this step ends, or 0 if the path has none.
+fn Search.end_before(self, step: Size) -> Size {
+  last = @path.last_where(choice => choice is :field(own_step, _) and own_step < step)
+  if last is some(:field(_, cell)) { cell.end } else { 0 }
 }
 
 // Returns what the times on the path lost, from left to right.

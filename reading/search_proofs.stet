@@ -55,14 +55,16 @@ spec fn cells_of(path: [Choice]) -> [(Size, Cell)] {
 // can lead to a reading, then it still has a choice left that can, and that's at least as far on.
 
 spec fn Search.is_new(self) -> Bool {
-  @window.held.size == 0 and every key: Int {
+  @is_unheld() and every key: Int {
     not @entered.has(key) and not @required.has(key) and every ends in @tried { not ends.has(key) }
   }
 }
 
+spec fn Search.is_unheld(self) -> Bool { @window.held.size == 0 and @floor.at == 0 }
+
 // `current` is the choice in hand, which isn't on the path.
 spec fn Search.has_missed_nothing(self, current: Choice?) -> Bool {
-  @window.held.size == 0 and (every step: Int { not @required.has(step) }) and every step: Int {
+  @is_unheld() and (every step: Int { not @required.has(step) }) and every step: Int {
     every reach: Size {
       if @has_promise(step, reach) { @has_choice_past(current, step, reach) }
     }
