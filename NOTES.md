@@ -1,21 +1,20 @@
 # Notes
 
 ## Open questions
-- **Should a layout still compile if only a typed key parts two free-text fields, as in `%t%X{n}%m`?** It's refused by rule 4, since the two touch when the key is unset. A default or padding on the key is enough to part them.
-- **Should numbers be split where an unset key leaves them touching?** They aren't, since nothing says where. So with a choice for `tier`, `%pid%X{tier}%L` doesn't match `1234`, which is an exception to rule 11.
+None.
 
 ## Rules that must always hold
 1. No line is lost or read twice. Each one belongs to exactly one entry or comes back as unmatched, in order and with its own line number.
 2. A line starts a new entry only if all its leading fields parse, and a line whose leading fields parse is never buried in another entry.
 3. A line that doesn't begin an entry joins the previous message, if there is one.
-4. A layout in which two free-text fields can have nothing between them is refused when it's compiled.
+4. A layout in which two free-text fields can have nothing between them is refused when it's compiled. That includes `%t%X{n}%m`, unless the key has a default or padding.
 5. What the logger wrote is what is read back, without the padding, wherever the line can be read in only one way.
 6. A log gives the same entries whether it's read whole or a line at a time.
 7. No line of a log can crash the reader or stall it, whatever color codes it has, whole or broken, except in the caller's own `:custom` function.
 8. No field or pair comes from a stack trace, unless the entry otherwise lacks fields that its layout requires.
 9. Under a layout with a color group, a colored log gives the same entries as the same lines without their codes, apart from the lines as written.
 10. A time keeps its own date and padding wherever the line can be read that way.
-11. No entry is buried because one of its keys was unset.
+11. No entry is buried because one of its keys was unset, except where that leaves numbers touching, which aren't split. So with a choice for `tier`, `%pid%X{tier}%L` doesn't match `1234`.
 12. A key's type never changes what `%n`, `%m`, a standard name or a color means.
 
 ## Other rules
