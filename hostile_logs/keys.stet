@@ -9,7 +9,7 @@ fn main() {
   for piece in [" [a]", "1 [1]", "1 [a]\n", "1.1.", " 2027-01-08 09:30:00"] {
     read_as_one_item(`>%msg%X{pid} [%user]`, ">", piece)
     read_as_one_item(`>%.500000msg%X{took}%X{pid}%?{;%name}.%user`, ">", piece)
-    read_as_one_item(`>%msg%notEmpty{%X{time} }%user`, ">", piece)
+    read_as_one_item(`>%msg%notEmpty{%X{time} }[%user`, ">", piece)
   }
 
   // These lines are all padding, or all padded defaults.
