@@ -273,6 +273,8 @@ fn Search.advance(edit self, place: Place) -> Place? {
 
   match try @steps.get(place.step) {
     :literal(text) => {
+      // Most places fail at the first byte, which is quicker to compare by itself.
+      if text.get(0) is some(byte) and @line.get(place.at) != byte { return none }
       if not @line.bytes[place.at..].starts_with(text) { return none }
       if place.step == @floor.step and place.at < @floor.at { return none }
       next = Place { step: place.step + 1, at: place.at + text.size }
@@ -423,6 +425,7 @@ fn Search.fields(self) -> List<NamedValue> {
   claim are_values(@steps, @line, cells_of(@path), result)
 
   var fields = List<NamedValue>()
+  fields.reserve(@path.size)
   for at, choice in @path {
     invariant are_values(@steps, @line, cells_of(@path[..at]), fields)
 

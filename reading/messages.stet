@@ -47,7 +47,9 @@ pub fn parse(all: Steps, first: Size, text: Str, window: Window, split_pairs: Bo
 
   // A logger may have counted the width another way, as when the message had a CR LF in it, and
   // that's no reason to lose the fields.
-  parts = fitting else split_trailing_fields(text, window, Width {}, steps[1..])
+  has_width = field.width.min > 0 or field.width.max is not none
+  parts = fitting
+    else (if has_width { split_trailing_fields(text, window, Width {}, steps[1..]) } else { none })
   fit: Fit = if fitting is not none {
     :complete
   } else if parts is none and requires_field(all.list, first + 1) {
@@ -86,6 +88,12 @@ fn split_trailing_fields(text: Str, window: Window, width: Width, steps: [Step])
   }
 
   sizes = try width.sizes_in(text)
+
+  // Most layouts end with their message, and then there's nothing to search for.
+  if steps.is_empty() and window.held.is_empty() and sizes.most == text.size {
+    return Parts { message: text }
+  }
+
   var end = text.size, can_end_bare = false
   while end >= 0 {
     invariant end < 0 or end == text.size or text.get(end) == '\n'
