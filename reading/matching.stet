@@ -134,8 +134,15 @@ fn with_longest_keys(
   var floor = Place { step: text_step, at: best.start }
   var search = Search(steps, line, window, required, floor)
   for start in first_start..best.start + 1 {
+    invariant is_ending(steps, line, best.start, best.fields)
+    invariant identical(search.steps, steps) and search.line == line
+
     // If the message's width has run out, a value may still reach a later place.
     while floor.at < line.size and line.is_boundary(start) and search.run(start) is not none {
+      invariant is_ending(steps, line, best.start, best.fields)
+      invariant identical(search.steps, steps) and search.line == line
+      decreases line.size - floor.at
+
       best = search.ending(start)
       floor.at = min(max(floor.at, search.end_before(text_step)) + 1, line.size)
       search = Search(steps, line, window, required, floor)
