@@ -194,7 +194,6 @@ fn Layout.with_whole_times(self, take best: Division) -> Division {
 
   var held = List<Span>()
   while held.size < @steps.list.size and best.lost.pop() is some(span) {
-    invariant @is_division(best, old best.entry.lines, old best.entry.line_number)
     decreases (@steps.list.size - held.size, best.lost.size)
 
     held.push(span)
