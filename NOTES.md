@@ -33,7 +33,7 @@ None.
 - Anywhere else, a key's value is only tried first at each place, and doesn't move the end of the free text before it. So `%t%X{n} %m` reads `pool 5 up` with no `n`.
 - A place works only if the message then fits its width. If no place does, the width is ignored.
 - Leading fields give up their usual reading if it leaves a message that doesn't fit its width or lacks its trailing fields, and another reading of the entry's first line doesn't. So `%?{%pid }%msg %took{}ms` reads `404 12ms` with no pid.
-- Of the readings in which a time has its date or padding, the usual rules choose one, and any of the layout's times may be the one that reads it. If two times can't both have theirs, one that has it already may lose it to the other, and the later in the line goes first.
+- Of the readings in which a time has its date or padding, the usual rules choose one, and any of the layout's times may be the one that reads it. It has to fit the message's width and have the trailing fields, if the reading without it does. If two times can't both have theirs, one that has it already may lose it to the other, and the later in the line goes first.
 - An entry whose trailing fields never come is still an entry. Those fields are absent, and their text stays in the message.
 - Trailing fields that together take no text are absent.
 - A number or a time never leaves a digit that it could have taken, except at its maximum width or where it has padding before it. So numbers that touch aren't split in every way, which is an exception to rule 5, and `%3pid%line` doesn't match `1234`.

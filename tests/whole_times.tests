@@ -42,6 +42,11 @@ test "a time has no date if the line can't be read with it" {
     == "day=2027-01-08|time=09:30:00.25|level=INFO|up"
 }
 
+test "a time has no date if the message only fits its width with it" {
+  expect parsed(`%?{%10m}%notEmpty{1 %X{id}}%d`, "1 112027-01-08T09:30:00", [("id", :int)])
+    == "time=09:30:00|1 112027-01-08T"
+}
+
 test "a time doesn't move to another place in the line for want of its date" {
   expect parsed("%t %d %m", "{written_time} next at 10:00:00 sharp")
     == "thread=2027-01-08|time=09:30:00.25|next at 10:00:00 sharp"
@@ -97,17 +102,18 @@ test "a time takes no space that can't be its padding" {
   expect parsed(`%m %t %6d{ppd MMM}`, "up main   8 Jan") == "thread=|time=????-01-08|up main"
 }
 
-// Returns the pieces without their times, and with spaces and @ signs among them.
-fn with_places(edit rng: Rng, pieces: [Piece]) -> List<Piece> {
+// Returns the pieces without their times, and with spaces and this mark among them.
+fn with_places(edit rng: Rng, pieces: [Piece], mark: Str) -> List<Piece> {
+  spacers: List<Text> = [" ", " ", " {mark}", mark]
   var placed = List<Piece>()
   for piece in pieces {
     match piece {
       :field(:time | :hour, _) | :key(:time, _, _) | :lone_key(:time, _) => continue
-      :optional(inner) => placed.push(:optional(with_places(edit rng, inner)))
+      :optional(inner) => placed.push(:optional(with_places(edit rng, inner, mark)))
       else => placed.push(piece)
     }
 
-    if rng.below(3) > 0 { placed.push(:literal(pick(edit rng, [" ", " ", " @", "@"]))) }
+    if rng.below(3) > 0 { placed.push(:literal(pick(edit rng, spacers))) }
   }
 
   placed
@@ -126,17 +132,20 @@ const formats: List<(Str, Str, Str)> = [
 test "a time that was logged whole is read as if its format needed all of it" (seed: u64) {
   var rng = random.new(seed)
   for _ in 0..100 {
-    pieces = with_places(edit rng, some_layout(edit rng))
+    (lenient, strict, time) = pick(edit rng, formats)
+
+    // This stands for the time, and begins with a digit if that does.
+    mark = if time.starts_with(" ") { "@" } else { "1@" }
+    pieces = with_places(edit rng, some_layout(edit rng), mark)
     (text, template) = (syntax(pieces), written(edit rng, pieces))
     if text.count("@") != 1 or has_adjacent_free_text(pieces) { continue }
 
-    // A width can cut a number to what isn't one.
+    // A width can cut a number to what isn't one, and a number that touches a date isn't split off.
     if readings(pieces, template).is_empty() { continue }
-    (lenient, strict, time) = pick(edit rng, formats)
-    line = template.replace("@", "{time}!")
-    expected = pasted(text.replace("@", "%d\{{strict}}!"), types()).parse_line(line) else continue
+    line = template.replace(mark, "{time}!")
+    expected = pasted(text.replace(mark, "%d\{{strict}}!"), types()).parse_line(line) else continue
     if expected.time("time") is none { continue }
-    found = pasted(text.replace("@", "%d\{{lenient}}!"), types()).parse_line(line)
+    found = pasted(text.replace(mark, "%d\{{lenient}}!"), types()).parse_line(line)
     expect (text, line, found.map(entry => summary(entry))) == (text, line, summary(expected))
   }
 }
