@@ -92,9 +92,9 @@ fn types_by_name(types: [(Str, FieldType)]) -> Map<Text, FieldType> {
   by_name
 }
 
-// A key may be inside a color group, as in %style{%X{style}}, which is only a group if its name has
-// no type or is a key's. So each color with a type is taken for a key's until it turns out not to
-// be.
+// Returns the names of the layout's keys. One may be inside a color group, as in %style{%X{style}},
+// which is only a group if its name has no type or is a key's. So each color with a type is first
+// taken for a key's, and those that aren't are dropped in later rounds.
 fn key_names(layout: Str, types: Map<Text, FieldType>) -> Set<Text> {
   typed_colors = color_names.filter(name => types.has(name))
   var keys = keys_seen(layout, types, Set.of(typed_colors.map(name => "{name}")))
@@ -121,9 +121,9 @@ fn Parser.parse_piece(edit self) {
   if @input.eat("%%") {
     @add_literal('%', start)
   } else if @input.eat(`%?{`) {
-    @open_optional(start, is_not_empty: false)
+    @open_optional(start, @input.offset() - 1, is_not_empty: false)
   } else if @input.eat(`%notEmpty{`) {
-    @open_optional(start, is_not_empty: true)
+    @open_optional(start, @input.offset() - 1, is_not_empty: true)
   } else if @input.eat("%") {
     @parse_field(start)
   } else if @input.eat(`\`) {
@@ -140,10 +140,9 @@ fn Parser.parse_piece(edit self) {
   }
 }
 
-fn Parser.open_optional(edit self, start: Size, is_not_empty: Bool) {
-  proved require @input.offset() > 0
-
-  brace = Brace { offset: @input.offset() - 1, opens: :optional(@steps.size), is_not_empty }
+// The part begins at `start`, and its brace is at `offset`.
+fn Parser.open_optional(edit self, start: Size, offset: Size, is_not_empty: Bool) {
+  brace = Brace { offset, opens: :optional(@steps.size), is_not_empty }
   @add_step(:optional(0), start)
   @open_braces.push(brace)
 }
