@@ -155,22 +155,22 @@ Trailing fields and pairs are found as if the entry ended before its trace, whic
 The proofs cover every log, under any layout once it's compiled. They suppose that a `:custom` function of yours returns. Under a layout with a color group, what they say of reading a line is about that line without its codes.
 
 Two jobs that the proofs rely on are only tested:
-- **Compiling the layout string.** That decides its fields and their types, its optional parts and color groups, where it ends, what a cut choice or default looks like, and which fields may be unset, empty or `?`.
+- **Compiling the layout string.** That decides its fields and their types, what a key's type applies to, its optional parts and color groups, where it ends, what a cut choice or default looks like, and which fields may be unset, empty or `?`.
 - **Finding a number, a time or a `:custom` value in a line.** That decides where one may end, and what a time means.
 
 | Proved | Where the proof stops |
 |-|-|
 | `read` puts each line in exactly one entry or returns it as unmatched, in order and under its own number. So do a `Reader`'s `push` and `flush`, whose numbers go on after a flush. | Byte order marks at the start of the first line are dropped. That the two ways give equal entries is only tested. |
-| A line begins an entry only if it starts with the layout's fixed text and leading fields, with no gap. Each field fits its width, has only spaces for padding, and is a value of its type, which is the value that you get. A leading field is absent only if its optional part is left out, it's a line number of `?`, or it's a key that's written as unset. | Which reading wins, if a line has several, is only tested. That includes trying a key's value before its being unset. |
-| A line begins an entry if there's any way to read its leading fields, with any of its keys unset, provided that its numbers, times and `:custom` values are found. Any other line joins the entry that's waiting for more lines, or is unmatched if there's none. | Numbers that touch aren't always found, even if it's an unset key that leaves them touching. So `1234` begins no entry under `%3pid%line`, or under `%pid%X{tier}%L` if `tier` is a choice. |
-| An entry's fields, message and pairs account for all of its text. Only fixed text, padding, a line number's `?`, the defaults of unset keys, and the blanks, equals signs and quoting of pairs are left out. | Finding trailing fields and pairs is only tested. That includes which line they come from, what counts as a pair, that an unset key counts as found, and how a message's width decides its end. |
+| A line begins an entry only if it starts with the layout's fixed text and leading fields, with no gap. Each field fits its width, has only spaces for padding, and is a value of its type, which is the value that you get. A leading field is absent only if its optional part is left out, it's a line number of `?`, or it's a key that's written as unset. | Which reading wins, if a line has several, is only tested. That includes trying a key's value before its being unset, and a time's keeping its date and padding. |
+| A line begins an entry if there's any way to read its leading fields, with any keys unset that may be, provided that its numbers, times and `:custom` values are found. Any other line joins the entry that's waiting for more lines, or is unmatched if there's none. | Numbers that touch aren't always found, even if it's an unset key that leaves them touching. So `1234` begins no entry under `%3pid%line`, or under `%pid%X{tier}%L` if `tier` is a choice. |
+| An entry's fields, message and pairs account for all of its text. Only fixed text, padding, a line number's `?`, the defaults of unset keys, and the blanks, equals signs and quoting of pairs are left out. | Finding trailing fields and pairs is only tested. That includes which line they come from, what counts as a pair, that an unset key counts as found, that a time keeps its date and padding, and how a key or the message's width decides its end. |
 | If a layout requires no field after its message, a [stack trace](#stack-traces) ends the message unchanged, and no field or pair comes from it. | A field after the message is required unless it's in an optional part, even if it's a key that may be unset. Under such a layout, it's only tested that a trace is left alone when the fields come before it. |
 | Under a layout with a color group, just the color codes are left out of what's read, and the lines that you get keep them. Under any other, no code is left out. | That a colored log gives the same entries as the log without color is only tested, and has [two limits](#color). |
 | A layout is refused for adjacent free text exactly when two free-text fields can touch, because all that's between them may be left out or empty. | The other refusals are only tested. |
 | No layout or log causes a bad index, an overflow or any other failed guard in this package's own code, and every loop ends. | One `panic` is left, for 2^63 lines, or a line whose bytes times the layout's parts come to 2^56. Running out of memory isn't covered. That the time grows in proportion to a log's length, and not with a field's width, is only tested. A `:custom` function can still make a long line slow, if it scans far or has wide padding before it. |
 
-The tests compare leading fields, and messages with their trailing fields and pairs, against two plain models, on generated layouts that have every type, padding, keys and nested optional parts. One test checks that a whole line is read as something that its logger could have logged, and another colors those layouts and their logs. The tests also write logs, and times in generated formats, as a logger would and read them back, and the programs in [hostile_logs/](hostile_logs) read logs of up to 2 MB that are made to be slow. An `Entry`'s lookups and a `Time`'s conversions are only tested.
+The tests compare leading fields, and messages with their trailing fields and pairs, against two plain models, on generated layouts that have every type, padding, keys and nested optional parts. One test checks that a whole line is read as something that its logger could have logged, and another colors those layouts and their logs. Others check that a time that was logged whole is read whole, that renaming a key changes nothing else, and that a key that touches the message takes nothing from the fields after it. The tests also write logs, and times in generated formats, as a logger would and read them back, and the programs in [hostile_logs/](hostile_logs) read logs of up to 2 MB that are made to be slow. An `Entry`'s lookups and a `Time`'s conversions are only tested.
 
-`stet add` still lists three loops, since it doesn't use the claims that prove that they end. A program that says `must terminate` can't yet prove two of them for itself.
+`stet add` still lists four loops, since it doesn't use the claims that prove that they end. A program that says `must terminate` can't yet prove two of them for itself.
 
-The demo reads about 600,000 entries (65 MB) a second on one core, and holds one entry at a time.
+The demo reads about 600,000 entries (65 MB) a second on one core, and holds one entry at a time. An entry is read again if a time in it might have lost its date or padding, so `%m %d` takes about twice as long as `%m %d{DEFAULT}`. If the time can't have it back, as under `%m %d{yyyy-MM-dd} %d`, the search can make that four or five times.
