@@ -130,7 +130,7 @@ A key under `%X`, `%mdc` or `%MDC` may be unset if you give it any type but `:te
 
 A text key is whatever was written, even if that's nothing or its default. A key with no type is always text, even `%X{msg}`. A key that's written as nothing when it's unset doesn't keep free text apart, so `%t%X{n}%m` is refused.
 
-The logger leaves out a `%notEmpty` part whose only field is such a key, so `%m%notEmpty{ [%X{n}]}` reads `found []` as just a message. That doesn't go for a text key, a key with padding or a default that isn't empty, a part with several fields or `%?{…}`. Those still take the brackets, even if they were the message's.
+The logger leaves out a `%notEmpty` part whose only field is such a key, so `%m%notEmpty{ [%X{n}]}` reads `found []` as just a message. But a part still takes what's written for an unset key, even if that was the message's, if the key is text, is padded or has a default that isn't empty, or if the part has several fields or is a `%?{…}`.
 
 Fixed text after the message is found at the last place that works, even if a key that's written as nothing comes between them. So `%m%X{n} [%t]` reads `got [1, 2] items [main]` with the thread `main`. Such keys have these limits:
 - The key takes the longest value that ends at that place, even if it was the end of the message, so `row 5 [main]` has an `n` of 5.
