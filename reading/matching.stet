@@ -108,9 +108,11 @@ fn find_ending(
 
   is_from_right = opening(steps, required) is not :field
   var search = Search(steps, line, window, required)
+  first_byte = if steps.first() is some(:literal(text)) { text.get(0) } else { none }
   for distance in 0..=line.size {
     start = if is_from_right { line.size - distance } else { distance }
     if not starts.least <= start <= starts.most { continue }
+    if first_byte is some(byte) and line.get(start) != byte { continue }
     if line.is_boundary(start) and search.run(start) is not none { return search.ending(start) }
   }
 
