@@ -1,11 +1,11 @@
 import loglayout { Pair, Time }
-import ./helpers { pasted, pushed, summaries, summary }
+import ./helpers { pasted, pushed, read_log, summaries }
 
 // These tests write ␛ for the escape character.
 fn escaped(text: Str) -> Text { text.replace("␛", "\u{1b}") }
 
 fn read(layout: Str, log: Str) -> List<Text> {
-  summaries(pasted(layout).read(escaped(log))).map(item => item.replace("\u{1b}", "␛"))
+  read_log(pasted(layout), escaped(log)).map(item => item.replace("\u{1b}", "␛"))
 }
 
 const spring_boot = `%clr(%d{yyyy-MM-dd HH:mm:ss.SSS}){faint} %clr(%5p) %clr(%pid){magenta} `

@@ -1,17 +1,17 @@
 import loglayout { LayoutError }
-import ./helpers { pasted, summary }
+import ./helpers { parsed, pasted }
 
 test "groups and optional parts may hold each other" {
   layout = pasted(`%p %?{%cyan(\(%boldRed(%t)\)) }%m%n%red(%ex)`)
-  expect summary(try layout.parse_line("INFO (main) up")) == "level=INFO|thread=main|up"
-  expect summary(try layout.parse_line("INFO up")) == "level=INFO|up"
-  expect summary(try pasted(`%clr{%?{%pid }%p} %m`).parse_line("INFO up")) == "level=INFO|up"
+  expect parsed(layout, "INFO (main) up") == "level=INFO|thread=main|up"
+  expect parsed(layout, "INFO up") == "level=INFO|up"
+  expect parsed(pasted(`%clr{%?{%pid }%p} %m`), "INFO up") == "level=INFO|up"
 }
 
 test "each color has a group, plain and bold" {
   color = each("Black", "Red", "Green", "Yellow", "Blue", "Magenta", "Cyan", "White", "Gray")
   for name in [color.lower_ascii(), "bold{color}", "highlight", "clr", "style"] {
-    expect summary(try pasted("%{name}(%p) %m").parse_line("INFO up")) == "level=INFO|up"
+    expect parsed(pasted("%{name}(%p) %m"), "INFO up") == "level=INFO|up"
   }
 }
 

@@ -1,5 +1,5 @@
-import loglayout
-import ./helpers { layout, parsed, summary }
+import loglayout { Layout }
+import ./helpers { layout, parsed }
 
 test "each field comes back with its type" {
   entry = try layout("%pid [%thread] %level %took - %msg").parse_line("7 [pool 1] INFO 0.25 - up")
@@ -15,26 +15,26 @@ test "a name may appear twice, and a lookup finds the first" {
 }
 
 test "free text ends at the first place from which the rest parses" {
-  expect parsed("%user - %msg", "ann - a - b") == "user=ann|a - b"
-  expect parsed("[%thread] %level %msg", "[a[1] b] INFO [c] WARN d")
+  expect parsed(layout("%user - %msg"), "ann - a - b") == "user=ann|a - b"
+  expect parsed(layout("[%thread] %level %msg"), "[a[1] b] INFO [c] WARN d")
     == "thread=a[1] b|level=INFO|[c] WARN d"
-  expect parsed("%file:%line: %msg", `C:\app.c:12: x`) == `file=C:\app.c|line=12|x`
-  expect parsed("%user→%msg", "é←→ü") == "user=é←|ü"
+  expect parsed(layout("%file:%line: %msg"), `C:\app.c:12: x`) == `file=C:\app.c|line=12|x`
+  expect parsed(layout("%user→%msg"), "é←→ü") == "user=é←|ü"
 }
 
 test "text may be empty or have spaces, and a word may not" {
-  expect parsed("[%user]", "[]") == "user=|"
-  expect parsed("[%name]", each("[]", "[a b]", "[a\tb]")) is none
+  expect parsed(layout("[%user]"), "[]") == "user=|"
+  expect parsed(layout("[%name]"), each("[]", "[a b]", "[a\tb]")) is none
 }
 
 test "a typed field needs no fixed text beside it" {
-  expect parsed("%pid%level%msg", "12WARNINGlow") == "pid=12|level=WARNING|low"
-  expect parsed("%name%pid %msg", "worker12 up") == "name=worker|pid=12|up"
+  expect parsed(layout("%pid%level%msg"), "12WARNINGlow") == "pid=12|level=WARNING|low"
+  expect parsed(layout("%name%pid %msg"), "worker12 up") == "name=worker|pid=12|up"
 }
 
 test "a typed field gives back what the rest of the layout needs" {
-  expect parsed(`%level{}ING %msg`, "WARNING x") == "level=WARN|x"
-  expect parsed("%took.%pid %msg", "1.25 x") == "took=1|pid=25|x"
+  expect parsed(layout(`%level{}ING %msg`), "WARNING x") == "level=WARN|x"
+  expect parsed(layout("%took.%pid %msg"), "1.25 x") == "took=1|pid=25|x"
 }
 
 test "a choice may end between two digits" {
@@ -45,16 +45,16 @@ test "a choice may end between two digits" {
 
 test "a line doesn't parse unless every leading field does" {
   line = each("x INFO a: b", "7 LOUD a: b", "7 INFO a b", "7 INFO", " 7 INFO a: b", "")
-  expect parsed("%pid %level %name: %msg", line) is none
+  expect parsed(layout("%pid %level %name: %msg"), line) is none
 }
 
 test "a layout with no message has to take the whole line" {
-  expect parsed("%pid %user", "7 ann lee") == "pid=7|user=ann lee|"
-  expect parsed("%user %pid", "ann 7 ") is none
+  expect parsed(layout("%pid %user"), "7 ann lee") == "pid=7|user=ann lee|"
+  expect parsed(layout("%user %pid"), "ann 7 ") is none
 }
 
 test "many free-text fields don't multiply the work on a line that fails" {
-  expect parsed("%user:%name:%thread:%file:%user!", ":".repeat(20_000)) is none
+  expect parsed(layout("%user:%name:%thread:%file:%user!"), ":".repeat(20_000)) is none
 }
 
 fn hex_id(text: Str, size: Size) -> Size? {
@@ -82,26 +82,25 @@ test "a line doesn't parse if the caller's type can't end where it says" {
 
 fn leading_digits(text: Str) -> Size? { text.skip(0, ascii_set("0123456789")) }
 
-fn parsed_with_id(text: Str, line: Str) -> Text? {
-  compiled = loglayout.compile(text, [
+fn with_id(text: Str) -> Layout {
+  loglayout.compile(text, [
     ("user", :text),
     ("id", :custom(leading_digits)),
     ("flag", :one_of(["", "*"])),
   ])
-  compiled.parse_line(line).map(entry => summary(entry))
 }
 
 test "a caller's type can't be empty between two free-text fields" {
-  expect parsed_with_id("%user%id%msg", "ann42hello") == "user=ann|id=42|hello"
-  expect parsed_with_id("%msg%id%user", "hello42ann") == "id=42|user=ann|hello"
+  expect parsed(with_id("%user%id%msg"), "ann42hello") == "user=ann|id=42|hello"
+  expect parsed(with_id("%msg%id%user"), "hello42ann") == "id=42|user=ann|hello"
 
   text = each("%user%id%msg", "%user%.3id%msg", "%user%flag%id%msg", `%user%id%?{ - }%msg`)
-  expect parsed_with_id(text, each("hello", "ann* - hello")) is none
-  expect parsed_with_id("%user%id%id%msg", "ann42hello") is none
+  expect parsed(with_id(text), each("hello", "ann* - hello")) is none
+  expect parsed(with_id("%user%id%id%msg"), "ann42hello") is none
 }
 
 test "a caller's type may be empty anywhere else, or if it's padded" {
-  expect parsed_with_id("[%id] %msg", "[] up") == "id=|up"
-  expect parsed_with_id("%user%id %id%msg", "ann up") == "user=ann|id=|id=|up"
-  expect parsed_with_id("%user%3id%msg", "ann   up") == "user=ann|id=|up"
+  expect parsed(with_id("[%id] %msg"), "[] up") == "id=|up"
+  expect parsed(with_id("%user%id %id%msg"), "ann up") == "user=ann|id=|id=|up"
+  expect parsed(with_id("%user%3id%msg"), "ann   up") == "user=ann|id=|up"
 }

@@ -1,3 +1,5 @@
+// What the tests share. Each test makes its layout by `layout`, `pasted` or `loglayout.compile`,
+// and gives it to the helpers that read.
 import loglayout { Entry, FieldType, Item, Layout, Reader }
 
 pub const types: List<(Str, FieldType)> = [
@@ -12,9 +14,11 @@ pub const types: List<(Str, FieldType)> = [
   ("took", :float),
 ]
 
+// Compiles a layout with the types above, and leaves pairs in the message.
 pub fn layout(text: Str) -> Layout { loglayout.compile(text, types) }
 
-// Compiles a layout as it stands in a logger's configuration.
+// Compiles a layout as it stands in a logger's configuration, with only the given types, and splits
+// pairs.
 pub fn pasted(text: Str, given: [(Str, FieldType)] = []) -> Layout {
   loglayout.compile(text, given, split_pairs: true)
 }
@@ -24,8 +28,9 @@ pub fn summary(entry: Entry) -> Text {
   entry.fields.map(field => "{field.name}={field.value}|").join("") + entry.message
 }
 
-pub fn parsed(layout_text: Str, line: Str) -> Text? {
-  layout(layout_text).parse_line(line).map(entry => summary(entry))
+// Returns the summary of the line's entry, or none if it doesn't begin one.
+pub fn parsed(compiled: Layout, line: Str) -> Text? {
+  compiled.parse_line(line).map(entry => summary(entry))
 }
 
 // Writes each item after its line number, with a ? before a line that's unmatched.
@@ -36,9 +41,7 @@ pub fn summaries(items: [Item]) -> List<Text> {
   })
 }
 
-pub fn read_log(layout_text: Str, log: Str) -> List<Text> {
-  summaries(layout(layout_text).read(log))
-}
+pub fn read_log(compiled: Layout, log: Str) -> List<Text> { summaries(compiled.read(log)) }
 
 // Gives a new reader these lines, and then flushes it.
 pub fn pushed(compiled: Layout, lines: [Str]) -> List<Item> {

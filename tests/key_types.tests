@@ -1,12 +1,8 @@
 // A key may have any name, including one that has a meaning of its own in a layout.
 import loglayout { FieldType, Pair }
 import random
-import ./helpers { pasted, summaries, summary }
+import ./helpers { parsed, pasted, read_log, summaries }
 import ./pieces { pick }
-
-fn parsed(text: Str, line: Str, given: [(Str, FieldType)]) -> Text? {
-  pasted(text, given).parse_line(line).map(entry => summary(entry))
-}
 
 test "a type for the key n leaves the layout's end alone" {
   trace = "java.io.IOException: status 503\n\tat a.B.c(B.java:1)"
@@ -15,41 +11,43 @@ test "a type for the key n leaves the layout's end alone" {
   expect summaries(items)
     == ["1 level=INFO|retry 3", "2 level=INFO|n=7|failed", "3 level=ERROR|n=7|failed\n{trace}"]
   expect items[1] is :entry(entry) and entry.pairs == [Pair { key: "order", value: "1093" }]
-  expect parsed(`%p [%X{n}]%n`, "INFO [7]", [("n", :int)]) == "level=INFO|n=7|"
-  expect parsed(`%p [%X{n}] %m%n`, "INFO [a] b", [("n", :word)]) == "level=INFO|n=a|b"
+  expect parsed(pasted(`%p [%X{n}]%n`, [("n", :int)]), "INFO [7]") == "level=INFO|n=7|"
+  expect parsed(pasted(`%p [%X{n}] %m%n`, [("n", :word)]), "INFO [a] b") == "level=INFO|n=a|b"
 }
 
 test "a key's type leaves a standard name and the message alone" {
-  expect parsed(`%p %M [%X{method}] %m`, "INFO handle [GET] a", [
-    ("method", :one_of(["GET", "POST"])),
-  ]) == "level=INFO|method=handle|method=GET|a"
-  expect parsed(`%p [%X{msg}] %msg%n`, "INFO [12] a b", [("msg", :int)]) == "level=INFO|msg=12|a b"
+  expect parsed(
+    pasted(`%p %M [%X{method}] %m`, [("method", :one_of(["GET", "POST"]))]),
+    "INFO handle [GET] a",
+  ) == "level=INFO|method=handle|method=GET|a"
+  expect parsed(pasted(`%p [%X{msg}] %msg%n`, [("msg", :int)]), "INFO [12] a b")
+    == "level=INFO|msg=12|a b"
 }
 
 test "a level with an option still needs a type, if the one that's given is a key's" {
   text = `%p{length=1} [%X{level}] %m`
   expect pasted(text, [("level", :int)]) fails :missing_type("p")
-  expect parsed(text, "I [7] a", [("level", :int), ("p", :word)]) == "p=I|level=7|a"
+  expect parsed(pasted(text, [("level", :int), ("p", :word)]), "I [7] a") == "p=I|level=7|a"
 }
 
 test "a key's type leaves a color alone, even from inside its group" {
-  expect parsed(each(`%red([%X{red}]) %m`, `%red{[%X{red}]} %m`), "[7] a", [("red", :int)])
+  expect parsed(pasted(each(`%red([%X{red}]) %m`, `%red{[%X{red}]} %m`), [("red", :int)]), "[7] a")
     == "red=7|a"
 }
 
 test "any other field of a key's name takes its type" {
   entry = try pasted(`%p %id [%X{id}] %m`, [("id", :int)]).parse_line("INFO 7 [8] a")
   expect entry.fields[1..].map(field => field.value) == [:int(7), :int(8)]
-  expect parsed(`%red %X{red}`, "07 08", [("red", :int)]) == "red=7|red=8|"
-  expect parsed(`%ex %X{ex}%n%ex`, "07 08", [("ex", :int)]) == "ex=7|ex=8|"
+  expect parsed(pasted(`%red %X{red}`, [("red", :int)]), "07 08") == "red=7|red=8|"
+  expect parsed(pasted(`%ex %X{ex}%n%ex`, [("ex", :int)]), "07 08") == "ex=7|ex=8|"
 }
 
 test "a type applies to any name if the layout has no such key" {
-  expect parsed("%p %n %m", "INFO 7 a", [("n", :int)]) == "level=INFO|n=7|a"
-  expect parsed(each(`%n %%X{n}`, `%n \%X{n}`), `7 %X{n}`, [("n", :int)]) == "n=7|"
-  expect parsed(`%n %c{%X{n}}`, "7 a", [("n", :int)]) == "n=7|logger=a|"
-  expect parsed(`%n %red{%X{n}}`, "7 8", [("n", :int), ("red", :int)]) == "n=7|red=8|"
-  expect parsed(`%n %X{n}`, "7 8", [("n", :int), ("X", :int)]) == "n=7|X=8|"
+  expect parsed(pasted("%p %n %m", [("n", :int)]), "INFO 7 a") == "level=INFO|n=7|a"
+  expect parsed(pasted(each(`%n %%X{n}`, `%n \%X{n}`), [("n", :int)]), `7 %X{n}`) == "n=7|"
+  expect parsed(pasted(`%n %c{%X{n}}`, [("n", :int)]), "7 a") == "n=7|logger=a|"
+  expect parsed(pasted(`%n %red{%X{n}}`, [("n", :int), ("red", :int)]), "7 8") == "n=7|red=8|"
+  expect parsed(pasted(`%n %X{n}`, [("n", :int), ("X", :int)]), "7 8") == "n=7|X=8|"
 }
 
 // Parts of a layout that need no type, with the names that they go by and what they might write.
@@ -74,7 +72,7 @@ const parts: List<(Str, Str, Str)> = [
 // Returns the entries, or why the layout is refused, with the key under this name.
 fn with_key_named(name: Str, text: Str, type: FieldType, log: Str) -> Text {
   layout = pasted(text.replace("NAME", name), [(name, type)]) catch e { return "{e}" }
-  summaries(layout.read(log)).join("\n")
+  read_log(layout, log).join("\n")
 }
 
 test "what a key is called changes nothing but its own name" (seed: u64) {

@@ -1,5 +1,5 @@
 import loglayout { Entry, Pair }
-import ./helpers { parsed, types }
+import ./helpers { layout, parsed, types }
 
 fn only_entry(layout: Str, log: Str) -> Entry {
   [:entry(entry)] =
@@ -14,7 +14,7 @@ fn split(message: Str) -> Text {
 }
 
 test "pairs stay in the message unless they're asked for" {
-  expect parsed("%msg", "paid id=7") == "paid id=7"
+  expect parsed(layout("%msg"), "paid id=7") == "paid id=7"
 }
 
 test "the pairs that end a message are split out" {

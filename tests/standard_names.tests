@@ -1,5 +1,5 @@
 import loglayout { NamedValue, Pair, Time, Value }
-import ./helpers { pasted, summaries, summary }
+import ./helpers { parsed, pasted, read_log }
 
 test "a layout of standard names needs no types" {
   layout = pasted(`%d{HH:mm:ss.SSS} [%t] %-5p %c{36} -%kvp- %m%n`)
@@ -65,14 +65,14 @@ test "the standard levels are these six" {
 
 test "the caller's levels replace the standard ones" {
   notices = pasted("%p %m", [("level", :one_of(["NOTICE"]))])
-  expect summaries(notices.read("INFO up\nNOTICE up")) == ["1 ? INFO up", "2 level=NOTICE|up"]
+  expect read_log(notices, "INFO up\nNOTICE up") == ["1 ? INFO up", "2 level=NOTICE|up"]
 
   words = pasted("%p %m", [("level", :one_of(["NOTICE"])), ("p", :word)])
-  expect summary(try words.parse_line("INFO up")) == "p=INFO|up"
+  expect parsed(words, "INFO up") == "p=INFO|up"
 }
 
 test "a type for one spelling isn't used for another" {
-  expect summary(try pasted("%level %p", [("p", :int)]).parse_line("INFO 7")) == "level=INFO|p=7|"
+  expect parsed(pasted("%level %p", [("p", :int)]), "INFO 7") == "level=INFO|p=7|"
 }
 
 test "any other name still needs a type" {
@@ -83,10 +83,10 @@ test "any other name still needs a type" {
 test "a level with an option needs a type, unless the option is empty" {
   expect pasted(`%level{length=1} %m`) fails :missing_type("level")
   expect pasted(each(`%p{length=1} %m`, `%p{}{length=1} %m`)) fails :missing_type("p")
-  expect summary(try pasted(`%p{}: %m`).parse_line("INFO: up")) == "level=INFO|up"
+  expect parsed(pasted(`%p{}: %m`), "INFO: up") == "level=INFO|up"
 
   typed = pasted(`%p{length=1} %m`, [("level", :one_of(["I"]))])
-  expect summary(try typed.parse_line("I up")) == "level=I|up"
+  expect parsed(typed, "I up") == "level=I|up"
 }
 
 test "standard text is free text" {
@@ -98,7 +98,7 @@ test "a key with no type is text, even if it's a standard name" {
   expect entry.text("user") == "" and entry.text("pid") == "7" and entry.message == "up"
 
   keys = pasted(`[%mdc{p:-none}] [%MDC{level}] %m`)
-  expect summary(try keys.parse_line("[a] [b] up")) == "p=a|level=b|up"
+  expect parsed(keys, "[a] [b] up") == "p=a|level=b|up"
 }
 
 test "a key takes only a type that's given for it" {
@@ -112,20 +112,20 @@ test "the whole logging context still needs a type" {
 
 test "a key with no type is text, even if it has a message's name" {
   key = each("m", "msg", "message")
-  expect summaries(pasted("%X\{{key}} %d", [("d", :time)]).read("up 09:30:00\nmore"))
+  expect read_log(pasted("%X\{{key}} %d", [("d", :time)]), "up 09:30:00\nmore")
     == ["1 {key}=up|d=09:30:00|", "2 ? more"]
-  expect summaries(pasted("%p %X\{{key}}", [("p", :one_of(["INFO"]))]).read("INFO up\nmore"))
+  expect read_log(pasted("%p %X\{{key}}", [("p", :one_of(["INFO"]))]), "INFO up\nmore")
     == ["1 p=INFO|{key}=up|", "2 ? more"]
 }
 
 test "a key is the message if it's given that type" {
-  expect summaries(pasted(`%p %X{msg}`, [("msg", :message)]).read("INFO up\nmore"))
+  expect read_log(pasted(`%p %X{msg}`, [("msg", :message)]), "INFO up\nmore")
     == ["1 level=INFO|up\nmore"]
 }
 
 test "a key with a message's name may stand beside the message, or another such key" {
-  expect summary(try pasted(`[%X{msg}] %m`).parse_line("[a] b")) == "msg=a|b"
-  expect summary(try pasted(`%m [%X{m}]`).parse_line("a [b]")) == "m=b|a"
-  expect summary(try pasted(`%X{m} %X{msg}`).parse_line("a b")) == "m=a|msg=b|"
-  expect summary(try pasted(`%p %X{msg}`).parse_line("INFO a")) == "level=INFO|msg=a|"
+  expect parsed(pasted(`[%X{msg}] %m`), "[a] b") == "msg=a|b"
+  expect parsed(pasted(`%m [%X{m}]`), "a [b]") == "m=b|a"
+  expect parsed(pasted(`%X{m} %X{msg}`), "a b") == "m=a|msg=b|"
+  expect parsed(pasted(`%p %X{msg}`), "INFO a") == "level=INFO|msg=a|"
 }

@@ -9,7 +9,7 @@ fn time_in(layout_text: Str, line: Str) -> Time? {
 
 test "the layout from the specification" {
   line = "2027-01-08 09:30:00,250 [pool 1] INFO  shop.Cart - 2 items - paid"
-  expect parsed("%time [%thread] %-5level %name - %message", line)
+  expect parsed(layout("%time [%thread] %-5level %name - %message"), line)
     == "time=2027-01-08T09:30:00.25|thread=pool 1|level=INFO|name=shop.Cart|2 items - paid"
 }
 
@@ -46,13 +46,13 @@ test "a time has to exist" {
     "9:30:00",
     "2027-01-08",
   )
-  expect parsed("%time %msg", "{impossible} up") is none
+  expect parsed(layout("%time %msg"), "{impossible} up") is none
 }
 
 test "a time gives back what only looks like a fraction or an offset" {
-  expect parsed("%time,%pid,%msg", "09:30:00,1234,up") == "time=09:30:00|pid=1234|up"
-  expect parsed("%time-%pid %msg", "09:30:00-1234 up") == "time=09:30:00|pid=1234|up"
-  expect parsed("%time%pid", "09:30:00.1+111") == "time=09:30:00.1+11:00|pid=1|"
+  expect parsed(layout("%time,%pid,%msg"), "09:30:00,1234,up") == "time=09:30:00|pid=1234|up"
+  expect parsed(layout("%time-%pid %msg"), "09:30:00-1234 up") == "time=09:30:00|pid=1234|up"
+  expect parsed(layout("%time%pid"), "09:30:00.1+111") == "time=09:30:00.1+11:00|pid=1|"
 }
 
 test "a time that's written as RFC 3339 reads back the same" (nanos: Int, offset: time.Offset) {
@@ -128,19 +128,21 @@ test "a time is shown with what it lacks" {
 }
 
 test "a time in another format doesn't begin an entry" {
-  expect read_log(`%time{ISO8601} %msg`, "2027-01-08 09:30:00,250 today:\n10:00:00 doors open")
-    == ["1 time=2027-01-08T09:30:00.25|today:\n10:00:00 doors open"]
-  expect parsed(`%time{ABSOLUTE} %msg`, "2027-01-08T10:00:00Z up") is none
+  expect read_log(
+    layout(`%time{ISO8601} %msg`),
+    "2027-01-08 09:30:00,250 today:\n10:00:00 doors open",
+  ) == ["1 time=2027-01-08T09:30:00.25|today:\n10:00:00 doors open"]
+  expect parsed(layout(`%time{ABSOLUTE} %msg`), "2027-01-08T10:00:00Z up") is none
 }
 
 test "a named format with no offset doesn't take one from the next field" {
-  expect parsed(`%time{DEFAULT}%?{-%pid} %msg`, "2027-01-08 09:30:00,250-1234 up")
+  expect parsed(layout(`%time{DEFAULT}%?{-%pid} %msg`), "2027-01-08 09:30:00,250-1234 up")
     == "time=2027-01-08T09:30:00.25|pid=1234|up"
 }
 
 test "a zone that Java writes as an offset gives that offset" {
   zone = each("GMT+04:00", "UTC+04:00", "UT+04:00", "+04:00")
-  expect parsed(`%time{HH z}%?{ %level}%msg`, "09 {zone} INFO: up")
+  expect parsed(layout(`%time{HH z}%?{ %level}%msg`), "09 {zone} INFO: up")
     == "time=09:??:??+04:00|level=INFO|: up"
 }
 
@@ -154,8 +156,9 @@ test "a number in a time leaves the digits that the numbers after it need" {
 }
 
 test "an offset of whole hours leaves a colon and a number to the next field" {
-  expect parsed(`%time{HHX}:%line:%msg`, "09+01:45:12:up") == "time=09:??:??+01:00|line=45|12:up"
-  expect parsed("%time:%line %msg", "09:30:00+01:75 up") == "time=09:30:00+01:00|line=75|up"
+  expect parsed(layout(`%time{HHX}:%line:%msg`), "09+01:45:12:up")
+    == "time=09:??:??+01:00|line=45|12:up"
+  expect parsed(layout("%time:%line %msg"), "09:30:00+01:75 up") == "time=09:30:00+01:00|line=75|up"
 }
 
 test "Logback's single quotes around a format aren't Java's" {

@@ -1,15 +1,11 @@
 // For a key that isn't set, a logger writes its default, or nothing if it has none.
 import loglayout { FieldType, Layout, Pair }
 import random
-import ./helpers { pasted, pushed, summaries, summary }
+import ./helpers { parsed, pasted, pushed, read_log, summaries, summary }
 import ./model { has_adjacent_free_text }
 import ./pieces { Piece, Width, noise, pick, some_key, some_pieces, syntax, types, written }
 
 fn keyed(text: Str, type: FieldType = :int) -> Layout { pasted(text, [("n", type)]) }
-
-fn parsed(text: Str, line: Str, type: FieldType = :int) -> Text? {
-  keyed(text, type).parse_line(line).map(entry => summary(entry))
-}
 
 fn hashes(text: Str) -> Size? {
   size = text.bytes.skip(0, "#")
@@ -31,83 +27,84 @@ test "an unset key is absent, and its line begins an entry" {
 }
 
 test "a key with a default is unset only where that's written" {
-  expect parsed(`%p [%mdc{n:-none}] %m`, "INFO [none] a") == "level=INFO|a"
-  expect parsed(`%p [%mdc{n:-none}] %m`, "INFO [{each("", "non", "nonee", "None")}] a") is none
-  expect parsed(`[%X{n:-a:-b}] %m`, "[a:-b] a") == "a"
-  expect parsed(`[%X{n:-}] %m`, "[] a") == "a"
+  expect parsed(keyed(`%p [%mdc{n:-none}] %m`), "INFO [none] a") == "level=INFO|a"
+  expect parsed(keyed(`%p [%mdc{n:-none}] %m`), "INFO [{each("", "non", "nonee", "None")}] a")
+    is none
+  expect parsed(keyed(`[%X{n:-a:-b}] %m`), "[a:-b] a") == "a"
+  expect parsed(keyed(`[%X{n:-}] %m`), "[] a") == "a"
 }
 
 test "a value is tried first" {
   expect keyed(`%p [%X{n:-0}] %m`).parse_line("INFO [0] a")?.int("n") == 0
-  expect parsed(`%p [%X{n:--}] %m`, "INFO [-] a") == "level=INFO|a"
+  expect parsed(keyed(`%p [%X{n:--}] %m`), "INFO [-] a") == "level=INFO|a"
   expect keyed(`%p [%X{n:--}] %m`).parse_line("INFO [-5] a")?.int("n") == -5
-  expect parsed(`%X{n}%m`, "12a") == "n=12|a"
-  expect parsed(`[%X{n:-none}] %m`, "[none] a", :word) == "n=none|a"
-  expect parsed(`[%X{n}] %m`, "[] a", :one_of(["", "*"])) == "n=|a"
-  expect parsed(`[%.2X{n:-none}] %m`, "[ne] a", :one_of(["none"])) == "n=none|a"
+  expect parsed(keyed(`%X{n}%m`), "12a") == "n=12|a"
+  expect parsed(keyed(`[%X{n:-none}] %m`, :word), "[none] a") == "n=none|a"
+  expect parsed(keyed(`[%X{n}] %m`, :one_of(["", "*"])), "[] a") == "n=|a"
+  expect parsed(keyed(`[%.2X{n:-none}] %m`, :one_of(["none"])), "[ne] a") == "n=none|a"
 }
 
 test "a default that's a value is that value, even if a digit touches it" {
-  expect parsed(`%X{n:-0}%pid %m`, "012 a") == "n=0|pid=12|a"
-  expect parsed(`%X{n:-0.5}%pid %m`, "0.512 a", :float) == "n=0.5|pid=12|a"
-  expect parsed(`%X{n:-09:30:00.1}%pid %m`, "09:30:00.12 a", :time) == "n=09:30:00.1|pid=2|a"
-  expect parsed(`%X{n:-1}%pid %m`, "11111111111111111111 a") == "n=1|pid=1111111111111111111|a"
-  expect parsed(`%X{n:-0}%m`, "012 a") == "n=12| a"
-  expect parsed(`%X{n:-0}%pid %m`, "112 a") is none
+  expect parsed(keyed(`%X{n:-0}%pid %m`), "012 a") == "n=0|pid=12|a"
+  expect parsed(keyed(`%X{n:-0.5}%pid %m`, :float), "0.512 a") == "n=0.5|pid=12|a"
+  expect parsed(keyed(`%X{n:-09:30:00.1}%pid %m`, :time), "09:30:00.12 a") == "n=09:30:00.1|pid=2|a"
+  expect parsed(keyed(`%X{n:-1}%pid %m`), "11111111111111111111 a")
+    == "n=1|pid=1111111111111111111|a"
+  expect parsed(keyed(`%X{n:-0}%m`), "012 a") == "n=12| a"
+  expect parsed(keyed(`%X{n:-0}%pid %m`), "112 a") is none
 }
 
 test "a custom key's default is a value only where its function takes just that" {
-  expect parsed(`%X{n:-#} %m`, "# a", :custom(hashes)) == "n=#|a"
-  expect parsed(`%X{n:-#}# %m`, "## a", :custom(hashes)) == "a"
+  expect parsed(keyed(`%X{n:-#} %m`, :custom(hashes)), "# a") == "n=#|a"
+  expect parsed(keyed(`%X{n:-#}# %m`, :custom(hashes)), "## a") == "a"
 }
 
 test "a key is unset if the line doesn't parse with a value" {
-  expect parsed(`%X{n}%pid %m`, "12 a") == "pid=12|a"
-  expect parsed(`%X{n:-not set}: %m`, "not set: a", :word) == "a"
+  expect parsed(keyed(`%X{n}%pid %m`), "12 a") == "pid=12|a"
+  expect parsed(keyed(`%X{n:-not set}: %m`, :word), "not set: a") == "a"
 }
 
 test "an unset key is padded and cut like any value" {
-  expect parsed(`%p [%3X{n}] %m`, "INFO [   ] a") == "level=INFO|a"
-  expect parsed(`%p [%3X{n}] %m`, "INFO [  7] a") == "level=INFO|n=7|a"
-  expect parsed(`%p [%3X{n}] %m`, "INFO [{each("", "  ", "    ")}] a") is none
-  expect parsed(`%p [%-6X{n:-none}] %m`, "INFO [none  ] a") == "level=INFO|a"
-  expect parsed(`%p [%-6X{n:-none}] %m`, "INFO [{each("none", "  none", "      ")}] a") is none
-  expect parsed(`%p [%.2X{n:-none}] %m`, "INFO [ne] a") == "level=INFO|a"
-  expect parsed(`%p [%.2X{n:-none}] %m`, "INFO [{each("none", "no")}] a") is none
-  expect parsed(`[%.-2X{n:-none}] %m`, "[no] a") == "a"
-  expect parsed(`[%4X{n:-é😀}] %m`, "[ é😀] a") == "a"
-  expect parsed(`[%.-2X{n:-é😀}] %m`, "[é?] a") == "a"
+  expect parsed(keyed(`%p [%3X{n}] %m`), "INFO [   ] a") == "level=INFO|a"
+  expect parsed(keyed(`%p [%3X{n}] %m`), "INFO [  7] a") == "level=INFO|n=7|a"
+  expect parsed(keyed(`%p [%3X{n}] %m`), "INFO [{each("", "  ", "    ")}] a") is none
+  expect parsed(keyed(`%p [%-6X{n:-none}] %m`), "INFO [none  ] a") == "level=INFO|a"
+  expect parsed(keyed(`%p [%-6X{n:-none}] %m`), "INFO [{each("none", "  none", "      ")}] a")
+    is none
+  expect parsed(keyed(`%p [%.2X{n:-none}] %m`), "INFO [ne] a") == "level=INFO|a"
+  expect parsed(keyed(`%p [%.2X{n:-none}] %m`), "INFO [{each("none", "no")}] a") is none
+  expect parsed(keyed(`[%.-2X{n:-none}] %m`), "[no] a") == "a"
+  expect parsed(keyed(`[%4X{n:-é😀}] %m`), "[ é😀] a") == "a"
+  expect parsed(keyed(`[%.-2X{n:-é😀}] %m`), "[é?] a") == "a"
 }
 
 test "wide padding is exact too" {
   (text, start, end) = each((`[%200X{n:--}] %m`, "[", "-] a"), (`[%-200X{n:--}] %m`, "[-", "] a"))
-  expect parsed(text, start + " ".repeat(199) + end) == "a"
-  expect parsed(text, start + " ".repeat(each(198, 200)) + end) is none
+  expect parsed(keyed(text), start + " ".repeat(199) + end) == "a"
+  expect parsed(keyed(text), start + " ".repeat(each(198, 200)) + end) is none
   at = each(0..199)
-  expect parsed(text, start + " ".repeat(at) + "x" + " ".repeat(198 - at) + end) is none
+  expect parsed(keyed(text), start + " ".repeat(at) + "x" + " ".repeat(198 - at) + end) is none
 }
 
 test "a key of any type but text or message may be unset, before or after the message" {
   (text, line) = each((`[%X{n}] %m`, "[] a"), (`%m [%X{n}]`, "a []"), (`%m %-2X{n}`, "a   "))
-  expect parsed(text, line, each(unsettable_types())) == "a"
+  expect parsed(keyed(text, each(unsettable_types())), line) == "a"
 }
 
 test "several keys may be unset at once" {
   text = `%p [%X{user}|%X{took}|%X{at}|%X{tier}] %m`
   typed =
     pasted(text, [("user", :word), ("took", :float), ("at", :time), ("tier", :one_of(["gold"]))])
-  expect summary(try typed.parse_line("INFO [|||] a")) == "level=INFO|a"
-  expect summary(try typed.parse_line("INFO [ann||09:30:00|] a"))
-    == "level=INFO|user=ann|at=09:30:00|a"
-  expect summary(try pasted(text).parse_line("INFO [|||] a"))
-    == "level=INFO|user=|took=|at=|tier=|a"
+  expect parsed(typed, "INFO [|||] a") == "level=INFO|a"
+  expect parsed(typed, "INFO [ann||09:30:00|] a") == "level=INFO|user=ann|at=09:30:00|a"
+  expect parsed(pasted(text), "INFO [|||] a") == "level=INFO|user=|took=|at=|tier=|a"
 }
 
 test "text keys, and fields that aren't keys, are never unset" {
-  expect parsed(`[%X{n:-none}] %m`, "[none] a", :text) == "n=none|a"
-  expect parsed(`[%X{n}] %m`, "[] a", :text) == "n=|a"
-  expect parsed("%p [%pid] %m", "INFO [] a") is none
-  expect parsed(each("[%n] %m", `[%n{n:-}] %m`), "[] a", each(unsettable_types())) is none
+  expect parsed(keyed(`[%X{n:-none}] %m`, :text), "[none] a") == "n=none|a"
+  expect parsed(keyed(`[%X{n}] %m`, :text), "[] a") == "n=|a"
+  expect parsed(keyed("%p [%pid] %m"), "INFO [] a") is none
+  expect parsed(keyed(each("[%n] %m", `[%n{n:-}] %m`), each(unsettable_types())), "[] a") is none
   expect pasted(`[%X{n}] %m`, [("X", :int), ("n", :int)]).parse_line("[] a") is none
 }
 
@@ -118,7 +115,7 @@ test "an unset key after the message counts as found" {
   expect summary(entry) == "level=ERROR|failed\n{trace}"
   expect entry.pairs == [Pair { key: "order", value: "7" }]
 
-  expect summaries(keyed(`%p %m%X{n}`).read("ERROR failed\nError 5\n\tat row 6"))
+  expect read_log(keyed(`%p %m%X{n}`), "ERROR failed\nError 5\n\tat row 6")
     == ["1 level=ERROR|failed\nError 5\n\tat row 6"]
 }
 
@@ -127,22 +124,22 @@ test "a key that's written as nothing doesn't separate free text" {
     each(`%t%X{n}%m`, `%t%X{n:-}%m`, `%t%.0X{n:-none}%m`, `%t%X{n}%X{n}%m`),
     each(unsettable_types().filter(type => type is not :word)),
   ) fails :adjacent_free_text("thread", "m")
-  expect parsed(`%t%X{n:-none}%m`, "mainnoneup") == "thread=main|up"
-  expect parsed(`%t%2X{n}%m`, "main  up") == "thread=main|up"
+  expect parsed(keyed(`%t%X{n:-none}%m`), "mainnoneup") == "thread=main|up"
+  expect parsed(keyed(`%t%2X{n}%m`), "main  up") == "thread=main|up"
 }
 
 test "a custom value can't be empty if only an unset key would then part free text" {
   layout = pasted(`%t%X{n}%id%m`, [("n", :int), ("id", :custom(hashes_or_nothing))])
-  expect summary(try layout.parse_line("main#up")) == "thread=main|id=#|up"
+  expect parsed(layout, "main#up") == "thread=main|id=#|up"
   expect layout.parse_line("mainup") is none
 }
 
 fn hashes_or_nothing(text: Str) -> Size? { text.bytes.skip(0, "#") }
 
 test "a %notEmpty part is left out if its only field is a key that's unset" {
-  expect parsed(`%p %m%notEmpty{ [%X{n}]}`, "INFO found []") == "level=INFO|found []"
-  expect parsed(`%p %m%notEmpty{ [%X{n}]}`, "INFO found [7]") == "level=INFO|n=7|found"
-  expect parsed(`%p %notEmpty{[%X{n}] }%m`, "INFO [] is empty") == "level=INFO|[] is empty"
+  expect parsed(keyed(`%p %m%notEmpty{ [%X{n}]}`), "INFO found []") == "level=INFO|found []"
+  expect parsed(keyed(`%p %m%notEmpty{ [%X{n}]}`), "INFO found [7]") == "level=INFO|n=7|found"
+  expect parsed(keyed(`%p %notEmpty{[%X{n}] }%m`), "INFO [] is empty") == "level=INFO|[] is empty"
 
   text = each(
     `%notEmpty{[%X{n:-}] }%m`,
@@ -151,47 +148,50 @@ test "a %notEmpty part is left out if its only field is a key that's unset" {
     `%?{%notEmpty{[%X{n}] }%?{%pid }}%m`,
   )
 
-  expect parsed(text, "[] a", each(unsettable_types())) == "[] a"
+  expect parsed(keyed(text, each(unsettable_types())), "[] a") == "[] a"
 }
 
 test "a key may be unset in any other optional part" {
-  expect parsed(`%p %?{[%X{n}] }%m`, "INFO [] a") == "level=INFO|a"
-  expect parsed(`%p %notEmpty{[%X{n:-none}] }%m`, "INFO [none] a") == "level=INFO|a"
-  expect parsed(`%p %notEmpty{[%3X{n}] }%m`, "INFO [   ] a") == "level=INFO|a"
-  expect parsed(`%p %notEmpty{[%X{n}|%X{user}] }%m`, "INFO [|ann] a") == "level=INFO|user=ann|a"
-  expect parsed(`%p %notEmpty{[%X{n}%?{|%pid}] }%m`, "INFO [] a") == "level=INFO|a"
-  expect parsed(`%p %notEmpty{[%X{n}] }%m`, "INFO [] a", :text) == "level=INFO|n=|a"
+  expect parsed(keyed(`%p %?{[%X{n}] }%m`), "INFO [] a") == "level=INFO|a"
+  expect parsed(keyed(`%p %notEmpty{[%X{n:-none}] }%m`), "INFO [none] a") == "level=INFO|a"
+  expect parsed(keyed(`%p %notEmpty{[%3X{n}] }%m`), "INFO [   ] a") == "level=INFO|a"
+  expect parsed(keyed(`%p %notEmpty{[%X{n}|%X{user}] }%m`), "INFO [|ann] a")
+    == "level=INFO|user=ann|a"
+  expect parsed(keyed(`%p %notEmpty{[%X{n}%?{|%pid}] }%m`), "INFO [] a") == "level=INFO|a"
+  expect parsed(keyed(`%p %notEmpty{[%X{n}] }%m`, :text), "INFO [] a") == "level=INFO|n=|a"
 }
 
 test "a key that touches the message doesn't move the fixed text after it" {
   key = each(`%X{n}`, `%?{%X{n}}`, `%notEmpty{%X{n}}`, `%X{n:-}%?{ <%pid>}`)
   text = "%p %m{key} [%t]"
-  expect parsed(text, "INFO got [1, 2] items [main]") == "level=INFO|thread=main|got [1, 2] items"
-  expect parsed(text, "INFO a [b] c17 [main]") == "level=INFO|n=17|thread=main|a [b] c"
-  expect parsed(text, "INFO got 3 [a] items [main]") == "level=INFO|thread=main|got 3 [a] items"
+  expect parsed(keyed(text), "INFO got [1, 2] items [main]")
+    == "level=INFO|thread=main|got [1, 2] items"
+  expect parsed(keyed(text), "INFO a [b] c17 [main]") == "level=INFO|n=17|thread=main|a [b] c"
+  expect parsed(keyed(text), "INFO got 3 [a] items [main]")
+    == "level=INFO|thread=main|got 3 [a] items"
 }
 
 test "such a key takes the longest value that leaves a message of the right width" {
-  expect parsed(`%m%X{n} [%t]`, "a [b] c-1.5 [main]", :float) == "n=-1.5|thread=main|a [b] c"
-  expect parsed(`%m%X{n}%X{n} [%t]`, "a [b] c1-2 [main]") == "n=1|n=-2|thread=main|a [b] c"
-  expect parsed(`%-7.7m%X{n} [%t]`, "a [b] 123 [main]") == "n=23|thread=main|a [b] 1"
-  expect parsed(`%.-3m%X{n}.%t`, "1.1.2.main", :float) == "n=1.2|thread=main|1."
+  expect parsed(keyed(`%m%X{n} [%t]`, :float), "a [b] c-1.5 [main]") == "n=-1.5|thread=main|a [b] c"
+  expect parsed(keyed(`%m%X{n}%X{n} [%t]`), "a [b] c1-2 [main]") == "n=1|n=-2|thread=main|a [b] c"
+  expect parsed(keyed(`%-7.7m%X{n} [%t]`), "a [b] 123 [main]") == "n=23|thread=main|a [b] 1"
+  expect parsed(keyed(`%.-3m%X{n}.%t`, :float), "1.1.2.main") == "n=1.2|thread=main|1."
 }
 
 test "such a key's own %notEmpty part is taken at the last place that has a value" {
   text = `%m%notEmpty{%X{n} }[%t]`
-  expect parsed(text, "a 1 [b] c 22 [main]") == "n=22|thread=main|a 1 [b] c "
-  expect parsed(text, "a 1 [b] c [main]") == "n=1|thread=b] c [main|a "
+  expect parsed(keyed(text), "a 1 [b] c 22 [main]") == "n=22|thread=main|a 1 [b] c "
+  expect parsed(keyed(text), "a 1 [b] c [main]") == "n=1|thread=b] c [main|a "
 }
 
 test "any other field that touches the message begins as early as it can" {
-  expect parsed(each(`%m%n [%t]`, `%m%X{n:--} [%t]`, `%m%1X{n} [%t]`), "a1 [b] c2 [main]")
+  expect parsed(keyed(each(`%m%n [%t]`, `%m%X{n:--} [%t]`, `%m%1X{n} [%t]`)), "a1 [b] c2 [main]")
     == "n=1|thread=b] c2 [main|a"
-  expect parsed(`%m%X{n}%pid [%t]`, "a1 [b] c2 [main]") == "pid=1|thread=b] c2 [main|a"
+  expect parsed(keyed(`%m%X{n}%pid [%t]`), "a1 [b] c2 [main]") == "pid=1|thread=b] c2 [main|a"
 }
 
 test "such a key's fields come from the last line that ends with them" {
-  expect summaries(keyed(`%p %m%X{n} [%t]`).read("INFO a5 [x]\nb [y] c [main]\nd"))
+  expect read_log(keyed(`%p %m%X{n} [%t]`), "INFO a5 [x]\nb [y] c [main]\nd")
     == ["1 level=INFO|thread=main|a5 [x]\nb [y] c\nd"]
 }
 
@@ -243,6 +243,6 @@ test "a key that touches the message takes text from nothing but the message" (s
 }
 
 test "a value is only tried first at each place, and numbers that touch aren't split" {
-  expect parsed(`%t%X{n} %m`, "pool 5 up") == "thread=pool|5 up"
-  expect parsed(`%pid%X{n}%L`, "1234", :one_of(["gold"])) is none
+  expect parsed(keyed(`%t%X{n} %m`), "pool 5 up") == "thread=pool|5 up"
+  expect parsed(keyed(`%pid%X{n}%L`, :one_of(["gold"])), "1234") is none
 }
