@@ -14,8 +14,10 @@ pub const types: List<(Str, FieldType)> = [
   ("took", :float),
 ]
 
-// Compiles a layout with the types above, and leaves pairs in the message.
-pub fn layout(text: Str) -> Layout { loglayout.compile(text, types) }
+// Compiles a layout with the types above, and by default leaves pairs in the message.
+pub fn layout(text: Str, split_pairs: Bool = false) -> Layout {
+  loglayout.compile(text, types, split_pairs)
+}
 
 // Compiles a layout as it stands in a logger's configuration, with only the given types, and splits
 // pairs.
@@ -26,6 +28,11 @@ pub fn pasted(text: Str, given: [(Str, FieldType)] = []) -> Layout {
 // Writes an entry as in "level=INFO|pid=7|the message".
 pub fn summary(entry: Entry) -> Text {
   entry.fields.map(field => "{field.name}={field.value}|").join("") + entry.message
+}
+
+// Writes an entry's pairs as in "|id:7|user:ann".
+pub fn pairs_of(entry: Entry) -> Text {
+  entry.pairs.map(pair => "|{pair.key}:{pair.value}").join("")
 }
 
 // Returns the summary of the line's entry, or none if it doesn't begin one.
@@ -42,6 +49,13 @@ pub fn summaries(items: [Item]) -> List<Text> {
 }
 
 pub fn read_log(compiled: Layout, log: Str) -> List<Text> { summaries(compiled.read(log)) }
+
+// Reads a log whose lines all have to be in one entry.
+pub fn only_entry(compiled: Layout, log: Str) -> Entry {
+  [:entry(entry)] = compiled.read(log) else panic("not one entry")
+  expect entry.lines.join("\n") == log.trim_suffix("\n")
+  entry
+}
 
 // Gives a new reader these lines, and then flushes it.
 pub fn pushed(compiled: Layout, lines: [Str]) -> List<Item> {

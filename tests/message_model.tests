@@ -2,6 +2,7 @@
 // NOTES.md. The model works on lists of lines and words, where the package works on offsets.
 import loglayout { NamedValue, Pair }
 import random { Rng }
+import ./helpers { only_entry }
 import ./model { Reading, has_adjacent_free_text, preferred, readings }
 import ./pieces { Piece, Width, noise, pick, some_pieces, syntax, types, written }
 
@@ -233,7 +234,7 @@ test "messages, trailing fields and pairs are read as the model says" (
       if rng.below(5) > 0 { body.add(written(edit rng, trailing)) }
       if rng.below(2) > 0 { body.add("\n" + some_text(edit rng, trailing)) }
 
-      [:entry(entry)] = layout.read(">{body}\n") else panic("only the first line begins with >")
+      entry = only_entry(layout, ">{body}\n")
       found = Parts { message: entry.message, fields: entry.fields, pairs: entry.pairs }
       expect (text, body, found) == (text, body, parts_of(body, width, trailing, split_pairs))
     }

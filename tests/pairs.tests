@@ -1,16 +1,10 @@
-import loglayout { Entry, Pair }
-import ./helpers { layout, parsed, types }
-
-fn only_entry(layout: Str, log: Str) -> Entry {
-  [:entry(entry)] =
-    loglayout.compile(layout, types, split_pairs: true).read(log) else panic("not one entry")
-  entry
-}
+import loglayout { Pair }
+import ./helpers { layout, only_entry, pairs_of, parsed }
 
 // Writes what's left of the message, and then each pair.
 fn split(message: Str) -> Text {
-  entry = only_entry("%level %msg", "INFO {message}")
-  entry.message + entry.pairs.map(pair => "|{pair.key}:{pair.value}").join("")
+  entry = only_entry(layout("%level %msg", split_pairs: true), "INFO {message}")
+  entry.message + pairs_of(entry)
 }
 
 test "pairs stay in the message unless they're asked for" {
@@ -48,7 +42,10 @@ test "pairs end the last line, or else the first" {
 }
 
 test "pairs come before the fields that follow the message" {
-  entry = only_entry("%level %msg <%pid>", "INFO paid id=7 id=8 <1>\nError: code=5")
+  entry = only_entry(
+    layout("%level %msg <%pid>", split_pairs: true),
+    "INFO paid id=7 id=8 <1>\nError: code=5",
+  )
   expect entry.message == "paid\nError: code=5" and entry.int("pid") == 1
   expect entry.pair("id") == "7" and entry.pairs.size == 2 and entry.pair("code") is none
 }
@@ -60,6 +57,6 @@ test "any values read back once they're quoted" (values: List<Text>) {
     line.add(" key=\"{escaped}\"")
   }
 
-  entry = only_entry("%level %msg", line)
+  entry = only_entry(layout("%level %msg", split_pairs: true), line)
   expect entry.message == "up" and entry.pairs == values.map(value => Pair { key: "key", value })
 }

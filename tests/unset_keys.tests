@@ -1,7 +1,7 @@
 // For a key that isn't set, a logger writes its default, or nothing if it has none.
 import loglayout { FieldType, Layout, Pair }
 import random
-import ./helpers { parsed, pasted, pushed, read_log, summaries, summary }
+import ./helpers { only_entry, parsed, pasted, pushed, read_log, summaries, summary }
 import ./model { has_adjacent_free_text }
 import ./pieces { Piece, Width, noise, pick, some_key, some_pieces, syntax, types, written }
 
@@ -110,8 +110,7 @@ test "text keys, and fields that aren't keys, are never unset" {
 
 test "an unset key after the message counts as found" {
   trace = "java.io.IOException: row [5]\n\tat a.B.c(B.java:1)"
-  [:entry(entry)] =
-    keyed(`%p %m [%X{n}]`).read("ERROR failed order=7 []\n{trace}") else panic("not one entry")
+  entry = only_entry(keyed(`%p %m [%X{n}]`), "ERROR failed order=7 []\n{trace}")
   expect summary(entry) == "level=ERROR|failed\n{trace}"
   expect entry.pairs == [Pair { key: "order", value: "7" }]
 
@@ -234,9 +233,8 @@ test "a key that touches the message takes text from nothing but the message" (s
       log.add(noise(edit rng) + written(edit rng, after) + pick(edit rng, ["", "", "\n"]))
     }
 
-    plain = pasted(">%m\{}{syntax(after)}", types()).read(log)
-    with_key = pasted(">%m{key}{syntax(after)}", types() + [("n", type)]).read(log)
-    ([:entry(expected)], [:entry(found)]) = (plain, with_key) else panic("not one entry")
+    expected = only_entry(pasted(">%m\{}{syntax(after)}", types()), log)
+    found = only_entry(pasted(">%m{key}{syntax(after)}", types() + [("n", type)]), log)
     expect (key, after, log, found.fields.filter(field => field.name != "n"))
       == (key, after, log, expected.fields)
   }

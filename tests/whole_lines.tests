@@ -2,7 +2,7 @@
 // whole line could stand for, and knows nothing of which reading the package prefers.
 import loglayout { Entry, NamedValue }
 import random { Rng }
-import ./helpers { summary }
+import ./helpers { only_entry, summary }
 import ./model { has_adjacent_free_text, readings }
 import ./pieces { Piece, Width, pick, some_pieces, syntax, types, written }
 
@@ -56,8 +56,7 @@ test "a trace adds to the message and changes nothing else, however its lines en
       "Traceback (most recent call last):\n...",
     ])
     trace = template.replace("...", pick(edit rng, [" k=1", written(edit rng, pieces[1..])]))
-    [:entry(entry)] =
-      layout.read("{line}\n{trace}\n") else panic("only the first line begins with >")
+    entry = only_entry(layout, "{line}\n{trace}\n")
     plain = try layout.parse_line(line)
     expect entry == Entry { ..plain, lines: entry.lines, message: "{plain.message}\n{trace}" }
   }
