@@ -67,3 +67,10 @@ pub fn pushed(compiled: Layout, lines: [Str]) -> List<Item> {
   if reader.flush() is some(item) { items.push(item) }
   items
 }
+
+pub fn one_line(text: Str) -> Text { text.replace("\n", "").replace("\r", "") }
+
+// Turns a test's generated bytes into text, with one of the fragments for each.
+pub fn strung_together(fragments: [Str], picks: [u8]) -> Text {
+  picks.map(byte => fragments[Int(byte) % fragments.size]).join("")
+}

@@ -97,6 +97,14 @@ pub fn some_pieces(edit rng: Rng, most: Int, depth: Int = 0) -> List<Piece> {
   pieces
 }
 
+// Returns a whole layout, with a message somewhere in it.
+pub fn some_layout(edit rng: Rng) -> List<Piece> {
+  var middle = some_pieces(edit rng, 2)
+  middle.insert(rng.below(middle.size + 1), :field(:message, pick(edit rng, Width.all)))
+  if rng.below(3) == 0 { middle = [:optional(middle)] }
+  some_pieces(edit rng, 3) + middle + some_pieces(edit rng, 3)
+}
+
 pub fn syntax(pieces: [Piece]) -> Text {
   var layout = ""
   for piece in pieces {

@@ -1,22 +1,15 @@
 // An entry must never say something that the logger couldn't have logged. This lists all that a
 // whole line could stand for, and knows nothing of which reading the package prefers.
 import loglayout { Entry, NamedValue }
-import random { Rng }
+import random
 import ./helpers { only_entry, summary }
 import ./model { has_adjacent_free_text, readings }
-import ./pieces { Piece, Width, pick, some_pieces, syntax, types, written }
+import ./pieces { pick, some_layout, syntax, types, written }
 
 fn is_entry_of(entry: Entry, reading: [NamedValue]) -> Bool {
   message = reading.first_where(field => field.name == "message").map(field => "{field.value}")
   entry.message == (message else "")
     and entry.fields == reading.filter(field => field.name != "message")
-}
-
-pub fn some_layout(edit rng: Rng) -> List<Piece> {
-  var middle = some_pieces(edit rng, 2)
-  middle.insert(rng.below(middle.size + 1), :field(:message, pick(edit rng, Width.all)))
-  if rng.below(3) == 0 { middle = [:optional(middle)] }
-  some_pieces(edit rng, 3) + middle + some_pieces(edit rng, 3)
 }
 
 test "a line that a logger wrote is read as something that it could have logged" (seed: u64) {

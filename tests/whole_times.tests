@@ -3,8 +3,7 @@ import loglayout { FieldType, Pair }
 import random { Rng }
 import ./helpers { parsed, pasted, read_log, summary }
 import ./model { has_adjacent_free_text, readings }
-import ./pieces { Piece, pick, syntax, types, written }
-import ./whole_lines { some_layout }
+import ./pieces { Piece, pick, some_layout, syntax, types, written }
 
 const written_time = "2027-01-08 09:30:00,250"
 const whole_time = "time=2027-01-08T09:30:00.25"
