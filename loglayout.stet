@@ -197,7 +197,7 @@ fn Layout.with_whole_times(self, take best: Division) -> Division {
     decreases (@steps.list.size - held.size, best.lost.size)
 
     held.push(span)
-    if @divide_again(best.entry, held) is some(better) and Int(better.fit) <= Int(best.fit) {
+    if @divide_again(best.entry, held) is some(better) and better.fit.is_as_good_as(best.fit) {
       best = better
     } else {
       _ = held.pop()
@@ -218,7 +218,7 @@ fn Layout.divide_again(self, entry: Entry, held: [Span]) -> Division? {
     OpenEntry { line_number: entry.line_number, lines: entry.lines, beginning },
     held,
   )
-  if found.lost.any(span => held.has(span)) { none } else { found }
+  if found.fit is :misses_held_span { none } else { found }
 }
 
 // Keeps the entry's leading fields, unless the rest only fits the layout after others.

@@ -13,7 +13,7 @@ pub data Message {
   trailing_fields: List<NamedValue> = [],
   pairs: List<Pair> = [],
   fit: Fit = :complete,
-  // What the times among those fields lost, or the spans that were held if there are no fields.
+  // What the times among the trailing fields lost.
   lost: List<Span> = [],
 }
 
@@ -24,6 +24,10 @@ pub type Fit =
   // It breaks its width or lacks fixed text, but lacks no field that the layout requires.
   | loose
   | lacks_fields
+  // No trailing fields were found, though a span is held for one of their times.
+  | misses_held_span
+
+pub fn Fit.is_as_good_as(self, other: Fit) -> Bool { Int(self) <= Int(other) }
 
 // `first` is the message's own step, or is past the last if the entry's first line had no message.
 pub fn parse(all: Steps, first: Size, text: Str, window: Window, split_pairs: Bool) -> Message {
@@ -52,14 +56,17 @@ pub fn parse(all: Steps, first: Size, text: Str, window: Window, split_pairs: Bo
     else (if has_width { split_trailing_fields(text, window, Width {}, steps[1..]) } else { none })
   fit: Fit = if fitting is not none {
     :complete
-  } else if parts is none and requires_field(all.list, first + 1) {
+  } else if parts is not none {
+    :loose
+  } else if not window.held.is_empty() {
+    :misses_held_span
+  } else if requires_field(all.list, first + 1) {
     :lacks_fields
   } else {
     :loose
   }
 
-  Parts { message, trailing_fields, later_lines, lost } =
-    (parts else Parts { message: text, lost: window.held })
+  Parts { message, trailing_fields, later_lines, lost } = (parts else Parts { message: text })
   unpadded = without_padding(message, field.width)
   if not split_pairs {
     return Message { text: unpadded + later_lines, trailing_fields, fit, lost }
