@@ -7,17 +7,15 @@ must terminate
 
 import ./layout/errors
 import ./layout/field_types
-import ./layout/steps { always_has_field, check_separated, is_separated, reads_message }
-import ./layout/syntax { Steps }
+import ./layout/steps { check_separated, is_separated, reads_message }
+import ./layout/syntax
 import ./layout/values
 import ./reading/color_codes { uncolored, without_codes }
-import ./reading/entries
+import ./reading/divisions { Rules }
+import ./reading/entries { OpenEntry }
 import ./reading/matching { Beginning, out_of_room }
-import ./reading/messages { Fit, is_message_of }
 import ./reading/pairs
 import ./reading/readings { can_be_read, is_reading, is_stop }
-import ./reading/spans { Span, Window }
-import ./reading/traces
 import ./times/times
 
 pub type FieldType = field_types.FieldType
@@ -34,9 +32,9 @@ pub type Nanosecond = times.Nanosecond
 
 const byte_order_mark = "\u{feff}"
 
-pub type Layout { steps: Steps, has_message: Bool, split_pairs: Bool }
-  claim is_separated(@steps.list)
-  claim @has_message == any step in @steps.list { reads_message(step) }
+pub type Layout { rules: Rules, has_message: Bool }
+  claim is_separated(@rules.steps.list)
+  claim @has_message == any step in @rules.steps.list { reads_message(step) }
 
 // Compiles a layout such as "%time [%thread] %-5level %name - %message". A field needs a type
 // unless it has a standard name, and `types` may also name fields that this layout doesn't have.
@@ -45,7 +43,10 @@ pub fn compile(layout: Str, types: [(Str, FieldType)], split_pairs: Bool = false
     fails LayoutError {
   parsed = syntax.parse(layout, types)
   check_separated(parsed.list)
-  Layout { has_message: parsed.list.any(step => step.is_message()), steps: parsed, split_pairs }
+  Layout {
+    has_message: parsed.list.any(step => step.is_message()),
+    rules: Rules { steps: parsed, split_pairs },
+  }
 }
 
 // Reads a whole log, whose lines end with LF or CR LF.
@@ -110,21 +111,17 @@ fn plain_line(line: Str, is_first: Bool) -> Text {
   if is_first { without_marks(plain) } else { plain }
 }
 
-// An entry whose message may still grow. Its beginning is in the first line as that's read, which
-// is without its codes if the layout has color.
-type OpenEntry { line_number: Int, lines: List<Text>, beginning: Beginning }
-
 fn Layout.begin_entry(self, line: Str, line_number: Int) -> OpenEntry? {
   beginning = try @match_start(line, line_number == 1)
   OpenEntry { line_number, lines: [line], beginning }
 }
 
 fn Layout.match_start(self, line: Str, is_first: Bool) -> Beginning? {
-  if @steps.has_color {
-    return matching.match_start(@steps, plain_line(line, is_first))
+  if @rules.steps.has_color {
+    return matching.match_start(@rules.steps, plain_line(line, is_first))
   }
 
-  matching.match_start(@steps, line)
+  matching.match_start(@rules.steps, line)
 }
 
 fn Layout.finish_entry(self, take open: OpenEntry) -> Entry {
@@ -132,136 +129,13 @@ fn Layout.finish_entry(self, take open: OpenEntry) -> Entry {
   claim result.lines == old open.lines and result.line_number == old open.line_number
   claim @accounts_for(result)
 
-  if not @steps.has_color { return @read_plain(open) }
+  if not @rules.steps.has_color { return @rules.read(open) }
   plain = List.filled_by(
     open.lines.size,
     at => plain_line(open.lines[at], open.line_number == 1 and at == 0),
   )
   written = replace(edit open.lines, plain)
-  Entry { ..@read_plain(open), lines: written }
-}
-
-// Reads an entry whose lines have no codes left to ignore.
-fn Layout.read_plain(self, take open: OpenEntry) -> Entry {
-  proved require @has_begun(open)
-  claim result.lines == old open.lines and result.line_number == old open.line_number
-  claim @accounts_for_plain(result)
-
-  if traces.start(open.lines) is some(start) and @read_around_trace(open, start) is some(entry) {
-    return entry
-  }
-
-  @read_whole(open).0
-}
-
-// Reads the entry as if it ended before the line at `start`, and then adds the rest to its message.
-// Returns none if that leaves it without a field that the layout requires.
-fn Layout.read_around_trace(self, open: OpenEntry, start: Size) -> Entry? {
-  proved require @has_begun(open) and traces.is_start(open.lines, start)
-  claim if result is some(entry) {
-    entry.lines == open.lines
-      and entry.line_number == open.line_number
-      and @keeps_trace(entry, start)
-  } else {
-    @requires_trailing_field()
-  }
-
-  (head, fit) = @read_whole(OpenEntry { ..open, lines: open.lines[..start] })
-  if fit is :lacks_fields { return none }
-  Entry { ..head, lines: open.lines, message: head.message + "\n" + open.lines[start..].join("\n") }
-}
-
-// One way to read an entry, how well that fits the layout, and what its times lost.
-type Division { entry: Entry, fit: Fit, lost: List<Span> }
-
-// Looks for trailing fields and pairs in all of the lines.
-fn Layout.read_whole(self, take open: OpenEntry) -> (Entry, Fit) {
-  proved require @has_begun(open)
-  claim result.0.lines == old open.lines and result.0.line_number == old open.line_number
-  claim @is_divided(result.0)
-  claim if result.1 is :lacks_fields { @requires_trailing_field() }
-
-  usual = @divide_to_fit(open, [])
-  Division { entry, fit, .. } = if usual.lost.is_empty() { usual } else { @with_whole_times(usual) }
-  (entry, fit)
-}
-
-// Gives each time what it lost, if the entry can be read that way. That moves the fields before
-// it, so the last time goes first.
-fn Layout.with_whole_times(self, take best: Division) -> Division {
-  proved require @is_division(best, best.entry.lines, best.entry.line_number)
-  claim @is_division(result, old best.entry.lines, old best.entry.line_number)
-
-  var held = List<Span>()
-  while held.size < @steps.list.size and best.lost.pop() is some(span) {
-    decreases (@steps.list.size - held.size, best.lost.size)
-
-    held.push(span)
-    if @divide_again(best.entry, held) is some(better) and better.fit.is_as_good_as(best.fit) {
-      best = better
-    } else {
-      _ = held.pop()
-    }
-  }
-
-  best
-}
-
-// Reads the entry with each of these spans in a time, if it can be read that way.
-fn Layout.divide_again(self, entry: Entry, held: [Span]) -> Division? {
-  proved require entry.lines.size > 0
-  claim if result is some(found) { @is_division(found, entry.lines, entry.line_number) }
-
-  beginning = try (matching.match_start(@steps, entry.lines[0], held)
-    else matching.match_start_of_whole(@steps, entry.lines[0], held))
-  found = @divide_to_fit(
-    OpenEntry { line_number: entry.line_number, lines: entry.lines, beginning },
-    held,
-  )
-  if found.fit is :misses_held_span { none } else { found }
-}
-
-// Keeps the entry's leading fields, unless the rest only fits the layout after others.
-fn Layout.divide_to_fit(self, take open: OpenEntry, held: [Span]) -> Division {
-  proved require @has_begun(open)
-  claim @is_division(result, old open.lines, old open.line_number)
-
-  usual = @divide(open, held)
-  if usual.fit is :complete { return usual }
-
-  // The leading fields may have taken text that belongs to the message, or to the fields after it.
-  beginning = matching.match_start_of_whole(@steps, usual.entry.lines[0], held) else return usual
-  Entry { line_number, lines, .. } = take usual.entry
-  @divide(OpenEntry { line_number, lines, beginning }, held)
-}
-
-// Reads the rest of the entry, after these leading fields.
-fn Layout.divide(self, take open: OpenEntry, held: [Span]) -> Division {
-  proved require @has_begun(open)
-  claim @is_division(result, old open.lines, old open.line_number)
-
-  OpenEntry { line_number, lines, beginning } = take open
-  Beginning { fields: leading_fields, end: message_place, lost } = take beginning
-  text = lines.join("\n")
-  proof first_line_is_kept(lines)
-  later = held.filter(span => span.end > message_place.at)
-  window = Window { text, line_start: message_place.at, held: later }
-  message =
-    messages.parse(@steps, message_place.step, text[message_place.at..], window, @split_pairs)
-
-  // All that follows the leading fields goes to the message.
-  prove text == lines[0].bytes.first_items(message_place.at) + text[message_place.at..]
-  spec count = leading_fields.size
-  entry = Entry {
-    line_number,
-    lines,
-    fields: leading_fields + message.trailing_fields,
-    message: message.text,
-    pairs: message.pairs,
-  }
-
-  prove @is_divided_at(entry, count, message_place)
-  Division { entry, fit: message.fit, lost: lost + message.lost }
+  Entry { ..@rules.read(open), lines: written }
 }
 
 // Reads a log a line at a time, and holds only the entry that may still grow.
@@ -383,7 +257,7 @@ spec fn Layout.is_grouped(self, item: Item) -> Bool {
 
 // What's read of a line, which may be the log's first.
 spec fn Layout.as_read(self, line: [u8], is_first: Bool) -> [u8] {
-  if not @steps.has_color { return line }
+  if not @rules.steps.has_color { return line }
   if is_first { unmarked(uncolored(line)) } else { uncolored(line) }
 }
 
@@ -393,67 +267,8 @@ spec fn Layout.accounts_for(self, entry: Entry) -> Bool {
       and (every at, line in entry.lines {
         plain[at] == @as_read(line, entry.line_number == 1 and at == 0)
       })
-      and @accounts_for_plain(Entry { ..entry, lines: plain })
+      and @rules.accounts_for(Entry { ..entry, lines: plain })
   }
-}
-
-// Whether the entry's fields, message and pairs are what its lines say, with no text left over. A
-// trace is all in the message, unless the layout requires a field after that.
-spec fn Layout.accounts_for_plain(self, entry: Entry) -> Bool {
-  (any start: Size {
-    traces.is_start(entry.lines, start) and @keeps_trace(entry, start)
-  }) or (@is_divided(entry) and (traces.has_none(entry.lines) or @requires_trailing_field()))
-}
-
-// Whether the lines before `start` give all of the entry, apart from the trace that ends its
-// message.
-spec fn Layout.keeps_trace(self, entry: Entry, start: Size) -> Bool {
-  start <= entry.lines.size and any head: Entry {
-    @is_divided(head)
-      and head.lines == entry.lines[..start]
-      and identical(entry.fields, head.fields)
-      and entry.pairs == head.pairs
-      and entry.message == head.message.bytes + "\n" + entry.lines[start..].join("\n")
-  }
-}
-
-spec fn Layout.requires_trailing_field(self) -> Bool {
-  any at, step in @steps.list {
-    reads_message(step) and always_has_field(@steps.list, at + 1)
-  }
-}
-
-spec fn Layout.is_division(self, found: Division, lines: [Text], line_number: Int) -> Bool {
-  found.entry.lines == lines
-    and found.entry.line_number == line_number
-    and @is_divided(found.entry)
-    and (found.fit is not :lacks_fields or @requires_trailing_field())
-}
-
-// Whether all of the entry's lines are divided among its fields, message and pairs.
-spec fn Layout.is_divided(self, entry: Entry) -> Bool {
-  any count: Size {
-    any place: matching.Place { @is_divided_at(entry, count, place) }
-  }
-}
-
-// The entry has `count` leading fields, and its message begins at `place`.
-spec fn Layout.is_divided_at(self, entry: Entry, count: Size, place: matching.Place) -> Bool {
-  entry.lines.size > 0
-    and count <= entry.fields.size
-    and is_stop(@steps.list, entry.lines[0], place)
-    and is_reading(@steps.list, entry.lines[0], 0, entry.fields[..count], place)
-    and any text: Text {
-      entry.lines.join("\n") == entry.lines[0].bytes.first_items(place.at) + text
-        and is_message_of(
-          @steps.list[place.step..],
-          text,
-          @split_pairs,
-          entry.message,
-          entry.fields[count..],
-          entry.pairs,
-        )
-    }
 }
 
 spec fn Layout.is_one_entry(self, lines: [Text], first_number: Int) -> Bool {
@@ -472,10 +287,10 @@ pub proof fn accepts_just_readings(layout: Layout, written: Str, is_first: Bool,
   claim if line == layout.as_read(written, is_first)
       and layout.match_start(written, is_first) returns found {
     if found is some(Beginning { fields, end: place, .. }) {
-      is_stop(layout.steps.list, line, place)
-        and is_reading(layout.steps.list, line, 0, fields, place)
+      is_stop(layout.rules.steps.list, line, place)
+        and is_reading(layout.rules.steps.list, line, 0, fields, place)
     } else {
-      not can_be_read(layout.steps.list, line, 0, 0)
+      not can_be_read(layout.rules.steps.list, line, 0, 0)
     }
   }
 }
@@ -483,26 +298,10 @@ pub proof fn accepts_just_readings(layout: Layout, written: Str, is_first: Bool,
 spec fn Layout.has_begun_as_written(self, entry: OpenEntry) -> Bool {
   entry.lines.size > 0 and any first: Text {
     first == @as_read(entry.lines[0], entry.line_number == 1)
-      and @has_begun(OpenEntry { ..entry, lines: [first] })
+      and @rules.has_begun(OpenEntry { ..entry, lines: [first] })
   }
-}
-
-spec fn Layout.has_begun(self, entry: OpenEntry) -> Bool {
-  Beginning { fields, end, .. } = entry.beginning
-  entry.lines.size > 0
-    and end.is_in(@steps.list, entry.lines[0])
-    and is_stop(@steps.list, entry.lines[0], end)
-    and is_reading(@steps.list, entry.lines[0], 0, fields, end)
 }
 
 spec fn Reader.held_lines(self) -> [Text] {
   if @open_entry is some(entry) { entry.lines } else { [] }
-}
-
-proof fn first_line_is_kept(lines: [[u8]]) {
-  require lines.size > 0
-  claim lines.join("\n").starts_with(lines[0])
-  claim lines.join("\n").is_boundary(lines[0].size)
-
-  if lines.size > 1 { first_line_is_kept(lines[..lines.size - 1]) }
 }

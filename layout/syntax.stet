@@ -30,12 +30,12 @@ const color_names = [
 pub type Steps {
   pub readonly list: List<Step>,
   // The same steps with text in place of the message, so that they have to take a whole line.
-  pub readonly whole_line: List<Step>,
+  pub readonly message_as_text: List<Step>,
   // Whether the layout has a color group anywhere in it.
   pub readonly has_color: Bool,
 }
-  claim is_well_formed(@list) and is_well_formed(@whole_line)
-  claim has_text_for_message(@list, @whole_line)
+  claim is_well_formed(@list) and is_well_formed(@message_as_text)
+  claim has_text_for_message(@list, @message_as_text)
 
 type Parser {
   input: scan.Scanner,
@@ -76,7 +76,7 @@ pub fn parse(layout: Str, types: [(Str, FieldType)]) -> Steps {
   }
 
   Steps {
-    whole_line: parser.steps.map(step => step.with_message_as_text()),
+    message_as_text: parser.steps.map(step => step.with_message_as_text()),
     list: parser.steps,
     has_color: parser.has_color,
   }

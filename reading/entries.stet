@@ -1,7 +1,7 @@
 // What a log is read into.
 import ../layout/values { Value }
 import ../times/times { Time }
-import ./matching { NamedValue }
+import ./matching { Beginning, NamedValue }
 import ./pairs { Pair }
 
 pub type Item = entry(Entry) | unmatched(Line)
@@ -21,6 +21,10 @@ pub data Entry {
   // The key=value pairs that were split from the message, in order and with any repeats.
   pairs: List<Pair>,
 }
+
+// An entry whose message may still grow. Its beginning is in the first line as that's read, which
+// is without its codes if the layout has color.
+pub data OpenEntry { line_number: Int, lines: List<Text>, beginning: Beginning }
 
 // Returns the value of the first field that has this name.
 pub fn Entry.get(self, name: Str) -> read Value? {

@@ -48,14 +48,14 @@ pub fn match_start(steps: Steps, line: Str, held: [Span] = []) -> Beginning? {
 
 // Like `match_start`, but the message has to fit its width, and the steps after it have to take the
 // rest of the line.
-pub fn match_start_of_whole(steps: Steps, line: Str, held: [Span]) -> Beginning? {
+pub fn match_start_to_fit(steps: Steps, line: Str, held: [Span]) -> Beginning? {
   claim if result is some(Beginning { fields, end, .. }) {
     end.is_in(steps.list, line)
       and is_stop(steps.list, line, end)
       and is_reading(steps.list, line, 0, fields, end)
   }
 
-  var search = Search(steps.whole_line, line, Window { text: line, held })
+  var search = Search(steps.message_as_text, line, Window { text: line, held })
   var end = try search.run(0)
   for at, choice in search.path {
     invariant has_no_message(steps.list, cells_of(search.path[..at]))
@@ -68,7 +68,15 @@ pub fn match_start_of_whole(steps: Steps, line: Str, held: [Span]) -> Beginning?
     }
   }
 
-  proof covers_with_message(steps.list, steps.whole_line, line, 0, 0, cells_of(search.path), end)
+  proof covers_with_message(
+    steps.list,
+    steps.message_as_text,
+    line,
+    0,
+    0,
+    cells_of(search.path),
+    end,
+  )
   Beginning { fields: search.fields(), end, lost: search.lost(is_leading: true) }
 }
 
