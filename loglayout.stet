@@ -10,10 +10,11 @@ import ./layout/field_types
 import ./layout/steps { check_separated, is_separated, reads_message }
 import ./layout/syntax
 import ./layout/values
-import ./reading/color_codes { uncolored, without_codes }
+import ./reading/byte_order_marks { unmarked, without_marks }
 import ./reading/divisions { Rules }
 import ./reading/entries { OpenEntry }
 import ./reading/matching { Beginning, out_of_room }
+import ./reading/open_entries { accounts_for, as_read, has_begun_as_written }
 import ./reading/pairs
 import ./reading/readings { can_be_read, is_reading, is_stop }
 import ./times/times
@@ -29,8 +30,6 @@ pub type Value = values.Value
 pub type Time = times.Time
 pub type Second = times.Second
 pub type Nanosecond = times.Nanosecond
-
-const byte_order_mark = "\u{feff}"
 
 pub type Layout { rules: Rules, has_message: Bool }
   claim is_separated(@rules.steps.list)
@@ -82,60 +81,10 @@ pub fn Layout.read(self, log: Str) -> List<Item> {
 pub fn Layout.parse_line(self, line: Str) -> Entry? {
   claim (result is not none) == @leading_fields_parse(unmarked(line), true)
   claim if result is some(entry) {
-    entry.line_number == 1 and entry.lines == [unmarked(line)] and @accounts_for(entry)
+    entry.line_number == 1 and entry.lines == [unmarked(line)] and accounts_for(@rules, entry)
   }
 
-  @finish_entry(try @begin_entry(without_marks(line), 1))
-}
-
-// A byte order mark isn't part of a log's first line. Some ways to split a log into lines drop one
-// and others don't, so only dropping them all gives the same line either way.
-fn without_marks(line: Str) -> Str {
-  claim result == unmarked(line)
-
-  var rest = line
-  while rest.strip_prefix(byte_order_mark) is some(after) {
-    invariant unmarked(rest) == unmarked(line)
-
-    rest = after
-  }
-
-  rest
-}
-
-// Returns the line as it would be in a log without color.
-fn plain_line(line: Str, is_first: Bool) -> Text {
-  claim result == if is_first { unmarked(uncolored(line)) } else { uncolored(line) }
-
-  plain = without_codes(line)
-  if is_first { without_marks(plain) } else { plain }
-}
-
-fn Layout.begin_entry(self, line: Str, line_number: Int) -> OpenEntry? {
-  beginning = try @match_start(line, line_number == 1)
-  OpenEntry { line_number, lines: [line], beginning }
-}
-
-fn Layout.match_start(self, line: Str, is_first: Bool) -> Beginning? {
-  if @rules.steps.has_color {
-    return matching.match_start(@rules.steps, plain_line(line, is_first))
-  }
-
-  matching.match_start(@rules.steps, line)
-}
-
-fn Layout.finish_entry(self, take open: OpenEntry) -> Entry {
-  proved require @has_begun_as_written(open)
-  claim result.lines == old open.lines and result.line_number == old open.line_number
-  claim @accounts_for(result)
-
-  if not @rules.steps.has_color { return @rules.read(open) }
-  plain = List.filled_by(
-    open.lines.size,
-    at => plain_line(open.lines[at], open.line_number == 1 and at == 0),
-  )
-  written = replace(edit open.lines, plain)
-  Entry { ..@rules.read(open), lines: written }
+  open_entries.finish(@rules, try open_entries.begin(@rules.steps, without_marks(line), 1))
 }
 
 // Reads a log a line at a time, and holds only the entry that may still grow.
@@ -147,7 +96,7 @@ pub type Reader { layout: Layout, lines_read: Int = 0, open_entry: OpenEntry? = 
       and entry.line_number >= 1
       and entry.line_number + entry.lines.size == @lines_read + 1
   }
-  claim if @open_entry is some(entry) { @layout.has_begun_as_written(entry) }
+  claim if @open_entry is some(entry) { has_begun_as_written(@layout.rules, entry) }
 
 pub fn Reader.new(take layout: Layout) -> Reader {
   claim identical(result.layout, old layout) and result.lines_read == 0
@@ -181,9 +130,9 @@ pub fn Reader.push(edit self, line: Str) -> Item? {
 
   text = if @lines_read == 0 { without_marks(line) } else { line }
   @lines_read = @lines_read.checked_add(1) else out_of_room()
-  if @layout.begin_entry(text, @lines_read) is some(entry) {
+  if open_entries.begin(@layout.rules.steps, text, @lines_read) is some(entry) {
     complete = if @layout.has_message { try replace(edit @open_entry, entry) } else { entry }
-    return :entry(@layout.finish_entry(complete))
+    return :entry(open_entries.finish(@layout.rules, complete))
   }
 
   edit entry = @open_entry else return :unmatched(Line { number: @lines_read, text })
@@ -208,14 +157,10 @@ pub fn Reader.flush(edit self) -> Item? {
     held.size == 0
   }
 
-  :entry(@layout.finish_entry(try @open_entry.take()))
+  :entry(open_entries.finish(@layout.rules, try @open_entry.take()))
 }
 
 // The claims above are written in terms of these definitions.
-
-spec fn unmarked(line: [u8]) -> [u8] {
-  if line.starts_with("\u{feff}") { unmarked(line[3..]) } else { line }
-}
 
 spec fn with_first_unmarked(lines: [[u8]]) -> [[u8]] {
   if lines.size == 0 { [] } else { [unmarked(lines[0])] + lines[1..] }
@@ -250,24 +195,8 @@ spec fn Layout.is_grouped(self, item: Item) -> Bool {
   match item {
     :entry(entry) => @is_one_entry(entry.lines, entry.line_number)
       and (@has_message or entry.lines.size == 1)
-      and @accounts_for(entry)
+      and accounts_for(@rules, entry)
     :unmatched(line) => not @leading_fields_parse(line.text, line.number == 1)
-  }
-}
-
-// What's read of a line, which may be the log's first.
-spec fn Layout.as_read(self, line: [u8], is_first: Bool) -> [u8] {
-  if not @rules.steps.has_color { return line }
-  if is_first { unmarked(uncolored(line)) } else { uncolored(line) }
-}
-
-spec fn Layout.accounts_for(self, entry: Entry) -> Bool {
-  any plain: List<Text> {
-    plain.size == entry.lines.size
-      and (every at, line in entry.lines {
-        plain[at] == @as_read(line, entry.line_number == 1 and at == 0)
-      })
-      and @rules.accounts_for(Entry { ..entry, lines: plain })
   }
 }
 
@@ -279,26 +208,19 @@ spec fn Layout.is_one_entry(self, lines: [Text], first_number: Int) -> Bool {
 
 // This is whatever the matcher accepts, so `accepts_just_readings` says what that is.
 spec fn Layout.leading_fields_parse(self, line: Str, is_first: Bool) -> Bool {
-  @match_start(line, is_first) is not none
+  open_entries.match_start(@rules.steps, line, is_first) is not none
 }
 
 // A line begins an entry if there's any way to read it by the layout, and only if there is.
 pub proof fn accepts_just_readings(layout: Layout, written: Str, is_first: Bool, line: Str) {
-  claim if line == layout.as_read(written, is_first)
-      and layout.match_start(written, is_first) returns found {
+  claim if line == as_read(layout.rules.steps, written, is_first)
+      and open_entries.match_start(layout.rules.steps, written, is_first) returns found {
     if found is some(Beginning { fields, end: place, .. }) {
       is_stop(layout.rules.steps.list, line, place)
         and is_reading(layout.rules.steps.list, line, 0, fields, place)
     } else {
       not can_be_read(layout.rules.steps.list, line, 0, 0)
     }
-  }
-}
-
-spec fn Layout.has_begun_as_written(self, entry: OpenEntry) -> Bool {
-  entry.lines.size > 0 and any first: Text {
-    first == @as_read(entry.lines[0], entry.line_number == 1)
-      and @rules.has_begun(OpenEntry { ..entry, lines: [first] })
   }
 }
 

@@ -25,7 +25,7 @@ type Division { entry: Entry, fit: Fit, lost: List<Span> }
 pub fn Rules.read(self, take open: OpenEntry) -> Entry {
   proved require @has_begun(open)
   claim result.lines == old open.lines and result.line_number == old open.line_number
-  claim @accounts_for(result)
+  claim @accounts_for_plain(result)
 
   if traces.start(open.lines) is some(start) and @read_around_trace(open, start) is some(entry) {
     return entry
@@ -140,7 +140,7 @@ fn Rules.divide(self, take open: OpenEntry, held: [Span]) -> Division {
 
 // Whether the entry's fields, message and pairs are what its lines say, with no text left over. A
 // trace is all in the message, unless the layout requires a field after that.
-pub spec fn Rules.accounts_for(self, entry: Entry) -> Bool {
+pub spec fn Rules.accounts_for_plain(self, entry: Entry) -> Bool {
   (any start: Size {
     traces.is_start(entry.lines, start) and @keeps_trace(entry, start)
   }) or (@is_divided(entry) and (traces.has_none(entry.lines) or @requires_trailing_field()))
