@@ -117,9 +117,8 @@ fn Rules.divide(self, take open: OpenEntry, held: [Span]) -> Division {
   text = lines.join("\n")
   proof first_line_is_kept(lines)
   later = held.filter(span => span.end > message_place.at)
-  window = Window { text, line_start: message_place.at, held: later }
-  message =
-    messages.parse(@steps, message_place.step, text[message_place.at..], window, @split_pairs)
+  rest = Window(text).part(message_place.at, text.size)
+  message = messages.parse(@steps, message_place.step, rest, later, @split_pairs)
 
   // All that follows the leading fields goes to the message.
   prove text == lines[0].bytes.first_items(message_place.at) + text[message_place.at..]

@@ -16,6 +16,7 @@ import ./readings {
   are_values, can_be_read, covers, covers_both, covers_with_message, has_no_message, is_ending,
   is_reading, is_stop,
 }
+import ./restrictions { Restrictions }
 import ./spans { Span, Window }
 import ./tried_ends { TriedEnds }
 
@@ -41,7 +42,7 @@ pub fn match_start(steps: Steps, line: Str, held: [Span] = []) -> Beginning? {
 
   claim if held.is_empty() and can_be_read(steps.list, line, 0, 0) { result is not none }
 
-  var search = Search(steps.list, line, Window { text: line, held })
+  var search = Search(steps.list, Window(line), Restrictions { held })
   end = try search.run(0)
   Beginning { fields: search.fields(), end, lost: search.lost(is_leading: true) }
 }
@@ -55,7 +56,7 @@ pub fn match_start_to_fit(steps: Steps, line: Str, held: [Span]) -> Beginning? {
       and is_reading(steps.list, line, 0, fields, end)
   }
 
-  var search = Search(steps.message_as_text, line, Window { text: line, held })
+  var search = Search(steps.message_as_text, Window(line), Restrictions { held })
   var end = try search.run(0)
   for at, choice in search.path {
     invariant has_no_message(steps.list, cells_of(search.path[..at]))
@@ -82,40 +83,40 @@ pub fn match_start_to_fit(steps: Steps, line: Str, held: [Span]) -> Beginning? {
 
 // Matches the steps that follow a message against the end of a line, from one of `starts`. Each
 // optional part is taken if it can be, from left to right.
-internal fn match_end(steps: [Step], line: Str, window: Window, starts: Sizes) -> Ending? {
+internal fn match_end(steps: [Step], window: Window, starts: Sizes, held: [Span]) -> Ending? {
   proved require is_well_formed(steps)
-  claim if result is some(found) { is_ending(steps, line, found.start, found.fields) }
+  claim if result is some(found) { is_ending(steps, window.text, found.start, found.fields) }
 
-  var required = BitSet()
-  var best = try find_ending(steps, line, window, starts, required)
+  var restrictions = Restrictions { held }
+  var best = try find_ending(steps, window, starts, restrictions)
   for index, step in steps {
     if step is not :optional(_) { continue }
-    required.add(index)
-    if find_ending(steps, line, window, starts, required) is some(found) {
+    restrictions.required.add(index)
+    if find_ending(steps, window, starts, restrictions) is some(found) {
       best = found
     } else {
-      required.remove(index)
+      restrictions.required.remove(index)
     }
   }
 
-  :keys(text_step) = opening(steps, required) else return best
-  with_longest_keys(steps, line, window, starts.least, required, text_step, best)
+  :keys(text_step) = opening(steps, restrictions) else return best
+  with_longest_keys(steps, window, starts.least, restrictions, text_step, best)
 }
 
 // Fixed text ends the message at its last occurrence that works, since a message may well contain
 // it. A field that touches the message begins as early as it can, so that 125 isn't read as 5.
 fn find_ending(
   steps: [Step],
-  line: Str,
   window: Window,
   starts: Sizes,
-  required: BitSet,
+  restrictions: Restrictions,
 ) -> Ending? {
   proved require is_well_formed(steps)
-  claim if result is some(found) { is_ending(steps, line, found.start, found.fields) }
+  claim if result is some(found) { is_ending(steps, window.text, found.start, found.fields) }
 
-  is_from_right = opening(steps, required) is not :field
-  var search = Search(steps, line, window, required)
+  line = window.text
+  is_from_right = opening(steps, restrictions) is not :field
+  var search = Search(steps, window, restrictions)
   first_byte = if steps.first() is some(:literal(text)) { text.get(0) } else { none }
   for distance in 0..=line.size {
     start = if is_from_right { line.size - distance } else { distance }
@@ -131,18 +132,18 @@ fn find_ending(
 // keys at its last place, and in which the keys begin first.
 fn with_longest_keys(
   steps: [Step],
-  line: Str,
   window: Window,
   first_start: Size,
-  required: BitSet,
+  restrictions: Restrictions,
   text_step: Size,
   take best: Ending,
 ) -> Ending {
-  proved require is_well_formed(steps) and is_ending(steps, line, best.start, best.fields)
-  claim is_ending(steps, line, result.start, result.fields)
+  proved require is_well_formed(steps) and is_ending(steps, window.text, best.start, best.fields)
+  claim is_ending(steps, window.text, result.start, result.fields)
 
+  line = window.text
   var floor = Place { step: text_step, at: best.start }
-  var search = Search(steps, line, window, required, floor)
+  var search = Search(steps, window, Restrictions { ..restrictions, floor })
   for start in first_start..best.start + 1 {
     invariant is_ending(steps, line, best.start, best.fields)
     invariant identical(search.steps, steps) and search.line == line
@@ -155,7 +156,7 @@ fn with_longest_keys(
 
       best = search.ending(start)
       floor.at = min(max(floor.at, search.end_before(text_step)) + 1, line.size)
-      search = Search(steps, line, window, required, floor)
+      search = Search(steps, window, Restrictions { ..restrictions, floor })
     }
   }
 
@@ -167,11 +168,11 @@ fn with_longest_keys(
 type Opening = text | keys(text_step: Size) | field
 
 // Returns what comes first when just the required optional parts are there.
-fn opening(steps: [Step], required: BitSet) -> Opening {
+fn opening(steps: [Step], restrictions: Restrictions) -> Opening {
   var at = 0, has_key = false
   while steps.get(at) is some(step) {
     match step {
-      :optional(size) => at += if required.has(at) { 1 } else { 1 + size }
+      :optional(size) => at += if restrictions.requires_part(at) { 1 } else { 1 + size }
       :literal(_) => return if has_key { :keys(at) } else { :text }
       :field(field) => {
         if not (field.is_nothing_when_unset() or field.is_lone_key) { return :field }
@@ -183,19 +184,20 @@ fn opening(steps: [Step], required: BitSet) -> Opening {
   if has_key { :field } else { :text }
 }
 
-// A step on the current path that might be matched another way. Both an optional part and the value
-// of a key that may be unset can be done without.
-type Choice = field(step: Size, cell: Cell) | optional(without: Place)
+// A step on the current path that might be matched another way.
+type Choice =
+  // A field, which may be tried again with another cell.
+  | field(step: Size, cell: Cell)
+  // The place to go on from instead, which is past an optional part or a key that's read as unset.
+  | go_on(from: Place)
 
 type Search {
   steps: [Step],
+  // This is the window's text.
   line: Str,
   window: Window,
+  restrictions: Restrictions,
   marks: List<Mark>,
-  // The optional steps that may not be left out.
-  required: BitSet = BitSet(),
-  // The fixed text at this step may not come before this byte.
-  floor: Place,
   path: List<Choice> = [],
   // The places where a choice has been made.
   entered: BitSet = BitSet(),
@@ -211,22 +213,15 @@ type Search {
     if step is :field(field) { @tried[at].is_in(field, @line) }
   }
 
-fn Search.new(
-  steps: [Step],
-  line: Str,
-  window: Window,
-  take required: BitSet = BitSet(),
-  floor: Place = Place { step: 0, at: 0 },
-) -> Search {
+fn Search.new(steps: [Step], window: Window, take restrictions: Restrictions) -> Search {
   proved require is_well_formed(steps)
 
   Search {
     steps,
-    line,
+    line: window.text,
     window,
-    marks: marks.of_line(line, steps),
-    required,
-    floor,
+    restrictions,
+    marks: marks.of_line(window.text, steps),
     tried: List.filled(steps.size, TriedEnds()),
   }
 }
@@ -249,7 +244,7 @@ fn Search.run(edit self, start: Size) -> Place? {
   while not @is_goal(place) or @breaks_hold(place) {
     // The path is a reading of the line so far, and no other reading has been given up.
     invariant @has_reached(place)
-    invariant if (old self).is_new() { @has_missed_nothing(:optional(place)) }
+    invariant if (old self).is_new() { @has_missed_nothing(:go_on(place)) }
     decreases (@unentered(), @tries_left(), @steps.size - place.step)
 
     place = try (@advance(place) else @backtrack())
@@ -260,12 +255,12 @@ fn Search.run(edit self, start: Size) -> Place? {
 
 // Whether a span that's held is in none of the times on the path, and it's too late for another.
 inline fn Search.breaks_hold(self, place: Place) -> Bool {
-  not @window.held.is_empty() and @has_missed_span(place)
+  not @restrictions.held.is_empty() and @has_missed_span(place)
 }
 
 fn Search.has_missed_span(self, place: Place) -> Bool {
-  @window.held.any(span => {
-    is_late = span.start < @window.line_start + place.at
+  @restrictions.held.any(span => {
+    is_late = @window.has_passed(place.at, span)
       or (@is_goal(place) and (span.is_leading or place.step == @steps.size))
     is_late and not @path.any(choice => choice is :field(_, cell) and @window.takes(cell, span))
   })
@@ -282,10 +277,10 @@ fn Search.advance(edit self, place: Place) -> Place? {
   claim if result is some(next) { @has_reached(next) and next.step > place.step }
   claim @unentered() < (old self).unentered()
     or (@unentered() == (old self).unentered() and identical(@path, old @path))
-  claim if (old self).has_missed_nothing(:optional(place)) {
+  claim if (old self).has_missed_nothing(:go_on(place)) {
     @has_missed_nothing(going_on(result))
   } by {
-    misses_nothing(old self, :optional(place), self, going_on(result), place.step, 0)
+    misses_nothing(old self, :go_on(place), self, going_on(result), place.step, 0)
   }
 
   match try @steps.get(place.step) {
@@ -293,7 +288,7 @@ fn Search.advance(edit self, place: Place) -> Place? {
       // Most places fail at the first byte, which is quicker to compare by itself.
       if text.get(0) is some(byte) and @line.get(place.at) != byte { return none }
       if not @line.bytes[place.at..].starts_with(text) { return none }
-      if place.step == @floor.step and place.at < @floor.at { return none }
+      if @restrictions.is_below_floor(place) { return none }
       next = Place { step: place.step + 1, at: place.at + text.size }
       prove appears_at(@line, text, place.at)
       proof moves_on(self, place, [], next)
@@ -305,7 +300,7 @@ fn Search.advance(edit self, place: Place) -> Place? {
         // The search comes back to this once every value has failed.
         unset = Place { step: place.step + 1, at: end }
         proof moves_on(self, place, [], unset)
-        @path.push(:optional(unset))
+        @path.push(:go_on(unset))
       }
 
       proof cells.first_needs_no_marks(field, @line, @marks, place.at)
@@ -321,7 +316,7 @@ fn Search.advance(edit self, place: Place) -> Place? {
       without = Place { ..place, step: place.step + 1 + size }
       proof moves_on(self, place, [], next)
       proof moves_on(self, place, [], without)
-      if not @required.has(place.step) { @path.push(:optional(without)) }
+      if not @restrictions.requires_part(place.step) { @path.push(:go_on(without)) }
       next
     }
   }
@@ -361,7 +356,7 @@ inline fn Search.backtrack(edit self) -> Place? {
     decreases @path.size
 
     match choice {
-      :optional(without) => return without
+      :go_on(place) => return place
       :field(step, cell) => {
         widest = @past_tried_ends(step, cell)
         if @resize(step, widest) is some(place) { return place }
@@ -417,7 +412,7 @@ fn Search.resize(edit self, step: Size, cell: Cell) -> Place? {
   proof passes_on(@steps, @line, step, cell, next)
   if field.type.is_free_text() {
     // These ends mustn't count as tried, since text that begins after the span may need them.
-    if @window.held.any(span => @window.overlaps(next, span)) { return none }
+    if @restrictions.held.any(span => @window.overlaps(next, span)) { return none }
     @tried[step].add(cell.end, next.end)
   }
 

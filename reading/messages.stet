@@ -30,12 +30,13 @@ pub type Fit =
 pub fn Fit.is_as_good_as(self, other: Fit) -> Bool { Int(self) <= Int(other) }
 
 // `first` is the message's own step, or is past the last if the entry's first line had no message.
-pub fn parse(all: Steps, first: Size, text: Str, window: Window, split_pairs: Bool) -> Message {
-  require first <= all.list.size and window.line_start + text.size == window.text.size
+// `window` is the rest of the entry, and each of `held` has to be in one of its trailing times.
+pub fn parse(all: Steps, first: Size, window: Window, held: [Span], split_pairs: Bool) -> Message {
+  require first <= all.list.size
   claim if first == all.list.size or reads_message(all.list[first]) {
     is_message_of(
       all.list[first..],
-      text,
+      window.text,
       split_pairs,
       result.text,
       result.trailing_fields,
@@ -45,20 +46,20 @@ pub fn parse(all: Steps, first: Size, text: Str, window: Window, split_pairs: Bo
 
   claim if result.fit is :lacks_fields { always_has_field(all.list, first + 1) }
 
-  steps = all.list[first..]
+  (steps, text) = (all.list[first..], window.text)
   [:field(field), ..] = steps else return Message { text }
-  fitting = split_trailing_fields(text, window, field.width, steps[1..])
+  fitting = split_trailing_fields(window, held, field.width, steps[1..])
 
   // A logger may have counted the width another way, as when the message had a CR LF in it, and
   // that's no reason to lose the fields.
   has_width = field.width.min > 0 or field.width.max is not none
   parts = fitting
-    else (if has_width { split_trailing_fields(text, window, Width {}, steps[1..]) } else { none })
+    else (if has_width { split_trailing_fields(window, held, Width {}, steps[1..]) } else { none })
   fit: Fit = if fitting is not none {
     :complete
   } else if parts is not none {
     :loose
-  } else if not window.held.is_empty() {
+  } else if not held.is_empty() {
     :misses_held_span
   } else if requires_field(all.list, first + 1) {
     :lacks_fields
@@ -87,17 +88,18 @@ type Parts {
 // A logger writes the steps that follow the message on the message's last line. But other lines may
 // have joined the entry since, so this looks for the last line that ends with them. It returns none
 // if no message that fits the width is followed by the steps.
-fn split_trailing_fields(text: Str, window: Window, width: Width, steps: [Step]) -> Parts? {
-  from text
-  proved require is_well_formed(steps) and window.line_start + text.size == window.text.size
+fn split_trailing_fields(window: Window, held: [Span], width: Width, steps: [Step]) -> Parts? {
+  from window
+  proved require is_well_formed(steps)
   claim if result is some(parts) and every step in steps { not reads_message(step) } {
-    is_ended(steps, text, parts.message, parts.trailing_fields, parts.later_lines)
+    is_ended(steps, window.text, parts.message, parts.trailing_fields, parts.later_lines)
   }
 
+  text = window.text
   sizes = try width.sizes_in(text)
 
   // Most layouts end with their message, and then there's nothing to search for.
-  if steps.is_empty() and window.held.is_empty() and sizes.most == text.size {
+  if steps.is_empty() and held.is_empty() and sizes.most == text.size {
     return Parts { message: text }
   }
 
@@ -106,9 +108,8 @@ fn split_trailing_fields(text: Str, window: Window, width: Width, steps: [Step])
     invariant end < 0 or end == text.size or text.get(end) == '\n'
 
     start = if text.bytes[..end].find_last('\n') is some(newline) { newline + 1 } else { 0 }
-    line_window = Window { ..window, line_start: window.line_start + start }
     if sizes.after(start) is some(starts)
-        and matching.match_end(steps, text[start..end], line_window, starts) is some(ending) {
+        and matching.match_end(steps, window.part(start, end), starts, held) is some(ending) {
       Ending { fields, start: at, lost } = take ending
       if start + at < end {
         return Parts {

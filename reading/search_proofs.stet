@@ -5,7 +5,7 @@ part of matching
 spec fn Choice.is_in(self, steps: [Step], line: Str) -> Bool {
   match self {
     :field(step, cell) => steps.get(step) is some(:field(field)) and cell.is_offered(field, line)
-    :optional(without) => without.is_in(steps, line)
+    :go_on(from) => from.is_in(steps, line)
   }
 }
 
@@ -20,7 +20,7 @@ spec fn is_trail(steps: [Step], line: Str, start: Size, path: [Choice]) -> Bool 
   earlier = path[..path.size - 1]
   place = match last {
     :field(step, cell) => Place { step, at: cell.start }
-    :optional(without) => without
+    :go_on(from) => from
   }
 
   is_trail(steps, line, start, earlier) and covers(steps, line, 0, start, cells_of(earlier), place)
@@ -55,16 +55,14 @@ spec fn cells_of(path: [Choice]) -> [(Size, Cell)] {
 // can lead to a reading, then it still has a choice left that can, and that's at least as far on.
 
 spec fn Search.is_new(self) -> Bool {
-  @is_unheld() and every key: Int {
-    not @entered.has(key) and not @required.has(key) and every ends in @tried { not ends.has(key) }
+  @restrictions.are_none() and every key: Int {
+    not @entered.has(key) and every ends in @tried { not ends.has(key) }
   }
 }
 
-spec fn Search.is_unheld(self) -> Bool { @window.held.size == 0 and @floor.at == 0 }
-
 // `current` is the choice in hand, which isn't on the path.
 spec fn Search.has_missed_nothing(self, current: Choice?) -> Bool {
-  @is_unheld() and (every step: Int { not @required.has(step) }) and every step: Int {
+  @restrictions.are_none() and every step: Int {
     every reach: Size {
       if @has_promise(step, reach) { @has_choice_past(current, step, reach) }
     }
@@ -94,7 +92,7 @@ spec fn Search.has_choice_past(self, current: Choice?, step: Int, reach: Size) -
 
 spec fn Choice.leads_past(self, steps: [Step], line: Str, step: Int, reach: Size) -> Bool {
   match self {
-    :optional(place) => place.step > step and can_be_read(steps, line, place.step, place.at)
+    :go_on(place) => place.step > step and can_be_read(steps, line, place.step, place.at)
     :field(own_step, cell) => steps.get(own_step) is some(:field(field))
       and (own_step > step or (own_step == step and reach_of(steps, own_step, cell) >= reach))
       and any end: Size {
@@ -136,7 +134,7 @@ proof fn misses_nothing(
   }
 
   require match current {
-    :optional(place) => place.step == step
+    :go_on(place) => place.step == step
     :field(own_step, cell) => own_step == step and reach_of(before.steps, step, cell) <= reach
   }
 
@@ -178,8 +176,7 @@ spec fn reach_of(steps: [Step], step: Size, cell: Cell) -> Size {
   if steps.get(step) is some(:field(field)) and field.type is :text | :word { cell.end } else { 0 }
 }
 
-// To go on from a place is the same choice as to leave out an optional part that ends there.
-spec fn going_on(place: Place?) -> Choice? { :optional(try place) }
+spec fn going_on(place: Place?) -> Choice? { :go_on(try place) }
 
 spec fn Search.has_entered(self, place: Place) -> Bool { is_marked(@entered, @steps.size, place) }
 
