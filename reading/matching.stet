@@ -9,12 +9,11 @@ import bitset { BitSet }
 import ../layout/steps { Field, Step, is_well_formed }
 import ../layout/syntax { Steps }
 import ../layout/values { Value }
-import ../layout/widths { Sizes }
 import ./cells { Cell, can_end }
 import ./marks { Mark, are_marks }
 import ./readings {
-  are_values, can_be_read, covers, covers_both, covers_with_message, has_no_message, is_ending,
-  is_reading, is_stop,
+  are_values, can_be_read, covers, covers_both, covers_with_message, has_no_message, is_reading,
+  is_stop,
 }
 import ./restrictions { Restrictions }
 import ./spans { Span, Window }
@@ -27,9 +26,6 @@ pub data Place { step: Size, at: Size }
 
 // The fields before a message, the message's place, and what any times among the fields lost.
 pub data Beginning { fields: List<NamedValue>, end: Place, lost: List<Span> }
-
-// The same for the fields after a message, which begin at the byte `start`.
-pub data Ending { fields: List<NamedValue>, start: Size, lost: List<Span> }
 
 // Matches the steps up to the message. If the steps come to no message, they have to take the whole
 // line.
@@ -81,109 +77,6 @@ pub fn match_start_to_fit(steps: Steps, line: Str, held: [Span]) -> Beginning? {
   Beginning { fields: search.fields(), end, lost: search.lost(is_leading: true) }
 }
 
-// Matches the steps that follow a message against the end of a line, from one of `starts`. Each
-// optional part is taken if it can be, from left to right.
-internal fn match_end(steps: [Step], window: Window, starts: Sizes, held: [Span]) -> Ending? {
-  proved require is_well_formed(steps)
-  claim if result is some(found) { is_ending(steps, window.text, found.start, found.fields) }
-
-  var restrictions = Restrictions { held }
-  var best = try find_ending(steps, window, starts, restrictions)
-  for index, step in steps {
-    if step is not :optional(_) { continue }
-    restrictions.required.add(index)
-    if find_ending(steps, window, starts, restrictions) is some(found) {
-      best = found
-    } else {
-      restrictions.required.remove(index)
-    }
-  }
-
-  :keys(text_step) = opening(steps, restrictions) else return best
-  with_longest_keys(steps, window, starts.least, restrictions, text_step, best)
-}
-
-// Fixed text ends the message at its last occurrence that works, since a message may well contain
-// it. A field that touches the message begins as early as it can, so that 125 isn't read as 5.
-fn find_ending(
-  steps: [Step],
-  window: Window,
-  starts: Sizes,
-  restrictions: Restrictions,
-) -> Ending? {
-  proved require is_well_formed(steps)
-  claim if result is some(found) { is_ending(steps, window.text, found.start, found.fields) }
-
-  line = window.text
-  is_from_right = opening(steps, restrictions) is not :field
-  var search = Search(steps, window, restrictions)
-  first_byte = if steps.first() is some(:literal(text)) { text.get(0) } else { none }
-  for distance in 0..=line.size {
-    start = if is_from_right { line.size - distance } else { distance }
-    if not starts.least <= start <= starts.most { continue }
-    if first_byte is some(byte) and line.get(start) != byte { continue }
-    if line.is_boundary(start) and search.run(start) is not none { return search.ending(start) }
-  }
-
-  none
-}
-
-// `best` is the ending that begins last. This returns the one that has the fixed text after the
-// keys at its last place, and in which the keys begin first.
-fn with_longest_keys(
-  steps: [Step],
-  window: Window,
-  first_start: Size,
-  restrictions: Restrictions,
-  text_step: Size,
-  take best: Ending,
-) -> Ending {
-  proved require is_well_formed(steps) and is_ending(steps, window.text, best.start, best.fields)
-  claim is_ending(steps, window.text, result.start, result.fields)
-
-  line = window.text
-  var floor = Place { step: text_step, at: best.start }
-  var search = Search(steps, window, Restrictions { ..restrictions, floor })
-  for start in first_start..best.start + 1 {
-    invariant is_ending(steps, line, best.start, best.fields)
-    invariant identical(search.steps, steps) and search.line == line
-
-    // If the message's width has run out, a value may still reach a later place.
-    while floor.at < line.size and line.is_boundary(start) and search.run(start) is not none {
-      invariant is_ending(steps, line, best.start, best.fields)
-      invariant identical(search.steps, steps) and search.line == line
-      decreases line.size - floor.at
-
-      best = search.ending(start)
-      floor.at = min(max(floor.at, search.end_before(text_step)) + 1, line.size)
-      search = Search(steps, window, Restrictions { ..restrictions, floor })
-    }
-  }
-
-  best
-}
-
-// What touches the message. Keys that are written as nothing when they're unset don't count as
-// fields if fixed text follows them.
-type Opening = text | keys(text_step: Size) | field
-
-// Returns what comes first when just the required optional parts are there.
-fn opening(steps: [Step], restrictions: Restrictions) -> Opening {
-  var at = 0, has_key = false
-  while steps.get(at) is some(step) {
-    match step {
-      :optional(size) => at += if restrictions.requires_part(at) { 1 } else { 1 + size }
-      :literal(_) => return if has_key { :keys(at) } else { :text }
-      :field(field) => {
-        if not (field.is_nothing_when_unset() or field.is_lone_key) { return :field }
-        (at, has_key) = (at + 1, true)
-      }
-    }
-  }
-
-  if has_key { :field } else { :text }
-}
-
 // A step on the current path that might be matched another way.
 type Choice =
   // A field, which may be tried again with another cell.
@@ -191,10 +84,10 @@ type Choice =
   // The place to go on from instead, which is past an optional part or a key that's read as unset.
   | go_on(from: Place)
 
-type Search {
-  steps: [Step],
+internal type Search {
+  internal readonly steps: [Step],
   // This is the window's text.
-  line: Str,
+  internal readonly line: Str,
   window: Window,
   restrictions: Restrictions,
   marks: List<Mark>,
@@ -213,7 +106,7 @@ type Search {
     if step is :field(field) { @tried[at].is_in(field, @line) }
   }
 
-fn Search.new(steps: [Step], window: Window, take restrictions: Restrictions) -> Search {
+internal fn Search.new(steps: [Step], window: Window, take restrictions: Restrictions) -> Search {
   proved require is_well_formed(steps)
 
   Search {
@@ -227,7 +120,7 @@ fn Search.new(steps: [Step], window: Window, take restrictions: Restrictions) ->
 }
 
 // Returns where the match ends, and leaves its choices in `path`.
-fn Search.run(edit self, start: Size) -> Place? {
+internal fn Search.run(edit self, start: Size) -> Place? {
   proved require @line.is_boundary(start) and @path.size == 0
   claim @start == start
   claim if result is some(end) {
@@ -433,7 +326,7 @@ fn Search.key(self, place: Place) -> Size {
 // It would take petabytes of memory, or centuries, to get here.
 pub fn out_of_room() -> never { panic("the log is too large to keep count of") }
 
-fn Search.fields(self) -> List<NamedValue> {
+internal fn Search.fields(self) -> List<NamedValue> {
   claim are_values(@steps, @line, cells_of(@path), result)
 
   var fields = List<NamedValue>()
@@ -450,18 +343,14 @@ fn Search.fields(self) -> List<NamedValue> {
   fields
 }
 
-fn Search.ending(self, start: Size) -> Ending {
-  Ending { fields: @fields(), start, lost: @lost(is_leading: false) }
-}
-
 // Returns where the last cell before this step ends, or 0 if the path has none.
-fn Search.end_before(self, step: Size) -> Size {
+internal fn Search.end_before(self, step: Size) -> Size {
   last = @path.last_where(choice => choice is :field(own_step, _) and own_step < step)
   if last is some(:field(_, cell)) { cell.end } else { 0 }
 }
 
 // Returns what the times on the path lost, from left to right.
-fn Search.lost(self, is_leading: Bool) -> List<Span> {
+internal fn Search.lost(self, is_leading: Bool) -> List<Span> {
   var lost = List<Span>()
   for choice in @path {
     :field(step, cell) = choice else continue

@@ -3,7 +3,8 @@ import ../layout/columns { reach }
 import ../layout/steps { Step, always_has_field, is_well_formed, reads_message, requires_field }
 import ../layout/syntax { Steps }
 import ../layout/widths { Width }
-import ./matching { Ending, NamedValue, Place }
+import ./endings { Ending }
+import ./matching { NamedValue, Place }
 import ./pairs { Pair, is_split }
 import ./readings { is_reading }
 import ./spans { Span, Window }
@@ -109,7 +110,7 @@ fn split_trailing_fields(window: Window, held: [Span], width: Width, steps: [Ste
 
     start = if text.bytes[..end].find_last('\n') is some(newline) { newline + 1 } else { 0 }
     if sizes.after(start) is some(starts)
-        and matching.match_end(steps, window.part(start, end), starts, held) is some(ending) {
+        and endings.match_end(steps, window.part(start, end), starts, held) is some(ending) {
       Ending { fields, start: at, lost } = take ending
       if start + at < end {
         return Parts {
