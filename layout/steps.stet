@@ -14,24 +14,32 @@ pub data Field {
   name: Text,
   type: FieldType,
   width: Width = Width {},
+  absence: Absence = :impossible,
+  // Each of the rest is for one type, and goes with any absence that the type can have.
   time_format: TimeFormat = TimeFormat {},
   // If the width cuts a `one_of`, its type lists what's written, and this maps each to its choice.
   whole_choices: Map<Text, Text> = Map(),
-  // Whether this is a custom field that can't be empty, since free text could then touch.
+  // Whether this is a custom field whose value can't be empty, since free text could then touch.
   is_separator: Bool = false,
-  // Whether this is an int for which the logger writes ? if it doesn't know the value.
-  may_be_unknown: Bool = false,
-  // If this is a key that may be unset, what the logger then writes, cut but not yet padded.
-  unset_text: Text? = none,
-  // Whether this is a key that has no such text, since the logger would leave out its whole part.
-  is_lone_key: Bool = false,
 }
+
+// What a logger writes for a field when it has no value for it.
+pub type Absence =
+  // Whatever is written is a value. This covers a key that's text or the message.
+  | impossible
+  // The field is a line number, and a ? stands where its digits would.
+  | question_mark
+  // The field is a key, and this is its default or else nothing, cut but not yet padded.
+  | unset_text(Text)
+  // The field is a key that would be written as nothing, so the logger leaves out the %notEmpty
+  // part that it's alone in. Wherever that part is taken, the key has a value.
+  | part_left_out
 
 pub fn Step.is_message(self) -> Bool { self is :field(field) and field.type is :message }
 
 pub fn Step.with_message_as_text(self) -> Step {
   if self is :field(field) and @is_message() {
-    :field(Field { ..field, type: :text, unset_text: none })
+    :field(Field { ..field, type: :text, absence: :impossible })
   } else {
     self
   }
@@ -85,12 +93,16 @@ pub fn separators(steps: [Step]) -> List<Size> {
     .filter(at => opening_fields(steps, at).any(((_, field)) => field.type.is_free_text()))
 }
 
-// Whether this is a key that's written as nothing when it's unset.
-pub fn Field.is_nothing_when_unset(self) -> Bool { @unset_text == "" and @width.min == 0 }
+// Whether this is a key that adds nothing to a line when it's unset, with or without its part.
+pub fn Field.is_nothing_when_unset(self) -> Bool {
+  @width.min == 0 and @absence is :unset_text("") | :part_left_out
+}
 
+// Whether the steps on either side of this field can touch, because it's unset or its value is
+// empty. A key that's left out with its part doesn't count, since the part's other steps go too.
 fn Field.can_vanish(self) -> Bool {
   if @width.min > 0 { return false }
-  if @unset_text == "" { return true }
+  if @absence is :unset_text("") { return true }
   if @type is :one_of(choices) {
     choices.has("")
   } else {
@@ -142,7 +154,7 @@ pub spec fn reads_message(step: Step) -> Bool { step is :field(field) and field.
 pub spec fn has_text_for_message(steps: [Step], other: [Step]) -> Bool {
   other.size == steps.size and every at in 0..steps.size {
     if reads_message(steps[at]) {
-      other[at] is :field(field) and field.type is :text and field.unset_text is none
+      other[at] is :field(field) and field.type is :text and field.absence is :impossible
     } else {
       identical(other[at], steps[at])
     }
@@ -185,7 +197,7 @@ spec fn is_free(field: Field) -> Bool { field.type is :text | :word | :message }
 // has a part, unless it's a key that's unset.
 spec fn can_be_empty(field: Field) -> Bool {
   field.width.min == 0
-    and ((field.unset_text is some(text) and text.size == 0) or match field.type {
+    and ((field.absence is :unset_text(text) and text.size == 0) or match field.type {
       :one_of(choices) => any choice in choices { choice.size == 0 }
       :custom(_) => not field.is_separator
       else => false

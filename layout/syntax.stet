@@ -7,7 +7,9 @@ import ../times/formats
 import ./errors { LayoutError }
 import ./field_types { FieldType }
 import ./standard_names { standard_field }
-import ./steps { Field, Step, has_text_for_message, is_well_formed, reads_message, separators }
+import ./steps {
+  Absence, Field, Step, has_text_for_message, is_well_formed, reads_message, separators,
+}
 import ./widths { Width }
 
 const digits = ascii_set("0123456789")
@@ -157,7 +159,7 @@ fn Parser.close_brace(edit self, start: Size) {
     :optional(step) => {
       @steps[step] = :optional(@steps.size - step - 1)
       @is_in_literal = false
-      if brace.is_not_empty { @require_lone_key(step) }
+      if brace.is_not_empty { @mark_lone_key(step) }
     }
   }
 
@@ -167,7 +169,7 @@ fn Parser.close_brace(edit self, start: Size) {
 }
 
 // The logger leaves out the %notEmpty part that has just closed if its only field would be empty.
-fn Parser.require_lone_key(edit self, part: Size) {
+fn Parser.mark_lone_key(edit self, part: Size) {
   proved require part < @steps.size
 
   if @steps[part..].count(step => step is :field(_)) != 1 { return }
@@ -176,7 +178,7 @@ fn Parser.require_lone_key(edit self, part: Size) {
   if not @steps[part..].any(step => step is :literal(_)) { return }
   for at in part..@steps.size {
     if edit @steps[at] is :field(key) and key.is_nothing_when_unset() {
-      (key.unset_text, key.is_lone_key) = (none, true)
+      key.absence = :part_left_out
     }
   }
 }
@@ -337,7 +339,7 @@ fn Parser.keyed_field(edit self, option: Str, width: Width) -> Field {
   @keys_seen.add(name)
   type = @types.get(name) else :text
   if type is :text | :message { return Field { name, type } }
-  Field { name, type, unset_text: width.cut(default_text else "") }
+  Field { name, type, absence: :unset_text(width.cut(default_text else "")) }
 }
 
 // Returns the type that takes the place of a name's own meaning. A key's type never does.
@@ -360,7 +362,8 @@ fn Parser.named_field(self, word: Str, options: [Str]) -> Field {
     fail LayoutError.missing_type(word)
   }
 
-  Field { name: standard.name, type: standard.type(), may_be_unknown: standard is :line }
+  absence: Absence = if standard is :line { :question_mark } else { :impossible }
+  Field { name: standard.name, type: standard.type(), absence }
 }
 
 fn Parser.add_field(edit self, take field: Field, start: Size) {

@@ -59,7 +59,7 @@ test "other braces are fixed text" {
 
 test "a context key isn't taken for a time's format" {
   expect parse(`%X{started}`, [("started", :time)]).list
-    == [:field(Field { name: "started", type: :time, unset_text: "" })]
+    == [:field(Field { name: "started", type: :time, absence: :unset_text("") })]
 }
 
 test "an option may have braces in it" {

@@ -44,7 +44,7 @@ pub fn read(field: Field, text: Str) -> (Content, Size)? {
 
   match field.type {
     :text | :word | :message => none
-    :int if field.may_be_unknown and text.starts_with("?") => (:unknown, 1)
+    :int if field.absence is :question_mark and text.starts_with("?") => (:unknown, 1)
     :int => {
       number = try number_in(text, integer_size)
       (:int(try number.to_int()), number.size)
@@ -92,7 +92,7 @@ pub fn shortened(field: Field, value: Str) -> Str? {
 pub fn default_in(field: Field, text: Str) -> Str? {
   from text
 
-  unset = try field.unset_text
+  :unset_text(unset) = field.absence else return none
   if field.type is :int | :float | :time and text.starts_with(unset) {
     text[..unset.size]
   } else {
@@ -167,7 +167,7 @@ pub spec fn is_value(field: Field, written: Str, room: Str, content: Content) ->
       and every byte in written.bytes { byte is not ' ' | '\t' }
     :message => false
     :int => (content is :int(number) and parsed_int(written) == number)
-      or (content is :unknown and field.may_be_unknown and written == "?")
+      or (content is :unknown and field.absence is :question_mark and written == "?")
     :float =>
       content is :float(number) and written.to_float() is some(parsed) and identical(parsed, number)
     :one_of(choices) => content is :text and choices.has(written)

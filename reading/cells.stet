@@ -77,7 +77,7 @@ internal fn unset_end(field: Field, line: Str, marks: [Mark], start: Size) -> Si
   claim (result is not none) == is_unset(field, line, start)
   claim if result is some(end) { end == start + unset_size(field) and line.is_boundary(end) }
 
-  text = try field.unset_text
+  :unset_text(text) = field.absence else return none
   padding = max(field.width.min - columns.between(text, 0, text.size), 0)
   if padding + text.size > line.size - start { return none }
   (text_start, padding_start) = match field.width.padded_side {
@@ -244,7 +244,7 @@ pub spec fn Cell.is_written(self, field: Field, line: Str) -> Bool {
 // Whether the field is a key, and the line has at `start` what a logger writes if it isn't set.
 pub spec fn is_unset(field: Field, line: [u8], start: Int) -> Bool {
   end = start + unset_size(field)
-  field.unset_text is some(text) and match field.width.padded_side {
+  field.absence is :unset_text(text) and match field.width.padded_side {
     :left => is_spaces(line, start, end - text.size) and appears_at(line, text, end - text.size)
     :right => appears_at(line, text, start) and is_spaces(line, start + text.size, end)
   }
@@ -252,7 +252,7 @@ pub spec fn is_unset(field: Field, line: [u8], start: Int) -> Bool {
 
 // The bytes that an unset key takes up, with its padding.
 pub spec fn unset_size(field: Field) -> Int {
-  text = field.unset_text else return 0
+  :unset_text(text) = field.absence else return 0
   text.size + max(field.width.min - column(text, text.size), 0)
 }
 

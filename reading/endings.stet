@@ -108,7 +108,7 @@ fn neighbor(steps: [Step], restrictions: Restrictions) -> Neighbor {
       :optional(size) => at += if restrictions.requires_part(at) { 1 } else { 1 + size }
       :literal(_) => return if has_key { :keys(at) } else { :text }
       :field(field) => {
-        if not (field.is_nothing_when_unset() or field.is_lone_key) { return :field }
+        if not field.is_nothing_when_unset() { return :field }
         (at, has_key) = (at + 1, true)
       }
     }
