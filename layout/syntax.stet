@@ -6,26 +6,12 @@ import scan
 import ../times/formats
 import ./errors { LayoutError }
 import ./field_types { FieldType }
-import ./standard_names { standard_field }
-import ./steps {
-  Absence, Field, Step, has_text_for_message, is_well_formed, reads_message, separators,
-}
+import ./names { Names, color_names }
+import ./steps { Field, Step, has_text_for_message, is_well_formed, reads_message, separators }
 import ./widths { Width }
 
 const digits = ascii_set("0123456789")
 const name_characters = ascii_set_where(c => c.is_letter() or c.is_digit() or c == '_')
-
-// These names have a meaning of their own, unless the caller gives them a type that isn't a key's.
-const message_names = ["message", "msg", "m"]
-const context_names = ["X", "mdc", "MDC"]
-const stack_trace_names = ["ex", "exception", "throwable", "xEx", "xException", "xThrowable", "wEx"]
-
-const color_names = [
-  "highlight", "clr", "style",
-  "black", "red", "green", "yellow", "blue", "magenta", "cyan", "white", "gray",
-  "boldBlack", "boldRed", "boldGreen", "boldYellow", "boldBlue", "boldMagenta", "boldCyan",
-  "boldWhite", "boldGray",
-]
 
 // A layout's steps. What the readers need of them is a claim here, and not a `proved require` on a
 // `pub` function, which every program that imports this package would have to prove again.
@@ -41,9 +27,8 @@ pub type Steps {
 
 type Parser {
   input: scan.Scanner,
-  types: Map<Text, FieldType>,
-  // The names of all the layout's keys, and of those that have been parsed so far.
-  keys: Set<Text>,
+  names: Names,
+  // The names of the keys that have been parsed so far.
   keys_seen: Set<Text> = Set(),
   steps: List<Step> = [],
   open_braces: List<Brace> = [],
@@ -69,8 +54,7 @@ type Opening = optional(step: Size) | group(start: Size) | nothing
 pub fn parse(layout: Str, types: [(Str, FieldType)]) -> Steps {
   claim terminates
 
-  by_name = types_by_name(types)
-  var parser = Parser { input: scan.new(layout), keys: key_names(layout, by_name), types: by_name }
+  var parser = Parser { input: scan.new(layout), names: names_in(layout, types_by_name(types)) }
   while not parser.input.is_at_end() { parser.parse_piece() }
   parser.check_nesting()
   for at in separators(parser.steps) {
@@ -94,26 +78,35 @@ fn types_by_name(types: [(Str, FieldType)]) -> Map<Text, FieldType> {
   by_name
 }
 
-// Returns the names of the layout's keys. One may be inside a color group, as in %style{%X{style}},
-// which is only a group if its name has no type or is a key's. So each color with a type is first
-// taken for a key's, and those that aren't are dropped in later rounds.
-fn key_names(layout: Str, types: Map<Text, FieldType>) -> Set<Text> {
+// Finds the layout's keys, which only the parser can do. But it needs them first: in
+// %style{%X{style}} there's only a key if the braces are a color group, and if `style` has a type,
+// they're only that if it's a key's.
+//
+// So the first round supposes that each color with a type is a key, and each later one supposes
+// what the round before it found. Dropping a color makes its groups into options, which hides keys,
+// so a round either drops another color or has the answer. One more round for each is enough.
+//
+// The exception is a key in braces after a group, as in %red(a){%X{red}}, which is hidden just when
+// the color is kept. That may never settle, and the last round decides.
+fn names_in(layout: Str, take types: Map<Text, FieldType>) -> Names {
   typed_colors = color_names.filter(name => types.has(name))
-  var keys = keys_seen(layout, types, Set.of(typed_colors.map(name => "{name}")))
-  for _ in typed_colors { keys = keys_seen(layout, types, keys) }
-  keys
+  var names = Names { types, keys: Set.of(typed_colors.map(name => "{name}")) }
+  for _ in 0..=typed_colors.size { names = with_keys_found(layout, names) }
+  names
 }
 
-fn keys_seen(layout: Str, types: Map<Text, FieldType>, take keys: Set<Text>) -> Set<Text> {
+// Parses the layout with these names, and replaces their keys with those that it came to.
+fn with_keys_found(layout: Str, take names: Names) -> Names {
   claim terminates
 
-  var parser = Parser { input: scan.new(layout), types, keys }
+  var parser = Parser { input: scan.new(layout), names }
   while not parser.input.is_at_end() {
-    // What looks like a mistake may not be one once the keys are known.
+    // What looks like a mistake may not be one once the keys are known, and a later key decides
+    // what an earlier name means. So this goes on, and `parse` reports the first real mistake.
     parser.parse_piece() catch _ {}
   }
 
-  take parser.keys_seen
+  Names { types: take parser.names.types, keys: take parser.keys_seen }
 }
 
 fn Parser.parse_piece(edit self) {
@@ -127,7 +120,7 @@ fn Parser.parse_piece(edit self) {
   } else if @input.eat(`%notEmpty{`) {
     @open_optional(start, @input.offset() - 1, is_not_empty: true)
   } else if @input.eat("%") {
-    @parse_field(start)
+    @parse_conversion(start)
   } else if @input.eat(`\`) {
     @add_literal(@parse_escape(), start)
   } else if @input.eat(`{`) {
@@ -222,47 +215,58 @@ fn Parser.parse_escape(edit self) -> Char {
   character
 }
 
-// Parses what follows the % at `start`.
-fn Parser.parse_field(edit self, start: Size) {
+// Parses what follows the % at `start`, which is a width, a word, and options or a group.
+fn Parser.parse_conversion(edit self, start: Size) {
   claim @input.remaining() <= old @input.remaining()
 
   width = @parse_width() else fail LayoutError.bad_width(start)
   has_width = @input.offset() > start + 1
   word = @input.eat_while(name_characters)
   if word.is_empty() { fail LayoutError.missing_name(start) }
-  keeps_meaning = @overriding_type(word) is none
-  if color_names.has(word) and keeps_meaning and @input.peek() is some('(' | '{') {
+  if @input.peek() is some('(' | '{') and @names.is_color(word) {
     if has_width { fail LayoutError.group_with_width(start) }
     return @open_group(start)
   }
 
   options = @parse_options()
-  var option = options.get(0) else "", key: Str? = none
-  if keeps_meaning {
-    if word == "n" { return @add_literal('\n', start) }
-
+  (format, zone) = (options.get(0) else "", options.get(1) else "")
+  match @names.meaning(word, options, @has_line_ended) {
+    :line_break => @add_literal('\n', start)
     // A stack trace on lines of its own joins the message, so it needs no step.
-    if @has_line_ended and stack_trace_names.has(word) { return }
+    :stack_trace => {}
+    :field(field) => @add_field(as_written(field, width, format, zone), start)
+    // A key's name takes the place of a time's format.
+    :key(key) => {
+      @keys_seen.add(key.name)
+      @add_field(as_written(key, width, "", zone), start)
+    }
   }
+}
 
-  if context_names.has(word) and not @types.has(word) and not option.is_empty() {
-    (key, option) = (option, "")
-  }
-
-  var field = if key is some(text) {
-    @keyed_field(text, width)
-  } else {
-    @named_field(word, options)
-  }
-
+// Gives a field its width, and its format and zone if it's a time.
+fn as_written(take field: Field, width: Width, format: Str, zone: Str) -> Field {
   field.width = width
-  if width.max is not none { cut_choices(edit field) }
-  if field.type is :time {
-    field.time_format =
-      formats.parse(option, options.get(1) else "") else fail LayoutError.bad_time_format(option)
+  if width.max is not none {
+    cut_choices(edit field)
+    if edit field.absence is :unset_text(text) { text = width.cut(text) }
   }
 
-  @add_field(field, start)
+  if field.type is :time {
+    field.time_format = formats.parse(format, zone) else fail LayoutError.bad_time_format(format)
+  }
+
+  field
+}
+
+// %.-1level writes INFO as I, so the field has to look for I and return INFO.
+fn cut_choices(edit field: Field) {
+  :one_of(choices) = field.type else return
+  for choice in choices {
+    first = field.whole_choices.get_or_insert(field.width.cut(choice), choice)
+    if first != choice { fail LayoutError.choices_cut_alike(first, choice) }
+  }
+
+  field.type = :one_of(field.whole_choices.keys())
 }
 
 // A color group reads as its contents alone would, so it needs no step.
@@ -293,17 +297,6 @@ fn Parser.parse_width(edit self) -> Width? {
 
 fn Parser.parse_size(edit self) -> Size? { Size.of(try @input.eat_while(digits).to_int()) }
 
-// %.-1level writes INFO as I, so the field has to look for I and return INFO.
-fn cut_choices(edit field: Field) {
-  :one_of(choices) = field.type else return
-  for choice in choices {
-    first = field.whole_choices.get_or_insert(field.width.cut(choice), choice)
-    if first != choice { fail LayoutError.choices_cut_alike(first, choice) }
-  }
-
-  field.type = :one_of(field.whole_choices.keys())
-}
-
 // Parses any options in braces after a field's name or a color group, and returns what each one
 // holds.
 fn Parser.parse_options(edit self) -> List<Str> {
@@ -331,39 +324,6 @@ fn option_in(text: Str) -> Str? {
   }
 
   none
-}
-
-// %X{user:-nobody} is the field "user", which is written as "nobody" if it isn't set.
-fn Parser.keyed_field(edit self, option: Str, width: Width) -> Field {
-  (name, default_text) = option.cut_text(":-")
-  @keys_seen.add(name)
-  type = @types.get(name) else :text
-  if type is :text | :message { return Field { name, type } }
-  Field { name, type, absence: :unset_text(width.cut(default_text else "")) }
-}
-
-// Returns the type that takes the place of a name's own meaning. A key's type never does.
-fn Parser.overriding_type(self, name: Str) -> read FieldType? {
-  if @keys.has(name) { none } else { @types.get(name) }
-}
-
-fn Parser.named_field(self, word: Str, options: [Str]) -> Field {
-  if @overriding_type(word) is some(type) { return Field { name: word, type } }
-  if message_names.has(word) { return Field { name: word, type: :message } }
-  standard = standard_field(word) else return Field {
-    name: word,
-    type: @types.get(word) else fail LayoutError.missing_type(word),
-  }
-
-  if @overriding_type(standard.name) is some(type) { return Field { name: standard.name, type } }
-
-  // An option can respell the levels, and then every entry would be buried.
-  if standard is :level and options.any(option => not option.is_empty()) {
-    fail LayoutError.missing_type(word)
-  }
-
-  absence: Absence = if standard is :line { :question_mark } else { :impossible }
-  Field { name: standard.name, type: standard.type(), absence }
 }
 
 fn Parser.add_field(edit self, take field: Field, start: Size) {

@@ -35,6 +35,15 @@ test "a key's type leaves a color alone, even from inside its group" {
     == "red=7|a"
 }
 
+test "a color that isn't a key hides the keys in its braces, however deep the groups go" {
+  // Green has no key, so blue has none, and so red has none.
+  text = `%red(%p) %blue{%X{red}} %green{%X{blue}}`
+  given: List<(Str, FieldType)> = [("red", :int), ("blue", :int), ("green", :int)]
+  expect parsed(pasted(text, given), "1(INFO) 2 3") == "red=1|level=INFO|blue=2|green=3|"
+  expect parsed(pasted(text + ` %X{green}`, given), "INFO 1 2 3")
+    == "level=INFO|red=1|blue=2|green=3|"
+}
+
 test "any other field of a key's name takes its type" {
   entry = try pasted(`%p %id [%X{id}] %m`, [("id", :int)]).parse_line("INFO 7 [8] a")
   expect entry.fields[1..].map(field => field.value) == [:int(7), :int(8)]
