@@ -106,7 +106,11 @@ internal type Search {
     if step is :field(field) { @tried[at].is_in(field, @line) }
   }
 
-internal fn Search.new(steps: [Step], window: Window, take restrictions: Restrictions) -> Search {
+internal inline fn Search.new(
+  steps: [Step],
+  window: Window,
+  take restrictions: Restrictions,
+) -> Search {
   proved require is_well_formed(steps)
 
   Search {
@@ -115,7 +119,7 @@ internal fn Search.new(steps: [Step], window: Window, take restrictions: Restric
     window,
     restrictions,
     marks: marks.of_line(window.text, steps),
-    tried: List.filled(steps.size, TriedEnds()),
+    tried: List.filled_by(steps.size, _ => TriedEnds()),
   }
 }
 
