@@ -1,7 +1,5 @@
 // What a search may be asked for, besides a reading by the layout. By default there's nothing.
 
-must not panic
-
 import bitset { BitSet }
 import ./matching { Place }
 import ./spans { Span }
