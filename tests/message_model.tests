@@ -1,5 +1,6 @@
 // Compares an entry's message, trailing fields and pairs with a slow, plain model of the rules in
-// NOTES.md. The model works on lists of lines and words, where the package works on offsets.
+// README.md and NOTES.md. The model works on lists of lines and words, where the package works on
+// offsets.
 import loglayout { NamedValue, Pair }
 import random { Rng }
 import ./helpers { only_entry }
